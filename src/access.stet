@@ -1,12 +1,17 @@
 // Who is calling, and which rows they may reach. A statement takes each table from one of these
 // functions, so a handler can't forget whose rows they are.
 
+import error
 import json { Json }
 import keys
 import sql { Row }
 import server/auth
-import server/http { Staff }
+import server/db { Tx }
+import server/http { SignedIn, Staff }
+import server/row
+import server/row_ids
 import server/tables
+import server/verbs
 
 // ## Callers
 
@@ -37,6 +42,27 @@ pub fn sign_in(request: http.SignInRequest, admin_token: keys.Key) -> auth.SignI
   })
 }
 
+// Anyone who's signed in, with the role that they have in this transaction.
+pub check User { pub readonly id: Int, is_finance: Bool }
+
+pub User is verbs.Caller<Text> {
+  checks = ["signed in"]
+  fn admit(take by: SignedIn<Text>, _given: (), edit tx: Tx) -> User { user_of(by, edit tx) }
+}
+
+fn user_of(by: SignedIn<Text>, edit tx: Tx) -> User {
+  id = by.id.to_int() else panic("sign_in gives an account's id")
+  account = row.required(tx.find<Identity>(Accounts.rows(), id))
+  User { id, is_finance: account.role is :finance | :admin }
+}
+
+// Whoever else can see an employee's rows is their manager or in finance, and may decide on them.
+pub fn User.must_not_be(self, employee_id: Int) {
+  if @id == employee_id {
+    fail error.forbidden("someone else has to decide on your own expenses", code: "own_expenses")
+  }
+}
+
 // ## Tables
 
 pub type Accounts {}
@@ -46,3 +72,30 @@ Accounts is tables.Shared { name = "account" }
 pub fn accounts_for_admin(_: Staff<Text>) -> sql.Writable<Accounts, sql.Everyone> {
   Accounts.rows()
 }
+
+// Finance sees everyone's rows. Anyone else sees their own, and those of the people they manage.
+fn seen_by<T: sql.Named>(
+  user: User,
+  take rows: sql.Writable<T, sql.Everyone>,
+) -> sql.Writable<T, sql.Everyone> {
+  if user.is_finance { return rows }
+  rows.where("""
+    employee_id in (
+      select account.id from {Accounts.rows()}
+      where account.id = {user.id} or account.manager_id = {user.id})
+    """)
+}
+
+pub type Trips {}
+
+Trips is tables.Shared {
+  name = "trip"
+  fixed = ["employee_id"]
+}
+
+pub Trips is row_ids.Table {
+  Key = Int
+  fn column() -> row_ids.Column { Trips.whole().ids_in("id") }
+}
+
+pub fn trips(user: User) -> sql.Writable<Trips, sql.Everyone> { seen_by(user, Trips.rows()) }

@@ -25,5 +25,27 @@ pub Migrations is db.Schema {
         insert into account (name, role) values ('admin', 'admin')
         """,
     ),
+    db.step(
+      "create_trip",
+      """
+        create table trip (
+          id bigserial primary key,
+          employee_id bigint not null references account,
+          purpose text not null,
+          status text not null default 'requested',
+          first_day date not null,
+          last_day date not null check (last_day >= first_day),
+          nightly_room_limit numeric(12, 2) not null,
+          daily_meal_allowance numeric(12, 2) not null,
+          airfare_limit numeric(12, 2) not null,
+          ground_limit numeric(12, 2) not null,
+          lodging_limit numeric(12, 2) not null,
+          fees_limit numeric(12, 2) not null,
+          other_limit numeric(12, 2) not null,
+          decided_by bigint references account check (decided_by <> employee_id),
+          unique (employee_id, id));
+        create index trip_by_status on trip (status, id)
+        """,
+    ),
   ]
 }

@@ -3,7 +3,7 @@
 import json
 import keys { FakeKeys }
 import server/db { Schema }
-import server/scenarios { TestClient, as_user }
+import server/scenarios { Reply, TestClient, as_user }
 import server/test_db
 import ./database
 import ./main
@@ -30,3 +30,38 @@ pub fn add_person(name: Str, role: Str = "employee", manager_id: Int? = none) ->
   id = admin().post("/accounts", body).int_at("id")
   Person { id, client: with_token(name, admin().post("/accounts/{id}/token", "").text_at("token")) }
 }
+
+pub fn Person.get(self, path: Str) -> Reply { @client.get(path) }
+pub fn Person.post(self, path: Str, body: Str = "") -> Reply { @client.post(path, body) }
+
+// Ann is an employee, Max is her manager, and Fay is in finance.
+pub data Office { ann: Person, max: Person, fay: Person }
+
+pub fn with_office(scene: fn(Office)) {
+  with_server(() => {
+    max = add_person("max")
+    scene(Office {
+      ann: add_person("ann", manager_id: max.id),
+      max,
+      fay: add_person("fay", "finance"),
+    })
+  })
+}
+
+// The scenes' trips are in March 2027.
+pub fn march(day: Int) -> Text { "2027-03-{day.zero_pad(2)}" }
+
+pub fn terms_json(first: Int = 1, last: Int = 4, ground: Int = 100) -> Text {
+  """
+    \{"first_day":"{march(first)}","last_day":"{march(last)}",
+    "limits":\{"airfare":500,"ground":{ground},"lodging":600},
+    "nightly_room_limit":150,"daily_meal_allowance":60}
+    """
+}
+
+pub fn Person.request_trip(self, terms: Str = terms_json()) -> Reply {
+  @post("/trips", "\{\"purpose\":\"{@client.name} visits a customer\",\"terms\":{terms}}")
+}
+
+// Returns the status and the error's code, as in "409 rejected".
+pub fn refusal(reply: Reply) -> Text { "{reply.status()} {reply.text_at("code")}" }
