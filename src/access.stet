@@ -56,6 +56,12 @@ fn user_of(by: SignedIn<Text>, edit tx: Tx) -> User {
   User { id, is_finance: account.role is :finance | :admin }
 }
 
+pub fn User.must_be(self, employee_id: Int) {
+  if @id != employee_id {
+    fail error.forbidden("only the traveler can do that", code: "not_yours")
+  }
+}
+
 // Whoever else can see an employee's rows is their manager or in finance, and may decide on them.
 pub fn User.must_not_be(self, employee_id: Int) {
   if @id == employee_id {
@@ -99,3 +105,31 @@ pub Trips is row_ids.Table {
 }
 
 pub fn trips(user: User) -> sql.Writable<Trips, sql.Everyone> { seen_by(user, Trips.rows()) }
+
+pub type Reports {}
+
+Reports is tables.Shared {
+  name = "report"
+  fixed = ["employee_id"]
+}
+
+pub Reports is row_ids.Table {
+  Key = Int
+  fn column() -> row_ids.Column { Reports.whole().ids_in("id") }
+}
+
+pub fn reports(user: User) -> sql.Writable<Reports, sql.Everyone> { seen_by(user, Reports.rows()) }
+
+pub type Lines {}
+
+Lines is tables.Shared {
+  name = "line"
+  fixed = ["employee_id"]
+}
+
+pub Lines is row_ids.Table {
+  Key = Int
+  fn column() -> row_ids.Column { Lines.whole().ids_in("id") }
+}
+
+pub fn lines(user: User) -> sql.Writable<Lines, sql.Everyone> { seen_by(user, Lines.rows()) }

@@ -47,5 +47,35 @@ pub Migrations is db.Schema {
         create index trip_by_status on trip (status, id)
         """,
     ),
+    db.step(
+      "create_report",
+      """
+        create table report (
+          id bigserial primary key,
+          employee_id bigint not null,
+          trip_id bigint not null,
+          status text not null default 'submitted',
+          decided_by bigint references account,
+          check (status = 'withdrawn' or decided_by <> employee_id),
+          foreign key (employee_id, trip_id) references trip (employee_id, id),
+          unique (employee_id, trip_id, id));
+        create index report_by_trip on report (trip_id, id);
+        create index report_by_status on report (status, id);
+        create table line (
+          id bigserial primary key,
+          employee_id bigint not null,
+          trip_id bigint not null,
+          report_id bigint not null,
+          category text not null,
+          day date not null,
+          merchant text not null,
+          amount numeric(12, 2) not null check (amount > 0),
+          paid_with text not null,
+          bill jsonb not null,
+          foreign key (employee_id, trip_id, report_id) references report (employee_id, trip_id, id));
+        create index line_by_trip on line (trip_id);
+        create index line_by_report on line (report_id)
+        """,
+    ),
   ]
 }

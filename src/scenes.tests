@@ -63,5 +63,37 @@ pub fn Person.request_trip(self, terms: Str = terms_json()) -> Reply {
   @post("/trips", "\{\"purpose\":\"{@client.name} visits a customer\",\"terms\":{terms}}")
 }
 
+// Returns the id of an approved trip of Ann's.
+pub fn Office.trip(self, terms: Str = terms_json()) -> Int {
+  id = @ann.request_trip(terms).int_at("id")
+  expect @max.post("/trips/{id}/approve", `{}`).status() == 200
+  id
+}
+
+pub fn line(category: Str, day: Int, merchant: Str, amount: Str, paid_with: Str) -> Text {
+  """
+    \{"category":"{category}","day":"{march(day)}","merchant":{json.quote(merchant)},
+    "amount":{amount},"paid_with":"{paid_with}"}
+    """
+}
+
+pub fn taxi(day: Int, amount: Str, paid_with: Str = "own_money") -> Text {
+  line("ground", day, "Yellow Cab", amount, paid_with)
+}
+
+// Each of the bill's items is a day, a kind and an amount. The guest checks out on March 4.
+pub fn hotel_line(amount: Str, paid_with: Str, bill: [(Int, Str, Str)]) -> Text {
+  items = bill.map(((day, kind, price)) => {
+    "\{\"day\":\"{march(day)}\",\"kind\":\"{kind}\",\"amount\":{price}}"
+  })
+
+  line("lodging", 4, "Hotel Adlon", amount, paid_with).trim_suffix("}")
+    + ",\"bill\":[{items.join(",")}]}"
+}
+
+pub fn Person.file(self, trip: Int, lines: [Text]) -> Reply {
+  @post("/trips/{trip}/reports", "\{\"lines\":[{lines.join(",")}]}")
+}
+
 // Returns the status and the error's code, as in "409 rejected".
 pub fn refusal(reply: Reply) -> Text { "{reply.status()} {reply.text_at("code")}" }

@@ -34,6 +34,12 @@ pub data Trip is Json, Row {
   decided_by: Int?,
 }
 
+pub fn Trip.must_be_approved(self) {
+  if @status is :requested | :rejected {
+    fail error.conflict("the trip hasn't been approved", code: "not_approved")
+  }
+}
+
 // A trip that the user may not see gets 404, as if it didn't exist.
 pub fn find(user: User, edit tx: Tx, id: Id<Trips>) -> Trip {
   error.found(tx.find<Trip>(access.trips(user), id))

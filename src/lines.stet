@@ -1,0 +1,79 @@
+// The expenses that a report claims. What a line says never changes once it's filed.
+import error
+import json { Json }
+import sql { Row }
+import server/db { Tx }
+import server/row
+import server/row_ids { Id }
+import ./access { Lines, Reports, User }
+import ./hotel
+import ./terms { Category, Day, Price }
+import ./trips { Trip }
+
+const max_lines_per_trip = 1_000
+
+// Cash from an advance counts as the employee's own, since they owe the whole advance back.
+pub type PaidWith = company_card | own_money
+pub PaidWith is Json
+pub PaidWith is Row
+
+pub type Merchant = Text where 1 <= it.char_count() <= 200
+type Bill = List<hotel.Item> where it.size <= 500
+
+pub data NewLine is Json {
+  category: Category,
+  day: Day,
+  merchant: Merchant,
+  amount: Price,
+  paid_with: PaidWith,
+  bill: Bill = [],
+}
+  where (category is :lodging) != bill.is_empty(), "needs a bill if it's lodging, and only then",
+    bill.is_empty() or bill.sum(item => item.amount) == amount,
+    "has a bill that doesn't add up to its amount"
+
+pub data Line is Json, Row {
+  id: Id<Lines>,
+  category: Category,
+  day: Day,
+  merchant: Text,
+  amount: Price,
+  paid_with: PaidWith,
+  bill: json.AsText<List<hotel.Item>>,
+}
+
+data NewRow is Row {
+  employee_id: Int,
+  trip_id: Int,
+  report_id: Int,
+  category: Category,
+  day: Day,
+  merchant: Text,
+  amount: Price,
+  paid_with: PaidWith,
+  bill: json.AsText<List<hotel.Item>>,
+}
+
+pub fn add(user: User, edit tx: Tx, trip: Trip, report_id: Id<Reports>, new: [NewLine]) {
+  lines = access.lines(user)
+  filed = row.required(tx.one<Int>("select count(*) from {lines} where trip_id = {trip.id}"))
+  if filed + new.size > max_lines_per_trip {
+    fail error.conflict("the trip has too many lines", code: "over_quota")
+  }
+
+  _ = tx.insert_all(lines, new.map(line => NewRow {
+    employee_id: trip.employee_id,
+    trip_id: trip.id.value,
+    report_id: report_id.value,
+    category: line.category,
+    day: line.day,
+    merchant: line.merchant,
+    amount: line.amount,
+    paid_with: line.paid_with,
+    bill: json.AsText(copy line.bill),
+  }))
+}
+
+pub fn of_report(user: User, edit tx: Tx, report_id: Id<Reports>) -> List<Line> {
+  tx.all<Line>("select * from {access.lines(user)} where report_id = {report_id} order by id")
+}
