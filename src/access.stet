@@ -133,3 +133,14 @@ pub Lines is row_ids.Table {
 }
 
 pub fn lines(user: User) -> sql.Writable<Lines, sql.Everyone> { seen_by(user, Lines.rows()) }
+
+pub type MealDays {}
+
+MealDays is tables.Shared {
+  name = "meal_day"
+  fixed = ["employee_id"]
+}
+
+pub fn meal_days(user: User) -> sql.Writable<MealDays, sql.Everyone> {
+  seen_by(user, MealDays.rows())
+}

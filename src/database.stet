@@ -1,5 +1,6 @@
 // The tables, and the rules that the database itself keeps.
 import server/db
+import server/db_rules
 import server/idempotency_sql
 
 pub type Migrations {}
@@ -76,6 +77,32 @@ pub Migrations is db.Schema {
         create index line_by_trip on line (trip_id);
         create index line_by_report on line (report_id)
         """,
+    ),
+    db.step(
+      "create_meal_day",
+      """
+        create table meal_day (
+          employee_id bigint not null,
+          trip_id bigint not null,
+          report_id bigint not null,
+          day date not null,
+          provided text[] not null,
+          is_void boolean not null default false,
+          primary key (report_id, day),
+          foreign key (employee_id, trip_id, report_id) references report (employee_id, trip_id, id));
+        create unique index one_allowance_a_day on meal_day (employee_id, day) where not is_void;
+        create index meal_day_by_trip on meal_day (trip_id)
+        """,
+    ),
+    db_rules.always(
+      "meal_days_are_in_the_trip",
+      "trip",
+      """
+        not exists (
+          select 1 from meal_day where meal_day.trip_id = trip.id
+            and not is_void and (day < trip.first_day or day > trip.last_day))
+        """,
+      message: "A meal allowance is claimed for a day outside those dates.",
     ),
   ]
 }

@@ -12,6 +12,8 @@ import server/row_ids { Id }
 import server/verbs { Verbs }
 import ./access { Reports, Trips, User }
 import ./lines { Line, NewLine }
+import ./meal_days
+import ./meals { MealDay }
 import ./trips
 
 pub fn add_routes(edit router: http.Router<Text>) {
@@ -40,14 +42,18 @@ data Report is Json, Row {
   decided_by: Int?,
 }
 
-data Filed is Json { report: format.Flat<Report>, lines: List<Line> }
+data Filed is Json { report: format.Flat<Report>, lines: List<Line>, meal_days: List<MealDay> }
 
 fn find(user: User, edit tx: Tx, id: Id<Reports>) -> Report {
   error.found(tx.find<Report>(access.reports(user), id))
 }
 
 fn show(user: User, edit tx: Tx, id: Id<Reports>) -> Filed {
-  Filed { report: format.Flat(find(user, edit tx, id)), lines: lines.of_report(user, edit tx, id) }
+  Filed {
+    report: format.Flat(find(user, edit tx, id)),
+    lines: lines.of_report(user, edit tx, id),
+    meal_days: meal_days.of_report(user, edit tx, id),
+  }
 }
 
 data Filter is http.Query { trip_id: Int? = none, status: Status? = none }
@@ -64,7 +70,10 @@ fn list_reports(
   tx.page<Report>(rows, "id", paging.page())
 }
 
-data NewReport is Json { lines: List<NewLine> } where not lines.is_empty(), "claims nothing"
+type NewMealDays = List<MealDay> where it.size <= 366
+
+data NewReport is Json { lines: List<NewLine> = [], meal_days: NewMealDays = [] }
+  where not lines.is_empty() or not meal_days.is_empty(), "claims nothing"
 
 fn file(user: User, edit tx: Tx, id: Id<Trips>, new: NewReport) -> Created<Filed> {
   trip = trips.find(user, edit tx, id)
@@ -84,6 +93,7 @@ fn file(user: User, edit tx: Tx, id: Id<Trips>, new: NewReport) -> Created<Filed
   )
 
   lines.add(user, edit tx, trip, report.id, new.lines)
+  meal_days.add(user, edit tx, trip, report.id, new.meal_days)
   Created(show(user, edit tx, report.id))
 }
 
@@ -101,6 +111,7 @@ fn set_status(user: User, edit tx: Tx, report: Report, status: Status) -> Report
 
   decided = Report { ..copy report, status, decided_by: user.id }
   tx.save(access.reports(user), report, decided)
+  if status is :rejected | :withdrawn { meal_days.void(user, edit tx, report.id) }
   decided
 }
 

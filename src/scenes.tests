@@ -2,6 +2,7 @@
 // and clock.
 import json
 import keys { FakeKeys }
+import sql
 import server/db { Schema }
 import server/scenarios { Reply, TestClient, as_user }
 import server/test_db
@@ -93,6 +94,23 @@ pub fn hotel_line(amount: Str, paid_with: Str, bill: [(Int, Str, Str)]) -> Text 
 
 pub fn Person.file(self, trip: Int, lines: [Text]) -> Reply {
   @post("/trips/{trip}/reports", "\{\"lines\":[{lines.join(",")}]}")
+}
+
+pub fn meal_day(day: Int, provided: [Str] = []) -> Text {
+  "\{\"day\":\"{march(day)}\",\"provided\":{json.encode(provided)}}"
+}
+
+pub fn Person.file_meals(self, trip: Int, days: [Text]) -> Reply {
+  @post("/trips/{trip}/reports", "\{\"meal_days\":[{days.join(",")}]}")
+}
+
+// Whether the database itself refuses a statement that no route should ever send.
+pub fn database_refuses(statement: sql.Statement) -> Bool {
+  with db.Pool = db.new_pool(), db.Db = test_db.of_scene() {
+    db.transaction(tx => tx.execute(statement)) catch _ { return true }
+  }
+
+  false
 }
 
 // Returns the status and the error's code, as in "409 rejected".
