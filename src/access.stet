@@ -50,6 +50,18 @@ pub User is verbs.Caller<Text> {
   fn admit(take by: SignedIn<Text>, _given: (), edit tx: Tx) -> User { user_of(by, edit tx) }
 }
 
+pub check Finance { pub readonly user: User }
+
+pub Finance is verbs.Caller<Text> {
+  checks = ["finance"]
+  role = Int(Role.finance)
+  fn admit(take by: SignedIn<Text>, _given: (), edit tx: Tx) -> Finance {
+    user = user_of(by, edit tx)
+    if not user.is_finance { fail error.forbidden() }
+    Finance { user }
+  }
+}
+
 fn user_of(by: SignedIn<Text>, edit tx: Tx) -> User {
   id = by.id.to_int() else panic("sign_in gives an account's id")
   account = row.required(tx.find<Identity>(Accounts.rows(), id))
@@ -77,6 +89,10 @@ Accounts is tables.Shared { name = "account" }
 
 pub fn accounts_for_admin(_: Staff<Text>) -> sql.Writable<Accounts, sql.Everyone> {
   Accounts.rows()
+}
+
+pub fn existing_accounts(_: Finance, edit tx: Tx, ids: [Int]) -> Set<Int> {
+  Set.of(tx.all<Int>("select id from {Accounts.rows()} where id = any({ids})"))
 }
 
 // Finance sees everyone's rows. Anyone else sees their own, and those of the people they manage.
@@ -143,4 +159,21 @@ MealDays is tables.Shared {
 
 pub fn meal_days(user: User) -> sql.Writable<MealDays, sql.Everyone> {
   seen_by(user, MealDays.rows())
+}
+
+pub type Charges {}
+
+Charges is tables.Shared {
+  name = "charge"
+  fixed = ["employee_id"]
+}
+
+pub Charges is row_ids.Table {
+  Key = Int
+  fn column() -> row_ids.Column { Charges.whole().ids_in("id") }
+}
+
+// A card's charges may be private, so a manager doesn't see them.
+pub fn charges(user: User) -> sql.Writable<Charges, sql.Everyone> {
+  if user.is_finance { Charges.rows() } else { Charges.rows().where("employee_id = {user.id}") }
 }

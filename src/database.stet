@@ -104,5 +104,19 @@ pub Migrations is db.Schema {
         """,
       message: "A meal allowance is claimed for a day outside those dates.",
     ),
+    db.step(
+      "create_charge",
+      """
+        create table charge (
+          id bigserial primary key,
+          reference text not null unique,
+          employee_id bigint not null references account,
+          day date not null,
+          merchant text not null,
+          amount numeric(12, 2) not null,
+          unique (employee_id, amount, id));
+        create index charge_by_employee on charge (employee_id, id)
+        """,
+    ),
   ]
 }

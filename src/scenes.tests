@@ -104,6 +104,17 @@ pub fn Person.file_meals(self, trip: Int, days: [Text]) -> Reply {
   @post("/trips/{trip}/reports", "\{\"meal_days\":[{days.join(",")}]}")
 }
 
+pub const csv_header: Str = "reference,employee_id,day,merchant,amount\n"
+
+// A row of a card file, for Ann's card.
+pub fn Office.charge(self, reference: Str, day: Int, merchant: Str, amount: Str) -> Text {
+  "{reference},{@ann.id},{march(day)},{merchant},{amount}\n"
+}
+
+pub fn Office.upload(self, rows: [Text]) -> Reply {
+  @fay.client.post("/charges", csv_header + rows.join(""), :text)
+}
+
 // Whether the database itself refuses a statement that no route should ever send.
 pub fn database_refuses(statement: sql.Statement) -> Bool {
   with db.Pool = db.new_pool(), db.Db = test_db.of_scene() {
