@@ -1,0 +1,31 @@
+fn compare(a: Str, b: Str) -> Likeness { likeness(Name(a), Name(b)) }
+
+test "case, accents, punctuation, store numbers and filler don't matter" {
+  expect compare("Joe’s Café", "SQ *JOES CAFE #0412") == :same
+  expect compare("Hotel Müller", "MULLER GMBH") == :same
+  expect compare("Yellow Cab", "YELLOWCAB CO.") == :same
+  expect compare("東京タクシー", "東京タクシー 12") == :same
+}
+
+test "a shared brand or a name that's cut short is similar" {
+  expect compare("Uber", "UBER *TRIP HELP.UBER.COM") == :similar
+  expect compare("Marriott Downtown", "COURTYARD BY MARRIOTT") == :similar
+  expect compare("Lufthansa", "LUFTHAN 2201234") == :similar
+}
+
+test "a shared kind of business or town isn't enough" {
+  expect compare("Hotel Adlon", "HOTEL RITZ") == :different
+  expect compare("Hilton Berlin", "SIXT BERLIN") == :different
+  expect compare("Air", "AIRBNB") == :different
+}
+
+test "a name with nothing but filler or symbols is only like itself" {
+  expect compare("The Hotel", "THE HOTEL") == :same
+  expect compare("The Hotel", "76") == :different
+  expect compare("***", "#") == :different
+}
+
+test "a name is the same as itself, and the order doesn't matter" (a: Text, b: Text) {
+  expect compare(a, a) == :same
+  expect compare(a, b) == compare(b, a)
+}
