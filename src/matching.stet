@@ -1,0 +1,217 @@
+// Pairs one employee's claimed lines with their card charges. The answer depends only on the lines,
+// the charges and people's decisions, and not on the order in which those arrived.
+import json { Json }
+import sql { Row }
+import time { Date }
+import ./merchants { Name }
+import ./terms { Money }
+
+pub const max_days_apart = 3
+
+// A hotel can charge on any day of the stay, so a line has a range of days.
+pub data Line {
+  amount: Money,
+  first_day: Date,
+  last_day: Date,
+  merchant: Name,
+  is_claimed_as_card: Bool,
+  is_chosen: Bool = false,    // A person has paired it.
+  ruled_out: List<Int> = [],  // the ids of charges that finance says aren't for this line
+}
+
+pub data Charge { id: Int, amount: Money, day: Date, merchant: Name, is_chosen: Bool = false }
+
+pub type Status = paired | needs_choice | awaiting_charge | out_of_pocket
+pub Status is Json
+pub Status is Row
+
+// `charge` is the position of the charge that was paired with the line here, and not by a person.
+pub data Outcome { status: Status, charge: Size? = none }
+
+fn days_apart(line: Line, charge: Charge) -> Int {
+  early = time.days_between(charge.day, line.first_day)
+  late = time.days_between(line.last_day, charge.day)
+  max(max(early, late), 0)
+}
+
+// Whether the charge could be for this line, going by all but the merchant.
+pub fn is_near(line: Line, charge: Charge) -> Bool {
+  claim result == could_be_for(line, charge)
+
+  line.amount == charge.amount
+    and days_apart(line, charge) <= max_days_apart
+    and not line.ruled_out.has(charge.id)
+}
+
+spec fn could_be_for(line: Line, charge: Charge) -> Bool {
+  line.amount == charge.amount
+    and line.first_day.day_number() - 3 <= charge.day.day_number() <= line.last_day.day_number() + 3
+    and not line.ruled_out.has(charge.id)
+}
+
+fn has_like_merchant(line: Line, charge: Charge) -> Bool {
+  merchants.likeness(line.merchant, charge.merchant) != :different
+}
+
+// How well a charge fits a line, or 0 if the two mustn't be paired automatically. The merchant
+// counts first, and then the date.
+fn fit(line: Line, charge: Charge) -> Int {
+  claim result >= 0
+  claim (result > 0)
+    == (not line.is_chosen
+      and not charge.is_chosen
+      and could_be_for(line, charge)
+      and has_like_merchant(line, charge))
+
+  if line.is_chosen or charge.is_chosen or not is_near(line, charge) { return 0 }
+  match merchants.likeness(line.merchant, charge.merchant) {
+    :same => 200 - days_apart(line, charge)
+    :similar => 100 - days_apart(line, charge)
+    :different => 0
+  }
+}
+
+spec fn is_sole_best(fits: [Int], at: Int) -> Bool {
+  0 <= at < fits.size
+    and fits[at] > 0
+    and every other in 0..fits.size { other == at or fits[other] < fits[at] }
+}
+
+// Returns the position of the best fit, unless nothing fits or there's a tie.
+fn sole_best(fits: [Int]) -> Size? {
+  claim every at in 0..fits.size { (result == some(at)) == is_sole_best(fits, at) }
+  claim if result is some(at) { at < fits.size }
+
+  best = try fits.find_max_by(each => each)
+  if fits[best] <= 0 { return none }
+  for at, each in fits {
+    if at != best and each == fits[best] { return none }
+  }
+
+  best
+}
+
+// Each fits the other better than anything else does.
+spec fn are_best_fits(lines: [Line], charges: [Charge], line: Int, charge: Int) -> Bool {
+  0 <= line < lines.size
+    and 0 <= charge < charges.size
+    and fit(lines[line], charges[charge]) > 0
+    and every other in 0..charges.size {
+      other == charge or fit(lines[line], charges[other]) < fit(lines[line], charges[charge])
+    }
+    and every other in 0..lines.size {
+      other == line or fit(lines[other], charges[charge]) < fit(lines[line], charges[charge])
+    }
+}
+
+fn automatic_pair(lines: [Line], charges: [Charge], line: Size) -> Size? {
+  require line < lines.size
+  claim every charge in 0..charges.size {
+    (result == some(charge)) == are_best_fits(lines, charges, line, charge)
+  }
+
+  claim if result is some(charge) { charge < charges.size }
+
+  charge = try sole_best(charges.map(each => fit(lines[line], each)))
+  if sole_best(lines.map(each => fit(each, charges[charge]))) == some(line) { charge } else { none }
+}
+
+// Whether a person has to look at this charge before the line, which has no pair, can be settled.
+fn raises_doubt(line: Line, charge: Charge, is_paired: Bool) -> Bool {
+  if not is_near(line, charge) { return false }
+
+  // A statement may call a merchant something else entirely, so the name doesn't clear it.
+  if not is_paired { return true }
+
+  // The same expense may have been claimed twice, once as a card payment and once for repayment.
+  not line.is_claimed_as_card and has_like_merchant(line, charge)
+}
+
+fn unpaired_status(line: Line, charges: [Charge], is_paired: [Bool]) -> Status {
+  require is_paired.size == charges.size
+  claim result != :paired
+  claim if result is :out_of_pocket {
+    not line.is_claimed_as_card
+      and every at in 0..charges.size { not raises_doubt(line, charges[at], is_paired[at]) }
+  }
+
+  claim if result is not :needs_choice {
+    every at in 0..charges.size { not raises_doubt(line, charges[at], is_paired[at]) }
+  }
+
+  for at, charge in charges {
+    if raises_doubt(line, charge, is_paired[at]) { return :needs_choice }
+  }
+
+  if line.is_claimed_as_card { :awaiting_charge } else { :out_of_pocket }
+}
+
+spec fn are_twins(line: Line, charge: Charge, other: Charge) -> Bool {
+  not other.is_chosen
+    and not line.ruled_out.has(other.id)
+    and other.amount == charge.amount
+    and days_apart(line, other) == days_apart(line, charge)
+    and merchants.likeness(line.merchant, other.merchant)
+      == merchants.likeness(line.merchant, charge.merchant)
+}
+
+// Returns an outcome for each line.
+pub fn pair(lines: [Line], charges: [Charge]) -> List<Outcome> {
+  claim result.size == lines.size
+
+  // A line is paired automatically exactly when it and a charge are each other's best fit.
+  claim every line in 0..lines.size {
+    every charge in 0..charges.size {
+      (result[line].charge == some(charge)) == are_best_fits(lines, charges, line, charge)
+    }
+  }
+
+  claim every line in 0..lines.size {
+    (result[line].status is :paired) == (lines[line].is_chosen or result[line].charge is not none)
+  }
+
+  // However fits are scored, it never picks one of two charges that look alike.
+  claim every line in 0..lines.size {
+    every charge in 0..charges.size {
+      if result[line].charge == some(charge) {
+        every other in 0..charges.size {
+          other == charge or not are_twins(lines[line], charges[charge], charges[other])
+        }
+      }
+    }
+  }
+
+  // No charge is given to two lines, or taken from the line that a person chose for it.
+  claim every line in 0..lines.size {
+    if result[line].charge is some(charge) {
+      charge < charges.size
+        and not charges[charge].is_chosen
+        and every other in 0..lines.size { other == line or result[other].charge != some(charge) }
+    }
+  }
+
+  // A line isn't left to be reimbursed if the card may have paid for it.
+  claim every line in 0..lines.size {
+    if result[line].status is :out_of_pocket {
+      not lines[line].is_claimed_as_card and every charge in charges {
+        not (could_be_for(lines[line], charge) and has_like_merchant(lines[line], charge))
+      }
+    }
+  }
+
+  var pairs = List<Size?>(), is_paired = charges.map(charge => charge.is_chosen)
+  for line in 0..lines.size {
+    found = automatic_pair(lines, charges, line)
+    if found is some(charge) { is_paired[charge] = true }
+    pairs.push(found)
+  }
+
+  var outcomes = List<Outcome>()
+  for at, line in lines {
+    has_pair = line.is_chosen or pairs[at] is not none
+    status = if has_pair { Status.paired } else { unpaired_status(line, charges, is_paired) }
+    outcomes.push(Outcome { status, charge: pairs[at] })
+  }
+
+  outcomes
+}

@@ -1,0 +1,101 @@
+import ./samples { march }
+
+fn cash(day: Int, merchant: Str = "Yellow Cab", amount: Money = 30) -> Line {
+  Line {
+    amount,
+    first_day: march(day),
+    last_day: march(day),
+    merchant: Name(merchant),
+    is_claimed_as_card: false,
+  }
+}
+
+fn card(day: Int, merchant: Str = "Yellow Cab") -> Line {
+  Line { ..cash(day, merchant), is_claimed_as_card: true }
+}
+
+fn charged(id: Int, day: Int, merchant: Str = "YELLOW CAB 17", amount: Money = 30) -> Charge {
+  Charge { id, amount, day: march(day), merchant: Name(merchant) }
+}
+
+// Returns the id of each line's charge, or else its status.
+fn results(lines: [Line], charges: [Charge]) -> List<Text> {
+  pair(lines, charges).map(outcome => {
+    if outcome.charge is some(at) { "{charges[at].id}" } else { Text(outcome.status.name) }
+  })
+}
+
+test "a charge pairs if it has the amount and is within three days" {
+  expect results([card(10)], [charged(1, each(7, 10, 13))]) == ["1"]
+  expect results([card(10)], [charged(1, each(6, 14))]) == ["awaiting_charge"]
+  expect results([card(10)], [charged(1, 10, amount: 30.01)]) == ["awaiting_charge"]
+  expect results([cash(10)], []) == ["out_of_pocket"]
+}
+
+test "a line that's claimed as cash pairs too" {
+  expect results([cash(10)], [charged(1, 11)]) == ["1"]
+}
+
+test "a hotel may charge on any day of the stay" {
+  stay = Line { ..card(20), first_day: march(10) }
+  expect results([stay], [charged(1, each(7, 15, 23))]) == ["1"]
+}
+
+test "the better merchant wins, and then the nearer day" {
+  expect results([card(10)], [charged(1, 10, "YELLOW BUS"), charged(2, 13)]) == ["2"]
+  expect results([card(10)], [charged(1, 12), charged(2, 9)]) == ["2"]
+  expect results([card(10), card(11)], [charged(1, 11), charged(2, 10)]) == ["2", "1"]
+}
+
+test "two charges that fit equally well need a person" {
+  expect results([card(10)], [charged(1, 10), charged(2, 10)]) == ["needs_choice"]
+  expect results([cash(10)], [charged(1, 9), charged(2, 11)]) == ["needs_choice"]
+  expect results([card(10)], [charged(1, 9), charged(2, 11), charged(3, 10)]) == ["3"]
+}
+
+test "two lines that fit a charge equally well need a person" {
+  expect results([card(10), cash(10)], [charged(1, 10)]) == ["needs_choice", "needs_choice"]
+}
+
+test "a second claim for a card payment isn't reimbursed" {
+  expect results([card(10), cash(11)], [charged(1, 10)]) == ["1", "needs_choice"]
+  expect results([card(10), card(11)], [charged(1, 10)]) == ["1", "awaiting_charge"]
+}
+
+test "another merchant's charge holds a line up only while it has no pair" {
+  expect results([cash(10, "Lunch")], [charged(1, 10)]) == ["needs_choice"]
+  expect results([cash(10, "Lunch"), card(10)], [charged(1, 10)]) == ["out_of_pocket", "1"]
+}
+
+test "people's decisions stand" {
+  expect results([Line { ..cash(10), ruled_out: [1] }], [charged(1, 10)]) == ["out_of_pocket"]
+
+  lines = [Line { ..card(10), is_chosen: true }, card(10)]
+  charges = [Charge { ..charged(1, 10), is_chosen: true }, charged(2, 10)]
+  expect results(lines, charges) == ["paired", "2"]
+}
+
+// With so few values, ties are common.
+type Shop = cab | bus | deli
+data Drawn { day: u8, shop: Shop, is_card: Bool }
+
+fn Drawn.merchant(self) -> Str {
+  match @shop {
+    :cab => "Yellow Cab"
+    :bus => "Yellow Bus"
+    :deli => "Deli"
+  }
+}
+
+test "the order of lines and charges doesn't matter" (claimed: [Drawn], uploaded: [Drawn]) {
+  lines = claimed.map(each => Line {
+    ..cash(1 + each.day % 9, each.merchant()),
+    is_claimed_as_card: each.is_card,
+  })
+
+  charges = List.filled_by(uploaded.size, at => {
+    charged(at, 1 + uploaded[at].day % 9, uploaded[at].merchant())
+  })
+
+  expect results(lines, charges) == results(lines.reversed(), charges.reversed()).reversed()
+}
