@@ -177,3 +177,7 @@ pub Charges is row_ids.Table {
 pub fn charges(user: User) -> sql.Writable<Charges, sql.Everyone> {
   if user.is_finance { Charges.rows() } else { Charges.rows().where("employee_id = {user.id}") }
 }
+
+// Pairing sees every row, whoever set it off. package.stet lets only pairing.stet call these.
+pub fn all_lines() -> sql.Writable<Lines, sql.Everyone> { Lines.rows() }
+pub fn all_charges() -> sql.Writable<Charges, sql.Everyone> { Charges.rows() }

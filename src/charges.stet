@@ -1,4 +1,5 @@
-// Finance uploads the company cards' charges, as CSV.
+// Finance uploads the company cards' charges, as CSV, and follows up the ones that nobody has
+// explained.
 import csv
 import error
 import json { Json }
@@ -10,6 +11,7 @@ import server/row_ids { Id }
 import server/verbs { Verbs }
 import ./access { Charges, Finance, User }
 import ./lines { Merchant }
+import ./pairing { Group }
 import ./terms { Day, Money }
 
 pub fn add_routes(edit router: http.Router<Text>) {
@@ -18,6 +20,8 @@ pub fn add_routes(edit router: http.Router<Text>) {
   })
 
   router.query("GET /charges", list_charges)
+  router.query("GET /charges/unexplained", list_unexplained)
+  router.change("POST /charges/:id/explain", explain)
 }
 
 const max_charges_per_upload = 10_000
@@ -43,6 +47,8 @@ pub data Charge is Json, Row {
   day: Day,
   merchant: Text,
   amount: Money,
+  note: Text?,
+  noted_by: Int?,
 }
 
 fn read_file(body: [u8]) -> List<Uploaded> {
@@ -92,10 +98,20 @@ fn upload(finance: Finance, edit tx: Tx, body: http.Body) -> UploadResult {
   known = tx.all<Uploaded>("select * from {charges} where reference = any({references}::text[])")
   new = new_charges(known, rows)
   _ = tx.insert_all(charges, new)
+  pairing.refresh(edit tx, new.map(each => Group {
+    employee_id: each.employee_id,
+    amount: each.amount,
+  }))
+
   UploadResult { added: new.size, already_known: rows.size - new.size }
 }
 
 data Filter is http.Query { employee_id: Int? = none }
+
+fn filtered(user: User, filter: Filter) -> sql.Rows<Charges> {
+  rows = access.charges(user).read_only()
+  if filter.employee_id is some(id) { rows.where("employee_id = {id}") } else { rows }
+}
 
 fn list_charges(
   user: User,
@@ -103,7 +119,34 @@ fn list_charges(
   filter: Filter,
   paging: owned.Wanted<100>,
 ) -> Page<Charge> {
-  var rows = access.charges(user)
-  if filter.employee_id is some(employee_id) { rows = rows.where("employee_id = {employee_id}") }
+  tx.page<Charge>(filtered(user, filter), "id", paging.page())
+}
+
+fn list_unexplained(
+  user: User,
+  edit tx: Tx,
+  filter: Filter,
+  paging: owned.Wanted<100>,
+) -> Page<Charge> {
+  rows = filtered(user, filter).where("""
+    note is null
+    and not exists (select 1 from {access.lines(user)} where line.charge_id = charge.id)
+    """)
+
   tx.page<Charge>(rows, "id", paging.page())
+}
+
+type Note = Text where it.char_count() <= 500 and not it.is_blank()
+data Explanation is Json { note: Note }
+
+// This is for a charge that no line will claim, such as a refund or a card's fee. It still takes
+// part in matching, so a note can't get an expense reimbursed that the card paid for.
+fn explain(finance: Finance, edit tx: Tx, id: Id<Charges>, explanation: Explanation) -> Charge {
+  charges = access.charges(finance.user)
+  charge = error.found(tx.find<Charge>(charges, id))
+  finance.user.must_not_be(charge.employee_id)
+
+  explained = Charge { ..copy charge, note: explanation.note, noted_by: finance.user.id }
+  tx.save(charges, charge, explained)
+  explained
 }

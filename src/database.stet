@@ -118,5 +118,21 @@ pub Migrations is db.Schema {
         create index charge_by_employee on charge (employee_id, id)
         """,
     ),
+    db.step(
+      "pair_lines_with_charges",
+      """
+        alter table line
+          add status text default 'needs_choice',
+          add charge_id bigint,
+          add constraint one_line_for_a_charge unique (charge_id) deferrable initially deferred,
+          add foreign key (employee_id, amount, charge_id) references charge (employee_id, amount, id),
+          add check ((status is not distinct from 'paired') = (charge_id is not null)),
+          add check (status <> 'out_of_pocket' or paid_with = 'own_money');
+        create index line_by_amount on line (employee_id, amount);
+        alter table charge
+          add note text,
+          add noted_by bigint references account check (noted_by <> employee_id)
+        """,
+    ),
   ]
 }

@@ -7,6 +7,8 @@ import server/row
 import server/row_ids { Id }
 import ./access { Lines, Reports, User }
 import ./hotel
+import ./matching
+import ./pairing { Group }
 import ./terms { Category, Day, Price }
 import ./trips { Trip }
 
@@ -40,6 +42,8 @@ pub data Line is Json, Row {
   amount: Price,
   paid_with: PaidWith,
   bill: json.AsText<List<hotel.Item>>,
+  status: matching.Status?,  // none once its report is rejected or withdrawn
+  charge_id: Int?,
 }
 
 data NewRow is Row {
@@ -72,6 +76,21 @@ pub fn add(user: User, edit tx: Tx, trip: Trip, report_id: Id<Reports>, new: [Ne
     paid_with: line.paid_with,
     bill: json.AsText(copy line.bill),
   }))
+
+  pairing.refresh(edit tx, new.map(line => Group {
+    employee_id: trip.employee_id,
+    amount: line.amount,
+  }))
+}
+
+// Takes a report's lines out of matching, and frees their charges.
+pub fn void(user: User, edit tx: Tx, report_id: Id<Reports>) {
+  groups = tx.execute_all<Group>("""
+    update {access.lines(user)} set status = null, charge_id = null
+    where report_id = {report_id} returning employee_id, amount
+    """)
+
+  pairing.refresh(edit tx, groups)
 }
 
 pub fn of_report(user: User, edit tx: Tx, report_id: Id<Reports>) -> List<Line> {

@@ -17,15 +17,16 @@ import ./meals { MealDay }
 import ./trips
 
 pub fn add_routes(edit router: http.Router<Text>) {
-  router.with(http.Options { max_body: 1 << 20 }, group => {
+  // These pair lines with charges again, which can take a while.
+  router.with(http.Options { max_body: 1 << 20, cpu: 10s }, group => {
     group.change("POST /trips/:id/reports", file)
+    group.change("POST /reports/:id/reject", reject)
+    group.change("POST /reports/:id/withdraw", withdraw)
   })
 
   router.query("GET /reports", list_reports)
   router.query("GET /reports/:id", show)
   router.change("POST /reports/:id/approve", approve)
-  router.change("POST /reports/:id/reject", reject)
-  router.change("POST /reports/:id/withdraw", withdraw)
 }
 
 const max_reports_per_trip = 100
@@ -111,7 +112,11 @@ fn set_status(user: User, edit tx: Tx, report: Report, status: Status) -> Report
 
   decided = Report { ..copy report, status, decided_by: user.id }
   tx.save(access.reports(user), report, decided)
-  if status is :rejected | :withdrawn { meal_days.void(user, edit tx, report.id) }
+  if status is :rejected | :withdrawn {
+    lines.void(user, edit tx, report.id)
+    meal_days.void(user, edit tx, report.id)
+  }
+
   decided
 }
 

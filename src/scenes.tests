@@ -115,6 +115,18 @@ pub fn Office.upload(self, rows: [Text]) -> Reply {
   @fay.client.post("/charges", csv_header + rows.join(""), :text)
 }
 
+// Returns the status of each of a report's lines.
+pub fn Office.statuses(self, report: Int) -> List<Text> {
+  reply = @fay.get("/reports/{report}")
+  List.filled_by(reply.int_at("lines.size"), at => reply.text_at("lines.{at}.status"))
+}
+
+// Returns the references of the unexplained charges.
+pub fn Office.unexplained(self) -> List<Text> {
+  reply = @fay.get("/charges/unexplained")
+  List.filled_by(reply.int_at("items.size"), at => reply.text_at("items.{at}.reference"))
+}
+
 // Whether the database itself refuses a statement that no route should ever send.
 pub fn database_refuses(statement: sql.Statement) -> Bool {
   with db.Pool = db.new_pool(), db.Db = test_db.of_scene() {
