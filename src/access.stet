@@ -43,7 +43,7 @@ pub fn sign_in(request: http.SignInRequest, admin_token: keys.Key) -> auth.SignI
 }
 
 // Anyone who's signed in, with the role that they have in this transaction.
-pub check User { pub readonly id: Int, is_finance: Bool }
+pub check User { pub readonly id: Int, pub readonly is_finance: Bool }
 
 pub User is verbs.Caller<Text> {
   checks = ["signed in"]
@@ -178,6 +178,12 @@ pub fn charges(user: User) -> sql.Writable<Charges, sql.Everyone> {
   if user.is_finance { Charges.rows() } else { Charges.rows().where("employee_id = {user.id}") }
 }
 
+pub type Rulings {}
+Rulings is tables.Shared { name = "ruled_out" }
+
+pub fn rulings(_: Finance) -> sql.Writable<Rulings, sql.Everyone> { Rulings.rows() }
+
 // Pairing sees every row, whoever set it off. package.stet lets only pairing.stet call these.
 pub fn all_lines() -> sql.Writable<Lines, sql.Everyone> { Lines.rows() }
 pub fn all_charges() -> sql.Writable<Charges, sql.Everyone> { Charges.rows() }
+pub fn all_rulings() -> sql.Rows<Rulings> { Rulings.rows().read_only() }

@@ -134,5 +134,19 @@ pub Migrations is db.Schema {
           add noted_by bigint references account check (noted_by <> employee_id)
         """,
     ),
+    db.step(
+      "record_choices",
+      """
+        alter table line
+          add chosen_by bigint references account,
+          add check (chosen_by is null or charge_id is not null);
+        create table ruled_out (
+          employee_id bigint not null references account,
+          line_id bigint not null references line,
+          charge_id bigint not null references charge,
+          decided_by bigint not null references account check (decided_by <> employee_id),
+          primary key (line_id, charge_id))
+        """,
+    ),
   ]
 }

@@ -44,6 +44,7 @@ pub data Line is Json, Row {
   bill: json.AsText<List<hotel.Item>>,
   status: matching.Status?,  // none once its report is rejected or withdrawn
   charge_id: Int?,
+  chosen_by: Int?,
 }
 
 data NewRow is Row {
@@ -86,7 +87,7 @@ pub fn add(user: User, edit tx: Tx, trip: Trip, report_id: Id<Reports>, new: [Ne
 // Takes a report's lines out of matching, and frees their charges.
 pub fn void(user: User, edit tx: Tx, report_id: Id<Reports>) {
   groups = tx.execute_all<Group>("""
-    update {access.lines(user)} set status = null, charge_id = null
+    update {access.lines(user)} set status = null, charge_id = null, chosen_by = null
     where report_id = {report_id} returning employee_id, amount
     """)
 

@@ -11,6 +11,7 @@ import server/http
 import ./access { Role }
 import ./accounts
 import ./database
+import ./choices
 import ./charges
 import ./reports
 import ./trips
@@ -20,6 +21,7 @@ fn add_routes(edit router: http.Router<Text>) {
   trips.add_routes(edit router)
   reports.add_routes(edit router)
   charges.add_routes(edit router)
+  choices.add_routes(edit router)
   router.health("/healthz", () => true)
 }
 

@@ -1,5 +1,6 @@
 // Keeps the stored pairs of lines and charges up to date. Every change to a line or a charge ends
 // by calling `refresh` in the same transaction.
+import error
 import json
 import sql { Row }
 import server/db { Tx }
@@ -22,6 +23,8 @@ data StoredLine is Row {
   merchant: Text,
   paid_with: PaidWith,
   bill: json.AsText<List<hotel.Item>>,
+  chosen_by: Int?,
+  ruled_out: List<Int>,
 }
 
 data StoredCharge is Row { id: Int, group: Group, day: Day, merchant: Text }
@@ -39,11 +42,23 @@ fn StoredLine.to_match(self) -> matching.Line {
     last_day,
     merchant: Name(@merchant),
     is_claimed_as_card: @paid_with is :company_card,
+    is_chosen: @chosen_by is not none,
+    ruled_out: @ruled_out,
   }
 }
 
-fn StoredCharge.to_match(self) -> matching.Charge {
-  matching.Charge { id: @id, amount: @group.amount, day: @day, merchant: Name(@merchant) }
+fn StoredLine.chosen_charge(self) -> Int? {
+  if @chosen_by is none { none } else { @pairing.charge_id }
+}
+
+fn StoredCharge.to_match(self, is_chosen: Bool = false) -> matching.Charge {
+  matching.Charge {
+    id: @id,
+    amount: @group.amount,
+    day: @day,
+    merchant: Name(@merchant),
+    is_chosen,
+  }
 }
 
 type InGroups {}
@@ -53,28 +68,46 @@ fn in_groups(groups: [Group]) -> sql.Fragment<InGroups> {
   "(employee_id, amount) in (select * from unnest({employees}::bigint[], {amounts}::numeric[]))"
 }
 
+fn live_lines(edit tx: Tx, groups: [Group]) -> List<StoredLine> {
+  tx.all<StoredLine>("""
+    select *, array(select charge_id from {access.all_rulings()} where line_id = line.id) as ruled_out
+    from {access.all_lines()} where status is not null and {in_groups(groups)}
+    """)
+}
+
+fn charges_in(edit tx: Tx, groups: [Group]) -> List<StoredCharge> {
+  tx.all<StoredCharge>("select * from {access.all_charges()} where {in_groups(groups)}")
+}
+
 // Pairs these groups again from the start, so that a late charge can undo an automatic pair.
 pub fn refresh(edit tx: Tx, groups: [Group]) {
-  lines_by_group = tx.all<StoredLine>(
-    "select * from {access.all_lines()} where status is not null and {in_groups(groups)}"
-  ).group_by(line => line.group)
-
-  charges_by_group = tx.all<StoredCharge>(
-    "select * from {access.all_charges()} where {in_groups(lines_by_group.keys())}"
-  ).group_by(charge => charge.group)
-
+  lines_by_group = live_lines(edit tx, groups).group_by(line => line.group)
+  charges_by_group = charges_in(edit tx, lines_by_group.keys()).group_by(charge => charge.group)
   for group, stored in lines_by_group {
     refresh_group(edit tx, stored, charges_by_group.get(group) else [])
   }
 }
 
 fn refresh_group(edit tx: Tx, stored: [StoredLine], charges: [StoredCharge]) {
-  outcomes =
-    matching.pair(stored.map(line => line.to_match()), charges.map(charge => charge.to_match()))
+  chosen = Set.of(stored.filter_map(line => line.chosen_charge()))
+  outcomes = matching.pair(
+    stored.map(line => line.to_match()),
+    charges.map(charge => charge.to_match(is_chosen: chosen.has(charge.id))),
+  )
+
   for at, outcome in outcomes {
     before = stored[at].pairing
-    charge_id = outcome.charge.map(position => charges[position].id)
+    charge_id = stored[at].chosen_charge() else outcome.charge.map(position => charges[position].id)
     after = Pairing { ..before, status: outcome.status, charge_id }
     if after != before { tx.save(access.all_lines(), before, after) }
   }
+}
+
+// Returns the ids of the charges that could be for a live line, whatever their merchants.
+pub fn candidates(edit tx: Tx, line_id: Int, group: Group) -> List<Int> {
+  in_group = live_lines(edit tx, [group])
+  line = error.found(in_group.first_where(each => each.pairing.id == line_id)).to_match()
+  charges_in(edit tx, [group])
+    .filter(charge => matching.is_near(line, charge.to_match()))
+    .map(charge => charge.id)
 }

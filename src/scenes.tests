@@ -127,6 +127,23 @@ pub fn Office.unexplained(self) -> List<Text> {
   List.filled_by(reply.int_at("items.size"), at => reply.text_at("items.{at}.reference"))
 }
 
+pub fn Office.charge_id(self, reference: Str) -> Int {
+  reply = @fay.get("/charges")
+  for at in 0..reply.int_at("items.size") {
+    if reply.text_at("items.{at}.reference") == reference { return reply.int_at("items.{at}.id") }
+  }
+
+  panic("that charge wasn't uploaded")
+}
+
+pub fn Person.choose(self, line_id: Int, charge_id: Int) -> Reply {
+  @client.put("/lines/{line_id}/choice", json.object().put("charge_id", charge_id).finish())
+}
+
+pub fn Person.rule_out(self, line_id: Int, charge_id: Int) -> Reply {
+  @post("/lines/{line_id}/rule-out", json.object().put("charge_id", charge_id).finish())
+}
+
 // Whether the database itself refuses a statement that no route should ever send.
 pub fn database_refuses(statement: sql.Statement) -> Bool {
   with db.Pool = db.new_pool(), db.Db = test_db.of_scene() {

@@ -1,0 +1,132 @@
+// What a person decides when matching can't: which charge paid for a line, or that one didn't.
+import error
+import json { Json }
+import sql { Row }
+import server/db { Page, Tx }
+import server/http
+import server/owned
+import server/row_ids { Id }
+import server/verbs { Verbs }
+import ./access { Finance, Lines, User }
+import ./charges { Charge }
+import ./lines { Line }
+import ./matching { Status }
+import ./pairing { Group }
+
+pub fn add_routes(edit router: http.Router<Text>) {
+  // These pair lines with charges again, which can take a while.
+  router.with(http.Options { cpu: 10s }, group => {
+    group.query("GET /lines/:id/candidates", list_candidates)
+    group.change("PUT /lines/:id/choice", choose)
+    group.change("DELETE /lines/:id/choice", undo_choice)
+    group.change("POST /lines/:id/rule-out", rule_out)
+  })
+}
+
+data Choice is Row {
+  id: Id<Lines>,
+  group: Group,
+  status: Status?,
+  charge_id: Int?,
+  chosen_by: Int?,
+}
+
+data WhichCharge is Json { charge_id: Int }
+
+// A manager doesn't see charges, so this is for the traveler and finance.
+fn find(user: User, edit tx: Tx, id: Id<Lines>) -> Choice {
+  line = error.found(tx.find<Choice>(access.lines(user), id))
+  if not user.is_finance { user.must_be(line.group.employee_id) }
+  if line.status is none {
+    fail error.conflict("the line's report was rejected or withdrawn", code: "void_line")
+  }
+
+  line
+}
+
+// On their own lines, someone in finance is a traveler like any other.
+fn is_traveler(user: User, line: Choice) -> Bool { user.id == line.group.employee_id }
+
+fn must_be_able_to_change(user: User, line: Choice) {
+  if is_traveler(user, line) and line.chosen_by is some(chooser) and chooser != user.id {
+    fail error.forbidden("finance chose this line's charge", code: "chosen_by_finance")
+  }
+}
+
+fn must_be_in_group(user: User, edit tx: Tx, line: Choice, charge_id: Int) {
+  charge = error.found(tx.find<Charge>(access.charges(user), charge_id))
+  if charge.employee_id != line.group.employee_id or charge.amount != line.group.amount {
+    fail error.conflict("the charge has another amount or cardholder", code: "does_not_fit")
+  }
+}
+
+// The line's status is provisional until `refresh` has run.
+fn save(user: User, edit tx: Tx, before: Choice, after: Choice) -> Line {
+  tx.save(access.lines(user), before, after)
+  pairing.refresh(edit tx, [before.group])
+  error.found(tx.find<Line>(access.lines(user), before.id))
+}
+
+fn Choice.undone(self) -> Choice {
+  Choice { ..copy self, status: :needs_choice, charge_id: none, chosen_by: none }
+}
+
+fn list_candidates(
+  user: User,
+  edit tx: Tx,
+  id: Id<Lines>,
+  paging: owned.Wanted<100>,
+) -> Page<Charge> {
+  ids = pairing.candidates(edit tx, id.value, find(user, edit tx, id).group)
+  tx.page<Charge>(access.charges(user).where("id = any({ids})"), "id", paging.page())
+}
+
+// The traveler chooses among the candidates. Finance can also choose a charge of any other date.
+fn choose(user: User, edit tx: Tx, id: Id<Lines>, which: WhichCharge) -> Line {
+  line = find(user, edit tx, id)
+  charge_id = which.charge_id
+  must_be_able_to_change(user, line)
+  must_be_in_group(user, edit tx, line, charge_id)
+  if is_traveler(user, line)
+      and not pairing.candidates(edit tx, id.value, line.group).has(charge_id) {
+    fail error.conflict("the charge isn't one of the line's candidates", code: "does_not_fit")
+  }
+
+  rival = tx.one<Int>("""
+    select id from {access.lines(user)}
+    where charge_id = {charge_id} and chosen_by is not null and id <> {id}
+    """)
+
+  if rival is some(other) {
+    fail error.conflict("the charge was chosen for line {other}", code: "charge_taken")
+  }
+
+  save(user, edit tx, line, Choice { ..copy line, status: :paired, charge_id, chosen_by: user.id })
+}
+
+fn undo_choice(user: User, edit tx: Tx, id: Id<Lines>) -> Line {
+  line = find(user, edit tx, id)
+  must_be_able_to_change(user, line)
+  save(user, edit tx, line, if line.chosen_by is none { line } else { line.undone() })
+}
+
+// This can get a line reimbursed, so it's never up to the traveler.
+fn rule_out(finance: Finance, edit tx: Tx, id: Id<Lines>, which: WhichCharge) -> Line {
+  user = finance.user
+  line = find(user, edit tx, id)
+  user.must_not_be(line.group.employee_id)
+  must_be_in_group(user, edit tx, line, which.charge_id)
+
+  tx.execute("""
+    insert into {access.rulings(finance)} (employee_id, line_id, charge_id, decided_by)
+    values ({line.group.employee_id}, {id}, {which.charge_id}, {user.id})
+    on conflict (line_id, charge_id) do nothing
+    """)
+
+  save(
+    user,
+    edit tx,
+    line,
+    if line.charge_id == some(which.charge_id) { line.undone() } else { line },
+  )
+}
