@@ -1,0 +1,229 @@
+// Works out who owes whom for one trip.
+import format
+import json { Json }
+import ./hotel { Nights }
+import ./matching { Status }
+import ./meals { MealDay }
+import ./terms { Category, Money, Price, Terms }
+
+pub data Line {
+  id: Int,
+  category: Category,
+  amount: Price,
+  bill: List<hotel.Item>,
+  is_claimed_as_card: Bool,
+  status: Status,
+}
+
+pub type Payer = card | employee | undecided
+pub Payer is Json
+
+// A charge overrules what the employee said, but the lack of one doesn't.
+table payer(status: Status, is_claimed_as_card: Bool) -> Payer {
+  :paired or :awaiting_charge | _     => :card
+  _                           | true  => :card
+  :needs_choice               | false => :undecided
+  :out_of_pocket              | false => :employee
+}
+
+// A line's allowed and personal parts, before its category's limit.
+pub data Split is Json {
+  line_id: Int,
+  category: Category,
+  payer: Payer,
+  amount: Money,
+  allowed: Money,
+  personal: Money,
+} where 0 <= allowed <= amount, personal == amount - allowed
+
+fn split(line: Line, edit nights: Nights) -> Split {
+  claim result.line_id == line.id
+    and result.category == line.category
+    and result.amount == line.amount
+  claim (result.payer is :employee) == is_out_of_pocket(line)
+
+  allowed: Money = match line.category {
+    :lodging => nights.allow_bill(line.bill)
+    :meals | :personal => 0
+    :airfare | :ground | :fees | :other => line.amount
+  }
+
+  Split {
+    line_id: line.id,
+    category: line.category,
+    payer: payer(line.status, line.is_claimed_as_card),
+    amount: line.amount,
+    allowed,
+    personal: line.amount - allowed,
+  }
+}
+
+pub data CategoryTotal is Json {
+  category: Category,
+  limit: Money,
+  claimed: Money,
+  company_share: Money,
+  employee_share: Money,  // what's personal or over the limit
+  on_hold: Money,         // what the card may or may not have paid for
+  reimbursed: Money,
+  owed_for_card: Money,  // the employee's share of what the card paid for
+}
+
+spec fn paid_by(splits: [Split], category: Category, who: Payer) -> Money {
+  splits.sum(each => if each.category == category and each.payer == who { each.amount } else { 0 })
+}
+
+spec fn allowed_of(splits: [Split], category: Category, who: Payer) -> Money {
+  splits.sum(each => if each.category == category and each.payer == who { each.allowed } else { 0 })
+}
+
+spec fn is_fair(total: CategoryTotal, splits: [Split]) -> Bool {
+  by_card = paid_by(splits, total.category, :card)
+  by_employee = paid_by(splits, total.category, :employee)
+  allowed =
+    allowed_of(splits, total.category, :card) + allowed_of(splits, total.category, :employee)
+
+  total.company_share == min(allowed, total.limit)
+    and total.on_hold == paid_by(splits, total.category, :undecided)
+    and total.claimed == by_card + by_employee + total.on_hold
+    and total.company_share + total.employee_share + total.on_hold == total.claimed
+    // Once it's settled, the company has spent exactly its share.
+    and by_card - total.owed_for_card + total.reimbursed == total.company_share
+    and 0 <= total.reimbursed <= by_employee
+    and 0 <= total.owed_for_card <= by_card
+}
+
+fn total_category(category: Category, limit: Money, splits: [Split]) -> CategoryTotal {
+  require limit >= 0
+  claim result.category == category and result.limit == limit
+  claim is_fair(result, splits)
+
+  var by_card: Money = 0, by_employee: Money = 0, on_hold: Money = 0
+  var card_allowed: Money = 0, employee_allowed: Money = 0
+  for at, each in splits {
+    invariant by_card == paid_by(splits[..at], category, :card)
+    invariant by_employee == paid_by(splits[..at], category, :employee)
+    invariant on_hold == paid_by(splits[..at], category, :undecided)
+    invariant card_allowed == allowed_of(splits[..at], category, :card)
+    invariant employee_allowed == allowed_of(splits[..at], category, :employee)
+    invariant 0 <= card_allowed <= by_card and 0 <= employee_allowed <= by_employee
+
+    if each.category != category { continue }
+    match each.payer {
+      :card => {
+        by_card += each.amount
+        card_allowed += each.allowed
+      }
+      :employee => {
+        by_employee += each.amount
+        employee_allowed += each.allowed
+      }
+      :undecided => on_hold += each.amount
+    }
+  }
+
+  // Card payments use the limit first, since that money has already left the company.
+  card_share = min(card_allowed, limit)
+  reimbursed = min(employee_allowed, limit - card_share)
+  CategoryTotal {
+    category,
+    limit,
+    claimed: by_card + by_employee + on_hold,
+    company_share: card_share + reimbursed,
+    employee_share: by_card + by_employee - card_share - reimbursed,
+    on_hold,
+    reimbursed,
+    owed_for_card: by_card - card_share,
+  }
+}
+
+pub data Allowance is Json { claimed: format.Flat<MealDay>, amount: Money }
+
+pub type Party = company | employee | nobody
+pub Party is Json
+
+pub data Statement is Json {
+  lines: List<Split>,
+  categories: List<CategoryTotal>,
+  meal_days: List<Allowance>,
+  reimbursed: Money,
+  meal_allowance: Money,
+  owed_for_card: Money,
+  already_paid: Money,  // advances and earlier settlements, less what the employee has paid back
+  balance: Money,       // what the company owes the employee, so it's negative if the employee owes
+  owed_by: Party,
+}
+
+spec fn is_out_of_pocket(line: Line) -> Bool {
+  line.status is :out_of_pocket and not line.is_claimed_as_card
+}
+
+spec fn out_of_pocket(lines: [Line]) -> Money {
+  lines.sum(line => if is_out_of_pocket(line) { line.amount } else { 0 })
+}
+
+spec fn paid_by_employee(splits: [Split]) -> Money {
+  Category.all.sum(category => paid_by(splits, category, :employee))
+}
+
+pub fn work_out(terms: Terms, lines: [Line], days: [MealDay], already_paid: Money) -> Statement {
+  // Each line counts once, and as the employee's only if no charge is in question.
+  claim result.lines.size == lines.size
+  claim every at in 0..lines.size {
+    result.lines[at].amount == lines[at].amount
+      and result.lines[at].category == lines[at].category
+      and (lines[at].category is :lodging | :meals | :personal or result.lines[at].personal == 0)
+      and (result.lines[at].payer is :employee) == is_out_of_pocket(lines[at])
+  }
+
+  // Without looking at any category: nothing that the card may have paid for is paid back.
+  claim result.reimbursed <= out_of_pocket(lines)
+  claim result.reimbursed == result.categories.sum(total => total.reimbursed)
+
+  claim result.categories.map(total => total.category) == Category.all
+  claim every total in result.categories {
+    total.limit == terms.limits.of(total.category) and is_fair(total, result.lines)
+  }
+
+  claim result.balance
+    == result.categories.sum(total => total.reimbursed)
+      - result.categories.sum(total => total.owed_for_card)
+      + days.sum(day => meals.allowance(terms.daily_meal_allowance, day.provided))
+      - already_paid
+
+  var nights = Nights(terms), splits = List<Split>()
+  for at, line in lines {
+    invariant paid_by_employee(splits) == out_of_pocket(lines[..at])
+
+    splits.push(split(line, edit nights))
+  }
+
+  categories = Category.all.map(each => total_category(each, terms.limits.of(each), splits))
+  meal_days = days.map(day => Allowance {
+    claimed: format.Flat(copy day),
+    amount: meals.allowance(terms.daily_meal_allowance, day.provided),
+  })
+
+  reimbursed = categories.sum(total => total.reimbursed)
+  prove every at in 0..Category.all.size {
+    categories[at].reimbursed <= paid_by(splits, Category.all[at], :employee)
+  }
+
+  prove reimbursed <= paid_by_employee(splits)
+  prove paid_by_employee(splits) == out_of_pocket(lines)
+
+  owed_for_card = categories.sum(total => total.owed_for_card)
+  meal_allowance = meal_days.sum(day => day.amount)
+  balance = reimbursed + meal_allowance - owed_for_card - already_paid
+  Statement {
+    lines: splits,
+    categories,
+    meal_days,
+    reimbursed,
+    meal_allowance,
+    owed_for_card,
+    already_paid,
+    balance,
+    owed_by: if balance > 0 { :company } else if balance < 0 { :employee } else { :nobody },
+  }
+}
