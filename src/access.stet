@@ -178,6 +178,12 @@ pub fn charges(user: User) -> sql.Writable<Charges, sql.Everyone> {
   if user.is_finance { Charges.rows() } else { Charges.rows().where("employee_id = {user.id}") }
 }
 
+pub type Payments {}
+Payments is tables.Shared { name = "payment" }
+
+pub fn payments(user: User) -> sql.Rows<Payments> { seen_by(user, Payments.rows()).read_only() }
+pub fn payments_to_record(_: Finance) -> sql.Writable<Payments, sql.Everyone> { Payments.rows() }
+
 pub type Rulings {}
 Rulings is tables.Shared { name = "ruled_out" }
 

@@ -148,5 +148,22 @@ pub Migrations is db.Schema {
           primary key (line_id, charge_id))
         """,
     ),
+    db.step(
+      "create_payment",
+      """
+        create table payment (
+          id bigserial primary key,
+          employee_id bigint not null,
+          trip_id bigint not null,
+          kind text not null,
+          amount numeric(18, 2) not null,
+          recorded_by bigint not null references account check (recorded_by <> employee_id),
+          recorded_at timestamptz not null default now(),
+          foreign key (employee_id, trip_id) references trip (employee_id, id));
+        create index payment_by_trip on payment (trip_id)
+        """,
+    ),
+    db_rules.on_update("payment_never_changes", "payment", "false"),
+    db_rules.on_delete("payment_is_never_deleted", "payment", "false"),
   ]
 }

@@ -11,6 +11,7 @@ import server/http
 import ./access { Role }
 import ./accounts
 import ./database
+import ./payments
 import ./choices
 import ./charges
 import ./reports
@@ -22,6 +23,7 @@ fn add_routes(edit router: http.Router<Text>) {
   reports.add_routes(edit router)
   charges.add_routes(edit router)
   choices.add_routes(edit router)
+  payments.add_routes(edit router)
   router.health("/healthz", () => true)
 }
 

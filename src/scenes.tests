@@ -144,6 +144,10 @@ pub fn Person.rule_out(self, line_id: Int, charge_id: Int) -> Reply {
   @post("/lines/{line_id}/rule-out", json.object().put("charge_id", charge_id).finish())
 }
 
+pub fn Person.advance(self, trip: Int, amount: Str) -> Reply {
+  @post("/trips/{trip}/advances", "\{\"amount\":{amount}}")
+}
+
 // Whether the database itself refuses a statement that no route should ever send.
 pub fn database_refuses(statement: sql.Statement) -> Bool {
   with db.Pool = db.new_pool(), db.Db = test_db.of_scene() {

@@ -57,6 +57,12 @@ pub data Terms {
 pub Terms is Json
 pub Terms is Row
 
+// The most that the trip can cost the company.
+pub fn Terms.budget(self) -> Money {
+  days = time.days_between(@first_day, @last_day) + 1
+  Category.all.sum(category => @limits.of(category)) + @daily_meal_allowance * days
+}
+
 pub fn Terms.has_day(self, day: Date) -> Bool { @first_day <= day and day <= @last_day }
 
 // A night goes by the day that it begins on, and the traveler is home for the last day's.

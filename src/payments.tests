@@ -1,0 +1,54 @@
+import keys
+import tasks
+import server/scenarios
+import server/test_db
+import ./scenes { Person, database_refuses, refusal, with_office }
+
+with scenarios
+with Keys, keys.KeyChecks = scenes.test_keys()
+
+// The limits add up to 1,200, and four days' meals to 240.
+test "finance advances up to the budget of an approved trip" {
+  with_office(office => {
+    requested = office.ann.request_trip().int_at("id")
+    expect refusal(office.fay.advance(requested, "10")) == "409 not_approved"
+
+    trip = office.trip()
+    expect office.max.advance(trip, "10").status() == 403
+    expect office.fay.advance(trip, "-10").status() == 400
+    expect office.fay.advance(trip, "1000").text_at("kind") == "advance"
+    expect refusal(office.fay.advance(trip, "440.01")) == "409 over_budget"
+    expect office.fay.advance(trip, "440").status() == 201
+    expect database_refuses("update payment set amount = 1")
+    expect database_refuses("delete from payment")
+  })
+}
+
+test "nobody gives themselves an advance" {
+  with_office(office => {
+    trip = office.fay.request_trip().int_at("id")
+    _ = scenes.admin().post("/trips/{trip}/approve", `{}`)
+    expect refusal(office.fay.advance(trip, "10")) == "403 own_expenses"
+  })
+}
+
+test "two advances at once can't pass the budget together" {
+  with_office(office => {
+    trip = office.trip()
+    expect tasks.map_index(2, _ => office.fay.advance(trip, "1000").status()).sorted() == [201, 409]
+  })
+}
+
+test "a retry doesn't record an advance twice, even if a reply is lost" {
+  with_office(office => {
+    trip = office.trip()
+    fay = Person {
+      id: office.fay.id,
+      client: office.fay.client.with_header("idempotency-key", "k"),
+    }
+
+    _ = simulate(only: [:lost_reply], () => fay.advance(trip, "100"))
+    expect fay.advance(trip, "100").status() == 201
+    expect test_db.rows("select id from payment").size == 1
+  })
+}
