@@ -7,5 +7,5 @@ limits src/main.stet
 
   // One file says which rows a statement can reach. Plain SQL can reach any.
   only src/access may use server/tables
-  only src/pairing may use src/access.all_lines, src/access.all_charges, src/access.all_rulings
+  only src/pairing may use src/access.all_lines, src/access.all_charges, src/access.all_rulings, src/access.all_trips
   nobody may use db.unchecked

@@ -193,3 +193,4 @@ pub fn rulings(_: Finance) -> sql.Writable<Rulings, sql.Everyone> { Rulings.rows
 pub fn all_lines() -> sql.Writable<Lines, sql.Everyone> { Lines.rows() }
 pub fn all_charges() -> sql.Writable<Charges, sql.Everyone> { Charges.rows() }
 pub fn all_rulings() -> sql.Rows<Rulings> { Rulings.rows().read_only() }
+pub fn all_trips() -> sql.Writable<Trips, sql.Everyone> { Trips.rows() }

@@ -12,6 +12,7 @@ import ./charges { Charge }
 import ./lines { Line }
 import ./matching { Status }
 import ./pairing { Group }
+import ./trips
 
 pub fn add_routes(edit router: http.Router<Text>) {
   // These pair lines with charges again, which can take a while.
@@ -25,6 +26,7 @@ pub fn add_routes(edit router: http.Router<Text>) {
 
 data Choice is Row {
   id: Id<Lines>,
+  trip_id: Int,
   group: Group,
   status: Status?,
   charge_id: Int?,
@@ -63,6 +65,7 @@ fn must_be_in_group(user: User, edit tx: Tx, line: Choice, charge_id: Int) {
 // The line's status is provisional until `refresh` has run.
 fn save(user: User, edit tx: Tx, before: Choice, after: Choice) -> Line {
   tx.save(access.lines(user), before, after)
+  if after.status != before.status { trips.reopen(edit tx, access.trips(user), [before.trip_id]) }
   pairing.refresh(edit tx, [before.group])
   error.found(tx.find<Line>(access.lines(user), before.id))
 }

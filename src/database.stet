@@ -165,5 +165,6 @@ pub Migrations is db.Schema {
     ),
     db_rules.on_update("payment_never_changes", "payment", "false"),
     db_rules.on_delete("payment_is_never_deleted", "payment", "false"),
+    db_rules.on_update("settled_report_is_final", "report", "old.status <> 'settled'"),
   ]
 }

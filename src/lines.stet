@@ -9,6 +9,7 @@ import ./access { Lines, Reports, User }
 import ./hotel
 import ./matching
 import ./pairing { Group }
+import ./statement
 import ./terms { Category, Day, Price }
 import ./trips { Trip }
 
@@ -96,4 +97,17 @@ pub fn void(user: User, edit tx: Tx, report_id: Id<Reports>) {
 
 pub fn of_report(user: User, edit tx: Tx, report_id: Id<Reports>) -> List<Line> {
   tx.all<Line>("select * from {access.lines(user)} where report_id = {report_id} order by id")
+}
+
+// Returns the lines of the trip's reports, but for those that were rejected or withdrawn.
+pub fn to_settle(user: User, edit tx: Tx, trip: Trip) -> List<statement.Line> {
+  filed = tx.all<Line>("select * from {access.lines(user)} where trip_id = {trip.id} order by id")
+  filed.filter_map(line => line.status.map(status => statement.Line {
+    id: line.id.value,
+    category: line.category,
+    amount: line.amount,
+    bill: line.bill.value,
+    is_claimed_as_card: line.paid_with is :company_card,
+    status,
+  }))
 }

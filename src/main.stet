@@ -11,6 +11,7 @@ import server/http
 import ./access { Role }
 import ./accounts
 import ./database
+import ./settlements
 import ./payments
 import ./choices
 import ./charges
@@ -24,6 +25,7 @@ fn add_routes(edit router: http.Router<Text>) {
   charges.add_routes(edit router)
   choices.add_routes(edit router)
   payments.add_routes(edit router)
+  settlements.add_routes(edit router)
   router.health("/healthz", () => true)
 }
 

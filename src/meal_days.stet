@@ -56,3 +56,9 @@ pub fn of_report(user: User, edit tx: Tx, report_id: Id<Reports>) -> List<MealDa
     "select * from {access.meal_days(user)} where report_id = {report_id} order by day"
   )
 }
+
+pub fn of_trip(user: User, edit tx: Tx, trip: Trip) -> List<MealDay> {
+  tx.all<MealDay>(
+    "select * from {access.meal_days(user)} where trip_id = {trip.id} and not is_void order by day"
+  )
+}

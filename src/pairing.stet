@@ -10,6 +10,7 @@ import ./lines { PaidWith }
 import ./matching { Status }
 import ./merchants { Name }
 import ./terms { Day, Money }
+import ./trips
 
 // Only lines and charges of the same employee and amount can affect each other.
 pub data Group is Row { employee_id: Int, amount: Money }
@@ -18,6 +19,7 @@ data Pairing is Row { id: Int, status: Status?, charge_id: Int? }
 
 data StoredLine is Row {
   pairing: Pairing,
+  trip_id: Int,
   group: Group,
   day: Day,
   merchant: Text,
@@ -100,6 +102,9 @@ fn refresh_group(edit tx: Tx, stored: [StoredLine], charges: [StoredCharge]) {
     charge_id = stored[at].chosen_charge() else outcome.charge.map(position => charges[position].id)
     after = Pairing { ..before, status: outcome.status, charge_id }
     if after != before { tx.save(access.all_lines(), before, after) }
+    if after.status != before.status {
+      trips.reopen(edit tx, access.all_trips(), [stored[at].trip_id])
+    }
   }
 }
 

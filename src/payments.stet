@@ -50,5 +50,6 @@ fn add_advance(finance: Finance, edit tx: Tx, id: Id<Trips>, new: Advance) -> Cr
     fail error.conflict("the advances would be more than the trip's budget", code: "over_budget")
   }
 
+  trips.reopen(edit tx, access.trips(finance.user), [id.value])
   Created(record(finance, edit tx, trip, :advance, new.amount))
 }

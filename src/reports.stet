@@ -10,11 +10,11 @@ import server/owned
 import server/row
 import server/row_ids { Id }
 import server/verbs { Verbs }
-import ./access { Reports, Trips, User }
+import ./access { Finance, Reports, Trips, User }
 import ./lines { Line, NewLine }
 import ./meal_days
 import ./meals { MealDay }
-import ./trips
+import ./trips { Trip }
 
 pub fn add_routes(edit router: http.Router<Text>) {
   // These pair lines with charges again, which can take a while.
@@ -31,7 +31,7 @@ pub fn add_routes(edit router: http.Router<Text>) {
 
 const max_reports_per_trip = 100
 
-pub type Status = submitted | approved | rejected | withdrawn
+pub type Status = submitted | approved | settled | rejected | withdrawn
 pub Status is Json
 pub Status is Row
 
@@ -95,10 +95,12 @@ fn file(user: User, edit tx: Tx, id: Id<Trips>, new: NewReport) -> Created<Filed
 
   lines.add(user, edit tx, trip, report.id, new.lines)
   meal_days.add(user, edit tx, trip, report.id, new.meal_days)
+  trips.reopen(edit tx, access.trips(user), [id.value])
   Created(show(user, edit tx, report.id))
 }
 
-// Finance can still reject a report that a manager has approved.
+// Finance can still reject a report that a manager has approved. Once it's settled it's final, or
+// its meal days could be paid again on another trip.
 table may_become(from: Status, to: Status) -> Bool {
   :submitted | :approved or :rejected or :withdrawn => true
   :approved  | :rejected or :withdrawn              => true
@@ -136,4 +138,18 @@ fn withdraw(user: User, edit tx: Tx, id: Id<Reports>) -> Report {
   report = find(user, edit tx, id)
   user.must_be(report.employee_id)
   set_status(user, edit tx, report, :withdrawn)
+}
+
+pub fn undecided(user: User, edit tx: Tx, trip: Trip) -> List<Int> {
+  tx.all<Int>("""
+    select id from {access.reports(user)}
+    where trip_id = {trip.id} and status = 'submitted' order by id
+    """)
+}
+
+pub fn mark_settled(finance: Finance, edit tx: Tx, trip: Trip) {
+  tx.execute("""
+    update {access.reports(finance.user)} set status = 'settled'
+    where trip_id = {trip.id} and status = 'approved'
+    """)
 }

@@ -148,6 +148,16 @@ pub fn Person.advance(self, trip: Int, amount: Str) -> Reply {
   @post("/trips/{trip}/advances", "\{\"amount\":{amount}}")
 }
 
+pub fn Office.approve(self, filed: Reply) {
+  expect @max.post("/reports/{filed.int_at("id")}/approve").status() == 200
+}
+
+pub fn Office.settlement(self, trip: Int) -> Reply { @ann.get("/trips/{trip}/settlement") }
+
+pub fn Person.settle(self, trip: Int, balance: Str) -> Reply {
+  @post("/trips/{trip}/settle", "\{\"balance\":{balance}}")
+}
+
 // Whether the database itself refuses a statement that no route should ever send.
 pub fn database_refuses(statement: sql.Statement) -> Bool {
   with db.Pool = db.new_pool(), db.Db = test_db.of_scene() {

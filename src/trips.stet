@@ -21,7 +21,8 @@ pub fn add_routes(edit router: http.Router<Text>) {
 
 const max_open_requests = 100
 
-pub type Status = requested | rejected | approved
+// A settled trip is reopened by anything that could change its balance.
+pub type Status = requested | rejected | approved | settled | reopened
 pub Status is Json
 pub Status is Row
 
@@ -43,6 +44,10 @@ pub fn Trip.must_be_approved(self) {
 // A trip that the user may not see gets 404, as if it didn't exist.
 pub fn find(user: User, edit tx: Tx, id: Id<Trips>) -> Trip {
   error.found(tx.find<Trip>(access.trips(user), id))
+}
+
+pub fn reopen(edit tx: Tx, trips: sql.Writable<Trips, sql.Everyone>, ids: [Int]) {
+  tx.execute("update {trips} set status = 'reopened' where id = any({ids}) and status = 'settled'")
 }
 
 type Purpose = Text where 1 <= it.char_count() <= 500
@@ -89,12 +94,16 @@ data Approval is Json { terms: Terms? = none }
 fn approve(user: User, edit tx: Tx, id: Id<Trips>, approval: Approval) -> Trip {
   trip = find(user, edit tx, id)
   user.must_not_be(trip.employee_id)
-  if trip.status is :rejected {
-    fail error.conflict("the trip was rejected", code: "rejected")
-  }
 
   terms = approval.terms else trip.terms
-  approved = Trip { ..copy trip, status: :approved, terms, decided_by: user.id }
+  status: Status = match trip.status {
+    :rejected => fail error.conflict("the trip was rejected", code: "rejected")
+    :requested | :approved => :approved
+    :settled if terms == trip.terms => :settled
+    :settled | :reopened => :reopened
+  }
+
+  approved = Trip { ..copy trip, status, terms, decided_by: user.id }
   tx.save(access.trips(user), trip, approved)
   approved
 }

@@ -1,0 +1,98 @@
+// Shows each trip's settlement, and records that finance has paid or collected it.
+import error
+import format
+import json { Json }
+import server/db { Tx }
+import server/http { Created }
+import server/row_ids { Id }
+import server/verbs { Verbs }
+import ./access { Finance, Trips, User }
+import ./lines
+import ./meal_days
+import ./payments { Payment }
+import ./reports
+import ./statement { Statement }
+import ./terms { Money }
+import ./trips { Trip }
+
+pub fn add_routes(edit router: http.Router<Text>) {
+  router.with(http.Options { cpu: 10s }, group => {
+    group.query("GET /trips/:id/settlement", show)
+    group.change("POST /trips/:id/settle", settle)
+  })
+}
+
+// While any of these is left, the balance is only a forecast.
+data OpenItems is Json {
+  reports_to_approve: List<Int>,
+  lines_needing_choice: List<Int>,
+  lines_awaiting_charge: List<Int>,
+}
+
+fn OpenItems.is_empty(self) -> Bool {
+  @reports_to_approve.is_empty()
+    and @lines_needing_choice.is_empty()
+    and @lines_awaiting_charge.is_empty()
+}
+
+data Settlement is Json {
+  trip_id: Id<Trips>,
+  status: trips.Status,
+  statement: format.Flat<Statement>,
+  payments: List<Payment>,
+  open_items: OpenItems,
+}
+
+// Nothing of a settlement is stored but its payments, so it can't fall behind its lines.
+fn settlement_of(user: User, edit tx: Tx, trip: Trip) -> Settlement {
+  trip.must_be_approved()
+  claimed = lines.to_settle(user, edit tx, trip)
+  days = meal_days.of_trip(user, edit tx, trip)
+  paid = payments.of_trip(user, edit tx, trip)
+  Settlement {
+    trip_id: trip.id,
+    status: trip.status,
+    statement: format.Flat(
+      statement.work_out(trip.terms, claimed, days, paid.sum(each => each.amount))
+    ),
+    payments: paid,
+    open_items: OpenItems {
+      reports_to_approve: reports.undecided(user, edit tx, trip),
+      lines_needing_choice: claimed
+        .filter(line => line.status is :needs_choice)
+        .map(line => line.id),
+      lines_awaiting_charge: claimed
+        .filter(line => line.status is :awaiting_charge)
+        .map(line => line.id),
+    },
+  }
+}
+
+fn show(user: User, edit tx: Tx, id: Id<Trips>) -> Settlement {
+  settlement_of(user, edit tx, trips.find(user, edit tx, id))
+}
+
+// Finance names the balance that it saw, so that a later change can't be settled unseen.
+data Agreed is Json { balance: Money }
+
+fn settle(finance: Finance, edit tx: Tx, id: Id<Trips>, agreed: Agreed) -> Created<Payment> {
+  user = finance.user
+  trip = trips.find(user, edit tx, id)
+  user.must_not_be(trip.employee_id)
+  if trip.status is :settled {
+    fail error.conflict("the trip is settled", code: "already_settled")
+  }
+
+  settlement = settlement_of(user, edit tx, trip)
+  if not settlement.open_items.is_empty() {
+    fail error.conflict("the settlement has open items", code: "open_items")
+  }
+
+  if agreed.balance != settlement.statement.value.balance {
+    fail error.conflict("that isn't the trip's balance", code: "balance_changed")
+  }
+
+  reports.mark_settled(finance, edit tx, trip)
+  tx.save(access.trips(user), trip, Trip { ..copy trip, status: :settled })
+  Created(payments.record(finance, edit tx, trip, :settlement, agreed.balance))
+}
