@@ -91,9 +91,7 @@ pub fn accounts_for_admin(_: Staff<Text>) -> sql.Writable<Accounts, sql.Everyone
   Accounts.rows()
 }
 
-pub fn existing_accounts(_: Finance, edit tx: Tx, ids: [Int]) -> Set<Int> {
-  Set.of(tx.all<Int>("select id from {Accounts.rows()} where id = any({ids})"))
-}
+pub fn accounts_for_finance(_: Finance) -> sql.Rows<Accounts> { Accounts.rows().read_only() }
 
 // Finance sees everyone's rows. Anyone else sees their own, and those of the people they manage.
 fn seen_by<T: sql.Named>(

@@ -1,6 +1,6 @@
 import keys
 import server/scenarios { anonymous }
-import ./scenes { add_person, admin, with_server }
+import ./scenes { add_person, admin, with_office, with_server }
 
 with scenarios
 with Keys, keys.KeyChecks = scenes.test_keys()
@@ -20,5 +20,31 @@ test "a manager has to have an account" {
   with_server(() => {
     reply = admin().post("/accounts", `{"name":"ann","role":"employee","manager_id":99}`)
     expect reply.status() == 400 and reply.text_at("field") == "manager_id"
+  })
+}
+
+test "a manager or a finance clerk who's moved loses sight of others' trips" {
+  with_office(office => {
+    path = "/trips/{office.trip()}"
+    expect office.fay.get("/accounts").int_at("items.2.manager_id") == office.max.id
+    expect office.ann.get("/accounts").status() == 403
+
+    plain = `{"name":"moved","role":"employee"}`
+    expect office.fay.client.put("/accounts/{office.ann.id}", plain).status() == 403
+    for who in [office.ann, office.fay] {
+      expect admin().put("/accounts/{who.id}", plain).status() == 204
+    }
+
+    expect [office.ann, office.max, office.fay].map(who => who.get(path).status())
+      == [200, 404, 404]
+  })
+}
+
+test "the first account stays an admin, and nobody is their own manager" {
+  with_server(() => {
+    expect admin().put("/accounts/1", `{"name":"root","role":"finance"}`).status() == 409
+    expect admin().put("/accounts/1", `{"name":"root","role":"admin","manager_id":1}`).status()
+      == 400
+    expect admin().put("/accounts/9", `{"name":"nobody","role":"admin"}`).status() == 404
   })
 }

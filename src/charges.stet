@@ -88,7 +88,10 @@ data UploadResult is Json { added: Int, already_known: Int }
 // A file is saved whole or not at all.
 fn upload(finance: Finance, edit tx: Tx, body: http.Body) -> UploadResult {
   rows = read_file(body.bytes)
-  accounts = access.existing_accounts(finance, edit tx, rows.map(each => each.employee_id))
+  ids = rows.map(each => each.employee_id)
+  accounts = Set.of(
+    tx.all<Int>("select id from {access.accounts_for_finance(finance)} where id = any({ids})")
+  )
   if rows.find_where(each => not accounts.has(each.employee_id)) is some(at) {
     fail error.bad_request("charge {at + 1} isn't any employee's", code: "unknown_employee")
   }
