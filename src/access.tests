@@ -1,0 +1,56 @@
+import keys
+import server/access_test { Customer }
+import server/scenarios
+import server/test_db
+import ./scenes { Office, add_person, hotel_line, line, meal_day, with_server }
+
+with scenarios
+with Keys, keys.KeyChecks = scenes.test_keys()
+
+// A traveler and their manager, with something for each route to work on.
+fn set_up_team(name: Str) -> Customer {
+  max = add_person("{name} manager")
+  ann = add_person(name, manager_id: max.id)
+  fay = add_person("clerk", "finance")
+  office = Office { ann: copy ann, max: copy max, fay: copy fay }
+
+  _ = max.post("/trips/{ann.request_trip().int_at("id")}/reject")
+  _ = fay.settle(office.trip(), "0")
+  trip = office.trip()
+  _ = ann.file(trip, [hotel_line("90", "own_money", [(1, "room", "90")])])
+  _ = fay.advance(trip, "10")
+  _ = office.upload([1, 2, 20].map(day => office.charge("{name} {day}", day, "{name} cab", "30")))
+
+  ride = line("ground", 1, "{name} cab", "30", "company_card")
+  _ = ann.post("/reports/{ann.file(trip, [copy ride]).int_at("id")}/withdraw")
+  _ = max.post("/reports/{ann.file_meals(trip, [meal_day(1)]).int_at("id")}/reject")
+  filed = ann.file(trip, [ride])
+  office.approve(filed)
+  _ = ann.choose(filed.int_at("lines.0.id"), office.charge_id("{name} 2"))
+  _ = ann.request_trip()
+
+  Customer {
+    people: [ann.client, max.client],
+    staff: [scenes.admin(), fay.client],
+    staff_only: [
+      "/accounts/*",
+      "POST /charges",
+      "/charges/:id/explain",
+      "/lines/:id/rule-out",
+      "/trips/:id/advances",
+      "/trips/:id/settle",
+    ],
+    never_changes: [
+      ([ann.client, max.client], "select * from payment"),
+      ([ann.client, max.client], "select * from charge"),
+      ([ann.client], "select * from trip where decided_by is not null"),
+    ],
+    never_sees: [([max.client], "select reference from charge")],
+  }
+}
+
+// This finds each route by itself, including any that's added later.
+test "each route keeps teams apart" {
+  set_time_limit(10m)
+  access_test.run(with_server, set_up_team, read_rows: test_db.rows)
+}
