@@ -69,6 +69,8 @@ pub Migrations is db.Schema {
           report_id bigint not null,
           category text not null,
           day date not null,
+          first_day date not null,
+          last_day date not null,
           merchant text not null,
           amount numeric(12, 2) not null check (amount > 0),
           paid_with text not null,

@@ -35,6 +35,8 @@ pub data NewLine is Json {
     bill.is_empty() or bill.sum(item => item.amount) == amount,
     "has a bill that doesn't add up to its amount"
 
+fn NewLine.days(self) -> List<Day> { @bill.map(item => item.day) + [@day] }
+
 pub data Line is Json, Row {
   id: Id<Lines>,
   category: Category,
@@ -54,6 +56,8 @@ data NewRow is Row {
   report_id: Int,
   category: Category,
   day: Day,
+  first_day: Day,  // These two span the bill's days too, so that pairing needn't read the bill.
+  last_day: Day,
   merchant: Text,
   amount: Price,
   paid_with: PaidWith,
@@ -73,6 +77,8 @@ pub fn add(user: User, edit tx: Tx, trip: Trip, report_id: Id<Reports>, new: [Ne
     report_id: report_id.value,
     category: line.category,
     day: line.day,
+    first_day: line.days().min() else panic("a line has a day"),
+    last_day: line.days().max() else panic("a line has a day"),
     merchant: line.merchant,
     amount: line.amount,
     paid_with: line.paid_with,

@@ -2,7 +2,7 @@
 // the charges and people's decisions, and not on the order in which those arrived.
 import json { Json }
 import sql { Row }
-import time { Date }
+import time { DayNumber }
 import ./merchants { Name }
 import ./terms { Money }
 
@@ -11,15 +11,15 @@ pub const max_days_apart = 3
 // A hotel can charge on any day of the stay, so a line has a range of days.
 pub data Line {
   amount: Money,
-  first_day: Date,
-  last_day: Date,
+  first_day: DayNumber,
+  last_day: DayNumber,
   merchant: Name,
   is_claimed_as_card: Bool,
   is_chosen: Bool = false,    // A person has paired it.
   ruled_out: List<Int> = [],  // the ids of charges that finance says aren't for this line
 }
 
-pub data Charge { id: Int, amount: Money, day: Date, merchant: Name, is_chosen: Bool = false }
+pub data Charge { id: Int, amount: Money, day: DayNumber, merchant: Name, is_chosen: Bool = false }
 
 pub type Status = paired | needs_choice | awaiting_charge | out_of_pocket
 pub Status is Json
@@ -29,9 +29,7 @@ pub Status is Row
 pub data Outcome { status: Status, charge: Size? = none }
 
 fn days_apart(line: Line, charge: Charge) -> Int {
-  early = time.days_between(charge.day, line.first_day)
-  late = time.days_between(line.last_day, charge.day)
-  max(max(early, late), 0)
+  max(max(line.first_day - charge.day, charge.day - line.last_day), 0)
 }
 
 // Whether the charge could be for this line, going by all but the merchant.
@@ -45,7 +43,7 @@ pub fn is_near(line: Line, charge: Charge) -> Bool {
 
 spec fn could_be_for(line: Line, charge: Charge) -> Bool {
   line.amount == charge.amount
-    and line.first_day.day_number() - 3 <= charge.day.day_number() <= line.last_day.day_number() + 3
+    and line.first_day - 3 <= charge.day <= line.last_day + 3
     and not line.ruled_out.has(charge.id)
 }
 
@@ -104,16 +102,40 @@ spec fn are_best_fits(lines: [Line], charges: [Charge], line: Int, charge: Int) 
     }
 }
 
-fn automatic_pair(lines: [Line], charges: [Charge], line: Size) -> Size? {
-  require line < lines.size
-  claim every charge in 0..charges.size {
-    (result == some(charge)) == are_best_fits(lines, charges, line, charge)
+fn best_charge(line: Line, charges: [Charge]) -> Size? {
+  sole_best(charges.map(charge => fit(line, charge)))
+}
+
+fn best_line(charge: Charge, lines: [Line]) -> Size? {
+  sole_best(lines.map(line => fit(line, charge)))
+}
+
+// Returns the position of each line's charge.
+fn automatic_pairs(lines: [Line], charges: [Charge]) -> List<Size?> {
+  claim result.size == lines.size
+  claim every found in result {
+    if found is some(charge) { charge < charges.size }
   }
 
-  claim if result is some(charge) { charge < charges.size }
+  claim every line in 0..lines.size {
+    every charge in 0..charges.size {
+      (result[line] == some(charge)) == are_best_fits(lines, charges, line, charge)
+    }
+  }
 
-  charge = try sole_best(charges.map(each => fit(lines[line], each)))
-  if sole_best(lines.map(each => fit(each, charges[charge]))) == some(line) { charge } else { none }
+  // A charge's best line is only looked for if some line wants that charge, and then only once.
+  wanted = lines.map(line => best_charge(line, charges))
+  best_lines = List.filled_by(charges.size, at => {
+    if wanted.has(some(at)) { best_line(charges[at], lines) } else { none }
+  })
+
+  List.filled_by(lines.size, line => {
+    if wanted[line] is some(charge) and best_lines[charge] == some(line) {
+      wanted[line]
+    } else {
+      none
+    }
+  })
 }
 
 // Whether a person has to look at this charge before the line, which has no pair, can be settled.
@@ -199,11 +221,10 @@ pub fn pair(lines: [Line], charges: [Charge]) -> List<Outcome> {
     }
   }
 
-  var pairs = List<Size?>(), is_paired = charges.map(charge => charge.is_chosen)
-  for line in 0..lines.size {
-    found = automatic_pair(lines, charges, line)
+  pairs = automatic_pairs(lines, charges)
+  var is_paired = charges.map(charge => charge.is_chosen)
+  for found in pairs {
     if found is some(charge) { is_paired[charge] = true }
-    pairs.push(found)
   }
 
   var outcomes = List<Outcome>()

@@ -3,8 +3,8 @@ import ./samples { march }
 fn cash(day: Int, merchant: Str = "Yellow Cab", amount: Money = 30) -> Line {
   Line {
     amount,
-    first_day: march(day),
-    last_day: march(day),
+    first_day: march(day).day_number(),
+    last_day: march(day).day_number(),
     merchant: Name(merchant),
     is_claimed_as_card: false,
   }
@@ -15,7 +15,7 @@ fn card(day: Int, merchant: Str = "Yellow Cab") -> Line {
 }
 
 fn charged(id: Int, day: Int, merchant: Str = "YELLOW CAB 17", amount: Money = 30) -> Charge {
-  Charge { id, amount, day: march(day), merchant: Name(merchant) }
+  Charge { id, amount, day: march(day).day_number(), merchant: Name(merchant) }
 }
 
 // Returns the id of each line's charge, or else its status.
@@ -37,7 +37,7 @@ test "a line that's claimed as cash pairs too" {
 }
 
 test "a hotel may charge on any day of the stay" {
-  stay = Line { ..card(20), first_day: march(10) }
+  stay = Line { ..card(20), first_day: march(10).day_number() }
   expect results([stay], [charged(1, each(7, 15, 23))]) == ["1"]
 }
 

@@ -13,7 +13,7 @@ const filler: List<Text> = [
 const min_prefix_size = 5
 
 // A name without its case, accents, punctuation, store numbers or filler.
-pub type Name { words: List<Text>, joined: Text }
+pub type Name { brand: Text?, words: Set<Text>, joined: Text }
 
 pub fn Name.new(written: Str) -> Name {
   var plain = ""
@@ -29,7 +29,11 @@ pub fn Name.new(written: Str) -> Name {
 
   telling = all_words.filter(word => not filler.has(word) and not word.bytes.all(b => b.is_digit()))
   words = if telling.is_empty() { all_words } else { telling }
-  Name { joined: if words.is_empty() { plain } else { words.join("") }, words }
+  Name {
+    joined: if words.is_empty() { plain } else { words.join("") },
+    brand: words.first().map(word => copy word),
+    words: Set.of(words),
+  }
 }
 
 pub type Likeness = different | similar | same
@@ -37,7 +41,7 @@ pub type Likeness = different | similar | same
 // The first word is usually the brand, as in "Uber" and "UBER TRIP HELP.UBER.COM".
 fn Name.is_mentioned_in(self, other: Name) -> Bool {
   if @joined.size >= min_prefix_size and other.joined.starts_with(@joined) { return true }
-  @words.first() is some(brand) and other.words.has(brand)
+  @brand is some(brand) and other.words.has(brand)
 }
 
 pub fn likeness(a: Name, b: Name) -> Likeness {

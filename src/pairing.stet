@@ -1,11 +1,9 @@
 // Keeps the stored pairs of lines and charges up to date. Every change to a line or a charge ends
 // by calling `refresh` in the same transaction.
 import error
-import json
 import sql { Row }
 import server/db { Tx }
 import ./access
-import ./hotel
 import ./lines { PaidWith }
 import ./matching { Status }
 import ./merchants { Name }
@@ -21,10 +19,10 @@ data StoredLine is Row {
   pairing: Pairing,
   trip_id: Int,
   group: Group,
-  day: Day,
+  first_day: Day,
+  last_day: Day,
   merchant: Text,
   paid_with: PaidWith,
-  bill: json.AsText<List<hotel.Item>>,
   chosen_by: Int?,
   ruled_out: List<Int>,
 }
@@ -32,16 +30,10 @@ data StoredLine is Row {
 data StoredCharge is Row { id: Int, group: Group, day: Day, merchant: Text }
 
 fn StoredLine.to_match(self) -> matching.Line {
-  var first_day = @day, last_day = @day
-  for item in @bill.value {
-    if item.day < first_day { first_day = item.day }
-    if item.day > last_day { last_day = item.day }
-  }
-
   matching.Line {
     amount: @group.amount,
-    first_day,
-    last_day,
+    first_day: @first_day.day_number(),
+    last_day: @last_day.day_number(),
     merchant: Name(@merchant),
     is_claimed_as_card: @paid_with is :company_card,
     is_chosen: @chosen_by is not none,
@@ -57,7 +49,7 @@ fn StoredCharge.to_match(self, is_chosen: Bool = false) -> matching.Charge {
   matching.Charge {
     id: @id,
     amount: @group.amount,
-    day: @day,
+    day: @day.day_number(),
     merchant: Name(@merchant),
     is_chosen,
   }
@@ -72,7 +64,9 @@ fn in_groups(groups: [Group]) -> sql.Fragment<InGroups> {
 
 fn live_lines(edit tx: Tx, groups: [Group]) -> List<StoredLine> {
   tx.all<StoredLine>("""
-    select *, array(select charge_id from {access.all_rulings()} where line_id = line.id) as ruled_out
+    select id, status, charge_id, trip_id, employee_id, amount, first_day, last_day, merchant,
+      paid_with, chosen_by,
+      array(select charge_id from {access.all_rulings()} where line_id = line.id) as ruled_out
     from {access.all_lines()} where status is not null and {in_groups(groups)}
     """)
 }

@@ -1,0 +1,116 @@
+#!/usr/bin/env python3
+"""Sends the built server the largest inputs that its limits allow, and restarts it."""
+import json
+import os
+import subprocess
+import time
+import urllib.error
+import urllib.request
+
+ADMIN = "the-admin-token-for-this-script"
+MOST = 1_000_000_000
+
+
+def call(token, method, path, body=None, status=200):
+    is_csv = isinstance(body, str)
+    data = None if body is None else (body if is_csv else json.dumps(body)).encode()
+    headers = {
+        "authorization": f"Bearer {token}",
+        "content-type": "text/csv" if is_csv else "application/json",
+    }
+    request = urllib.request.Request(os.environ["URL"] + path, data, headers, method=method)
+    started = time.monotonic()
+    try:
+        reply = urllib.request.urlopen(request, timeout=60)
+    except urllib.error.HTTPError as error:
+        reply = error
+    text = reply.read()
+    seconds = time.monotonic() - started
+    if seconds > 0.3:
+        print(f"{method} {path}: {seconds:.1f} s")
+    assert reply.status == status, (method, path, reply.status, text[:300])
+    return json.loads(text)
+
+
+def start():
+    server = subprocess.Popen([os.environ["PROGRAM"]], env={**os.environ, "ADMIN_TOKEN": ADMIN})
+    for _ in range(300):
+        try:
+            urllib.request.urlopen(os.environ["URL"] + "/healthz", timeout=5)
+            return server
+        except OSError:
+            time.sleep(0.1)
+    server.kill()
+    raise SystemExit("the server didn't start")
+
+
+def new_trip():
+    """Returns a new employee's id and token, and the path of their approved trip."""
+    who = call(ADMIN, "POST", "/accounts", {"name": "ann", "role": "employee"}, 201)["id"]
+    token = call(ADMIN, "POST", f"/accounts/{who}/token", status=201)["token"]
+    terms = {
+        "first_day": "1900-01-01",
+        "last_day": "9999-12-31",
+        "limits": {"ground": MOST, "lodging": MOST},
+        "nightly_room_limit": MOST,
+        "daily_meal_allowance": MOST,
+    }
+    trip = call(token, "POST", "/trips", {"purpose": "x" * 500, "terms": terms}, 201)["id"]
+    call(ADMIN, "POST", f"/trips/{trip}/approve", {})
+    return who, token, f"/trips/{trip}"
+
+
+def card_file(who, prefix, merchants):
+    rows = [f"{prefix}{n},{who},2027-03-01,{name},30\n" for n, name in enumerate(merchants)]
+    return "reference,employee_id,day,merchant,amount\n" + "".join(rows)
+
+
+def every_charge_is_near_every_line():
+    who, token, trip = new_trip()
+    names = [f"Shop{n:05}x " + " ".join(f"w{n}x{k}" for k in range(18)) for n in range(10_001)]
+    ride = {"category": "ground", "day": "2027-03-01", "amount": 30, "paid_with": "own_money"}
+    lines = [{**ride, "merchant": name} for name in names[:1000]]
+    report = call(token, "POST", f"{trip}/reports", {"lines": lines}, 201)
+
+    call(ADMIN, "POST", "/charges", card_file(who, "a", names), 413)
+    assert call(ADMIN, "POST", "/charges", card_file(who, "a", names[:-1]))["added"] == 10_000
+    assert call(ADMIN, "POST", "/charges", card_file(who, "a", names[:-1]))["added"] == 0
+    assert all(line["payer"] == "card" for line in call(token, "GET", f"{trip}/settlement")["lines"])
+    assert call(token, "GET", "/charges/unexplained")["items"][0]["reference"] == "a1000"
+
+    line = f"/lines/{report['lines'][0]['id']}"
+    charge = call(token, "GET", f"{line}/candidates")["items"][1]["id"]
+    call(token, "PUT", f"{line}/choice", {"charge_id": charge})
+    call(token, "POST", f"/reports/{report['id']}/withdraw")
+    assert call(token, "GET", "/charges/unexplained")["items"][0]["reference"] == "a0"
+
+
+def longest_bills_and_largest_amounts():
+    who, token, trip = new_trip()
+    bill = [{"day": f"{2000 + n}-03-01", "kind": "room", "amount": MOST // 500} for n in range(500)]
+    stay = {"category": "lodging", "day": "2027-03-01", "merchant": "Adlon", "amount": MOST}
+    lines = [{**stay, "paid_with": "own_money", "bill": bill}] * 25
+    for n in range(40):
+        days = [{"day": f"{2000 + n * 100 + k // 12}-{1 + k % 12:02}-01"} for k in range(366)]
+        report = call(token, "POST", f"{trip}/reports", {"lines": lines, "meal_days": days}, 201)
+        call(ADMIN, "POST", f"/reports/{report['id']}/approve")
+
+    call(ADMIN, "POST", f"{trip}/advances", {"amount": MOST}, 201)
+    balance = call(token, "GET", f"{trip}/settlement")["balance"]
+    assert balance == 40 * 366 * MOST
+    call(ADMIN, "POST", f"{trip}/settle", {"balance": balance}, 201)
+    return token, trip
+
+
+server = start()
+try:
+    every_charge_is_near_every_line()
+    token, trip = longest_bills_and_largest_amounts()
+    server.kill()
+    server.wait()
+    server = start()
+    settlement = call(token, "GET", f"{trip}/settlement")
+    assert (settlement["status"], settlement["balance"]) == ("settled", 0)
+finally:
+    server.kill()
+    server.wait()
