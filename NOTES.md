@@ -8,6 +8,7 @@ SPEC.md is a short brief. Each of these is the answer that the service gives unt
 - **How close must a charge be?** The same cardholder, the same amount to the cent, at most three days apart, and a like merchant name.
 - **Which trip pays for a day that two trips share?** The one that claims it first. A second claim is refused.
 - **Who bears spending over an approved limit?** The employee, unless an approver raises the limit.
+- **What if a card refund comes for an expense that was settled?** It changes no settlement, and waits on the unexplained list for finance.
 - **Is there more than one currency?** No. A foreign expense is claimed at what it cost in the company's currency.
 
 ## Rules that must always hold
@@ -18,3 +19,39 @@ SPEC.md is a short brief. Each of these is the answer that the service gives unt
 5. Every cent that's claimed is either the company's or the employee's, and the company's part never passes what was approved.
 6. Nobody is paid twice: a settled trip leaves nothing owed either way.
 7. Nobody approves or pays their own expenses, or sees a colleague's unless they're the manager or in finance.
+
+## Other rules
+Trips and reports
+- A category that the terms leave out has a limit of 0. Card payments use a limit before the employee's own do.
+- A trip's advances can't add up to more than its limits and full meal allowances.
+- A report can't be edited. Until it's settled it can be withdrawn or rejected, even after approval, which frees its charges and meal days. After that it's final.
+- A line may be dated outside its trip, as a ticket that's bought ahead is. A meal day may not, and a trip's dates can't be amended to leave one out.
+- Cash from an advance is claimed as `own_money`.
+- Two cash lines that look alike are both reimbursed, if their reports are approved.
+
+Hotels and meals
+- A bill has to add up to its line. A discount is taken off the item that it's for.
+- A room is allowed up to the nightly limit, for each night from the trip's first day to the eve of its last. A trip's bills share that limit, in the order they were filed.
+- Room tax is allowed in the same proportion as that bill's rooms, rounded half up. Parking and internet are allowed on the trip's days.
+- A meal that's on a receipt or a hotel bill is personal, since the allowance pays for meals. If the card paid for it, it comes off the balance.
+- A day's allowance has to be claimed, and the employee says which meals were provided.
+
+Matching
+- A line that's claimed as `own_money` is matched too, and a charge overrules the claim.
+- The same merchant beats a similar one, and then the nearer day wins. For a hotel, any day of the bill counts as the line's day.
+- Automatic pairs are worked out afresh at each change, so a later charge or line can undo one. A person's choice stands until it's undone or its report is void.
+- A line with no pair needs a choice if a free charge of its amount is within three days, whatever the merchant. A cash line also does if a like merchant's charge is paired with another line, until finance rules that charge out.
+- A traveler chooses among a line's candidates, and can't change finance's choice. Finance can choose a charge of any date. The amounts always have to be equal, so a bill that was paid by two charges is filed as two lines.
+- A card file is saved whole or not at all, and a known reference with other details refuses it. A charge can't be deleted: finance explains a wrong one, and rules it out for any line that it fits.
+- A refund is a negative charge. It's never paired, so it needs a note.
+- A charge is explained by finance's note, or by a line of a report that's not rejected or withdrawn. One with a note can still be paired.
+
+Settling
+- A settlement counts submitted reports too, as a forecast. It can't be settled while a report is undecided, or a line needs a choice or awaits its charge.
+- A trip can be settled before its last day, as when it's called off after an advance. Unexplained charges don't hold it up.
+- A new report, an advance, new terms or a change in a line's status reopens a settled trip. Settling it again pays only the difference.
+
+Sizes
+- An amount is at most 1,000,000,000.00, and a year is from 1900 to 9999.
+- An employee can have 100 trips waiting for approval. A trip can have 100 reports and 1,000 lines, counting those that were rejected or withdrawn.
+- A report is at most 1 MiB, with 366 meal days and 500 items on a bill. A card file is at most 4 MiB, with 10,000 charges.

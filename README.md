@@ -1,3 +1,87 @@
 # Trip expense settlement
 
-An HTTP service on Postgres that matches expense claims to travel approvals and company card charges, and works out who owes whom after each trip.
+An HTTP service on Postgres that matches expense claims to travel approvals and company card charges, and works out who owes whom after each trip. It splits hotel bills into allowed and personal parts, takes provided meals off the daily allowance, and lists the card charges that nobody has explained. NOTES.md has the open questions and the finer rules.
+
+## Running it
+
+Postgres 14 or later has to be installed.
+
+    export ADMIN_TOKEN=$(openssl rand -hex 16)
+    stet run        # serves http://127.0.0.1:8080, on a development database
+    stet release    # writes a program to out/, which uses the Postgres that DATABASE_URL names
+
+`HOST` and `PORT` set the address, and `HOSTS` the names that it answers to. Here is one trip on an empty database, with the admin acting as approver and finance:
+
+```sh
+as() { token=$1 path=$2; shift 2; curl -s "127.0.0.1:8080$path" -H "Authorization: Bearer $token" "$@"; echo; }
+
+as $ADMIN_TOKEN /accounts --json '{"name": "Ann", "role": "employee"}'
+ANN=$(as $ADMIN_TOKEN /accounts/2/token -X POST | cut -d'"' -f4)
+
+as $ANN /trips --json '{"purpose": "Berlin fair", "terms": {
+  "first_day": "2027-03-01", "last_day": "2027-03-02", "limits": {"ground": 100, "lodging": 200},
+  "nightly_room_limit": 150, "daily_meal_allowance": 60}}'
+as $ADMIN_TOKEN /trips/1/approve --json '{}'
+as $ADMIN_TOKEN /trips/1/advances --json '{"amount": 50}'
+
+as $ANN /trips/1/reports --json '{
+  "lines": [
+    {"category": "ground", "day": "2027-03-01", "merchant": "Taxi Berlin", "amount": 32.50, "paid_with": "own_money"},
+    {"category": "lodging", "day": "2027-03-02", "merchant": "Hotel Adlon", "amount": 192, "paid_with": "company_card",
+     "bill": [{"day": "2027-03-01", "kind": "room", "amount": 180}, {"day": "2027-03-01", "kind": "minibar", "amount": 12}]}],
+  "meal_days": [{"day": "2027-03-01"}, {"day": "2027-03-02", "provided": ["breakfast"]}]}'
+as $ADMIN_TOKEN /reports/1/approve -X POST
+
+as $ADMIN_TOKEN /charges -H 'Content-Type: text/csv' --data-binary 'reference,employee_id,day,merchant,amount
+T-1001,2,2027-03-03,ADLON BERLIN 0042,192.00
+T-1002,2,2027-03-02,DUTY FREE,55.00'
+
+as $ANN /trips/1/settlement            # 32.50 + 108.00 for meals - 42.00 personal - 50.00 advanced
+as $ADMIN_TOKEN /trips/1/settle --json '{"balance": 48.50}'
+as $ADMIN_TOKEN /charges/unexplained   # the duty free
+```
+
+## Routes
+
+An account's role is `employee`, `finance` or `admin`, and an admin can do all that finance does. An *approver* is the traveler's manager or someone in finance. Nobody is approver or finance for their own expenses.
+
+| Route | Who | What it does |
+|-|-|-|
+| `POST /accounts`, `PUT /accounts/:id` | admin | Saves `name`, `role` and an optional `manager_id` |
+| `POST /accounts/:id/token` | admin | Makes a bearer token, and ends the last one |
+| `GET /accounts` | finance | Lists the accounts |
+| `POST /trips` | anyone | Asks for a trip, with its `purpose` and `terms` |
+| `GET /trips`, `GET /trips/:id` | traveler, approver | Filters by `employee_id` and `status`: `requested`, `rejected`, `approved`, `settled` or `reopened` |
+| `POST /trips/:id/approve`, `…/reject` | approver | Approves with `{}`, or with other `terms`. Approving again amends them |
+| `POST /trips/:id/advances` | finance | Records a cash advance of `amount` |
+| `POST /trips/:id/reports` | traveler | Files `lines`, `meal_days` or both |
+| `GET /reports`, `GET /reports/:id` | traveler, approver | Filters by `trip_id` and `status`: `submitted`, `approved`, `settled`, `rejected` or `withdrawn` |
+| `POST /reports/:id/approve`, `…/reject` | approver | Decides on a report |
+| `POST /reports/:id/withdraw` | traveler | Takes a report back |
+| `POST /charges` | finance | Uploads a CSV file. Charges that it already has are skipped |
+| `GET /charges`, `GET /charges/unexplained` | cardholder, finance | Filters by `employee_id` |
+| `POST /charges/:id/explain` | finance | Gives a `note` for a charge that no line will claim |
+| `GET /lines/:id/candidates` | traveler, finance | Lists the charges that could be for a line |
+| `PUT /lines/:id/choice`, `DELETE …` | traveler, finance | Pairs the line with `charge_id`, or undoes that |
+| `POST /lines/:id/rule-out` | finance | Says that `charge_id` isn't for this line |
+| `GET /trips/:id/settlement` | traveler, approver | Shows the splits, the payments, the `open_items`, and the `balance`, which is positive if the company owes |
+| `POST /trips/:id/settle` | finance | Records that the `balance` it names was paid or collected |
+| `GET /healthz` | no sign-in | Says whether the server is ready |
+
+- **Categories** with limits are `airfare`, `ground`, `lodging`, `fees` and `other`. A line can also be `meals` or `personal`, which the employee bears.
+- **A lodging line's `bill`** has `room`, `room_tax`, `parking` and `internet`, which can be allowed, and `meals`, `minibar`, `laundry`, `leisure` and `other`, which are personal.
+- **A line's `status`** is `paired`, `needs_choice`, `awaiting_charge` or `out_of_pocket`. Only the last is reimbursed.
+- **Lists** have `items`, and a `next` to pass as `after`. **Errors** have an `error`, and often a `code` and a `field`. Send an `Idempotency-Key` header to make a write safe to retry.
+
+## What's proved, and what isn't
+
+Proved, for every call of these rules that returns:
+- A line is paired automatically exactly when it and a charge fit each other better than anything else does, leaving out what people have paired. It's never given one of two open charges with the same amount, distance in days and likeness of merchant, and no charge is given to two lines.
+- A line is never `out_of_pocket` if it was claimed as a card payment, or if a charge of its amount from a like merchant is within three days and hasn't been ruled out. A settlement reimburses no more than its `out_of_pocket` lines add up to.
+- In each category the company bears the allowed total or the limit, whichever is less, and the rest is the employee's or on hold. The balance is what's reimbursed plus the meal allowances, less the employee's share of card payments and what's already been paid.
+- A day's allowance is the full one less the provided meals' shares, to the nearest cent.
+- A hotel bill's allowed part is never more than its rooms, tax, parking and internet.
+
+Checked by the database on every write: a person has one meal claim a day, on a day of its trip. A charge is on at most one line, which has its amount and cardholder. Payments and settled reports never change. Nobody is recorded as approving, paying or clearing their own expenses.
+
+Only tested: which merchants are alike, which of two unequal fits is better, the exact split of a hotel bill, and who may see or do what. So is all that connects the rules to the database: loading the right lines and charges, saving the pairs, reopening a trip, the unexplained list, and requests that race. One test takes random steps against a separate model, another tries the routes as a stranger, and test/largest.py sends the largest inputs to the built server.

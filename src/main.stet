@@ -1,5 +1,20 @@
 // An expense service, which matches claims to travel approvals and company card charges, and works
 // out who owes whom after each trip. Any number of copies can share the database.
+//
+// The rules are pure functions, in terms, hotel, meals, merchants, matching and statement. The
+// other modules have the routes and their SQL, and access.stet says who may reach which rows.
+//
+// What must never happen, and what stops it:
+// - A card payment is also reimbursed. See the claims on `matching.pair` and `statement.work_out`.
+//   Each change to a line or a charge calls `pairing.refresh`, which also reopens settled trips.
+// - A person gets two meal allowances for a day. A unique index refuses the second claim, and a
+//   settled report can't give its days up.
+// - A tie between charges is broken automatically. See the claims on `matching.pair`.
+// - A charge explains two lines. A unique key refuses that.
+// - The company bears more than was approved. See the claims on `statement.work_out`.
+// - A trip is paid twice. Its balance counts every payment, and those never change.
+// - Someone decides on their own expenses, or sees a stranger's. Check constraints refuse the
+//   first, and a statement can only name a table through access.stet.
 
 import cores
 import keys
