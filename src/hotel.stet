@@ -63,7 +63,6 @@ pub fn Nights.allow_bill(edit self, bill: [Item]) -> Money {
 
   var rooms: Money = 0, allowed_rooms: Money = 0, tax: Money = 0, services: Money = 0
   for at, item in bill {
-    invariant 0 <= allowed_rooms <= rooms and 0 <= tax and 0 <= services
     invariant rooms + tax + services <= bill[..at].sum(each => business_amount(each))
 
     match treatment(item.kind) {

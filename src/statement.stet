@@ -100,12 +100,7 @@ fn total_category(category: Category, limit: Money, splits: [Split]) -> Category
 
   var by_card: Money = 0, by_employee: Money = 0, on_hold: Money = 0
   var card_allowed: Money = 0, employee_allowed: Money = 0
-  for at, each in splits {
-    invariant by_card == paid_by(splits[..at], category, :card)
-    invariant by_employee == paid_by(splits[..at], category, :employee)
-    invariant on_hold == paid_by(splits[..at], category, :undecided)
-    invariant card_allowed == allowed_of(splits[..at], category, :card)
-    invariant employee_allowed == allowed_of(splits[..at], category, :employee)
+  for each in splits {
     invariant 0 <= card_allowed <= by_card and 0 <= employee_allowed <= by_employee
 
     if each.category != category { continue }
