@@ -52,10 +52,10 @@ pub fn with_office(scene: fn(Office)) {
 // The scenes' trips are in March 2027.
 pub fn march(day: Int) -> Text { "2027-03-{day.zero_pad(2)}" }
 
-pub fn terms_json(first: Int = 1, last: Int = 4, ground: Int = 100) -> Text {
+pub fn terms_json(first: Int = 1, last: Int = 4, ground: Int = 100, airfare: Int = 500) -> Text {
   """
     \{"first_day":"{march(first)}","last_day":"{march(last)}",
-    "limits":\{"airfare":500,"ground":{ground},"lodging":600},
+    "limits":\{"airfare":{airfare},"ground":{ground},"lodging":600},
     "nightly_room_limit":150,"daily_meal_allowance":60}
     """
 }
@@ -72,8 +72,12 @@ pub fn Office.trip(self, terms: Str = terms_json()) -> Int {
 }
 
 pub fn line(category: Str, day: Int, merchant: Str, amount: Str, paid_with: Str) -> Text {
+  line_on(category, march(day), merchant, amount, paid_with)
+}
+
+pub fn line_on(category: Str, date: Str, merchant: Str, amount: Str, paid_with: Str) -> Text {
   """
-    \{"category":"{category}","day":"{march(day)}","merchant":{json.quote(merchant)},
+    \{"category":"{category}","day":"{date}","merchant":{json.quote(merchant)},
     "amount":{amount},"paid_with":"{paid_with}"}
     """
 }
@@ -108,7 +112,11 @@ pub const csv_header: Str = "reference,employee_id,day,merchant,amount\n"
 
 // A row of a card file, for Ann's card.
 pub fn Office.charge(self, reference: Str, day: Int, merchant: Str, amount: Str) -> Text {
-  "{reference},{@ann.id},{march(day)},{merchant},{amount}\n"
+  @charge_on(reference, march(day), merchant, amount)
+}
+
+pub fn Office.charge_on(self, reference: Str, date: Str, merchant: Str, amount: Str) -> Text {
+  "{reference},{@ann.id},{date},{merchant},{amount}\n"
 }
 
 pub fn Office.upload(self, rows: [Text]) -> Reply {
@@ -124,6 +132,12 @@ pub fn Office.statuses(self, report: Int) -> List<Text> {
 // Returns the references of the unexplained charges.
 pub fn Office.unexplained(self) -> List<Text> {
   reply = @fay.get("/charges/unexplained")
+  List.filled_by(reply.int_at("items.size"), at => reply.text_at("items.{at}.reference"))
+}
+
+// Returns the references of a line's candidates.
+pub fn Office.candidates(self, line_id: Int) -> List<Text> {
+  reply = @ann.get("/lines/{line_id}/candidates")
   List.filled_by(reply.int_at("items.size"), at => reply.text_at("items.{at}.reference"))
 }
 

@@ -1,0 +1,167 @@
+// A line that's claimed as `own_money` is held for a person while the card may have paid for it.
+import keys
+import tasks
+import server/scenarios
+import ./scenes { Office, hotel_line, line, line_on, refusal, terms_json, with_office }
+
+with scenarios
+with Keys, keys.KeyChecks = scenes.test_keys()
+
+fn new_trip(office: Office) -> Int { office.trip(terms_json(ground: 200, airfare: 800)) }
+
+// An approved report, and its first line.
+data Claimed { report: Int, line: Int }
+
+fn file_approved(office: Office, trip: Int, lines: [Text]) -> Claimed {
+  filed = office.ann.file(trip, lines)
+  office.approve(filed)
+  Claimed { report: filed.int_at("id"), line: filed.int_at("lines.0.id") }
+}
+
+// Returns the charge's id.
+fn upload(office: Office, reference: Str, date: Str, merchant: Str, amount: Str) -> Int {
+  expect office.upload([office.charge_on(reference, date, merchant, amount)]).status() == 200
+  office.charge_id(reference)
+}
+
+fn balance(office: Office, trip: Int) -> Text { office.settlement(trip).text_at("balance") }
+
+// ## A ticket that was bought ahead
+
+fn flight(day: Int = 1) -> Text { line("airfare", day, "Lufthansa", "412.37", "own_money") }
+
+fn upload_ticket(office: Office, reference: Str = "ticket", date: Str = "2027-02-08") -> Int {
+  upload(office, reference, date, "LUFTHANSA 220", "412.37")
+}
+
+test "a flight waits for a person if the card paid for a ticket weeks before" {
+  with_office(office => {
+    (trip, ticket) = (new_trip(office), upload_ticket(office))
+    claimed = file_approved(office, trip, [flight()])
+    expect office.statuses(claimed.report) == ["needs_choice"]
+    expect office.candidates(claimed.line) == ["ticket"] and balance(office, trip) == "0.00"
+    expect refusal(office.fay.settle(trip, "0")) == "409 open_items"
+
+    expect office.ann.choose(claimed.line, ticket).text_at("status") == "paired"
+    expect balance(office, trip) == "0.00" and office.unexplained().is_empty()
+    expect office.fay.settle(trip, "0").status() == 201
+  })
+}
+
+test "finance's note doesn't release a held flight, but its ruling does" {
+  with_office(office => {
+    (trip, ticket) = (new_trip(office), upload_ticket(office))
+    expect office.fay.post("/charges/{ticket}/explain", `{"note":"A flight"}`).status() == 200
+    claimed = file_approved(office, trip, [flight()])
+    expect office.statuses(claimed.report) == ["needs_choice"]
+
+    expect office.ann.rule_out(claimed.line, ticket).status() == 403
+    expect office.max.rule_out(claimed.line, ticket).status() == 403
+    expect office.fay.rule_out(claimed.line, ticket).text_at("status") == "out_of_pocket"
+    expect balance(office, trip) == "412.37" and office.candidates(claimed.line).is_empty()
+  })
+}
+
+test "someone in finance can't release their own held flight" {
+  with_office(office => {
+    trip = office.fay.request_trip().int_at("id")
+    _ = scenes.admin().post("/trips/{trip}/approve", `{}`)
+    _ = office.upload(["ticket,{office.fay.id},2027-02-08,LUFTHANSA 220,412.37\n"])
+    filed = office.fay.file(trip, [flight()])
+    ruling = office.fay.rule_out(filed.int_at("lines.0.id"), office.charge_id("ticket"))
+    expect refusal(ruling) == "403 own_expenses"
+    expect office.statuses(filed.int_at("id")) == ["needs_choice"]
+  })
+}
+
+test "a ticket's charge that's uploaded late reopens the trip" {
+  with_office(office => {
+    trip = new_trip(office)
+    claimed = file_approved(office, trip, [flight()])
+    expect office.fay.settle(trip, "412.37").status() == 201
+
+    ticket = upload_ticket(office)
+    expect office.settlement(trip).text_at("status") == "reopened"
+    expect office.statuses(claimed.report) == ["needs_choice"]
+    expect office.ann.choose(claimed.line, ticket).status() == 200
+    expect balance(office, trip) == "-412.37"
+  })
+}
+
+test "a flight is held even if its ticket's charge comes at the same time" {
+  with_office(office => {
+    trip = new_trip(office)
+    ids = tasks.map_index(2, i => match i {
+      0 => file_approved(office, trip, [flight()]).report
+      else => upload_ticket(office)
+    })
+
+    expect office.statuses(ids[0]) == ["needs_choice"]
+  })
+}
+
+test "only a like merchant's charge from the 365 days before holds a flight" {
+  (date, merchant, status) = each(
+    ("2026-03-01", "LUFTHANSA", "needs_choice"),
+    ("2026-02-28", "LUFTHANSA", "out_of_pocket"),
+    ("2027-03-05", "LUFTHANSA", "out_of_pocket"),
+    ("2027-02-08", "SIXT", "out_of_pocket"),
+  )
+
+  with_office(office => {
+    _ = upload(office, "a", date, merchant, "412.37")
+    expect office.statuses(file_approved(office, new_trip(office), [flight()]).report) == [status]
+  })
+}
+
+test "a hotel's 365 days count back from the first day of its bill" {
+  (date, status) = each(("2026-03-01", "needs_choice"), ("2026-02-28", "out_of_pocket"))
+  with_office(office => {
+    _ = upload(office, "deposit", date, "ADLON BERLIN", "100")
+    stay = hotel_line("100", "own_money", [(1, "room", "100")])
+    expect office.statuses(file_approved(office, new_trip(office), [stay]).report) == [status]
+  })
+}
+
+test "an earlier charge holds a line only while it's on no other line" {
+  with_office(office => {
+    trip = new_trip(office)
+    _ = upload(office, "ride", "2027-02-08", "UBER", "25.00")
+    by_card = line_on("ground", "2027-02-08", "Uber", "25.00", "company_card")
+    first = file_approved(office, trip, [by_card])
+    second = file_approved(office, trip, [line("ground", 1, "Uber", "25.00", "own_money")])
+    expect office.statuses(first.report) == ["paired"]
+    expect office.statuses(second.report) == ["out_of_pocket"] and balance(office, trip) == "25.00"
+    expect office.candidates(second.line).is_empty()
+
+    expect office.ann.post("/reports/{first.report}/withdraw").status() == 200
+    expect office.statuses(second.report) == ["needs_choice"]
+  })
+}
+
+test "a traveler can repeat, change and undo her choice of an earlier charge" {
+  with_office(office => {
+    (a, b) = (upload_ticket(office, "a"), upload_ticket(office, "b"))
+    claimed = file_approved(office, new_trip(office), [flight()])
+    for charge in [a, a, b] {
+      expect office.ann.choose(claimed.line, charge).int_at("charge_id") == charge
+      expect office.candidates(claimed.line) == ["a", "b"]
+    }
+
+    undone = office.ann.client.delete("/lines/{claimed.line}/choice")
+    expect undone.text_at("status") == "needs_choice"
+  })
+}
+
+test "a line that has its own charge can't take the one that holds another line" {
+  with_office(office => {
+    trip = new_trip(office)
+    (early, near) = (upload_ticket(office, "early"), upload_ticket(office, "near", "2027-03-20"))
+    held = file_approved(office, trip, [flight(1)])
+    paired = file_approved(office, trip, [flight(20)])
+    expect refusal(office.ann.choose(paired.line, early)) == "409 does_not_fit"
+    expect office.ann.choose(paired.line, near).status() == 200
+    expect refusal(office.ann.choose(paired.line, early)) == "409 does_not_fit"
+    expect office.statuses(held.report) == ["needs_choice"]
+  })
+}
