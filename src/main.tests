@@ -13,7 +13,7 @@ const ground_limit = 100
 const daily_allowance = 60
 
 data Ride { id: Int, report: Int, trip: Int, day: Int, amount: Int, is_card: Bool }
-data Swipe { id: Int, day: Int, amount: Int }
+data Swipe { id: Int, reference: Text, day: Int, amount: Int }
 data MealClaim { report: Int, trip: Int, day: Int }
 
 data Books {
@@ -44,7 +44,7 @@ fn Books.take_step(edit self, office: Office, edit rng: random.Rng) {
     2 => {
       reference = "r{@swipes.size}"
       _ = office.upload([office.charge(reference, day, "YELLOW CAB", "{amount}")])
-      @swipes.push(Swipe { id: office.charge_id(reference), day, amount })
+      @swipes.push(Swipe { id: office.charge_id(reference), reference, day, amount })
     }
     3 => {
       filed = office.ann.file_meals(trip, [meal_day(day)])
@@ -90,6 +90,15 @@ fn Books.rivals(self, ride: Ride) -> List<Swipe> {
   })
 }
 
+// Returns the charges that a person has to look at before a cash ride with no pair is paid back.
+fn Books.doubts(self, ride: Ride) -> List<Swipe> {
+  @swipes.filter(swipe => {
+    swipe.amount == ride.amount
+      and not @ruled_out.has((ride.id, swipe.id))
+      and ((swipe.day - ride.day).abs() <= 3 or (swipe.day < ride.day and line_of(swipe) is none))
+  })
+}
+
 // Returns the ids of the charges that are paired with the trip's lines.
 fn Books.check_trip(self, office: Office, trip: Int) -> List<Int> {
   var by_card = 0, by_ann = 0, is_open = false, paired = List<Int>()
@@ -105,7 +114,9 @@ fn Books.check_trip(self, office: Office, trip: Int) -> List<Int> {
         expect rivals.count(swipe => swipe.day == mine.day and not is_chosen(swipe.id)) == 1
       }
     } else {
-      expect (status == "out_of_pocket") == (not ride.is_card and rivals.is_empty())
+      candidates = if ride.is_card { rivals } else { @doubts(ride) }
+      expect (status == "out_of_pocket") == (not ride.is_card and candidates.is_empty())
+      expect office.candidates(ride.id) == candidates.map(swipe => swipe.reference)
     }
 
     if status == "paired" or ride.is_card { by_card += ride.amount }
@@ -124,6 +135,12 @@ fn Books.check_trip(self, office: Office, trip: Int) -> List<Int> {
 fn is_chosen(charge: Int) -> Bool {
   chosen = test_db.rows("select charge_id from line where chosen_by is not null")
   chosen.any(row => row[0] == some("{charge}"))
+}
+
+fn line_of(swipe: Swipe) -> Int? {
+  pairs = test_db.rows("select charge_id, id from line where charge_id is not null")
+  pair = try pairs.first_where(row => row[0] == some("{swipe.id}"))
+  (try pair[1]).to_int()
 }
 
 test "the rules hold after every step" {

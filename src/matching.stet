@@ -17,7 +17,7 @@ pub data Line {
   is_claimed_as_card: Bool,
   is_chosen: Bool = false,    // A person has paired it.
   ruled_out: List<Int> = [],  // the ids of charges that finance says aren't for this line
-}
+} where first_day <= last_day
 
 pub data Charge { id: Int, amount: Money, day: DayNumber, merchant: Name, is_chosen: Bool = false }
 
@@ -177,6 +177,19 @@ spec fn are_twins(line: Line, charge: Charge, other: Charge) -> Bool {
       == merchants.likeness(line.merchant, charge.merchant)
 }
 
+// It has the line's amount and merchant, and is from a year before the line to just after it.
+spec fn may_have_paid_for(line: Line, charge: Charge) -> Bool {
+  line.amount == charge.amount
+    and has_like_merchant(line, charge)
+    and line.first_day - 365 <= charge.day <= line.last_day + 3
+    and not line.ruled_out.has(charge.id)
+}
+
+spec fn is_on_a_line(charges: [Charge], outcomes: [Outcome], charge: Int) -> Bool {
+  0 <= charge < charges.size
+    and (charges[charge].is_chosen or any outcome in outcomes { outcome.charge == some(charge) })
+}
+
 // Returns an outcome for each line.
 pub fn pair(lines: [Line], charges: [Charge]) -> List<Outcome> {
   claim result.size == lines.size
@@ -217,6 +230,15 @@ pub fn pair(lines: [Line], charges: [Charge]) -> List<Outcome> {
     if result[line].status is :out_of_pocket {
       not lines[line].is_claimed_as_card and every charge in charges {
         not (could_be_for(lines[line], charge) and has_like_merchant(lines[line], charge))
+      }
+    }
+  }
+
+  // Nor while a charge that may have paid for it, even months ahead, is on no line.
+  claim every line in 0..lines.size {
+    if result[line].status is :out_of_pocket {
+      every charge in 0..charges.size {
+        not may_have_paid_for(lines[line], charges[charge]) or is_on_a_line(charges, result, charge)
       }
     }
   }
