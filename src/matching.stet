@@ -7,6 +7,7 @@ import ./merchants { Name }
 import ./terms { Money }
 
 pub const max_days_apart = 3
+const max_days_ahead = 365
 
 // A hotel can charge on any day of the stay, so a line has a range of days.
 pub data Line {
@@ -138,15 +139,26 @@ fn automatic_pairs(lines: [Line], charges: [Charge]) -> List<Size?> {
   })
 }
 
-// Whether a person has to look at this charge before the line, which has no pair, can be settled.
-fn raises_doubt(line: Line, charge: Charge, is_paired: Bool) -> Bool {
-  if not is_near(line, charge) { return false }
+// Whether the charge could have paid for this line in advance, going by all but the merchant.
+fn is_ahead(line: Line, charge: Charge) -> Bool {
+  line.amount == charge.amount
+    and 0 < line.first_day - charge.day <= max_days_ahead
+    and not line.ruled_out.has(charge.id)
+}
 
+// Whether a person has to look at this charge before the line, which has no pair, can be settled.
+pub fn raises_doubt(line: Line, charge: Charge, is_paired: Bool) -> Bool {
   // A statement may call a merchant something else entirely, so the name doesn't clear it.
-  if not is_paired { return true }
+  if not is_paired and is_near(line, charge) { return true }
+  if line.is_claimed_as_card { return false }
+
+  // A ticket is often bought weeks before the day that's claimed.
+  if not is_paired {
+    return is_ahead(line, charge) and has_like_merchant(line, charge)
+  }
 
   // The same expense may have been claimed twice, once as a card payment and once for repayment.
-  not line.is_claimed_as_card and has_like_merchant(line, charge)
+  is_near(line, charge) and has_like_merchant(line, charge)
 }
 
 fn unpaired_status(line: Line, charges: [Charge], is_paired: [Bool]) -> Status {
@@ -245,7 +257,13 @@ pub fn pair(lines: [Line], charges: [Charge]) -> List<Outcome> {
 
   pairs = automatic_pairs(lines, charges)
   var is_paired = charges.map(charge => charge.is_chosen)
-  for found in pairs {
+  for at, found in pairs {
+    invariant is_paired.size == charges.size
+    invariant every charge in 0..charges.size {
+      is_paired[charge]
+        == (charges[charge].is_chosen or any line in 0..at { pairs[line] == some(charge) })
+    }
+
     if found is some(charge) { is_paired[charge] = true }
   }
 
@@ -254,6 +272,11 @@ pub fn pair(lines: [Line], charges: [Charge]) -> List<Outcome> {
     has_pair = line.is_chosen or pairs[at] is not none
     status = if has_pair { Status.paired } else { unpaired_status(line, charges, is_paired) }
     outcomes.push(Outcome { status, charge: pairs[at] })
+  }
+
+  prove every line in 0..lines.size { outcomes[line].charge == pairs[line] }
+  prove every charge in 0..charges.size {
+    is_paired[charge] == is_on_a_line(charges, outcomes, charge)
   }
 
   outcomes

@@ -102,11 +102,26 @@ fn refresh_group(edit tx: Tx, stored: [StoredLine], charges: [StoredCharge]) {
   }
 }
 
-// Returns the ids of the charges that could be for a live line, whatever their merchants.
+// Returns the ids of the charges that could be for a live line: those that are near it, whatever
+// their merchants, and those that hold it.
 pub fn candidates(edit tx: Tx, line_id: Int, group: Group) -> List<Int> {
   in_group = live_lines(edit tx, [group])
-  line = error.found(in_group.first_where(each => each.pairing.id == line_id)).to_match()
-  charges_in(edit tx, [group])
-    .filter(charge => matching.is_near(line, charge.to_match()))
+  stored = error.found(in_group.first_where(each => each.pairing.id == line_id))
+  (line, own) = (stored.to_match(), stored.pairing.charge_id)
+  charges = charges_in(edit tx, [group]).map(charge => charge.to_match())
+  near = charges.filter(charge => matching.is_near(line, charge)).map(charge => charge.id)
+
+  // A line with a pair isn't held, and mustn't take the charge that holds another. But a traveler
+  // who chose a far charge for a held line can still choose again.
+  is_travelers_choice = stored.chosen_by == some(group.employee_id)
+  if own is some(id) and (near.has(id) or not is_travelers_choice) { return near }
+
+  paired = Set.of(in_group.filter_map(each => each.pairing.charge_id))
+  charges
+    .filter(charge => {
+      own == some(charge.id)
+        or matching.is_near(line, charge)
+        or matching.raises_doubt(line, charge, paired.has(charge.id))
+    })
     .map(charge => charge.id)
 }
