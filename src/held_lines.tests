@@ -2,7 +2,7 @@
 import keys
 import tasks
 import server/scenarios
-import ./scenes { Office, hotel_line, line, line_on, refusal, terms_json, with_office }
+import ./scenes { Office, hotel_line, line, line_on, refusal, taxi, terms_json, with_office }
 
 with scenarios
 with Keys, keys.KeyChecks = scenes.test_keys()
@@ -163,5 +163,104 @@ test "a line that has its own charge can't take the one that holds another line"
     expect office.ann.choose(paired.line, near).status() == 200
     expect refusal(office.ann.choose(paired.line, early)) == "409 does_not_fit"
     expect office.statuses(held.report) == ["needs_choice"]
+  })
+}
+
+// ## One expense that's claimed both ways
+
+test "a flight that finance paired with an earlier charge isn't reimbursed when claimed again" {
+  with_office(office => {
+    trip = new_trip(office)
+    ticket = upload(office, "ticket", "2027-02-08", "LUFTHANSA", "300.00")
+    card = file_approved(office, trip, [line("airfare", 1, "Lufthansa", "300.00", "company_card")])
+    expect office.statuses(card.report) == ["awaiting_charge"]
+    expect office.candidates(card.line).is_empty()
+    expect office.fay.choose(card.line, ticket).status() == 200
+
+    cash = file_approved(office, trip, [line("airfare", 1, "Lufthansa", "300.00", "own_money")])
+    expect office.statuses(cash.report) == ["needs_choice"]
+    expect office.candidates(cash.line) == ["ticket"] and balance(office, trip) == "0.00"
+    expect refusal(office.ann.choose(cash.line, ticket)) == "409 charge_taken"
+
+    expect office.fay.rule_out(cash.line, ticket).text_at("status") == "out_of_pocket"
+    expect office.statuses(card.report) == ["paired"] and balance(office, trip) == "300.00"
+  })
+}
+
+test "choosing an oddly named charge for the card line doesn't release its cash twin" {
+  with_office(office => {
+    trip = new_trip(office)
+    ride = upload(office, "ride", "2027-03-01", "XQZ PAYMENTS", "80.00")
+    claimed = file_approved(office, trip, [taxi(1, "80.00", "company_card"), taxi(1, "80.00")])
+    expect office.ann.choose(claimed.line, ride).status() == 200
+    expect office.statuses(claimed.report) == ["paired", "needs_choice"]
+    expect balance(office, trip) == "0.00"
+    expect refusal(office.fay.settle(trip, "0")) == "409 open_items"
+  })
+}
+
+// Pairs a line of 80.00, on a trip of its own, with a charge that's like no line in date or name.
+fn pair_on_another_trip(office: Office, by_card: Text) {
+  charge = upload(office, "odd", "2027-06-01", "XQZ PAYMENTS", "80.00")
+  claimed = file_approved(office, new_trip(office), [by_card])
+  expect office.fay.choose(claimed.line, charge).status() == 200
+}
+
+test "only a like merchant's paired line within three days holds a line, on any trip" {
+  (day, merchant, paid_with, status) = each(
+    (7, "Yellow Cab", "own_money", "needs_choice"),
+    (13, "Yellow Cab Berlin", "own_money", "needs_choice"),
+    (6, "Yellow Cab", "own_money", "out_of_pocket"),
+    (14, "Yellow Cab", "own_money", "out_of_pocket"),
+    (10, "Sixt", "own_money", "out_of_pocket"),
+    (10, "Yellow Cab", "company_card", "awaiting_charge"),
+  )
+
+  with_office(office => {
+    pair_on_another_trip(office, taxi(10, "80.00", "company_card"))
+    second = line("ground", day, merchant, "80.00", paid_with)
+    claimed = file_approved(office, new_trip(office), [second])
+    expect office.statuses(claimed.report) == [status]
+    expect office.candidates(claimed.line).size == if status == "needs_choice" { 1 } else { 0 }
+  })
+}
+
+test "any day of a hotel's bill counts, whichever line has it" {
+  (date, status) = each(("2027-02-26", "needs_choice"), ("2027-02-25", "out_of_pocket"))
+  stay = hotel_line("80.00", "own_money", [(1, "room", "80.00")])
+  deposit = line_on("other", date, "Adlon", "80.00", "own_money")
+  (first, second) = each((copy stay, copy deposit), (copy deposit, copy stay))
+  with_office(office => {
+    pair_on_another_trip(office, first)
+    expect office.statuses(file_approved(office, new_trip(office), [second]).report) == [status]
+  })
+}
+
+test "pairing a line reopens the settled trip of its cash twin" {
+  with_office(office => {
+    trip = new_trip(office)
+    cash = file_approved(office, trip, [taxi(1, "80.00")])
+    expect office.fay.settle(trip, "80").status() == 201
+
+    pair_on_another_trip(office, taxi(1, "80.00", "company_card"))
+    expect office.settlement(trip).text_at("status") == "reopened"
+    expect office.statuses(cash.report) == ["needs_choice"] and balance(office, trip) == "-80.00"
+  })
+}
+
+test "an automatic pair holds a cash twin too, and the traveler can choose its charge" {
+  with_office(office => {
+    trip = new_trip(office)
+    card = file_approved(office, trip, [taxi(4, "30", "company_card")])
+    cash = file_approved(office, trip, [taxi(1, "30")])
+    ride = upload(office, "ride", "2027-03-07", "YELLOW CAB", "30")
+    expect office.statuses(card.report) == ["paired"]
+    expect office.statuses(cash.report) == ["needs_choice"]
+
+    for _ in 0..2 {
+      expect office.ann.choose(cash.line, ride).text_at("status") == "paired"
+    }
+
+    expect office.statuses(card.report) == ["awaiting_charge"]
   })
 }
