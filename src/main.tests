@@ -13,7 +13,7 @@ const ground_limit = 100
 const daily_allowance = 60
 
 data Ride { id: Int, report: Int, trip: Int, day: Int, amount: Int, is_card: Bool }
-data Swipe { id: Int, reference: Text, day: Int, amount: Int }
+data Swipe { id: Int, reference: Text, day: Int, amount: Int, is_cab: Bool }
 data MealClaim { report: Int, trip: Int, day: Int }
 
 data Books {
@@ -43,8 +43,10 @@ fn Books.take_step(edit self, office: Office, edit rng: random.Rng) {
     }
     2 => {
       reference = "r{@swipes.size}"
-      _ = office.upload([office.charge(reference, day, "YELLOW CAB", "{amount}")])
-      @swipes.push(Swipe { id: office.charge_id(reference), reference, day, amount })
+      is_cab = rng.below(3) > 0
+      merchant = if is_cab { "YELLOW CAB" } else { "XQZ PAYMENTS" }
+      _ = office.upload([office.charge(reference, day, merchant, "{amount}")])
+      @swipes.push(Swipe { id: office.charge_id(reference), reference, day, amount, is_cab })
     }
     3 => {
       filed = office.ann.file_meals(trip, [meal_day(day)])
@@ -62,11 +64,13 @@ fn Books.take_step(edit self, office: Office, edit rng: random.Rng) {
     5 | 6 => {
       ride = pick(edit rng, @rides) else return
       swipe = pick(edit rng, @swipes.filter(each => each.amount == ride.amount)) else return
-      if rng.below(2) == 0 {
-        _ = office.ann.choose(ride.id, swipe.id)
-      } else {
-        expect office.fay.rule_out(ride.id, swipe.id).status() == 200
-        @ruled_out.push((ride.id, swipe.id))
+      match rng.below(3) {
+        0 => _ = office.ann.choose(ride.id, swipe.id)
+        1 => _ = office.fay.choose(ride.id, swipe.id)
+        else => {
+          expect office.fay.rule_out(ride.id, swipe.id).status() == 200
+          @ruled_out.push((ride.id, swipe.id))
+        }
       }
     }
     7 => {
@@ -90,13 +94,15 @@ fn Books.rivals(self, ride: Ride) -> List<Swipe> {
   })
 }
 
-// Returns the charges that a person has to look at before a cash ride with no pair is paid back.
-fn Books.doubts(self, ride: Ride) -> List<Swipe> {
-  @swipes.filter(swipe => {
-    swipe.amount == ride.amount
-      and not @ruled_out.has((ride.id, swipe.id))
-      and ((swipe.day - ride.day).abs() <= 3 or (swipe.day < ride.day and line_of(swipe) is none))
-  })
+// Whether a person has to look at the charge before this ride, which has no pair, is settled.
+fn Books.is_held_by(self, ride: Ride, swipe: Swipe) -> Bool {
+  if swipe.amount != ride.amount or @ruled_out.has((ride.id, swipe.id)) { return false }
+  is_near = (swipe.day - ride.day).abs() <= 3
+  other = line_of(swipe)
+    else return is_near or (not ride.is_card and swipe.is_cab and swipe.day < ride.day)
+
+  is_double = @rides.any(each => each.id == other and (each.day - ride.day).abs() <= 3)
+  not ride.is_card and (is_double or (is_near and swipe.is_cab))
 }
 
 // Returns the ids of the charges that are paired with the trip's lines.
@@ -111,11 +117,15 @@ fn Books.check_trip(self, office: Office, trip: Int) -> List<Int> {
       paired.push(charge)
       if not shown.contains("chosen_by") {
         mine = rivals.first_where(swipe => swipe.id == charge) else panic("a pair has to fit")
-        expect rivals.count(swipe => swipe.day == mine.day and not is_chosen(swipe.id)) == 1
+        twins = rivals.filter(swipe => swipe.is_cab and swipe.day == mine.day)
+        expect mine.is_cab and twins.count(swipe => not is_chosen(swipe.id)) == 1
       }
     } else {
-      candidates = if ride.is_card { rivals } else { @doubts(ride) }
-      expect (status == "out_of_pocket") == (not ride.is_card and candidates.is_empty())
+      holding = @swipes.filter(swipe => @is_held_by(ride, swipe))
+      unheld = if ride.is_card { "awaiting_charge" } else { "out_of_pocket" }
+      expect status == if holding.is_empty() { unheld } else { "needs_choice" }
+
+      candidates = @swipes.filter(swipe => rivals.has(swipe) or holding.has(swipe))
       expect office.candidates(ride.id) == candidates.map(swipe => swipe.reference)
     }
 

@@ -20,7 +20,15 @@ pub data Line {
   ruled_out: List<Int> = [],  // the ids of charges that finance says aren't for this line
 } where first_day <= last_day
 
-pub data Charge { id: Int, amount: Money, day: DayNumber, merchant: Name, is_chosen: Bool = false }
+pub data Charge {
+  id: Int,
+  amount: Money,
+  day: DayNumber,
+  merchant: Name,
+  chosen_for: Size? = none,  // the position of the line that a person has paired it with
+}
+
+fn Charge.is_chosen(self) -> Bool { @chosen_for is not none }
 
 pub type Status = paired | needs_choice | awaiting_charge | out_of_pocket
 pub Status is Json
@@ -58,11 +66,11 @@ fn fit(line: Line, charge: Charge) -> Int {
   claim result >= 0
   claim (result > 0)
     == (not line.is_chosen
-      and not charge.is_chosen
+      and not charge.is_chosen()
       and could_be_for(line, charge)
       and has_like_merchant(line, charge))
 
-  if line.is_chosen or charge.is_chosen or not is_near(line, charge) { return 0 }
+  if line.is_chosen or charge.is_chosen() or not is_near(line, charge) { return 0 }
   match merchants.likeness(line.merchant, charge.merchant) {
     :same => 200 - days_apart(line, charge)
     :similar => 100 - days_apart(line, charge)
@@ -181,7 +189,7 @@ fn unpaired_status(line: Line, charges: [Charge], is_paired: [Bool]) -> Status {
 }
 
 spec fn are_twins(line: Line, charge: Charge, other: Charge) -> Bool {
-  not other.is_chosen
+  not other.is_chosen()
     and not line.ruled_out.has(other.id)
     and other.amount == charge.amount
     and days_apart(line, other) == days_apart(line, charge)
@@ -199,7 +207,20 @@ spec fn may_have_paid_for(line: Line, charge: Charge) -> Bool {
 
 spec fn is_on_a_line(charges: [Charge], outcomes: [Outcome], charge: Int) -> Bool {
   0 <= charge < charges.size
-    and (charges[charge].is_chosen or any outcome in outcomes { outcome.charge == some(charge) })
+    and (charges[charge].is_chosen() or any outcome in outcomes { outcome.charge == some(charge) })
+}
+
+spec fn is_on(charges: [Charge], outcomes: [Outcome], charge: Int, line: Int) -> Bool {
+  0 <= charge < charges.size
+    and 0 <= line < outcomes.size
+    and (charges[charge].chosen_for == some(line) or outcomes[line].charge == some(charge))
+}
+
+spec fn could_be_one_expense(line: Line, other: Line) -> Bool {
+  line.amount == other.amount
+    and merchants.likeness(line.merchant, other.merchant) != :different
+    and other.first_day <= line.last_day + 3
+    and line.first_day <= other.last_day + 3
 }
 
 // Returns an outcome for each line.
@@ -232,7 +253,7 @@ pub fn pair(lines: [Line], charges: [Charge]) -> List<Outcome> {
   claim every line in 0..lines.size {
     if result[line].charge is some(charge) {
       charge < charges.size
-        and not charges[charge].is_chosen
+        and not charges[charge].is_chosen()
         and every other in 0..lines.size { other == line or result[other].charge != some(charge) }
     }
   }
@@ -255,13 +276,27 @@ pub fn pair(lines: [Line], charges: [Charge]) -> List<Outcome> {
     }
   }
 
+  // Nor while the card has paid for a line that looks like it, whatever that charge looks like.
+  claim every line in 0..lines.size {
+    if result[line].status is :out_of_pocket {
+      every other in 0..lines.size {
+        every charge in 0..charges.size {
+          if other != line and is_on(charges, result, charge, other) {
+            not could_be_one_expense(lines[line], lines[other])
+              or lines[line].ruled_out.has(charges[charge].id)
+          }
+        }
+      }
+    }
+  }
+
   pairs = automatic_pairs(lines, charges)
-  var is_paired = charges.map(charge => charge.is_chosen)
+  var is_paired = charges.map(charge => charge.is_chosen())
   for at, found in pairs {
     invariant is_paired.size == charges.size
     invariant every charge in 0..charges.size {
       is_paired[charge]
-        == (charges[charge].is_chosen or any line in 0..at { pairs[line] == some(charge) })
+        == (charges[charge].is_chosen() or any line in 0..at { pairs[line] == some(charge) })
     }
 
     if found is some(charge) { is_paired[charge] = true }

@@ -71,7 +71,7 @@ test "people's decisions stand" {
   expect results([Line { ..cash(10), ruled_out: [1] }], [charged(1, 10)]) == ["out_of_pocket"]
 
   lines = [Line { ..card(10), is_chosen: true }, card(10)]
-  charges = [Charge { ..charged(1, 10), is_chosen: true }, charged(2, 10)]
+  charges = [Charge { ..charged(1, 10), chosen_for: 0 }, charged(2, 10)]
   expect results(lines, charges) == ["paired", "2"]
 }
 

@@ -45,13 +45,13 @@ fn StoredLine.chosen_charge(self) -> Int? {
   if @chosen_by is none { none } else { @pairing.charge_id }
 }
 
-fn StoredCharge.to_match(self, is_chosen: Bool = false) -> matching.Charge {
+fn StoredCharge.to_match(self, chosen_for: Size? = none) -> matching.Charge {
   matching.Charge {
     id: @id,
     amount: @group.amount,
     day: @day.day_number(),
     merchant: Name(@merchant),
-    is_chosen,
+    chosen_for,
   }
 }
 
@@ -85,10 +85,14 @@ pub fn refresh(edit tx: Tx, groups: [Group]) {
 }
 
 fn refresh_group(edit tx: Tx, stored: [StoredLine], charges: [StoredCharge]) {
-  chosen = Set.of(stored.filter_map(line => line.chosen_charge()))
+  var chosen_for = Map<Int, Size>()
+  for at, line in stored {
+    if line.chosen_charge() is some(id) { chosen_for[id] = at }
+  }
+
   outcomes = matching.pair(
     stored.map(line => line.to_match()),
-    charges.map(charge => charge.to_match(is_chosen: chosen.has(charge.id))),
+    charges.map(charge => charge.to_match(chosen_for.get(charge.id))),
   )
 
   for at, outcome in outcomes {
