@@ -40,8 +40,10 @@ Matching
 - A line that's claimed as `own_money` is matched too, and a charge overrules the claim.
 - The same merchant beats a similar one, and then the nearer day wins. For a hotel, any day of the bill counts as the line's day.
 - Automatic pairs are worked out afresh at each change, so a later charge or line can undo one. A person's choice stands until it's undone or its report is void.
-- A line with no pair needs a choice if a free charge of its amount is within three days, whatever the merchant. A cash line also does if a like merchant's charge is paired with another line, until finance rules that charge out.
+- A line with no pair needs a choice if a free charge of its amount is within three days, whatever the merchant. A cash line also does if a like merchant's charge in those days is paired with another line.
 - A cash line with no pair also needs a choice while a like merchant's charge of its amount is on no line, and is dated up to 365 days before it. For a hotel, that's before the earliest day of the line and its bill. A note on the charge makes no difference.
+- It also does while another line of its employee, on any trip, has its amount and a like merchant, is at most three days from it, and is paired with a charge. That charge's own date and merchant don't matter.
+- Only finance can rule a charge out for a line, and then that charge no longer holds that line.
 - A line's candidates are the charges of its amount within three days, and any others that hold it. Those others are never paired with it automatically. A traveler who has chosen one of them can still change to another.
 - A traveler chooses among a line's candidates, and can't change finance's choice. Finance can choose a charge of any date. The amounts always have to be equal, so a bill that was paid by two charges is filed as two lines.
 - A card file is saved whole or not at all, and a known reference with other details refuses it. A charge can't be deleted: finance explains a wrong one, and rules it out for any line that it fits.

@@ -147,42 +147,45 @@ fn automatic_pairs(lines: [Line], charges: [Charge]) -> List<Size?> {
   })
 }
 
-// Whether the charge could have paid for this line in advance, going by all but the merchant.
+// Whether the charge could have paid for this line in advance, going by its amount and date.
 fn is_ahead(line: Line, charge: Charge) -> Bool {
-  line.amount == charge.amount
-    and 0 < line.first_day - charge.day <= max_days_ahead
-    and not line.ruled_out.has(charge.id)
+  line.amount == charge.amount and 0 < line.first_day - charge.day <= max_days_ahead
+}
+
+fn look_alike(line: Line, other: Line) -> Bool {
+  line.amount == other.amount
+    and max(line.first_day - other.last_day, other.first_day - line.last_day) <= max_days_apart
+    and merchants.likeness(line.merchant, other.merchant) != :different
 }
 
 // Whether a person has to look at this charge before the line, which has no pair, can be settled.
-pub fn raises_doubt(line: Line, charge: Charge, is_paired: Bool) -> Bool {
+// `paired_with` is the position in `lines` of the line that the charge is on.
+pub fn raises_doubt(line: Line, charge: Charge, paired_with: Size?, lines: [Line]) -> Bool {
   // A statement may call a merchant something else entirely, so the name doesn't clear it.
-  if not is_paired and is_near(line, charge) { return true }
-  if line.is_claimed_as_card { return false }
+  if paired_with is none and is_near(line, charge) { return true }
+  if line.is_claimed_as_card or line.ruled_out.has(charge.id) { return false }
 
   // A ticket is often bought weeks before the day that's claimed.
-  if not is_paired {
-    return is_ahead(line, charge) and has_like_merchant(line, charge)
-  }
+  other = paired_with else return is_ahead(line, charge) and has_like_merchant(line, charge)
 
   // The same expense may have been claimed twice, once as a card payment and once for repayment.
-  is_near(line, charge) and has_like_merchant(line, charge)
+  look_alike(line, lines[other]) or (is_near(line, charge) and has_like_merchant(line, charge))
 }
 
-fn unpaired_status(line: Line, charges: [Charge], is_paired: [Bool]) -> Status {
-  require is_paired.size == charges.size
-  claim result != :paired
-  claim if result is :out_of_pocket {
-    not line.is_claimed_as_card
-      and every at in 0..charges.size { not raises_doubt(line, charges[at], is_paired[at]) }
+fn unpaired_status(line: Line, charges: [Charge], paired_with: [Size?], lines: [Line]) -> Status {
+  require paired_with.size == charges.size
+  require every found in paired_with {
+    if found is some(other) { other < lines.size }
   }
 
-  claim if result is not :needs_choice {
-    every at in 0..charges.size { not raises_doubt(line, charges[at], is_paired[at]) }
-  }
+  claim result != :paired
+  claim if result is :out_of_pocket { not line.is_claimed_as_card }
+  claim if result is :awaiting_charge { line.is_claimed_as_card }
+  claim (result is :needs_choice)
+    == any at in 0..charges.size { raises_doubt(line, charges[at], paired_with[at], lines) }
 
   for at, charge in charges {
-    if raises_doubt(line, charge, is_paired[at]) { return :needs_choice }
+    if raises_doubt(line, charge, paired_with[at], lines) { return :needs_choice }
   }
 
   if line.is_claimed_as_card { :awaiting_charge } else { :out_of_pocket }
@@ -225,6 +228,10 @@ spec fn could_be_one_expense(line: Line, other: Line) -> Bool {
 
 // Returns an outcome for each line.
 pub fn pair(lines: [Line], charges: [Charge]) -> List<Outcome> {
+  require every charge in charges {
+    if charge.chosen_for is some(line) { line < lines.size }
+  }
+
   claim result.size == lines.size
 
   // A line is paired automatically exactly when it and a charge are each other's best fit.
@@ -291,27 +298,49 @@ pub fn pair(lines: [Line], charges: [Charge]) -> List<Outcome> {
   }
 
   pairs = automatic_pairs(lines, charges)
-  var is_paired = charges.map(charge => charge.is_chosen())
+  var paired_with = charges.map(charge => charge.chosen_for)
   for at, found in pairs {
-    invariant is_paired.size == charges.size
+    invariant paired_with.size == charges.size
     invariant every charge in 0..charges.size {
-      is_paired[charge]
-        == (charges[charge].is_chosen() or any line in 0..at { pairs[line] == some(charge) })
+      if paired_with[charge] is some(line) {
+        charges[charge].chosen_for == some(line) or (line < at and pairs[line] == some(charge))
+      } else {
+        not charges[charge].is_chosen()
+      }
     }
 
-    if found is some(charge) { is_paired[charge] = true }
+    invariant every charge in 0..charges.size {
+      if charges[charge].is_chosen() { paired_with[charge] == charges[charge].chosen_for }
+    }
+
+    invariant every line in 0..at {
+      if pairs[line] is some(charge) { paired_with[charge] == some(line) }
+    }
+
+    if found is some(charge) { paired_with[charge] = at }
   }
 
   var outcomes = List<Outcome>()
   for at, line in lines {
     has_pair = line.is_chosen or pairs[at] is not none
-    status = if has_pair { Status.paired } else { unpaired_status(line, charges, is_paired) }
+    status = if has_pair {
+      Status.paired
+    } else {
+      unpaired_status(line, charges, paired_with, lines)
+    }
+
     outcomes.push(Outcome { status, charge: pairs[at] })
   }
 
   prove every line in 0..lines.size { outcomes[line].charge == pairs[line] }
   prove every charge in 0..charges.size {
-    is_paired[charge] == is_on_a_line(charges, outcomes, charge)
+    (paired_with[charge] is not none) == is_on_a_line(charges, outcomes, charge)
+  }
+
+  prove every charge in 0..charges.size {
+    every line in 0..lines.size {
+      (paired_with[charge] == some(line)) == is_on(charges, outcomes, charge, line)
+    }
   }
 
   outcomes

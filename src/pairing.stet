@@ -84,12 +84,18 @@ pub fn refresh(edit tx: Tx, groups: [Group]) {
   }
 }
 
-fn refresh_group(edit tx: Tx, stored: [StoredLine], charges: [StoredCharge]) {
-  var chosen_for = Map<Int, Size>()
+// Returns the position of each charge's line, by the charge's id.
+fn lines_by_charge(stored: [StoredLine], charge_of: fn(StoredLine) -> Int?) -> Map<Int, Size> {
+  var positions = Map<Int, Size>()
   for at, line in stored {
-    if line.chosen_charge() is some(id) { chosen_for[id] = at }
+    if charge_of(line) is some(id) { positions[id] = at }
   }
 
+  positions
+}
+
+fn refresh_group(edit tx: Tx, stored: [StoredLine], charges: [StoredCharge]) {
+  chosen_for = lines_by_charge(stored, line => line.chosen_charge())
   outcomes = matching.pair(
     stored.map(line => line.to_match()),
     charges.map(charge => charge.to_match(chosen_for.get(charge.id))),
@@ -120,12 +126,13 @@ pub fn candidates(edit tx: Tx, line_id: Int, group: Group) -> List<Int> {
   is_travelers_choice = stored.chosen_by == some(group.employee_id)
   if own is some(id) and (near.has(id) or not is_travelers_choice) { return near }
 
-  paired = Set.of(in_group.filter_map(each => each.pairing.charge_id))
+  all_lines = in_group.map(each => each.to_match())
+  paired_with = lines_by_charge(in_group, each => each.pairing.charge_id)
   charges
     .filter(charge => {
       own == some(charge.id)
         or matching.is_near(line, charge)
-        or matching.raises_doubt(line, charge, paired.has(charge.id))
+        or matching.raises_doubt(line, charge, paired_with.get(charge.id), all_lines)
     })
     .map(charge => charge.id)
 }

@@ -100,13 +100,17 @@ test "a late report, an advance, new terms or a choice reopens a trip too" {
     expect standing(office, trips[2]) == "settled 0.00"
     _ = office.max.post("/trips/{trips[2]}/approve", "\{\"terms\":{terms_json(ground: 20)}}")
     _ = office.upload([office.charge("far", 20, "CAB", "30")])
+    expect trips.map(trip => standing(office, trip))
+      == ["reopened 5.00", "reopened -7.00", "reopened -10.00", "settled 0.00"]
+
+    // The four rides look alike, so pairing one holds the others.
     _ = office.fay.choose(
       office.settlement(trips[3]).int_at("lines.0.line_id"),
       office.charge_id("far"),
     )
 
     expect trips.map(trip => standing(office, trip))
-      == ["reopened 5.00", "reopened -7.00", "reopened -10.00", "reopened -30.00"]
+      == ["reopened -25.00", "reopened -37.00", "reopened -30.00", "reopened -30.00"]
   })
 }
 
