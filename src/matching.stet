@@ -226,6 +226,26 @@ spec fn could_be_one_expense(line: Line, other: Line) -> Bool {
     and line.first_day <= other.last_day + 3
 }
 
+spec fn puts_in_doubt(
+  lines: [Line],
+  charges: [Charge],
+  outcomes: [Outcome],
+  line: Int,
+  charge: Int,
+) -> Bool {
+  if not (0 <= line < lines.size and 0 <= charge < charges.size) { return false }
+  (claimed, charged) = (lines[line], charges[charge])
+  if claimed.ruled_out.has(charged.id) { return false }
+  if not is_on_a_line(charges, outcomes, charge) {
+    return could_be_for(claimed, charged) or may_have_paid_for(claimed, charged)
+  }
+
+  (could_be_for(claimed, charged) and has_like_merchant(claimed, charged))
+    or any other in 0..lines.size {
+      is_on(charges, outcomes, charge, other) and could_be_one_expense(claimed, lines[other])
+    }
+}
+
 // Returns an outcome for each line.
 pub fn pair(lines: [Line], charges: [Charge]) -> List<Outcome> {
   require every charge in charges {
@@ -294,6 +314,13 @@ pub fn pair(lines: [Line], charges: [Charge]) -> List<Outcome> {
           }
         }
       }
+    }
+  }
+
+  // A cash line with no pair is reimbursed unless some charge puts it in doubt.
+  claim every line in 0..lines.size {
+    if not lines[line].is_claimed_as_card and result[line].status is not :paired | :out_of_pocket {
+      any charge in 0..charges.size { puts_in_doubt(lines, charges, result, line, charge) }
     }
   }
 
