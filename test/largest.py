@@ -60,14 +60,18 @@ def new_trip():
     return who, token, f"/trips/{trip}"
 
 
-def card_file(who, prefix, merchants):
-    rows = [f"{prefix}{n},{who},2027-03-01,{name},30\n" for n, name in enumerate(merchants)]
+def long_names(count):
+    return [f"Shop{n:05}x " + " ".join(f"w{n}x{k}" for k in range(18)) for n in range(count)]
+
+
+def card_file(who, prefix, merchants, day="2027-03-01"):
+    rows = [f"{prefix}{n},{who},{day},{name},30\n" for n, name in enumerate(merchants)]
     return "reference,employee_id,day,merchant,amount\n" + "".join(rows)
 
 
 def every_charge_is_near_every_line():
     who, token, trip = new_trip()
-    names = [f"Shop{n:05}x " + " ".join(f"w{n}x{k}" for k in range(18)) for n in range(10_001)]
+    names = long_names(10_001)
     ride = {"category": "ground", "day": "2027-03-01", "amount": 30, "paid_with": "own_money"}
     lines = [{**ride, "merchant": name} for name in names[:1000]]
     report = call(token, "POST", f"{trip}/reports", {"lines": lines}, 201)
@@ -83,6 +87,29 @@ def every_charge_is_near_every_line():
     call(token, "PUT", f"{line}/choice", {"charge_id": charge})
     call(token, "POST", f"/reports/{report['id']}/withdraw")
     assert call(token, "GET", "/charges/unexplained")["items"][0]["reference"] == "a0"
+
+
+def every_charge_is_ahead_of_every_line():
+    """Only the last charge is like any line, so each line is compared with every charge."""
+    who, token, trip = new_trip()
+    names = long_names(11_000)
+    ride = {"category": "ground", "day": "2027-03-01", "amount": 30, "paid_with": "own_money"}
+    lines = [{**ride, "merchant": name} for name in [names[9_999]] + names[9_999:10_998]]
+    report = call(token, "POST", f"{trip}/reports", {"lines": lines}, 201)
+    first, twin = (line["id"] for line in report["lines"][:2])
+
+    def held():
+        return call(token, "GET", f"{trip}/settlement")["open_items"]["lines_needing_choice"]
+
+    call(ADMIN, "POST", "/charges", card_file(who, "b", names[:10_000], "2027-02-08"))
+    assert held() == [first, twin]
+    [charge] = call(token, "GET", f"/lines/{first}/candidates")["items"]
+    call(token, "PUT", f"/lines/{first}/choice", {"charge_id": charge["id"]})
+    assert held() == [twin]
+    call(ADMIN, "POST", f"/lines/{twin}/rule-out", {"charge_id": charge["id"]})
+    assert held() == []
+    call(token, "DELETE", f"/lines/{first}/choice")
+    assert held() == [first]
 
 
 def longest_bills_and_largest_amounts():
@@ -105,6 +132,7 @@ def longest_bills_and_largest_amounts():
 server = start()
 try:
     every_charge_is_near_every_line()
+    every_charge_is_ahead_of_every_line()
     token, trip = longest_bills_and_largest_amounts()
     server.kill()
     server.wait()
