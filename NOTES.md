@@ -1,15 +1,7 @@
 # Notes
 
 ## Open questions
-SPEC.md is a short brief. Each of these is the answer that the service gives until the owner gives another.
-
-- **Should a trip wait for the card statement before it's paid?** The service can't know of a charge that hasn't been uploaded. It lets finance settle, and a late charge for a reimbursed line reopens the trip with that money owed back.
-- **How much does a provided meal take off the allowance?** Breakfast 20%, lunch 30% and dinner 50%. The first and last days of a trip are full days.
-- **How close must a charge be?** The same cardholder, the same amount to the cent, at most three days apart, and a like merchant name.
-- **Which trip pays for a day that two trips share?** The one that claims it first. A second claim is refused.
-- **Who bears spending over an approved limit?** The employee, unless an approver raises the limit.
-- **What if a card refund comes for an expense that was settled?** It changes no settlement, and waits on the unexplained list for finance.
-- **Is there more than one currency?** No. A foreign expense is claimed at what it cost in the company's currency.
+- **Should finance confirm a traveler's choice of a charge under another name?** An earlier charge holds a line only while it's on no other line, and a traveler may choose it for any line of its amount within three days, whatever the merchant. That releases the held line. Today only the approver's check of that other line stands in the way.
 
 ## Rules that must always hold
 1. An expense paid by company card is never also reimbursed.
@@ -19,10 +11,14 @@ SPEC.md is a short brief. Each of these is the answer that the service gives unt
 5. Every cent that's claimed is either the company's or the employee's, and the company's part never passes what was approved.
 6. Nobody is paid twice: a settled trip leaves nothing owed either way.
 7. Nobody approves or pays their own expenses, or sees a colleague's unless they're the manager or in finance.
+8. Nobody gets a held line reimbursed by a ruling on their own expenses.
+9. A cash expense that no charge puts in doubt is reimbursed with no extra step.
 
 ## Other rules
 Trips and reports
 - A category that the terms leave out has a limit of 0. Card payments use a limit before the employee's own do.
+- The employee bears what's over a limit, unless an approver raises it.
+- There's one currency. A foreign expense is claimed at what it cost in that currency.
 - A trip's advances can't add up to more than its limits and full meal allowances.
 - A report can't be edited. Until it's settled it can be withdrawn or rejected, even after approval, which frees its charges and meal days. After that it's final.
 - A line may be dated outside its trip, as a ticket that's bought ahead is. A meal day may not, and a trip's dates can't be amended to leave one out.
@@ -35,8 +31,11 @@ Hotels and meals
 - Room tax is allowed in the same proportion as that bill's rooms, rounded half up. Parking and internet are allowed on the trip's days.
 - A meal that's on a receipt or a hotel bill is personal, since the allowance pays for meals. If the card paid for it, it comes off the balance.
 - A day's allowance has to be claimed, and the employee says which meals were provided.
+- A provided breakfast takes off 20%, lunch 30% and dinner 50%. A trip's first and last days are full days.
+- A day that two trips share goes to the one that claims it first. A second claim is refused.
 
 Matching
+- An automatic pair needs the same cardholder, the same amount to the cent, at most three days between them, and a like merchant name.
 - A line that's claimed as `own_money` is matched too, and a charge overrules the claim.
 - The same merchant beats a similar one, and then the nearer day wins. For a hotel, any day of the bill counts as the line's day.
 - Automatic pairs are worked out afresh at each change, so a later charge or line can undo one. A person's choice stands until it's undone or its report is void.
@@ -45,12 +44,14 @@ Matching
 - It also does while another line of its employee, on any trip, has its amount and a like merchant, is at most three days from it, and is paired with a charge. That charge's own date and merchant don't matter.
 - Only finance can rule a charge out for a line, and then that charge no longer holds that line.
 - A line's candidates are the charges of its amount within three days, and any others that hold it. Those others are never paired with it automatically. A traveler who has chosen one of them can still change to another.
+- A stored line keeps its status until a line or a charge of its employee and amount next changes, even if the service's rules have changed since.
 - A traveler chooses among a line's candidates, and can't change finance's choice. Finance can choose a charge of any date. The amounts always have to be equal, so a bill that was paid by two charges is filed as two lines.
 - A card file is saved whole or not at all, and a known reference with other details refuses it. A charge can't be deleted: finance explains a wrong one, and rules it out for any line that it fits.
-- A refund is a negative charge. It's never paired, so it needs a note.
+- A refund is a negative charge. It's never paired and changes no settlement, so it needs a note.
 - A charge is explained by finance's note, or by a line of a report that's not rejected or withdrawn. One with a note can still be paired.
 
 Settling
+- Settling doesn't wait for the card statement. A late charge that pairs with a reimbursed line, or holds it, reopens the trip with that money owed back.
 - A settlement counts submitted reports too, as a forecast. It can't be settled while a report is undecided, or a line needs a choice or awaits its charge.
 - A trip can be settled before its last day, as when it's called off after an advance. Unexplained charges don't hold it up.
 - A new report, an advance, new terms or a change in a line's status reopens a settled trip. Settling it again pays only the difference.
