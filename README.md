@@ -73,15 +73,25 @@ An account's role is `employee`, `finance` or `admin`, and an admin can do all t
 - **A line's `status`** is `paired`, `needs_choice`, `awaiting_charge` or `out_of_pocket`. Only the last is reimbursed.
 - **Lists** have `items`, and a `next` to pass as `after`. **Errors** have an `error`, and often a `code` and a `field`. Send an `Idempotency-Key` header to make a write safe to retry.
 
+## Card payments that are claimed as own money
+
+A card payment that's claimed as `own_money` is caught only once its charge is uploaded, at the exact amount, and within these dates and names. The line is paired, or held as `needs_choice`, if a charge of its employee and amount:
+- is within three days of it, and has a like merchant or is on no other line,
+- or is dated up to 365 days before it, has a like merchant, and is on no other line,
+- or is on another line that has a like merchant and is within three days of it.
+
+Anything else is reimbursed. A held line waits until someone chooses a charge for it, or finance rules out each charge that holds it.
+
 ## What's proved, and what isn't
 
 Proved, for every call of these rules that returns:
 - A line is paired automatically exactly when it and a charge fit each other better than anything else does, leaving out what people have paired. It's never given one of two open charges with the same amount, distance in days and likeness of merchant, and no charge is given to two lines.
-- A line is never `out_of_pocket` if it was claimed as a card payment, or if a charge of its amount from a like merchant is within three days and hasn't been ruled out. A settlement reimburses no more than its `out_of_pocket` lines add up to.
+- A line is never `out_of_pocket` if it was claimed as a card payment, or if a charge of its amount from a like merchant is within three days and hasn't been ruled out. Nor is it while such a charge from the 365 days before it is on no line, or while another line of its amount and a like merchant, within three days, has a charge that hasn't been ruled out for it.
+- An `own_money` line with no pair is `out_of_pocket` unless a charge that hasn't been ruled out meets one of the three conditions above. A settlement reimburses no more than its `out_of_pocket` lines add up to.
 - In each category the company bears the allowed total or the limit, whichever is less, and the rest is the employee's or on hold. The balance is what's reimbursed plus the meal allowances, less the employee's share of card payments and what's already been paid.
 - A day's allowance is the full one less the provided meals' shares, to the nearest cent.
 - A hotel bill's allowed part is never more than its rooms, tax, parking and internet.
 
 Checked by the database on every write: a person has one meal claim a day, on a day of its trip. A charge is on at most one line, which has its amount and cardholder. Payments and settled reports never change. Nobody is recorded as approving, paying or clearing their own expenses.
 
-Only tested: which merchants are alike, which of two unequal fits is better, the exact split of a hotel bill, and who may see or do what. So is all that connects the rules to the database: loading the right lines and charges, saving the pairs, reopening a trip, the unexplained list, and requests that race. One test takes random steps against a separate model, another tries the routes as a stranger, and test/largest.py sends the largest inputs to the built server.
+Only tested: which merchants are alike, which of two unequal fits is better, that a free charge under another name holds a line, which charges are a line's candidates, the exact split of a hotel bill, and who may see or do what. So is all that connects the rules to the database: loading the right lines and charges, saving the pairs, reopening a trip, the unexplained list, and requests that race. One test takes random steps against a separate model, another tries the routes as a stranger, and test/largest.py sends the largest inputs to the built server.
