@@ -23,7 +23,7 @@ Trips and reports
 - A report can't be edited. Until it's settled it can be withdrawn or rejected, even after approval, which frees its charges and meal days. After that it's final.
 - A line may be dated outside its trip, as a ticket that's bought ahead is. A meal day may not, and a trip's dates can't be amended to leave one out.
 - Cash from an advance is claimed as `own_money`.
-- Two cash lines that look alike are both reimbursed, if their reports are approved.
+- Two cash lines that look alike are both reimbursed, if their reports are approved and no charge puts them in doubt.
 
 Hotels and meals
 - A bill has to add up to its line. A discount is taken off the item that it's for.
