@@ -38,7 +38,14 @@ pub Status is Row
 pub data Outcome { status: Status, charge: Size? = none }
 
 fn days_apart(line: Line, charge: Charge) -> Int {
+  claim result == days_outside(line, charge.day)
+
   max(max(line.first_day - charge.day, charge.day - line.last_day), 0)
+}
+
+spec fn days_outside(line: Line, day: Int) -> Int {
+  if day < line.first_day { return line.first_day - day }
+  if day > line.last_day { day - line.last_day } else { 0 }
 }
 
 // Whether the charge could be for this line, going by all but the merchant.
@@ -76,6 +83,22 @@ fn fit(line: Line, charge: Charge) -> Int {
     :similar => 100 - days_apart(line, charge)
     :different => 0
   }
+}
+
+// The same merchant beats a similar one, and then the nearer day wins. Nothing else breaks a tie.
+pub proof fn fits_are_ranked(line: Line, charge: Charge, other_line: Line, other_charge: Charge) {
+  require fit(line, charge) > 0, fit(other_line, other_charge) > 0
+
+  claim (fit(line, charge) > fit(other_line, other_charge))
+    == if has_same_merchant(line, charge) == has_same_merchant(other_line, other_charge) {
+      days_outside(line, charge.day) < days_outside(other_line, other_charge.day)
+    } else {
+      has_same_merchant(line, charge)
+    }
+}
+
+spec fn has_same_merchant(line: Line, charge: Charge) -> Bool {
+  merchants.likeness(line.merchant, charge.merchant) is :same
 }
 
 spec fn is_sole_best(fits: [Int], at: Int) -> Bool {
@@ -226,6 +249,19 @@ spec fn could_be_one_expense(line: Line, other: Line) -> Bool {
     and line.first_day <= other.last_day + 3
 }
 
+// Whether a charge that's on no line holds this one, which has no pair.
+spec fn holds_while_free(line: Line, charge: Charge) -> Bool {
+  could_be_for(line, charge) or (not line.is_claimed_as_card and may_have_paid_for(line, charge))
+}
+
+// The same for a charge that's on the line `other`.
+spec fn holds_from(other: Line, line: Line, charge: Charge) -> Bool {
+  not line.is_claimed_as_card
+    and not line.ruled_out.has(charge.id)
+    and (could_be_one_expense(line, other)
+      or (could_be_for(line, charge) and has_like_merchant(line, charge)))
+}
+
 spec fn puts_in_doubt(
   lines: [Line],
   charges: [Charge],
@@ -234,16 +270,14 @@ spec fn puts_in_doubt(
   charge: Int,
 ) -> Bool {
   if not (0 <= line < lines.size and 0 <= charge < charges.size) { return false }
-  (claimed, charged) = (lines[line], charges[charge])
-  if claimed.ruled_out.has(charged.id) { return false }
   if not is_on_a_line(charges, outcomes, charge) {
-    return could_be_for(claimed, charged) or may_have_paid_for(claimed, charged)
+    return holds_while_free(lines[line], charges[charge])
   }
 
-  (could_be_for(claimed, charged) and has_like_merchant(claimed, charged))
-    or any other in 0..lines.size {
-      is_on(charges, outcomes, charge, other) and could_be_one_expense(claimed, lines[other])
-    }
+  any other in 0..lines.size {
+    is_on(charges, outcomes, charge, other)
+      and holds_from(lines[other], lines[line], charges[charge])
+  }
 }
 
 // Returns an outcome for each line.
@@ -317,11 +351,32 @@ pub fn pair(lines: [Line], charges: [Charge]) -> List<Outcome> {
     }
   }
 
-  // A cash line with no pair is reimbursed unless some charge puts it in doubt.
+  // A free charge of a line's amount and days is never passed over, whatever its name. So two that
+  // tie are left to a person, and a card line doesn't wait for a charge that has already come.
   claim every line in 0..lines.size {
-    if not lines[line].is_claimed_as_card and result[line].status is not :paired | :out_of_pocket {
+    if result[line].status is :awaiting_charge | :out_of_pocket {
+      every charge in 0..charges.size {
+        not could_be_for(lines[line], charges[charge]) or is_on_a_line(charges, result, charge)
+      }
+    }
+  }
+
+  // A line with no pair needs a choice exactly when some charge puts it in doubt.
+  claim every line in 0..lines.size {
+    if result[line].status is :needs_choice {
       any charge in 0..charges.size { puts_in_doubt(lines, charges, result, line, charge) }
     }
+  }
+
+  claim every line in 0..lines.size {
+    if result[line].status is :awaiting_charge | :out_of_pocket {
+      every charge in 0..charges.size { not puts_in_doubt(lines, charges, result, line, charge) }
+    }
+  }
+
+  // Otherwise a cash line is reimbursed, and only a card line waits for its charge.
+  claim every line in 0..lines.size {
+    if result[line].status is :awaiting_charge { lines[line].is_claimed_as_card }
   }
 
   pairs = automatic_pairs(lines, charges)

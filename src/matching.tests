@@ -63,7 +63,7 @@ test "a second claim for a card payment isn't reimbursed" {
 }
 
 test "another merchant's charge holds a line up only while it has no pair" {
-  expect results([cash(10, "Lunch")], [charged(1, 10)]) == ["needs_choice"]
+  expect results([each(cash(10, "Lunch"), card(10, "Lunch"))], [charged(1, 10)]) == ["needs_choice"]
   expect results([cash(10, "Lunch"), card(10)], [charged(1, 10)]) == ["out_of_pocket", "1"]
 }
 
