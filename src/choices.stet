@@ -86,6 +86,14 @@ fn list_candidates(
 
 // The traveler chooses among the candidates. Finance can also choose a charge of any other date.
 fn choose(user: User, edit tx: Tx, id: Id<Lines>, which: WhichCharge) -> Line {
+  claim before save(_, _, line, chosen) {
+    chosen.charge_id == some(which.charge_id)
+      and (user.id != line.group.employee_id
+        or any pairing.candidates(_, line_id, group) returned ids {
+          line_id == id.value and group == line.group and ids.has(which.charge_id)
+        })
+  }
+
   line = find(user, edit tx, id)
   charge_id = which.charge_id
   must_be_able_to_change(user, line)

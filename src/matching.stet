@@ -49,7 +49,7 @@ spec fn days_outside(line: Line, day: Int) -> Int {
 }
 
 // Whether the charge could be for this line, going by all but the merchant.
-pub fn is_near(line: Line, charge: Charge) -> Bool {
+fn is_near(line: Line, charge: Charge) -> Bool {
   claim result == could_be_for(line, charge)
 
   line.amount == charge.amount
@@ -183,7 +183,7 @@ fn look_alike(line: Line, other: Line) -> Bool {
 
 // Whether a person has to look at this charge before the line, which has no pair, can be settled.
 // `paired_with` is the position in `lines` of the line that the charge is on.
-pub fn raises_doubt(line: Line, charge: Charge, paired_with: Size?, lines: [Line]) -> Bool {
+fn raises_doubt(line: Line, charge: Charge, paired_with: Size?, lines: [Line]) -> Bool {
   // A statement may call a merchant something else entirely, so the name doesn't clear it.
   if paired_with is none and is_near(line, charge) { return true }
   if line.is_claimed_as_card or line.ruled_out.has(charge.id) { return false }
@@ -426,4 +426,78 @@ pub fn pair(lines: [Line], charges: [Charge]) -> List<Outcome> {
   }
 
   outcomes
+}
+
+// A line keeps to the charges near it if it has one of them, or one that finance chose.
+spec fn is_tied_down(
+  lines: [Line],
+  charges: [Charge],
+  paired_with: [Size?],
+  line: Size,
+  is_travelers_choice: Bool,
+) -> Bool {
+  line < lines.size and paired_with.size == charges.size and any own in 0..charges.size {
+    paired_with[own] == some(line)
+      and (could_be_for(lines[line], charges[own]) or not is_travelers_choice)
+  }
+}
+
+spec fn is_held_by(lines: [Line], line: Line, charge: Charge, paired_with: Size?) -> Bool {
+  other = paired_with else return holds_while_free(line, charge)
+  other < lines.size and holds_from(lines[other], line, charge)
+}
+
+// Returns the positions of the charges that a traveler may choose for the line at this position.
+// `paired_with` has the position of each charge's line, and `is_travelers_choice` says whether they
+// chose the line's present charge.
+pub fn candidates(
+  lines: [Line],
+  charges: [Charge],
+  paired_with: [Size?],
+  line: Size,
+  is_travelers_choice: Bool,
+) -> List<Size> {
+  require line < lines.size and paired_with.size == charges.size
+  require every found in paired_with {
+    if found is some(other) { other < lines.size }
+  }
+
+  claim every at in result { at < charges.size }
+
+  // They're the charges near the line, whatever their merchants. Unless it's tied down, they're
+  // also its own, and those that hold it or would if it had none.
+  claim every at in 0..charges.size {
+    result.has(at)
+      == (could_be_for(lines[line], charges[at])
+        or (not is_tied_down(lines, charges, paired_with, line, is_travelers_choice)
+          and (paired_with[at] == some(line)
+            or is_held_by(lines, lines[line], charges[at], paired_with[at]))))
+  }
+
+  // Choosing a free charge releases the lines that it held. So a traveler can't take one from afar,
+  // except for a cash line that it may have paid for, and which then isn't reimbursed.
+  claim every at in result {
+    if paired_with[at] is none and days_outside(lines[line], charges[at].day) > 3 {
+      not lines[line].is_claimed_as_card and may_have_paid_for(lines[line], charges[at])
+    }
+  }
+
+  // Nor can they overrule finance by choosing a charge that it has ruled out.
+  claim every at in result {
+    paired_with[at] == some(line) or not lines[line].ruled_out.has(charges[at].id)
+  }
+
+  // A line with a pair isn't held, and mustn't take the charge that holds another. But a traveler
+  // who chose a far charge for a held line can still choose again.
+  positions = List.filled_by(charges.size, at => Size(at))
+  only_near = positions.any(at => {
+    paired_with[at] == some(line) and (is_near(lines[line], charges[at]) or not is_travelers_choice)
+  })
+
+  positions.filter(at => {
+    if is_near(lines[line], charges[at]) { return true }
+    not only_near
+      and (paired_with[at] == some(line)
+        or raises_doubt(lines[line], charges[at], paired_with[at], lines))
+  })
 }

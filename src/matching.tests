@@ -75,6 +75,21 @@ test "people's decisions stand" {
   expect results(lines, charges) == ["paired", "2"]
 }
 
+test "a far charge is a candidate only for a cash line that it holds" {
+  charges = [charged(1, 1), charged(2, 12, "Deli"), charged(3, 1, "Deli"), charged(4, 20)]
+  free: List<Size?> = [none, none, none, none]
+  expect candidates([cash(10)], charges, free, 0, false) == [0, 1]
+  expect candidates([card(10)], charges, free, 0, false) == [1]
+  expect candidates([Line { ..cash(10), ruled_out: [1, 2] }], charges, free, 0, false).is_empty()
+}
+
+test "a line with a pair keeps its far candidates only if the traveler chose one of them" {
+  charges = [charged(1, 1), charged(2, 2), charged(3, 10)]
+  expect candidates([cash(10)], charges, [0, none, none], 0, true) == [0, 1, 2]
+  expect candidates([cash(10)], charges, [0, none, none], 0, false) == [2]
+  expect candidates([cash(10)], charges, [none, none, 0], 0, each(true, false)) == [2]
+}
+
 // With so few values, ties are common.
 type Shop = cab | bus | deli
 data Drawn { day: u8, shop: Shop, is_card: Bool }

@@ -116,23 +116,16 @@ fn refresh_group(edit tx: Tx, stored: [StoredLine], charges: [StoredCharge]) {
 // their merchants, and those that hold it.
 pub fn candidates(edit tx: Tx, line_id: Int, group: Group) -> List<Int> {
   in_group = live_lines(edit tx, [group])
-  stored = error.found(in_group.first_where(each => each.pairing.id == line_id))
-  (line, own) = (stored.to_match(), stored.pairing.charge_id)
-  charges = charges_in(edit tx, [group]).map(charge => charge.to_match())
-  near = charges.filter(charge => matching.is_near(line, charge)).map(charge => charge.id)
-
-  // A line with a pair isn't held, and mustn't take the charge that holds another. But a traveler
-  // who chose a far charge for a held line can still choose again.
-  is_travelers_choice = stored.chosen_by == some(group.employee_id)
-  if own is some(id) and (near.has(id) or not is_travelers_choice) { return near }
-
-  all_lines = in_group.map(each => each.to_match())
+  line = error.found(in_group.find_where(each => each.pairing.id == line_id))
+  charges = charges_in(edit tx, [group])
   paired_with = lines_by_charge(in_group, each => each.pairing.charge_id)
-  charges
-    .filter(charge => {
-      own == some(charge.id)
-        or matching.is_near(line, charge)
-        or matching.raises_doubt(line, charge, paired_with.get(charge.id), all_lines)
-    })
-    .map(charge => charge.id)
+  positions = matching.candidates(
+    in_group.map(each => each.to_match()),
+    charges.map(charge => charge.to_match()),
+    charges.map(charge => paired_with.get(charge.id)),
+    line,
+    is_travelers_choice: in_group[line].chosen_by == some(group.employee_id),
+  )
+
+  positions.map(at => charges[at].id)
 }
