@@ -36,11 +36,25 @@ pub data Split is Json {
   personal: Money,
 } where 0 <= allowed <= amount, personal == amount - allowed
 
+spec fn bill_of(line: Line) -> [hotel.Item] {
+  if line.category is :lodging { line.bill[..] } else { [] }
+}
+
+// `earlier` has the items of the trip's earlier bills.
+spec fn allowed_cents(terms: Terms, earlier: [hotel.Item], line: Line) -> Int {
+  if line.category is :lodging { return hotel.allowed_cents(terms, earlier, line.bill) }
+  if line.category is :meals | :personal { 0 } else { line.amount.units }
+}
+
+spec fn billed_by(lines: [Line]) -> [hotel.Item] { lines.flat_map(line => bill_of(line)) }
+
 fn split(line: Line, edit nights: Nights) -> Split {
   claim result.line_id == line.id
     and result.category == line.category
     and result.amount == line.amount
   claim (result.payer is :employee) == is_out_of_pocket(line)
+  claim result.allowed.units == allowed_cents(nights.terms, old nights.billed, line)
+  claim nights.terms == old nights.terms and nights.billed == old nights.billed + bill_of(line)
 
   allowed: Money = match line.category {
     :lodging => nights.allow_bill(line.bill)
@@ -171,6 +185,11 @@ pub fn work_out(terms: Terms, lines: [Line], days: [MealDay], already_paid: Mone
       and (result.lines[at].payer is :employee) == is_out_of_pocket(lines[at])
   }
 
+  // A hotel bill gets what the lines before it have left of each night's limit.
+  claim every at in 0..lines.size {
+    result.lines[at].allowed.units == allowed_cents(terms, billed_by(lines[..at]), lines[at])
+  }
+
   // Without looking at any category: nothing that the card may have paid for is paid back.
   claim result.reimbursed <= out_of_pocket(lines)
   claim result.reimbursed == result.categories.sum(total => total.reimbursed)
@@ -189,6 +208,7 @@ pub fn work_out(terms: Terms, lines: [Line], days: [MealDay], already_paid: Mone
   var nights = Nights(terms), splits = List<Split>()
   for at, line in lines {
     invariant paid_by_employee(splits) == out_of_pocket(lines[..at])
+    invariant nights.terms == terms and nights.billed == billed_by(lines[..at])
 
     splits.push(split(line, edit nights))
   }

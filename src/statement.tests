@@ -41,6 +41,16 @@ test "the personal part of a hotel bill is owed back, or isn't reimbursed" {
   expect balance([Line { ..line(:lodging, 215, :out_of_pocket), bill: copy bill }]) == 150
 }
 
+test "a trip's hotel bills share each night's limit, in the order they were filed" {
+  stay = Line {
+    ..line(:lodging, 100, :out_of_pocket),
+    bill: [hotel.Item { day: march(10), kind: :room, amount: 100 }],
+  }
+
+  statement = work_out(sample_terms(), List.filled(3, stay), [], 0)
+  expect statement.lines.map(each => each.allowed) == [100, 50, 0]
+}
+
 test "an advance decides who owes whom" {
   lines = [line(:ground, 30, :out_of_pocket)]
   expect work_out(sample_terms(), lines, [], 20).owed_by == :company
