@@ -45,6 +45,11 @@ fn Name.is_mentioned_in(self, other: Name) -> Bool {
 }
 
 pub fn likeness(a: Name, b: Name) -> Likeness {
+  claim if identical(a, b) { result is :same }
+
   if a.joined == b.joined { return :same }
   if a.is_mentioned_in(b) or b.is_mentioned_in(a) { :similar } else { :different }
 }
+
+// It makes no difference which of two lines was filed first.
+pub proof fn likeness_is_mutual(a: Name, b: Name) { claim likeness(a, b) == likeness(b, a) }

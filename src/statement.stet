@@ -53,6 +53,7 @@ fn split(line: Line, edit nights: Nights) -> Split {
     and result.category == line.category
     and result.amount == line.amount
   claim (result.payer is :employee) == is_out_of_pocket(line)
+  claim (result.payer is :undecided) == is_held(line)
   claim result.allowed.units == allowed_cents(nights.terms, old nights.billed, line)
   claim nights.terms == old nights.terms and nights.billed == old nights.billed + bill_of(line)
 
@@ -103,6 +104,8 @@ spec fn is_fair(total: CategoryTotal, splits: [Split]) -> Bool {
     and total.company_share + total.employee_share + total.on_hold == total.claimed
     // Once it's settled, the company has spent exactly its share.
     and by_card - total.owed_for_card + total.reimbursed == total.company_share
+    // Card payments use the limit first.
+    and by_card - total.owed_for_card == min(allowed_of(splits, total.category, :card), total.limit)
     and 0 <= total.reimbursed <= by_employee
     and 0 <= total.owed_for_card <= by_card
 }
@@ -167,6 +170,8 @@ spec fn is_out_of_pocket(line: Line) -> Bool {
   line.status is :out_of_pocket and not line.is_claimed_as_card
 }
 
+spec fn is_held(line: Line) -> Bool { line.status is :needs_choice and not line.is_claimed_as_card }
+
 spec fn out_of_pocket(lines: [Line]) -> Money {
   lines.sum(line => if is_out_of_pocket(line) { line.amount } else { 0 })
 }
@@ -179,10 +184,12 @@ pub fn work_out(terms: Terms, lines: [Line], days: [MealDay], already_paid: Mone
   // Each line counts once, and as the employee's only if no charge is in question.
   claim result.lines.size == lines.size
   claim every at in 0..lines.size {
-    result.lines[at].amount == lines[at].amount
+    result.lines[at].line_id == lines[at].id
+      and result.lines[at].amount == lines[at].amount
       and result.lines[at].category == lines[at].category
       and (lines[at].category is :lodging | :meals | :personal or result.lines[at].personal == 0)
       and (result.lines[at].payer is :employee) == is_out_of_pocket(lines[at])
+      and (result.lines[at].payer is :undecided) == is_held(lines[at])
   }
 
   // A hotel bill gets what the lines before it have left of each night's limit.
@@ -204,6 +211,20 @@ pub fn work_out(terms: Terms, lines: [Line], days: [MealDay], already_paid: Mone
       - result.categories.sum(total => total.owed_for_card)
       + days.sum(day => meals.allowance(terms.daily_meal_allowance, day.provided))
       - already_paid
+
+  // The figures that people read are the ones in the balance.
+  claim result.meal_days.size == days.size
+  claim every at, day in days {
+    result.meal_days[at].claimed.value == day
+      and result.meal_days[at].amount == meals.allowance(terms.daily_meal_allowance, day.provided)
+  }
+
+  claim result.meal_allowance == result.meal_days.sum(day => day.amount)
+    and result.owed_for_card == result.categories.sum(total => total.owed_for_card)
+    and result.already_paid == already_paid
+
+  claim (result.owed_by is :company) == (result.balance > 0)
+    and (result.owed_by is :employee) == (result.balance < 0)
 
   var nights = Nights(terms), splits = List<Split>()
   for at, line in lines {

@@ -35,6 +35,13 @@ pub Limits is Row {
 }
 
 pub fn Limits.of(self, category: Category) -> Amount {
+  claim if category is :airfare { result == @airfare }
+  claim if category is :ground { result == @ground }
+  claim if category is :lodging { result == @lodging }
+  claim if category is :fees { result == @fees }
+  claim if category is :other { result == @other }
+  claim if category is :meals | :personal { result == 0 }
+
   match category {
     :airfare => @airfare
     :ground => @ground
