@@ -146,7 +146,7 @@ pub Lines is row_ids.Table {
   fn column() -> row_ids.Column { Lines.whole().ids_in("id") }
 }
 
-pub fn lines(user: User) -> sql.Writable<Lines, sql.Everyone> { seen_by(user, Lines.rows()) }
+pub fn lines(user: User) -> sql.Rows<Lines> { lines_to_change(user).read_only() }
 
 pub type MealDays {}
 
@@ -172,8 +172,16 @@ pub Charges is row_ids.Table {
 }
 
 // A card's charges may be private, so a manager doesn't see them.
-pub fn charges(user: User) -> sql.Writable<Charges, sql.Everyone> {
-  if user.is_finance { Charges.rows() } else { Charges.rows().where("employee_id = {user.id}") }
+pub fn charges(user: User) -> sql.Rows<Charges> {
+  rows = Charges.rows().read_only()
+  if user.is_finance { rows } else { rows.where("employee_id = {user.id}") }
+}
+
+// Matching ignores a note, so this is the one write to a charge that doesn't go through pairing.
+pub fn save_note(finance: Finance, edit tx: Tx, id: row_ids.Id<Charges>, note: Str) {
+  tx.must_change(
+    "update {Charges.rows()} set note = {note}, noted_by = {finance.user.id} where id = {id}"
+  )
 }
 
 pub type Payments {}
@@ -185,10 +193,18 @@ pub fn payments_to_record(_: Finance) -> sql.Writable<Payments, sql.Everyone> { 
 pub type Rulings {}
 Rulings is tables.Shared { name = "ruled_out" }
 
-pub fn rulings(_: Finance) -> sql.Writable<Rulings, sql.Everyone> { Rulings.rows() }
+// ## For pairing.stet alone, as package.stet says
 
-// Pairing sees every row, whoever set it off. package.stet lets only pairing.stet call these.
+// A route gets these from `pairing.change`, so it can't write without pairing again.
+pub fn lines_to_change(user: User) -> sql.Writable<Lines, sql.Everyone> {
+  seen_by(user, Lines.rows())
+}
+
+pub fn charges_to_add(_: Finance) -> sql.Writable<Charges, sql.Everyone> { Charges.rows() }
+pub fn rulings_to_add(_: Finance) -> sql.Writable<Rulings, sql.Everyone> { Rulings.rows() }
+
+// Pairing sees every row, whoever set it off.
 pub fn all_lines() -> sql.Writable<Lines, sql.Everyone> { Lines.rows() }
-pub fn all_charges() -> sql.Writable<Charges, sql.Everyone> { Charges.rows() }
+pub fn all_charges() -> sql.Rows<Charges> { Charges.rows().read_only() }
 pub fn all_rulings() -> sql.Rows<Rulings> { Rulings.rows().read_only() }
 pub fn all_trips() -> sql.Writable<Trips, sql.Everyone> { Trips.rows() }

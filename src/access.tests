@@ -1,8 +1,11 @@
 import keys
 import server/access_test { Customer }
+import server/db
 import server/scenarios
 import server/test_db
-import ./scenes { Office, add_person, hotel_line, line, meal_day, with_server }
+import ./pairing { Group, Scope }
+import ./scenes { Office, add_person, hotel_line, line, meal_day, taxi, with_office, with_server }
+import ./terms { Money }
 
 with scenarios
 with Keys, keys.KeyChecks = scenes.test_keys()
@@ -53,4 +56,43 @@ fn set_up_team(name: Str) -> Customer {
 test "each route keeps teams apart" {
   set_time_limit(10m)
   access_test.run(with_server, set_up_team, read_rows: test_db.rows)
+}
+
+// Returns the status that a new route would answer with, if it made this change to Ann's rows.
+fn try_change(office: Office, amount: Money, write: fn(Scope, Finance) -> sql.Statement) -> Int {
+  finance = Finance { user: User { id: office.fay.id, is_finance: true } }
+  groups = [Group { employee_id: office.ann.id, amount }]
+  with db.Pool = db.new_pool(), db.Db = test_db.of_scene() {
+    db.transaction(tx => {
+      pairing.change(edit tx, groups, (same, scope) => same.execute(write(scope, finance)))
+    }) catch e {
+      return e.status
+    }
+  }
+
+  200
+}
+
+test "a route can't add a charge or a ruling without its lines being paired again" {
+  (amount, status, after_charge, after_ruling) =
+    each((Money(30), 200, "paired", "out_of_pocket"), (Money(31), 403, "out_of_pocket", "paired"))
+
+  with_office(office => {
+    report = office.ann.file(office.trip(), [taxi(1, "30")]).int_at("id")
+    expect status == try_change(office, amount, (scope, finance) => """
+        insert into {scope.charges(finance)} (reference, employee_id, day, merchant, amount)
+        values ('a', {office.ann.id}, '2027-03-01', 'YELLOW CAB', 30)
+        """)
+
+    expect office.statuses(report) == [after_charge]
+
+    _ = office.upload([office.charge("a", 1, "YELLOW CAB", "30")])
+    charge = office.charge_id("a")
+    expect status == try_change(office, amount, (scope, finance) => """
+        insert into {scope.rulings(finance)} (employee_id, line_id, charge_id, decided_by)
+        values ({office.ann.id}, 1, {charge}, {office.fay.id})
+        """)
+
+    expect office.statuses(report) == [after_ruling]
+  })
 }

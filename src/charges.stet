@@ -100,11 +100,10 @@ fn upload(finance: Finance, edit tx: Tx, body: http.Body) -> UploadResult {
   references = rows.map(each => copy each.reference)
   known = tx.all<Uploaded>("select * from {charges} where reference = any({references}::text[])")
   new = new_charges(known, rows)
-  _ = tx.insert_all(charges, new)
-  pairing.refresh(edit tx, new.map(each => Group {
-    employee_id: each.employee_id,
-    amount: each.amount,
-  }))
+  groups = new.map(each => Group { employee_id: each.employee_id, amount: each.amount })
+  pairing.change(edit tx, groups, (same, scope) => {
+    _ = same.insert_all(scope.charges(finance), new)
+  })
 
   UploadResult { added: new.size, already_known: rows.size - new.size }
 }
@@ -112,7 +111,7 @@ fn upload(finance: Finance, edit tx: Tx, body: http.Body) -> UploadResult {
 data Filter is http.Query { employee_id: Int? = none }
 
 fn filtered(user: User, filter: Filter) -> sql.Rows<Charges> {
-  rows = access.charges(user).read_only()
+  rows = access.charges(user)
   if filter.employee_id is some(id) { rows.where("employee_id = {id}") } else { rows }
 }
 
@@ -145,11 +144,9 @@ data Explanation is Json { note: Note }
 // This is for a charge that no line will claim, such as a refund or a card's fee. It still takes
 // part in matching, so a note can't get an expense reimbursed that the card paid for.
 fn explain(finance: Finance, edit tx: Tx, id: Id<Charges>, explanation: Explanation) -> Charge {
-  charges = access.charges(finance.user)
-  charge = error.found(tx.find<Charge>(charges, id))
+  charge = error.found(tx.find<Charge>(access.charges(finance.user), id))
   finance.user.must_not_be(charge.employee_id)
 
-  explained = Charge { ..copy charge, note: explanation.note, noted_by: finance.user.id }
-  tx.save(charges, charge, explained)
-  explained
+  access.save_note(finance, edit tx, id, explanation.note)
+  Charge { ..charge, note: explanation.note, noted_by: finance.user.id }
 }

@@ -11,7 +11,7 @@ import ./access { Finance, Lines, User }
 import ./charges { Charge }
 import ./lines { Line }
 import ./matching { Status }
-import ./pairing { Group }
+import ./pairing { Group, Scope }
 import ./trips
 
 pub fn add_routes(edit router: http.Router<Text>) {
@@ -62,12 +62,14 @@ fn must_be_in_group(user: User, edit tx: Tx, line: Choice, charge_id: Int) {
   }
 }
 
-// The line's status is provisional until `refresh` has run.
-fn save(user: User, edit tx: Tx, before: Choice, after: Choice) -> Line {
-  tx.save(access.lines(user), before, after)
+// The line's status is provisional until its group has been paired again.
+fn save(user: User, edit tx: Tx, scope: Scope, before: Choice, after: Choice) {
+  tx.save(scope.lines(user), before, after)
   if after.status != before.status { trips.reopen(edit tx, access.trips(user), [before.trip_id]) }
-  pairing.refresh(edit tx, [before.group])
-  error.found(tx.find<Line>(access.lines(user), before.id))
+}
+
+fn show(user: User, edit tx: Tx, id: Id<Lines>) -> Line {
+  error.found(tx.find<Line>(access.lines(user), id))
 }
 
 fn Choice.undone(self) -> Choice {
@@ -86,7 +88,7 @@ fn list_candidates(
 
 // The traveler chooses among the candidates. Finance can also choose a charge of any other date.
 fn choose(user: User, edit tx: Tx, id: Id<Lines>, which: WhichCharge) -> Line {
-  claim before save(_, _, line, chosen) {
+  claim before save(_, _, _, line, chosen) {
     chosen.charge_id == some(which.charge_id)
       and (user.id != line.group.employee_id
         or any pairing.candidates(_, line_id, group) returned ids {
@@ -112,13 +114,17 @@ fn choose(user: User, edit tx: Tx, id: Id<Lines>, which: WhichCharge) -> Line {
     fail error.conflict("the charge was chosen for line {other}", code: "charge_taken")
   }
 
-  save(user, edit tx, line, Choice { ..copy line, status: :paired, charge_id, chosen_by: user.id })
+  after = Choice { ..copy line, status: :paired, charge_id, chosen_by: user.id }
+  pairing.change(edit tx, [line.group], (same, scope) => save(user, edit same, scope, line, after))
+  show(user, edit tx, id)
 }
 
 fn undo_choice(user: User, edit tx: Tx, id: Id<Lines>) -> Line {
   line = find(user, edit tx, id)
   must_be_able_to_change(user, line)
-  save(user, edit tx, line, if line.chosen_by is none { line } else { line.undone() })
+  after = if line.chosen_by is none { line } else { line.undone() }
+  pairing.change(edit tx, [line.group], (same, scope) => save(user, edit same, scope, line, after))
+  show(user, edit tx, id)
 }
 
 // This can get a line reimbursed, so it's never up to the traveler.
@@ -128,16 +134,16 @@ fn rule_out(finance: Finance, edit tx: Tx, id: Id<Lines>, which: WhichCharge) ->
   user.must_not_be(line.group.employee_id)
   must_be_in_group(user, edit tx, line, which.charge_id)
 
-  tx.execute("""
-    insert into {access.rulings(finance)} (employee_id, line_id, charge_id, decided_by)
-    values ({line.group.employee_id}, {id}, {which.charge_id}, {user.id})
-    on conflict (line_id, charge_id) do nothing
-    """)
+  after = if line.charge_id == some(which.charge_id) { line.undone() } else { line }
+  pairing.change(edit tx, [line.group], (same, scope) => {
+    same.execute("""
+      insert into {scope.rulings(finance)} (employee_id, line_id, charge_id, decided_by)
+      values ({line.group.employee_id}, {id}, {which.charge_id}, {user.id})
+      on conflict (line_id, charge_id) do nothing
+      """)
 
-  save(
-    user,
-    edit tx,
-    line,
-    if line.charge_id == some(which.charge_id) { line.undone() } else { line },
-  )
+    save(user, edit same, scope, line, after)
+  })
+
+  show(user, edit tx, id)
 }

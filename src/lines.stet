@@ -71,7 +71,7 @@ pub fn add(user: User, edit tx: Tx, trip: Trip, report_id: Id<Reports>, new: [Ne
     fail error.conflict("the trip has too many lines", code: "over_quota")
   }
 
-  _ = tx.insert_all(lines, new.map(line => NewRow {
+  rows = new.map(line => NewRow {
     employee_id: trip.employee_id,
     trip_id: trip.id.value,
     report_id: report_id.value,
@@ -83,22 +83,23 @@ pub fn add(user: User, edit tx: Tx, trip: Trip, report_id: Id<Reports>, new: [Ne
     amount: line.amount,
     paid_with: line.paid_with,
     bill: json.AsText(copy line.bill),
-  }))
+  })
 
-  pairing.refresh(edit tx, new.map(line => Group {
-    employee_id: trip.employee_id,
-    amount: line.amount,
-  }))
+  groups = new.map(line => Group { employee_id: trip.employee_id, amount: line.amount })
+  pairing.change(edit tx, groups, (same, scope) => { _ = same.insert_all(scope.lines(user), rows) })
 }
 
 // Takes a report's lines out of matching, and frees their charges.
 pub fn void(user: User, edit tx: Tx, report_id: Id<Reports>) {
-  groups = tx.execute_all<Group>("""
-    update {access.lines(user)} set status = null, charge_id = null, chosen_by = null
-    where report_id = {report_id} returning employee_id, amount
-    """)
-
-  pairing.refresh(edit tx, groups)
+  groups = tx.all<Group>(
+    "select employee_id, amount from {access.lines(user)} where report_id = {report_id}"
+  )
+  pairing.change(edit tx, groups, (same, scope) => {
+    same.execute("""
+      update {scope.lines(user)} set status = null, charge_id = null, chosen_by = null
+      where report_id = {report_id}
+      """)
+  })
 }
 
 pub fn of_report(user: User, edit tx: Tx, report_id: Id<Reports>) -> List<Line> {

@@ -6,7 +6,8 @@
 //
 // What must never happen, and what stops it:
 // - A card payment is also reimbursed. See the claims on `matching.pair` and `statement.work_out`.
-//   Each change to a line or a charge calls `pairing.refresh`, which also reopens settled trips.
+//   A route can only write lines, charges and rulings inside `pairing.change`, which pairs them
+//   again.
 // - A cash line is held though no charge puts it in doubt. See the claims on `matching.pair`.
 // - Someone rules out a charge that holds their own line. A check constraint refuses that.
 // - A person gets two meal allowances for a day. A unique index refuses the second claim, and a

@@ -1,9 +1,9 @@
-// Keeps the stored pairs of lines and charges up to date. Every change to a line or a charge ends
-// by calling `refresh` in the same transaction.
+// Keeps the stored pairs of lines and charges up to date. The only way to write a line, a charge or
+// a ruling is through `change`, which pairs them again in the same transaction.
 import error
 import sql { Row }
 import server/db { Tx }
-import ./access
+import ./access { Charges, Finance, Lines, Rulings, User }
 import ./lines { PaidWith }
 import ./matching { Status }
 import ./merchants { Name }
@@ -75,8 +75,34 @@ fn charges_in(edit tx: Tx, groups: [Group]) -> List<StoredCharge> {
   tx.all<StoredCharge>("select * from {access.all_charges()} where {in_groups(groups)}")
 }
 
+// The rows that one call of `change` may write. Any other group's are out of its reach, so none can
+// be changed and then left as it was paired before.
+pub type Scope { groups: [Group] }
+
+pub fn Scope.lines(self, user: User) -> sql.Writable<Lines, sql.Everyone> {
+  access.lines_to_change(user).restrict_to("{in_groups(@groups)}")
+}
+
+pub fn Scope.charges(self, finance: Finance) -> sql.Writable<Charges, sql.Everyone> {
+  access.charges_to_add(finance).restrict_to("{in_groups(@groups)}")
+}
+
+pub fn Scope.rulings(self, finance: Finance) -> sql.Writable<Rulings, sql.Everyone> {
+  access.rulings_to_add(finance).restrict_to("""
+    exists (
+      select 1 from {access.all_lines()} where line.id = ruled_out.line_id and {in_groups(@groups)})
+    """)
+}
+
+pub fn change(edit tx: Tx, groups: [Group], write: fn(edit Tx, Scope) fails error.Error) {
+  claim if succeeds { refresh(groups: groups) returned _ }
+
+  write(edit tx, Scope { groups })
+  refresh(edit tx, groups)
+}
+
 // Pairs these groups again from the start, so that a late charge can undo an automatic pair.
-pub fn refresh(edit tx: Tx, groups: [Group]) {
+fn refresh(edit tx: Tx, groups: [Group]) {
   lines_by_group = live_lines(edit tx, groups).group_by(line => line.group)
   charges_by_group = charges_in(edit tx, lines_by_group.keys()).group_by(charge => charge.group)
   for group, stored in lines_by_group {

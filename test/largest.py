@@ -112,6 +112,20 @@ def every_charge_is_ahead_of_every_line():
     assert held() == [first]
 
 
+def every_amount_is_different():
+    """Each change is limited to its own employees and amounts, and here there are most of them."""
+    who, token, trip = new_trip()
+    ride = {"category": "ground", "day": "2027-03-01", "merchant": "Cab", "paid_with": "own_money"}
+    lines = [{**ride, "amount": n + 1} for n in range(1000)]
+    report = call(token, "POST", f"{trip}/reports", {"lines": lines}, 201)
+
+    rows = "".join(f"c{n},{who},2027-03-01,CAB,{n + 1}\n" for n in range(10_000))
+    assert call(ADMIN, "POST", "/charges", card_file(who, "c", []) + rows)["added"] == 10_000
+    assert call(token, "GET", "/charges/unexplained")["items"][0]["reference"] == "c1000"
+    call(token, "POST", f"/reports/{report['id']}/withdraw")
+    assert call(token, "GET", "/charges/unexplained")["items"][0]["reference"] == "c0"
+
+
 def longest_bills_and_largest_amounts():
     who, token, trip = new_trip()
     bill = [{"day": f"{2000 + n}-03-01", "kind": "room", "amount": MOST // 500} for n in range(500)]
@@ -133,6 +147,7 @@ server = start()
 try:
     every_charge_is_near_every_line()
     every_charge_is_ahead_of_every_line()
+    every_amount_is_different()
     token, trip = longest_bills_and_largest_amounts()
     server.kill()
     server.wait()
