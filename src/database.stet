@@ -168,5 +168,62 @@ pub Migrations is db.Schema {
     db_rules.on_update("payment_never_changes", "payment", "false"),
     db_rules.on_delete("payment_is_never_deleted", "payment", "false"),
     db_rules.on_update("settled_report_is_final", "report", "old.status <> 'settled'"),
+
+    // A report's lines and meal days stay as they were filed, and count until it's rejected or
+    // withdrawn. Only a line's pairing can change, since a charge may come after it's settled.
+    db_rules.on_update(
+      "report_only_moves_forward",
+      "report",
+      """
+        (old.status, new.status) in (
+          ('submitted', 'approved'), ('submitted', 'rejected'), ('submitted', 'withdrawn'),
+          ('approved', 'settled'), ('approved', 'rejected'), ('approved', 'withdrawn'))
+        """,
+    ),
+    db_rules.on_insert(
+      "line_is_filed_before_approval",
+      "line",
+      "exists (select 1 from report where report.id = new.report_id and status = 'submitted')",
+    ),
+    db_rules.on_update(
+      "line_stays_as_filed",
+      "line",
+      """
+        (new.id, new.report_id, new.category, new.day, new.first_day, new.last_day, new.merchant,
+          new.amount, new.paid_with, new.bill)
+        = (old.id, old.report_id, old.category, old.day, old.first_day, old.last_day, old.merchant,
+          old.amount, old.paid_with, old.bill)
+        """,
+    ),
+    db_rules.on_delete("line_is_never_deleted", "line", "false"),
+    db_rules.always(
+      "line_is_void_with_its_report",
+      "line",
+      """
+        (line.status is null) = exists (
+          select 1 from report
+          where report.id = line.report_id and report.status in ('rejected', 'withdrawn'))
+        """,
+    ),
+    db_rules.on_insert(
+      "meal_day_is_filed_before_approval",
+      "meal_day",
+      "exists (select 1 from report where report.id = new.report_id and status = 'submitted')",
+    ),
+    db_rules.on_update(
+      "meal_day_stays_as_filed",
+      "meal_day",
+      "(new.report_id, new.day, new.provided) = (old.report_id, old.day, old.provided)",
+    ),
+    db_rules.on_delete("meal_day_is_never_deleted", "meal_day", "false"),
+    db_rules.always(
+      "meal_day_is_void_with_its_report",
+      "meal_day",
+      """
+        meal_day.is_void = exists (
+          select 1 from report
+          where report.id = meal_day.report_id and report.status in ('rejected', 'withdrawn'))
+        """,
+    ),
   ]
 }

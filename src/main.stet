@@ -12,6 +12,8 @@
 // - Someone rules out a charge that holds their own line. A check constraint refuses that.
 // - A person gets two meal allowances for a day. A unique index refuses the second claim, and a
 //   settled report can't give its days up.
+// - A filed line or meal day is changed, or outlives its report. Rules in database.stet refuse
+//   that.
 // - A tie between charges is broken automatically. See the claims on `matching.pair`.
 // - A charge explains two lines. A unique key refuses that.
 // - The company bears more than was approved. See the claims on `statement.work_out`.

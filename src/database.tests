@@ -1,0 +1,102 @@
+// Sends the statements that a faulty route might, to see that the database refuses them by itself.
+import keys
+import sql
+import server/scenarios
+import server/test_db
+import ./scenes { Office, meal_day, taxi, with_office }
+
+with scenarios
+with Keys, keys.KeyChecks = scenes.test_keys()
+
+// Sends the statements in one transaction. Returns why it was refused, or else "saved".
+fn attempt(statements: [sql.Statement]) -> Text {
+  with db.Pool = db.new_pool(), db.Db = test_db.of_scene() {
+    db.transaction(tx => {
+      for statement in statements { tx.execute(statement) }
+    }) catch e {
+      return "{e}"
+    }
+  }
+
+  "saved"
+}
+
+fn must_break(rule: Str, statement: sql.Statement) { expect attempt([statement]).contains(rule) }
+
+// Files report 1 on trip 1, with a taxi of 30 as line 1, and a meal day.
+fn file_report(office: Office) {
+  claims = "\{\"lines\":[{taxi(1, "30")}],\"meal_days\":[{meal_day(1)}]}"
+  expect office.ann.post("/trips/{office.trip()}/reports", claims).status() == 201
+}
+
+fn settle_report(office: Office) {
+  file_report(office)
+  expect office.max.post("/reports/1/approve").status() == 200
+  expect office.fay.settle(1, "90").status() == 201
+}
+
+fn another_line() -> sql.Statement {
+  """
+    insert into line (employee_id, trip_id, report_id, category, day, first_day, last_day, merchant,
+      amount, paid_with, bill, status)
+    select employee_id, trip_id, report_id, category, day, first_day, last_day, merchant, amount,
+      paid_with, bill, status from line
+    """
+}
+
+fn another_meal_day() -> sql.Statement {
+  """
+    insert into meal_day (employee_id, trip_id, report_id, day, provided)
+    select employee_id, trip_id, report_id, day + 1, provided from meal_day
+    """
+}
+
+test "a settled report's lines stay as they were" {
+  with_office(office => {
+    settle_report(office)
+    must_break("line_stays_as_filed", "update line set amount = 31")
+    must_break("line_stays_as_filed", "update line set category = 'fees'")
+    must_break("line_stays_as_filed", "update line set merchant = 'Sixt'")
+    must_break("line_stays_as_filed", "update line set day = day + 1")
+    must_break("line_stays_as_filed", "update line set first_day = day - 1")
+    must_break("line_stays_as_filed", "update line set last_day = day + 1")
+    must_break("line_stays_as_filed", "update line set bill = '[1]'")
+    must_break("line_is_never_deleted", "delete from line")
+    must_break("line_is_filed_before_approval", another_line())
+    must_break("line_is_void_with_its_report", "update line set status = null")
+  })
+}
+
+test "a settled report's meal days stay as they were" {
+  with_office(office => {
+    settle_report(office)
+    must_break("meal_day_stays_as_filed", "update meal_day set day = day + 1")
+    must_break("meal_day_stays_as_filed", "update meal_day set provided = array['lunch']")
+    must_break("meal_day_is_never_deleted", "delete from meal_day")
+    must_break("meal_day_is_filed_before_approval", another_meal_day())
+    must_break("meal_day_is_void_with_its_report", "update meal_day set is_void = true")
+  })
+}
+
+test "a card payment can't be turned into the employee's own" {
+  with_office(office => {
+    _ = office.ann.file(office.trip(), [taxi(1, "30", "company_card")])
+    must_break("line_stays_as_filed", "update line set paid_with = 'own_money'")
+  })
+}
+
+test "a report can't be withdrawn without all of its claims, or come back, or skip its approval" {
+  with_office(office => {
+    file_report(office)
+    must_break("report_only_moves_forward", "update report set status = 'settled', decided_by = 1")
+
+    withdraw: sql.Statement = "update report set status = 'withdrawn', decided_by = employee_id"
+    void_lines: sql.Statement = "update line set status = null"
+    void_days: sql.Statement = "update meal_day set is_void = true"
+    expect attempt([copy withdraw, copy void_days]).contains("line_is_void_with_its_report")
+    expect attempt([copy withdraw, copy void_lines]).contains("meal_day_is_void_with_its_report")
+    expect attempt([withdraw, void_lines, void_days]) == "saved"
+
+    must_break("report_only_moves_forward", "update report set status = 'rejected', decided_by = 1")
+  })
+}
