@@ -225,5 +225,57 @@ pub Migrations is db.Schema {
           where report.id = meal_day.report_id and report.status in ('rejected', 'withdrawn'))
         """,
     ),
+
+    // A trip is settled along with its payment, and whatever could change its balance after that
+    // has to reopen it. A new report does, since it's an open item.
+    db_rules.on_update(
+      "trip_is_settled_by_a_payment",
+      "trip",
+      """
+        new.status <> 'settled' or old.status = 'settled' or exists (
+          select 1 from payment
+          where payment.trip_id = new.id and kind = 'settlement' and recorded_at = now())
+        """,
+    ),
+    db_rules.always(
+      "settled_trip_has_nothing_open",
+      "trip",
+      """
+        trip.status <> 'settled' or (
+          not exists (
+            select 1 from report
+            where report.trip_id = trip.id and report.status in ('submitted', 'approved'))
+          and not exists (
+            select 1 from line
+            where line.trip_id = trip.id and line.status in ('needs_choice', 'awaiting_charge')))
+        """,
+    ),
+    db_rules.on_update(
+      "new_terms_reopen_the_trip",
+      "trip",
+      """
+        exists (select 1 from trip where trip.id = new.id and trip.status <> 'settled')
+        or (new.first_day, new.last_day, new.nightly_room_limit, new.daily_meal_allowance,
+          new.airfare_limit, new.ground_limit, new.lodging_limit, new.fees_limit, new.other_limit)
+        = (old.first_day, old.last_day, old.nightly_room_limit, old.daily_meal_allowance,
+          old.airfare_limit, old.ground_limit, old.lodging_limit, old.fees_limit, old.other_limit)
+        """,
+    ),
+    db_rules.on_update(
+      "new_line_status_reopens_the_trip",
+      "line",
+      """
+        new.status is not distinct from old.status
+        or exists (select 1 from trip where trip.id = new.trip_id and trip.status <> 'settled')
+        """,
+    ),
+    db_rules.on_insert(
+      "payment_settles_or_reopens_the_trip",
+      "payment",
+      """
+        (new.kind = 'settlement')
+        = exists (select 1 from trip where trip.id = new.trip_id and trip.status = 'settled')
+        """,
+    ),
   ]
 }

@@ -1,7 +1,7 @@
 // Sends the statements that a faulty route might, to see that the database refuses them by itself.
 import keys
 import sql
-import server/scenarios
+import server/scenarios { wait }
 import server/test_db
 import ./scenes { Office, meal_day, taxi, with_office }
 
@@ -98,5 +98,70 @@ test "a report can't be withdrawn without all of its claims, or come back, or sk
     expect attempt([withdraw, void_lines, void_days]) == "saved"
 
     must_break("report_only_moves_forward", "update report set status = 'rejected', decided_by = 1")
+  })
+}
+
+fn payment(kind: Str) -> sql.Statement {
+  """
+    insert into payment (employee_id, trip_id, kind, amount, recorded_by)
+    select employee_id, id, {kind}, 5, 1 from trip
+    """
+}
+
+fn must_reopen(rule: Str, statement: sql.Statement) {
+  must_break(rule, statement)
+  expect attempt([copy statement, "update trip set status = 'reopened'"]) == "saved"
+}
+
+test "a new report, an advance or a line's new status has to reopen a settled trip" {
+  change = each(0..3)
+  with_office(office => {
+    settle_report(office)
+    _ = office.upload([office.charge("far", 20, "YELLOW CAB", "30")])
+    match change {
+      0 => must_reopen(
+        "settled_trip_has_nothing_open",
+        "insert into report (employee_id, trip_id) select employee_id, id from trip",
+      )
+      1 => must_reopen("payment_settles_or_reopens_the_trip", payment("advance"))
+      else => must_reopen(
+        "new_line_status_reopens_the_trip",
+        "update line set status = 'paired', charge_id = 1",
+      )
+    }
+  })
+}
+
+test "a change to any of its terms has to reopen a settled trip" {
+  with_office(office => {
+    settle_report(office)
+    rule = "new_terms_reopen_the_trip"
+    must_break(rule, "update trip set first_day = first_day - 1")
+    must_break(rule, "update trip set last_day = last_day + 1")
+    must_break(rule, "update trip set nightly_room_limit = 1")
+    must_break(rule, "update trip set daily_meal_allowance = 1")
+    must_break(rule, "update trip set airfare_limit = 1")
+    must_break(rule, "update trip set ground_limit = 1")
+    must_break(rule, "update trip set lodging_limit = 1")
+    must_break(rule, "update trip set fees_limit = 1")
+    must_reopen(rule, "update trip set other_limit = 1")
+  })
+}
+
+test "a trip is only settled with a new payment, and with nothing open" {
+  with_office(office => {
+    settle_report(office)
+    _ = office.fay.advance(1, "10")
+    wait(1s)
+
+    settle: sql.Statement = "update trip set status = 'settled'"
+    must_break("trip_is_settled_by_a_payment", settle)
+    must_break("payment_settles_or_reopens_the_trip", payment("settlement"))
+
+    both = [settle, payment("settlement")]
+    expect attempt(["update line set status = 'needs_choice'"]) == "saved"
+    expect attempt(both).contains("settled_trip_has_nothing_open")
+    expect attempt(["update line set status = 'out_of_pocket'"]) == "saved"
+    expect attempt(both) == "saved"
   })
 }

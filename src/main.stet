@@ -17,6 +17,7 @@
 // - A tie between charges is broken automatically. See the claims on `matching.pair`.
 // - A charge explains two lines. A unique key refuses that.
 // - The company bears more than was approved. See the claims on `statement.work_out`.
+// - A settled trip has a balance. The database refuses any change to one that doesn't reopen it.
 // - A trip is paid twice. Its balance counts every payment, and those never change.
 // - Someone decides on their own expenses, or sees a stranger's. Check constraints refuse the
 //   first, and a statement can only name a table through access.stet.
