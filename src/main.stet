@@ -18,7 +18,8 @@
 // - A charge explains two lines. A unique key refuses that.
 // - The company bears more than was approved. See the claims on `statement.work_out`.
 // - A settled trip has a balance. The database refuses any change to one that doesn't reopen it.
-// - A trip is paid twice. Its balance counts every payment, and those never change.
+// - A trip is paid twice. Its balance counts every payment, and those never change. See the claim
+//   below on `payments.record`.
 // - Someone decides on their own expenses, or sees a stranger's. Check constraints refuse the
 //   first, and a statement can only name a table through access.stet.
 
@@ -38,6 +39,18 @@ import ./choices
 import ./charges
 import ./reports
 import ./trips
+
+// Whichever route records a settlement, it's the trip's balance as that request last worked it out,
+// with nothing open.
+claim before payments.record(_, _, trip, kind, amount) inside http.run_route {
+  kind is :advance
+    or (last settlements.settlement_of(_, _, worked_out_for) returned settlement
+      and worked_out_for == trip
+      and settlement.statement.value.balance == amount
+      and settlement.open_items.reports_to_approve.is_empty()
+      and settlement.open_items.lines_needing_choice.is_empty()
+      and settlement.open_items.lines_awaiting_charge.is_empty())
+}
 
 fn add_routes(edit router: http.Router<Text>) {
   accounts.add_routes(edit router)

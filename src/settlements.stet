@@ -45,6 +45,20 @@ data Settlement is Json {
 
 // Nothing of a settlement is stored but its payments, so it can't fall behind its lines.
 fn settlement_of(user: User, edit tx: Tx, trip: Trip) -> Settlement {
+  // The statement is of this trip's terms, lines, meal days and payments, with none left out.
+  claim before statement.work_out(terms, claimed, days, already_paid) {
+    terms == trip.terms
+      and last lines.to_settle(trip: trip) returned claimed
+      and last meal_days.of_trip(trip: trip) returned days
+      and any payments.of_trip(_, _, paid_for) returned paid {
+        paid_for == trip and already_paid == paid.sum(each => each.amount)
+      }
+  }
+
+  claim if succeeds {
+    last statement.work_out returned worked_out and identical(worked_out, result.statement.value)
+  }
+
   trip.must_be_approved()
   claimed = lines.to_settle(user, edit tx, trip)
   days = meal_days.of_trip(user, edit tx, trip)
@@ -76,6 +90,8 @@ fn show(user: User, edit tx: Tx, id: Id<Trips>) -> Settlement {
 data Agreed is Json { balance: Money }
 
 fn settle(finance: Finance, edit tx: Tx, id: Id<Trips>, agreed: Agreed) -> Created<Payment> {
+  claim payments.record.calls.size <= 1
+
   user = finance.user
   trip = trips.find(user, edit tx, id)
   user.must_not_be(trip.employee_id)
