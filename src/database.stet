@@ -277,5 +277,37 @@ pub Migrations is db.Schema {
         = exists (select 1 from trip where trip.id = new.trip_id and trip.status = 'settled')
         """,
     ),
+
+    // The checks against deciding on your own expenses pass if nobody is named, or if a ruling
+    // names the wrong employee.
+    db.step(
+      "trip_names_its_approver",
+      "alter table trip add constraint trip_has_decider check (status = 'requested' or decided_by is not null)",
+    ),
+    db.step(
+      "report_names_its_approver",
+      "alter table report add constraint report_has_decider check (status = 'submitted' or decided_by is not null)",
+    ),
+    db.step(
+      "note_names_its_author",
+      "alter table charge add constraint note_has_author check (note is null or noted_by is not null)",
+    ),
+    db_rules.on_insert(
+      "ruling_names_the_traveler",
+      "ruled_out",
+      "exists (select 1 from line where line.id = new.line_id and line.employee_id = new.employee_id)",
+    ),
+    db_rules.on_update("ruling_never_changes", "ruled_out", "false"),
+
+    // A charge only leaves the unexplained list for a line or a note.
+    db_rules.on_update(
+      "charge_stays_as_uploaded",
+      "charge",
+      """
+        (new.id, new.reference, new.employee_id, new.day, new.merchant, new.amount)
+        = (old.id, old.reference, old.employee_id, old.day, old.merchant, old.amount)
+        """,
+    ),
+    db_rules.on_delete("charge_is_never_deleted", "charge", "false"),
   ]
 }

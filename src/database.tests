@@ -14,7 +14,7 @@ fn attempt(statements: [sql.Statement]) -> Text {
     db.transaction(tx => {
       for statement in statements { tx.execute(statement) }
     }) catch e {
-      return "{e}"
+      return "{e.detail()}"
     }
   }
 
@@ -163,5 +163,43 @@ test "a trip is only settled with a new payment, and with nothing open" {
     expect attempt(both).contains("settled_trip_has_nothing_open")
     expect attempt(["update line set status = 'out_of_pocket'"]) == "saved"
     expect attempt(both) == "saved"
+  })
+}
+
+test "a decision names someone other than the traveler" {
+  with_office(office => {
+    file_report(office)
+    _ = office.upload([office.charge("far", 20, "YELLOW CAB", "30")])
+    must_break("trip_has_decider", "update trip set decided_by = null")
+    must_break("trip_check", "update trip set decided_by = employee_id")
+    must_break("report_has_decider", "update report set status = 'approved'")
+    must_break("report_check", "update report set status = 'approved', decided_by = employee_id")
+    must_break("note_has_author", "update charge set note = 'Mine'")
+    must_break("charge_check", "update charge set note = 'Mine', noted_by = employee_id")
+    must_break(
+      "payment_check",
+      """
+        insert into payment (employee_id, trip_id, kind, amount, recorded_by)
+        select employee_id, id, 'advance', 5, employee_id from trip
+        """,
+    )
+
+    (ann, fay) = (office.ann.id, office.fay.id)
+    must_break("ruled_out_check", "insert into ruled_out values ({ann}, 1, 1, {ann})")
+    must_break("ruling_names_the_traveler", "insert into ruled_out values ({fay}, 1, 1, {ann})")
+    expect attempt(["insert into ruled_out values ({ann}, 1, 1, {fay})"]) == "saved"
+    must_break("ruling_never_changes", "update ruled_out set employee_id = 1, decided_by = {ann}")
+  })
+}
+
+test "a charge can't be changed or deleted" {
+  with_office(office => {
+    _ = office.upload([office.charge("a", 1, "YELLOW CAB", "30")])
+    must_break("charge_stays_as_uploaded", "update charge set reference = 'b'")
+    must_break("charge_stays_as_uploaded", "update charge set employee_id = 1")
+    must_break("charge_stays_as_uploaded", "update charge set day = day + 1")
+    must_break("charge_stays_as_uploaded", "update charge set merchant = 'SIXT'")
+    must_break("charge_stays_as_uploaded", "update charge set amount = 31")
+    must_break("charge_is_never_deleted", "delete from charge")
   })
 }

@@ -15,7 +15,7 @@
 // - A filed line or meal day is changed, or outlives its report. Rules in database.stet refuse
 //   that.
 // - A tie between charges is broken automatically. See the claims on `matching.pair`.
-// - A charge explains two lines. A unique key refuses that.
+// - A charge explains two lines. A unique key refuses that. Nor can one be changed or deleted.
 // - The company bears more than was approved. See the claims on `statement.work_out`.
 // - A settled trip has a balance. The database refuses any change to one that doesn't reopen it.
 // - A trip is paid twice. Its balance counts every payment, and those never change. See the claim
