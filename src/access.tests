@@ -1,14 +1,32 @@
 import keys
 import server/access_test { Customer }
 import server/db
+import server/request_search
 import server/scenarios
 import server/test_db
+import ./database
+import ./hotel
+import ./main
 import ./pairing { Group, Scope }
-import ./scenes { Office, add_person, hotel_line, line, meal_day, taxi, with_office, with_server }
+import ./scenes { Office, add_person, hotel_line, line, meal_day, taxi, with_office }
 import ./terms { Money }
 
 with scenarios
 with Keys, keys.KeyChecks = scenes.test_keys()
+
+// The access test knows whose a row is by its id, so no two tables may give out the same one.
+const ids_apart: Sql = """
+  alter sequence account_id_seq restart with 10000001;
+  alter sequence trip_id_seq restart with 20000001;
+  alter sequence report_id_seq restart with 30000001;
+  alter sequence line_id_seq restart with 40000001;
+  alter sequence charge_id_seq restart with 50000001;
+  alter sequence payment_id_seq restart with 60000001
+  """
+
+fn with_server(scene: fn()) {
+  test_db.run(main.main, database.Migrations.steps, inserts: [ids_apart], scene)
+}
 
 // A traveler and their manager, with something for each route to work on.
 fn set_up_team(name: Str) -> Customer {
@@ -20,7 +38,6 @@ fn set_up_team(name: Str) -> Customer {
   _ = max.post("/trips/{ann.request_trip().int_at("id")}/reject")
   _ = fay.settle(office.trip(), "0")
   trip = office.trip()
-  _ = ann.file(trip, [hotel_line("90", "own_money", [(1, "room", "90")])])
   _ = fay.advance(trip, "10")
   _ = office.upload([1, 2, 20].map(day => office.charge("{name} {day}", day, "{name} cab", "30")))
 
@@ -31,6 +48,9 @@ fn set_up_team(name: Str) -> Customer {
   office.approve(filed)
   _ = ann.choose(filed.int_at("lines.0.id"), office.charge_id("{name} 2"))
   _ = ann.request_trip()
+
+  bill = hotel.Kind.all.map(kind => (1, kind.name, "10"))
+  expect ann.file(trip, [hotel_line("90", "own_money", bill)]).status() == 201
 
   Customer {
     people: [ann.client, max.client],
@@ -56,6 +76,63 @@ fn set_up_team(name: Str) -> Customer {
 test "each route keeps teams apart" {
   set_time_limit(10m)
   access_test.run(with_server, set_up_team, read_rows: test_db.rows)
+}
+
+// A seed takes over half a minute, so this doesn't try all 128. Widen the range to search longer.
+test "no request gets a 500, as one would if it broke a rule of the database" {
+  set_time_limit(10m)
+  request_search.run(with_server, u8(each(0..2)), set_up_team)
+}
+
+// The access test can't make these next two requests up, and says so in its report.
+
+fn stored_rows() -> List<List<List<Text?>>> {
+  [
+    test_db.rows("select * from trip order by id"),
+    test_db.rows("select * from report order by id"),
+    test_db.rows("select * from line order by id"),
+    test_db.rows("select * from charge order by id"),
+    test_db.rows("select * from payment order by id"),
+  ]
+}
+
+test "only finance settles a trip, and anyone else who tries learns and changes nothing" {
+  with_office(office => {
+    (trip, bo) = (office.trip(), add_person("bo"))
+    _ = office.upload([office.charge("a private reference", 1, "YELLOW CAB", "30")])
+    office.approve(office.ann.file(trip, [taxi(1, "30"), taxi(2, "12")]))
+
+    before = stored_rows()
+    for person in [office.ann, office.max, bo] {
+      for reply in [person.settle(trip, "12"), person.settle(trip, "13"), person.settle(99, "12")] {
+        expect reply.status() == 403 and reply.body == bo.get("/accounts").body
+      }
+    }
+
+    expect stored_rows() == before
+    expect office.fay.settle(trip, "12").status() == 201
+  })
+}
+
+test "only the traveler files a hotel bill, and only an approver sees it too" {
+  with_office(office => {
+    (trip, bo) = (office.trip(), add_person("bo"))
+    stay = hotel_line("90", "own_money", [(1, "room", "80"), (1, "minibar", "10")])
+
+    before = stored_rows()
+    expect [bo, office.max, office.fay].map(person => person.file(trip, [copy stay]).status())
+      == [404, 403, 403]
+    expect stored_rows() == before
+
+    report = office.ann.file(trip, [stay]).int_at("id")
+    for person in [office.ann, office.max, office.fay] {
+      expect person.get("/reports/{report}").text_at("lines.0.bill.1.kind") == "minibar"
+      expect person.get("/trips/{trip}/settlement").text_at("lines.0.personal") == "10.00"
+    }
+
+    expect bo.get("/reports/{report}").status() == 404
+    expect bo.get("/trips/{trip}/settlement").status() == 404
+  })
 }
 
 // Returns the status that a new route would answer with, if it made this change to Ann's rows.
