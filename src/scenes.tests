@@ -38,16 +38,12 @@ pub fn Person.post(self, path: Str, body: Str = "") -> Reply { @client.post(path
 // Ann is an employee, Max is her manager, and Fay is in finance.
 pub data Office { ann: Person, max: Person, fay: Person }
 
-pub fn with_office(scene: fn(Office)) {
-  with_server(() => {
-    max = add_person("max")
-    scene(Office {
-      ann: add_person("ann", manager_id: max.id),
-      max,
-      fay: add_person("fay", "finance"),
-    })
-  })
+pub fn new_office() -> Office {
+  max = add_person("max")
+  Office { ann: add_person("ann", manager_id: max.id), max, fay: add_person("fay", "finance") }
 }
+
+pub fn with_office(scene: fn(Office)) { with_server(() => scene(new_office())) }
 
 // The scenes' trips are in March 2027.
 pub fn march(day: Int) -> Text { "2027-03-{day.zero_pad(2)}" }
