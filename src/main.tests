@@ -1,172 +1,362 @@
-// Takes random steps on two trips that overlap, and checks the rules of NOTES.md after each. The
-// model keeps its own books, in whole units, and calls none of the service's code.
+// Takes random steps on two trips that overlap, in the service and in the books of model.tests. It
+// compares each reply, and after each step every line, settlement and unexplained charge.
 import keys
-import random
-import server/scenarios
-import server/test_db
-import ./scenes { Office, meal_day, taxi, terms_json, with_office }
+import random { Rng }
+import server/scenarios { Reply }
+import ./model { Books, Charge, Item, Line, Meals, Report, Shop, Terms, Trip }
+import ./scenes { Office, march, with_office }
 
 with scenarios
 with Keys, keys.KeyChecks = scenes.test_keys()
 
-const ground_limit = 100
-const daily_allowance = 60
+// ## Random inputs. There are few values of each, so that ties and overlaps are common.
 
-data Ride { id: Int, report: Int, trip: Int, day: Int, amount: Int, is_card: Bool }
-data Swipe { id: Int, reference: Text, day: Int, amount: Int, is_cab: Bool }
-data MealClaim { report: Int, trip: Int, day: Int }
-
-data Books {
-  trips: List<Int>,
-  paid: Map<Int, Int>,
-  reports: List<Int> = [],
-  rides: List<Ride> = [],
-  swipes: List<Swipe> = [],
-  meals: List<MealClaim> = [],
-  ruled_out: List<(Int, Int)> = [],
-}
-
-fn pick<T: Copy>(edit rng: random.Rng, items: [T]) -> T? {
+fn pick<T: Copy>(edit rng: Rng, items: [T]) -> T? {
   if items.is_empty() { none } else { items[rng.below(items.size)] }
 }
 
-fn Books.take_step(edit self, office: Office, edit rng: random.Rng) {
-  (trip, day, amount) = (@trips[rng.below(2)], 1 + rng.below(8), [30, 45, 80][rng.below(3)])
-  match rng.below(10) {
-    0 | 1 => {
-      is_card = rng.below(4) == 0
-      paid_with = if is_card { "company_card" } else { "own_money" }
-      filed = office.ann.file(trip, [taxi(day, "{amount}", paid_with)])
-      report = filed.int_at("id")
-      @reports.push(report)
-      @rides.push(Ride { id: filed.int_at("lines.0.id"), report, trip, day, amount, is_card })
-    }
-    2 => {
-      reference = "r{@swipes.size}"
-      is_cab = rng.below(3) > 0
-      merchant = if is_cab { "YELLOW CAB" } else { "XQZ PAYMENTS" }
-      _ = office.upload([office.charge(reference, day, merchant, "{amount}")])
-      @swipes.push(Swipe { id: office.charge_id(reference), reference, day, amount, is_cab })
-    }
-    3 => {
-      filed = office.ann.file_meals(trip, [meal_day(day)])
-      expect filed.status() == if @meals.any(each => each.day == day) { 409 } else { 201 }
-      if filed.status() != 201 { return }
-      @reports.push(filed.int_at("id"))
-      @meals.push(MealClaim { report: filed.int_at("id"), trip, day })
-    }
-    4 => {
-      report = pick(edit rng, @reports) else return
-      if office.max.post("/reports/{report}/reject").status() != 200 { return }
-      @rides.retain(each => each.report != report)
-      @meals.retain(each => each.report != report)
-    }
-    5 | 6 => {
-      ride = pick(edit rng, @rides) else return
-      swipe = pick(edit rng, @swipes.filter(each => each.amount == ride.amount)) else return
-      match rng.below(3) {
-        0 => _ = office.ann.choose(ride.id, swipe.id)
-        1 => _ = office.fay.choose(ride.id, swipe.id)
-        else => {
-          expect office.fay.rule_out(ride.id, swipe.id).status() == 200
-          @ruled_out.push((ride.id, swipe.id))
-        }
-      }
-    }
-    7 => {
-      expect office.fay.advance(trip, "10").status() == 201
-      @paid.get_or_insert(trip, 0) += 10
-    }
-    else => {
-      for report in @reports { _ = office.max.post("/reports/{report}/approve") }
-      balance = office.settlement(trip).text_at("balance")
-      if office.fay.settle(trip, balance).status() != 201 { return }
-      @paid.get_or_insert(trip, 0) += balance.trim_suffix(".00").to_int() else panic("it's whole")
-    }
+fn one_of<T: Copy>(edit rng: Rng, items: [T]) -> T { items[rng.below(items.size)] }
+
+const limited: List<Text> = ["airfare", "ground", "lodging", "fees", "other"]
+const prices: List<Int> = [45_05, 45_05, 45_05, 45_06, 180_33]
+
+fn draw_terms(edit rng: Rng) -> Terms {
+  var limits = Map<Text, Int>()
+  for category in limited {
+    limits[category] = one_of(edit rng, [0, 60_01, 100_00, 400_00])
+  }
+
+  Terms {
+    first: 3 + rng.below(3),
+    last: 7 + rng.below(3),
+    limits,
+    nightly: one_of(edit rng, [20_00, 70_50]),
+    daily: one_of(edit rng, [60_00, 33_35]),
   }
 }
 
-fn Books.rivals(self, ride: Ride) -> List<Swipe> {
-  @swipes.filter(swipe => {
-    swipe.amount == ride.amount
-      and (swipe.day - ride.day).abs() <= 3
-      and not @ruled_out.has((ride.id, swipe.id))
+fn draw_bill(edit rng: Rng, total: Int) -> List<Item> {
+  night = 2 + rng.below(7)
+  extra = one_of<Text>(edit rng, ["parking", "internet", "minibar", "meals"])
+  [
+    Item { day: night, kind: "room", cents: total - 19_18 },
+    Item { day: night + rng.below(2), kind: "room", cents: 10_00 },
+    Item { day: night, kind: "room_tax", cents: 5_17 },
+    Item { day: night + rng.below(3), kind: extra, cents: 4_01 },
+  ]
+}
+
+fn draw_line(edit rng: Rng, trip: Int) -> Line {
+  category = one_of(edit rng, limited + ["ground", "lodging", "lodging", "meals", "personal"])
+  cents = one_of(edit rng, prices)
+  bill = if category == "lodging" { draw_bill(edit rng, cents) } else { [] }
+  (day, shop, is_card) = (1 + rng.below(12), one_of(edit rng, Shop.all), rng.below(4) == 0)
+  Line { trip, category, day, shop, cents, is_card, bill }
+}
+
+// ## Requests and replies
+
+fn money(cents: Int) -> Text {
+  "{if cents < 0 { "-" } else { "" }}{cents.abs() / 100}.{(cents.abs() % 100).zero_pad(2)}"
+}
+
+fn terms_json(terms: Terms) -> Text {
+  limits = terms.limits.map((category, cents) => "\"{category}\":{money(cents)}")
+  """
+    \{"first_day":"{march(terms.first)}","last_day":"{march(terms.last)}",
+    "limits":\{{limits.join(",")}},
+    "nightly_room_limit":{money(terms.nightly)},"daily_meal_allowance":{money(terms.daily)}}
+    """
+}
+
+fn line_json(line: Line) -> Text {
+  paid_with = if line.is_card { "company_card" } else { "own_money" }
+  plain = scenes.line(line.category, line.day, line.shop.written, money(line.cents), paid_with)
+  scenes.with_bill(
+    plain,
+    line.bill.map(item => scenes.bill_item(item.day, item.kind, money(item.cents))),
+  )
+}
+
+fn ids_in(page: Reply) -> List<Int> {
+  List.filled_by(page.int_at("items.size"), at => page.int_at("items.{at}.id"))
+}
+
+// ## Steps
+
+data Run { office: Office, books: Books, rng: Rng }
+
+fn Run.reopen(edit self, id: Int) {
+  for edit trip in @books.trips {
+    if trip.id == id and trip.status == "settled" { trip.status = "reopened" }
+  }
+}
+
+fn Run.add_report(edit self, trip: Int, filed: Reply) -> Int {
+  expect filed.status() == 201
+  @books.reports.push(Report { id: filed.int_at("id"), trip })
+  @reopen(trip)
+  filed.int_at("id")
+}
+
+fn Run.file_lines(edit self, trip: Int) {
+  new = List.filled_by(1 + @rng.below(2), _ => draw_line(edit @rng, trip))
+  filed = @office.ann.file(trip, new.map(line => line_json(line)))
+  report = @add_report(trip, filed)
+  for at, line in new {
+    @books.lines.push(Line { ..copy line, id: filed.int_at("lines.{at}.id"), report })
+  }
+}
+
+fn Run.file_meals(edit self, trip: Trip) {
+  day = 3 + @rng.below(7)
+  all_meals: List<Text> = ["breakfast", "lunch", "dinner"]
+  provided = all_meals.filter(_ => @rng.below(3) == 0)
+  filed = @office.ann.file_meals(trip.id, [scenes.meal_day(day, provided.map(meal => meal[..]))])
+  if day < trip.terms.first or day > trip.terms.last {
+    expect filed.status() == 400
+  } else if @books.meals.any(each => each.day == day) {
+    expect filed.status() == 409
+  } else {
+    report = @add_report(trip.id, filed)
+    @books.meals.push(Meals { report, trip: trip.id, day, provided })
+  }
+}
+
+// Some charges copy a line, and some are a colleague's, which must make no difference.
+fn Run.upload(edit self, reference: Str) {
+  var like = draw_line(edit @rng, 0)
+  if @rng.below(2) == 0 and pick(edit @rng, @books.lines) is some(line) { like = line }
+  day = max(like.day + @rng.below(5) - 2, 1)
+  rest = "{march(day)},{like.shop.charged},{money(like.cents)}\n"
+  rows = ["{reference},{@office.ann.id},{rest}", "{reference} too,{@office.max.id},{rest}"]
+  expect @office.upload(rows.first_items(1 + @rng.below(2))).status() == 200
+  id = @office.charge_id(reference)
+  @books.charges.push(Charge { id, day, shop: like.shop, cents: like.cents })
+}
+
+fn Run.note_charge(edit self) {
+  if @books.charges.is_empty() { return }
+  edit charge = @books.charges[@rng.below(@books.charges.size)]
+  expect @office.fay.post("/charges/{charge.id}/explain", `{"note":"A fee"}`).status() == 200
+  charge.has_note = true
+}
+
+table Decision | status: Str {
+  approve      | "approved"
+  reject       | "rejected"
+  withdraw     | "withdrawn"
+}
+
+fn Run.decide(edit self, id: Int, decision: Decision) {
+  edit report = @books.reports.first_where(each => each.id == id) else panic("it was filed")
+  person = if decision is :withdraw { @office.ann } else { @office.max }
+  is_allowed =
+    report.status == "submitted" or (report.status == "approved" and decision is not :approve)
+  expect person.post("/reports/{id}/{decision.name}").status() == if is_allowed { 200 } else { 409 }
+  if not is_allowed { return }
+
+  report.status = Text(decision.status)
+  if decision is :approve { return }
+  @books.lines.retain(each => each.report != id)
+  @books.meals.retain(each => each.report != id)
+}
+
+fn Run.choose(edit self, at: Int, charge: Charge, is_finance: Bool) {
+  line = @books.lines[at]
+  is_refused = charge.cents != line.cents
+    or (not is_finance and not @books.candidates(line).has(charge.id))
+    or @books.lines.any(other => other.id != line.id and other.chosen == some(charge.id))
+
+  status = if line.is_finances_choice and not is_finance {
+    403
+  } else if is_refused {
+    409
+  } else {
+    200
+  }
+
+  person = if is_finance { @office.fay } else { @office.ann }
+  expect person.choose(line.id, charge.id).status() == status
+  if status != 200 { return }
+  @books.lines[at].chosen = charge.id
+  @books.lines[at].is_finances_choice = is_finance
+}
+
+// This reopens the trip even if the line is then paired again.
+fn Run.unpair(edit self, at: Int) {
+  @books.lines[at].chosen = none
+  @books.lines[at].is_finances_choice = false
+  @reopen(@books.lines[at].trip)
+}
+
+fn Run.undo_choice(edit self, at: Int, is_finance: Bool) {
+  line = @books.lines[at]
+  status = if line.is_finances_choice and not is_finance { 403 } else { 200 }
+  person = if is_finance { @office.fay } else { @office.ann }
+  expect person.client.delete("/lines/{line.id}/choice").status() == status
+  if status == 200 and line.chosen is not none { @unpair(at) }
+}
+
+fn Run.rule_out(edit self, at: Int, charge: Charge) {
+  line = @books.lines[at]
+  status = if charge.cents == line.cents { 200 } else { 409 }
+  expect @office.fay.rule_out(line.id, charge.id).status() == status
+  if status != 200 { return }
+  if @books.charge_of(line) == some(charge.id) { @unpair(at) }
+  @books.lines[at].ruled_out.push(charge.id)
+}
+
+fn Run.act_on_a_line(edit self) {
+  charge = pick(edit @rng, @books.charges) else return
+  if @books.lines.is_empty() { return }
+  (at, is_finance) = (@rng.below(@books.lines.size), @rng.below(3) == 0)
+  match @rng.below(5) {
+    0 => @undo_choice(@books.lines.find_where(line => line.chosen is not none) else at, is_finance)
+    1 => @rule_out(at, charge)
+    else => @choose(at, charge, is_finance)
+  }
+}
+
+fn Run.advance(edit self, at: Int) {
+  cents = one_of(edit @rng, [10_01, 400_00])
+  edit trip = @books.trips[at]
+  fits = trip.advanced + cents <= trip.terms.budget()
+  expect @office.fay.advance(trip.id, money(cents)).status() == if fits { 201 } else { 409 }
+  if not fits { return }
+  trip.advanced += cents
+  trip.paid += cents
+  @reopen(@books.trips[at].id)
+}
+
+fn Run.amend(edit self, at: Int) {
+  trip = @books.trips[at]
+  terms = if @rng.below(4) == 0 { trip.terms } else { draw_terms(edit @rng) }
+  fits = @books.meals.all(each => each.trip != trip.id or terms.first <= each.day <= terms.last)
+  amended = @office.max.post("/trips/{trip.id}/approve", "\{\"terms\":{terms_json(terms)}}")
+  expect amended.status() == if fits { 200 } else { 409 }
+  if not fits or terms == trip.terms { return }
+  @books.trips[at].terms = terms
+  @reopen(trip.id)
+}
+
+fn Run.settle(edit self, at: Int) {
+  trip = @books.trips[at]
+  is_ready = trip.status != "settled"
+    and @books.open_lines(trip).is_empty()
+    and not @books.reports.any(each => each.trip == trip.id and each.status == "submitted")
+
+  balance = @books.balance(trip)
+  expect @office.fay.settle(trip.id, money(balance)).status() == if is_ready { 201 } else { 409 }
+  if not is_ready { return }
+  @books.trips[at].paid += balance
+  @books.trips[at].status = "settled"
+  for edit report in @books.reports {
+    if report.trip == trip.id and report.status == "approved" { report.status = "settled" }
+  }
+}
+
+// Does what people would to get the trip settled, which random steps alone would seldom manage.
+fn Run.close_out(edit self, at: Int) {
+  trip = @books.trips[at]
+  for line in @books.open_lines(trip) {
+    @watching(run => {
+      place = run.books.lines.find_where(each => each.id == line.id) else return
+      candidates = run.books.candidates(run.books.lines[place])
+      charge = run.books.charges.first_where(each => candidates.has(each.id))
+        else return run.decide(line.report, :withdraw)
+
+      if line.is_card {
+        run.choose(place, copy charge, false)
+      } else {
+        run.rule_out(place, copy charge)
+      }
+    })
+  }
+
+  for report in @books.reports.filter(each => each.trip == trip.id and each.status == "submitted") {
+    @decide(report.id, :approve)
+  }
+
+  @settle(at)
+}
+
+// Takes a step, and reopens the trip of each line whose status it changes.
+fn Run.watching(edit self, step: fn(edit Run)) {
+  before = Map.of(@books.lines, line => (line.id, @books.status(line)))
+  step(edit self)
+  for line in copy @books.lines {
+    if before.get(line.id) is some(status) and status != @books.status(line) { @reopen(line.trip) }
+  }
+}
+
+fn Run.take_step(edit self, number: Int) {
+  at = @rng.below(2)
+  trip = @books.trips[at]
+  kind = @rng.below(24)
+  if kind >= 21 { return @close_out(at) }
+  @watching(run => match kind {
+    0..=3 => run.file_lines(trip.id)
+    4..=7 => run.upload("r{number}")
+    8..=12 => run.act_on_a_line()
+    13 | 14 => run.file_meals(trip)
+    15 | 16 => if pick(edit run.rng, run.books.reports) is some(report) {
+      run.decide(report.id, one_of(edit run.rng, Decision.all))
+    }
+    17 => run.note_charge()
+    18 => run.advance(at)
+    19 => run.amend(at)
+    else => run.settle(at)
   })
 }
 
-// Whether a person has to look at the charge before this ride, which has no pair, is settled.
-fn Books.is_held_by(self, ride: Ride, swipe: Swipe) -> Bool {
-  if swipe.amount != ride.amount or @ruled_out.has((ride.id, swipe.id)) { return false }
-  is_near = (swipe.day - ride.day).abs() <= 3
-  other = line_of(swipe)
-    else return is_near or (not ride.is_card and swipe.is_cab and swipe.day < ride.day)
+// ## Comparing
 
-  is_double = @rides.any(each => each.id == other and (each.day - ride.day).abs() <= 3)
-  not ride.is_card and (is_double or (is_near and swipe.is_cab))
-}
-
-// Returns the ids of the charges that are paired with the trip's lines.
-fn Books.check_trip(self, office: Office, trip: Int) -> List<Int> {
-  var by_card = 0, by_ann = 0, is_open = false, paired = List<Int>()
-  for ride in @rides.filter(each => each.trip == trip) {
-    shown = office.ann.get("/reports/{ride.report}")
-    status = shown.text_at("lines.0.status")
-    rivals = @rivals(ride)
-    if status == "paired" {
-      charge = shown.int_at("lines.0.charge_id")
-      paired.push(charge)
-      if not shown.contains("chosen_by") {
-        mine = rivals.first_where(swipe => swipe.id == charge) else panic("a pair has to fit")
-        twins = rivals.filter(swipe => swipe.is_cab and swipe.day == mine.day)
-        expect mine.is_cab and twins.count(swipe => not is_chosen(swipe.id)) == 1
-      }
-    } else {
-      holding = @swipes.filter(swipe => @is_held_by(ride, swipe))
-      unheld = if ride.is_card { "awaiting_charge" } else { "out_of_pocket" }
-      expect status == if holding.is_empty() { unheld } else { "needs_choice" }
-
-      candidates = @swipes.filter(swipe => rivals.has(swipe) or holding.has(swipe))
-      expect office.candidates(ride.id) == candidates.map(swipe => swipe.reference)
-    }
-
-    if status == "paired" or ride.is_card { by_card += ride.amount }
-    if status == "out_of_pocket" { by_ann += ride.amount }
-    if status != "paired" and status != "out_of_pocket" { is_open = true }
+fn Run.check_trip(self, trip: Trip) {
+  shown = @office.settlement(trip.id)
+  expect shown.text_at("status") == trip.status
+  expect shown.text_at("balance") == money(@books.balance(trip))
+  if trip.status == "settled" {
+    expect @books.balance(trip) == 0 and @books.open_lines(trip).is_empty()
   }
 
-  meals = daily_allowance * @meals.count(each => each.trip == trip)
-  balance = min(by_card + by_ann, ground_limit) + meals - by_card - (@paid.get(trip) else 0)
-  settlement = office.settlement(trip)
-  expect settlement.text_at("balance") == "{balance}.00"
-  if settlement.text_at("status") == "settled" { expect balance == 0 and not is_open }
-  paired
+  lines = @books.lines_of(trip)
+  expect shown.int_at("lines.size") == lines.size
+  for at, line in lines {
+    expect shown.text_at("lines.{at}.allowed") == money(@books.allowed(trip, line))
+  }
 }
 
-fn is_chosen(charge: Int) -> Bool {
-  chosen = test_db.rows("select charge_id from line where chosen_by is not null")
-  chosen.any(row => row[0] == some("{charge}"))
+fn Run.check_report(self, report: Report) {
+  lines = @books.lines.filter(line => line.report == report.id)
+  if lines.is_empty() { return }
+  shown = @office.ann.get("/reports/{report.id}")
+  expect shown.text_at("status") == report.status
+  for at, line in lines {
+    expect shown.text_at("lines.{at}.status") == @books.status(line)
+    if @books.charge_of(line) is some(charge) {
+      expect shown.int_at("lines.{at}.charge_id") == charge
+    }
+
+    expect ids_in(@office.ann.get("/lines/{line.id}/candidates")) == @books.candidates(line)
+  }
 }
 
-fn line_of(swipe: Swipe) -> Int? {
-  pairs = test_db.rows("select charge_id, id from line where charge_id is not null")
-  pair = try pairs.first_where(row => row[0] == some("{swipe.id}"))
-  (try pair[1]).to_int()
-}
-
-test "the rules hold after every step" {
-  set_time_limit(120s)
+test "the service agrees with the model after every step" {
+  set_time_limit(5m)
   var rng = random.new(u64(each(0..12)))
   with_office(office => {
-    var books = Books { trips: List.filled_by(2, _ => office.trip(terms_json(1, 8))), paid: Map() }
-    for _ in 0..40 {
-      books.take_step(office, edit rng)
+    trips = List.filled_by(2, _ => {
+      terms = draw_terms(edit rng)
+      Trip { id: office.trip(terms_json(terms)), terms }
+    })
 
-      // Every charge is on exactly one line or on the unexplained list.
-      paired = books.trips.flat_map(trip => books.check_trip(office, trip))
-      listed = office.fay.get("/charges/unexplained")
-      unexplained =
-        List.filled_by(listed.int_at("items.size"), at => listed.int_at("items.{at}.id"))
-      expect (paired + unexplained).sorted() == books.swipes.map(swipe => swipe.id)
+    var run = Run { office, books: Books { trips }, rng }
+    for number in 0..50 {
+      run.take_step(number)
+      for trip in run.books.trips { run.check_trip(trip) }
+      for report in run.books.reports { run.check_report(report) }
+      expect ids_in(office.ann.get("/charges/unexplained")) == run.books.unexplained()
     }
   })
 }

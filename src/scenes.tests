@@ -82,14 +82,18 @@ pub fn taxi(day: Int, amount: Str, paid_with: Str = "own_money") -> Text {
   line("ground", day, "Yellow Cab", amount, paid_with)
 }
 
+pub fn bill_item(day: Int, kind: Str, price: Str) -> Text {
+  "\{\"day\":\"{march(day)}\",\"kind\":\"{kind}\",\"amount\":{price}}"
+}
+
+pub fn with_bill(plain: Str, items: [Text]) -> Text {
+  "{plain.trim_suffix("}")},\"bill\":[{items.join(",")}]}"
+}
+
 // Each of the bill's items is a day, a kind and an amount. The guest checks out on March 4.
 pub fn hotel_line(amount: Str, paid_with: Str, bill: [(Int, Str, Str)]) -> Text {
-  items = bill.map(((day, kind, price)) => {
-    "\{\"day\":\"{march(day)}\",\"kind\":\"{kind}\",\"amount\":{price}}"
-  })
-
-  line("lodging", 4, "Hotel Adlon", amount, paid_with).trim_suffix("}")
-    + ",\"bill\":[{items.join(",")}]}"
+  items = bill.map(((day, kind, price)) => bill_item(day, kind, price))
+  with_bill(line("lodging", 4, "Hotel Adlon", amount, paid_with), items)
 }
 
 pub fn Person.file(self, trip: Int, lines: [Text]) -> Reply {

@@ -1,0 +1,198 @@
+// A slow, plain version of the rules in NOTES.md, for main.tests to compare the service with. It
+// keeps its own books, in cents and days of March, and calls none of the service's code.
+
+// The cab and the bus have similar names. Any other two are different.
+pub table Shop | written: Str  | charged: Str {
+  cab          | "Yellow Cab"  | "YELLOW CAB 17"
+  bus          | "Yellow Bus"  | "YELLOW BUS"
+  hotel        | "Hotel Adlon" | "ADLON"
+  odd          | "Xqz"         | "SQ *XQZ"
+}
+
+fn likeness(a: Shop, b: Shop) -> Int {
+  if a == b { 2 } else if a is :cab | :bus and b is :cab | :bus { 1 } else { 0 }
+}
+
+pub data Terms { first: Int, last: Int, limits: Map<Text, Int>, nightly: Int, daily: Int }
+pub data Trip { id: Int, terms: Terms, status: Text = "approved", advanced: Int = 0, paid: Int = 0 }
+pub data Report { id: Int, trip: Int, status: Text = "submitted" }
+pub data Item { day: Int, kind: Text, cents: Int }
+pub data Meals { report: Int, trip: Int, day: Int, provided: List<Text> }
+pub data Charge { id: Int, day: Int, shop: Shop, cents: Int, has_note: Bool = false }
+
+pub data Line {
+  id: Int = 0,
+  report: Int = 0,
+  trip: Int,
+  category: Text,
+  day: Int,
+  shop: Shop,
+  cents: Int,
+  is_card: Bool,
+  bill: List<Item> = [],
+  chosen: Int? = none,
+  is_finances_choice: Bool = false,
+  ruled_out: List<Int> = [],
+}
+
+// The lines and meals of a report that's rejected or withdrawn are taken out.
+pub data Books {
+  trips: List<Trip>,
+  reports: List<Report> = [],
+  lines: List<Line> = [],
+  meals: List<Meals> = [],
+  charges: List<Charge> = [],
+}
+
+// ## Matching
+
+// Every day from the earliest to the latest of the line and its bill.
+fn Line.days(self) -> List<Int> {
+  named = @bill.map(item => item.day) + [@day]
+  var days = List<Int>()
+  for day in 1..=31 {
+    if named.any(each => each <= day) and named.any(each => each >= day) { days.push(day) }
+  }
+
+  days
+}
+
+fn Line.distance(self, day: Int) -> Int {
+  @days().map(each => (each - day).abs()).min() else panic("a line has a day")
+}
+
+fn Line.is_open_to(self, charge: Charge) -> Bool {
+  @cents == charge.cents and not @ruled_out.has(charge.id)
+}
+
+fn Line.is_near(self, charge: Charge) -> Bool { @is_open_to(charge) and @distance(charge.day) <= 3 }
+
+// Returns every line and charge that could be paired automatically, with how well they fit.
+fn Books.fits(self) -> List<(Int, Int, (Int, Int))> {
+  var fits = List<(Int, Int, (Int, Int))>()
+  for line in @lines.filter(each => each.chosen is none) {
+    for charge in @charges.filter(each => not @lines.any(other => other.chosen == some(each.id))) {
+      alike = likeness(line.shop, charge.shop)
+      if line.is_near(charge) and alike > 0 {
+        fits.push((line.id, charge.id, (alike, -line.distance(charge.day))))
+      }
+    }
+  }
+
+  fits
+}
+
+pub fn Books.charge_of(self, line: Line) -> Int? {
+  if line.chosen is not none { return line.chosen }
+  fits = @fits()
+  for (id, charge, rank) in fits {
+    rivals = fits.count(other => (other.0 == id or other.1 == charge) and other.2 >= rank)
+    if id == line.id and rivals == 1 { return charge }
+  }
+
+  none
+}
+
+fn Books.line_of(self, charge: Charge) -> Line? {
+  @lines
+    .filter(line => line.cents == charge.cents and @charge_of(line) == some(charge.id))
+    .first()
+    .map(line => copy line)
+}
+
+fn Books.holds(self, charge: Charge, line: Line) -> Bool {
+  if not line.is_open_to(charge) { return false }
+  is_like = likeness(line.shop, charge.shop) > 0
+  is_earlier = line.days().all(day => charge.day < day)
+  other = @line_of(charge)
+    else return line.is_near(charge) or (not line.is_card and is_like and is_earlier)
+
+  is_double =
+    likeness(line.shop, other.shop) > 0 and other.days().any(day => line.distance(day) <= 3)
+  not line.is_card and (is_double or (line.is_near(charge) and is_like))
+}
+
+pub fn Books.status(self, line: Line) -> Text {
+  if @charge_of(line) is not none { return "paired" }
+  if @charges.any(charge => @holds(charge, line)) { return "needs_choice" }
+  if line.is_card { "awaiting_charge" } else { "out_of_pocket" }
+}
+
+pub fn Books.candidates(self, line: Line) -> List<Int> {
+  near = @charges.filter(charge => line.is_near(charge)).map(charge => charge.id)
+  own = @charge_of(line)
+  if own is some(id) and (near.has(id) or line.is_finances_choice) { return near }
+  @charges
+    .filter(charge => near.has(charge.id) or own == some(charge.id) or @holds(charge, line))
+    .map(charge => charge.id)
+}
+
+pub fn Books.unexplained(self) -> List<Int> {
+  @charges.filter(charge => not charge.has_note and @line_of(charge) is none).map(each => each.id)
+}
+
+// ## Money
+
+fn half_up(amount: Int, part: Int, whole: Int) -> Int { (2 * amount * part + whole) / (2 * whole) }
+
+pub fn Terms.budget(self) -> Int { @limits.values().sum() + @daily * (@last - @first + 1) }
+
+pub fn Books.lines_of(self, trip: Trip) -> List<Line> {
+  @lines.filter(line => line.trip == trip.id)
+}
+
+fn rooms_on(lines: [Line], night: Int) -> Int {
+  lines.sum(line => line.bill.sum(item => {
+    if item.kind == "room" and item.day == night { item.cents } else { 0 }
+  }))
+}
+
+// Returns the part of a line that isn't personal.
+pub fn Books.allowed(self, trip: Trip, line: Line) -> Int {
+  if line.category == "meals" or line.category == "personal" { return 0 }
+  if line.category != "lodging" { return line.cents }
+
+  terms = trip.terms
+  earlier = @lines_of(trip).filter(other => other.id < line.id)
+  var rooms = 0
+  for night in terms.first..terms.last {
+    rooms += min(rooms_on([copy line], night), max(terms.nightly - rooms_on(earlier, night), 0))
+  }
+
+  billed = line.bill.filter(item => item.kind == "room").sum(item => item.cents)
+  tax = line.bill.filter(item => item.kind == "room_tax").sum(item => item.cents)
+  services = line.bill.filter(item => {
+    (item.kind == "parking" or item.kind == "internet") and terms.first <= item.day <= terms.last
+  })
+
+  rooms
+    + services.sum(item => item.cents)
+    + if billed == 0 { 0 } else { half_up(tax, rooms, billed) }
+}
+
+table percent_off(meal: Str) -> Int {
+  "breakfast" => 20
+  "lunch"     => 30
+  else        => 50
+}
+
+// What the company bears, less what has already left it, by card or in cash.
+pub fn Books.balance(self, trip: Trip) -> Int {
+  decided = @lines_of(trip).filter(line => line.is_card or @status(line) != "needs_choice")
+  var borne = 0
+  for category, limit in trip.terms.limits {
+    allowed = decided.filter(line => line.category == category).sum(line => @allowed(trip, line))
+    borne += min(allowed, limit)
+  }
+
+  for day in @meals.filter(each => each.trip == trip.id) {
+    borne += half_up(trip.terms.daily, 100 - day.provided.sum(meal => percent_off(meal)), 100)
+  }
+
+  by_card = decided.filter(line => @status(line) != "out_of_pocket").sum(line => line.cents)
+  borne - by_card - trip.paid
+}
+
+pub fn Books.open_lines(self, trip: Trip) -> List<Line> {
+  @lines_of(trip).filter(line => ["needs_choice", "awaiting_charge"].has(@status(line)))
+}
