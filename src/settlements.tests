@@ -151,6 +151,40 @@ test "a charge that arrives as its trip is settled isn't missed" {
   })
 }
 
+test "nothing that happens as a trip is settled leaves it settled with a balance" {
+  (rival, changed) = each((0, "35.00"), (1, "23.00"), (2, "20.00"), (3, "0.00"), (4, "0.00"))
+  with_office(office => {
+    trip = office.trip()
+    filed = office.ann.file(trip, [taxi(1, "30")])
+    office.approve(filed)
+    _ = office.upload([office.charge("far", 20, "YELLOW CAB", "30")])
+    far = office.charge_id("far")
+
+    statuses = simulate(only: [], () => tasks.map_index(3, i => {
+      if i > 0 { return office.fay.settle(trip, "30").status() }
+      reply = match rival {
+        0 => office.ann.file(trip, [taxi(2, "5")])
+        1 => office.fay.advance(trip, "7")
+        2 => office.max.post("/trips/{trip}/approve", "\{\"terms\":{terms_json(ground: 20)}}")
+        3 => office.fay.choose(filed.int_at("lines.0.id"), far)
+        else => office.ann.post("/reports/{filed.int_at("id")}/withdraw")
+      }
+
+      reply.status()
+    }))
+
+    is_paid = statuses[1..].has(201)
+    expect statuses[1..].sorted() == if is_paid { [201, 409] } else { [409, 409] }
+    expect statuses[0] == if rival < 2 { 201 } else if rival == 4 and is_paid { 409 } else { 200 }
+
+    after_paying = [
+      "reopened 5.00", "reopened -7.00", "reopened -10.00", "reopened -30.00", "settled 0.00",
+    ]
+    expect standing(office, trip)
+      == if is_paid { after_paying[rival] } else { "approved {changed}" }
+  })
+}
+
 test "nobody settles their own trip" {
   with_office(office => {
     trip = office.fay.request_trip().int_at("id")
