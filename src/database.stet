@@ -250,11 +250,12 @@ pub Migrations is db.Schema {
             where line.trip_id = trip.id and line.status in ('needs_choice', 'awaiting_charge')))
         """,
     ),
+    // This one has to be reopened first, or by the same statement, which saves a subquery.
     db_rules.on_update(
       "new_terms_reopen_the_trip",
       "trip",
       """
-        exists (select 1 from trip where trip.id = new.id and trip.status <> 'settled')
+        new.status <> 'settled'
         or (new.first_day, new.last_day, new.nightly_room_limit, new.daily_meal_allowance,
           new.airfare_limit, new.ground_limit, new.lodging_limit, new.fees_limit, new.other_limit)
         = (old.first_day, old.last_day, old.nightly_room_limit, old.daily_meal_allowance,
@@ -292,12 +293,17 @@ pub Migrations is db.Schema {
       "note_names_its_author",
       "alter table charge add constraint note_has_author check (note is null or noted_by is not null)",
     ),
-    db_rules.on_insert(
-      "ruling_names_the_traveler",
-      "ruled_out",
-      "exists (select 1 from line where line.id = new.line_id and line.employee_id = new.employee_id)",
+    db.step(
+      "index_line_by_employee",
+      "create unique index concurrently if not exists line_by_employee on line (employee_id, id)",
     ),
-    db_rules.on_update("ruling_never_changes", "ruled_out", "false"),
+    db.step(
+      "ruling_names_the_traveler",
+      """
+        alter table ruled_out add constraint ruling_has_traveler
+          foreign key (employee_id, line_id) references line (employee_id, id)
+        """,
+    ),
 
     // A charge only leaves the unexplained list for a line or a note.
     db_rules.on_update(

@@ -110,7 +110,7 @@ fn payment(kind: Str) -> sql.Statement {
 
 fn must_reopen(rule: Str, statement: sql.Statement) {
   must_break(rule, statement)
-  expect attempt([copy statement, "update trip set status = 'reopened'"]) == "saved"
+  expect attempt(["update trip set status = 'reopened'", copy statement]) == "saved"
 }
 
 test "a new report, an advance or a line's new status has to reopen a settled trip" {
@@ -186,9 +186,9 @@ test "a decision names someone other than the traveler" {
 
     (ann, fay) = (office.ann.id, office.fay.id)
     must_break("ruled_out_check", "insert into ruled_out values ({ann}, 1, 1, {ann})")
-    must_break("ruling_names_the_traveler", "insert into ruled_out values ({fay}, 1, 1, {ann})")
+    must_break("ruling_has_traveler", "insert into ruled_out values ({fay}, 1, 1, {ann})")
     expect attempt(["insert into ruled_out values ({ann}, 1, 1, {fay})"]) == "saved"
-    must_break("ruling_never_changes", "update ruled_out set employee_id = 1, decided_by = {ann}")
+    must_break("ruling_has_traveler", "update ruled_out set employee_id = 1, decided_by = {ann}")
   })
 }
 

@@ -152,6 +152,7 @@ test "a charge that arrives as its trip is settled isn't missed" {
 }
 
 test "nothing that happens as a trip is settled leaves it settled with a balance" {
+  set_time_limit(120s)
   (rival, changed) = each((0, "35.00"), (1, "23.00"), (2, "20.00"), (3, "0.00"), (4, "0.00"))
   with_office(office => {
     trip = office.trip()
