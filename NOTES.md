@@ -2,6 +2,9 @@
 
 ## Open questions
 - **Should finance confirm a traveler's choice of a charge under another name?** An earlier charge holds a line only while it's on no other line, and a traveler may choose it for any line of its amount within three days, whatever the merchant. That releases the held line. Today only the approver's check of that other line stands in the way.
+- **Should finance's choice outlast a withdrawal?** If finance pairs a cash line with a charge that wouldn't hold it, such as one that's weeks later, the traveler can withdraw the report and file the line again. It's then `out_of_pocket`. Only its new approval, and the charge's return to the unexplained list, stand in the way of rule 1.
+- **May new terms take a trip's budget below its advances?** Today they may, and the settlement collects the excess. The budget is only checked when an advance is recorded.
+- **Should an admin be able to make anyone's token?** Rules 7 and 8 go by accounts, so an admin who signs in as someone in finance can decide on their own expenses.
 
 ## Rules that must always hold
 1. An expense paid by company card is never also reimbursed.
@@ -43,7 +46,7 @@ Matching
 - A cash line with no pair also needs a choice while a like merchant's charge of its amount is on no line, and is dated up to 365 days before it. For a hotel, that's before the earliest day of the line and its bill. A note on the charge makes no difference.
 - It also does while another line of its employee, on any trip, has its amount and a like merchant, is at most three days from it, and is paired with a charge. That charge's own date and merchant don't matter.
 - Only finance can rule a charge out for a line, and then that charge no longer holds that line.
-- A line's candidates are the charges of its amount within three days, and any others that hold it. Those others are never paired with it automatically. A traveler who has chosen one of them can still change to another.
+- A line's candidates are the charges of its amount within three days, and any others that hold it, leaving out those that are ruled out. Those others are never paired with it automatically. A traveler who has chosen one of them can still change to another, but a line with any other pair has only the near ones.
 - A stored line keeps its status until a line or a charge of its employee and amount next changes, even if the service's rules have changed since.
 - A traveler chooses among a line's candidates, and can't change finance's choice. Finance can choose a charge of any date. The amounts always have to be equal, so a bill that was paid by two charges is filed as two lines.
 - A card file is saved whole or not at all, and a known reference with other details refuses it. A charge can't be deleted: finance explains a wrong one, and rules it out for any line that it fits.
@@ -54,7 +57,7 @@ Settling
 - Settling doesn't wait for the card statement. A late charge that pairs with a reimbursed line, or holds it, reopens the trip with that money owed back.
 - A settlement counts submitted reports too, as a forecast. It can't be settled while a report is undecided, or a line needs a choice or awaits its charge.
 - A trip can be settled before its last day, as when it's called off after an advance. Unexplained charges don't hold it up.
-- A new report, an advance, new terms or a change in a line's status reopens a settled trip. Settling it again pays only the difference.
+- A new report, an advance, new terms or a change in a line's status reopens a settled trip. So does undoing a line's choice or ruling out its charge, even if it's then paired again. Settling it again pays only the difference.
 
 Sizes
 - An amount is at most 1,000,000,000.00, and a year is from 1900 to 9999.

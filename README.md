@@ -84,14 +84,39 @@ Anything else is reimbursed. A held line waits until someone chooses a charge fo
 
 ## What's proved, and what isn't
 
-Proved, for every call of these rules that returns:
-- A line is paired automatically exactly when it and a charge fit each other better than anything else does, leaving out what people have paired. It's never given one of two open charges with the same amount, distance in days and likeness of merchant, and no charge is given to two lines.
-- A line is never `out_of_pocket` if it was claimed as a card payment, or if a charge of its amount from a like merchant is within three days and hasn't been ruled out. Nor is it while such a charge from the 365 days before it is on no line, or while another line of its amount and a like merchant, within three days, has a charge that hasn't been ruled out for it.
-- An `own_money` line with no pair is `out_of_pocket` unless a charge that hasn't been ruled out meets one of the three conditions above. A settlement reimburses no more than its `out_of_pocket` lines add up to.
-- In each category the company bears the allowed total or the limit, whichever is less, and the rest is the employee's or on hold. The balance is what's reimbursed plus the meal allowances, less the employee's share of card payments and what's already been paid.
+### Proved
+These hold for every call that returns, of the lines, charges and terms that it's given.
+
+Matching
+- A line is paired automatically exactly when it and a charge fit each other better than anything else does, leaving out what people have paired. The same merchant beats a similar one, then the nearer day wins, and nothing else breaks a tie. No charge is given to two lines.
+- An `own_money` line with no pair is `needs_choice` if a charge that hasn't been ruled out meets one of the three conditions above, and otherwise it's `out_of_pocket`.
+- A `company_card` line with no pair is `needs_choice` if such a charge of its amount is within three days and on no line, whatever its name. Otherwise it's `awaiting_charge`, and it's never `out_of_pocket`.
+- A line's candidates are exactly the charges that NOTES.md lists. So a traveler is never offered a free charge more than three days away, unless it's a like merchant's earlier one for an `own_money` line. `PUT /lines/:id/choice` saves a traveler's choice only if it's among the candidates that it has just worked out.
+
+Money
+- A hotel bill's allowed part is exact to the cent: each of the trip's nights up to what earlier bills have left of its limit, the same share of the tax, and parking and internet on the trip's days.
 - A day's allowance is the full one less the provided meals' shares, to the nearest cent.
-- A hotel bill's allowed part is never more than its rooms, tax, parking and internet.
+- In each category the company bears the allowed total or that category's limit, whichever is less, and card payments use it first. The rest is the employee's, or on hold. A settlement reimburses no more than its `out_of_pocket` lines add up to.
+- The balance is what's reimbursed plus the meal allowances, less the employee's share of card payments and what's already been paid.
+- Whichever route records a settlement payment, it's the balance that the same request worked out for that trip, with no open items listed.
 
-Checked by the database on every write: a person has one meal claim a day, on a day of its trip. A charge is on at most one line, which has its amount and cardholder. Payments and settled reports never change. Nobody is recorded as approving, paying or clearing their own expenses.
+The proofs stop at SQL. They don't show that a statement loads the right rows or saves what was worked out. Of merchants, they show only that a name is the same as itself, and that the order of two makes no difference.
 
-Only tested: which merchants are alike, which of two unequal fits is better, that a free charge under another name holds a line, which charges are a line's candidates, the exact split of a hotel bill, and who may see or do what. So is all that connects the rules to the database: loading the right lines and charges, saving the pairs, reopening a trip, the unexplained list, and requests that race. One test takes random steps against a separate model, another tries the routes as a stranger, and test/largest.py sends the largest inputs to the built server.
+### Checked by the compiler
+- A route can only write lines, charges and rulings inside `pairing.change`, and only those of the employees and amounts that it then pairs again. A charge's note is the one exception. The limit to those rows is checked on each write.
+- A statement can only reach a table through src/access.stet.
+
+### Checked by the database, at each commit
+- A person has one meal claim a day, on a day of its trip.
+- A charge is on at most one line, which has its amount and cardholder. Only its note can change, and it's never deleted.
+- A report's lines and meal days stay as they were filed, apart from a line's pairing, and none is added once it's decided. They're void exactly when it's rejected or withdrawn. A settled report never changes.
+- A trip becomes settled only along with a settlement payment, and has no open items while it is. A new report, an advance, new terms or a change in a line's status has to reopen it. Payments never change.
+- A decision on a trip or a report, a payment, a note and a ruling each name who made them, and that's never the traveler, unless they withdraw a report.
+
+These rules add about 2 ms to a small write.
+
+### Only tested
+- Which merchants are alike, the limit on advances, and the limits on sizes.
+- Loading the right rows, saving the pairs, the lists of open items and of unexplained charges, and so that a settled trip's balance is 0. One test takes random steps on trips, reports, charges and choices, and compares the service with a separate model after each.
+- Who may see or do what. One test tries each route as a stranger, and two compare what outsiders are told with and without a colleague's claim or charge. Ids come from shared counters, so they do show how many trips, reports and charges there are. A manager can also tell from a line's status that some charge fits it.
+- Requests that race, and that no request gets a 500. test/largest.py sends the largest inputs to the built server.

@@ -16,7 +16,10 @@
 //   that.
 // - A tie between charges is broken automatically. See the claims on `matching.pair`.
 // - A charge explains two lines. A unique key refuses that. Nor can one be changed or deleted.
-// - The company bears more than was approved. See the claims on `statement.work_out`.
+// - A traveler takes a charge that can't be for their line. See the claims on
+//   `matching.candidates`.
+// - The company bears more than was approved. See the claims on `statement.work_out` and
+//   `Nights.allow_bill`.
 // - A settled trip has a balance. The database refuses any change to one that doesn't reopen it.
 // - A trip is paid twice. Its balance counts every payment, and those never change. See the claim
 //   below on `payments.record`.
