@@ -9,5 +9,4 @@ limits src/main.stet
   only src/access may use server/tables
   only src/pairing may use src/access.all_lines, src/access.all_charges, src/access.all_rulings, src/access.all_trips
   only src/pairing may use src/access.lines_to_change, src/access.charges_to_add, src/access.rulings_to_add
-  only src/payments may use src/access.payments_to_record
   nobody may use db.unchecked

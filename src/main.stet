@@ -55,6 +55,8 @@ claim before payments.record(_, _, trip, kind, amount) inside http.run_route {
       and settlement.open_items.lines_awaiting_charge.is_empty())
 }
 
+claim never uses access.payments_to_record except [payments.record]
+
 fn add_routes(edit router: http.Router<Text>) {
   accounts.add_routes(edit router)
   trips.add_routes(edit router)
