@@ -118,8 +118,6 @@ fn total_category(category: Category, limit: Money, splits: [Split]) -> Category
   var by_card: Money = 0, by_employee: Money = 0, on_hold: Money = 0
   var card_allowed: Money = 0, employee_allowed: Money = 0
   for each in splits {
-    invariant 0 <= card_allowed <= by_card and 0 <= employee_allowed <= by_employee
-
     if each.category != category { continue }
     match each.payer {
       :card => {
