@@ -184,6 +184,8 @@ fn look_alike(line: Line, other: Line) -> Bool {
 // Whether a person has to look at this charge before the line, which has no pair, can be settled.
 // `paired_with` is the position in `lines` of the line that the charge is on.
 fn raises_doubt(line: Line, charge: Charge, paired_with: Size?, lines: [Line]) -> Bool {
+  claim result == is_held_by(lines, line, charge, paired_with)
+
   // A statement may call a merchant something else entirely, so the name doesn't clear it.
   if paired_with is none and is_near(line, charge) { return true }
   if line.is_claimed_as_card or line.ruled_out.has(charge.id) { return false }
@@ -422,6 +424,14 @@ pub fn pair(lines: [Line], charges: [Charge]) -> List<Outcome> {
   prove every charge in 0..charges.size {
     every line in 0..lines.size {
       (paired_with[charge] == some(line)) == is_on(charges, outcomes, charge, line)
+    }
+  }
+
+  // So the charges that `unpaired_status` found in doubt are the ones that the claims name.
+  prove every line in 0..lines.size {
+    every charge in 0..charges.size {
+      is_held_by(lines, lines[line], charges[charge], paired_with[charge])
+        == puts_in_doubt(lines, charges, outcomes, line, charge)
     }
   }
 
