@@ -1,5 +1,6 @@
 import keys
-import server/scenarios { anonymous }
+import tasks
+import server/scenarios { TestClient, anonymous, wait }
 import ./scenes { add_person, admin, with_office, with_server }
 
 with scenarios
@@ -46,5 +47,47 @@ test "the first account stays an admin, and nobody is their own manager" {
     expect admin().put("/accounts/1", `{"name":"root","role":"admin","manager_id":1}`).status()
       == 400
     expect admin().put("/accounts/9", `{"name":"nobody","role":"admin"}`).status() == 404
+  })
+}
+
+// ## Requests that are still arriving when their sender loses access
+
+// Returns the status of a request whose body takes so long that `meanwhile` happens first. If it
+// took a few seconds more, the library would sign its sender in again.
+fn send_slowly(client: TestClient, method: Str, path: Str, body: Str, meanwhile: fn()) -> Int {
+  statuses = tasks.map_index(2, i => {
+    if i == 0 {
+      return client.with_slow_body(2s).call(method, path, body).status()
+    }
+
+    wait(1s)
+    meanwhile()
+    0
+  })
+
+  statuses[0]
+}
+
+test "an admin who's demoted can't promote herself again" {
+  with_server(() => {
+    eve = add_person("eve", "admin")
+    path = "/accounts/{eve.id}"
+    status = send_slowly(eve.client, "PUT", path, `{"name":"eve","role":"admin"}`, () => {
+      expect admin().put(path, `{"name":"eve","role":"employee"}`).status() == 204
+    })
+
+    expect status == 403 and eve.get("/accounts").status() == 403
+  })
+}
+
+test "a token that's replaced can't make itself a new one" {
+  with_server(() => {
+    eve = add_person("eve", "admin")
+    path = "/accounts/{eve.id}/token"
+    status = send_slowly(eve.client, "POST", path, `{"any":"body"}`, () => {
+      expect admin().post(path, "").status() == 201
+    })
+
+    expect status == 401
   })
 }
