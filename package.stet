@@ -10,3 +10,6 @@ limits src/main.stet
   only src/pairing may use src/access.all_lines, src/access.all_charges, src/access.all_rulings, src/access.all_trips
   only src/pairing may use src/access.lines_to_change, src/access.charges_to_add, src/access.rulings_to_add
   nobody may use db.unchecked
+
+  // The library checks these callers before the transaction. Those of src/access are checked in it.
+  nobody may use http.SignedIn.admit, http.IfSignedIn.admit, http.Staff.admit, http.MaybeStaff.admit, verbs.HasRole.admit

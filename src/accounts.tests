@@ -91,3 +91,31 @@ test "a token that's replaced can't make itself a new one" {
     expect status == 401
   })
 }
+
+// Trip 1 and account 3 are Ann's.
+table Action | role: Str | method: Str | path: Str           | body: Str {
+  approve    | "finance" | "POST"      | "/trips/1/approve"  | `{}`
+  advance    | "finance" | "POST"      | "/trips/1/advances" | `{"amount":10}`
+  add        | "admin"   | "POST"      | "/accounts"         | `{"name":"new","role":"admin"}`
+  promote    | "admin"   | "PUT"       | "/accounts/3"       | `{"name":"ann","role":"admin"}`
+  get_token  | "admin"   | "POST"      | "/accounts/3/token" | `{}`
+}
+
+type Loss = nothing | role | token
+
+test "whatever kind of caller a route takes, it goes by their access when it saves" {
+  (action, loss) = (each(Action.all), each(Loss.all))
+  with_office(office => {
+    expect office.trip() == 1 and office.ann.id == 3
+    eve = add_person("eve", action.role)
+    path = "/accounts/{eve.id}"
+    slow = send_slowly(eve.client, action.method, action.path, action.body, () => match loss {
+      :nothing => {}
+      :role => expect admin().put(path, `{"name":"eve","role":"employee"}`).status() == 204
+      :token => expect admin().post("{path}/token", "").status() == 201
+    })
+
+    expect slow == eve.client.call(action.method, action.path, action.body).status()
+    expect (slow < 300) == (loss is :nothing)
+  })
+}
