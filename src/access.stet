@@ -7,8 +7,7 @@ import keys
 import sql { Row }
 import server/auth
 import server/db { Tx }
-import server/http { SignedIn, Staff }
-import server/row
+import server/http { SignedIn }
 import server/row_ids
 import server/tables
 import server/verbs
@@ -26,46 +25,72 @@ pub const admin_id = 1
 
 data Identity is Row { id: Int, role: Role }
 
+// What a request signed in with. The hash is none for the admin's token.
+pub type Login { account_id: Int, token_hash: [u8; 32]? }
+
+fn Login.account(self) -> Text { "{@account_id}" }
+
 // The admin's token is a setting. Every other is stored, as its hash.
-pub fn sign_in(request: http.SignInRequest, admin_token: keys.Key) -> auth.SignIn<Text> {
+pub fn sign_in(request: http.SignInRequest, admin_token: keys.Key) -> auth.SignIn<Login> {
   proof = auth.verify_key("ADMIN_TOKEN", request.bearer(), admin_token) catch e {
     return auth.key_unavailable(e)
   }
 
   if proof is not none {
-    return auth.by_proof_lookup(proof, _ => :found("{admin_id}", Int(Role.admin)))
+    admin = Login { account_id: admin_id, token_hash: none }
+    return auth.by_proof_lookup_with_id(proof, _ => :found(admin, Int(Role.admin)), Login.account)
   }
 
-  auth.by_hash(request.bearer(), hash => {
-    owner = Accounts.whole().find_by_token<Identity>("token_hash", hash) else return :unknown
-    :found("{owner.id}", Int(owner.role))
-  })
+  auth.by_hash_with_id(request.bearer(), find_login, Login.account)
 }
 
-// Anyone who's signed in, with the role that they have in this transaction.
+fn find_login(take hash: [u8; 32]) -> auth.LookupResult<Login> {
+  owner = Accounts.whole().find_by_token<Identity>("token_hash", hash) else return :unknown
+  :found(Login { account_id: owner.id, token_hash: hash }, Int(owner.role))
+}
+
+// A request signs in before its body has come, and the sender may lose their token or their role
+// meanwhile. So each caller below checks both again, in the request's transaction.
+fn current_role(login: Login, edit tx: Tx) -> Role {
+  var accounts = Accounts.rows()
+  if login.token_hash is some(hash) { accounts = accounts.where("token_hash = {hash}") }
+  account = tx.find<Identity>(accounts, login.account_id) else fail error.new(401)
+  account.role
+}
+
+// Anyone who's signed in.
 pub check User { pub readonly id: Int, pub readonly is_finance: Bool }
 
-pub User is verbs.Caller<Text> {
+pub User is verbs.Caller<Login> {
   checks = ["signed in"]
-  fn admit(take by: SignedIn<Text>, _given: (), edit tx: Tx) -> User { user_of(by, edit tx) }
+  fn admit(take by: SignedIn<Login>, _given: (), edit tx: Tx) -> User { user_of(by.id, edit tx) }
 }
 
 pub check Finance { pub readonly user: User }
 
-pub Finance is verbs.Caller<Text> {
+pub Finance is verbs.Caller<Login> {
   checks = ["finance"]
   role = Int(Role.finance)
-  fn admit(take by: SignedIn<Text>, _given: (), edit tx: Tx) -> Finance {
-    user = user_of(by, edit tx)
+  fn admit(take by: SignedIn<Login>, _given: (), edit tx: Tx) -> Finance {
+    user = user_of(by.id, edit tx)
     if not user.is_finance { fail error.forbidden() }
     Finance { user }
   }
 }
 
-fn user_of(by: SignedIn<Text>, edit tx: Tx) -> User {
-  id = by.id.to_int() else panic("sign_in gives an account's id")
-  account = row.required(tx.find<Identity>(Accounts.rows(), id))
-  User { id, is_finance: account.role is :finance | :admin }
+pub check Admin {}
+
+pub Admin is verbs.Caller<Login> {
+  checks = ["admin"]
+  role = Int(Role.admin)
+  fn admit(take by: SignedIn<Login>, _given: (), edit tx: Tx) -> Admin {
+    if current_role(by.id, edit tx) is not :admin { fail error.forbidden() }
+    Admin {}
+  }
+}
+
+fn user_of(login: Login, edit tx: Tx) -> User {
+  User { id: login.account_id, is_finance: current_role(login, edit tx) is :finance | :admin }
 }
 
 pub fn User.must_be(self, employee_id: Int) {
@@ -87,9 +112,7 @@ pub type Accounts {}
 
 Accounts is tables.Shared { name = "account" }
 
-pub fn accounts_for_admin(_: Staff<Text>) -> sql.Writable<Accounts, sql.Everyone> {
-  Accounts.rows()
-}
+pub fn accounts_for_admin(_: Admin) -> sql.Writable<Accounts, sql.Everyone> { Accounts.rows() }
 
 pub fn accounts_for_finance(_: Finance) -> sql.Rows<Accounts> { Accounts.rows().read_only() }
 

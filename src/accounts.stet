@@ -4,13 +4,13 @@ import json { Json }
 import sql { Row }
 import server/auth
 import server/db { Page, Tx }
-import server/http { Created, Staff }
+import server/http { Created }
 import server/owned
 import server/row
 import server/verbs { Verbs }
-import ./access { Finance, Role }
+import ./access { Admin, Finance, Role }
 
-pub fn add_routes(edit router: http.Router<Text>) {
+pub fn add_routes(edit router: http.Router<access.Login>) {
   router.change("POST /accounts", add_account)
   router.change("PUT /accounts/:id", change_account)
   router.query("GET /accounts", list_accounts)
@@ -24,13 +24,13 @@ type Name = Text where 1 <= it.char_count() <= 100
 data Profile is Json, Row { name: Name, role: Role, manager_id: Int? = none }
 data Added is Json, Row { id: Int }
 
-fn check_manager(admin: Staff<Text>, edit tx: Tx, profile: Profile) {
+fn check_manager(admin: Admin, edit tx: Tx, profile: Profile) {
   manager_id = profile.manager_id else return
   manager = tx.find<Added>(access.accounts_for_admin(admin), manager_id)
   _ = error.check_field("manager_id", manager, "isn't an account")
 }
 
-fn add_account(admin: Staff<Text>, edit tx: Tx, new: Profile) -> Created<Added> {
+fn add_account(admin: Admin, edit tx: Tx, new: Profile) -> Created<Added> {
   check_manager(admin, edit tx, new)
   Created(row.required(tx.execute_one<Added>("""
     insert into {access.accounts_for_admin(admin)} (name, role, manager_id)
@@ -39,7 +39,7 @@ fn add_account(admin: Staff<Text>, edit tx: Tx, new: Profile) -> Created<Added> 
 }
 
 // A new manager sees all of the employee's trips, and the last one sees none.
-fn change_account(admin: Staff<Text>, edit tx: Tx, id: Int, new: Profile) {
+fn change_account(admin: Admin, edit tx: Tx, id: Int, new: Profile) {
   if new.manager_id == some(id) { fail error.bad_request("nobody is their own manager") }
   if id == access.admin_id and new.role is not :admin {
     fail error.conflict("the first account is always an admin", code: "first_admin")
@@ -60,7 +60,7 @@ fn list_accounts(finance: Finance, edit tx: Tx, paging: owned.Wanted<100>) -> Pa
 }
 
 // The account's last token stops working.
-fn replace_token(admin: Staff<Text>, edit tx: Tx, id: Int) -> http.Response {
+fn replace_token(admin: Admin, edit tx: Tx, id: Int) -> http.Response {
   token = auth.new_token()
   tx.must_change(
     "update {access.accounts_for_admin(admin)} set token_hash = {token.hash} where id = {id}"

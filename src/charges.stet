@@ -14,7 +14,7 @@ import ./lines { Merchant }
 import ./pairing { Group }
 import ./terms { Day, Money }
 
-pub fn add_routes(edit router: http.Router<Text>) {
+pub fn add_routes(edit router: http.Router<access.Login>) {
   router.with(http.Options { max_body: 4 << 20, cpu: 10s }, group => {
     group.change("POST /charges", upload)
   })

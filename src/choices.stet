@@ -14,7 +14,7 @@ import ./matching { Status }
 import ./pairing { Group, Scope }
 import ./trips
 
-pub fn add_routes(edit router: http.Router<Text>) {
+pub fn add_routes(edit router: http.Router<access.Login>) {
   // These pair lines with charges again, which can take a while.
   router.with(http.Options { cpu: 10s }, group => {
     group.query("GET /lines/:id/candidates", list_candidates)

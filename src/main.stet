@@ -25,6 +25,8 @@
 //   below on `payments.record`.
 // - Someone decides on their own expenses, or sees a stranger's. Check constraints refuse the
 //   first, and a statement can only name a table through access.stet.
+// - A request is saved after its sender has lost their role or their token. Each route takes a
+//   caller from access.stet, as package.stet says, and those check both in its transaction.
 
 import cores
 import keys
@@ -57,7 +59,7 @@ claim before payments.record(_, _, trip, kind, amount) inside http.run_route {
 
 claim never uses access.payments_to_record except [payments.record]
 
-fn add_routes(edit router: http.Router<Text>) {
+fn add_routes(edit router: http.Router<access.Login>) {
   accounts.add_routes(edit router)
   trips.add_routes(edit router)
   reports.add_routes(edit router)

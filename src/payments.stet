@@ -11,7 +11,7 @@ import ./access { Finance, Trips, User }
 import ./terms { Money, Price }
 import ./trips { Trip }
 
-pub fn add_routes(edit router: http.Router<Text>) {
+pub fn add_routes(edit router: http.Router<access.Login>) {
   router.change("POST /trips/:id/advances", add_advance)
 }
 

@@ -16,7 +16,7 @@ import ./meal_days
 import ./meals { MealDay }
 import ./trips { Trip }
 
-pub fn add_routes(edit router: http.Router<Text>) {
+pub fn add_routes(edit router: http.Router<access.Login>) {
   // These pair lines with charges again, which can take a while.
   router.with(http.Options { max_body: 1 << 20, cpu: 10s }, group => {
     group.change("POST /trips/:id/reports", file)

@@ -15,7 +15,7 @@ import ./statement { Statement }
 import ./terms { Money }
 import ./trips { Trip }
 
-pub fn add_routes(edit router: http.Router<Text>) {
+pub fn add_routes(edit router: http.Router<access.Login>) {
   router.with(http.Options { cpu: 10s }, group => {
     group.query("GET /trips/:id/settlement", show)
     group.change("POST /trips/:id/settle", settle)

@@ -11,7 +11,7 @@ import server/verbs { Verbs }
 import ./access { Trips, User }
 import ./terms { Terms }
 
-pub fn add_routes(edit router: http.Router<Text>) {
+pub fn add_routes(edit router: http.Router<access.Login>) {
   router.change("POST /trips", request_trip)
   router.query("GET /trips", list_trips)
   router.query("GET /trips/:id", find)
