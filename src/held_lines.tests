@@ -264,3 +264,20 @@ test "an automatic pair holds a cash twin too, and the traveler can choose its c
     expect office.statuses(card.report) == ["awaiting_charge"]
   })
 }
+
+// ## Lines that nobody has approved
+
+test "a line on another trip can't get a held flight paid before it's approved" {
+  (decision, status) = each(("approve", 201), ("reject", 409))
+  with_office(office => {
+    (trip, _) = (new_trip(office), upload_ticket(office))
+    _ = file_approved(office, trip, [flight()])
+    by_card = line_on("airfare", "2027-02-08", "Lufthansa", "412.37", "company_card")
+    other = office.ann.file(new_trip(office), [by_card]).int_at("id")
+    expect office.fay.settle(trip, "412.37").status() == 409
+    expect office.settlement(trip).json_at("open_items.reports_to_approve") == "[{other}]"
+
+    expect office.max.post("/reports/{other}/{decision}").status() == 200
+    expect office.fay.settle(trip, "412.37").status() == status
+  })
+}
