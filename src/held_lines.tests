@@ -281,3 +281,34 @@ test "a line on another trip can't get a held flight paid before it's approved" 
     expect office.fay.settle(trip, "412.37").status() == status
   })
 }
+
+// Ann's ride is on March 10. The other line has its amount, and takes its charge if it can.
+test "however a ride is held, only an approved line releases it" {
+  (charge_day, charged_as) = each((2, "YELLOW CAB"), (10, "XQZ"), (16, "YELLOW CAB"))
+  (merchant, paid_with) = (each("Yellow Cab", "Xqz"), each("company_card", "own_money"))
+  with_office(office => {
+    trip = new_trip(office)
+    charge = upload(office, "a", scenes.march(charge_day), charged_as, "30")
+    _ = file_approved(office, trip, [taxi(10, "30")])
+    if charge_day == 16 {
+      _ = file_approved(office, new_trip(office), [taxi(13, "30")])
+    }
+
+    expect office.fay.settle(trip, balance(office, trip)).status() == 409
+
+    other = line("ground", charge_day, merchant, "30", paid_with)
+    filed = office.ann.file(new_trip(office), [other])
+    expect office.ann.choose(filed.int_at("lines.0.id"), charge).status() == 200
+    expect office.fay.settle(trip, balance(office, trip)).status() == 409
+  })
+}
+
+test "a ride that no charge puts in doubt doesn't wait for another trip's report" {
+  with_office(office => {
+    trip = new_trip(office)
+    _ = upload(office, "a", "2027-03-20", "YELLOW CAB", "30")
+    _ = file_approved(office, trip, [taxi(10, "30")])
+    _ = office.ann.file(new_trip(office), [taxi(10, "30"), taxi(20, "30", "company_card")])
+    expect office.fay.settle(trip, "30").status() == 201
+  })
+}

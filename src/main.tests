@@ -244,7 +244,7 @@ fn Run.settle(edit self, at: Int) {
   trip = @books.trips[at]
   is_ready = trip.status != "settled"
     and @books.open_lines(trip).is_empty()
-    and not @books.reports.any(each => each.trip == trip.id and each.status == "submitted")
+    and not @books.waits_for_approval(trip)
 
   balance = @books.balance(trip)
   expect @office.fay.settle(trip.id, money(balance)).status() == if is_ready { 201 } else { 409 }
@@ -316,6 +316,7 @@ fn Run.check_trip(self, trip: Trip) {
   shown = @office.settlement(trip.id)
   expect shown.text_at("status") == trip.status
   expect shown.text_at("balance") == money(@books.balance(trip))
+  expect (shown.int_at("open_items.reports_to_approve.size") > 0) == @books.waits_for_approval(trip)
   if trip.status == "settled" {
     expect @books.balance(trip) == 0 and @books.open_lines(trip).is_empty()
   }

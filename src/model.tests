@@ -196,3 +196,16 @@ pub fn Books.balance(self, trip: Trip) -> Int {
 pub fn Books.open_lines(self, trip: Trip) -> List<Line> {
   @lines_of(trip).filter(line => ["needs_choice", "awaiting_charge"].has(@status(line)))
 }
+
+// Whether the trip has a report to approve, or a line that's only reimbursed thanks to one.
+pub fn Books.waits_for_approval(self, trip: Trip) -> Bool {
+  if trip.status == "settled" { return false }
+  undecided = @reports.filter(report => report.status == "submitted")
+  if undecided.any(report => report.trip == trip.id) { return true }
+
+  var approved = copy self
+  approved.lines.retain(line => not undecided.any(report => report.id == line.report))
+  @lines_of(trip).any(line => {
+    @status(line) == "out_of_pocket" and approved.status(line) != "out_of_pocket"
+  })
+}
