@@ -1,7 +1,7 @@
 # Notes
 
 ## Open questions
-- **Should finance confirm a traveler's choice of a charge under another name?** An earlier charge holds a line only while it's on no other line, and a traveler may choose it for any line of its amount within three days, whatever the merchant. That releases the held line. Today only the approver's check of that other line stands in the way.
+- **Should finance confirm a traveler's choice of a charge under another name?** An earlier charge holds a line only while it's on no other line, and a traveler may choose it for any line of its amount within three days, whatever the merchant. That releases the held line. Today only the approval of that other line stands in the way, and a manager can't see the charge.
 - **Should finance's choice outlast a withdrawal?** If finance pairs a cash line with a charge that wouldn't hold it, such as one that's weeks later, the traveler can withdraw the report and file the line again. It's then `out_of_pocket`. Only its new approval, and the charge's return to the unexplained list, stand in the way of rule 1.
 - **May new terms take a trip's budget below its advances?** Today they may, and the settlement collects the excess. The budget is only checked when an advance is recorded.
 - **Should an admin be able to make anyone's token?** Rules 7 and 8 go by accounts, so an admin who signs in as someone in finance can decide on their own expenses.
@@ -56,6 +56,7 @@ Matching
 Settling
 - Settling doesn't wait for the card statement. A late charge that pairs with a reimbursed line, or holds it, reopens the trip with that money owed back.
 - A settlement counts submitted reports too, as a forecast. It can't be settled while a report is undecided, or a line needs a choice or awaits its charge.
+- Nor can it be while one of its lines is only `out_of_pocket` thanks to other trips' undecided reports, as when a line of theirs has taken the charge that would hold it. Those with a line of its amount are then in `reports_to_approve`. They don't reopen a trip that's already settled, unless a line's status changes.
 - A trip can be settled before its last day, as when it's called off after an advance. Unexplained charges don't hold it up.
 - A new report, an advance, new terms or a change in a line's status reopens a settled trip. So does undoing a line's choice or ruling out its charge, even if it's then paired again. Settling it again pays only the difference.
 

@@ -80,7 +80,7 @@ A card payment that's claimed as `own_money` is caught only once its charge is u
 - or is dated up to 365 days before it, has a like merchant, and is on no other line,
 - or is on another line that has a like merchant and is within three days of it.
 
-Anything else is reimbursed. A held line waits until someone chooses a charge for it, or finance rules out each charge that holds it.
+Anything else is reimbursed. A held line waits until someone chooses a charge for it, or finance rules out each charge that holds it. If another line releases it by taking the charge, it isn't paid until that line's report is approved, even on another trip.
 
 ## What's proved, and what isn't
 

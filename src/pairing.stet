@@ -18,6 +18,7 @@ data Pairing is Row { id: Int, status: Status?, charge_id: Int? }
 data StoredLine is Row {
   pairing: Pairing,
   trip_id: Int,
+  report_id: Int,
   group: Group,
   first_day: Day,
   last_day: Day,
@@ -64,8 +65,8 @@ fn in_groups(groups: [Group]) -> sql.Fragment<InGroups> {
 
 fn live_lines(edit tx: Tx, groups: [Group]) -> List<StoredLine> {
   tx.all<StoredLine>("""
-    select id, status, charge_id, trip_id, employee_id, amount, first_day, last_day, merchant,
-      paid_with, chosen_by,
+    select id, status, charge_id, trip_id, report_id, employee_id, amount, first_day, last_day,
+      merchant, paid_with, chosen_by,
       array(select charge_id from {access.all_rulings()} where line_id = line.id) as ruled_out
     from {access.all_lines()} where status is not null and {in_groups(groups)}
     """)
@@ -120,14 +121,16 @@ fn lines_by_charge(stored: [StoredLine], charge_of: fn(StoredLine) -> Int?) -> M
   positions
 }
 
-fn refresh_group(edit tx: Tx, stored: [StoredLine], charges: [StoredCharge]) {
+fn pair(stored: [StoredLine], charges: [StoredCharge]) -> List<matching.Outcome> {
   chosen_for = lines_by_charge(stored, line => line.chosen_charge())
-  outcomes = matching.pair(
+  matching.pair(
     stored.map(line => line.to_match()),
     charges.map(charge => charge.to_match(chosen_for.get(charge.id))),
   )
+}
 
-  for at, outcome in outcomes {
+fn refresh_group(edit tx: Tx, stored: [StoredLine], charges: [StoredCharge]) {
+  for at, outcome in pair(stored, charges) {
     before = stored[at].pairing
     charge_id = stored[at].chosen_charge() else outcome.charge.map(position => charges[position].id)
     after = Pairing { ..before, status: outcome.status, charge_id }
@@ -136,6 +139,32 @@ fn refresh_group(edit tx: Tx, stored: [StoredLine], charges: [StoredCharge]) {
       trips.reopen(edit tx, access.all_trips(), [stored[at].trip_id])
     }
   }
+}
+
+// A line can release another by taking the charge that held it. Returns those of the `undecided`
+// reports that have a line in a group where, without them, this trip would be reimbursed less.
+pub fn reports_relied_on(edit tx: Tx, trip_id: Int, undecided: [Int]) -> Set<Int> {
+  groups = tx.all<Group>("""
+    select employee_id, amount from {access.all_lines()}
+    where trip_id = {trip_id} and status = 'out_of_pocket'
+    intersect select employee_id, amount from {access.all_lines()} where report_id = any({undecided})
+    """)
+
+  charges_by_group = charges_in(edit tx, groups).group_by(charge => charge.group)
+  lines_by_group = live_lines(edit tx, charges_by_group.keys()).group_by(line => line.group)
+  var relied_on = Set<Int>()
+  for group, stored in lines_by_group {
+    rest = stored.filter(line => not undecided.has(line.report_id))
+    for at, outcome in pair(rest, charges_by_group.get(group) else []) {
+      is_reimbursed = rest[at].trip_id == trip_id and rest[at].pairing.status == :out_of_pocket
+      if is_reimbursed and outcome.status != :out_of_pocket {
+        relied_on.extend(stored.map(line => line.report_id).filter(id => undecided.has(id)))
+        break
+      }
+    }
+  }
+
+  relied_on
 }
 
 // Returns the ids of the charges that could be for a live line: those that are near it, whatever

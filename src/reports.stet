@@ -14,6 +14,7 @@ import ./access { Finance, Reports, Trips, User }
 import ./lines { Line, NewLine }
 import ./meal_days
 import ./meals { MealDay }
+import ./pairing
 import ./trips { Trip }
 
 pub fn add_routes(edit router: http.Router<access.Login>) {
@@ -140,11 +141,20 @@ fn withdraw(user: User, edit tx: Tx, id: Id<Reports>) -> Report {
   set_status(user, edit tx, report, :withdrawn)
 }
 
-pub fn undecided(user: User, edit tx: Tx, trip: Trip) -> List<Int> {
-  tx.all<Int>("""
-    select id from {access.reports(user)}
-    where trip_id = {trip.id} and status = 'submitted' order by id
+// Returns the reports that have to be decided before the trip is settled: its own, and other trips'
+// that may be all that releases one of its lines.
+pub fn to_approve(user: User, edit tx: Tx, trip: Trip) -> List<Int> {
+  if trip.status is :settled { return [] }
+  undecided = tx.all<Report>("""
+    select * from {access.reports(user)}
+    where employee_id = {trip.employee_id} and status = 'submitted' order by id
     """)
+
+  elsewhere = undecided.filter(each => each.trip_id != trip.id).map(each => each.id.value)
+  relied_on = pairing.reports_relied_on(edit tx, trip.id.value, elsewhere)
+  undecided
+    .filter(each => each.trip_id == trip.id or relied_on.has(each.id.value))
+    .map(each => each.id.value)
 }
 
 pub fn mark_settled(finance: Finance, edit tx: Tx, trip: Trip) {

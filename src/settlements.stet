@@ -71,7 +71,7 @@ fn settlement_of(user: User, edit tx: Tx, trip: Trip) -> Settlement {
     ),
     payments: paid,
     open_items: OpenItems {
-      reports_to_approve: reports.undecided(user, edit tx, trip),
+      reports_to_approve: reports.to_approve(user, edit tx, trip),
       lines_needing_choice: claimed
         .filter(line => line.status is :needs_choice)
         .map(line => line.id),
