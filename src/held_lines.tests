@@ -312,3 +312,20 @@ test "a ride that no charge puts in doubt doesn't wait for another trip's report
     expect office.fay.settle(trip, "30").status() == 201
   })
 }
+
+// ## A report that's filed again
+
+test "a flight that finance paired isn't reimbursed by withdrawing it and filing it again" {
+  with_office(office => {
+    (trip, ticket) = (new_trip(office), upload_ticket(office, date: "2027-03-20"))
+    first = file_approved(office, trip, [flight()])
+    expect office.fay.choose(first.line, ticket).text_at("status") == "paired"
+    expect office.ann.post("/reports/{first.report}/withdraw").status() == 200
+
+    again = file_approved(office, trip, [flight()])
+    expect office.statuses(again.report) == ["needs_choice"]
+    expect office.candidates(again.line) == ["ticket"] and balance(office, trip) == "0.00"
+    expect office.ann.choose(again.line, ticket).text_at("status") == "paired"
+    expect office.fay.rule_out(again.line, ticket).text_at("status") == "out_of_pocket"
+  })
+}
