@@ -329,3 +329,25 @@ test "a flight that finance paired isn't reimbursed by withdrawing it and filing
     expect office.fay.rule_out(again.line, ticket).text_at("status") == "out_of_pocket"
   })
 }
+
+test "finance's choice holds a cash twin however its report ends, unless finance has undone it" {
+  (decision, paid_with) = (each("withdraw", "reject"), each("own_money", "company_card"))
+  (is_twin_first, is_undone) = (each(false, true), each(false, true))
+  with_office(office => {
+    trip = new_trip(office)
+    charge = upload(office, "odd", "2027-06-01", "XQZ PAYMENTS", "80.00")
+    first = file_approved(office, trip, [taxi(1, "80.00", paid_with)])
+    expect office.fay.choose(first.line, charge).status() == 200
+    if is_undone { _ = office.fay.client.delete("/lines/{first.line}/choice") }
+
+    // The second ride is too long after the first to be its twin.
+    rides = [taxi(4, "80.00"), taxi(5, "80.00")]
+    early = if is_twin_first { some(file_approved(office, trip, rides)) } else { none }
+    person = if decision == "withdraw" { office.ann } else { office.max }
+    expect person.post("/reports/{first.report}/{decision}").status() == 200
+
+    twins = early else file_approved(office, trip, rides)
+    status = if is_undone { "out_of_pocket" } else { "needs_choice" }
+    expect office.statuses(twins.report) == [status, "out_of_pocket"]
+  })
+}

@@ -158,6 +158,7 @@ fn Run.decide(edit self, id: Int, decision: Decision) {
 
   report.status = Text(decision.status)
   if decision is :approve { return }
+  @books.void_lines += @books.lines.filter(each => each.report == id)
   @books.lines.retain(each => each.report != id)
   @books.meals.retain(each => each.report != id)
 }

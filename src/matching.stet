@@ -26,6 +26,7 @@ pub data Charge {
   day: DayNumber,
   merchant: Name,
   chosen_for: Size? = none,  // the position of the line that a person has paired it with
+  once_paid_for: List<Line> = [],  // void lines that finance had paired it with
 }
 
 fn Charge.is_chosen(self) -> Bool { @chosen_for is not none }
@@ -349,6 +350,16 @@ pub fn pair(lines: [Line], charges: [Charge]) -> List<Outcome> {
               or lines[line].ruled_out.has(charges[charge].id)
           }
         }
+      }
+    }
+  }
+
+  // Nor if finance ever left a charge on such a line, though that line's report is now void.
+  claim every line in 0..lines.size {
+    if result[line].status is :out_of_pocket {
+      every charge in charges {
+        lines[line].ruled_out.has(charge.id)
+          or every void in charge.once_paid_for { not could_be_one_expense(lines[line], void) }
       }
     }
   }

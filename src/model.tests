@@ -35,11 +35,13 @@ pub data Line {
   ruled_out: List<Int> = [],
 }
 
-// The lines and meals of a report that's rejected or withdrawn are taken out.
+// The lines and meals of a report that's rejected or withdrawn are taken out, and its lines go to
+// `void_lines`.
 pub data Books {
   trips: List<Trip>,
   reports: List<Report> = [],
   lines: List<Line> = [],
+  void_lines: List<Line> = [],
   meals: List<Meals> = [],
   charges: List<Charge> = [],
 }
@@ -100,16 +102,23 @@ fn Books.line_of(self, charge: Charge) -> Line? {
     .map(line => copy line)
 }
 
+fn Line.is_double_of(self, other: Line) -> Bool {
+  likeness(@shop, other.shop) > 0 and other.days().any(day => @distance(day) <= 3)
+}
+
 fn Books.holds(self, charge: Charge, line: Line) -> Bool {
   if not line.is_open_to(charge) { return false }
+  was_paid = @void_lines.any(void => {
+    void.is_finances_choice and void.chosen == some(charge.id) and line.is_double_of(void)
+  })
+
+  if was_paid and not line.is_card { return true }
   is_like = likeness(line.shop, charge.shop) > 0
   is_earlier = line.days().all(day => charge.day < day)
   other = @line_of(charge)
     else return line.is_near(charge) or (not line.is_card and is_like and is_earlier)
 
-  is_double =
-    likeness(line.shop, other.shop) > 0 and other.days().any(day => line.distance(day) <= 3)
-  not line.is_card and (is_double or (line.is_near(charge) and is_like))
+  not line.is_card and (line.is_double_of(other) or (line.is_near(charge) and is_like))
 }
 
 pub fn Books.status(self, line: Line) -> Text {
