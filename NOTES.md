@@ -2,7 +2,6 @@
 
 ## Open questions
 - **Should finance confirm a traveler's choice of a charge under another name?** An earlier charge holds a line only while it's on no other line, and a traveler may choose it for any line of its amount within three days, whatever the merchant. That releases the held line. Today only the approval of that other line stands in the way, and a manager can't see the charge.
-- **Should finance's choice outlast a withdrawal?** If finance pairs a cash line with a charge that wouldn't hold it, such as one that's weeks later, the traveler can withdraw the report and file the line again. It's then `out_of_pocket`. Only its new approval, and the charge's return to the unexplained list, stand in the way of rule 1.
 - **May new terms take a trip's budget below its advances?** Today they may, and the settlement collects the excess. The budget is only checked when an advance is recorded.
 - **Should an admin be able to make anyone's token?** Rules 7 and 8 go by accounts, so an admin who signs in as someone in finance can decide on their own expenses.
 
@@ -45,6 +44,7 @@ Matching
 - A line with no pair needs a choice if a free charge of its amount is within three days, whatever the merchant. A cash line also does if a like merchant's charge in those days is paired with another line.
 - A cash line with no pair also needs a choice while a like merchant's charge of its amount is on no line, and is dated up to 365 days before it. For a hotel, that's before the earliest day of the line and its bill. A note on the charge makes no difference.
 - It also does while another line of its employee, on any trip, has its amount and a like merchant, is at most three days from it, and is paired with a charge. That charge's own date and merchant don't matter.
+- It also does if finance had chosen a charge for such a line when that line's report was rejected or withdrawn, whichever line the charge is on now.
 - Only finance can rule a charge out for a line, and then that charge no longer holds that line.
 - A line's candidates are the charges of its amount within three days, and any others that hold it, leaving out those that are ruled out. Those others are never paired with it automatically. A traveler who has chosen one of them can still change to another, but a line with any other pair has only the near ones.
 - A stored line keeps its status until a line or a charge of its employee and amount next changes, even if the service's rules have changed since.

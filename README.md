@@ -78,7 +78,8 @@ An account's role is `employee`, `finance` or `admin`, and an admin can do all t
 A card payment that's claimed as `own_money` is caught only once its charge is uploaded, at the exact amount, and within these dates and names. The line is paired, or held as `needs_choice`, if a charge of its employee and amount:
 - is within three days of it, and has a like merchant or is on no other line,
 - or is dated up to 365 days before it, has a like merchant, and is on no other line,
-- or is on another line that has a like merchant and is within three days of it.
+- or is on another line that has a like merchant and is within three days of it,
+- or was on such a line by finance's choice, when that line's report was rejected or withdrawn.
 
 Anything else is reimbursed. A held line waits until someone chooses a charge for it, or finance rules out each charge that holds it. If another line releases it by taking the charge, it isn't paid until that line's report is approved, even on another trip.
 
@@ -89,9 +90,9 @@ These hold for every call that returns, of the lines, charges and terms that it'
 
 Matching
 - A line is paired automatically exactly when it and a charge fit each other better than anything else does, leaving out what people have paired. The same merchant beats a similar one, then the nearer day wins, and nothing else breaks a tie. No charge is given to two lines.
-- An `own_money` line with no pair is `needs_choice` if a charge that hasn't been ruled out meets one of the three conditions above, and otherwise it's `out_of_pocket`.
+- An `own_money` line with no pair is `needs_choice` if a charge that hasn't been ruled out meets one of the four conditions above, and otherwise it's `out_of_pocket`.
 - A `company_card` line with no pair is `needs_choice` if such a charge of its amount is within three days and on no line, whatever its name. Otherwise it's `awaiting_charge`, and it's never `out_of_pocket`.
-- A line's candidates are exactly the charges that NOTES.md lists. So a traveler is never offered a free charge more than three days away, unless it's a like merchant's earlier one for an `own_money` line. `PUT /lines/:id/choice` saves a traveler's choice only if it's among the candidates that it has just worked out.
+- A line's candidates are exactly the charges that NOTES.md lists. So a traveler is never offered a free charge more than three days away, unless the line is `own_money` and the charge meets the second or the fourth condition. `PUT /lines/:id/choice` saves a traveler's choice only if it's among the candidates that it has just worked out.
 
 Money
 - A hotel bill's allowed part is exact to the cent: each of the trip's nights up to what earlier bills have left of its limit, the same share of the tax, and parking and internet on the trip's days.

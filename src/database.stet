@@ -315,5 +315,11 @@ pub Migrations is db.Schema {
         """,
     ),
     db_rules.on_delete("charge_is_never_deleted", "charge", "false"),
+
+    // The charge that finance had chosen for a line when its report was rejected or withdrawn.
+    db.step(
+      "void_line_keeps_finances_choice",
+      "alter table line add former_charge_id bigint references charge",
+    ),
   ]
 }

@@ -89,14 +89,16 @@ pub fn add(user: User, edit tx: Tx, trip: Trip, report_id: Id<Reports>, new: [Ne
   pairing.change(edit tx, groups, (same, scope) => { _ = same.insert_all(scope.lines(user), rows) })
 }
 
-// Takes a report's lines out of matching, and frees their charges.
+// Takes a report's lines out of matching, and frees their charges. Finance's choices are
+// remembered, so that they hold the same lines if those are filed again as cash.
 pub fn void(user: User, edit tx: Tx, report_id: Id<Reports>) {
   groups = tx.all<Group>(
     "select employee_id, amount from {access.lines(user)} where report_id = {report_id}"
   )
   pairing.change(edit tx, groups, (same, scope) => {
     same.execute("""
-      update {scope.lines(user)} set status = null, charge_id = null, chosen_by = null
+      update {scope.lines(user)} set status = null, charge_id = null, chosen_by = null,
+        former_charge_id = case when chosen_by <> employee_id then charge_id end
       where report_id = {report_id}
       """)
   })

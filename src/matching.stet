@@ -25,7 +25,7 @@ pub data Charge {
   amount: Money,
   day: DayNumber,
   merchant: Name,
-  chosen_for: Size? = none,  // the position of the line that a person has paired it with
+  chosen_for: Size? = none,        // the position of the line that a person has paired it with
   once_paid_for: List<Line> = [],  // void lines that finance had paired it with
 }
 
@@ -185,11 +185,15 @@ fn look_alike(line: Line, other: Line) -> Bool {
 // Whether a person has to look at this charge before the line, which has no pair, can be settled.
 // `paired_with` is the position in `lines` of the line that the charge is on.
 fn raises_doubt(line: Line, charge: Charge, paired_with: Size?, lines: [Line]) -> Bool {
+  require if paired_with is some(other) { other < lines.size }
   claim result == is_held_by(lines, line, charge, paired_with)
 
   // A statement may call a merchant something else entirely, so the name doesn't clear it.
   if paired_with is none and is_near(line, charge) { return true }
   if line.is_claimed_as_card or line.ruled_out.has(charge.id) { return false }
+
+  // A report with any mistake is filed again, and that doesn't change what the card paid for.
+  if charge.once_paid_for.any(void => look_alike(line, void)) { return true }
 
   // A ticket is often bought weeks before the day that's claimed.
   other = paired_with else return is_ahead(line, charge) and has_like_merchant(line, charge)
@@ -252,9 +256,16 @@ spec fn could_be_one_expense(line: Line, other: Line) -> Bool {
     and line.first_day <= other.last_day + 3
 }
 
+spec fn paid_for_void_twin(line: Line, charge: Charge) -> Bool {
+  not line.ruled_out.has(charge.id)
+    and any void in charge.once_paid_for { could_be_one_expense(line, void) }
+}
+
 // Whether a charge that's on no line holds this one, which has no pair.
 spec fn holds_while_free(line: Line, charge: Charge) -> Bool {
-  could_be_for(line, charge) or (not line.is_claimed_as_card and may_have_paid_for(line, charge))
+  could_be_for(line, charge)
+    or (not line.is_claimed_as_card
+      and (may_have_paid_for(line, charge) or paid_for_void_twin(line, charge)))
 }
 
 // The same for a charge that's on the line `other`.
@@ -262,6 +273,7 @@ spec fn holds_from(other: Line, line: Line, charge: Charge) -> Bool {
   not line.is_claimed_as_card
     and not line.ruled_out.has(charge.id)
     and (could_be_one_expense(line, other)
+      or paid_for_void_twin(line, charge)
       or (could_be_for(line, charge) and has_like_merchant(line, charge)))
 }
 
@@ -499,7 +511,9 @@ pub fn candidates(
   // except for a cash line that it may have paid for, and which then isn't reimbursed.
   claim every at in result {
     if paired_with[at] is none and days_outside(lines[line], charges[at].day) > 3 {
-      not lines[line].is_claimed_as_card and may_have_paid_for(lines[line], charges[at])
+      not lines[line].is_claimed_as_card
+        and (may_have_paid_for(lines[line], charges[at])
+          or paid_for_void_twin(lines[line], charges[at]))
     }
   }
 

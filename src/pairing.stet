@@ -25,6 +25,7 @@ data StoredLine is Row {
   merchant: Text,
   paid_with: PaidWith,
   chosen_by: Int?,
+  former_charge_id: Int?,
   ruled_out: List<Int>,
 }
 
@@ -46,13 +47,13 @@ fn StoredLine.chosen_charge(self) -> Int? {
   if @chosen_by is none { none } else { @pairing.charge_id }
 }
 
-fn StoredCharge.to_match(self, chosen_for: Size? = none) -> matching.Charge {
+fn StoredCharge.to_match(self, void_lines: [StoredLine]) -> matching.Charge {
   matching.Charge {
     id: @id,
     amount: @group.amount,
     day: @day.day_number(),
     merchant: Name(@merchant),
-    chosen_for,
+    once_paid_for: void_lines.map(line => line.to_match()),
   }
 }
 
@@ -63,17 +64,32 @@ fn in_groups(groups: [Group]) -> sql.Fragment<InGroups> {
   "(employee_id, amount) in (select * from unnest({employees}::bigint[], {amounts}::numeric[]))"
 }
 
-fn live_lines(edit tx: Tx, groups: [Group]) -> List<StoredLine> {
+fn lines_in(edit tx: Tx, groups: [Group], which: sql.Fragment<StoredLine>) -> List<StoredLine> {
   tx.all<StoredLine>("""
     select id, status, charge_id, trip_id, report_id, employee_id, amount, first_day, last_day,
-      merchant, paid_with, chosen_by,
+      merchant, paid_with, chosen_by, former_charge_id,
       array(select charge_id from {access.all_rulings()} where line_id = line.id) as ruled_out
-    from {access.all_lines()} where status is not null and {in_groups(groups)}
+    from {access.all_lines()} where {which} and {in_groups(groups)}
     """)
 }
 
-fn charges_in(edit tx: Tx, groups: [Group]) -> List<StoredCharge> {
-  tx.all<StoredCharge>("select * from {access.all_charges()} where {in_groups(groups)}")
+fn live_lines(edit tx: Tx, groups: [Group]) -> List<StoredLine> {
+  lines_in(edit tx, groups, "status is not null")
+}
+
+// A group with no charges is left out.
+fn charges_in(edit tx: Tx, groups: [Group]) -> Map<Group, List<matching.Charge>> {
+  void_lines = lines_in(edit tx, groups, "former_charge_id is not null")
+    .group_by(line => line.former_charge_id)
+
+  stored = tx.all<StoredCharge>("select * from {access.all_charges()} where {in_groups(groups)}")
+  var by_group = Map<Group, List<matching.Charge>>()
+  for charge in stored {
+    by_group.get_or_insert(charge.group, [])
+      .push(charge.to_match(void_lines.get(charge.id) else []))
+  }
+
+  by_group
 }
 
 // The rows that one call of `change` may write. Any other group's are out of its reach, so none can
@@ -105,7 +121,7 @@ pub fn change(edit tx: Tx, groups: [Group], write: fn(edit Tx, Scope) fails erro
 // Pairs these groups again from the start, so that a late charge can undo an automatic pair.
 fn refresh(edit tx: Tx, groups: [Group]) {
   lines_by_group = live_lines(edit tx, groups).group_by(line => line.group)
-  charges_by_group = charges_in(edit tx, lines_by_group.keys()).group_by(charge => charge.group)
+  charges_by_group = charges_in(edit tx, lines_by_group.keys())
   for group, stored in lines_by_group {
     refresh_group(edit tx, stored, charges_by_group.get(group) else [])
   }
@@ -121,15 +137,15 @@ fn lines_by_charge(stored: [StoredLine], charge_of: fn(StoredLine) -> Int?) -> M
   positions
 }
 
-fn pair(stored: [StoredLine], charges: [StoredCharge]) -> List<matching.Outcome> {
+fn pair(stored: [StoredLine], charges: [matching.Charge]) -> List<matching.Outcome> {
   chosen_for = lines_by_charge(stored, line => line.chosen_charge())
   matching.pair(
     stored.map(line => line.to_match()),
-    charges.map(charge => charge.to_match(chosen_for.get(charge.id))),
+    charges.map(charge => matching.Charge { ..copy charge, chosen_for: chosen_for.get(charge.id) }),
   )
 }
 
-fn refresh_group(edit tx: Tx, stored: [StoredLine], charges: [StoredCharge]) {
+fn refresh_group(edit tx: Tx, stored: [StoredLine], charges: [matching.Charge]) {
   for at, outcome in pair(stored, charges) {
     before = stored[at].pairing
     charge_id = stored[at].chosen_charge() else outcome.charge.map(position => charges[position].id)
@@ -150,7 +166,7 @@ pub fn reports_relied_on(edit tx: Tx, trip_id: Int, undecided: [Int]) -> Set<Int
     intersect select employee_id, amount from {access.all_lines()} where report_id = any({undecided})
     """)
 
-  charges_by_group = charges_in(edit tx, groups).group_by(charge => charge.group)
+  charges_by_group = charges_in(edit tx, groups)
   lines_by_group = live_lines(edit tx, charges_by_group.keys()).group_by(line => line.group)
   var relied_on = Set<Int>()
   for group, stored in lines_by_group {
@@ -172,11 +188,11 @@ pub fn reports_relied_on(edit tx: Tx, trip_id: Int, undecided: [Int]) -> Set<Int
 pub fn candidates(edit tx: Tx, line_id: Int, group: Group) -> List<Int> {
   in_group = live_lines(edit tx, [group])
   line = error.found(in_group.find_where(each => each.pairing.id == line_id))
-  charges = charges_in(edit tx, [group])
+  charges = charges_in(edit tx, [group]).swap_remove(group) else []
   paired_with = lines_by_charge(in_group, each => each.pairing.charge_id)
   positions = matching.candidates(
     in_group.map(each => each.to_match()),
-    charges.map(charge => charge.to_match()),
+    charges,
     charges.map(charge => paired_with.get(charge.id)),
     line,
     is_travelers_choice: in_group[line].chosen_by == some(group.employee_id),
