@@ -6,6 +6,7 @@ import subprocess
 import time
 import urllib.error
 import urllib.request
+from concurrent.futures import ThreadPoolExecutor
 
 ADMIN = "the-admin-token-for-this-script"
 MOST = 1_000_000_000
@@ -126,6 +127,31 @@ def every_amount_is_different():
     assert call(token, "GET", "/charges/unexplained")["items"][0]["reference"] == "c0"
 
 
+def while_others_file(method, path, body):
+    """Sends the admin's request while someone else keeps filing reports. All have to succeed."""
+    ride = {"category": "ground", "day": "2027-03-01", "merchant": "Cab", "paid_with": "own_money"}
+    with ThreadPoolExecutor() as pool:
+        reply = pool.submit(call, ADMIN, method, path, body)
+        while not reply.done():
+            _, token, trip = new_trip()
+            call(token, "POST", f"{trip}/reports", {"lines": [{**ride, "amount": 7}]}, 201)
+            time.sleep(0.1)
+        return reply.result()
+
+
+def every_charge_has_a_line_and_others_are_at_work():
+    ride = {"category": "ground", "day": "2027-03-01", "merchant": "Cab", "paid_with": "company_card"}
+    lines = [{**ride, "amount": n + 1} for n in range(1000)]
+    rows = ""
+    for _ in range(10):
+        who, token, trip = new_trip()
+        call(token, "POST", f"{trip}/reports", {"lines": lines}, 201)
+        rows += "".join(f"d{who}-{n},{who},2027-03-01,CAB,{n + 1}\n" for n in range(1000))
+
+    assert while_others_file("POST", "/charges", card_file(who, "d", []) + rows)["added"] == 10_000
+    assert call(token, "GET", "/charges/unexplained")["items"] == []
+
+
 def longest_bills_and_largest_amounts():
     who, token, trip = new_trip()
     bill = [{"day": f"{2000 + n}-03-01", "kind": "room", "amount": MOST // 500} for n in range(500)]
@@ -148,6 +174,7 @@ try:
     every_charge_is_near_every_line()
     every_charge_is_ahead_of_every_line()
     every_amount_is_different()
+    every_charge_has_a_line_and_others_are_at_work()
     token, trip = longest_bills_and_largest_amounts()
     server.kill()
     server.wait()
