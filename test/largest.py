@@ -1,5 +1,6 @@
 #!/usr/bin/env python3
-"""Sends the built server the largest inputs that its limits allow, and restarts it."""
+"""Sends the built server the largest inputs that its limits allow, while others use it too,
+and restarts it."""
 import json
 import os
 import subprocess
@@ -127,19 +128,7 @@ def every_amount_is_different():
     assert call(token, "GET", "/charges/unexplained")["items"][0]["reference"] == "c0"
 
 
-def while_others_file(method, path, body):
-    """Sends the admin's request while someone else keeps filing reports. All have to succeed."""
-    ride = {"category": "ground", "day": "2027-03-01", "merchant": "Cab", "paid_with": "own_money"}
-    with ThreadPoolExecutor() as pool:
-        reply = pool.submit(call, ADMIN, method, path, body)
-        while not reply.done():
-            _, token, trip = new_trip()
-            call(token, "POST", f"{trip}/reports", {"lines": [{**ride, "amount": 7}]}, 201)
-            time.sleep(0.1)
-        return reply.result()
-
-
-def every_charge_has_a_line_and_others_are_at_work():
+def every_charge_has_a_line():
     ride = {"category": "ground", "day": "2027-03-01", "merchant": "Cab", "paid_with": "company_card"}
     lines = [{**ride, "amount": n + 1} for n in range(1000)]
     rows = ""
@@ -148,7 +137,7 @@ def every_charge_has_a_line_and_others_are_at_work():
         call(token, "POST", f"{trip}/reports", {"lines": lines}, 201)
         rows += "".join(f"d{who}-{n},{who},2027-03-01,CAB,{n + 1}\n" for n in range(1000))
 
-    assert while_others_file("POST", "/charges", card_file(who, "d", []) + rows)["added"] == 10_000
+    assert call(ADMIN, "POST", "/charges", card_file(who, "d", []) + rows)["added"] == 10_000
     assert call(token, "GET", "/charges/unexplained")["items"] == []
 
 
@@ -169,13 +158,25 @@ def longest_bills_and_largest_amounts():
     return token, trip
 
 
+def while_others_file(scene):
+    """Returns what the scene does. Its requests and everyone else's all have to succeed."""
+    ride = {"category": "ground", "day": "2027-03-01", "merchant": "Cab", "paid_with": "own_money"}
+    with ThreadPoolExecutor() as pool:
+        outcome = pool.submit(scene)
+        while not outcome.done():
+            _, token, trip = new_trip()
+            call(token, "POST", f"{trip}/reports", {"lines": [{**ride, "amount": 7}]}, 201)
+            time.sleep(0.1)
+        return outcome.result()
+
+
 server = start()
 try:
-    every_charge_is_near_every_line()
-    every_charge_is_ahead_of_every_line()
-    every_amount_is_different()
-    every_charge_has_a_line_and_others_are_at_work()
-    token, trip = longest_bills_and_largest_amounts()
+    while_others_file(every_charge_is_near_every_line)
+    while_others_file(every_charge_is_ahead_of_every_line)
+    while_others_file(every_amount_is_different)
+    while_others_file(every_charge_has_a_line)
+    token, trip = while_others_file(longest_bills_and_largest_amounts)
     server.kill()
     server.wait()
     server = start()
