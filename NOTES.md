@@ -64,3 +64,4 @@ Sizes
 - An amount is at most 1,000,000,000.00, and a year is from 1900 to 9999.
 - An employee can have 100 trips waiting for approval. A trip can have 100 reports and 1,000 lines, counting those that were rejected or withdrawn.
 - A report is at most 1 MiB, with 366 meal days and 500 items on a bill. A card file is at most 4 MiB, with 10,000 charges.
+- Other writes may have to wait while a large card file is saved: a few seconds for the largest, and at most 15.

@@ -92,6 +92,10 @@ pub fn main() {
 
   // Pairing can compute between two statements for as long as its routes' CPU limit allows.
   opened.idle_transaction_timeout = 15s
+
+  // A large card file conflicts with any report that's filed meanwhile, so it's only saved if other
+  // writes can wait for the whole of it. They may wait for half of their 30 s.
+  opened.max_write_pause = 15s
   opened.migrate<database.Migrations>()
 
   // Up to four cores serve requests. They share what's created above, and the database's

@@ -122,9 +122,12 @@ pub fn change(edit tx: Tx, groups: [Group], write: fn(edit Tx, Scope) fails erro
 fn refresh(edit tx: Tx, groups: [Group]) {
   lines_by_group = live_lines(edit tx, groups).group_by(line => line.group)
   charges_by_group = charges_in(edit tx, lines_by_group.keys())
+  var changed_trips = Set<Int>()
   for group, stored in lines_by_group {
-    refresh_group(edit tx, stored, charges_by_group.get(group) else [])
+    changed_trips.add_all(refresh_group(edit tx, stored, charges_by_group.get(group) else []))
   }
+
+  trips.reopen(edit tx, access.all_trips(), changed_trips.keys())
 }
 
 // Returns the position of each charge's line, by the charge's id.
@@ -145,16 +148,18 @@ fn pair(stored: [StoredLine], charges: [matching.Charge]) -> List<matching.Outco
   )
 }
 
-fn refresh_group(edit tx: Tx, stored: [StoredLine], charges: [matching.Charge]) {
+// Returns the trips on which a line's status changed.
+fn refresh_group(edit tx: Tx, stored: [StoredLine], charges: [matching.Charge]) -> Set<Int> {
+  var changed_trips = Set<Int>()
   for at, outcome in pair(stored, charges) {
     before = stored[at].pairing
     charge_id = stored[at].chosen_charge() else outcome.charge.map(position => charges[position].id)
     after = Pairing { ..before, status: outcome.status, charge_id }
     if after != before { tx.save(access.all_lines(), before, after) }
-    if after.status != before.status {
-      trips.reopen(edit tx, access.all_trips(), [stored[at].trip_id])
-    }
+    if after.status != before.status { changed_trips.add(stored[at].trip_id) }
   }
+
+  changed_trips
 }
 
 // A line can release another by taking the charge that held it. Returns those of the `undecided`
