@@ -1,9 +1,13 @@
 #!/usr/bin/env python3
-"""Sends the built server the largest inputs that its limits allow, while others use it too,
-and restarts it."""
+"""Sends the built server the largest inputs that its limits allow, and restarts it.
+
+The card file that pairs the most lines is sent while someone else files reports. With --busy, as in
+slow/busy.sh, so is everything else.
+"""
 import json
 import os
 import subprocess
+import sys
 import time
 import urllib.error
 import urllib.request
@@ -60,6 +64,18 @@ def new_trip():
     trip = call(token, "POST", "/trips", {"purpose": "x" * 500, "terms": terms}, 201)["id"]
     call(ADMIN, "POST", f"/trips/{trip}/approve", {})
     return who, token, f"/trips/{trip}"
+
+
+def while_others_file(scene):
+    """Returns what the scene does. Its requests and everyone else's all have to succeed."""
+    ride = {"category": "ground", "day": "2027-03-01", "merchant": "Cab", "paid_with": "own_money"}
+    with ThreadPoolExecutor() as pool:
+        outcome = pool.submit(scene)
+        while not outcome.done():
+            _, token, trip = new_trip()
+            call(token, "POST", f"{trip}/reports", {"lines": [{**ride, "amount": 7}]}, 201)
+            time.sleep(0.1)
+        return outcome.result()
 
 
 def long_names(count):
@@ -129,15 +145,16 @@ def every_amount_is_different():
 
 
 def every_charge_has_a_line():
-    ride = {"category": "ground", "day": "2027-03-01", "merchant": "Cab", "paid_with": "company_card"}
-    lines = [{**ride, "amount": n + 1} for n in range(1000)]
+    ride = {"category": "ground", "day": "2027-03-01", "merchant": "Cab"}
+    lines = [{**ride, "paid_with": "company_card", "amount": n + 1} for n in range(1000)]
     rows = ""
     for _ in range(10):
         who, token, trip = new_trip()
         call(token, "POST", f"{trip}/reports", {"lines": lines}, 201)
         rows += "".join(f"d{who}-{n},{who},2027-03-01,CAB,{n + 1}\n" for n in range(1000))
 
-    assert call(ADMIN, "POST", "/charges", card_file(who, "d", []) + rows)["added"] == 10_000
+    body = card_file(who, "d", []) + rows
+    assert while_others_file(lambda: call(ADMIN, "POST", "/charges", body))["added"] == 10_000
     assert call(token, "GET", "/charges/unexplained")["items"] == []
 
 
@@ -158,25 +175,17 @@ def longest_bills_and_largest_amounts():
     return token, trip
 
 
-def while_others_file(scene):
-    """Returns what the scene does. Its requests and everyone else's all have to succeed."""
-    ride = {"category": "ground", "day": "2027-03-01", "merchant": "Cab", "paid_with": "own_money"}
-    with ThreadPoolExecutor() as pool:
-        outcome = pool.submit(scene)
-        while not outcome.done():
-            _, token, trip = new_trip()
-            call(token, "POST", f"{trip}/reports", {"lines": [{**ride, "amount": 7}]}, 201)
-            time.sleep(0.1)
-        return outcome.result()
+def run(scene):
+    return while_others_file(scene) if "--busy" in sys.argv else scene()
 
 
 server = start()
 try:
-    while_others_file(every_charge_is_near_every_line)
-    while_others_file(every_charge_is_ahead_of_every_line)
-    while_others_file(every_amount_is_different)
-    while_others_file(every_charge_has_a_line)
-    token, trip = while_others_file(longest_bills_and_largest_amounts)
+    run(every_charge_is_near_every_line)
+    run(every_charge_is_ahead_of_every_line)
+    run(every_amount_is_different)
+    every_charge_has_a_line()
+    token, trip = run(longest_bills_and_largest_amounts)
     server.kill()
     server.wait()
     server = start()
