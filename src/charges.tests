@@ -50,3 +50,15 @@ test "only finance uploads, and a charge is seen by finance and its cardholder" 
     expect office.fay.get("/charges?employee_id={office.max.id}").int_at("items.size") == 0
   })
 }
+
+test "a file is read as a spreadsheet exports it" {
+  with_office(office => {
+    header = "\u{feff}day,card,merchant,amount,reference,employee_id\r\n"
+    row = "2027-03-01,4242,\"JOE'S \"\"CAB\"\", INC\",30.5,T-1,{office.ann.id}\r\n"
+    expect office.fay.client.post("/charges", "{header}{row}\r\n", :text).int_at("added") == 1
+
+    listed = office.fay.get("/charges")
+    expect listed.text_at("items.0.merchant") == `JOE'S "CAB", INC`
+    expect listed.text_at("items.0.amount") == "30.50"
+  })
+}
