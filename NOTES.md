@@ -3,7 +3,9 @@
 ## Open questions
 - **Should finance confirm a traveler's choice of a charge under another name?** An earlier charge holds a line only while it's on no other line, and a traveler may choose it for any line of its amount within three days, whatever the merchant. That releases the held line. Today only the approval of that other line stands in the way, and a manager can't see the charge.
 - **May new terms take a trip's budget below its advances?** Today they may, and the settlement collects the excess. The budget is only checked when an advance is recorded.
-- **Should an admin be able to make anyone's token?** Rules 7 and 8 go by accounts, so an admin who signs in as someone in finance can decide on their own expenses.
+- **Should an admin be able to make anyone's token?** Rules 7 and 8 go by accounts, so an admin who signs in as someone in finance can decide on their own expenses. A token that an admin has made for someone else also outlasts that admin's demotion.
+- **Should room tax go by the trip's nights, and not by its own bill?** Today a bill with only tax, such as a city tax that's paid in cash, is all personal. And 400.00 of tax on a room of 1.00 is all allowed, on any date, up to the lodging limit.
+- **Should there be a limit on one employee's lines of one amount?** They're all paired together, over all trips. With 35 approved trips of 1,000 such lines, a card file with that amount took 24 s of its 30, and the next such report got 500.
 
 ## Rules that must always hold
 1. An expense paid by company card is never also reimbursed.
@@ -21,7 +23,7 @@ Trips and reports
 - A category that the terms leave out has a limit of 0. Card payments use a limit before the employee's own do.
 - The employee bears what's over a limit, unless an approver raises it.
 - There's one currency. A foreign expense is claimed at what it cost in that currency.
-- A trip's advances can't add up to more than its limits and full meal allowances.
+- An advance is refused if the trip's advances would then add up to more than its limits and full meal allowances.
 - A report can't be edited. Until it's settled it can be withdrawn or rejected, even after approval, which frees its charges and meal days. After that it's final.
 - A line may be dated outside its trip, as a ticket that's bought ahead is. A meal day may not, and a trip's dates can't be amended to leave one out.
 - Cash from an advance is claimed as `own_money`.
@@ -49,6 +51,7 @@ Matching
 - A line's candidates are the charges of its amount within three days, and any others that hold it, leaving out those that are ruled out. Those others are never paired with it automatically. A traveler who has chosen one of them can still change to another, but a line with any other pair has only the near ones.
 - A stored line keeps its status until a line or a charge of its employee and amount next changes, even if the service's rules have changed since.
 - A traveler chooses among a line's candidates, and can't change finance's choice. Finance can choose a charge of any date. The amounts always have to be equal, so a bill that was paid by two charges is filed as two lines.
+- A card file's columns can be in any order, and any others are ignored, even a currency.
 - A card file is saved whole or not at all, and a known reference with other details refuses it. A charge can't be deleted: finance explains a wrong one, and rules it out for any line that it fits.
 - A refund is a negative charge. It's never paired and changes no settlement, so it needs a note.
 - A charge is explained by finance's note, or by a line of a report that's not rejected or withdrawn. One with a note can still be paired.
@@ -59,6 +62,10 @@ Settling
 - Nor can it be while one of its lines is only `out_of_pocket` thanks to other trips' undecided reports, as when a line of theirs has taken the charge that would hold it. Those with a line of its amount are then in `reports_to_approve`. They don't reopen a trip that's already settled, unless a line's status changes.
 - A trip can be settled before its last day, as when it's called off after an advance. Unexplained charges don't hold it up.
 - A new report, an advance, new terms or a change in a line's status reopens a settled trip. So does undoing a line's choice or ruling out its charge, even if it's then paired again. Settling it again pays only the difference.
+
+Accounts
+- A request goes by its sender's token and role as they are when it's carried out, and not when it began.
+- `ADMIN_TOKEN` signs in as account 1. A token that's made for that account works beside it, and changing either doesn't end the other.
 
 Sizes
 - An amount is at most 1,000,000,000.00, and a year is from 1900 to 9999.

@@ -99,13 +99,14 @@ Money
 - A day's allowance is the full one less the provided meals' shares, to the nearest cent.
 - In each category the company bears the allowed total or that category's limit, whichever is less, and card payments use it first. The rest is the employee's, or on hold. A settlement reimburses no more than its `out_of_pocket` lines add up to.
 - The balance is what's reimbursed plus the meal allowances, less the employee's share of card payments and what's already been paid.
-- Whichever route records a settlement payment, it's the balance that the same request worked out for that trip, with no open items listed.
+- Whichever route records a settlement payment, it's the balance that the same request worked out for that trip, with no open items listed. `POST /trips/:id/settle` records at most one, but nothing proves that of a route that's added later.
 
 The proofs stop at SQL. They don't show that a statement loads the right rows or saves what was worked out. Of merchants, they show only that a name is the same as itself, and that the order of two makes no difference.
 
 ### Checked by the compiler
 - A route can only write lines, charges and rulings inside `pairing.change`, and only those of the employees and amounts that it then pairs again. A charge's note is the one exception. The limit to those rows is checked on each write.
 - A statement can only reach a table through src/access.stet.
+- No route takes one of the library's signed-in callers, which aren't checked again in the transaction. That those of src/access.stet are is only tested.
 
 ### Checked by the database, at each commit
 - A person has one meal claim a day, on a day of its trip.
@@ -118,6 +119,7 @@ These rules add about 2 ms to a small write.
 
 ### Only tested
 - Which merchants are alike, the limit on advances, and the limits on sizes.
+- That finance's choice is kept when its line is voided, and that a trip waits for another trip's report that releases one of its lines.
 - Loading the right rows, saving the pairs, the lists of open items and of unexplained charges, and so that a settled trip's balance is 0. One test takes random steps on trips, reports, charges and choices, and compares the service with a separate model after each.
 - Who may see or do what. One test tries each route as a stranger, and two compare what outsiders are told with and without a colleague's claim or charge. Ids come from shared counters, so they do show how many trips, reports and charges there are. A manager can also tell from a line's status that some charge fits it.
 - Requests that race, and that no request gets a 500. test/largest.py sends the largest inputs to the built server, and slow/busy.sh does that while someone else keeps filing reports.
