@@ -48,10 +48,16 @@ pub fn with_office(scene: fn(Office)) { with_server(() => scene(new_office())) }
 // The scenes' trips are in March 2027.
 pub fn march(day: Int) -> Text { "2027-03-{day.zero_pad(2)}" }
 
-pub fn terms_json(first: Int = 1, last: Int = 4, ground: Int = 100, airfare: Int = 500) -> Text {
+pub fn terms_json(
+  first: Int = 1,
+  last: Int = 4,
+  ground: Int = 100,
+  airfare: Int = 500,
+  lodging: Int = 600,
+) -> Text {
   """
     \{"first_day":"{march(first)}","last_day":"{march(last)}",
-    "limits":\{"airfare":{airfare},"ground":{ground},"lodging":600},
+    "limits":\{"airfare":{airfare},"ground":{ground},"lodging":{lodging}},
     "nightly_room_limit":150,"daily_meal_allowance":60}
     """
 }
@@ -82,8 +88,10 @@ pub fn taxi(day: Int, amount: Str, paid_with: Str = "own_money") -> Text {
   line("ground", day, "Yellow Cab", amount, paid_with)
 }
 
-pub fn bill_item(day: Int, kind: Str, price: Str) -> Text {
-  "\{\"day\":\"{march(day)}\",\"kind\":\"{kind}\",\"amount\":{price}}"
+pub fn bill_item(day: Int, kind: Str, price: Str) -> Text { bill_item_on(march(day), kind, price) }
+
+pub fn bill_item_on(date: Str, kind: Str, price: Str) -> Text {
+  "\{\"day\":\"{date}\",\"kind\":\"{kind}\",\"amount\":{price}}"
 }
 
 pub fn with_bill(plain: Str, items: [Text]) -> Text {
