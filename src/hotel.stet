@@ -26,8 +26,8 @@ spec fn rooms_on(items: [Item], night: Date) -> Money {
 
 // However many rooms are billed for a night, it's allowed up to its limit, if it's the trip's.
 spec fn allowed_on(terms: Terms, items: [Item], night: Date) -> Money {
-  is_in_trip = terms.first_day <= night and night < terms.last_day
-  if is_in_trip { min(rooms_on(items, night), terms.nightly_room_limit) } else { 0 }
+  is_trips = terms.first_day <= night and night < terms.last_day
+  if is_trips { min(rooms_on(items, night), terms.nightly_room_limit) } else { 0 }
 }
 
 // Each item is allowed what it adds to its night.
@@ -43,11 +43,16 @@ spec fn total_of(bill: [Item], kind: Kind) -> Money {
   bill.sum(item => if item.kind == kind { item.amount } else { 0 })
 }
 
+spec fn is_in_trip(terms: Terms, item: Item) -> Bool {
+  terms.first_day <= item.day and item.day <= terms.last_day
+}
+
+spec fn total_in_trip(terms: Terms, bill: [Item], kind: Kind) -> Money {
+  bill.sum(item => if item.kind == kind and is_in_trip(terms, item) { item.amount } else { 0 })
+}
+
 spec fn allowed_services(terms: Terms, bill: [Item]) -> Money {
-  bill.sum(item => {
-    is_in_trip = terms.first_day <= item.day and item.day <= terms.last_day
-    if item.kind is :parking | :internet and is_in_trip { item.amount } else { 0 }
-  })
+  total_in_trip(terms, bill, :parking) + total_in_trip(terms, bill, :internet)
 }
 
 // Returns `part / whole` of an amount, in cents, rounded half up.
@@ -61,9 +66,23 @@ spec fn cents_in_share(amount: Money, part: Money, whole: Money) -> Int {
 
 pub spec fn allowed_cents(terms: Terms, earlier: [Item], bill: [Item]) -> Int {
   rooms = allowed_rooms_of(terms, earlier, bill)
-  rooms.units
-    + cents_in_share(total_of(bill, :room_tax), rooms, total_of(bill, :room))
-    + allowed_services(terms, bill).units
+  tax = if any item in bill { item.kind is :room } {
+    cents_in_share(total_of(bill, :room_tax), rooms, total_of(bill, :room))
+  } else {
+    total_in_trip(terms, bill, :room_tax).units
+  }
+
+  rooms.units + tax + allowed_services(terms, bill).units
+}
+
+// Whether the trip was approved for all of this item. `billed` has every item so far, and this one.
+spec fn keeps_to(terms: Terms, billed: [Item], item: Item) -> Bool {
+  is_in_trip(terms, item)
+    and if item.kind is :room {
+      item.day < terms.last_day and rooms_on(billed, item.day) <= terms.nightly_room_limit
+    } else {
+      item.kind is :room_tax | :parking | :internet
+    }
 }
 
 // ## Splitting a bill
@@ -126,6 +145,11 @@ pub fn Nights.allow_bill(edit self, bill: [Item]) -> Money {
   // The company never pays more than the bill, or for anything but rooms, tax, parking and
   // internet.
   claim result <= bill.sum(item => business_amount(item))
+
+  // A traveler who keeps to the terms bears nothing, however the hotel divides up its bills.
+  claim if every item in bill { keeps_to(@terms, @billed, item) } {
+    result == bill.sum(item => item.amount)
+  }
 
   var rooms: Money = 0, allowed_rooms: Money = 0, tax: Money = 0, services: Money = 0
   for at, item in bill {

@@ -35,12 +35,14 @@ fn draw_terms(edit rng: Rng) -> Terms {
   }
 }
 
+// One bill in three has no rooms.
 fn draw_bill(edit rng: Rng, total: Int) -> List<Item> {
   night = 2 + rng.below(7)
+  kind = one_of<Text>(edit rng, ["room", "room", "room_tax"])
   extra = one_of<Text>(edit rng, ["parking", "internet", "minibar", "meals"])
   [
-    Item { day: night, kind: "room", cents: total - 19_18 },
-    Item { day: night + rng.below(2), kind: "room", cents: 10_00 },
+    Item { day: night, kind, cents: total - 19_18 },
+    Item { day: night + rng.below(2), kind, cents: 10_00 },
     Item { day: night, kind: "room_tax", cents: 5_17 },
     Item { day: night + rng.below(3), kind: extra, cents: 4_01 },
   ]

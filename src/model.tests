@@ -169,14 +169,18 @@ pub fn Books.allowed(self, trip: Trip, line: Line) -> Int {
   }
 
   billed = line.bill.filter(item => item.kind == "room").sum(item => item.cents)
-  tax = line.bill.filter(item => item.kind == "room_tax").sum(item => item.cents)
+  taxes = line.bill.filter(item => item.kind == "room_tax")
   services = line.bill.filter(item => {
     (item.kind == "parking" or item.kind == "internet") and terms.first <= item.day <= terms.last
   })
 
-  rooms
-    + services.sum(item => item.cents)
-    + if billed == 0 { 0 } else { half_up(tax, rooms, billed) }
+  allowed_tax = if line.bill.any(item => item.kind == "room") {
+    half_up(taxes.sum(item => item.cents), rooms, billed)
+  } else {
+    taxes.filter(item => terms.first <= item.day <= terms.last).sum(item => item.cents)
+  }
+
+  rooms + services.sum(item => item.cents) + allowed_tax
 }
 
 table percent_off(meal: Str) -> Int {
