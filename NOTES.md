@@ -4,7 +4,6 @@
 - **Should finance confirm a traveler's choice of a charge under another name?** An earlier charge holds a line only while it's on no other line, and a traveler may choose it for any line of its amount within three days, whatever the merchant. That releases the held line. Today only the approval of that other line stands in the way, and a manager can't see the charge.
 - **May new terms take a trip's budget below its advances?** Today they may, and the settlement collects the excess. The budget is only checked when an advance is recorded.
 - **Should an admin be able to make anyone's token?** Rules 7 and 8 go by accounts, so an admin who signs in as someone in finance can decide on their own expenses. A token that an admin has made for someone else also outlasts that admin's demotion.
-- **Should room tax go by the trip's nights, and not by its own bill?** Today a bill with only tax, such as a city tax that's paid in cash, is all personal. And 400.00 of tax on a room of 1.00 is all allowed, on any date, up to the lodging limit.
 - **Should there be a limit on one employee's lines of one amount?** They're all paired together, over all trips. With 35 approved trips of 1,000 such lines, a card file with that amount took 24 s of its 30, and the next such report got 500.
 
 ## Rules that must always hold
@@ -32,7 +31,8 @@ Trips and reports
 Hotels and meals
 - A bill has to add up to its line. A discount is taken off the item that it's for.
 - A room is allowed up to the nightly limit, for each night from the trip's first day to the eve of its last. A trip's bills share that limit, in the order they were filed.
-- Room tax is allowed in the same proportion as that bill's rooms, rounded half up. Parking and internet are allowed on the trip's days.
+- On a bill with any room, room tax is allowed in the same proportion as that bill's rooms, rounded half up, whatever its date.
+- On a bill with no room, room tax is allowed in full on the trip's days, first and last included, as parking and internet are on any bill. It counts towards the lodging limit, and not the nightly one.
 - A meal that's on a receipt or a hotel bill is personal, since the allowance pays for meals. If the card paid for it, it comes off the balance.
 - A day's allowance has to be claimed, and the employee says which meals were provided.
 - A provided breakfast takes off 20%, lunch 30% and dinner 50%. A trip's first and last days are full days.
@@ -62,6 +62,7 @@ Settling
 - Nor can it be while one of its lines is only `out_of_pocket` thanks to other trips' undecided reports, as when a line of theirs has taken the charge that would hold it. Those with a line of its amount are then in `reports_to_approve`. They don't reopen a trip that's already settled, unless a line's status changes.
 - A trip can be settled before its last day, as when it's called off after an advance. Unexplained charges don't hold it up.
 - A new report, an advance, new terms or a change in a line's status reopens a settled trip. So does undoing a line's choice or ruling out its charge, even if it's then paired again. Settling it again pays only the difference.
+- A trip that an older build settled is reopened at the upgrade if it has allowed tax on a bill with no room, on a report that counts. That's so even if its lodging limit leaves nothing more to pay.
 
 Accounts
 - A request goes by its sender's token and role as they are when it's carried out, and not when it began.

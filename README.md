@@ -10,6 +10,8 @@ Postgres 14 or later has to be installed.
     stet run        # serves http://127.0.0.1:8080, on a development database
     stet release    # writes a program to out/, which uses the Postgres that DATABASE_URL names
 
+Stop any older build before you start this one on its database. The first start reopens the settled trips that are owed a city tax, and a build that's still serving could settle them again without it. An older build won't start after that.
+
 `HOST` and `PORT` set the address, and `HOSTS` the names that it answers to. Here is one trip on an empty database, with the admin acting as approver and finance:
 
 ```sh
@@ -95,7 +97,8 @@ Matching
 - A line's candidates are exactly the charges that NOTES.md lists. So a traveler is never offered a free charge more than three days away, unless the line is `own_money` and the charge meets the second or the fourth condition. `PUT /lines/:id/choice` saves a traveler's choice only if it's among the candidates that it has just worked out.
 
 Money
-- A hotel bill's allowed part is exact to the cent: each of the trip's nights up to what earlier bills have left of its limit, the same share of the tax, and parking and internet on the trip's days.
+- A hotel bill's allowed part is exact to the cent: each of the trip's nights up to what earlier bills have left of its limit, the same share of the tax, and parking and internet on the trip's days. On a bill with no room, it's the tax on the trip's days too.
+- A bill is allowed in full if it has only rooms, tax, parking and internet, all within the trip and its nightly limit.
 - A day's allowance is the full one less the provided meals' shares, to the nearest cent.
 - In each category the company bears the allowed total or that category's limit, whichever is less, and card payments use it first. The rest is the employee's, or on hold. A settlement reimburses no more than its `out_of_pocket` lines add up to.
 - The balance is what's reimbursed plus the meal allowances, less the employee's share of card payments and what's already been paid.
@@ -119,6 +122,7 @@ These rules add about 2 ms to a small write.
 
 ### Only tested
 - Which merchants are alike, the limit on advances, and the limits on sizes.
+- Which settled trips the upgrade reopens for their city tax.
 - That finance's choice is kept when its line is voided, and that a trip waits for another trip's report that releases one of its lines.
 - Loading the right rows, saving the pairs, the lists of open items and of unexplained charges, and so that a settled trip's balance is 0. One test takes random steps on trips, reports, charges and choices, and compares the service with a separate model after each.
 - Who may see or do what. One test tries each route as a stranger, and two compare what outsiders are told with and without a colleague's claim or charge. Ids come from shared counters, so they do show how many trips, reports and charges there are. A manager can also tell from a line's status that some charge fits it.

@@ -2,7 +2,11 @@
 // from 1 to 4 March.
 import keys
 import server/scenarios
-import ./scenes { Office, bill_item, bill_item_on, line, terms_json, with_bill, with_office }
+import ./scenes {
+  Office, admin, after_upgrade, save, bill_item, bill_item_on, line, terms_json, with_bill,
+  with_office,
+}
+import ./terms { Money }
 
 with scenarios
 with Keys, keys.KeyChecks = scenes.test_keys()
@@ -63,4 +67,123 @@ test "beside any room, a city tax follows that room" {
     expect settlement.text_at("lines.0.allowed") == "165.00"
     expect settlement.text_at("lines.1.allowed") == "0.00"
   })
+}
+
+// ## Trips that were settled while such a tax was personal
+
+const migrations_before = 36
+
+data OldLine { bill: List<Text>, is_on_card: Bool = false, is_void: Bool = false }
+
+// Adds an approved trip of account 2's. Each line is on a report of its own.
+fn add_old_trip(trip: Int, lines: [OldLine]) {
+  save([
+    """
+      insert into trip (id, employee_id, purpose, status, decided_by, first_day, last_day,
+        nightly_room_limit, daily_meal_allowance, airfare_limit, ground_limit, lodging_limit,
+        fees_limit, other_limit)
+      values ({trip}, 2, 'A fair', 'approved', 1, '2027-03-01', '2027-03-04', 150, 60, 0, 5000, 700, 0, 0)
+      """,
+  ])
+
+  for at, each in lines {
+    (id, bill) = (trip * 10 + at, "[{each.bill.join(",")}]")
+    save([
+      "insert into report (id, employee_id, trip_id) values ({id}, 2, {trip})",
+      """
+        insert into line (id, employee_id, trip_id, report_id, category, day, first_day, last_day,
+          merchant, amount, paid_with, bill, status)
+        select {id}, 2, {trip}, {id}, 'lodging', '2027-03-04', '2027-02-28', '2027-03-05', 'Adlon',
+          sum((item ->> 'amount')::numeric), 'own_money', {bill}::text::jsonb, 'out_of_pocket'
+        from jsonb_array_elements({bill}::text::jsonb) as item
+        """,
+    ])
+
+    if each.is_on_card {
+      save([
+        """
+          insert into charge (id, reference, employee_id, day, merchant, amount)
+          select id, id::text, employee_id, day, 'ADLON', amount from line where id = {id}
+          """,
+        "update line set status = 'paired', charge_id = id where id = {id}",
+      ])
+    }
+
+    status = if each.is_void { "rejected" } else { "approved" }
+    save([
+      "update report set status = {status}, decided_by = 1 where id = {id}",
+      "update line set status = null where id = {id} and {each.is_void}",
+    ])
+  }
+}
+
+fn add_settled_trip(trip: Int, paid: Money, lines: [OldLine]) {
+  add_old_trip(trip, lines)
+  save([
+    "update report set status = 'settled' where trip_id = {trip} and status = 'approved'",
+    "update trip set status = 'settled' where id = {trip}",
+    """
+      insert into payment (employee_id, trip_id, kind, amount, recorded_by)
+      values (2, {trip}, 'settlement', {paid}, 1)
+      """,
+  ])
+}
+
+fn with_old_trips(add_trips: fn(), scene: fn()) {
+  after_upgrade(migrations_before, () => {
+    save(["insert into account (name, role) values ('ann', 'employee')"])
+    add_trips()
+  }, scene)
+}
+
+// Returns the trip's status and balance, as in "settled 0.00".
+fn standing(trip: Int) -> Text {
+  reply = admin().get("/trips/{trip}/settlement")
+  "{reply.text_at("status")} {reply.text_at("balance")}"
+}
+
+test "a trip that was settled without its city tax is reopened, and paid the difference" {
+  rooms = OldLine { bill: each_night("room", "140.00"), is_on_card: true }
+  tax = OldLine { bill: each_night("room_tax", "7.00") }
+  dear = OldLine { bill: [bill_item(1, "room", "200.00"), bill_item(2, "room_tax", "20.00")] }
+  early = OldLine { bill: [bill_item_on(eve, "room", "100.00"), bill_item(1, "room_tax", "10.00")] }
+  with_old_trips(
+    () => {
+      add_settled_trip(1, 0, [copy rooms, copy tax])
+      add_settled_trip(2, 165, [copy dear, copy early])
+      add_old_trip(3, [copy tax])
+    },
+    () => {
+      expect [1, 2, 3].map(standing) == ["reopened 21.00", "settled 0.00", "approved 21.00"]
+      expect admin().post("/trips/1/settle", `{"balance":21.00}`).status() == 201
+      expect standing(1) == "settled 0.00"
+    },
+  )
+}
+
+test "a settled trip is reopened exactly if a city tax of its own is now allowed" {
+  tax = OldLine { bill: [bill_item(2, "room_tax", "7.00")] }
+  parking = bill_item(2, "parking", "700.00")
+
+  // Each has what the trip was paid, its line, and how it stands now.
+  trips: List<(Money, OldLine, Str)> = [
+    (0, OldLine { bill: [bill_item_on(eve, "room_tax", "7.00")] }, "settled 0.00"),
+    (0, OldLine { bill: [bill_item(1, "room_tax", "7.00")] }, "reopened 7.00"),
+    (0, OldLine { bill: [bill_item(4, "room_tax", "7.00")] }, "reopened 7.00"),
+    (0, OldLine { bill: [bill_item(5, "room_tax", "7.00")] }, "settled 0.00"),
+    (0, OldLine { ..copy tax, is_void: true }, "settled 0.00"),
+    (-7, OldLine { ..copy tax, is_on_card: true }, "reopened 7.00"),
+    (0, OldLine { bill: tax.bill + [bill_item(5, "room", "100.00")] }, "settled 0.00"),
+    (700, OldLine { bill: [copy parking, bill_item(5, "room_tax", "7.00")] }, "settled 0.00"),
+    (700, OldLine { bill: tax.bill + [copy parking] }, "reopened 0.00"),  // It's at its limit.
+  ]
+
+  with_old_trips(
+    () => {
+      for at, (paid, old_line, _) in trips { add_settled_trip(1 + at, paid, [copy old_line]) }
+    },
+    () => {
+      for at, (_, _, now) in trips { expect standing(1 + at) == now }
+    },
+  )
 }

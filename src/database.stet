@@ -321,5 +321,20 @@ pub Migrations is db.Schema {
       "void_line_keeps_finances_choice",
       "alter table line add former_charge_id bigint references charge",
     ),
+
+    // These trips were settled while tax on a bill with no room was personal. An older build would
+    // settle them again without it, so it must not start.
+    db.step(
+      "reopen_trips_with_city_tax",
+      """
+        update trip set status = 'reopened'
+        where status = 'settled' and exists (
+          select 1 from line, jsonb_array_elements(line.bill) as item
+          where line.trip_id = trip.id and line.status is not null
+            and not line.bill @> '[\{"kind": "room"}]'
+            and item ->> 'kind' = 'room_tax'
+            and (item ->> 'day')::date between trip.first_day and trip.last_day)
+        """,
+    ).block_rollback(),
   ]
 }

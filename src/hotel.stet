@@ -10,12 +10,14 @@ pub data Item is Json { day: Day, kind: Kind, amount: Price }
 
 type Treatment = room | tax | service | personal
 
-// Meals on a bill are personal, since the daily allowance has already paid for them.
-table treatment(kind: Kind) -> Treatment {
-  :room                 => :room
-  :room_tax             => :tax
-  :parking or :internet => :service
-  :meals or :minibar or :laundry or :leisure or :other => :personal
+// Meals on a bill are personal, since the daily allowance has already paid for them. A tax with no
+// room to follow, such as a city tax that's paid at the desk, goes by its day as parking does.
+table treatment(kind: Kind, bill_has_room: Bool) -> Treatment {
+  :room                 | _                                => :room
+  :room_tax             | true                             => :tax
+  :room_tax             | false                            => :service
+  :parking or :internet | _                                => :service
+  :meals or :minibar or :laundry or :leisure or :other | _ => :personal
 }
 
 // ## The rules, for the claims. `earlier` has the items that the trip was billed for before.
@@ -151,15 +153,23 @@ pub fn Nights.allow_bill(edit self, bill: [Item]) -> Money {
     result == bill.sum(item => item.amount)
   }
 
+  has_room = bill.any(item => item.kind is :room)
   var rooms: Money = 0, allowed_rooms: Money = 0, tax: Money = 0, services: Money = 0
   for at, item in bill {
     invariant rooms + tax + services <= bill[..at].sum(each => business_amount(each))
     invariant @terms == old @terms and @billed == old @billed + bill[..at]
     invariant allowed_rooms == allowed_rooms_of(@terms, old @billed, bill[..at])
-    invariant rooms == total_of(bill[..at], :room) and tax == total_of(bill[..at], :room_tax)
-    invariant services == allowed_services(@terms, bill[..at])
+    invariant rooms == total_of(bill[..at], :room)
+    invariant tax == if has_room { total_of(bill[..at], :room_tax) } else { 0 }
+    invariant services
+      == allowed_services(@terms, bill[..at])
+        + if has_room { 0 } else { total_in_trip(@terms, bill[..at], :room_tax) }
 
-    match treatment(item.kind) {
+    invariant if every each in bill[..at] { keeps_to(@terms, @billed, each) } {
+      allowed_rooms == rooms and rooms + tax + services == bill[..at].sum(each => each.amount)
+    }
+
+    match treatment(item.kind, has_room) {
       :room => {
         rooms += item.amount
         allowed_rooms += @allow_room(item)

@@ -37,7 +37,17 @@ test "nights and services outside the trip are personal" {
   expect allowed([item(9, :parking, 10), item(14, :internet, 10)]) == 0
 }
 
-test "tax with no room is personal" { expect allowed([item(10, :room_tax, 20)]) == 0 }
+test "tax with no room is allowed on the trip's days, whatever the nightly limit" {
+  expect allowed([item(each(10, 13), :room_tax, 200), item(11, :parking, 5)]) == 205
+  expect allowed([item(each(9, 14), :room_tax, 20)]) == 0
+}
+
+test "tax with no room leaves a night's limit for its room" {
+  var nights = Nights(sample_terms())
+  expect nights.allow_bill([item(10, :room_tax, 7)]) == 7
+  expect nights.allow_bill([item(10, :room, 150)]) == 150
+  expect nights.allow_bill([item(10, :room_tax, 7)]) == 7
+}
 
 test "two bills for one night share its limit" {
   var nights = Nights(sample_terms())

@@ -21,7 +21,9 @@
 //   `matching.candidates`.
 // - The company bears more than was approved. See the claims on `statement.work_out` and
 //   `Nights.allow_bill`.
-// - A settled trip has a balance. The database refuses any change to one that doesn't reopen it.
+// - A traveler bears part of a stay that kept to its terms. See the claims on `Nights.allow_bill`.
+// - A settled trip has a balance. The database refuses any change to one that doesn't reopen it. A
+//   new rule for balances needs a migration that does, such as `reopen_trips_with_city_tax`.
 // - A trip is paid twice. Its balance counts every payment, and those never change. See the claim
 //   below on `payments.record`.
 // - Someone decides on their own expenses, or sees a stranger's. Check constraints refuse the

@@ -4,7 +4,7 @@ import json
 import keys { FakeKeys }
 import sql
 import server/db { Schema }
-import server/scenarios { Reply, TestClient, as_user }
+import server/scenarios { Reply, TestClient, as_user, becomes_true, start }
 import server/test_db
 import ./database
 import ./main
@@ -17,6 +17,25 @@ pub fn test_keys() -> FakeKeys {
 }
 
 pub fn with_server(scene: fn()) { test_db.run(main.main, database.Migrations.steps, scene) }
+
+// Starts the server on rows that an older build left, which had only the first `known` migrations.
+pub fn after_upgrade(known: Size, old_rows: fn(), scene: fn()) {
+  test_db.run(main.main, database.Migrations.steps[..known], autostart: false, () => {
+    old_rows()
+    start([])
+    expect becomes_true(10s, () => admin().get("/healthz").end is :status(200))
+    scene()
+  })
+}
+
+// Sends the statements in one transaction, as another build might.
+pub fn save(statements: [sql.Statement]) {
+  with db.Pool = db.new_pool(), db.Db = test_db.of_scene() {
+    db.transaction(tx => {
+      for statement in statements { tx.execute(statement) }
+    })
+  }
+}
 
 fn with_token(name: Str, token: Str) -> TestClient {
   as_user(name).with_header("authorization", "Bearer {token}")
