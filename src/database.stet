@@ -336,5 +336,20 @@ pub Migrations is db.Schema {
             and (item ->> 'day')::date between trip.first_day and trip.last_day)
         """,
     ).block_rollback(),
+
+    // Only a new report's own amounts count, since an employee may already be past the limit. Each
+    // is counted by itself, because a join here gets slower with every other line that they have.
+    db_rules.on_insert(
+      "report_keeps_to_lines_per_amount",
+      "report",
+      """
+        not exists (
+          select 1 from (select distinct amount from line where report_id = new.id) as filed
+          where 5000 < (
+            select count(*) from line
+            where line.employee_id = new.employee_id and line.amount = filed.amount
+              and line.status is not null))
+        """,
+    ),
   ]
 }

@@ -192,6 +192,29 @@ test "a decision names someone other than the traveler" {
   })
 }
 
+// Files a report with so many copies of line 1.
+fn copies(report: Int, count: Int) -> List<sql.Statement> {
+  [
+    "insert into report (id, employee_id, trip_id) select {report}, employee_id, id from trip",
+    """
+      insert into line (employee_id, trip_id, report_id, category, day, first_day, last_day,
+        merchant, amount, paid_with, bill, status)
+      select employee_id, trip_id, {report}, category, day, first_day, last_day, merchant, amount,
+        paid_with, bill, status from line, generate_series(1, {count}::int) where id = 1
+      """,
+  ]
+}
+
+test "no report takes an employee past 5,000 lines of one amount" {
+  with_office(office => {
+    file_report(office)
+    expect attempt(copies(2, 4_998)) == "saved"
+    expect attempt(copies(3, 2)).contains("report_keeps_to_lines_per_amount")
+    expect attempt(copies(3, 1)) == "saved"
+    expect attempt(copies(4, 1)).contains("report_keeps_to_lines_per_amount")
+  })
+}
+
 test "a charge can't be changed or deleted" {
   with_office(office => {
     _ = office.upload([office.charge("a", 1, "YELLOW CAB", "30")])

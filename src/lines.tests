@@ -1,6 +1,10 @@
 import keys
+import tasks
 import server/scenarios
-import ./scenes { Office, add_person, line, refusal, terms_json, with_office }
+import ./scenes {
+  Office, add_person, after_upgrade, meal_day, new_office, save, line, refusal, terms_json,
+  with_office,
+}
 
 with scenarios
 with Keys, keys.KeyChecks = scenes.test_keys()
@@ -34,4 +38,75 @@ test "an employee has at most 5,000 lines of one amount" {
     expect office.ann.post("/reports/{reports[0]}/withdraw").status() == 200
     expect office.ann.file(trip, [ticket()]).status() == 201
   })
+}
+
+test "of two reports that are sent at once, only one gets the last lines of one amount" {
+  set_time_limit(120s)
+  with_office(office => {
+    for count in [1_000, 1_000, 1_000, 1_000, 997] { _ = file_tickets(office, count) }
+    trips = [new_trip(office), new_trip(office)]
+    replies = tasks.map_index(2, at => office.ann.file(trips[at], [ticket(), ticket("3.5")]))
+    expect replies.map(reply => reply.status()).sorted() == [201, 409]
+    expect office.ann.file(trips[0], [ticket()]).status() == 201
+    expect refusal(office.ann.file(trips[1], [ticket()])) == "409 over_quota"
+  })
+}
+
+test "settled lines of one amount count, and rejected ones don't" {
+  set_time_limit(120s)
+  with_office(office => {
+    reports = List.filled_by(5, _ => file_tickets(office, 1_000))
+    settled = office.ann.get("/reports/{reports[0]}").int_at("trip_id")
+    expect office.fay.settle(settled, "3500").status() == 201
+    trip = new_trip(office)
+    on_card = line("other", 20, "Kiosk", "3.50", "company_card")
+    expect refusal(office.ann.file(trip, [on_card])) == "409 over_quota"
+
+    expect office.fay.post("/reports/{reports[1]}/reject").status() == 200
+    expect office.ann.file(trip, List.filled(1_000, on_card)).status() == 201
+  })
+}
+
+const migrations_before_the_limit = 37
+
+// Gives account 2 six trips, each with a report of 1,000 tickets.
+fn add_6000_tickets() {
+  save([
+    "insert into account (name, role) values ('ann', 'employee')",
+    """
+      insert into trip (employee_id, purpose, status, decided_by, first_day, last_day,
+        nightly_room_limit, daily_meal_allowance, airfare_limit, ground_limit, lodging_limit,
+        fees_limit, other_limit)
+      select 2, 'A fair', 'approved', 1, '2027-03-01', '2027-03-04', 150, 60, 0, 5000, 700, 0, 0
+      from generate_series(1, 6)
+      """,
+    "insert into report (employee_id, trip_id) select employee_id, id from trip order by id",
+    """
+      insert into line (employee_id, trip_id, report_id, category, day, first_day, last_day,
+        merchant, amount, paid_with, bill, status)
+      select employee_id, trip_id, id, 'ground', '2027-03-01', '2027-03-01', '2027-03-01', 'BVG',
+        3.50, 'own_money', '[]', 'out_of_pocket'
+      from report, generate_series(1, 1000)
+      """,
+  ])
+}
+
+test "someone who already has too many lines of one amount keeps them, and can file others" {
+  set_time_limit(120s)
+  after_upgrade(
+    migrations_before_the_limit,
+    () => add_6000_tickets(),
+    () => {
+      office = Office { ..new_office(), ann: scenes.signed_in("ann", 2) }
+      trip = office.ann.request_trip().int_at("id")
+      _ = office.fay.post("/trips/{trip}/approve", `{}`)
+      expect refusal(office.ann.file(trip, [ticket()])) == "409 over_quota"
+      expect office.ann.file(trip, [ticket("4.00")]).status() == 201
+      expect office.ann.file_meals(trip, [meal_day(1)]).status() == 201
+
+      expect office.fay.post("/reports/6/approve").status() == 200
+      expect office.fay.settle(6, "3500").status() == 201
+      expect office.upload([office.charge("a", 20, "BVG", "3.50")]).int_at("added") == 1
+    },
+  )
 }

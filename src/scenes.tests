@@ -47,7 +47,10 @@ pub data Person { id: Int, client: TestClient }
 
 pub fn add_person(name: Str, role: Str = "employee", manager_id: Int? = none) -> Person {
   body = json.object().put("name", name).put("role", role).put("manager_id", manager_id).finish()
-  id = admin().post("/accounts", body).int_at("id")
+  signed_in(name, admin().post("/accounts", body).int_at("id"))
+}
+
+pub fn signed_in(name: Str, id: Int) -> Person {
   Person { id, client: with_token(name, admin().post("/accounts/{id}/token", "").text_at("token")) }
 }
 
