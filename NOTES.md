@@ -4,7 +4,6 @@
 - **Should finance confirm a traveler's choice of a charge under another name?** An earlier charge holds a line only while it's on no other line, and a traveler may choose it for any line of its amount within three days, whatever the merchant. That releases the held line. Today only the approval of that other line stands in the way, and a manager can't see the charge.
 - **May new terms take a trip's budget below its advances?** Today they may, and the settlement collects the excess. The budget is only checked when an advance is recorded.
 - **Should an admin be able to make anyone's token?** Rules 7 and 8 go by accounts, so an admin who signs in as someone in finance can decide on their own expenses. A token that an admin has made for someone else also outlasts that admin's demotion.
-- **Should there be a limit on one employee's lines of one amount?** They're all paired together, over all trips. With 35 approved trips of 1,000 such lines, a card file with that amount took 24 s of its 30, and the next such report got 500.
 
 ## Rules that must always hold
 1. An expense paid by company card is never also reimbursed.
@@ -16,6 +15,7 @@
 7. Nobody approves or pays their own expenses, or sees a colleague's unless they're the manager or in finance.
 8. Nobody gets a held line reimbursed by a ruling on their own expenses.
 9. A cash expense that no charge puts in doubt is reimbursed with no extra step.
+10. No report takes an employee past 5,000 lines of one amount, even when two are sent at once.
 
 ## Other rules
 Trips and reports
@@ -71,5 +71,7 @@ Accounts
 Sizes
 - An amount is at most 1,000,000,000.00, and a year is from 1900 to 9999.
 - An employee can have 100 trips waiting for approval. A trip can have 100 reports and 1,000 lines, counting those that were rejected or withdrawn.
+- An employee's 5,000 lines of one amount are counted over all trips, with settled ones and without those that were rejected or withdrawn. A report that would pass that gets 409 `over_quota`, and none of it is saved.
+- Someone who's already past that limit keeps those lines, and can file other amounts and meal days. It never refuses a card file.
 - A report is at most 1 MiB, with 366 meal days and 500 items on a bill. A card file is at most 4 MiB, with 10,000 charges.
 - Other writes may have to wait while a large card file is saved: a few seconds for the largest, and at most 15.

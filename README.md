@@ -115,6 +115,7 @@ The proofs stop at SQL. They don't show that a statement loads the right rows or
 - A person has one meal claim a day, on a day of its trip.
 - A charge is on at most one line, which has its amount and cardholder. Only its note can change, and it's never deleted.
 - A report's lines and meal days stay as they were filed, apart from a line's pairing, and none is added once it's decided. They're void exactly when it's rejected or withdrawn. A settled report never changes.
+- A new report leaves its employee with at most 5,000 lines of each of its amounts, not counting void ones.
 - A trip becomes settled only along with a settlement payment, and has no open items while it is. A new report, an advance, new terms or a change in a line's status has to reopen it. Payments never change.
 - A decision on a trip or a report, a payment, a note and a ruling each name who made them, and that's never the traveler, unless they withdraw a report.
 

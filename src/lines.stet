@@ -15,6 +15,9 @@ import ./trips { Trip }
 
 const max_lines_per_trip = 1_000
 
+// An employee's lines of one amount are all paired together, whichever trips they're on.
+const max_lines_per_amount = 5_000
+
 // Cash from an advance counts as the employee's own, since they owe the whole advance back.
 pub type PaidWith = company_card | own_money
 pub PaidWith is Json
@@ -64,12 +67,30 @@ data NewRow is Row {
   bill: json.AsText<List<hotel.Item>>,
 }
 
-pub fn add(user: User, edit tx: Tx, trip: Trip, report_id: Id<Reports>, new: [NewLine]) {
+fn must_be_within_quota(user: User, edit tx: Tx, trip: Trip, new: [NewLine]) {
   lines = access.lines(user)
   filed = row.required(tx.one<Int>("select count(*) from {lines} where trip_id = {trip.id}"))
   if filed + new.size > max_lines_per_trip {
     fail error.conflict("the trip has too many lines", code: "over_quota")
   }
+
+  amounts = new.map(line => line.amount)
+  too_common = tx.one<Price>("""
+    select amount from (
+      select amount from {lines}
+      where employee_id = {trip.employee_id} and amount = any({amounts}::numeric[])
+        and status is not null
+      union all select unnest({amounts}::numeric[])) as with_new
+    group by amount having count(*) > {max_lines_per_amount} limit 1
+    """)
+
+  if too_common is not none {
+    fail error.conflict("you would have too many lines of one amount", code: "over_quota")
+  }
+}
+
+pub fn add(user: User, edit tx: Tx, trip: Trip, report_id: Id<Reports>, new: [NewLine]) {
+  must_be_within_quota(user, edit tx, trip, new)
 
   rows = new.map(line => NewRow {
     employee_id: trip.employee_id,

@@ -16,6 +16,8 @@
 // - A filed line or meal day is changed, or outlives its report. Rules in database.stet refuse
 //   that.
 // - A tie between charges is broken automatically. See the claims on `matching.pair`.
+// - One employee has so many lines of one amount that pairing them stalls a card file. `lines.add`
+//   refuses the report before it's paired, and a rule in database.stet does at the commit.
 // - A charge explains two lines. A unique key refuses that. Nor can one be changed or deleted.
 // - A traveler takes a charge that can't be for their line. See the claims on
 //   `matching.candidates`.
