@@ -54,6 +54,10 @@ def new_trip():
     """Returns a new employee's id and token, and the path of their approved trip."""
     who = call(ADMIN, "POST", "/accounts", {"name": "ann", "role": "employee"}, 201)["id"]
     token = call(ADMIN, "POST", f"/accounts/{who}/token", status=201)["token"]
+    return who, token, another_trip(token)
+
+
+def another_trip(token):
     terms = {
         "first_day": "1900-01-01",
         "last_day": "9999-12-31",
@@ -63,7 +67,16 @@ def new_trip():
     }
     trip = call(token, "POST", "/trips", {"purpose": "x" * 500, "terms": terms}, 201)["id"]
     call(ADMIN, "POST", f"/trips/{trip}/approve", {})
-    return who, token, f"/trips/{trip}"
+    return f"/trips/{trip}"
+
+
+def file_5000(token, trip, lines):
+    """Files 1,000 lines on this trip and on each of four more. Returns the first report."""
+    trips = [trip] + [another_trip(token) for _ in range(4)]
+    return [
+        call(token, "POST", f"{each}/reports", {"lines": lines[n * 1000:][:1000]}, 201)
+        for n, each in enumerate(trips)
+    ][0]
 
 
 def while_others_file(scene):
@@ -91,14 +104,13 @@ def every_charge_is_near_every_line():
     who, token, trip = new_trip()
     names = long_names(10_001)
     ride = {"category": "ground", "day": "2027-03-01", "amount": 30, "paid_with": "own_money"}
-    lines = [{**ride, "merchant": name} for name in names[:1000]]
-    report = call(token, "POST", f"{trip}/reports", {"lines": lines}, 201)
+    report = file_5000(token, trip, [{**ride, "merchant": name} for name in names[:5000]])
 
     call(ADMIN, "POST", "/charges", card_file(who, "a", names), 413)
     assert call(ADMIN, "POST", "/charges", card_file(who, "a", names[:-1]))["added"] == 10_000
     assert call(ADMIN, "POST", "/charges", card_file(who, "a", names[:-1]))["added"] == 0
     assert all(line["payer"] == "card" for line in call(token, "GET", f"{trip}/settlement")["lines"])
-    assert call(token, "GET", "/charges/unexplained")["items"][0]["reference"] == "a1000"
+    assert call(token, "GET", "/charges/unexplained")["items"][0]["reference"] == "a5000"
 
     line = f"/lines/{report['lines'][0]['id']}"
     charge = call(token, "GET", f"{line}/candidates")["items"][1]["id"]
@@ -110,10 +122,10 @@ def every_charge_is_near_every_line():
 def every_charge_is_ahead_of_every_line():
     """Only the last charge is like any line, so each line is compared with every charge."""
     who, token, trip = new_trip()
-    names = long_names(11_000)
+    names = long_names(15_000)
     ride = {"category": "ground", "day": "2027-03-01", "amount": 30, "paid_with": "own_money"}
-    lines = [{**ride, "merchant": name} for name in [names[9_999]] + names[9_999:10_998]]
-    report = call(token, "POST", f"{trip}/reports", {"lines": lines}, 201)
+    lines = [{**ride, "merchant": name} for name in [names[9_999]] + names[9_999:14_998]]
+    report = file_5000(token, trip, lines)
     first, twin = (line["id"] for line in report["lines"][:2])
 
     def held():
@@ -128,6 +140,19 @@ def every_charge_is_ahead_of_every_line():
     assert held() == []
     call(token, "DELETE", f"/lines/{first}/choice")
     assert held() == [first]
+
+
+def every_charge_ties_for_every_line():
+    who, token, trip = new_trip()
+    ticket = {"category": "ground", "day": "2027-03-01", "merchant": "BVG", "amount": 3.5}
+    lines = [{**ticket, "paid_with": "own_money"}] * 5000
+    file_5000(token, trip, lines)
+    refused = call(token, "POST", f"{another_trip(token)}/reports", {"lines": lines[:1]}, 409)
+    assert refused["code"] == "over_quota"
+
+    rows = "".join(f"e{n},{who},2027-03-01,BVG,3.50\n" for n in range(10_000))
+    assert call(ADMIN, "POST", "/charges", card_file(who, "e", []) + rows)["added"] == 10_000
+    assert len(call(token, "GET", f"{trip}/settlement")["open_items"]["lines_needing_choice"]) == 1000
 
 
 def every_amount_is_different():
@@ -183,6 +208,7 @@ server = start()
 try:
     run(every_charge_is_near_every_line)
     run(every_charge_is_ahead_of_every_line)
+    run(every_charge_ties_for_every_line)
     run(every_amount_is_different)
     every_charge_has_a_line()
     token, trip = run(longest_bills_and_largest_amounts)
