@@ -1,4 +1,5 @@
 // Compares the merchant that an employee wrote with the one on a card statement.
+import fnv
 import unicode
 
 // These say nothing about which merchant it is: legal forms, payment processors' prefixes, and the
@@ -12,8 +13,21 @@ const filler: List<Text> = [
 // A statement often cuts a name short, but a start that's shorter than this could be anyone's.
 const min_prefix_size = 5
 
+// Words with different marks are different words.
+type Mark = Int where 0 <= it < 512
+fn mark_of(word: Str) -> Mark { fnv.hash_32(word.bytes) % 512 }
+
 // A name without its case, accents, punctuation, store numbers or filler.
-pub type Name { brand: Text?, words: Set<Text>, joined: Text }
+pub type Name {
+  brand: Text?,
+  words: Set<Text>,
+  joined: Text,
+
+  // Pairing can compare 50 million names. These tell most of them apart without reading their text.
+  head: u64?,  // the first 8 bytes of `joined`, if it has as many
+  brand_mark: Mark,
+  marks: [u64; 8],  // a bit for each word's mark
+}
 
 pub fn Name.new(written: Str) -> Name {
   var plain = ""
@@ -29,24 +43,44 @@ pub fn Name.new(written: Str) -> Name {
 
   telling = all_words.filter(word => not filler.has(word) and not word.bytes.all(b => b.is_digit()))
   words = if telling.is_empty() { all_words } else { telling }
+  var marks = [u64(0); 8]
+  for word in words { marks[mark_of(word) / 64] |= u64(1) << (mark_of(word) % 64) }
+  joined = if words.is_empty() { plain } else { words.join("") }
   Name {
-    joined: if words.is_empty() { plain } else { words.join("") },
+    head: joined.bytes.be64(0),
+    joined,
     brand: words.first().map(word => copy word),
     words: Set.of(words),
+    brand_mark: mark_of(words.first() else ""),
+    marks,
   }
 }
 
 pub type Likeness = different | similar | same
 
+fn Name.may_have_brand_of(self, other: Name) -> Bool {
+  ((@marks[other.brand_mark / 64] >> (other.brand_mark % 64)) & 1) == 1
+}
+
+// If two names begin differently, neither starts with the other.
+fn are_plainly_different(a: Name, b: Name) -> Bool {
+  a.head is some(x)
+    and b.head is some(y)
+    and x != y
+    and not a.may_have_brand_of(b)
+    and not b.may_have_brand_of(a)
+}
+
 // The first word is usually the brand, as in "Uber" and "UBER TRIP HELP.UBER.COM".
 fn Name.is_mentioned_in(self, other: Name) -> Bool {
   if @joined.size >= min_prefix_size and other.joined.starts_with(@joined) { return true }
-  @brand is some(brand) and other.words.has(brand)
+  other.may_have_brand_of(self) and @brand is some(brand) and other.words.has(brand)
 }
 
 pub fn likeness(a: Name, b: Name) -> Likeness {
   claim if identical(a, b) { result is :same }
 
+  if are_plainly_different(a, b) { return :different }
   if a.joined == b.joined { return :same }
   if a.is_mentioned_in(b) or b.is_mentioned_in(a) { :similar } else { :different }
 }

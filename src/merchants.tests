@@ -29,3 +29,23 @@ test "a name is the same as itself, and the order doesn't matter" (a: Text, b: T
   expect compare(a, a) == :same
   expect compare(a, b) == compare(b, a)
 }
+
+fn plainly_mentions(a: Name, b: Name) -> Bool {
+  (b.joined.size >= 5 and a.joined.starts_with(b.joined))
+    or (b.brand is some(brand) and a.words.has(brand))
+}
+
+// These often join up into the same text, or into each other's starts.
+const some_words: List<Text> = [
+  "luft", "hansa", "lufthan", "lufthans", "a", "berlin", "東京", "hotel",
+]
+
+test "heads and marks change no answer" (first: [u8], second: [u8]) {
+  [a, b] = [first, second].map(drawn => {
+    Name(drawn.first_items(3).map(each => copy some_words[each % 8]).join(" "))
+  }) else panic("there are two")
+
+  is_similar = plainly_mentions(a, b) or plainly_mentions(b, a)
+  expect likeness(a, b)
+    == if a.joined == b.joined { :same } else if is_similar { :similar } else { :different }
+}

@@ -2,7 +2,8 @@
 """Sends the built server the largest inputs that its limits allow, and restarts it.
 
 The card file that pairs the most lines is sent while someone else files reports. With --busy, as in
-slow/busy.sh, so is everything else.
+slow/busy.sh, so is everything else. With --full, as in slow/full.sh, the lines that all have
+different names fill five trips and not one, which is the limit for one amount.
 """
 import json
 import os
@@ -15,6 +16,7 @@ from concurrent.futures import ThreadPoolExecutor
 
 ADMIN = "the-admin-token-for-this-script"
 MOST = 1_000_000_000
+NAMED_LINES = 5000 if "--full" in sys.argv else 1000
 
 
 def call(token, method, path, body=None, status=200):
@@ -70,9 +72,9 @@ def another_trip(token):
     return f"/trips/{trip}"
 
 
-def file_5000(token, trip, lines):
-    """Files 1,000 lines on this trip and on each of four more. Returns the first report."""
-    trips = [trip] + [another_trip(token) for _ in range(4)]
+def file_over_trips(token, trip, lines):
+    """Files 1,000 lines on this trip, and the rest on new ones. Returns the first report."""
+    trips = [trip] + [another_trip(token) for _ in range(len(lines) // 1000 - 1)]
     return [
         call(token, "POST", f"{each}/reports", {"lines": lines[n * 1000:][:1000]}, 201)
         for n, each in enumerate(trips)
@@ -104,13 +106,13 @@ def every_charge_is_near_every_line():
     who, token, trip = new_trip()
     names = long_names(10_001)
     ride = {"category": "ground", "day": "2027-03-01", "amount": 30, "paid_with": "own_money"}
-    report = file_5000(token, trip, [{**ride, "merchant": name} for name in names[:5000]])
+    report = file_over_trips(token, trip, [{**ride, "merchant": name} for name in names[:NAMED_LINES]])
 
     call(ADMIN, "POST", "/charges", card_file(who, "a", names), 413)
     assert call(ADMIN, "POST", "/charges", card_file(who, "a", names[:-1]))["added"] == 10_000
     assert call(ADMIN, "POST", "/charges", card_file(who, "a", names[:-1]))["added"] == 0
     assert all(line["payer"] == "card" for line in call(token, "GET", f"{trip}/settlement")["lines"])
-    assert call(token, "GET", "/charges/unexplained")["items"][0]["reference"] == "a5000"
+    assert call(token, "GET", "/charges/unexplained")["items"][0]["reference"] == f"a{NAMED_LINES}"
 
     line = f"/lines/{report['lines'][0]['id']}"
     charge = call(token, "GET", f"{line}/candidates")["items"][1]["id"]
@@ -122,10 +124,10 @@ def every_charge_is_near_every_line():
 def every_charge_is_ahead_of_every_line():
     """Only the last charge is like any line, so each line is compared with every charge."""
     who, token, trip = new_trip()
-    names = long_names(15_000)
+    names = long_names(10_000 + NAMED_LINES)
     ride = {"category": "ground", "day": "2027-03-01", "amount": 30, "paid_with": "own_money"}
-    lines = [{**ride, "merchant": name} for name in [names[9_999]] + names[9_999:14_998]]
-    report = file_5000(token, trip, lines)
+    lines = [{**ride, "merchant": name} for name in [names[9_999]] + names[9_999:-2]]
+    report = file_over_trips(token, trip, lines)
     first, twin = (line["id"] for line in report["lines"][:2])
 
     def held():
@@ -146,7 +148,7 @@ def every_charge_ties_for_every_line():
     who, token, trip = new_trip()
     ticket = {"category": "ground", "day": "2027-03-01", "merchant": "BVG", "amount": 3.5}
     lines = [{**ticket, "paid_with": "own_money"}] * 5000
-    file_5000(token, trip, lines)
+    file_over_trips(token, trip, lines)
     refused = call(token, "POST", f"{another_trip(token)}/reports", {"lines": lines[:1]}, 409)
     assert refused["code"] == "over_quota"
 
