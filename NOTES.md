@@ -1,9 +1,7 @@
 # Notes
 
 ## Open questions
-- **Should finance confirm a traveler's choice of a charge under another name?** An earlier charge holds a line only while it's on no other line, and a traveler may choose it for any line of its amount within three days, whatever the merchant. That releases the held line. Today only the approval of that other line stands in the way, and a manager can't see the charge.
-- **May new terms take a trip's budget below its advances?** Today they may, and the settlement collects the excess. The budget is only checked when an advance is recorded.
-- **Should an admin be able to make anyone's token?** Rules 7 and 8 go by accounts, so an admin who signs in as someone in finance can decide on their own expenses. A token that an admin has made for someone else also outlasts that admin's demotion.
+- **Should anything limit an employee's lines over all amounts, or their charges of one amount?** A card file saves each line whose status it changes. With 5,000 lines of each of seven amounts, a file of seven charges took 12 s. Charges of one amount also pile up from file to file, and each is compared with every line of that amount.
 
 ## Rules that must always hold
 1. An expense paid by company card is never also reimbursed.
@@ -74,4 +72,4 @@ Sizes
 - An employee's 5,000 lines of one amount are counted over all trips, with settled ones and without those that were rejected or withdrawn. A report that would pass that gets 409 `over_quota`, and none of it is saved.
 - Someone who's already past that limit keeps those lines, and can file other amounts and meal days. It never refuses a card file.
 - A report is at most 1 MiB, with 366 meal days and 500 items on a bill. A card file is at most 4 MiB, with 10,000 charges.
-- Other writes may have to wait while a large card file is saved: a few seconds for the largest, and at most 15.
+- Other writes may have to wait while a large card file is saved: several seconds for the largest, and at most 15.

@@ -85,6 +85,13 @@ A card payment that's claimed as `own_money` is caught only once its charge is u
 
 Anything else is reimbursed. A held line waits until someone chooses a charge for it, or finance rules out each charge that holds it. If another line releases it by taking the charge, it isn't paid until that line's report is approved, even on another trip.
 
+## Limits
+- **A made-up line can release a held one.** Finance doesn't confirm a traveler's choice of a charge under another name. So a made-up line can take a charge and release the line that it held, and its approver is the only check on that. While its report is undecided, it can also keep a settled trip from reopening.
+- **The amount of room tax isn't judged,** since the service can't know the right rate. The approver and the lodging limit are the only checks on it.
+- **New terms may take a budget below its advances,** as when a trip is cut short. The settlement collects the excess.
+- **An admin is trusted, and may make anyone's token,** and so act as them. When an admin is demoted, the tokens that they made have to be replaced by hand.
+- **An employee can have 5,000 lines of one amount,** over all trips. A report that would pass that gets 409 `over_quota`. NOTES.md has the other sizes.
+
 ## What's proved, and what isn't
 
 ### Proved
@@ -98,7 +105,7 @@ Matching
 
 Money
 - A hotel bill's allowed part is exact to the cent: each of the trip's nights up to what earlier bills have left of its limit, the same share of the tax, and parking and internet on the trip's days. On a bill with no room, it's the tax on the trip's days too.
-- A bill is allowed in full if it has only rooms, tax, parking and internet, all within the trip and its nightly limit.
+- A bill is allowed in full if it has only rooms, tax, parking and internet, all within the trip and its nightly limit. The lodging limit still applies after that.
 - A day's allowance is the full one less the provided meals' shares, to the nearest cent.
 - In each category the company bears the allowed total or that category's limit, whichever is less, and card payments use it first. The rest is the employee's, or on hold. A settlement reimburses no more than its `out_of_pocket` lines add up to.
 - The balance is what's reimbursed plus the meal allowances, less the employee's share of card payments and what's already been paid.
@@ -127,4 +134,4 @@ These rules add about 2 ms to a small write.
 - That finance's choice is kept when its line is voided, and that a trip waits for another trip's report that releases one of its lines.
 - Loading the right rows, saving the pairs, the lists of open items and of unexplained charges, and so that a settled trip's balance is 0. One test takes random steps on trips, reports, charges and choices, and compares the service with a separate model after each.
 - Who may see or do what. One test tries each route as a stranger, and two compare what outsiders are told with and without a colleague's claim or charge. Ids come from shared counters, so they do show how many trips, reports and charges there are. A manager can also tell from a line's status that some charge fits it.
-- Requests that race, and that no request gets a 500. test/largest.py sends the largest inputs to the built server, and slow/busy.sh does that while someone else keeps filing reports.
+- Requests that race, and that no request gets a 500. test/largest.py sends the largest inputs to the built server, and slow/busy.sh does that while someone else keeps filing reports. slow/full.sh sends its card files against 5,000 lines with different names, and not 1,000.
