@@ -2,6 +2,7 @@
 
 ## Open questions
 - **Should anything limit an employee's lines over all amounts, or their charges of one amount?** A card file saves each line whose status it changes. With 5,000 lines of each of seven amounts, a file of seven charges took 12 s. Charges of one amount also pile up from file to file, and each is compared with every line of that amount.
+- **Is it enough that a large report can be sent again?** While others keep filing, a large write is only saved once they wait for it, and they wait for at most a fifth of the time. So just after several large writes, a large report can get 503, with nothing saved. slow/busy.sh fails on that.
 
 ## Rules that must always hold
 1. An expense paid by company card is never also reimbursed.
