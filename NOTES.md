@@ -1,20 +1,20 @@
 # Notes
 
 ## Open questions
-- **Should anything limit an employee's lines over all amounts, or their charges of one amount?** A card file saves each line whose status it changes. With 5,000 lines of each of seven amounts, a file of seven charges took 12 s. Charges of one amount also pile up from file to file, and each is compared with every line of that amount.
-- **Is it enough that a large report can be sent again?** While others keep filing, a large write is only saved once they wait for it, and they wait for at most a fifth of the time. So just after several large writes, a large report can get 503, with nothing saved. slow/busy.sh fails on that.
+- **Should a listed charge hold a like cash line of the charge's own amount, whatever the charge's name and date?** Say that finance lists XQZ PAYMENTS, 34.50, for a Yellow Cab line of 30.00, and the same ride is also claimed as 34.50 in cash. The ticket only spells out the cash line of 30.00. Both are held, for the sake of rule 1, and finance can rule the charge out.
 
 ## Rules that must always hold
 1. An expense paid by company card is never also reimbursed.
 2. A person gets at most one meal allowance per day, even when trips overlap.
 3. When two card charges fit a line equally well, a person must choose.
-4. A card charge explains at most one line, and none drops off the unexplained list without a reason.
-5. Every cent that's claimed is either the company's or the employee's, and the company's part never passes what was approved.
+4. A card charge counts at most once, on one line or as one trip's private spending, even when requests race. None drops off the unexplained list without a reason.
+5. Every cent that a line costs is either the company's or the employee's, and the company's part never passes what was approved.
 6. Nobody is paid twice: a settled trip leaves nothing owed either way.
 7. Nobody approves or pays their own expenses, or sees a colleague's unless they're the manager or in finance.
 8. Nobody gets a held line reimbursed by a ruling on their own expenses.
 9. A cash expense that no charge puts in doubt is reimbursed with no extra step.
 10. No report takes an employee past 5,000 lines of one amount, even when two are sent at once.
+11. On a settled trip, the charges on its lines and its private list, plus all payments to the traveler, less those collected, equal the company's share plus the meal allowances.
 
 ## Other rules
 Trips and reports
@@ -29,7 +29,7 @@ Trips and reports
 
 Hotels and meals
 - A bill has to add up to its line. A discount is taken off the item that it's for.
-- A room is allowed up to the nightly limit, for each night from the trip's first day to the eve of its last. A trip's bills share that limit, in the order they were filed.
+- A room is allowed up to the nightly limit, for each night from the trip's first day to the eve of its last. A trip's bills share that limit, in the order they were filed. One that costs 0.00 uses none of it, and any other uses it as billed, even if part was refunded.
 - On a bill with any room, room tax is allowed in the same proportion as that bill's rooms, rounded half up, whatever its date.
 - On a bill with no room, room tax is allowed in full on the trip's days, first and last included, as parking and internet are on any bill. It counts towards the lodging limit, and not the nightly one.
 - A meal that's on a receipt or a hotel bill is personal, since the allowance pays for meals. If the card paid for it, it comes off the balance.
@@ -46,21 +46,33 @@ Matching
 - A cash line with no pair also needs a choice while a like merchant's charge of its amount is on no line, and is dated up to 365 days before it. For a hotel, that's before the earliest day of the line and its bill. A note on the charge makes no difference.
 - It also does while another line of its employee, on any trip, has its amount and a like merchant, is at most three days from it, and is paired with a charge. That charge's own date and merchant don't matter.
 - It also does if finance had chosen a charge for such a line when that line's report was rejected or withdrawn, whichever line the charge is on now.
-- Only finance can rule a charge out for a line, and then that charge no longer holds that line.
+- Only finance can rule a charge out for a line, and then that charge no longer holds that line. One of another amount has to be among the line's candidates, or already ruled out for it.
 - A line's candidates are the charges of its amount within three days, and any others that hold it, leaving out those that are ruled out. Those others are never paired with it automatically. A traveler who has chosen one of them can still change to another, but a line with any other pair has only the near ones.
-- A stored line keeps its status until a line or a charge of its employee and amount next changes, even if the service's rules have changed since.
-- A traveler chooses among a line's candidates, and can't change finance's choice. Finance can choose a charge of any date. The amounts always have to be equal, so a bill that was paid by two charges is filed as two lines.
+- A stored line keeps its status until a line, a charge or a list of its employee and amount next changes, even if the service's rules have changed since.
+- A traveler chooses among a line's candidates, and can't change finance's choice. Finance can choose a charge of any date. A choice always needs equal amounts, even among the candidates.
 - A card file's columns can be in any order, and any others are ignored, even a currency.
 - A card file is saved whole or not at all, and a known reference with other details refuses it. A charge can't be deleted: finance explains a wrong one, and rules it out for any line that it fits.
-- A refund is a negative charge. It's never paired and changes no settlement, so it needs a note.
-- A charge is explained by finance's note, or by a line of a report that's not rejected or withdrawn. One with a note can still be paired.
+- A refund is a negative charge. It's never paired, and changes no settlement until finance lists it.
+- A charge is explained by finance's note, by a list, or by a line of a report that's not rejected or withdrawn. One with a note can still be paired.
+
+Lists of charges
+- Finance can list all of a line's charges, or a trip's private spending, but never on their own expenses. A list replaces the earlier one, and an empty one removes it. The same list again, in any order, changes nothing, so an empty one leaves a pair or a choice alone.
+- The line's report may be settled, but not rejected or withdrawn (409 `void_line`). The trip has to be approved, settled or reopened (409 `not_approved`).
+- A listed charge may have any amount, date, merchant or note, and may be a refund or ruled out for that line.
+- A refusal changes nothing. In order, a list gets 400 for a repeated id or more than 100, 404 for an unknown one, 409 `does_not_fit` for another cardholder's charge or a sum below zero or above the largest amount, and 409 `charge_taken` for a charge that's in another list or was chosen for another line. An automatic pair gives way.
+- A line with a list is `paired`, and none of it is reimbursed. It has no `charge_id` or `chosen_by`, and an earlier choice doesn't come back when the list is removed. Any other line's `charge_ids` is empty.
+- Choosing, undoing a choice or ruling out on a line with a list gets 409 `has_charges`. Rejecting or withdrawing its report frees the charges.
+- A line's cost is its list's sum, or else its amount. It's allowed what it would be without a list, or its cost if that's less, and the rest of its cost is personal. Category totals count costs, even in `claimed`.
+- A trip's private total comes off its balance, apart from `owed_for_card`, and uses no limit. A manager sees a list's ids and sum, but not its charges.
+- Other lines treat a listed charge as one that finance chose for another line. So they can't take it, and it holds a cash line of its amount that has a like merchant within three days.
+- A line's list also holds a cash line with a like merchant, at most three days from that line, even after a rejection or withdrawal. If the two lines have one amount, each positive charge in the list holds it. Otherwise only those of the cash line's amount do.
 
 Settling
 - Settling doesn't wait for the card statement. A late charge that pairs with a reimbursed line, or holds it, reopens the trip with that money owed back.
 - A settlement counts submitted reports too, as a forecast. It can't be settled while a report is undecided, or a line needs a choice or awaits its charge.
-- Nor can it be while one of its lines is only `out_of_pocket` thanks to other trips' undecided reports, as when a line of theirs has taken the charge that would hold it. Those with a line of its amount are then in `reports_to_approve`. They don't reopen a trip that's already settled, unless a line's status changes.
+- Nor can it be while one of its lines is only `out_of_pocket` thanks to other trips' undecided reports, as when a line of theirs has taken the charge that would hold it. Those with a line or a listed charge of its amount are then in `reports_to_approve`. They don't reopen a trip that's already settled, unless a line's status changes.
 - A trip can be settled before its last day, as when it's called off after an advance. Unexplained charges don't hold it up.
-- A new report, an advance, new terms or a change in a line's status reopens a settled trip. So does undoing a line's choice or ruling out its charge, even if it's then paired again. Settling it again pays only the difference.
+- A new report, an advance, new terms, a change to one of its lists or a change in a line's status reopens a settled trip. So does undoing a line's choice or ruling out its charge, even if it's then paired again. Settling it again pays only the difference.
 - A trip that an older build settled is reopened at the upgrade if it has allowed tax on a bill with no room, on a report that counts. That's so even if its lodging limit leaves nothing more to pay.
 
 Accounts
