@@ -136,6 +136,7 @@ pub fn to_settle(user: User, edit tx: Tx, trip: Trip) -> List<statement.Line> {
     id: line.id.value,
     category: line.category,
     amount: line.amount,
+    cost: line.amount,
     bill: line.bill.value,
     is_claimed_as_card: line.paid_with is :company_card,
     status,

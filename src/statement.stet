@@ -4,12 +4,13 @@ import json { Json }
 import ./hotel { Nights }
 import ./matching { Status }
 import ./meals { MealDay }
-import ./terms { Category, Money, Price, Terms }
+import ./terms { Amount, Category, Money, Price, Terms }
 
 pub data Line {
   id: Int,
   category: Category,
   amount: Price,
+  cost: Amount,  // what was really paid, with any tip and less any refund
   bill: List<hotel.Item>,
   is_claimed_as_card: Bool,
   status: Status,
@@ -32,18 +33,20 @@ pub data Split is Json {
   category: Category,
   payer: Payer,
   amount: Money,
+  cost: Money,
   allowed: Money,
   personal: Money,
-} where 0 <= allowed <= amount, personal == amount - allowed
+} where 0 <= allowed <= amount, allowed <= cost, personal == cost - allowed
 
 spec fn bill_of(line: Line) -> [hotel.Item] {
-  if line.category is :lodging { line.bill[..] } else { [] }
+  if line.category is :lodging and line.cost > 0 { line.bill[..] } else { [] }
 }
 
 // `earlier` has the items of the trip's earlier bills.
 spec fn allowed_cents(terms: Terms, earlier: [hotel.Item], line: Line) -> Int {
-  if line.category is :lodging { return hotel.allowed_cents(terms, earlier, line.bill) }
-  if line.category is :meals | :personal { 0 } else { line.amount.units }
+  if line.cost == 0 or line.category is :meals | :personal { return 0 }
+  if line.category is not :lodging { return min(line.amount.units, line.cost.units) }
+  min(hotel.allowed_cents(terms, earlier, line.bill), line.cost.units)
 }
 
 spec fn billed_by(lines: [Line]) -> [hotel.Item] { lines.flat_map(line => bill_of(line)) }
@@ -52,24 +55,28 @@ fn split(line: Line, edit nights: Nights) -> Split {
   claim result.line_id == line.id
     and result.category == line.category
     and result.amount == line.amount
+    and result.cost == line.cost
   claim (result.payer is :employee) == is_out_of_pocket(line)
   claim (result.payer is :undecided) == is_held(line)
   claim result.allowed.units == allowed_cents(nights.terms, old nights.billed, line)
   claim nights.terms == old nights.terms and nights.billed == old nights.billed + bill_of(line)
 
-  allowed: Money = match line.category {
+  as_claimed: Money = match line.category {
+    :lodging if line.cost == 0 => 0  // A stay that was refunded leaves its nights to another.
     :lodging => nights.allow_bill(line.bill)
     :meals | :personal => 0
     :airfare | :ground | :fees | :other => line.amount
   }
 
+  allowed = min(as_claimed, line.cost)
   Split {
     line_id: line.id,
     category: line.category,
     payer: payer(line.status, line.is_claimed_as_card),
     amount: line.amount,
+    cost: line.cost,
     allowed,
-    personal: line.amount - allowed,
+    personal: line.cost - allowed,
   }
 }
 
@@ -85,7 +92,7 @@ pub data CategoryTotal is Json {
 }
 
 spec fn paid_by(splits: [Split], category: Category, who: Payer) -> Money {
-  splits.sum(each => if each.category == category and each.payer == who { each.amount } else { 0 })
+  splits.sum(each => if each.category == category and each.payer == who { each.cost } else { 0 })
 }
 
 spec fn allowed_of(splits: [Split], category: Category, who: Payer) -> Money {
@@ -121,14 +128,14 @@ fn total_category(category: Category, limit: Money, splits: [Split]) -> Category
     if each.category != category { continue }
     match each.payer {
       :card => {
-        by_card += each.amount
+        by_card += each.cost
         card_allowed += each.allowed
       }
       :employee => {
-        by_employee += each.amount
+        by_employee += each.cost
         employee_allowed += each.allowed
       }
-      :undecided => on_hold += each.amount
+      :undecided => on_hold += each.cost
     }
   }
 
@@ -171,7 +178,7 @@ spec fn is_out_of_pocket(line: Line) -> Bool {
 spec fn is_held(line: Line) -> Bool { line.status is :needs_choice and not line.is_claimed_as_card }
 
 spec fn out_of_pocket(lines: [Line]) -> Money {
-  lines.sum(line => if is_out_of_pocket(line) { line.amount } else { 0 })
+  lines.sum(line => if is_out_of_pocket(line) { line.cost } else { 0 })
 }
 
 spec fn paid_by_employee(splits: [Split]) -> Money {
@@ -184,13 +191,16 @@ pub fn work_out(terms: Terms, lines: [Line], days: [MealDay], already_paid: Mone
   claim every at in 0..lines.size {
     result.lines[at].line_id == lines[at].id
       and result.lines[at].amount == lines[at].amount
+      and result.lines[at].cost == lines[at].cost
       and result.lines[at].category == lines[at].category
-      and (lines[at].category is :lodging | :meals | :personal or result.lines[at].personal == 0)
+      and (lines[at].category is :lodging | :meals | :personal
+        or result.lines[at].personal == max(lines[at].cost - lines[at].amount, 0))
       and (result.lines[at].payer is :employee) == is_out_of_pocket(lines[at])
       and (result.lines[at].payer is :undecided) == is_held(lines[at])
   }
 
-  // A hotel bill gets what the lines before it have left of each night's limit.
+  // A hotel bill gets what the lines before it have left of each night's limit, and no line gets
+  // more than it cost.
   claim every at in 0..lines.size {
     result.lines[at].allowed.units == allowed_cents(terms, billed_by(lines[..at]), lines[at])
   }

@@ -6,7 +6,7 @@ fn line(
   status: Status,
   is_claimed_as_card: Bool = false,
 ) -> Line {
-  Line { id: 1, category, amount, bill: [], is_claimed_as_card, status }
+  Line { id: 1, category, amount, cost: amount, bill: [], is_claimed_as_card, status }
 }
 
 fn balance(lines: [Line]) -> Money { work_out(sample_terms(), lines, [], 0).balance }
@@ -49,6 +49,30 @@ test "a trip's hotel bills share each night's limit, in the order they were file
 
   statement = work_out(sample_terms(), List.filled(3, stay), [], 0)
   expect statement.lines.map(each => each.allowed) == [100, 50, 0]
+}
+
+test "a tip is personal, and a refund comes off the personal part first" {
+  ride = line(:ground, 30, :paired)
+  expect balance([Line { ..copy ride, cost: 34.50 }]) == -4.50
+  expect balance([Line { ..copy ride, cost: 28.70 }]) == 0
+
+  stay = Line {
+    ..line(:lodging, 200, :paired),
+    bill: [hotel.Item { day: march(10), kind: :room, amount: 200 }],
+  }
+
+  costs: List<Amount> = [210, 170, 150, 20, 0]
+  expect costs.map(cost => balance([Line { ..copy stay, cost }])) == [-60, -20, 0, 0, 0]
+}
+
+test "only a bill that costs nothing leaves its nights to the next" {
+  stay = Line {
+    ..line(:lodging, 100, :paired),
+    bill: [hotel.Item { day: march(10), kind: :room, amount: 100 }],
+  }
+
+  lines = [Line { ..copy stay, cost: 0 }, Line { ..copy stay, cost: 0.01 }, copy stay]
+  expect work_out(sample_terms(), lines, [], 0).lines.map(each => each.allowed) == [0, 0.01, 50]
 }
 
 test "an advance decides who owes whom" {
