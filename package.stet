@@ -9,6 +9,7 @@ limits src/main.stet
   only src/access may use server/tables
   only src/pairing may use src/access.all_lines, src/access.all_charges, src/access.all_rulings, src/access.all_trips
   only src/pairing may use src/access.lines_to_change, src/access.charges_to_add, src/access.rulings_to_add
+  only src/pairing may use src/access.all_listed_charges, src/access.listed_charges_to_change
   nobody may use db.unchecked
 
   // The library checks these callers before the transaction. Those of src/access are checked in it.

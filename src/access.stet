@@ -207,6 +207,18 @@ pub fn save_note(finance: Finance, edit tx: Tx, id: row_ids.Id<Charges>, note: S
   )
 }
 
+pub type ListedCharges {}
+
+ListedCharges is tables.Shared {
+  name = "listed_charge"
+  fixed = ["employee_id"]
+}
+
+// A manager needs these for a settlement.
+pub fn listed_charges(user: User) -> sql.Rows<ListedCharges> {
+  listed_charges_to_change(user).read_only()
+}
+
 pub type Payments {}
 Payments is tables.Shared { name = "payment" }
 
@@ -223,11 +235,16 @@ pub fn lines_to_change(user: User) -> sql.Writable<Lines, sql.Everyone> {
   seen_by(user, Lines.rows())
 }
 
+pub fn listed_charges_to_change(user: User) -> sql.Writable<ListedCharges, sql.Everyone> {
+  seen_by(user, ListedCharges.rows())
+}
+
 pub fn charges_to_add(_: Finance) -> sql.Writable<Charges, sql.Everyone> { Charges.rows() }
 pub fn rulings_to_add(_: Finance) -> sql.Writable<Rulings, sql.Everyone> { Rulings.rows() }
 
 // Pairing sees every row, whoever set it off.
 pub fn all_lines() -> sql.Writable<Lines, sql.Everyone> { Lines.rows() }
 pub fn all_charges() -> sql.Rows<Charges> { Charges.rows().read_only() }
+pub fn all_listed_charges() -> sql.Rows<ListedCharges> { ListedCharges.rows().read_only() }
 pub fn all_rulings() -> sql.Rows<Rulings> { Rulings.rows().read_only() }
 pub fn all_trips() -> sql.Writable<Trips, sql.Everyone> { Trips.rows() }

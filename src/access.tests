@@ -59,6 +59,7 @@ fn set_up_team(name: Str) -> Customer {
       "/accounts/*",
       "POST /charges",
       "/charges/:id/explain",
+      "/lines/:id/charges",
       "/lines/:id/rule-out",
       "/trips/:id/advances",
       "/trips/:id/settle",

@@ -133,6 +133,9 @@ fn list_unexplained(
   rows = filtered(user, filter).where("""
     note is null
     and not exists (select 1 from {access.lines(user)} where line.charge_id = charge.id)
+    and not exists (
+      select 1 from {access.listed_charges(user)}
+      where listed_charge.charge_id = charge.id and not listed_charge.is_void)
     """)
 
   tx.page<Charge>(rows, "id", paging.page())
@@ -141,7 +144,7 @@ fn list_unexplained(
 type Note = Text where it.char_count() <= 500 and not it.is_blank()
 data Explanation is Json { note: Note }
 
-// This is for a charge that no line will claim, such as a refund or a card's fee. It still takes
+// This is for a charge that no line will claim, such as a card's fee. It still takes
 // part in matching, so a note can't get an expense reimbursed that the card paid for.
 fn explain(finance: Finance, edit tx: Tx, id: Id<Charges>, explanation: Explanation) -> Charge {
   charge = error.found(tx.find<Charge>(access.charges(finance.user), id))

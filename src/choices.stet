@@ -1,4 +1,4 @@
-// What a person decides when matching can't: which charge paid for a line, or that one didn't.
+// What a person decides when matching can't: which charges paid for a line, or that one didn't.
 import error
 import json { Json }
 import sql { Row }
@@ -8,6 +8,7 @@ import server/owned
 import server/row_ids { Id }
 import server/verbs { Verbs }
 import ./access { Finance, Lines, User }
+import ./charge_lists { NewList }
 import ./charges { Charge }
 import ./lines { Line }
 import ./matching { Status }
@@ -21,6 +22,7 @@ pub fn add_routes(edit router: http.Router<access.Login>) {
     group.change("PUT /lines/:id/choice", choose)
     group.change("DELETE /lines/:id/choice", undo_choice)
     group.change("POST /lines/:id/rule-out", rule_out)
+    group.change("PUT /lines/:id/charges", set_list)
   })
 }
 
@@ -55,6 +57,12 @@ fn must_be_able_to_change(user: User, line: Choice) {
   }
 }
 
+fn must_have_no_list(line: Choice) {
+  if line.status == :paired and line.charge_id is none {
+    fail error.conflict("finance has listed this line's charges", code: "has_charges")
+  }
+}
+
 fn must_be_in_group(user: User, edit tx: Tx, line: Choice, charge_id: Int) {
   charge = error.found(tx.find<Charge>(access.charges(user), charge_id))
   if charge.employee_id != line.group.employee_id or charge.amount != line.group.amount {
@@ -68,8 +76,8 @@ fn save(user: User, edit tx: Tx, scope: Scope, before: Choice, after: Choice) {
   if after.status != before.status { trips.reopen(edit tx, access.trips(user), [before.trip_id]) }
 }
 
-fn show(user: User, edit tx: Tx, id: Id<Lines>) -> Line {
-  error.found(tx.find<Line>(access.lines(user), id))
+fn Choice.owner(self) -> charge_lists.Owner {
+  charge_lists.Owner { employee_id: @group.employee_id, trip_id: @trip_id, line_id: @id.value }
 }
 
 fn Choice.undone(self) -> Choice {
@@ -98,6 +106,7 @@ fn choose(user: User, edit tx: Tx, id: Id<Lines>, which: WhichCharge) -> Line {
 
   line = find(user, edit tx, id)
   charge_id = which.charge_id
+  must_have_no_list(line)
   must_be_able_to_change(user, line)
   must_be_in_group(user, edit tx, line, charge_id)
   if is_traveler(user, line)
@@ -105,26 +114,19 @@ fn choose(user: User, edit tx: Tx, id: Id<Lines>, which: WhichCharge) -> Line {
     fail error.conflict("the charge isn't one of the line's candidates", code: "does_not_fit")
   }
 
-  rival = tx.one<Int>("""
-    select id from {access.lines(user)}
-    where charge_id = {charge_id} and chosen_by is not null and id <> {id}
-    """)
-
-  if rival is some(other) {
-    fail error.conflict("the charge was chosen for line {other}", code: "charge_taken")
-  }
-
+  charge_lists.must_not_be_taken(user, edit tx, line.owner(), [charge_id])
   after = Choice { ..copy line, status: :paired, charge_id, chosen_by: user.id }
   pairing.change(edit tx, [line.group], (same, scope) => save(user, edit same, scope, line, after))
-  show(user, edit tx, id)
+  lines.show(user, edit tx, id)
 }
 
 fn undo_choice(user: User, edit tx: Tx, id: Id<Lines>) -> Line {
   line = find(user, edit tx, id)
+  must_have_no_list(line)
   must_be_able_to_change(user, line)
   after = if line.chosen_by is none { line } else { line.undone() }
   pairing.change(edit tx, [line.group], (same, scope) => save(user, edit same, scope, line, after))
-  show(user, edit tx, id)
+  lines.show(user, edit tx, id)
 }
 
 // This can get a line reimbursed, so it's never up to the traveler.
@@ -132,6 +134,7 @@ fn rule_out(finance: Finance, edit tx: Tx, id: Id<Lines>, which: WhichCharge) ->
   user = finance.user
   line = find(user, edit tx, id)
   user.must_not_be(line.group.employee_id)
+  must_have_no_list(line)
   must_be_in_group(user, edit tx, line, which.charge_id)
 
   after = if line.charge_id == some(which.charge_id) { line.undone() } else { line }
@@ -145,5 +148,22 @@ fn rule_out(finance: Finance, edit tx: Tx, id: Id<Lines>, which: WhichCharge) ->
     save(user, edit same, scope, line, after)
   })
 
-  show(user, edit tx, id)
+  lines.show(user, edit tx, id)
+}
+
+fn set_list(finance: Finance, edit tx: Tx, id: Id<Lines>, new: NewList) -> Line {
+  user = finance.user
+  line = find(user, edit tx, id)
+  user.must_not_be(line.group.employee_id)
+
+  if charge_lists.check_change(finance, edit tx, line.owner(), new) is some(change) {
+    var after = line.undone()
+    if not new.charge_ids.is_empty() { after.status = :paired }
+    pairing.change(edit tx, change.groups() + [line.group], (same, scope) => {
+      change.save(finance, edit same, scope)
+      save(user, edit same, scope, line, after)
+    })
+  }
+
+  lines.show(user, edit tx, id)
 }

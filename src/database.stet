@@ -351,5 +351,40 @@ pub Migrations is db.Schema {
               and line.status is not null))
         """,
     ),
+
+    // A line with a list is paired, and has no `charge_id`. A void line's list is kept, since it
+    // still holds other lines. An older build would give listed charges away, so it must not start.
+    db.step(
+      "create_listed_charge",
+      """
+        create table listed_charge (
+          id bigserial primary key,
+          employee_id bigint not null,
+          trip_id bigint not null,
+          line_id bigint not null,
+          charge_id bigint not null,
+          amount numeric(12, 2) not null,
+          listed_by bigint not null references account check (listed_by <> employee_id),
+          is_void boolean not null default false,
+          foreign key (employee_id, trip_id) references trip (employee_id, id),
+          foreign key (employee_id, line_id) references line (employee_id, id),
+          foreign key (employee_id, amount, charge_id) references charge (employee_id, amount, id));
+        create unique index one_list_for_a_charge on listed_charge (charge_id) where not is_void;
+        create index listed_charge_by_amount on listed_charge (employee_id, amount);
+        create index listed_charge_by_line on listed_charge (line_id);
+        create index listed_charge_by_trip on listed_charge (trip_id);
+        alter table line
+          drop constraint line_check,
+          add constraint line_check check (charge_id is null or status is not distinct from 'paired')
+        """,
+    ).block_rollback(),
+    db_rules.always(
+      "paired_line_has_a_charge_or_a_list",
+      "line",
+      """
+        (line.status is not distinct from 'paired' and line.charge_id is null) = exists (
+          select 1 from listed_charge where listed_charge.line_id = line.id and not is_void)
+        """,
+    ),
   ]
 }

@@ -6,6 +6,7 @@ import server/db { Tx }
 import server/row
 import server/row_ids { Id }
 import ./access { Lines, Reports, User }
+import ./charge_lists
 import ./hotel
 import ./matching
 import ./pairing { Group }
@@ -51,6 +52,20 @@ pub data Line is Json, Row {
   status: matching.Status?,  // none once its report is rejected or withdrawn
   charge_id: Int?,
   chosen_by: Int?,
+  charge_ids: List<Int>,  // finance's list, which takes the place of those two
+}
+
+fn load(user: User, edit tx: Tx, which: sql.Fragment<Line>) -> List<Line> {
+  tx.all<Line>("""
+    select *, array(
+      select charge_id from {access.listed_charges(user)}
+      where line_id = line.id and not is_void order by charge_id) as charge_ids
+    from {access.lines(user)} where {which} order by id
+    """)
+}
+
+pub fn show(user: User, edit tx: Tx, id: Id<Lines>) -> Line {
+  error.found(load(user, edit tx, "id = {id}").pop())
 }
 
 data NewRow is Row {
@@ -110,33 +125,47 @@ pub fn add(user: User, edit tx: Tx, trip: Trip, report_id: Id<Reports>, new: [Ne
   pairing.change(edit tx, groups, (same, scope) => { _ = same.insert_all(scope.lines(user), rows) })
 }
 
-// Takes a report's lines out of matching, and frees their charges. Finance's choices are
+// Takes a report's lines out of matching, and frees their charges. Finance's choices and lists are
 // remembered, so that they hold the same lines if those are filed again as cash.
 pub fn void(user: User, edit tx: Tx, report_id: Id<Reports>) {
-  groups = tx.all<Group>(
-    "select employee_id, amount from {access.lines(user)} where report_id = {report_id}"
-  )
+  filed = access.lines(user).where("report_id = {report_id}")
+  groups = tx.all<Group>("""
+    select employee_id, amount from {filed}
+    union select employee_id, amount from {access.listed_charges(user)}
+    where line_id in (select line.id from {filed})
+    """)
+
   pairing.change(edit tx, groups, (same, scope) => {
     same.execute("""
       update {scope.lines(user)} set status = null, charge_id = null, chosen_by = null,
         former_charge_id = case when chosen_by <> employee_id then charge_id end
       where report_id = {report_id}
       """)
+
+    same.execute("""
+      update {scope.listed_charges(user)} set is_void = true
+      where line_id in (select line.id from {filed})
+      """)
   })
 }
 
 pub fn of_report(user: User, edit tx: Tx, report_id: Id<Reports>) -> List<Line> {
-  tx.all<Line>("select * from {access.lines(user)} where report_id = {report_id} order by id")
+  load(user, edit tx, "report_id = {report_id}")
 }
 
 // Returns the lines of the trip's reports, but for those that were rejected or withdrawn.
 pub fn to_settle(user: User, edit tx: Tx, trip: Trip) -> List<statement.Line> {
-  filed = tx.all<Line>("select * from {access.lines(user)} where trip_id = {trip.id} order by id")
+  filed = load(user, edit tx, "trip_id = {trip.id}")
+  lists = charge_lists.of_trip(user, edit tx, trip.id.value).group_by(entry => entry.owner.line_id)
   filed.filter_map(line => line.status.map(status => statement.Line {
     id: line.id.value,
     category: line.category,
     amount: line.amount,
-    cost: line.amount,
+    cost: if lists.get(line.id.value) is some(list) {
+      charge_lists.total(list)
+    } else {
+      line.amount
+    },
     bill: line.bill.value,
     is_claimed_as_card: line.paid_with is :company_card,
     status,

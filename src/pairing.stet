@@ -1,16 +1,17 @@
-// Keeps the stored pairs of lines and charges up to date. The only way to write a line, a charge or
-// a ruling is through `change`, which pairs them again in the same transaction.
+// Keeps the stored pairs of lines and charges up to date. The only way to write a line, a charge, a
+// list or a ruling is through `change`, which pairs them again in the same transaction.
 import error
 import sql { Row }
 import server/db { Tx }
-import ./access { Charges, Finance, Lines, Rulings, User }
+import ./access { Charges, Finance, Lines, ListedCharges, Rulings, User }
 import ./lines { PaidWith }
 import ./matching { Status }
 import ./merchants { Name }
 import ./terms { Day, Money }
 import ./trips
 
-// Only lines and charges of the same employee and amount can affect each other.
+// Only lines and charges of the same employee and amount can affect each other, unless a list joins
+// them. So a line with a list is also in the groups of its charges.
 pub data Group is Row { employee_id: Int, amount: Money }
 
 data Pairing is Row { id: Int, status: Status?, charge_id: Int? }
@@ -20,6 +21,7 @@ data StoredLine is Row {
   trip_id: Int,
   report_id: Int,
   group: Group,
+  own_amount: Money,
   first_day: Day,
   last_day: Day,
   merchant: Text,
@@ -27,18 +29,19 @@ data StoredLine is Row {
   chosen_by: Int?,
   former_charge_id: Int?,
   ruled_out: List<Int>,
+  listed: List<Int>,  // the charges of its list that are in this group
 }
 
 data StoredCharge is Row { id: Int, group: Group, day: Day, merchant: Text }
 
 fn StoredLine.to_match(self) -> matching.Line {
   matching.Line {
-    amount: @group.amount,
+    amount: @own_amount,
     first_day: @first_day.day_number(),
     last_day: @last_day.day_number(),
     merchant: Name(@merchant),
     is_claimed_as_card: @paid_with is :company_card,
-    is_chosen: @chosen_by is not none,
+    is_chosen: @chosen_by is not none or not @listed.is_empty(),
     ruled_out: @ruled_out,
   }
 }
@@ -66,10 +69,20 @@ fn in_groups(groups: [Group]) -> sql.Fragment<InGroups> {
 
 fn lines_in(edit tx: Tx, groups: [Group], which: sql.Fragment<StoredLine>) -> List<StoredLine> {
   tx.all<StoredLine>("""
-    select id, status, charge_id, trip_id, report_id, employee_id, amount, first_day, last_day,
-      merchant, paid_with, chosen_by, former_charge_id,
+    select id, status, charge_id, trip_id, report_id, employee_id, group_amount as amount,
+      amount as own_amount, first_day, last_day, merchant, paid_with, chosen_by, former_charge_id,
+      listed,
       array(select charge_id from {access.all_rulings()} where line_id = line.id) as ruled_out
-    from {access.all_lines()} where {which} and {in_groups(groups)}
+    from (
+      select line.*, amount as group_amount,
+        array(select charge_id from {access.all_listed_charges()} where line_id = line.id) as listed
+      from {access.all_lines()} where {in_groups(groups)}
+      union all
+      select line.*, part.amount, part.listed from {access.all_lines()} join (
+        select line_id, amount, array_agg(charge_id) as listed from {access.all_listed_charges()}
+        where {in_groups(groups)} group by line_id, amount
+      ) as part on part.line_id = line.id and part.amount <> line.amount
+    ) as line where {which}
     """)
 }
 
@@ -111,6 +124,15 @@ pub fn Scope.rulings(self, finance: Finance) -> sql.Writable<Rulings, sql.Everyo
     """)
 }
 
+// Both the charge and the line that it's listed for have to be in the groups.
+pub fn Scope.listed_charges(self, user: User) -> sql.Writable<ListedCharges, sql.Everyone> {
+  access.listed_charges_to_change(user).restrict_to("""
+    {in_groups(@groups)} and exists (
+      select 1 from {access.all_lines()}
+      where line.id = listed_charge.line_id and {in_groups(@groups)})
+    """)
+}
+
 pub fn change(edit tx: Tx, groups: [Group], write: fn(edit Tx, Scope) fails error.Error) {
   claim if succeeds { refresh(groups: groups) returned _ }
 
@@ -135,6 +157,7 @@ fn lines_by_charge(stored: [StoredLine], charge_of: fn(StoredLine) -> Int?) -> M
   var positions = Map<Int, Size>()
   for at, line in stored {
     if charge_of(line) is some(id) { positions[id] = at }
+    for id in line.listed { positions[id] = at }
   }
 
   positions

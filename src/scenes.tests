@@ -188,6 +188,10 @@ pub fn Person.rule_out(self, line_id: Int, charge_id: Int) -> Reply {
   @post("/lines/{line_id}/rule-out", json.object().put("charge_id", charge_id).finish())
 }
 
+pub fn Person.list(self, line_id: Int, charge_ids: [Int]) -> Reply {
+  @client.put("/lines/{line_id}/charges", json.object().put("charge_ids", charge_ids).finish())
+}
+
 pub fn Person.advance(self, trip: Int, amount: Str) -> Reply {
   @post("/trips/{trip}/advances", "\{\"amount\":{amount}}")
 }

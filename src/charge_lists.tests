@@ -1,0 +1,198 @@
+import keys
+import tasks
+import server/scenarios
+import ./scenes {
+  Office, add_person, bill_item, hotel_line, line, refusal, taxi, with_bill, with_office,
+}
+
+with scenarios
+with Keys, keys.KeyChecks = scenes.test_keys()
+
+fn new_trip(office: Office) -> Int {
+  office.trip(scenes.terms_json(ground: 200, airfare: 800, lodging: 700))
+}
+
+// Returns the charge's id. Its reference is its amount.
+fn upload(office: Office, merchant: Str, amount: Str, date: Str = "2027-03-01") -> Int {
+  expect office.upload([office.charge_on(amount, date, merchant, amount)]).int_at("added") == 1
+  office.charge_id(amount)
+}
+
+// An approved report, and its only line.
+data Claimed { report: Int, line: Int }
+
+fn file(office: Office, trip: Int, new: Text) -> Claimed {
+  filed = office.ann.file(trip, [new])
+  office.approve(filed)
+  Claimed { report: filed.int_at("id"), line: filed.int_at("lines.0.id") }
+}
+
+fn by_card(category: Str, merchant: Str, amount: Str) -> Text {
+  line(category, 1, merchant, amount, "company_card")
+}
+
+// Returns the trip's status and balance, as in "settled 0.00".
+fn standing(office: Office, trip: Int) -> Text {
+  reply = office.settlement(trip)
+  "{reply.text_at("status")} {reply.text_at("balance")}"
+}
+
+// Returns the cost of the trip's first line, and its allowed and personal parts.
+fn parts(office: Office, trip: Int) -> List<Text> {
+  reply = office.settlement(trip)
+  ["cost", "allowed", "personal"].map(name => reply.text_at("lines.0.{name}"))
+}
+
+// ## A line's list
+
+test "the traveler bears a tip, and gains nothing from a fare that was less" {
+  (charged, allowed, personal, balance) =
+    each(("34.50", "30.00", "4.50", "-4.50"), ("28.70", "28.70", "0.00", "0.00"))
+
+  with_office(office => {
+    (trip, charge) = (new_trip(office), upload(office, "YELLOW CAB", charged))
+    ride = file(office, trip, taxi(1, "30.00", "company_card"))
+    listed = office.fay.list(ride.line, [charge])
+    expect listed.status() == 200 and listed.text_at("status") == "paired"
+    expect parts(office, trip) == [charged, allowed, personal]
+    expect office.settlement(trip).text_at("categories.1.claimed") == charged
+    expect standing(office, trip) == "approved {balance}" and office.unexplained().is_empty()
+    expect office.max.get("/trips/{trip}/settlement").body == office.settlement(trip).body
+
+    for person in [office.ann, office.fay] {
+      expect refusal(person.client.delete("/lines/{ride.line}/choice")) == "409 has_charges"
+      expect refusal(person.choose(ride.line, charge)) == "409 has_charges"
+    }
+
+    expect refusal(office.fay.rule_out(ride.line, charge)) == "409 has_charges"
+  })
+}
+
+test "a deposit and a final payment overrule a cash claim, and only a new list reopens its trip" {
+  with_office(office => {
+    trip = new_trip(office)
+    deposit = upload(office, "ADLON", "140.00", "2027-02-08")
+    rest = upload(office, "ADLON", "322.00", "2027-03-04")
+    bill = [(1, "room", "140"), (2, "room", "140"), (3, "room", "140"), (1, "room_tax", "42")]
+    stay = file(office, trip, hotel_line("462.00", "own_money", bill))
+    expect office.fay.settle(trip, "462").status() == 201
+
+    expect office.fay.list(stay.line, [rest, deposit]).json_at("charge_ids") == "[{deposit},{rest}]"
+    expect standing(office, trip) == "reopened -462.00"
+    expect office.fay.settle(trip, "-462").status() == 201
+    expect office.fay.list(stay.line, [deposit, rest]).status() == 200
+    expect standing(office, trip) == "settled 0.00"
+
+    emptied = office.fay.list(stay.line, [])
+    expect emptied.text_at("status") == "out_of_pocket" and emptied.json_at("charge_ids") == "[]"
+    expect standing(office, trip) == "reopened 462.00"
+    expect office.unexplained() == ["140.00", "322.00"]
+  })
+}
+
+test "a refund comes off what was over the limit" {
+  with_office(office => {
+    trip = new_trip(office)
+    ids = ["900.00", "-60.00", "-840.00"].map(amount => upload(office, "LUFTHANSA", amount))
+    flight = file(office, trip, by_card("airfare", "Lufthansa", "900.00"))
+    expect standing(office, trip) == "approved -100.00"
+
+    _ = office.fay.list(flight.line, ids[..2])
+    expect parts(office, trip)[0] == "840.00" and standing(office, trip) == "approved -40.00"
+    _ = office.fay.list(flight.line, ids)
+    expect parts(office, trip)[0] == "0.00" and standing(office, trip) == "approved 0.00"
+
+    expect refusal(office.fay.list(flight.line, ids[1..])) == "409 does_not_fit"
+    expect office.ann.get("/reports/{flight.report}").json_at("lines.0.charge_ids") == "[1,2,3]"
+
+    // The line's status stays as it is, and the trip is reopened all the same.
+    expect office.fay.settle(trip, "0").status() == 201
+    _ = office.fay.list(flight.line, ids[..2])
+    expect standing(office, trip) == "reopened -40.00"
+  })
+}
+
+fn three_nights(merchant: Str, amount: Str, nightly: Str, paid_with: Str) -> Text {
+  rooms = [1, 2, 3].map(day => bill_item(day, "room", nightly))
+  with_bill(line("lodging", 1, merchant, amount, paid_with), rooms)
+}
+
+test "a hotel that was refunded leaves its nights to another" {
+  with_office(office => {
+    trip = new_trip(office)
+    ids = ["420.00", "-420.00"].map(amount => upload(office, "ADLON", amount))
+    adlon = file(office, trip, three_nights("Adlon", "420.00", "140.00", "company_card"))
+    _ = file(office, trip, three_nights("Ibis", "390.00", "130.00", "own_money"))
+    expect office.settlement(trip).text_at("lines.1.allowed") == "30.00"
+    expect standing(office, trip) == "approved 30.00"
+
+    _ = office.fay.list(adlon.line, ids)
+    expect office.settlement(trip).text_at("lines.1.allowed") == "390.00"
+    expect standing(office, trip) == "approved 390.00"
+  })
+}
+
+test "a list takes a charge from an automatic pair, but not from a person's choice" {
+  is_chosen = each(false, true)
+  with_office(office => {
+    (first, second) = (new_trip(office), new_trip(office))
+    ids = ["25.00", "15.00"].map(amount => upload(office, "UBER", amount))
+    short = file(office, first, by_card("ground", "Uber", "25.00"))
+    if is_chosen { expect office.ann.choose(short.line, ids[0]).status() == 200 }
+    expect office.fay.settle(first, "0").status() == 201
+
+    long = file(office, second, by_card("ground", "Uber", "40.00"))
+    listed = office.fay.list(long.line, ids)
+    if is_chosen {
+      expect refusal(listed) == "409 charge_taken" and office.unexplained() == ["15.00"]
+      expect standing(office, first) == "settled 0.00"
+      return
+    }
+
+    expect parts(office, second)[0] == "40.00" and standing(office, second) == "approved 0.00"
+    expect standing(office, first) == "reopened 0.00"
+    expect office.statuses(short.report) == ["awaiting_charge"]
+    expect refusal(office.ann.choose(short.line, ids[0])) == "409 charge_taken"
+    expect refusal(office.fay.list(short.line, ids[..1])) == "409 charge_taken"
+
+    expect office.max.post("/reports/{long.report}/reject").status() == 200
+    expect office.statuses(short.report) == ["paired"] and office.unexplained() == ["15.00"]
+    expect office.ann.get("/reports/{long.report}").json_at("lines.0.charge_ids") == "[]"
+    expect refusal(office.fay.list(long.line, ids)) == "409 void_line"
+    expect office.fay.list(short.line, ids).status() == 200
+  })
+}
+
+test "a list replaces its line's choice, which an empty one leaves alone" {
+  with_office(office => {
+    (fare, tip) = (upload(office, "XQZ", "30.00"), upload(office, "XQZ", "4.50"))
+    ride = file(office, new_trip(office), taxi(1, "30.00", "company_card"))
+    chosen = office.ann.choose(ride.line, fare)
+    expect office.fay.list(ride.line, []).body == chosen.body
+
+    listed = office.fay.list(ride.line, [fare, tip])
+    expect listed.status() == 200
+    expect not listed.contains("chosen_by") and not listed.contains(`"charge_id"`)
+    expect office.fay.list(ride.line, []).text_at("status") == "needs_choice"
+  })
+}
+
+test "a list that's refused changes nothing" {
+  with_office(office => {
+    trip = new_trip(office)
+    (most, cent) = (upload(office, "XQZ", "1000000000.00"), upload(office, "XQZ", "0.01"))
+    _ = office.upload(["his,{office.max.id},2027-03-01,YELLOW CAB,30\n"])
+    ride = file(office, trip, taxi(1, "30.00", "company_card"))
+    expect office.fay.list(ride.line, [most]).status() == 200
+    expect office.fay.settle(trip, "-999999970").status() == 201
+
+    expect office.fay.list(ride.line, [cent, most, cent]).status() == 400
+    expect office.fay.list(ride.line, List.filled_by(101, at => 1 + at)).status() == 400
+    expect office.fay.client.put("/lines/{ride.line}/charges", `{}`).status() == 400
+    expect office.fay.list(ride.line, List.filled_by(100, at => 1 + at)).status() == 404
+    expect office.fay.list(99, [cent]).status() == 404
+    expect refusal(office.fay.list(ride.line, [office.charge_id("his")])) == "409 does_not_fit"
+    expect refusal(office.fay.list(ride.line, [most, cent])) == "409 does_not_fit"
+    expect standing(office, trip) == "settled 0.00" and office.unexplained() == ["0.01", "his"]
+  })
+}
