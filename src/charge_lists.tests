@@ -196,3 +196,84 @@ test "a list that's refused changes nothing" {
     expect standing(office, trip) == "settled 0.00" and office.unexplained() == ["0.01", "his"]
   })
 }
+
+// ## The lines that a list holds
+
+test "a list holds a like cash line, even once its report is void, until finance rules it out" {
+  decision = each("withdraw", "reject")
+  with_office(office => {
+    (trip, charge) = (new_trip(office), upload(office, "YELLOW CAB", "34.50"))
+    ride = file(office, trip, taxi(1, "30.00", "company_card"))
+    _ = office.fay.list(ride.line, [charge])
+    cash = file(office, trip, taxi(2, "30.00"))
+    expect office.statuses(cash.report) == ["needs_choice"]
+    expect office.candidates(cash.line) == ["34.50"] and standing(office, trip) == "approved -4.50"
+
+    person = if decision == "withdraw" { office.ann } else { office.max }
+    expect person.post("/reports/{ride.report}/{decision}").status() == 200
+    expect office.unexplained() == ["34.50"] and office.statuses(cash.report) == ["needs_choice"]
+    expect refusal(office.ann.choose(cash.line, charge)) == "409 does_not_fit"
+    expect refusal(office.fay.choose(cash.line, charge)) == "409 does_not_fit"
+
+    for _ in 0..2 {
+      expect office.fay.rule_out(cash.line, charge).text_at("status") == "out_of_pocket"
+    }
+
+    expect standing(office, trip) == "approved 30.00"
+  })
+}
+
+test "each positive charge of a list holds a cash twin, and reopens its trip" {
+  with_office(office => {
+    trip = new_trip(office)
+    cash = file(office, trip, taxi(1, "30.00"))
+    expect office.fay.settle(trip, "30").status() == 201
+
+    ids = ["20.00", "15.00", "-5.00", "0.00"].map(each => upload(office, "XQZ", each, "2027-06-01"))
+    ride = file(office, new_trip(office), taxi(4, "30.00", "company_card"))
+    _ = office.fay.list(ride.line, ids)
+    expect standing(office, trip) == "reopened -30.00"
+    expect office.candidates(cash.line) == ["20.00", "15.00"]
+
+    // A list that finance has removed holds nothing.
+    _ = office.fay.list(ride.line, [])
+    expect office.statuses(cash.report) == ["out_of_pocket"]
+    expect refusal(office.fay.rule_out(cash.line, ids[0])) == "409 does_not_fit"
+
+    _ = office.fay.list(ride.line, ids)
+    expect refusal(office.fay.rule_out(cash.line, ids[2])) == "409 does_not_fit"
+    expect office.fay.rule_out(cash.line, ids[0]).text_at("status") == "needs_choice"
+    expect office.fay.rule_out(cash.line, ids[1]).text_at("status") == "out_of_pocket"
+  })
+}
+
+test "a ride isn't reimbursed by claiming it again with its tip, whatever its charge is called" {
+  with_office(office => {
+    (trip, charge) = (new_trip(office), upload(office, "XQZ PAYMENTS", "34.50", "2027-03-20"))
+    ride = file(office, trip, taxi(1, "30.00", "company_card"))
+    _ = office.fay.list(ride.line, [charge])
+
+    other_shop = line("ground", 1, "Sixt", "34.50", "own_money")
+    cash = office.ann.file(trip, [taxi(4, "34.50"), taxi(5, "34.50"), taxi(1, "34.00"), other_shop])
+    statuses: List<Text> = ["needs_choice", "out_of_pocket", "out_of_pocket", "out_of_pocket"]
+    expect office.statuses(cash.int_at("id")) == statuses
+    expect office.ann.post("/reports/{ride.report}/withdraw").status() == 200
+    expect office.statuses(cash.int_at("id")) == statuses
+  })
+}
+
+test "a trip waits for another trip's report whose list releases one of its lines" {
+  (decision, status) = each(("approve", 201), ("reject", 409))
+  with_office(office => {
+    (trip, charge) = (new_trip(office), upload(office, "XQZ", "30.00"))
+    cash = file(office, trip, taxi(1, "30.00"))
+    other = office.ann.file(new_trip(office), [by_card("ground", "Xqz", "25.00")])
+    _ = office.fay.list(other.int_at("lines.0.id"), [charge])
+    expect office.statuses(cash.report) == ["out_of_pocket"]
+    expect office.settlement(trip).int_at("open_items.reports_to_approve.0") == other.int_at("id")
+    expect refusal(office.fay.settle(trip, "30")) == "409 open_items"
+
+    expect office.max.post("/reports/{other.int_at("id")}/{decision}").status() == 200
+    expect office.fay.settle(trip, "30").status() == status
+  })
+}

@@ -63,11 +63,13 @@ fn must_have_no_list(line: Choice) {
   }
 }
 
-fn must_be_in_group(user: User, edit tx: Tx, line: Choice, charge_id: Int) {
+fn is_in_group(user: User, edit tx: Tx, line: Choice, charge_id: Int) -> Bool {
   charge = error.found(tx.find<Charge>(access.charges(user), charge_id))
-  if charge.employee_id != line.group.employee_id or charge.amount != line.group.amount {
-    fail error.conflict("the charge has another amount or cardholder", code: "does_not_fit")
-  }
+  charge.employee_id == line.group.employee_id and charge.amount == line.group.amount
+}
+
+fn not_in_group() -> error.Error {
+  error.conflict("the charge has another amount or cardholder", code: "does_not_fit")
 }
 
 // The line's status is provisional until its group has been paired again.
@@ -108,7 +110,7 @@ fn choose(user: User, edit tx: Tx, id: Id<Lines>, which: WhichCharge) -> Line {
   charge_id = which.charge_id
   must_have_no_list(line)
   must_be_able_to_change(user, line)
-  must_be_in_group(user, edit tx, line, charge_id)
+  if not is_in_group(user, edit tx, line, charge_id) { fail not_in_group() }
   if is_traveler(user, line)
       and not pairing.candidates(edit tx, id.value, line.group).has(charge_id) {
     fail error.conflict("the charge isn't one of the line's candidates", code: "does_not_fit")
@@ -135,7 +137,13 @@ fn rule_out(finance: Finance, edit tx: Tx, id: Id<Lines>, which: WhichCharge) ->
   line = find(user, edit tx, id)
   user.must_not_be(line.group.employee_id)
   must_have_no_list(line)
-  must_be_in_group(user, edit tx, line, which.charge_id)
+
+  // A charge of another amount can only hold the line through a list.
+  if not is_in_group(user, edit tx, line, which.charge_id)
+      and not pairing.is_ruled_out(edit tx, id.value, which.charge_id)
+      and not pairing.candidates(edit tx, id.value, line.group).has(which.charge_id) {
+    fail not_in_group()
+  }
 
   after = if line.charge_id == some(which.charge_id) { line.undone() } else { line }
   pairing.change(edit tx, [line.group], (same, scope) => {

@@ -16,7 +16,7 @@ pub data Line {
   last_day: DayNumber,
   merchant: Name,
   is_claimed_as_card: Bool,
-  is_chosen: Bool = false,    // A person has paired it.
+  is_chosen: Bool = false,    // A person has paired it, by a choice or a list.
   ruled_out: List<Int> = [],  // the ids of charges that finance says aren't for this line
 } where first_day <= last_day
 
@@ -176,8 +176,11 @@ fn is_ahead(line: Line, charge: Charge) -> Bool {
   line.amount == charge.amount and 0 < line.first_day - charge.day <= max_days_ahead
 }
 
-fn look_alike(line: Line, other: Line) -> Bool {
-  line.amount == other.amount
+// Whether the line may claim again what this charge paid for `other`. With a list, it could do that
+// by the other line's amount or by the charge's.
+fn look_alike(line: Line, other: Line, charge: Charge) -> Bool {
+  charge.amount > 0
+    and (line.amount == other.amount or line.amount == charge.amount)
     and max(line.first_day - other.last_day, other.first_day - line.last_day) <= max_days_apart
     and merchants.likeness(line.merchant, other.merchant) != :different
 }
@@ -193,13 +196,14 @@ fn raises_doubt(line: Line, charge: Charge, paired_with: Size?, lines: [Line]) -
   if line.is_claimed_as_card or line.ruled_out.has(charge.id) { return false }
 
   // A report with any mistake is filed again, and that doesn't change what the card paid for.
-  if charge.once_paid_for.any(void => look_alike(line, void)) { return true }
+  if charge.once_paid_for.any(void => look_alike(line, void, charge)) { return true }
 
   // A ticket is often bought weeks before the day that's claimed.
   other = paired_with else return is_ahead(line, charge) and has_like_merchant(line, charge)
 
   // The same expense may have been claimed twice, once as a card payment and once for repayment.
-  look_alike(line, lines[other]) or (is_near(line, charge) and has_like_merchant(line, charge))
+  look_alike(line, lines[other], charge)
+    or (is_near(line, charge) and has_like_merchant(line, charge))
 }
 
 fn unpaired_status(line: Line, charges: [Charge], paired_with: [Size?], lines: [Line]) -> Status {
@@ -249,8 +253,10 @@ spec fn is_on(charges: [Charge], outcomes: [Outcome], charge: Int, line: Int) ->
     and (charges[charge].chosen_for == some(line) or outcomes[line].charge == some(charge))
 }
 
-spec fn could_be_one_expense(line: Line, other: Line) -> Bool {
-  line.amount == other.amount
+// The charge is one that paid for `other`.
+spec fn could_be_one_expense(line: Line, other: Line, charge: Charge) -> Bool {
+  (line.amount == other.amount or line.amount == charge.amount)
+    and charge.amount > 0
     and merchants.likeness(line.merchant, other.merchant) != :different
     and other.first_day <= line.last_day + 3
     and line.first_day <= other.last_day + 3
@@ -258,7 +264,7 @@ spec fn could_be_one_expense(line: Line, other: Line) -> Bool {
 
 spec fn paid_for_void_twin(line: Line, charge: Charge) -> Bool {
   not line.ruled_out.has(charge.id)
-    and any void in charge.once_paid_for { could_be_one_expense(line, void) }
+    and any void in charge.once_paid_for { could_be_one_expense(line, void, charge) }
 }
 
 // Whether a charge that's on no line holds this one, which has no pair.
@@ -272,7 +278,7 @@ spec fn holds_while_free(line: Line, charge: Charge) -> Bool {
 spec fn holds_from(other: Line, line: Line, charge: Charge) -> Bool {
   not line.is_claimed_as_card
     and not line.ruled_out.has(charge.id)
-    and (could_be_one_expense(line, other)
+    and (could_be_one_expense(line, other, charge)
       or paid_for_void_twin(line, charge)
       or (could_be_for(line, charge) and has_like_merchant(line, charge)))
 }
@@ -358,7 +364,7 @@ pub fn pair(lines: [Line], charges: [Charge]) -> List<Outcome> {
       every other in 0..lines.size {
         every charge in 0..charges.size {
           if other != line and is_on(charges, result, charge, other) {
-            not could_be_one_expense(lines[line], lines[other])
+            not could_be_one_expense(lines[line], lines[other], charges[charge])
               or lines[line].ruled_out.has(charges[charge].id)
           }
         }
@@ -370,8 +376,9 @@ pub fn pair(lines: [Line], charges: [Charge]) -> List<Outcome> {
   claim every line in 0..lines.size {
     if result[line].status is :out_of_pocket {
       every charge in charges {
-        lines[line].ruled_out.has(charge.id)
-          or every void in charge.once_paid_for { not could_be_one_expense(lines[line], void) }
+        lines[line].ruled_out.has(charge.id) or every void in charge.once_paid_for {
+          not could_be_one_expense(lines[line], void, charge)
+        }
       }
     }
   }
@@ -480,7 +487,7 @@ spec fn is_held_by(lines: [Line], line: Line, charge: Charge, paired_with: Size?
   other < lines.size and holds_from(lines[other], line, charge)
 }
 
-// Returns the positions of the charges that a traveler may choose for the line at this position.
+// Returns the positions of the charges that could be for the line at this position.
 // `paired_with` has the position of each charge's line, and `is_travelers_choice` says whether they
 // chose the line's present charge.
 pub fn candidates(

@@ -11,7 +11,7 @@ import ./terms { Day, Money }
 import ./trips
 
 // Only lines and charges of the same employee and amount can affect each other, unless a list joins
-// them. So a line with a list is also in the groups of its charges.
+// them. So a line with a list is also in the groups of its charges, and they're in its group.
 pub data Group is Row { employee_id: Int, amount: Money }
 
 data Pairing is Row { id: Int, status: Status?, charge_id: Int? }
@@ -32,7 +32,7 @@ data StoredLine is Row {
   listed: List<Int>,  // the charges of its list that are in this group
 }
 
-data StoredCharge is Row { id: Int, group: Group, day: Day, merchant: Text }
+data StoredCharge is Row { id: Int, group: Group, own_amount: Money, day: Day, merchant: Text }
 
 fn StoredLine.to_match(self) -> matching.Line {
   matching.Line {
@@ -50,13 +50,13 @@ fn StoredLine.chosen_charge(self) -> Int? {
   if @chosen_by is none { none } else { @pairing.charge_id }
 }
 
-fn StoredCharge.to_match(self, void_lines: [StoredLine]) -> matching.Charge {
+fn StoredCharge.to_match(self, void_lines: [matching.Line]) -> matching.Charge {
   matching.Charge {
     id: @id,
-    amount: @group.amount,
+    amount: @own_amount,
     day: @day.day_number(),
     merchant: Name(@merchant),
-    once_paid_for: void_lines.map(line => line.to_match()),
+    once_paid_for: void_lines,
   }
 }
 
@@ -90,16 +90,38 @@ fn live_lines(edit tx: Tx, groups: [Group]) -> List<StoredLine> {
   lines_in(edit tx, groups, "status is not null")
 }
 
+// Returns the void lines that finance had chosen or listed each charge for, by its group and id.
+fn once_paid_for(edit tx: Tx, groups: [Group]) -> Map<(Group, Int), List<matching.Line>> {
+  had_charges: sql.Fragment<StoredLine> =
+    "status is null and (former_charge_id is not null or cardinality(listed) > 0)"
+
+  var by_charge = Map<(Group, Int), List<matching.Line>>()
+  for stored in lines_in(edit tx, groups, had_charges) {
+    line = stored.to_match()
+    ids: List<Int> = if stored.former_charge_id is some(id) { [id] } else { stored.listed }
+    for id in ids { by_charge.get_or_insert((stored.group, id), []).push(line) }
+  }
+
+  by_charge
+}
+
 // A group with no charges is left out.
 fn charges_in(edit tx: Tx, groups: [Group]) -> Map<Group, List<matching.Charge>> {
-  void_lines = lines_in(edit tx, groups, "former_charge_id is not null")
-    .group_by(line => line.former_charge_id)
+  void_lines = once_paid_for(edit tx, groups)
+  stored = tx.all<StoredCharge>("""
+    select id, employee_id, amount, amount as own_amount, day, merchant
+    from {access.all_charges()} where {in_groups(groups)}
+    union all
+    select distinct charge.id, charge.employee_id, line.amount, charge.amount, day, merchant
+    from (select id, amount from {access.all_lines()} where {in_groups(groups)}) as line
+    join {access.all_listed_charges()} on line_id = line.id and listed_charge.amount <> line.amount
+    join {access.all_charges()} on charge.id = charge_id
+    """)
 
-  stored = tx.all<StoredCharge>("select * from {access.all_charges()} where {in_groups(groups)}")
   var by_group = Map<Group, List<matching.Charge>>()
   for charge in stored {
     by_group.get_or_insert(charge.group, [])
-      .push(charge.to_match(void_lines.get(charge.id) else []))
+      .push(charge.to_match(void_lines.get((charge.group, charge.id)) else []))
   }
 
   by_group
@@ -188,10 +210,14 @@ fn refresh_group(edit tx: Tx, stored: [StoredLine], charges: [matching.Charge]) 
 // A line can release another by taking the charge that held it. Returns those of the `undecided`
 // reports that have a line in a group where, without them, this trip would be reimbursed less.
 pub fn reports_relied_on(edit tx: Tx, trip_id: Int, undecided: [Int]) -> Set<Int> {
+  theirs = access.all_lines().where("report_id = any({undecided})")
   groups = tx.all<Group>("""
     select employee_id, amount from {access.all_lines()}
     where trip_id = {trip_id} and status = 'out_of_pocket'
-    intersect select employee_id, amount from {access.all_lines()} where report_id = any({undecided})
+    intersect (
+      select employee_id, amount from {theirs}
+      union select employee_id, amount from {access.all_listed_charges()}
+      where line_id in (select line.id from {theirs}))
     """)
 
   charges_by_group = charges_in(edit tx, groups)
@@ -209,6 +235,13 @@ pub fn reports_relied_on(edit tx: Tx, trip_id: Int, undecided: [Int]) -> Set<Int
   }
 
   relied_on
+}
+
+pub fn is_ruled_out(edit tx: Tx, line_id: Int, charge_id: Int) -> Bool {
+  tx.one<Int>("""
+    select 1 from {access.all_rulings()} where line_id = {line_id} and charge_id = {charge_id}
+    """)
+    is not none
 }
 
 // Returns the ids of the charges that could be for a live line: those that are near it, whatever
