@@ -21,7 +21,8 @@ const ids_apart: Sql = """
   alter sequence report_id_seq restart with 30000001;
   alter sequence line_id_seq restart with 40000001;
   alter sequence charge_id_seq restart with 50000001;
-  alter sequence payment_id_seq restart with 60000001
+  alter sequence payment_id_seq restart with 60000001;
+  alter sequence listed_charge_id_seq restart with 70000001
   """
 
 fn with_server(scene: fn()) {
@@ -39,7 +40,9 @@ fn set_up_team(name: Str) -> Customer {
   _ = fay.settle(office.trip(), "0")
   trip = office.trip()
   _ = fay.advance(trip, "10")
-  _ = office.upload([1, 2, 20].map(day => office.charge("{name} {day}", day, "{name} cab", "30")))
+  _ = office.upload(
+    [1, 2, 20, 21, 22].map(day => office.charge("{name} {day}", day, "{name} cab", "30"))
+  )
 
   ride = line("ground", 1, "{name} cab", "30", "company_card")
   _ = ann.post("/reports/{ann.file(trip, [copy ride]).int_at("id")}/withdraw")
@@ -50,7 +53,13 @@ fn set_up_team(name: Str) -> Customer {
   _ = ann.request_trip()
 
   bill = hotel.Kind.all.map(kind => (1, kind.name, "10"))
-  expect ann.file(trip, [hotel_line("90", "own_money", bill)]).status() == 201
+  stay = ann.file(trip, [hotel_line("90", "own_money", bill)])
+  expect stay.status() == 201
+
+  late = [21, 22].map(day => office.charge_id("{name} {day}"))
+  expect fay.list(stay.int_at("lines.0.id"), late).status() == 200
+  expect fay.list(stay.int_at("lines.0.id"), []).status() == 200
+  expect fay.list_private(trip, late).status() == 200
 
   Customer {
     people: [ann.client, max.client],
@@ -62,11 +71,13 @@ fn set_up_team(name: Str) -> Customer {
       "/lines/:id/charges",
       "/lines/:id/rule-out",
       "/trips/:id/advances",
+      "/trips/:id/private-charges",
       "/trips/:id/settle",
     ],
     never_changes: [
       ([ann.client, max.client], "select * from payment"),
       ([ann.client, max.client], "select * from charge"),
+      ([ann.client, max.client], "select id, trip_id, line_id, charge_id from listed_charge"),
       ([ann.client], "select * from trip where decided_by is not null"),
     ],
     never_sees: [([max.client], "select reference from charge")],

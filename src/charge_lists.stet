@@ -1,4 +1,5 @@
 // Finance lists the charges that make up a line, such as a deposit, a final payment and a refund.
+// It also lists each trip's private spending, which the settlement collects.
 import error
 import json { Json }
 import sql { Row }
@@ -7,7 +8,7 @@ import ./access { Finance, User }
 import ./charges { Charge }
 import ./pairing { Group, Scope }
 import ./terms { Amount, Money }
-import ./trips
+import ./trips { Trip }
 
 type ChargeIds = List<Int>
   where it.size <= 100, "can have at most 100 charges",
@@ -15,8 +16,12 @@ type ChargeIds = List<Int>
 
 pub data NewList is Json { charge_ids: ChargeIds }
 
-// What a list is for.
-pub data Owner is Row { employee_id: Int, trip_id: Int, line_id: Int }
+// What a list is for. With no line, it's the trip's private spending.
+pub data Owner is Row { employee_id: Int, trip_id: Int, line_id: Int? }
+
+pub fn private_to(trip: Trip) -> Owner {
+  Owner { employee_id: trip.employee_id, trip_id: trip.id.value, line_id: none }
+}
 
 pub data Entry is Row { owner: Owner, charge_id: Int, amount: Money, listed_by: Int }
 
@@ -28,6 +33,16 @@ pub fn of_trip(user: User, edit tx: Tx, trip_id: Int) -> List<Entry> {
     select * from {access.listed_charges(user)}
     where trip_id = {trip_id} and not is_void order by charge_id
     """)
+}
+
+pub fn of_owner(user: User, edit tx: Tx, owner: Owner) -> List<Entry> {
+  which: sql.Fragment<Entry> = if owner.line_id is some(id) {
+    "line_id = {id} and not is_void"
+  } else {
+    "trip_id = {owner.trip_id} and line_id is null"
+  }
+
+  tx.all<Entry>("select * from {access.listed_charges(user)} where {which} order by charge_id")
 }
 
 pub fn total(list: [Entry]) -> Amount { list.sum(entry => entry.amount) }
@@ -50,7 +65,8 @@ fn must_fit(employee_id: Int, charges: [Charge]) {
 pub fn must_not_be_taken(user: User, edit tx: Tx, owner: Owner, ids: [Int]) {
   rival = tx.one<Int>("""
     select id from {access.lines(user)}
-    where charge_id = any({ids}) and chosen_by is not null and id <> {owner.line_id} limit 1
+    where charge_id = any({ids}) and chosen_by is not null and id is distinct from {owner.line_id}
+    limit 1
     """)
 
   if rival is some(other) {
@@ -77,10 +93,7 @@ pub fn check_change(finance: Finance, edit tx: Tx, owner: Owner, new: NewList) -
   must_fit(owner.employee_id, found)
   must_not_be_taken(user, edit tx, owner, ids)
 
-  before = tx.all<Entry>("""
-    select * from {access.listed_charges(user)} where line_id = {owner.line_id} order by charge_id
-    """)
-
+  before = of_owner(user, edit tx, owner)
   if before.map(entry => entry.charge_id) == ids { return none }
   after = found.map(charge => {
     Entry { owner, charge_id: charge.id.value, amount: charge.amount, listed_by: user.id }

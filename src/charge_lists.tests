@@ -277,3 +277,130 @@ test "a trip waits for another trip's report whose list releases one of its line
     expect office.fay.settle(trip, "30").status() == status
   })
 }
+
+// ## Private spending
+
+test "private spending comes off the balance, and no line can take its charges" {
+  with_office(office => {
+    trip = new_trip(office)
+    ids = ["255.00", "-55.00"].map(amount => upload(office, "DUTY FREE", amount))
+    _ = file(office, trip, line("ground", 1, "Uber", "30.00", "own_money"))
+    listed = office.fay.list_private(trip, ids.reversed())
+    expect listed.status() == 200 and listed.body == office.max.get("/trips/{trip}/settlement").body
+    expect listed.json_at("private_charge_ids") == "[1,2]"
+    expect listed.text_at("private_total") == "200.00" and listed.text_at("owed_for_card") == "0.00"
+    expect standing(office, trip) == "approved -170.00" and office.unexplained().is_empty()
+
+    shopping = file(office, trip, by_card("personal", "Duty Free", "255.00"))
+    expect office.statuses(shopping.report) == ["awaiting_charge"]
+    for person in [office.ann, office.fay] {
+      expect refusal(person.choose(shopping.line, ids[0])) == "409 charge_taken"
+    }
+
+    expect refusal(office.fay.list(shopping.line, ids)) == "409 charge_taken"
+    expect refusal(office.fay.list_private(new_trip(office), ids)) == "409 charge_taken"
+
+    expect office.fay.list_private(trip, []).json_at("private_charge_ids") == "[]"
+    expect office.statuses(shopping.report) == ["paired"]
+    expect standing(office, trip) == "approved -225.00" and office.unexplained() == ["-55.00"]
+
+    _ = office.ann.choose(shopping.line, ids[0])
+    expect refusal(office.fay.list_private(trip, ids)) == "409 charge_taken"
+  })
+}
+
+test "only a new private list reopens its trip, which has to have been approved" {
+  with_office(office => {
+    trip = new_trip(office)
+    ids = ["255.00", "-55.00"].map(amount => upload(office, "DUTY FREE", amount))
+    _ = office.fay.post("/charges/{ids[0]}/explain", `{"note":"Perfume"}`)
+    expect office.fay.settle(trip, "0").status() == 201
+    expect office.fay.list_private(trip, []).text_at("status") == "settled"
+    expect office.fay.list_private(trip, ids).text_at("status") == "reopened"
+    expect office.fay.settle(trip, "-200").status() == 201
+
+    expect office.fay.list_private(trip, [ids[0], ids[0]]).status() == 400
+    expect office.fay.list_private(trip, [99]).status() == 404
+    expect refusal(office.fay.list_private(trip, ids[1..])) == "409 does_not_fit"
+    expect office.fay.list_private(trip, ids.reversed()).status() == 200
+    expect standing(office, trip) == "settled 0.00"
+    _ = office.fay.list_private(trip, [])
+    expect standing(office, trip) == "reopened 200.00"
+
+    asked = office.ann.request_trip().int_at("id")
+    expect refusal(office.fay.list_private(asked, ids)) == "409 not_approved"
+    _ = office.max.post("/trips/{asked}/reject")
+    expect refusal(office.fay.list_private(asked, ids)) == "409 not_approved"
+  })
+}
+
+test "a private charge still holds a like cash line, and releases any other" {
+  with_office(office => {
+    (trip, charge) = (new_trip(office), upload(office, "YELLOW CAB", "30.00"))
+    ride = file(office, trip, taxi(1, "30.00"))
+    expect office.fay.settle(trip, "0").status() == 201
+
+    _ = office.fay.list_private(new_trip(office), [charge])
+    expect standing(office, trip) == "reopened 0.00"
+    expect office.statuses(ride.report) == ["needs_choice"]
+    other = file(office, trip, line("ground", 1, "Sixt", "30.00", "own_money"))
+    expect office.statuses(other.report) == ["out_of_pocket"]
+    expect office.fay.rule_out(ride.line, charge).text_at("status") == "out_of_pocket"
+  })
+}
+
+// ## Who may list, and requests that race
+
+test "only finance lists charges, and never its own" {
+  with_office(office => {
+    (trip, charge) = (new_trip(office), upload(office, "YELLOW CAB", "34.50"))
+    ride = file(office, trip, taxi(1, "30.00", "company_card"))
+    for person in [office.ann, office.max, add_person("bo")] {
+      expect person.list(ride.line, [charge]).status() == 403
+      expect person.list_private(trip, [charge]).status() == 403
+    }
+
+    own = office.fay.request_trip().int_at("id")
+    _ = scenes.admin().post("/trips/{own}/approve", `{}`)
+    own_line = office.fay.file(own, [taxi(1, "30")]).int_at("lines.0.id")
+    expect refusal(office.fay.list(own_line, [])) == "403 own_expenses"
+    expect refusal(office.fay.list_private(own, [])) == "403 own_expenses"
+  })
+}
+
+test "when two people take one charge at once, it only counts once" {
+  set_time_limit(120s)
+  ways = each([0, 1], [0, 2], [1, 2])
+  with_office(office => {
+    (trip, charge) = (new_trip(office), upload(office, "XQZ", "34.50"))
+    ride = file(office, trip, taxi(1, "30.00", "company_card"))
+    other = file(office, trip, by_card("ground", "Sixt", "34.50"))
+    replies = simulate(only: [], () => tasks.map_index(2, i => match ways[i] {
+      0 => office.fay.list(ride.line, [charge])
+      1 => office.fay.list_private(trip, [charge])
+      else => office.ann.choose(other.line, charge)
+    }))
+
+    winner = if replies[0].status() == 200 { 0 } else { 1 }
+    expect replies[winner].status() == 200 and refusal(replies[1 - winner]) == "409 charge_taken"
+    expect standing(office, trip) == "approved {["-4.50", "-34.50", "0.00"][ways[winner]]}"
+  })
+}
+
+test "a list that comes as its trip is settled isn't missed" {
+  set_time_limit(120s)
+  is_private = each(false, true)
+  with_office(office => {
+    (trip, charge) = (new_trip(office), upload(office, "XQZ", "34.50"))
+    ride = file(office, trip, taxi(1, "30.00"))
+    statuses = simulate(only: [], () => tasks.map_index(2, i => {
+      if i == 0 { return office.fay.settle(trip, "30").status() }
+      if is_private { return office.fay.list_private(trip, [charge]).status() }
+      office.fay.list(ride.line, [charge]).status()
+    }))
+
+    expect statuses[1] == 200
+    expect standing(office, trip)
+      == if statuses[0] == 201 { "reopened -34.50" } else { "approved -4.50" }
+  })
+}

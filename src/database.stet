@@ -353,7 +353,8 @@ pub Migrations is db.Schema {
     ),
 
     // A line with a list is paired, and has no `charge_id`. A void line's list is kept, since it
-    // still holds other lines. An older build would give listed charges away, so it must not start.
+    // still holds other lines. A charge that's listed for no line is its trip's private spending.
+    // An older build would give listed charges away, so it must not start.
     db.step(
       "create_listed_charge",
       """
@@ -361,7 +362,7 @@ pub Migrations is db.Schema {
           id bigserial primary key,
           employee_id bigint not null,
           trip_id bigint not null,
-          line_id bigint not null,
+          line_id bigint,
           charge_id bigint not null,
           amount numeric(12, 2) not null,
           listed_by bigint not null references account check (listed_by <> employee_id),

@@ -26,10 +26,11 @@ pub data Charge {
   day: DayNumber,
   merchant: Name,
   chosen_for: Size? = none,        // the position of the line that a person has paired it with
+  is_private: Bool = false,        // Finance has listed it as a trip's private spending.
   once_paid_for: List<Line> = [],  // void lines that finance had paired it with
 }
 
-fn Charge.is_chosen(self) -> Bool { @chosen_for is not none }
+fn Charge.is_chosen(self) -> Bool { @chosen_for is not none or @is_private }
 
 pub type Status = paired | needs_choice | awaiting_charge | out_of_pocket
 pub Status is Json
@@ -192,17 +193,20 @@ fn raises_doubt(line: Line, charge: Charge, paired_with: Size?, lines: [Line]) -
   claim result == is_held_by(lines, line, charge, paired_with)
 
   // A statement may call a merchant something else entirely, so the name doesn't clear it.
-  if paired_with is none and is_near(line, charge) { return true }
+  is_free = paired_with is none and not charge.is_private
+  if is_free and is_near(line, charge) { return true }
   if line.is_claimed_as_card or line.ruled_out.has(charge.id) { return false }
 
   // A report with any mistake is filed again, and that doesn't change what the card paid for.
   if charge.once_paid_for.any(void => look_alike(line, void, charge)) { return true }
 
   // A ticket is often bought weeks before the day that's claimed.
-  other = paired_with else return is_ahead(line, charge) and has_like_merchant(line, charge)
+  if is_free {
+    return is_ahead(line, charge) and has_like_merchant(line, charge)
+  }
 
   // The same expense may have been claimed twice, once as a card payment and once for repayment.
-  look_alike(line, lines[other], charge)
+  (paired_with is some(other) and look_alike(line, lines[other], charge))
     or (is_near(line, charge) and has_like_merchant(line, charge))
 }
 
@@ -242,7 +246,8 @@ spec fn may_have_paid_for(line: Line, charge: Charge) -> Bool {
     and not line.ruled_out.has(charge.id)
 }
 
-spec fn is_on_a_line(charges: [Charge], outcomes: [Outcome], charge: Int) -> Bool {
+// Whether it's on a line, or is private spending. Any other charge is free.
+spec fn is_taken(charges: [Charge], outcomes: [Outcome], charge: Int) -> Bool {
   0 <= charge < charges.size
     and (charges[charge].is_chosen() or any outcome in outcomes { outcome.charge == some(charge) })
 }
@@ -267,7 +272,7 @@ spec fn paid_for_void_twin(line: Line, charge: Charge) -> Bool {
     and any void in charge.once_paid_for { could_be_one_expense(line, void, charge) }
 }
 
-// Whether a charge that's on no line holds this one, which has no pair.
+// Whether a free charge holds this line, which has no pair.
 spec fn holds_while_free(line: Line, charge: Charge) -> Bool {
   could_be_for(line, charge)
     or (not line.is_claimed_as_card
@@ -283,6 +288,13 @@ spec fn holds_from(other: Line, line: Line, charge: Charge) -> Bool {
       or (could_be_for(line, charge) and has_like_merchant(line, charge)))
 }
 
+// The same for private spending, which is like a charge on a line that looks like no other.
+spec fn holds_while_private(line: Line, charge: Charge) -> Bool {
+  not line.is_claimed_as_card
+    and (paid_for_void_twin(line, charge)
+      or (could_be_for(line, charge) and has_like_merchant(line, charge)))
+}
+
 spec fn puts_in_doubt(
   lines: [Line],
   charges: [Charge],
@@ -291,8 +303,12 @@ spec fn puts_in_doubt(
   charge: Int,
 ) -> Bool {
   if not (0 <= line < lines.size and 0 <= charge < charges.size) { return false }
-  if not is_on_a_line(charges, outcomes, charge) {
+  if not is_taken(charges, outcomes, charge) {
     return holds_while_free(lines[line], charges[charge])
+  }
+
+  if charges[charge].is_private and charges[charge].chosen_for is none {
+    return holds_while_private(lines[line], charges[charge])
   }
 
   any other in 0..lines.size {
@@ -331,7 +347,7 @@ pub fn pair(lines: [Line], charges: [Charge]) -> List<Outcome> {
     }
   }
 
-  // No charge is given to two lines, or taken from the line that a person chose for it.
+  // No charge is given to two lines, or taken from where a person put it.
   claim every line in 0..lines.size {
     if result[line].charge is some(charge) {
       charge < charges.size
@@ -349,11 +365,11 @@ pub fn pair(lines: [Line], charges: [Charge]) -> List<Outcome> {
     }
   }
 
-  // Nor while a charge that may have paid for it, even months ahead, is on no line.
+  // Nor while a charge that may have paid for it, even months ahead, is free.
   claim every line in 0..lines.size {
     if result[line].status is :out_of_pocket {
       every charge in 0..charges.size {
-        not may_have_paid_for(lines[line], charges[charge]) or is_on_a_line(charges, result, charge)
+        not may_have_paid_for(lines[line], charges[charge]) or is_taken(charges, result, charge)
       }
     }
   }
@@ -388,7 +404,7 @@ pub fn pair(lines: [Line], charges: [Charge]) -> List<Outcome> {
   claim every line in 0..lines.size {
     if result[line].status is :awaiting_charge | :out_of_pocket {
       every charge in 0..charges.size {
-        not could_be_for(lines[line], charges[charge]) or is_on_a_line(charges, result, charge)
+        not could_be_for(lines[line], charges[charge]) or is_taken(charges, result, charge)
       }
     }
   }
@@ -448,7 +464,7 @@ pub fn pair(lines: [Line], charges: [Charge]) -> List<Outcome> {
 
   prove every line in 0..lines.size { outcomes[line].charge == pairs[line] }
   prove every charge in 0..charges.size {
-    (paired_with[charge] is not none) == is_on_a_line(charges, outcomes, charge)
+    (paired_with[charge] is not none) == is_taken(charges, outcomes, charge)
   }
 
   prove every charge in 0..charges.size {
@@ -483,6 +499,7 @@ spec fn is_tied_down(
 }
 
 spec fn is_held_by(lines: [Line], line: Line, charge: Charge, paired_with: Size?) -> Bool {
+  if paired_with is none and charge.is_private { return holds_while_private(line, charge) }
   other = paired_with else return holds_while_free(line, charge)
   other < lines.size and holds_from(lines[other], line, charge)
 }

@@ -32,7 +32,14 @@ data StoredLine is Row {
   listed: List<Int>,  // the charges of its list that are in this group
 }
 
-data StoredCharge is Row { id: Int, group: Group, own_amount: Money, day: Day, merchant: Text }
+data StoredCharge is Row {
+  id: Int,
+  group: Group,
+  own_amount: Money,
+  day: Day,
+  merchant: Text,
+  is_private: Bool,
+}
 
 fn StoredLine.to_match(self) -> matching.Line {
   matching.Line {
@@ -56,6 +63,7 @@ fn StoredCharge.to_match(self, void_lines: [matching.Line]) -> matching.Charge {
     amount: @own_amount,
     day: @day.day_number(),
     merchant: Name(@merchant),
+    is_private: @is_private,
     once_paid_for: void_lines,
   }
 }
@@ -109,13 +117,18 @@ fn once_paid_for(edit tx: Tx, groups: [Group]) -> Map<(Group, Int), List<matchin
 fn charges_in(edit tx: Tx, groups: [Group]) -> Map<Group, List<matching.Charge>> {
   void_lines = once_paid_for(edit tx, groups)
   stored = tx.all<StoredCharge>("""
-    select id, employee_id, amount, amount as own_amount, day, merchant
-    from {access.all_charges()} where {in_groups(groups)}
-    union all
-    select distinct charge.id, charge.employee_id, line.amount, charge.amount, day, merchant
-    from (select id, amount from {access.all_lines()} where {in_groups(groups)}) as line
-    join {access.all_listed_charges()} on line_id = line.id and listed_charge.amount <> line.amount
-    join {access.all_charges()} on charge.id = charge_id
+    select *, exists (
+      select 1 from {access.all_listed_charges()}
+      where charge_id = member.id and line_id is null and not is_void) as is_private
+    from (
+      select id, employee_id, amount, amount as own_amount, day, merchant
+      from {access.all_charges()} where {in_groups(groups)}
+      union all
+      select distinct charge.id, charge.employee_id, line.amount, charge.amount, day, merchant
+      from (select id, amount from {access.all_lines()} where {in_groups(groups)}) as line
+      join {access.all_listed_charges()} on line_id = line.id and listed_charge.amount <> line.amount
+      join {access.all_charges()} on charge.id = charge_id
+    ) as member
     """)
 
   var by_group = Map<Group, List<matching.Charge>>()
@@ -146,12 +159,12 @@ pub fn Scope.rulings(self, finance: Finance) -> sql.Writable<Rulings, sql.Everyo
     """)
 }
 
-// Both the charge and the line that it's listed for have to be in the groups.
+// Both the charge and any line that it's listed for have to be in the groups.
 pub fn Scope.listed_charges(self, user: User) -> sql.Writable<ListedCharges, sql.Everyone> {
   access.listed_charges_to_change(user).restrict_to("""
-    {in_groups(@groups)} and exists (
+    {in_groups(@groups)} and (line_id is null or exists (
       select 1 from {access.all_lines()}
-      where line.id = listed_charge.line_id and {in_groups(@groups)})
+      where line.id = listed_charge.line_id and {in_groups(@groups)}))
     """)
 }
 

@@ -192,6 +192,11 @@ pub fn Person.list(self, line_id: Int, charge_ids: [Int]) -> Reply {
   @client.put("/lines/{line_id}/charges", json.object().put("charge_ids", charge_ids).finish())
 }
 
+pub fn Person.list_private(self, trip: Int, charge_ids: [Int]) -> Reply {
+  body = json.object().put("charge_ids", charge_ids).finish()
+  @client.put("/trips/{trip}/private-charges", body)
+}
+
 pub fn Person.advance(self, trip: Int, amount: Str) -> Reply {
   @post("/trips/{trip}/advances", "\{\"amount\":{amount}}")
 }

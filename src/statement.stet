@@ -166,8 +166,9 @@ pub data Statement is Json {
   reimbursed: Money,
   meal_allowance: Money,
   owed_for_card: Money,
+  private_total: Money,  // what the card paid for that's on no line
   already_paid: Money,  // advances and earlier settlements, less what the employee has paid back
-  balance: Money,       // what the company owes the employee, so it's negative if the employee owes
+  balance: Money,  // what the company owes the employee, so it's negative if the employee owes
   owed_by: Party,
 }
 
@@ -185,7 +186,13 @@ spec fn paid_by_employee(splits: [Split]) -> Money {
   Category.all.sum(category => paid_by(splits, category, :employee))
 }
 
-pub fn work_out(terms: Terms, lines: [Line], days: [MealDay], already_paid: Money) -> Statement {
+pub fn work_out(
+  terms: Terms,
+  lines: [Line],
+  days: [MealDay],
+  private_total: Amount,
+  already_paid: Money,
+) -> Statement {
   // Each line counts once, and as the employee's only if no charge is in question.
   claim result.lines.size == lines.size
   claim every at in 0..lines.size {
@@ -218,6 +225,7 @@ pub fn work_out(terms: Terms, lines: [Line], days: [MealDay], already_paid: Mone
     == result.categories.sum(total => total.reimbursed)
       - result.categories.sum(total => total.owed_for_card)
       + days.sum(day => meals.allowance(terms.daily_meal_allowance, day.provided))
+      - private_total
       - already_paid
 
   // The figures that people read are the ones in the balance.
@@ -229,6 +237,7 @@ pub fn work_out(terms: Terms, lines: [Line], days: [MealDay], already_paid: Mone
 
   claim result.meal_allowance == result.meal_days.sum(day => day.amount)
     and result.owed_for_card == result.categories.sum(total => total.owed_for_card)
+    and result.private_total == private_total
     and result.already_paid == already_paid
 
   claim (result.owed_by is :company) == (result.balance > 0)
@@ -258,7 +267,7 @@ pub fn work_out(terms: Terms, lines: [Line], days: [MealDay], already_paid: Mone
 
   owed_for_card = categories.sum(total => total.owed_for_card)
   meal_allowance = meal_days.sum(day => day.amount)
-  balance = reimbursed + meal_allowance - owed_for_card - already_paid
+  balance = reimbursed + meal_allowance - owed_for_card - private_total - already_paid
   Statement {
     lines: splits,
     categories,
@@ -266,6 +275,7 @@ pub fn work_out(terms: Terms, lines: [Line], days: [MealDay], already_paid: Mone
     reimbursed,
     meal_allowance,
     owed_for_card,
+    private_total,
     already_paid,
     balance,
     owed_by: if balance > 0 { :company } else if balance < 0 { :employee } else { :nobody },

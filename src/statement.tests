@@ -9,7 +9,7 @@ fn line(
   Line { id: 1, category, amount, cost: amount, bill: [], is_claimed_as_card, status }
 }
 
-fn balance(lines: [Line]) -> Money { work_out(sample_terms(), lines, [], 0).balance }
+fn balance(lines: [Line]) -> Money { work_out(sample_terms(), lines, [], 0, 0).balance }
 
 test "only what the employee paid is reimbursed" {
   expect balance([line(:ground, 30, :out_of_pocket)]) == 30
@@ -26,8 +26,13 @@ test "spending over a limit is the employee's, whoever paid" {
 
 test "a meal on the card comes out of the allowance" {
   days = [MealDay { day: march(10) }, MealDay { day: march(11), provided: [:lunch] }]
-  statement =
-    work_out(sample_terms(), [line(:meals, 25, :paired), line(:meals, 9, :out_of_pocket)], days, 0)
+  statement = work_out(
+    sample_terms(),
+    [line(:meals, 25, :paired), line(:meals, 9, :out_of_pocket)],
+    days,
+    0,
+    0,
+  )
   expect statement.meal_allowance == 102 and statement.balance == 77
 }
 
@@ -47,7 +52,7 @@ test "a trip's hotel bills share each night's limit, in the order they were file
     bill: [hotel.Item { day: march(10), kind: :room, amount: 100 }],
   }
 
-  statement = work_out(sample_terms(), List.filled(3, stay), [], 0)
+  statement = work_out(sample_terms(), List.filled(3, stay), [], 0, 0)
   expect statement.lines.map(each => each.allowed) == [100, 50, 0]
 }
 
@@ -72,12 +77,12 @@ test "only a bill that costs nothing leaves its nights to the next" {
   }
 
   lines = [Line { ..copy stay, cost: 0 }, Line { ..copy stay, cost: 0.01 }, copy stay]
-  expect work_out(sample_terms(), lines, [], 0).lines.map(each => each.allowed) == [0, 0.01, 50]
+  expect work_out(sample_terms(), lines, [], 0, 0).lines.map(each => each.allowed) == [0, 0.01, 50]
 }
 
 test "an advance decides who owes whom" {
   lines = [line(:ground, 30, :out_of_pocket)]
-  expect work_out(sample_terms(), lines, [], 20).owed_by == :company
-  expect work_out(sample_terms(), lines, [], 30).owed_by == :nobody
-  expect work_out(sample_terms(), lines, [], 40).owed_by == :employee
+  expect work_out(sample_terms(), lines, [], 0, 20).owed_by == :company
+  expect work_out(sample_terms(), lines, [], 0, 30).owed_by == :nobody
+  expect work_out(sample_terms(), lines, [], 0, 40).owed_by == :employee
 }
