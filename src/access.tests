@@ -41,7 +41,7 @@ fn set_up_team(name: Str) -> Customer {
   trip = office.trip()
   _ = fay.advance(trip, "10")
   _ = office.upload(
-    [1, 2, 20, 21, 22].map(day => office.charge("{name} {day}", day, "{name} cab", "30"))
+    [1, 2, 20, 21, 22, 23, 24].map(day => office.charge("{name} {day}", day, "{name} cab", "30"))
   )
 
   ride = line("ground", 1, "{name} cab", "30", "company_card")
@@ -56,10 +56,10 @@ fn set_up_team(name: Str) -> Customer {
   stay = ann.file(trip, [hotel_line("90", "own_money", bill)])
   expect stay.status() == 201
 
-  late = [21, 22].map(day => office.charge_id("{name} {day}"))
-  expect fay.list(stay.int_at("lines.0.id"), late).status() == 200
-  expect fay.list(stay.int_at("lines.0.id"), []).status() == 200
-  expect fay.list_private(trip, late).status() == 200
+  late = [21, 22, 23, 24].map(day => office.charge_id("{name} {day}"))
+  expect fay.list(stay.int_at("lines.0.id"), late[..2]).status() == 200
+  expect fay.list_private(trip, late[2..]).status() == 200
+  expect fay.post("/charges/{late[0]}/explain", "\{\"note\":\"{name} deposit\"}").status() == 200
 
   Customer {
     people: [ann.client, max.client],
