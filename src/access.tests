@@ -185,3 +185,20 @@ test "a route can't add a charge or a ruling without its lines being paired agai
     expect office.statuses(report) == [after_ruling]
   })
 }
+
+test "a route can't change a list without both its line and its charge being paired again" {
+  (line_amount, charge_amount, status) =
+    each(("30", "30", 200), ("31", "30", 403), ("30", "31", 403))
+  with_office(office => {
+    _ = office.ann.file(office.trip(), [taxi(1, line_amount)])
+    _ = office.upload(
+      ["a", "b"].map(reference => office.charge(reference, 1, "XQZ", charge_amount))
+    )
+    _ = office.fay.list(1, [1])
+    expect status == try_change(office, 30, (scope, finance) => """
+        insert into {scope.listed_charges(finance.user)}
+          (employee_id, trip_id, line_id, charge_id, amount, listed_by)
+        values ({office.ann.id}, 1, 1, 2, {charge_amount}::text::numeric, {office.fay.id})
+        """)
+  })
+}

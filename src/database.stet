@@ -387,5 +387,43 @@ pub Migrations is db.Schema {
           select 1 from listed_charge where listed_charge.line_id = line.id and not is_void)
         """,
     ),
+    db_rules.always(
+      "listed_charge_has_no_pair",
+      "listed_charge",
+      """
+        listed_charge.is_void
+        or not exists (select 1 from line where line.charge_id = listed_charge.charge_id)
+        """,
+    ),
+
+    // A list is replaced by deleting and adding its rows, and is only updated as its line is
+    // voided.
+    db_rules.on_insert(
+      "listed_charge_is_on_its_lines_trip",
+      "listed_charge",
+      """
+        not new.is_void and (new.line_id is null or exists (
+          select 1 from line where line.id = new.line_id and line.trip_id = new.trip_id))
+        """,
+    ),
+    db_rules.on_update(
+      "listed_charge_stays_as_listed",
+      "listed_charge",
+      """
+        (new.trip_id, new.line_id, new.charge_id) = (old.trip_id, old.line_id, old.charge_id)
+        and exists (select 1 from line where line.id = new.line_id and line.status is null)
+        """,
+    ),
+    db_rules.on_delete("void_line_keeps_its_list", "listed_charge", "not old.is_void"),
+    db_rules.on_insert(
+      "listing_a_charge_reopens_the_trip",
+      "listed_charge",
+      "exists (select 1 from trip where trip.id = new.trip_id and trip.status <> 'settled')",
+    ),
+    db_rules.on_delete(
+      "freeing_a_charge_reopens_the_trip",
+      "listed_charge",
+      "exists (select 1 from trip where trip.id = old.trip_id and trip.status <> 'settled')",
+    ),
   ]
 }

@@ -226,3 +226,67 @@ test "a charge can't be changed or deleted" {
     must_break("charge_is_never_deleted", "delete from charge")
   })
 }
+
+fn listing(charge: Int, line: Int?, trip: Int = 1, listed_by: Int = 1) -> sql.Statement {
+  """
+    insert into listed_charge (employee_id, trip_id, line_id, charge_id, amount, listed_by)
+    select employee_id, {trip}, {line}, id, amount, {listed_by} from charge where id = {charge}
+    """
+}
+
+fn upload_far_charges(office: Office) {
+  _ = office.upload(["a", "b", "c"].map(reference => office.charge(reference, 20, "XQZ", "30")))
+}
+
+test "a charge is in one list or one pair, and a paired line has one of the two" {
+  with_office(office => {
+    file_report(office)
+    upload_far_charges(office)
+    expect attempt([listing(1, none)]) == "saved"
+    must_break("one_list_for_a_charge", listing(1, 1))
+    must_break("listed_charge_has_no_pair", "update line set status = 'paired', charge_id = 1")
+    must_break("paired_line_has_a_charge_or_a_list", listing(2, 1))
+    must_break("paired_line_has_a_charge_or_a_list", "update line set status = 'paired'")
+    must_break("line_check", "update line set charge_id = 2")
+
+    expect attempt(["update line set status = 'paired', charge_id = 2"]) == "saved"
+    must_break("listed_charge_has_no_pair", listing(2, none))
+    must_break("paired_line_has_a_charge_or_a_list", listing(3, 1))
+  })
+}
+
+test "a list is of its traveler's charges, by someone else, and stays with its line" {
+  with_office(office => {
+    file_report(office)
+    upload_far_charges(office)
+    _ = office.upload(["his,{office.max.id},2027-03-01,XQZ,30\n"])
+    _ = office.fay.list(1, [1, 2])
+    must_break("listed_charge_employee_id_trip_id_fkey", listing(4, none))
+    must_break("listed_charge_check", listing(3, 1, listed_by: office.ann.id))
+    must_break("listed_charge_is_on_its_lines_trip", listing(3, 1, trip: office.trip()))
+
+    rule = "listed_charge_stays_as_listed"
+    must_break(rule, "update listed_charge set charge_id = 3 where charge_id = 1")
+    must_break(rule, "update listed_charge set line_id = null where charge_id = 1")
+    must_break(rule, "update listed_charge set is_void = true where charge_id = 1")
+
+    _ = office.ann.post("/reports/1/withdraw")
+    must_break("void_line_keeps_its_list", "delete from listed_charge")
+    must_break("paired_line_has_a_charge_or_a_list", "update listed_charge set is_void = false")
+  })
+}
+
+test "a change to a list has to reopen a settled trip" {
+  is_added = each(false, true)
+  with_office(office => {
+    settle_report(office)
+    upload_far_charges(office)
+    _ = office.fay.list_private(1, [1])
+    expect office.fay.settle(1, "-30").status() == 201
+    if is_added {
+      must_reopen("listing_a_charge_reopens_the_trip", listing(2, none))
+    } else {
+      must_reopen("freeing_a_charge_reopens_the_trip", "delete from listed_charge")
+    }
+  })
+}
