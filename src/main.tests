@@ -1,5 +1,6 @@
 // Takes random steps on two trips that overlap, in the service and in the books of model.tests. It
 // compares each reply, and after each step every line, settlement and unexplained charge.
+import json
 import keys
 import random { Rng }
 import server/scenarios { Reply }
@@ -86,7 +87,7 @@ fn ids_in(page: Reply) -> List<Int> {
 
 // ## Steps
 
-data Run { office: Office, books: Books, rng: Rng }
+data Run { office: Office, books: Books, rng: Rng, has_lists: Bool }
 
 fn Run.reopen(edit self, id: Int) {
   for edit trip in @books.trips {
@@ -129,6 +130,10 @@ fn Run.file_meals(edit self, trip: Trip) {
 fn Run.upload(edit self, reference: Str) {
   var like = draw_line(edit @rng, 0)
   if @rng.below(2) == 0 and pick(edit @rng, @books.lines) is some(line) { like = line }
+  if @has_lists and @rng.below(3) == 0 {
+    like.cents = one_of(edit @rng, [-45_05, -10_00, 0, 5_00, 45_06])
+  }
+
   day = max(like.day + @rng.below(5) - 2, 1)
   rest = "{march(day)},{like.shop.charged},{money(like.cents)}\n"
   rows = ["{reference},{@office.ann.id},{rest}", "{reference} too,{@office.max.id},{rest}"]
@@ -169,7 +174,8 @@ fn Run.choose(edit self, at: Int, charge: Charge, is_finance: Bool) {
   line = @books.lines[at]
   is_refused = charge.cents != line.cents
     or (not is_finance and not @books.candidates(line).has(charge.id))
-    or @books.lines.any(other => other.id != line.id and other.chosen == some(charge.id))
+    or (@books.is_taken(charge.id) and not line.was_given(charge.id))
+    or not line.listed.is_empty()
 
   status = if line.is_finances_choice and not is_finance {
     403
@@ -195,7 +201,14 @@ fn Run.unpair(edit self, at: Int) {
 
 fn Run.undo_choice(edit self, at: Int, is_finance: Bool) {
   line = @books.lines[at]
-  status = if line.is_finances_choice and not is_finance { 403 } else { 200 }
+  status = if line.is_finances_choice and not is_finance {
+    403
+  } else if line.listed.is_empty() {
+    200
+  } else {
+    409
+  }
+
   person = if is_finance { @office.fay } else { @office.ann }
   expect person.client.delete("/lines/{line.id}/choice").status() == status
   if status == 200 and line.chosen is not none { @unpair(at) }
@@ -203,7 +216,8 @@ fn Run.undo_choice(edit self, at: Int, is_finance: Bool) {
 
 fn Run.rule_out(edit self, at: Int, charge: Charge) {
   line = @books.lines[at]
-  status = if charge.cents == line.cents { 200 } else { 409 }
+  fits = charge.cents == line.cents or (@books.candidates(line) + line.ruled_out).has(charge.id)
+  status = if fits and line.listed.is_empty() { 200 } else { 409 }
   expect @office.fay.rule_out(line.id, charge.id).status() == status
   if status != 200 { return }
   if @books.charge_of(line) == some(charge.id) { @unpair(at) }
@@ -219,6 +233,33 @@ fn Run.act_on_a_line(edit self) {
     1 => @rule_out(at, charge)
     else => @choose(at, charge, is_finance)
   }
+}
+
+fn Run.draw_list(edit self) -> List<Int> {
+  var ids = @books.charges.map(charge => charge.id)
+  @rng.shuffle(edit ids)
+  ids.truncate(one_of(edit @rng, [0, 1, 1, 1, 2, 2, 3]))
+  ids
+}
+
+fn Run.list_for_a_line(edit self) {
+  if @books.lines.is_empty() { return }
+  (at, ids) = (@rng.below(@books.lines.size), @draw_list())
+  line = @books.lines[at]
+  fits = @books.total(ids) >= 0 and ids.all(id => line.was_given(id) or not @books.is_taken(id))
+  expect @office.fay.list(line.id, ids).status() == if fits { 200 } else { 409 }
+  if not fits or ids.sorted() == line.listed { return }
+  @books.lines[at].listed = ids.sorted()
+  @unpair(at)
+}
+
+fn Run.list_private(edit self, at: Int) {
+  (trip, ids) = (copy @books.trips[at], @draw_list())
+  fits = @books.total(ids) >= 0 and ids.all(id => trip.private.has(id) or not @books.is_taken(id))
+  expect @office.fay.list_private(trip.id, ids).status() == if fits { 200 } else { 409 }
+  if not fits or ids.sorted() == trip.private { return }
+  @books.trips[at].private = ids.sorted()
+  @reopen(trip.id)
 }
 
 fn Run.advance(edit self, at: Int) {
@@ -296,11 +337,11 @@ fn Run.watching(edit self, step: fn(edit Run)) {
 fn Run.take_step(edit self, number: Int) {
   at = @rng.below(2)
   trip = @books.trips[at]
-  kind = @rng.below(24)
-  if kind >= 21 { return @close_out(at) }
+  kind = @rng.below(if @has_lists { 31 } else { 24 })
+  if 21 <= kind <= 23 { return @close_out(at) }
   @watching(run => match kind {
     0..=3 => run.file_lines(trip.id)
-    4..=7 => run.upload("r{number}")
+    4..=7 | 24 | 25 => run.upload("r{number}")
     8..=12 => run.act_on_a_line()
     13 | 14 => run.file_meals(trip)
     15 | 16 => if pick(edit run.rng, run.books.reports) is some(report) {
@@ -309,11 +350,30 @@ fn Run.take_step(edit self, number: Int) {
     17 => run.note_charge()
     18 => run.advance(at)
     19 => run.amend(at)
-    else => run.settle(at)
+    20 => run.settle(at)
+    26 => run.list_private(at)
+    else => run.list_for_a_line()
   })
 }
 
 // ## Comparing
+
+fn cents_at(reply: Reply, path: Str) -> Int {
+  reply.text_at(path).replace(".", "").to_int() else panic("it's an amount")
+}
+
+fn sum_at(reply: Reply, list: Str, field: Str) -> Int {
+  List.filled_by(reply.int_at("{list}.size"), at => cents_at(reply, "{list}.{at}.{field}")).sum()
+}
+
+// What has left the company for a settled trip, by card or in cash, is exactly what it bears.
+fn Run.check_money_spent(self, trip: Trip, shown: Reply) {
+  lines = @books.lines_of(trip)
+  paired = lines.filter_map(line => @books.charge_of(line))
+  charged = @books.total(paired + lines.flat_map(line => copy line.listed) + trip.private)
+  expect charged + sum_at(shown, "payments", "amount")
+    == sum_at(shown, "categories", "company_share") + cents_at(shown, "meal_allowance")
+}
 
 fn Run.check_trip(self, trip: Trip) {
   shown = @office.settlement(trip.id)
@@ -322,12 +382,15 @@ fn Run.check_trip(self, trip: Trip) {
   expect (shown.int_at("open_items.reports_to_approve.size") > 0) == @books.waits_for_approval(trip)
   if trip.status == "settled" {
     expect @books.balance(trip) == 0 and @books.open_lines(trip).is_empty()
+    @check_money_spent(trip, shown)
   }
 
+  expect shown.json_at("private_charge_ids") == json.encode(trip.private)
   lines = @books.lines_of(trip)
   expect shown.int_at("lines.size") == lines.size
   for at, line in lines {
     expect shown.text_at("lines.{at}.allowed") == money(@books.allowed(trip, line))
+    expect shown.text_at("lines.{at}.cost") == money(@books.cost(line))
   }
 }
 
@@ -338,6 +401,7 @@ fn Run.check_report(self, report: Report) {
   expect shown.text_at("status") == report.status
   for at, line in lines {
     expect shown.text_at("lines.{at}.status") == @books.status(line)
+    expect shown.json_at("lines.{at}.charge_ids") == json.encode(line.listed)
     if @books.charge_of(line) is some(charge) {
       expect shown.int_at("lines.{at}.charge_id") == charge
     }
@@ -346,8 +410,10 @@ fn Run.check_report(self, report: Report) {
   }
 }
 
+// Lists take charges out of matching, so half of the runs do without them.
 test "the service agrees with the model after every step" {
   set_time_limit(5m)
+  has_lists = each(false, true)
   var rng = random.new(u64(each(0..12)))
   with_office(office => {
     trips = List.filled_by(2, _ => {
@@ -355,7 +421,7 @@ test "the service agrees with the model after every step" {
       Trip { id: office.trip(terms_json(terms)), terms }
     })
 
-    var run = Run { office, books: Books { trips }, rng }
+    var run = Run { office, books: Books { trips }, rng, has_lists }
     for number in 0..50 {
       run.take_step(number)
       for trip in run.books.trips { run.check_trip(trip) }

@@ -14,7 +14,16 @@ fn likeness(a: Shop, b: Shop) -> Int {
 }
 
 pub data Terms { first: Int, last: Int, limits: Map<Text, Int>, nightly: Int, daily: Int }
-pub data Trip { id: Int, terms: Terms, status: Text = "approved", advanced: Int = 0, paid: Int = 0 }
+
+pub data Trip {
+  id: Int,
+  terms: Terms,
+  status: Text = "approved",
+  advanced: Int = 0,
+  paid: Int = 0,
+  private: List<Int> = [],
+}
+
 pub data Report { id: Int, trip: Int, status: Text = "submitted" }
 pub data Item { day: Int, kind: Text, cents: Int }
 pub data Meals { report: Int, trip: Int, day: Int, provided: List<Text> }
@@ -33,6 +42,7 @@ pub data Line {
   chosen: Int? = none,
   is_finances_choice: Bool = false,
   ruled_out: List<Int> = [],
+  listed: List<Int> = [],
 }
 
 // The lines and meals of a report that's rejected or withdrawn are taken out, and its lines go to
@@ -69,11 +79,19 @@ fn Line.is_open_to(self, charge: Charge) -> Bool {
 
 fn Line.is_near(self, charge: Charge) -> Bool { @is_open_to(charge) and @distance(charge.day) <= 3 }
 
+fn Books.is_private(self, charge: Int) -> Bool { @trips.any(trip => trip.private.has(charge)) }
+
+pub fn Line.was_given(self, charge: Int) -> Bool { @chosen == some(charge) or @listed.has(charge) }
+
+pub fn Books.is_taken(self, charge: Int) -> Bool {
+  @is_private(charge) or @lines.any(line => line.was_given(charge))
+}
+
 // Returns every line and charge that could be paired automatically, with how well they fit.
 fn Books.fits(self) -> List<(Int, Int, (Int, Int))> {
   var fits = List<(Int, Int, (Int, Int))>()
-  for line in @lines.filter(each => each.chosen is none) {
-    for charge in @charges.filter(each => not @lines.any(other => other.chosen == some(each.id))) {
+  for line in @lines.filter(each => each.chosen is none and each.listed.is_empty()) {
+    for charge in @charges.filter(each => not @is_taken(each.id)) {
       alike = likeness(line.shop, charge.shop)
       if line.is_near(charge) and alike > 0 {
         fits.push((line.id, charge.id, (alike, -line.distance(charge.day))))
@@ -97,7 +115,10 @@ pub fn Books.charge_of(self, line: Line) -> Int? {
 
 fn Books.line_of(self, charge: Charge) -> Line? {
   @lines
-    .filter(line => line.cents == charge.cents and @charge_of(line) == some(charge.id))
+    .filter(line => {
+      line.listed.has(charge.id)
+        or (line.cents == charge.cents and @charge_of(line) == some(charge.id))
+    })
     .first()
     .map(line => copy line)
 }
@@ -107,6 +128,16 @@ fn Line.is_double_of(self, other: Line) -> Bool {
 }
 
 fn Books.holds(self, charge: Charge, line: Line) -> Bool {
+  is_in_twins_list = (@lines + @void_lines).any(other => {
+    other.listed.has(charge.id)
+      and [other.cents, charge.cents].has(line.cents)
+      and line.is_double_of(other)
+  })
+
+  if is_in_twins_list and charge.cents > 0 and not line.is_card {
+    return not line.ruled_out.has(charge.id)
+  }
+
   if not line.is_open_to(charge) { return false }
   was_paid = @void_lines.any(void => {
     void.is_finances_choice and void.chosen == some(charge.id) and line.is_double_of(void)
@@ -114,6 +145,7 @@ fn Books.holds(self, charge: Charge, line: Line) -> Bool {
 
   if was_paid and not line.is_card { return true }
   is_like = likeness(line.shop, charge.shop) > 0
+  if @is_private(charge.id) { return not line.is_card and line.is_near(charge) and is_like }
   is_earlier = line.days().all(day => charge.day < day)
   other = @line_of(charge)
     else return line.is_near(charge) or (not line.is_card and is_like and is_earlier)
@@ -122,13 +154,14 @@ fn Books.holds(self, charge: Charge, line: Line) -> Bool {
 }
 
 pub fn Books.status(self, line: Line) -> Text {
-  if @charge_of(line) is not none { return "paired" }
+  if @charge_of(line) is not none or not line.listed.is_empty() { return "paired" }
   if @charges.any(charge => @holds(charge, line)) { return "needs_choice" }
   if line.is_card { "awaiting_charge" } else { "out_of_pocket" }
 }
 
 pub fn Books.candidates(self, line: Line) -> List<Int> {
   near = @charges.filter(charge => line.is_near(charge)).map(charge => charge.id)
+  if not line.listed.is_empty() { return near }
   own = @charge_of(line)
   if own is some(id) and (near.has(id) or line.is_finances_choice) { return near }
   @charges
@@ -137,7 +170,11 @@ pub fn Books.candidates(self, line: Line) -> List<Int> {
 }
 
 pub fn Books.unexplained(self) -> List<Int> {
-  @charges.filter(charge => not charge.has_note and @line_of(charge) is none).map(each => each.id)
+  @charges
+    .filter(
+      charge => not charge.has_note and not @is_private(charge.id) and @line_of(charge) is none
+    )
+    .map(each => each.id)
 }
 
 // ## Money
@@ -156,13 +193,25 @@ fn rooms_on(lines: [Line], night: Int) -> Int {
   }))
 }
 
+pub fn Books.total(self, ids: [Int]) -> Int {
+  @charges.filter(charge => ids.has(charge.id)).sum(charge => charge.cents)
+}
+
+pub fn Books.cost(self, line: Line) -> Int {
+  if line.listed.is_empty() { line.cents } else { @total(line.listed) }
+}
+
 // Returns the part of a line that isn't personal.
 pub fn Books.allowed(self, trip: Trip, line: Line) -> Int {
+  min(@allowed_as_claimed(trip, line), @cost(line))
+}
+
+fn Books.allowed_as_claimed(self, trip: Trip, line: Line) -> Int {
   if line.category == "meals" or line.category == "personal" { return 0 }
   if line.category != "lodging" { return line.cents }
 
   terms = trip.terms
-  earlier = @lines_of(trip).filter(other => other.id < line.id)
+  earlier = @lines_of(trip).filter(other => other.id < line.id and @cost(other) != 0)
   var rooms = 0
   for night in terms.first..terms.last {
     rooms += min(rooms_on([copy line], night), max(terms.nightly - rooms_on(earlier, night), 0))
@@ -202,8 +251,8 @@ pub fn Books.balance(self, trip: Trip) -> Int {
     borne += half_up(trip.terms.daily, 100 - day.provided.sum(meal => percent_off(meal)), 100)
   }
 
-  by_card = decided.filter(line => @status(line) != "out_of_pocket").sum(line => line.cents)
-  borne - by_card - trip.paid
+  by_card = decided.filter(line => @status(line) != "out_of_pocket").sum(line => @cost(line))
+  borne - by_card - @total(trip.private) - trip.paid
 }
 
 pub fn Books.open_lines(self, trip: Trip) -> List<Line> {
