@@ -373,46 +373,51 @@ pub Migrations is db.Schema {
         create unique index one_list_for_a_charge on listed_charge (charge_id) where not is_void;
         create index listed_charge_by_amount on listed_charge (employee_id, amount);
         create index listed_charge_by_line on listed_charge (line_id);
-        create index listed_charge_by_trip on listed_charge (trip_id);
+        create index listed_charge_by_trip on listed_charge (trip_id, line_id);
         alter table line
           drop constraint line_check,
           add constraint line_check check (charge_id is null or status is not distinct from 'paired')
         """,
     ).block_rollback(),
+
+    // These three compare whole sets. A rule that ties one row to another is checked for each row
+    // that's written, which takes seconds for a large report.
     db_rules.always(
       "paired_line_has_a_charge_or_a_list",
-      "line",
+      "trip",
       """
-        (line.status is not distinct from 'paired' and line.charge_id is null) = exists (
-          select 1 from listed_charge where listed_charge.line_id = line.id and not is_void)
+        array(
+          select id from line
+          where trip_id = trip.id and status = 'paired' and charge_id is null order by id)
+        = array(
+          select distinct line_id from listed_charge
+          where trip_id = trip.id and line_id is not null and not is_void order by line_id)
+        """,
+    ),
+    db_rules.always(
+      "list_is_void_with_its_line",
+      "trip",
+      """
+        not exists (
+          select line_id from listed_charge where trip_id = trip.id and is_void
+          except select id from line where trip_id = trip.id and status is null)
         """,
     ),
     db_rules.always(
       "listed_charge_has_no_pair",
-      "listed_charge",
+      "account",
       """
-        listed_charge.is_void
-        or not exists (select 1 from line where line.charge_id = listed_charge.charge_id)
+        not exists (
+          select charge_id from listed_charge where employee_id = account.id and not is_void
+          intersect select charge_id from line where employee_id = account.id)
         """,
     ),
 
-    // A list is replaced by deleting and adding its rows, and is only updated as its line is
-    // voided.
-    db_rules.on_insert(
-      "listed_charge_is_on_its_lines_trip",
-      "listed_charge",
-      """
-        not new.is_void and (new.line_id is null or exists (
-          select 1 from line where line.id = new.line_id and line.trip_id = new.trip_id))
-        """,
-    ),
+    // A list is replaced by deleting its rows and adding new ones.
     db_rules.on_update(
       "listed_charge_stays_as_listed",
       "listed_charge",
-      """
-        (new.trip_id, new.line_id, new.charge_id) = (old.trip_id, old.line_id, old.charge_id)
-        and exists (select 1 from line where line.id = new.line_id and line.status is null)
-        """,
+      "(new.trip_id, new.line_id, new.charge_id) = (old.trip_id, old.line_id, old.charge_id)",
     ),
     db_rules.on_delete("void_line_keeps_its_list", "listed_charge", "not old.is_void"),
     db_rules.on_insert(

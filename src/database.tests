@@ -263,12 +263,15 @@ test "a list is of its traveler's charges, by someone else, and stays with its l
     _ = office.fay.list(1, [1, 2])
     must_break("listed_charge_employee_id_trip_id_fkey", listing(4, none))
     must_break("listed_charge_check", listing(3, 1, listed_by: office.ann.id))
-    must_break("listed_charge_is_on_its_lines_trip", listing(3, 1, trip: office.trip()))
+    must_break("paired_line_has_a_charge_or_a_list", listing(3, 1, trip: office.trip()))
 
     rule = "listed_charge_stays_as_listed"
     must_break(rule, "update listed_charge set charge_id = 3 where charge_id = 1")
     must_break(rule, "update listed_charge set line_id = null where charge_id = 1")
-    must_break(rule, "update listed_charge set is_void = true where charge_id = 1")
+    must_break(
+      "list_is_void_with_its_line",
+      "update listed_charge set is_void = true where charge_id = 1",
+    )
 
     _ = office.ann.post("/reports/1/withdraw")
     must_break("void_line_keeps_its_list", "delete from listed_charge")

@@ -162,9 +162,8 @@ pub fn Scope.rulings(self, finance: Finance) -> sql.Writable<Rulings, sql.Everyo
 // Both the charge and any line that it's listed for have to be in the groups.
 pub fn Scope.listed_charges(self, user: User) -> sql.Writable<ListedCharges, sql.Everyone> {
   access.listed_charges_to_change(user).restrict_to("""
-    {in_groups(@groups)} and (line_id is null or exists (
-      select 1 from {access.all_lines()}
-      where line.id = listed_charge.line_id and {in_groups(@groups)}))
+    {in_groups(@groups)} and (line_id is null
+      or line_id in (select line.id from {access.all_lines()} where {in_groups(@groups)}))
     """)
 }
 
@@ -179,12 +178,14 @@ pub fn change(edit tx: Tx, groups: [Group], write: fn(edit Tx, Scope) fails erro
 fn refresh(edit tx: Tx, groups: [Group]) {
   lines_by_group = live_lines(edit tx, groups).group_by(line => line.group)
   charges_by_group = charges_in(edit tx, lines_by_group.keys())
-  var changed_trips = Set<Int>()
+  var changes = List<Change>()
   for group, stored in lines_by_group {
-    changed_trips.add_all(refresh_group(edit tx, stored, charges_by_group.get(group) else []))
+    changes += changes_in(stored, charges_by_group.get(group) else [])
   }
 
-  trips.reopen(edit tx, access.all_trips(), changed_trips.keys())
+  save(edit tx, changes.map(each => each.after))
+  new_statuses = changes.filter(each => each.after.status != each.before.status)
+  trips.reopen(edit tx, access.all_trips(), Set.of(new_statuses.map(each => each.trip_id)).keys())
 }
 
 // Returns the position of each charge's line, by the charge's id.
@@ -206,18 +207,33 @@ fn pair(stored: [StoredLine], charges: [matching.Charge]) -> List<matching.Outco
   )
 }
 
-// Returns the trips on which a line's status changed.
-fn refresh_group(edit tx: Tx, stored: [StoredLine], charges: [matching.Charge]) -> Set<Int> {
-  var changed_trips = Set<Int>()
+data Change { trip_id: Int, before: Pairing, after: Pairing }
+
+fn changes_in(stored: [StoredLine], charges: [matching.Charge]) -> List<Change> {
+  var changes = List<Change>()
   for at, outcome in pair(stored, charges) {
     before = stored[at].pairing
     charge_id = stored[at].chosen_charge() else outcome.charge.map(position => charges[position].id)
     after = Pairing { ..before, status: outcome.status, charge_id }
-    if after != before { tx.save(access.all_lines(), before, after) }
-    if after.status != before.status { changed_trips.add(stored[at].trip_id) }
+    if after != before {
+      changes.push(Change { trip_id: stored[at].trip_id, before, after })
+    }
   }
 
-  changed_trips
+  changes
+}
+
+// Each statement has to set up all of the table's rules, so one for each line would be slow.
+fn save(edit tx: Tx, pairings: [Pairing]) {
+  for batch in pairings.chunks(500) {
+    ids = batch.map(each => each.id)
+    tx.execute("""
+      update {access.all_lines()} set
+        status = ({batch.map(each => each.status)}::text[])[array_position({ids}::bigint[], id)],
+        charge_id = ({batch.map(each => each.charge_id)}::bigint[])[array_position({ids}::bigint[], id)]
+      where id = any({ids})
+      """)
+  }
 }
 
 // A line can release another by taking the charge that held it. Returns those of the `undecided`

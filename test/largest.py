@@ -3,7 +3,8 @@
 
 The card file that pairs the most lines is sent while someone else files reports. With --busy, as in
 slow/busy.sh, so is everything else. With --full, as in slow/full.sh, the lines that all have
-different names fill five trips and not one, which is the limit for one amount.
+different names fill five trips and not one, which is the limit for one amount, and every line of a
+trip gets the longest list.
 """
 import json
 import os
@@ -17,6 +18,7 @@ from concurrent.futures import ThreadPoolExecutor
 ADMIN = "the-admin-token-for-this-script"
 MOST = 1_000_000_000
 NAMED_LINES = 5000 if "--full" in sys.argv else 1000
+LISTED_LINES = 1000 if "--full" in sys.argv else 50
 
 
 def call(token, method, path, body=None, status=200):
@@ -102,6 +104,16 @@ def card_file(who, prefix, merchants, day="2027-03-01"):
     return "reference,employee_id,day,merchant,amount\n" + "".join(rows)
 
 
+def charge_ids(who):
+    ids, after = [], ""
+    while True:
+        page = call(ADMIN, "GET", f"/charges?employee_id={who}{after}")
+        ids += [charge["id"] for charge in page["items"]]
+        if not page.get("next"):
+            return ids
+        after = f"&after={page['next']}"
+
+
 def every_charge_is_near_every_line():
     who, token, trip = new_trip()
     names = long_names(10_001)
@@ -117,6 +129,8 @@ def every_charge_is_near_every_line():
     line = f"/lines/{report['lines'][0]['id']}"
     charge = call(token, "GET", f"{line}/candidates")["items"][1]["id"]
     call(token, "PUT", f"{line}/choice", {"charge_id": charge})
+    most = [each["id"] for each in call(token, "GET", "/charges")["items"]]
+    assert len(call(ADMIN, "PUT", f"{line}/charges", {"charge_ids": most})["charge_ids"]) == 100
     call(token, "POST", f"/reports/{report['id']}/withdraw")
     assert call(token, "GET", "/charges/unexplained")["items"][0]["reference"] == "a0"
 
@@ -185,6 +199,35 @@ def every_charge_has_a_line():
     assert call(token, "GET", "/charges/unexplained")["items"] == []
 
 
+def longest_lists():
+    """Each listed charge has an amount of its own, and holds a cash twin of its line."""
+    who, token, trip = new_trip()
+    twins_trip = another_trip(token)
+    ride = {"category": "ground", "day": "2027-03-01", "merchant": "Cab"}
+    lines = [{**ride, "paid_with": "company_card", "amount": n + 1} for n in range(1000)]
+    report = call(token, "POST", f"{trip}/reports", {"lines": lines}, 201)
+    twins = [{**line, "paid_with": "own_money"} for line in lines]
+    call(token, "POST", f"{twins_trip}/reports", {"lines": twins}, 201)
+
+    amounts = range(2000, 2000 + 100 * (LISTED_LINES + 1))
+    for at in range(0, len(amounts), 10_000):
+        rows = "".join(f"f{n},{who},2027-03-01,CAB,{n}\n" for n in amounts[at:][:10_000])
+        call(ADMIN, "POST", "/charges", card_file(who, "f", []) + rows)
+
+    ids = charge_ids(who)
+    for n, line in enumerate(report["lines"][:LISTED_LINES]):
+        call(ADMIN, "PUT", f"/lines/{line['id']}/charges", {"charge_ids": ids[n * 100:][:100]})
+    settlement = call(ADMIN, "PUT", f"{trip}/private-charges", {"charge_ids": ids[-100:]})
+    costs = [line["cost"] for line in settlement["lines"][:LISTED_LINES]]
+    assert sum(costs) + settlement["private_total"] == sum(amounts)
+    assert call(token, "GET", "/charges/unexplained")["items"] == []
+
+    call(token, "POST", f"/reports/{report['id']}/withdraw")
+    assert call(token, "GET", "/charges/unexplained")["items"][0]["reference"] == "f2000"
+    held = call(token, "GET", f"{twins_trip}/settlement")["open_items"]["lines_needing_choice"]
+    assert len(held) == LISTED_LINES
+
+
 def longest_bills_and_largest_amounts():
     who, token, trip = new_trip()
     bill = [{"day": f"{2000 + n}-03-01", "kind": "room", "amount": MOST // 500} for n in range(500)]
@@ -213,6 +256,7 @@ try:
     run(every_charge_ties_for_every_line)
     run(every_amount_is_different)
     every_charge_has_a_line()
+    run(longest_lists)
     token, trip = run(longest_bills_and_largest_amounts)
     server.kill()
     server.wait()
