@@ -5,11 +5,14 @@ The card file that pairs the most lines is sent while someone else files reports
 slow/busy.sh, so is everything else. With --full, as in slow/full.sh, the lines that all have
 different names fill five trips and not one, which is the limit for one amount, and every line of a
 trip gets the longest list.
+
+Under --busy a scene's write may get 503. It then has to have saved nothing, and is sent again.
 """
 import json
 import os
 import subprocess
 import sys
+import threading
 import time
 import urllib.error
 import urllib.request
@@ -19,9 +22,10 @@ ADMIN = "the-admin-token-for-this-script"
 MOST = 1_000_000_000
 NAMED_LINES = 5000 if "--full" in sys.argv else 1000
 LISTED_LINES = 1000 if "--full" in sys.argv else 50
+this_thread = threading.local()  # `trips` has the trips of its latest employee.
 
 
-def call(token, method, path, body=None, status=200):
+def send(token, method, path, body):
     is_csv = isinstance(body, str)
     data = None if body is None else (body if is_csv else json.dumps(body)).encode()
     headers = {
@@ -38,8 +42,70 @@ def call(token, method, path, body=None, status=200):
     seconds = time.monotonic() - started
     if seconds > 0.3:
         print(f"{method} {path}: {seconds:.1f} s")
-    assert reply.status == status, (method, path, reply.status, text[:300])
-    return json.loads(text)
+    return reply.status, text
+
+
+def call(token, method, path, body=None, status=200):
+    is_scene = threading.current_thread() is not threading.main_thread()
+    look = stored_by(path, body) if "--busy" in sys.argv and is_scene and method != "GET" else None
+    before = look and look()
+    got, text = send(token, method, path, body)
+
+    deadline = time.monotonic() + 180
+    while look and got == 503 and time.monotonic() < deadline:
+        assert look() == before, f"{method} {path} got 503, but saved something"
+        print(f"{method} {path}: 503, so it's sent again")
+        time.sleep(5)
+        got, text = send(token, method, path, body)
+
+    assert got == status, (method, path, got, text[:300])
+    reply = json.loads(text)
+    if look and got < 300:
+        must_be_saved_once(path, body, reply, before, look())
+    return reply
+
+
+def stored_by(path, body):
+    """Returns a function that reads what a large write would change, or None for any other."""
+    if path == "/charges":
+        holders = sorted({row.split(",")[1] for row in body.splitlines()[1:]})
+        return lambda: [each["reference"] for who in holders for each in charges_of(who)]
+    if path.endswith(("/reports", "/withdraw", "/private-charges")) or path.startswith("/lines/"):
+        return lambda: {
+            trip: (
+                [report["id"] for report in every(f"/reports?trip_id={trip.split('/')[-1]}")],
+                call(ADMIN, "GET", f"{trip}/settlement"),
+            )
+            for trip in this_thread.trips
+        }
+    return None
+
+
+def must_be_saved_once(path, body, reply, before, after):
+    """Any other write sets a state, which its scene reads back."""
+    if path == "/charges":
+        sent = {row.split(",")[0] for row in body.splitlines()[1:]}
+        assert sorted(after) == sorted(sent.union(before))
+    elif path.endswith("/reports"):
+        trip = path.removesuffix("/reports")
+        (old_reports, old), (reports, new) = before[trip], after[trip]
+        assert reports == old_reports + [reply["id"]]
+        for claims in ["lines", "meal_days"]:
+            assert len(new[claims]) == len(old[claims]) + len(body.get(claims, []))
+
+
+def every(path):
+    items, after = [], ""
+    while True:
+        page = call(ADMIN, "GET", path + after)
+        items += page["items"]
+        if not page.get("next"):
+            return items
+        after = f"&after={page['next']}"
+
+
+def charges_of(who):
+    return every(f"/charges?employee_id={who}")
 
 
 def start():
@@ -58,6 +124,7 @@ def new_trip():
     """Returns a new employee's id and token, and the path of their approved trip."""
     who = call(ADMIN, "POST", "/accounts", {"name": "ann", "role": "employee"}, 201)["id"]
     token = call(ADMIN, "POST", f"/accounts/{who}/token", status=201)["token"]
+    this_thread.trips = []
     return who, token, another_trip(token)
 
 
@@ -71,6 +138,7 @@ def another_trip(token):
     }
     trip = call(token, "POST", "/trips", {"purpose": "x" * 500, "terms": terms}, 201)["id"]
     call(ADMIN, "POST", f"/trips/{trip}/approve", {})
+    this_thread.trips.append(f"/trips/{trip}")
     return f"/trips/{trip}"
 
 
@@ -84,7 +152,7 @@ def file_over_trips(token, trip, lines):
 
 
 def while_others_file(scene):
-    """Returns what the scene does. Its requests and everyone else's all have to succeed."""
+    """Returns what the scene does. Everyone else's requests have to succeed the first time."""
     ride = {"category": "ground", "day": "2027-03-01", "merchant": "Cab", "paid_with": "own_money"}
     with ThreadPoolExecutor() as pool:
         outcome = pool.submit(scene)
@@ -102,16 +170,6 @@ def long_names(count):
 def card_file(who, prefix, merchants, day="2027-03-01"):
     rows = [f"{prefix}{n},{who},{day},{name},30\n" for n, name in enumerate(merchants)]
     return "reference,employee_id,day,merchant,amount\n" + "".join(rows)
-
-
-def charge_ids(who):
-    ids, after = [], ""
-    while True:
-        page = call(ADMIN, "GET", f"/charges?employee_id={who}{after}")
-        ids += [charge["id"] for charge in page["items"]]
-        if not page.get("next"):
-            return ids
-        after = f"&after={page['next']}"
 
 
 def every_charge_is_near_every_line():
@@ -214,7 +272,7 @@ def longest_lists():
         rows = "".join(f"f{n},{who},2027-03-01,CAB,{n}\n" for n in amounts[at:][:10_000])
         call(ADMIN, "POST", "/charges", card_file(who, "f", []) + rows)
 
-    ids = charge_ids(who)
+    ids = [charge["id"] for charge in charges_of(who)]
     for n, line in enumerate(report["lines"][:LISTED_LINES]):
         call(ADMIN, "PUT", f"/lines/{line['id']}/charges", {"charge_ids": ids[n * 100:][:100]})
     settlement = call(ADMIN, "PUT", f"{trip}/private-charges", {"charge_ids": ids[-100:]})
