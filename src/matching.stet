@@ -435,7 +435,7 @@ pub fn pair(lines: [Line], charges: [Charge]) -> List<Outcome> {
       if paired_with[charge] is some(line) {
         charges[charge].chosen_for == some(line) or (line < at and pairs[line] == some(charge))
       } else {
-        not charges[charge].is_chosen()
+        charges[charge].chosen_for is none
       }
     }
 
@@ -464,7 +464,7 @@ pub fn pair(lines: [Line], charges: [Charge]) -> List<Outcome> {
 
   prove every line in 0..lines.size { outcomes[line].charge == pairs[line] }
   prove every charge in 0..charges.size {
-    (paired_with[charge] is not none) == is_taken(charges, outcomes, charge)
+    (paired_with[charge] is not none or charges[charge].is_private) == is_taken(charges, outcomes, charge)
   }
 
   prove every charge in 0..charges.size {

@@ -186,6 +186,14 @@ spec fn paid_by_employee(splits: [Split]) -> Money {
   Category.all.sum(category => paid_by(splits, category, :employee))
 }
 
+spec fn on_card(lines: [Line]) -> Money {
+  lines.sum(line => if is_out_of_pocket(line) or is_held(line) { 0 } else { line.cost })
+}
+
+spec fn paid_by_card(splits: [Split]) -> Money {
+  Category.all.sum(category => paid_by(splits, category, :card))
+}
+
 pub fn work_out(
   terms: Terms,
   lines: [Line],
@@ -228,6 +236,10 @@ pub fn work_out(
       - private_total
       - already_paid
 
+  // Once the balance is paid, all that has left the company, by card or in cash, is what it bears.
+  claim on_card(lines) + private_total + already_paid + result.balance
+    == result.categories.sum(total => total.company_share) + result.meal_allowance
+
   // The figures that people read are the ones in the balance.
   claim result.meal_days.size == days.size
   claim every at, day in days {
@@ -246,6 +258,7 @@ pub fn work_out(
   var nights = Nights(terms), splits = List<Split>()
   for at, line in lines {
     invariant paid_by_employee(splits) == out_of_pocket(lines[..at])
+    invariant paid_by_card(splits) == on_card(lines[..at])
     invariant nights.terms == terms and nights.billed == billed_by(lines[..at])
 
     splits.push(split(line, edit nights))
