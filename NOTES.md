@@ -43,7 +43,7 @@ Matching
 - The same merchant beats a similar one, and then the nearer day wins. For a hotel, any day of the bill counts as the line's day.
 - Automatic pairs are worked out afresh at each change, so a later charge or line can undo one. A person's choice stands until it's undone or its report is void.
 - A line with no pair needs a choice if a free charge of its amount is within three days, whatever the merchant. A cash line also does if a like merchant's charge in those days is paired with another line.
-- A cash line with no pair also needs a choice while a like merchant's charge of its amount is on no line, and is dated up to 365 days before it. For a hotel, that's before the earliest day of the line and its bill. A note on the charge makes no difference.
+- A cash line with no pair also needs a choice while a like merchant's charge of its amount is on no line and in no list, and is dated up to 365 days before it. For a hotel, that's before the earliest day of the line and its bill. A note on the charge makes no difference.
 - It also does while another line of its employee, on any trip, has its amount and a like merchant, is at most three days from it, and is paired with a charge. That charge's own date and merchant don't matter.
 - It also does if finance had chosen a charge for such a line when that line's report was rejected or withdrawn, whichever line the charge is on now.
 - Only finance can rule a charge out for a line, and then that charge no longer holds that line. One of another amount has to be among the line's candidates, or already ruled out for it.
@@ -86,3 +86,4 @@ Sizes
 - Someone who's already past that limit keeps those lines, and can file other amounts and meal days. It never refuses a card file.
 - A report is at most 1 MiB, with 366 meal days and 500 items on a bill. A card file is at most 4 MiB, with 10,000 charges.
 - Other writes may have to wait while a large card file is saved: several seconds for the largest, and at most 15.
+- Withdrawing or rejecting a report takes about 15 s if each of its 1,000 lines has a list of 100.

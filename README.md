@@ -1,6 +1,6 @@
 # Trip expense settlement
 
-An HTTP service on Postgres that matches expense claims to travel approvals and company card charges, and works out who owes whom after each trip. It splits hotel bills into allowed and personal parts, takes provided meals off the daily allowance, and lists the card charges that nobody has explained. NOTES.md has the open questions and the finer rules.
+An HTTP service on Postgres that matches expense claims to travel approvals and company card charges, and works out who owes whom after each trip. It splits hotel bills into allowed and personal parts, takes provided meals off the daily allowance, settles the tips, refunds and private spending that finance lists, and shows the card charges that nobody has explained. NOTES.md has the open questions and the finer rules.
 
 ## Running it
 
@@ -10,7 +10,7 @@ Postgres 14 or later has to be installed.
     stet run        # serves http://127.0.0.1:8080, on a development database
     stet release    # writes a program to out/, which uses the Postgres that DATABASE_URL names
 
-Stop any older build before you start this one on its database. The first start reopens the settled trips that are owed a city tax, and a build that's still serving could settle them again without it. An older build won't start after that.
+Stop any older build before you start this one on its database. One that's still serving would ignore finance's lists, and could settle a trip without them, or without the city tax that the first start reopens it for. An older build won't start after that.
 
 `HOST` and `PORT` set the address, and `HOSTS` the names that it answers to. Here is one trip on an empty database, with the admin acting as approver and finance:
 
@@ -66,6 +66,8 @@ An account's role is `employee`, `finance` or `admin`, and an admin can do all t
 | `GET /lines/:id/candidates` | traveler, finance | Lists the charges that could be for a line |
 | `PUT /lines/:id/choice`, `DELETE …` | traveler, finance | Pairs the line with `charge_id`, or undoes that |
 | `POST /lines/:id/rule-out` | finance | Says that `charge_id` isn't for this line |
+| `PUT /lines/:id/charges` | finance | Lists all of the line's `charge_ids`, in place of its pair or choice. Returns the line |
+| `PUT /trips/:id/private-charges` | finance | Lists the `charge_ids` to collect as private spending. Returns the settlement |
 | `GET /trips/:id/settlement` | traveler, approver | Shows the splits, the payments, the `open_items`, and the `balance`, which is positive if the company owes |
 | `POST /trips/:id/settle` | finance | Records that the `balance` it names was paid or collected |
 | `GET /healthz` | no sign-in | Says whether the server is ready |
@@ -73,24 +75,37 @@ An account's role is `employee`, `finance` or `admin`, and an admin can do all t
 - **Categories** with limits are `airfare`, `ground`, `lodging`, `fees` and `other`. A line can also be `meals` or `personal`, which the employee bears.
 - **A lodging line's `bill`** has `room`, `room_tax`, `parking` and `internet`, which can be allowed, and `meals`, `minibar`, `laundry`, `leisure` and `other`, which are personal.
 - **A line's `status`** is `paired`, `needs_choice`, `awaiting_charge` or `out_of_pocket`. Only the last is reimbursed.
-- **Lists** have `items`, and a `next` to pass as `after`. **Errors** have an `error`, and often a `code` and a `field`. Send an `Idempotency-Key` header to make a write safe to retry.
+- **Pages** have `items`, and a `next` to pass as `after`. **Errors** have an `error`, and often a `code` and a `field`. Send an `Idempotency-Key` header to make a write safe to retry.
+
+## Tips, split payments, refunds and private spending
+
+Finance settles these by listing up to 100 of the traveler's charges, of any amount, date or merchant. A list replaces the earlier one, and an empty one removes it. Changing it reopens a settled trip.
+
+- **A line with a list** is `paired`, and its `cost` in the settlement is the list's sum. It's allowed what it would be without the list, or its cost if that's less. So the traveler bears an unclaimed tip, and a refund comes off the personal part first.
+- **A trip's private list** shows as `private_charge_ids`. Their sum, `private_total`, comes off the balance and uses no limit.
 
 ## Card payments that are claimed as own money
 
-A card payment that's claimed as `own_money` is caught only once its charge is uploaded, at the exact amount, and within these dates and names. The line is paired, or held as `needs_choice`, if a charge of its employee and amount:
-- is within three days of it, and has a like merchant or is on no other line,
-- or is dated up to 365 days before it, has a like merchant, and is on no other line,
+Unless finance lists its charges, a card payment that's claimed as `own_money` is caught only once its charge is uploaded, at the exact amount, and within these dates and names. The line is paired, or held as `needs_choice`, if a charge of its employee and amount:
+- is within three days of it, and has a like merchant or is free, which means on no other line and in no list,
+- or is dated up to 365 days before it, has a like merchant, and is free,
 - or is on another line that has a like merchant and is within three days of it,
-- or was on such a line by finance's choice, when that line's report was rejected or withdrawn.
+- or was on such a line by finance's choice or list, when that line's report was rejected or withdrawn.
+
+If that other line has this one's amount, the last two go for each positive charge in its list, whatever the charge's amount.
 
 Anything else is reimbursed. A held line waits until someone chooses a charge for it, or finance rules out each charge that holds it. If another line releases it by taking the charge, it isn't paid until that line's report is approved, even on another trip.
 
 ## Limits
+- **A charge of another amount than its line stays unexplained** until finance deals with it, by a list or a note.
+- **A bill that's paid partly in cash is filed as two lines,** since none of a line with a list is reimbursed.
 - **A made-up line can release a held one.** Finance doesn't confirm a traveler's choice of a charge under another name. So a made-up line can take a charge and release the line that it held, and its approver is the only check on that. While its report is undecided, it can also keep a settled trip from reopening.
 - **The amount of room tax isn't judged,** since the service can't know the right rate. The approver and the lodging limit are the only checks on it.
 - **New terms may take a budget below its advances,** as when a trip is cut short. The settlement collects the excess.
 - **An admin is trusted, and may make anyone's token,** and so act as them. When an admin is demoted, the tokens that they made have to be replaced by hand.
 - **An employee can have 5,000 lines of one amount,** over all trips. A report that would pass that gets 409 `over_quota`. NOTES.md has the other sizes.
+- **There's no further cap on lines or charges.** So an employee who has very many can slow a card file.
+- **A large write may get 503 under load.** Nothing of it is saved then, and it can be sent again.
 
 ## What's proved, and what isn't
 
@@ -98,40 +113,45 @@ Anything else is reimbursed. A held line waits until someone chooses a charge fo
 These hold for every call that returns, of the lines, charges and terms that it's given.
 
 Matching
-- A line is paired automatically exactly when it and a charge fit each other better than anything else does, leaving out what people have paired. The same merchant beats a similar one, then the nearer day wins, and nothing else breaks a tie. No charge is given to two lines.
+- A line is paired automatically exactly when it and a charge fit each other better than anything else does, leaving out what people have paired or listed. The same merchant beats a similar one, then the nearer day wins, and nothing else breaks a tie. No charge is given to two lines, or taken from a choice or a list.
 - An `own_money` line with no pair is `needs_choice` if a charge that hasn't been ruled out meets one of the four conditions above, and otherwise it's `out_of_pocket`.
-- A `company_card` line with no pair is `needs_choice` if such a charge of its amount is within three days and on no line, whatever its name. Otherwise it's `awaiting_charge`, and it's never `out_of_pocket`.
+- A `company_card` line with no pair is `needs_choice` if such a charge of its amount is within three days and free, whatever its name. Otherwise it's `awaiting_charge`, and it's never `out_of_pocket`.
 - A line's candidates are exactly the charges that NOTES.md lists. So a traveler is never offered a free charge more than three days away, unless the line is `own_money` and the charge meets the second or the fourth condition. `PUT /lines/:id/choice` saves a traveler's choice only if it's among the candidates that it has just worked out.
 
 Money
 - A hotel bill's allowed part is exact to the cent: each of the trip's nights up to what earlier bills have left of its limit, the same share of the tax, and parking and internet on the trip's days. On a bill with no room, it's the tax on the trip's days too.
-- A bill is allowed in full if it has only rooms, tax, parking and internet, all within the trip and its nightly limit. The lodging limit still applies after that.
+- A bill is allowed in full if it has only rooms, tax, parking and internet, all within the trip and its nightly limit. Its cost and the lodging limit still cap it after that.
 - A day's allowance is the full one less the provided meals' shares, to the nearest cent.
+- A line is allowed no more than its cost, and otherwise what it would be without a list. The rest of its cost is personal. A hotel bill that costs 0.00 uses none of the nightly limit.
 - In each category the company bears the allowed total or that category's limit, whichever is less, and card payments use it first. The rest is the employee's, or on hold. A settlement reimburses no more than its `out_of_pocket` lines add up to.
-- The balance is what's reimbursed plus the meal allowances, less the employee's share of card payments and what's already been paid.
+- The balance is what's reimbursed plus the meal allowances, less the employee's share of card payments, the private total and what's already been paid.
+- The cost of the lines that the card paid for, the private total, the payments so far and the balance add up to the company's share plus the meal allowances.
+- The check of a list passes exactly if all of its charges are the traveler's, and their sum is from zero to the largest amount. That both routes make that check is only tested.
 - Whichever route records a settlement payment, it's the balance that the same request worked out for that trip, with no open items listed. `POST /trips/:id/settle` records at most one, but nothing proves that of a route that's added later.
 
 The proofs stop at SQL. They don't show that a statement loads the right rows or saves what was worked out. Of merchants, they show only that a name is the same as itself, and that the order of two makes no difference.
 
 ### Checked by the compiler
-- A route can only write lines, charges and rulings inside `pairing.change`, and only those of the employees and amounts that it then pairs again. A charge's note is the one exception. The limit to those rows is checked on each write.
+- A route can only write lines, charges, lists and rulings inside `pairing.change`, and only those of the employees and amounts that it then pairs again. A charge's note is the one exception. The limit to those rows is checked on each write.
 - A statement can only reach a table through src/access.stet.
 - No route takes one of the library's signed-in callers, which aren't checked again in the transaction. That those of src/access.stet are is only tested.
 
 ### Checked by the database, at each commit
 - A person has one meal claim a day, on a day of its trip.
-- A charge is on at most one line, which has its amount and cardholder. Only its note can change, and it's never deleted.
+- A charge is in at most one pair or list, of its own cardholder, and a pair has equal amounts. Only its note can change, and it's never deleted.
+- A line is `paired` exactly if it has one charge or a list, and it never has both. Its list is void when it is, and is then kept.
 - A report's lines and meal days stay as they were filed, apart from a line's pairing, and none is added once it's decided. They're void exactly when it's rejected or withdrawn. A settled report never changes.
 - A new report leaves its employee with at most 5,000 lines of each of its amounts, not counting void ones.
-- A trip becomes settled only along with a settlement payment, and has no open items while it is. A new report, an advance, new terms or a change in a line's status has to reopen it. Payments never change.
-- A decision on a trip or a report, a payment, a note and a ruling each name who made them, and that's never the traveler, unless they withdraw a report.
+- A trip becomes settled only along with a settlement payment, and has no open items while it is. A new report, an advance, new terms, a change to one of its lists or a change in a line's status has to reopen it. Payments never change.
+- A decision on a trip or a report, a payment, a note, a list and a ruling each name who made them, and that's never the traveler, unless they withdraw a report.
 
-These rules add about 2 ms to a small write.
+These rules add a few milliseconds to a small write.
 
 ### Only tested
 - Which merchants are alike, the limit on advances, and the limits on sizes.
 - Which settled trips the upgrade reopens for their city tax.
+- A list's other refusals, that a line's cost is its list's sum, and that the same list again changes nothing.
 - That finance's choice is kept when its line is voided, and that a trip waits for another trip's report that releases one of its lines.
 - Loading the right rows, saving the pairs, the lists of open items and of unexplained charges, and so that a settled trip's balance is 0. One test takes random steps on trips, reports, charges and choices, and compares the service with a separate model after each.
 - Who may see or do what. One test tries each route as a stranger, and two compare what outsiders are told with and without a colleague's claim or charge. Ids come from shared counters, so they do show how many trips, reports and charges there are. A manager can also tell from a line's status that some charge fits it.
-- Requests that race, and that no request gets a 500. test/largest.py sends the largest inputs to the built server, and slow/busy.sh does that while someone else keeps filing reports. slow/full.sh sends its card files against 5,000 lines with different names, and not 1,000.
+- Requests that race, and that no request gets a 500. test/largest.py sends the largest inputs to the built server, and slow/busy.sh does that while someone else keeps filing reports. There a large write that gets 503 has to have saved nothing, and is sent again until it's saved once. slow/full.sh sends its card files against 5,000 lines with different names, and not 1,000, and gives 1,000 lines the longest list, and not 50.

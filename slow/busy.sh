@@ -1,6 +1,6 @@
 #!/bin/sh
-# Sends each of the largest inputs while someone else keeps filing reports, which takes about a
-# minute. Run it from the project's top.
+# Sends each of the largest inputs while someone else keeps filing reports, which takes a few
+# minutes. Run it from the project's top.
 set -e
 stet build
 export PROGRAM=tmp/main PORT=${PORT:-8099} DATA=$(mktemp -d)

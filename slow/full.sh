@@ -1,6 +1,6 @@
 #!/bin/sh
-# Sends the largest card files against 5,000 lines of their amount, all with different names, which
-# takes over a minute. Run it from the project's top.
+# Sends the largest card files against 5,000 lines of their amount, all with different names, and
+# gives 1,000 lines the longest list. That takes a few minutes. Run it from the project's top.
 set -e
 stet build
 export PROGRAM=tmp/main PORT=${PORT:-8099} DATA=$(mktemp -d)

@@ -6,8 +6,8 @@
 //
 // What must never happen, and what stops it:
 // - A card payment is also reimbursed. See the claims on `matching.pair` and `statement.work_out`.
-//   A route can only write lines, charges and rulings inside `pairing.change`, which pairs them
-//   again.
+//   A route can only write lines, charges, lists and rulings inside `pairing.change`, which pairs
+//   them again.
 // - A line that nobody has approved gets a held one paid. `reports.to_approve` has the trip wait.
 // - A cash line is held though no charge puts it in doubt. See the claims on `matching.pair`.
 // - Someone rules out a charge that holds their own line. A check constraint refuses that.
@@ -18,7 +18,10 @@
 // - A tie between charges is broken automatically. See the claims on `matching.pair`.
 // - One employee has so many lines of one amount that pairing them stalls a card file. `lines.add`
 //   refuses the report before it's paired, and a rule in database.stet does at the commit.
-// - A charge explains two lines. A unique key refuses that. Nor can one be changed or deleted.
+// - A charge counts twice, on lines or as private spending. Two unique keys and the rule
+//   `listed_charge_has_no_pair` refuse that. Nor can one be changed or deleted.
+// - A settled trip has cost the company more or less than its share. See the claims on
+//   `statement.work_out`.
 // - A traveler takes a charge that can't be for their line. See the claims on
 //   `matching.candidates`.
 // - The company bears more than was approved. See the claims on `statement.work_out` and

@@ -464,7 +464,8 @@ pub fn pair(lines: [Line], charges: [Charge]) -> List<Outcome> {
 
   prove every line in 0..lines.size { outcomes[line].charge == pairs[line] }
   prove every charge in 0..charges.size {
-    (paired_with[charge] is not none or charges[charge].is_private) == is_taken(charges, outcomes, charge)
+    (paired_with[charge] is not none or charges[charge].is_private)
+      == is_taken(charges, outcomes, charge)
   }
 
   prove every charge in 0..charges.size {
