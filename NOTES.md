@@ -1,7 +1,7 @@
 # Notes
 
 ## Open questions
-- **Should a listed charge hold a like cash line of the charge's own amount, whatever the charge's name and date?** Say that finance lists XQZ PAYMENTS, 34.50, for a Yellow Cab line of 30.00, and the same ride is also claimed as 34.50 in cash. The ticket only spells out the cash line of 30.00. Both are held, for the sake of rule 1, and finance can rule the charge out.
+- **Should a run pair a line that has two charges at its delay?** Say that lines on 1, 2 and 3 have charges on 2, 3, 3 and 4, or that someone rides twice a day. The ticket would pair every line, but doesn't say with which of the two, and rule 3 leaves that to a person. So the run keeps its delay and pairs its other lines, and that line is `needs_choice`.
 
 ## Rules that must always hold
 1. An expense paid by company card is never also reimbursed.
@@ -15,6 +15,8 @@
 9. A cash expense that no charge puts in doubt is reimbursed with no extra step.
 10. No report takes an employee past 5,000 lines of one amount, even when two are sent at once.
 11. On a settled trip, the charges on its lines and its private list, plus all payments to the traveler, less those collected, equal the company's share plus the meal allowances.
+12. The pairs don't depend on the order in which the lines and charges arrived.
+13. A person's choice or list is never overruled by an automatic pair.
 
 ## Other rules
 Trips and reports
@@ -40,7 +42,10 @@ Hotels and meals
 Matching
 - An automatic pair needs the same cardholder, the same amount to the cent, at most three days between them, and a like merchant name.
 - A line that's claimed as `own_money` is matched too, and a charge overrules the claim.
-- The same merchant beats a similar one, and then the nearer day wins. For a hotel, any day of the bill counts as the line's day.
+- A run is two or more of an employee's lines, on any trips and however they were claimed, with one amount and the same merchant, each 0 to 3 days after the one before. It goes as far as it can, and leaves out lodging, lines with a choice or a list, and rejected or withdrawn reports.
+- A run's delay is the smallest, from 0 to 3 days, at which each of its lines can have a charge of its own, dated exactly that much later. That charge has the same merchant, and isn't chosen, listed or ruled out for the line. Each line is paired with its charge, even if another is as near or nearer.
+- A line with several such charges needs a choice, even if another line gets one of them. No line outside the run is paired with one automatically.
+- All other lines, with any run that has no delay, are matched among the charges that runs haven't paired. The same merchant beats a similar one, and then the nearer day wins. For a hotel, any day of the bill counts as the line's day.
 - Automatic pairs are worked out afresh at each change, so a later charge or line can undo one. A person's choice stands until it's undone or its report is void.
 - A line with no pair needs a choice if a free charge of its amount is within three days, whatever the merchant. A cash line also does if a like merchant's charge in those days is paired with another line.
 - A cash line with no pair also needs a choice while a like merchant's charge of its amount is on no line and in no list, and is dated up to 365 days before it. For a hotel, that's before the earliest day of the line and its bill. A note on the charge makes no difference.
@@ -65,7 +70,7 @@ Lists of charges
 - A line's cost is its list's sum, or else its amount. It's allowed what it would be without a list, or its cost if that's less, and the rest of its cost is personal. Category totals count costs, even in `claimed`.
 - A trip's private total comes off its balance, apart from `owed_for_card`, and uses no limit. A manager sees a list's ids and sum, but not its charges.
 - Other lines treat a listed charge as one that finance chose for another line. So they can't take it, and it holds a cash line of its amount that has a like merchant within three days.
-- A line's list also holds a cash line with a like merchant, at most three days from that line, even after a rejection or withdrawal. If the two lines have one amount, each positive charge in the list holds it. Otherwise only those of the cash line's amount do.
+- A line's list also holds a cash line with a like merchant, at most three days from that line, even after a rejection or withdrawal. If the two lines have one amount, each positive charge in the list holds it. Otherwise only those of the cash line's amount do, whatever their own names and dates.
 
 Settling
 - Settling doesn't wait for the card statement. A late charge that pairs with a reimbursed line, or holds it, reopens the trip with that money owed back.
