@@ -9,6 +9,9 @@ import ./terms { Money }
 pub const max_days_apart = 3
 const max_days_ahead = 365
 
+// How many days late the card dates the charges of a run of fares.
+pub type Delay = Int where 0 <= it <= max_days_apart
+
 // A hotel can charge on any day of the stay, so a line has a range of days.
 pub data Line {
   amount: Money,
@@ -16,6 +19,7 @@ pub data Line {
   last_day: DayNumber,
   merchant: Name,
   is_claimed_as_card: Bool,
+  is_lodging: Bool = false,
   is_chosen: Bool = false,    // A person has paired it, by a choice or a list.
   ruled_out: List<Int> = [],  // the ids of charges that finance says aren't for this line
 } where first_day <= last_day
@@ -30,7 +34,7 @@ pub data Charge {
   once_paid_for: List<Line> = [],  // void lines that finance had paired it with
 }
 
-fn Charge.is_chosen(self) -> Bool { @chosen_for is not none or @is_private }
+pub fn Charge.is_chosen(self) -> Bool { @chosen_for is not none or @is_private }
 
 pub type Status = paired | needs_choice | awaiting_charge | out_of_pocket
 pub Status is Json

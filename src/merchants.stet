@@ -21,7 +21,7 @@ fn mark_of(word: Str) -> Mark { fnv.hash_32(word.bytes) % 512 }
 pub type Name {
   brand: Text?,
   words: Set<Text>,
-  joined: Text,
+  pub readonly joined: Text,  // Two names are the same merchant if these are equal.
 
   // Pairing can compare 50 million names. These tell most of them apart without reading their text.
   head: u64?,  // the first 8 bytes of `joined`, if it has as many
