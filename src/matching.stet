@@ -22,6 +22,7 @@ pub data Line {
   is_lodging: Bool = false,
   is_chosen: Bool = false,    // A person has paired it, by a choice or a list.
   ruled_out: List<Int> = [],  // the ids of charges that finance says aren't for this line
+  delay: Delay? = none,       // that of its run, from `runs.delays`
 } where first_day <= last_day
 
 pub data Charge {
@@ -73,30 +74,50 @@ fn has_like_merchant(line: Line, charge: Charge) -> Bool {
   merchants.likeness(line.merchant, charge.merchant) != :different
 }
 
-// How well a charge fits a line, or 0 if the two mustn't be paired automatically. The merchant
-// counts first, and then the date.
+// Whether the line's run could give it this charge.
+spec fn is_at_delay(line: Line, charge: Charge) -> Bool {
+  line.delay is some(delay)
+    and charge.day == line.first_day + delay
+    and line.amount == charge.amount
+    and has_same_merchant(line, charge)
+    and not line.is_chosen
+    and not charge.is_chosen()
+    and not line.ruled_out.has(charge.id)
+}
+
+// How well a charge fits a line, or 0 if the two mustn't be paired automatically. A run's delay
+// counts first, then the merchant, and then the date.
 fn fit(line: Line, charge: Charge) -> Int {
   claim result >= 0
   claim (result > 0)
     == (not line.is_chosen
       and not charge.is_chosen()
       and could_be_for(line, charge)
-      and has_like_merchant(line, charge))
+      and has_like_merchant(line, charge)
+      and (line.delay is none or is_at_delay(line, charge)))
 
   if line.is_chosen or charge.is_chosen() or not is_near(line, charge) { return 0 }
-  match merchants.likeness(line.merchant, charge.merchant) {
+  likeness = merchants.likeness(line.merchant, charge.merchant)
+  if line.delay is some(delay) {
+    return if likeness is :same and charge.day == line.first_day + delay { 300 } else { 0 }
+  }
+
+  match likeness {
     :same => 200 - days_apart(line, charge)
     :similar => 100 - days_apart(line, charge)
     :different => 0
   }
 }
 
-// The same merchant beats a similar one, and then the nearer day wins. Nothing else breaks a tie.
+// A fit at a run's delay beats any other. Among the others, the same merchant beats a similar one,
+// and then the nearer day wins. Nothing else breaks a tie.
 pub proof fn fits_are_ranked(line: Line, charge: Charge, other_line: Line, other_charge: Charge) {
   require fit(line, charge) > 0, fit(other_line, other_charge) > 0
 
   claim (fit(line, charge) > fit(other_line, other_charge))
-    == if has_same_merchant(line, charge) == has_same_merchant(other_line, other_charge) {
+    == if line.delay is not none or other_line.delay is not none {
+      other_line.delay is none
+    } else if has_same_merchant(line, charge) == has_same_merchant(other_line, other_charge) {
       days_outside(line, charge.day) < days_outside(other_line, other_charge.day)
     } else {
       has_same_merchant(line, charge)
@@ -127,21 +148,82 @@ fn sole_best(fits: [Int]) -> Size? {
   best
 }
 
-// Each fits the other better than anything else does.
+// The line is in a run, and this is the only charge at its delay.
+spec fn is_sole_fare(lines: [Line], charges: [Charge], line: Int, charge: Int) -> Bool {
+  0 <= line < lines.size
+    and 0 <= charge < charges.size
+    and is_at_delay(lines[line], charges[charge])
+    and every other in 0..charges.size {
+      other == charge or not is_at_delay(lines[line], charges[other])
+    }
+}
+
+spec fn are_paired_by_run(lines: [Line], charges: [Charge], line: Int, charge: Int) -> Bool {
+  is_sole_fare(lines, charges, line, charge) and every other in 0..lines.size {
+    other == line or not is_sole_fare(lines, charges, other, charge)
+  }
+}
+
+spec fn is_taken_by_run(lines: [Line], charges: [Charge], charge: Int) -> Bool {
+  any line in 0..lines.size { are_paired_by_run(lines, charges, line, charge) }
+}
+
+// Each fits the other better than anything else does, leaving out the charges that runs have taken.
 spec fn are_best_fits(lines: [Line], charges: [Charge], line: Int, charge: Int) -> Bool {
   0 <= line < lines.size
     and 0 <= charge < charges.size
+    and lines[line].delay is none
+    and not is_taken_by_run(lines, charges, charge)
     and fit(lines[line], charges[charge]) > 0
     and every other in 0..charges.size {
-      other == charge or fit(lines[line], charges[other]) < fit(lines[line], charges[charge])
+      other == charge
+        or is_taken_by_run(lines, charges, other)
+        or fit(lines[line], charges[other]) < fit(lines[line], charges[charge])
     }
     and every other in 0..lines.size {
       other == line or fit(lines[other], charges[charge]) < fit(lines[line], charges[charge])
     }
 }
 
-fn best_charge(line: Line, charges: [Charge]) -> Size? {
+fn sole_fare(line: Line, charges: [Charge]) -> Size? {
+  if line.delay is none { return none }
   sole_best(charges.map(charge => fit(line, charge)))
+}
+
+// Returns the position of the charge that each line gets from its run.
+fn run_pairs(lines: [Line], charges: [Charge]) -> List<Size?> {
+  claim result.size == lines.size
+  claim every found in result {
+    if found is some(charge) { charge < charges.size }
+  }
+
+  claim every line in 0..lines.size {
+    every charge in 0..charges.size {
+      (result[line] == some(charge)) == are_paired_by_run(lines, charges, line, charge)
+    }
+  }
+
+  // A run's delay leaves each line a charge of its own. That's only tested, so it isn't relied on.
+  wanted = lines.map(line => sole_fare(line, charges))
+  List.filled_by(lines.size, line => {
+    charge = try wanted[line]
+    for other, found in wanted {
+      if other != line and found == some(charge) { return none }
+    }
+
+    some(charge)
+  })
+}
+
+fn best_charge(line: Line, charges: [Charge], is_left: [Bool]) -> Size? {
+  require is_left.size == charges.size
+
+  if line.delay is not none { return none }
+  sole_best(List.filled_by(charges.size, at => if is_left[at] {
+    fit(line, charges[at])
+  } else {
+    0
+  }))
 }
 
 fn best_line(charge: Charge, lines: [Line]) -> Size? {
@@ -157,12 +239,17 @@ fn automatic_pairs(lines: [Line], charges: [Charge]) -> List<Size?> {
 
   claim every line in 0..lines.size {
     every charge in 0..charges.size {
-      (result[line] == some(charge)) == are_best_fits(lines, charges, line, charge)
+      (result[line] == some(charge))
+        == (are_paired_by_run(lines, charges, line, charge)
+          or are_best_fits(lines, charges, line, charge))
     }
   }
 
+  by_run = run_pairs(lines, charges)
+  is_left = List.filled_by(charges.size, at => not by_run.has(some(at)))
+
   // A charge's best line is only looked for if some line wants that charge, and then only once.
-  wanted = lines.map(line => best_charge(line, charges))
+  wanted = lines.map(line => best_charge(line, charges, is_left))
   best_lines = List.filled_by(charges.size, at => {
     if wanted.has(some(at)) { best_line(charges[at], lines) } else { none }
   })
@@ -171,7 +258,7 @@ fn automatic_pairs(lines: [Line], charges: [Charge]) -> List<Size?> {
     if wanted[line] is some(charge) and best_lines[charge] == some(line) {
       wanted[line]
     } else {
-      none
+      by_run[line]
     }
   })
 }
@@ -238,6 +325,7 @@ spec fn are_twins(line: Line, charge: Charge, other: Charge) -> Bool {
     and not line.ruled_out.has(other.id)
     and other.amount == charge.amount
     and days_apart(line, other) == days_apart(line, charge)
+    and (line.delay is none or other.day == charge.day)
     and merchants.likeness(line.merchant, other.merchant)
       == merchants.likeness(line.merchant, charge.merchant)
 }
@@ -329,10 +417,13 @@ pub fn pair(lines: [Line], charges: [Charge]) -> List<Outcome> {
 
   claim result.size == lines.size
 
-  // A line is paired automatically exactly when it and a charge are each other's best fit.
+  // A line is paired automatically exactly when its run gives it a charge, or else it and a charge
+  // are each other's best fit.
   claim every line in 0..lines.size {
     every charge in 0..charges.size {
-      (result[line].charge == some(charge)) == are_best_fits(lines, charges, line, charge)
+      (result[line].charge == some(charge))
+        == (are_paired_by_run(lines, charges, line, charge)
+          or are_best_fits(lines, charges, line, charge))
     }
   }
 
@@ -340,12 +431,15 @@ pub fn pair(lines: [Line], charges: [Charge]) -> List<Outcome> {
     (result[line].status is :paired) == (lines[line].is_chosen or result[line].charge is not none)
   }
 
-  // However fits are scored, it never picks one of two charges that look alike.
+  // However fits are scored, it never picks one of two charges that look alike, unless a run has
+  // taken the other before a line with no delay is matched.
   claim every line in 0..lines.size {
     every charge in 0..charges.size {
       if result[line].charge == some(charge) {
         every other in 0..charges.size {
-          other == charge or not are_twins(lines[line], charges[charge], charges[other])
+          other == charge
+            or not are_twins(lines[line], charges[charge], charges[other])
+            or (lines[line].delay is none and is_taken_by_run(lines, charges, other))
         }
       }
     }
@@ -357,6 +451,18 @@ pub fn pair(lines: [Line], charges: [Charge]) -> List<Outcome> {
       charge < charges.size
         and not charges[charge].is_chosen()
         and every other in 0..lines.size { other == line or result[other].charge != some(charge) }
+    }
+  }
+
+  // Whatever the delays, a line never loses what a person gave it, or gets a charge that's ruled
+  // out, of another amount or merchant, or over three days away.
+  claim every line in 0..lines.size {
+    every charge in 0..charges.size {
+      if result[line].charge == some(charge) {
+        not lines[line].is_chosen
+          and could_be_for(lines[line], charges[charge])
+          and has_like_merchant(lines[line], charges[charge])
+      }
     }
   }
 

@@ -1,3 +1,5 @@
+import random
+import ./runs
 import ./samples { march }
 
 fn cash(day: Int, merchant: Str = "Yellow Cab", amount: Money = 30) -> Line {
@@ -20,7 +22,9 @@ fn charged(id: Int, day: Int, merchant: Str = "YELLOW CAB 17", amount: Money = 3
 
 // Returns the id of each line's charge, or else its status.
 fn results(lines: [Line], charges: [Charge]) -> List<Text> {
-  pair(lines, charges).map(outcome => {
+  var claimed = copy lines
+  for at, delay in runs.delays(lines, charges) { claimed[at].delay = delay }
+  pair(claimed, charges).map(outcome => {
     if outcome.charge is some(at) { "{charges[at].id}" } else { Text(outcome.status.name) }
   })
 }
@@ -75,6 +79,39 @@ test "people's decisions stand" {
   expect results(lines, charges) == ["paired", "2"]
 }
 
+// Their ids count from 1.
+fn charged_on(days: [Int]) -> List<Charge> {
+  List.filled_by(days.size, at => charged(at + 1, days[at]))
+}
+
+test "a run's charge beats one that's as near, or nearer" {
+  expect results([card(10), card(12)], charged_on([11, 13, each(9, 10, 12)])) == ["1", "2"]
+}
+
+test "other lines are matched among the charges that runs leave" {
+  lines = [card(10), card(11), cash(12, "Yellow Bus")]
+  expect results(lines, charged_on([11, 12, 15])) == ["1", "2", "3"]
+  expect results(lines, charged_on([11, 12])) == ["1", "2", "needs_choice"]
+  expect results([card(9), card(10), card(14)], charged_on([12, 13, 15])) == ["1", "2", "3"]
+}
+
+test "two charges at a run's delay need a person, and the rest of the run is paired" {
+  expect results([card(1), card(2), cash(3)], charged_on([2, 3, 3, 4]))
+    == ["1", "needs_choice", "4"]
+  expect results([card(1), card(4)], charged_on([2, 4, 5, 5])) == ["1", "needs_choice"]
+
+  twice = charged_on([2, 2, 3])
+  expect results([card(1), cash(1), card(2)], twice) == ["needs_choice", "needs_choice", "3"]
+  expect results([card(1), Line { ..card(1), ruled_out: [1] }, card(2)], twice)
+    == ["needs_choice", "2", "3"]
+}
+
+test "another line can't take a charge that a run has left to a person" {
+  other = Line { ..card(8), ruled_out: [2] }
+  expect results([card(1), card(4), other], charged_on([4, 7, 7]))
+    == ["1", "needs_choice", "needs_choice"]
+}
+
 test "a far charge is a candidate only for a cash line that it holds" {
   charges = [charged(1, 1), charged(2, 12, "Deli"), charged(3, 1, "Deli"), charged(4, 20)]
   free: List<Size?> = [none, none, none, none]
@@ -113,4 +150,22 @@ test "the order of lines and charges doesn't matter" (claimed: [Drawn], uploaded
   })
 
   expect results(lines, charges) == results(lines.reversed(), charges.reversed()).reversed()
+}
+
+test "nor does it in a run, even with ties and rulings" (seed: u64) {
+  var rng = random.new(seed)
+  days = List.filled_by(2 + rng.below(5), _ => 1 + rng.below(8))
+  delay = rng.below(4)
+  strays = List.filled_by(rng.below(3), _ => 1 + rng.below(12))
+  var charges = charged_on(days.map(day => day + delay) + strays)
+  lines = days.map(day => Line {
+    ..card(day),
+    ruled_out: charges.map(charge => charge.id).filter(_ => rng.below(8) == 0),
+  })
+
+  before = results(lines, charges)
+  var order = List.filled_by(lines.size, at => at)
+  rng.shuffle(edit order)
+  rng.shuffle(edit charges)
+  expect results(order.map(at => copy lines[at]), charges) == order.map(at => copy before[at])
 }

@@ -87,11 +87,58 @@ pub fn Books.is_taken(self, charge: Int) -> Bool {
   @is_private(charge) or @lines.any(line => line.was_given(charge))
 }
 
-// Returns every line and charge that could be paired automatically, with how well they fit.
+fn Line.is_undecided(self) -> Bool { @chosen is none and @listed.is_empty() }
+
+// Returns the fares that can be reached from this line, in steps of up to three days.
+fn Books.run_of(self, line: Line) -> List<Line> {
+  fares = @lines.filter(each => {
+    each.is_undecided()
+      and each.category != "lodging"
+      and (each.shop, each.cents) == (line.shop, line.cents)
+  })
+
+  var run = fares.filter(each => each.id == line.id)
+  loop {
+    reached = fares.filter(each => run.any(other => (each.day - other.day).abs() <= 3))
+    if reached.size == run.size { return run }
+    run = reached
+  }
+}
+
+// Tries every way to pick a different charge from each of these lists.
+fn can_share(options: [List<Int>], used: [Int]) -> Bool {
+  first = options.first() else return true
+  first.any(id => not used.has(id) and can_share(options[1..], used + [id]))
+}
+
+fn Books.charged_after(self, line: Line, delay: Int) -> List<Int> {
+  @charges
+    .filter(each => each.day == line.day + delay and each.shop == line.shop)
+    .filter(each => line.is_open_to(each) and not @is_taken(each.id))
+    .map(each => each.id)
+}
+
+// Returns the line's charges at its run's delay. There are none if it has no run, or that has no
+// delay.
+pub fn Books.run_charges(self, line: Line) -> List<Int> {
+  run = @run_of(line)
+  if run.size < 2 { return [] }
+  for delay in 0..=3 {
+    if can_share(run.map(each => @charged_after(each, delay)), []) {
+      return @charged_after(line, delay)
+    }
+  }
+
+  []
+}
+
+// Returns every line and charge that runs leave and that could be paired, with how well they fit.
 fn Books.fits(self) -> List<(Int, Int, (Int, Int))> {
+  by_runs = @lines.map(line => @run_charges(line))
   var fits = List<(Int, Int, (Int, Int))>()
-  for line in @lines.filter(each => each.chosen is none and each.listed.is_empty()) {
-    for charge in @charges.filter(each => not @is_taken(each.id)) {
+  for at, line in @lines {
+    if not line.is_undecided() or not by_runs[at].is_empty() { continue }
+    for charge in @charges.filter(each => not @is_taken(each.id) and not by_runs.has([each.id])) {
       alike = likeness(line.shop, charge.shop)
       if line.is_near(charge) and alike > 0 {
         fits.push((line.id, charge.id, (alike, -line.distance(charge.day))))
@@ -104,10 +151,15 @@ fn Books.fits(self) -> List<(Int, Int, (Int, Int))> {
 
 pub fn Books.charge_of(self, line: Line) -> Int? {
   if line.chosen is not none { return line.chosen }
+  by_run = @run_charges(line)
+  if by_run.size == 1 { return by_run[0] }
+
   fits = @fits()
   for (id, charge, rank) in fits {
     rivals = fits.count(other => (other.0 == id or other.1 == charge) and other.2 >= rank)
-    if id == line.id and rivals == 1 { return charge }
+    if id == line.id and rivals == 1 and not @lines.any(other => @run_charges(other).has(charge)) {
+      return charge
+    }
   }
 
   none

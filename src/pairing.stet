@@ -7,7 +7,8 @@ import ./access { Charges, Finance, Lines, ListedCharges, Rulings, User }
 import ./lines { PaidWith }
 import ./matching { Status }
 import ./merchants { Name }
-import ./terms { Day, Money }
+import ./runs
+import ./terms { Category, Day, Money }
 import ./trips
 
 // Only lines and charges of the same employee and amount can affect each other, unless a list joins
@@ -22,6 +23,7 @@ data StoredLine is Row {
   report_id: Int,
   group: Group,
   own_amount: Money,
+  category: Category,
   first_day: Day,
   last_day: Day,
   merchant: Text,
@@ -48,6 +50,7 @@ fn StoredLine.to_match(self) -> matching.Line {
     last_day: @last_day.day_number(),
     merchant: Name(@merchant),
     is_claimed_as_card: @paid_with is :company_card,
+    is_lodging: @category is :lodging,
     is_chosen: @chosen_by is not none or not @listed.is_empty(),
     ruled_out: @ruled_out,
   }
@@ -78,8 +81,8 @@ fn in_groups(groups: [Group]) -> sql.Fragment<InGroups> {
 fn lines_in(edit tx: Tx, groups: [Group], which: sql.Fragment<StoredLine>) -> List<StoredLine> {
   tx.all<StoredLine>("""
     select id, status, charge_id, trip_id, report_id, employee_id, group_amount as amount,
-      amount as own_amount, first_day, last_day, merchant, paid_with, chosen_by, former_charge_id,
-      listed,
+      amount as own_amount, category, first_day, last_day, merchant, paid_with, chosen_by,
+      former_charge_id, listed,
       array(select charge_id from {access.all_rulings()} where line_id = line.id) as ruled_out
     from (
       select line.*, amount as group_amount,
@@ -201,10 +204,12 @@ fn lines_by_charge(stored: [StoredLine], charge_of: fn(StoredLine) -> Int?) -> M
 
 fn pair(stored: [StoredLine], charges: [matching.Charge]) -> List<matching.Outcome> {
   chosen_for = lines_by_charge(stored, line => line.chosen_charge())
-  matching.pair(
-    stored.map(line => line.to_match()),
-    charges.map(charge => matching.Charge { ..copy charge, chosen_for: chosen_for.get(charge.id) }),
-  )
+  charged =
+    charges.map(charge => matching.Charge { ..copy charge, chosen_for: chosen_for.get(charge.id) })
+
+  var claimed = stored.map(line => line.to_match())
+  for at, delay in runs.delays(claimed, charged) { claimed[at].delay = delay }
+  matching.pair(claimed, charged)
 }
 
 data Change { trip_id: Int, before: Pairing, after: Pairing }
