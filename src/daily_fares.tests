@@ -1,0 +1,244 @@
+// Fares that the card charges a day or two late. Each is BVG, 3.50, and days are in March.
+import json
+import keys
+import tasks
+import server/scenarios
+import ./scenes { Office, bill_item, line, refusal, terms_json, with_bill, with_office }
+
+with scenarios
+with Keys, keys.KeyChecks = scenes.test_keys()
+
+fn new_trip(office: Office) -> Int { office.trip(terms_json(last: 14, ground: 200)) }
+
+fn fares(days: [Int], paid_with: Str = "company_card") -> List<Text> {
+  days.map(day => line("ground", day, "BVG", "3.50", paid_with))
+}
+
+// An approved report, on a trip of its own.
+data Claimed { trip: Int, report: Int, lines: List<Int> }
+
+fn file_approved(office: Office, lines: [Text]) -> Claimed {
+  trip = new_trip(office)
+  filed = office.ann.file(trip, lines)
+  office.approve(filed)
+  ids = List.filled_by(lines.size, at => filed.int_at("lines.{at}.id"))
+  Claimed { trip, report: filed.int_at("id"), lines: ids }
+}
+
+// Each charge's reference is its day.
+fn upload(office: Office, days: [Int], merchant: Str = "BVG") {
+  rows = days.map(day => office.charge("{day}", day, merchant, "3.50"))
+  expect office.upload(rows).status() == 200
+}
+
+// Returns the reference of each line's charge, or else its status, as in "awaiting_charge 2 3".
+// A star marks a charge that a person chose.
+fn pairs(office: Office, claimed: Claimed) -> Text {
+  charges = json.parse(office.fay.get("/charges").body)
+  report = json.parse(office.fay.get("/reports/{claimed.report}").body)
+  var shown = List<Text>()
+  for each in report.at("lines").items() {
+    var word = each.at("status").text()
+    for charge in charges.at("items").items() {
+      if word == "paired" and each.at("charge_id").opt_int() == some(charge.at("id").int()) {
+        word = charge.at("reference").text()
+      }
+    }
+
+    shown.push(if each.at("chosen_by").opt_int() is none { word } else { "{word}*" })
+  }
+
+  shown.join(" ")
+}
+
+// Returns the trip's status and balance, as in "settled 0.00".
+fn standing(office: Office, claimed: Claimed) -> Text {
+  reply = office.settlement(claimed.trip)
+  "{reply.text_at("status")} {reply.text_at("balance")}"
+}
+
+test "each fare gets the next day's charge, whichever came first" {
+  are_charges_first = each(false, true)
+  with_office(office => {
+    if are_charges_first {
+      for day in [5, 4, 3, 2] { upload(office, [day]) }
+    }
+
+    claimed = file_approved(office, fares([1, 2, 3, 4]))
+    if not are_charges_first { upload(office, [2, 3, 4, 5]) }
+    expect pairs(office, claimed) == "2 3 4 5" and office.unexplained().is_empty()
+    expect office.fay.settle(claimed.trip, "0.00").status() == 201
+  })
+}
+
+test "a run goes on across trips, even if its lines and charges come at once" {
+  is_at_once = each(false, true)
+  with_office(office => {
+    filed = tasks.map_index(if is_at_once { 3 } else { 2 }, i => {
+      if i < 2 {
+        return some(file_approved(office, fares([1 + 2 * i, 2 + 2 * i])))
+      }
+
+      upload(office, [2, 3, 4, 5])
+      none
+    })
+
+    if not is_at_once { upload(office, [2, 3, 4, 5]) }
+    both = filed.filter_map(claimed => copy claimed)
+    expect both.map(claimed => pairs(office, claimed)) == ["2 3", "4 5"]
+    expect office.unexplained().is_empty()
+    for claimed in both {
+      expect office.fay.settle(claimed.trip, "0.00").status() == 201
+    }
+  })
+}
+
+test "fares can be charged two days late" {
+  with_office(office => {
+    claimed = file_approved(office, fares([1, 3, 5]))
+    upload(office, [3, 5, 7])
+    expect pairs(office, claimed) == "3 5 7"
+  })
+}
+
+test "fares can be charged three days late, but not four" {
+  (first, paired, left) = each((4, "4 5", ""), (5, "awaiting_charge 5", "6"))
+  with_office(office => {
+    claimed = file_approved(office, fares([1, 2]))
+    upload(office, [first, first + 1])
+    expect pairs(office, claimed) == paired and office.unexplained().join(" ") == left
+  })
+}
+
+test "a late charge can shorten the delay, and the trip stays settled" {
+  with_office(office => {
+    claimed = file_approved(office, fares([1, 2, 3]))
+    upload(office, [2, 3, 4, 5])
+    expect pairs(office, claimed) == "2 3 4"
+    expect office.fay.settle(claimed.trip, "0.00").status() == 201
+
+    upload(office, [1])
+    expect pairs(office, claimed) == "1 2 3" and office.unexplained() == ["4", "5"]
+    expect standing(office, claimed) == "settled 0.00"
+  })
+}
+
+test "a fare with no charge only stops the run that it's in" {
+  (last, paired) = each((12, "5 6 9 awaiting_charge"), (11, "needs_choice 5 9 awaiting_charge"))
+  with_office(office => {
+    claimed = file_approved(office, fares([4, 5, 8, last]))
+    upload(office, [5, 6, 9])
+    expect pairs(office, claimed) == paired
+  })
+}
+
+test "fares that are claimed as own money are paired once the last charge comes" {
+  with_office(office => {
+    claimed = file_approved(office, fares([1, 2, 3], "own_money"))
+    upload(office, [2, 3])
+    expect pairs(office, claimed) == "needs_choice 2 3"
+
+    upload(office, [4])
+    expect pairs(office, claimed) == "2 3 4" and standing(office, claimed) == "approved 0.00"
+  })
+}
+
+test "ruling out one of a run's charges undoes its pairs, and reopens the trip" {
+  with_office(office => {
+    claimed = file_approved(office, fares([1, 2, 3, 4]))
+    upload(office, [2, 3, 4, 5])
+    expect office.fay.settle(claimed.trip, "0.00").status() == 201
+
+    expect office.fay.rule_out(claimed.lines[0], office.charge_id("2")).status() == 200
+    expect pairs(office, claimed) == "awaiting_charge 2 3 4" and office.unexplained() == ["5"]
+    expect standing(office, claimed) == "reopened 0.00"
+  })
+}
+
+test "a run gives way to a choice or a list" {
+  is_listed = each(false, true)
+  with_office(office => {
+    claimed = file_approved(office, fares([1, 2, 3, 4]))
+    upload(office, [2, 3, 4, 5])
+    (last, charge) = (claimed.lines[3], office.charge_id("2"))
+    if is_listed {
+      expect office.fay.list(last, [charge]).json_at("charge_ids") == "[{charge}]"
+      expect pairs(office, claimed) == "3 4 5 paired"
+    } else {
+      expect office.ann.choose(last, charge).status() == 200
+      expect pairs(office, claimed) == "3 4 5 2*"
+    }
+  })
+}
+
+test "a run's charges need the same merchant, and not just a similar one" {
+  (merchant, paired, left) =
+    each(("BVG TICKET APP", "needs_choice 2", "3"), ("BVG 0042", "2 3", ""))
+  with_office(office => {
+    claimed = file_approved(office, fares([1, 2]))
+    upload(office, [2, 3], merchant)
+    expect pairs(office, claimed) == paired and office.unexplained().join(" ") == left
+  })
+}
+
+test "lodging is in no run" {
+  with_office(office => {
+    stays = [1, 2].map(day => {
+      with_bill(line("lodging", day, "BVG", "3.50", "company_card"), [
+        bill_item(day, "room", "3.50"),
+      ])
+    })
+
+    claimed = file_approved(office, stays)
+    upload(office, [2, 3])
+    expect pairs(office, claimed) == "needs_choice 2"
+  })
+}
+
+test "a fare leaves its run when its report is rejected or withdrawn" {
+  decision = each("reject", "withdraw")
+  with_office(office => {
+    (claimed, extra) = (file_approved(office, fares([1, 2])), file_approved(office, fares([3])))
+    upload(office, [2, 3])
+    expect pairs(office, claimed) == "awaiting_charge 2"
+
+    person = if decision == "reject" { office.max } else { office.ann }
+    expect person.post("/reports/{extra.report}/{decision}").status() == 200
+    expect pairs(office, claimed) == "2 3"
+  })
+}
+
+test "a person chooses between two charges at the delay" {
+  with_office(office => {
+    claimed = file_approved(office, fares([1, 2, 3]))
+    upload(office, [2, 3, 4])
+    _ = office.upload([office.charge("twin", 3, "BVG", "3.50")])
+    expect pairs(office, claimed) == "2 needs_choice 4" and office.unexplained() == ["3", "twin"]
+
+    expect office.ann.choose(claimed.lines[1], office.charge_id("twin")).status() == 200
+    expect pairs(office, claimed) == "2 twin* 4" and office.unexplained() == ["3"]
+  })
+}
+
+test "a run's pair holds a like cash line, though the charge is far from it" {
+  with_office(office => {
+    cash = line("ground", 1, "BVG Ticket App", "3.50", "own_money")
+    claimed = file_approved(office, fares([4, 5]) + [cash])
+    upload(office, [7, 8])
+    expect pairs(office, claimed) == "7 8 needs_choice"
+  })
+}
+
+test "a trip waits for a report whose fare completes a run, and so releases a cash line" {
+  with_office(office => {
+    claimed = file_approved(office, fares([2]) + [line("ground", 6, "Kiosk", "3.50", "own_money")])
+    upload(office, [2, 3])
+    expect pairs(office, claimed) == "2 needs_choice"
+
+    undecided = office.ann.file(new_trip(office), fares([1]))
+    expect pairs(office, claimed) == "3 out_of_pocket"
+    expect refusal(office.fay.settle(claimed.trip, "3.50")) == "409 open_items"
+    office.approve(undecided)
+    expect office.fay.settle(claimed.trip, "3.50").status() == 201
+  })
+}
