@@ -103,7 +103,10 @@ fn Run.add_report(edit self, trip: Int, filed: Reply) -> Int {
 }
 
 fn Run.file_lines(edit self, trip: Int) {
-  new = List.filled_by(1 + @rng.below(2), _ => draw_line(edit @rng, trip))
+  @file(trip, List.filled_by(1 + @rng.below(2), _ => draw_line(edit @rng, trip)))
+}
+
+fn Run.file(edit self, trip: Int, new: [Line]) {
   filed = @office.ann.file(trip, new.map(line => line_json(line)))
   report = @add_report(trip, filed)
   for at, line in new {
@@ -134,12 +137,28 @@ fn Run.upload(edit self, reference: Str) {
     like.cents = one_of(edit @rng, [-45_05, -10_00, 0, 5_00, 45_06])
   }
 
-  day = max(like.day + @rng.below(5) - 2, 1)
+  @charge(reference, like, max(like.day + @rng.below(5) - 2, 1))
+}
+
+fn Run.charge(edit self, reference: Str, like: Line, day: Int) {
   rest = "{march(day)},{like.shop.charged},{money(like.cents)}\n"
   rows = ["{reference},{@office.ann.id},{rest}", "{reference} too,{@office.max.id},{rest}"]
   expect @office.upload(rows.first_items(1 + @rng.below(2))).status() == 200
   id = @office.charge_id(reference)
   @books.charges.push(Charge { id, day, shop: like.shop, cents: like.cents })
+}
+
+// Files a fare on each of a few days, over both trips, and has the card charge them all as late.
+fn Run.ride_daily(edit self) {
+  (delay, shop) = (@rng.below(4), one_of(edit @rng, Shop.all))
+  var day = 1 + @rng.below(3)
+  for number in 0..2 + @rng.below(3) {
+    trip = @books.trips[@rng.below(2)].id
+    fare = Line { trip, category: "ground", day, shop, cents: 45_05, is_card: @rng.below(2) == 0 }
+    @file(trip, [copy fare])
+    @charge("fare {number}", fare, day + delay)
+    day += one_of(edit @rng, [0, 1, 1, 1, 2, 3])
+  }
 }
 
 fn Run.note_charge(edit self) {
@@ -410,23 +429,46 @@ fn Run.check_report(self, report: Report) {
   }
 }
 
+fn Run.check(self) {
+  for trip in @books.trips { @check_trip(trip) }
+  for report in @books.reports { @check_report(report) }
+  expect ids_in(@office.ann.get("/charges/unexplained")) == @books.unexplained()
+}
+
+fn new_run(office: Office, seed: Int, has_lists: Bool) -> Run {
+  var rng = random.new(u64(seed))
+  trips = List.filled_by(2, _ => {
+    terms = draw_terms(edit rng)
+    Trip { id: office.trip(terms_json(terms)), terms }
+  })
+
+  Run { office: copy office, books: Books { trips }, rng, has_lists }
+}
+
 // Lists take charges out of matching, so half of the runs do without them.
 test "the service agrees with the model after every step" {
   set_time_limit(5m)
-  has_lists = each(false, true)
-  var rng = random.new(u64(each(0..12)))
+  (has_lists, seed) = (each(false, true), each(0..12))
   with_office(office => {
-    trips = List.filled_by(2, _ => {
-      terms = draw_terms(edit rng)
-      Trip { id: office.trip(terms_json(terms)), terms }
-    })
-
-    var run = Run { office, books: Books { trips }, rng, has_lists }
+    var run = new_run(office, seed, has_lists)
     for number in 0..50 {
       run.take_step(number)
-      for trip in run.books.trips { run.check_trip(trip) }
-      for report in run.books.reports { run.check_report(report) }
-      expect ids_in(office.ann.get("/charges/unexplained")) == run.books.unexplained()
+      run.check()
+    }
+  })
+}
+
+// Random steps alone would seldom make a run of fares that has a delay.
+test "it also does when the steps start from daily fares" {
+  set_time_limit(5m)
+  seed = each(100..112)
+  with_office(office => {
+    var run = new_run(office, seed, has_lists: seed % 2 == 0)
+    run.ride_daily()
+    run.check()
+    for number in 0..20 {
+      run.take_step(number)
+      run.check()
     }
   })
 }

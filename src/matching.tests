@@ -1,4 +1,5 @@
 import random
+import ./model
 import ./runs
 import ./samples { march }
 
@@ -168,4 +169,45 @@ test "nor does it in a run, even with ties and rulings" (seed: u64) {
   rng.shuffle(edit order)
   rng.shuffle(edit charges)
   expect results(order.map(at => copy lines[at]), charges) == order.map(at => copy before[at])
+}
+
+// Most fares have one merchant, and most are charged with one delay.
+fn draw_fares(seed: u64) -> model.Books {
+  var rng = random.new(seed), books = model.Books { trips: [] }
+  delay = rng.below(4)
+  for id in 0..2 + rng.below(6) {
+    shop = if rng.below(4) == 0 { model.Shop.all[rng.below(3)] } else { model.Shop.cab }
+    category = if rng.below(12) == 0 { "lodging" } else { "ground" }
+    (day, is_card) = (1 + rng.below(12), rng.below(2) == 0)
+    books.lines.push(model.Line { id, trip: 0, category, day, shop, cents: 30_00, is_card })
+    for _ in 0..[0, 1, 1, 1, 1, 1, 2, 2][rng.below(8)] {
+      late = if rng.below(6) == 0 { rng.below(5) } else { delay }
+      books.charges.push(model.Charge {
+        id: books.charges.size,
+        day: day + late,
+        shop,
+        cents: 30_00,
+      })
+    }
+  }
+
+  for edit line in books.lines {
+    line.ruled_out = books.charges.map(charge => charge.id).filter(_ => rng.below(12) == 0)
+  }
+
+  books
+}
+
+test "daily fares are paired as the model pairs them" (seed: u64) {
+  books = draw_fares(seed)
+  lines = books.lines.map(line => Line {
+    ..cash(line.day, line.shop.written),
+    is_claimed_as_card: line.is_card,
+    is_lodging: line.category == "lodging",
+    ruled_out: line.ruled_out,
+  })
+
+  charges = books.charges.map(charge => charged(charge.id, charge.day, charge.shop.charged))
+  expect results(lines, charges)
+    == books.lines.map(line => books.charge_of(line).map(id => "{id}") else books.status(line))
 }
