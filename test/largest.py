@@ -17,6 +17,7 @@ import time
 import urllib.error
 import urllib.request
 from concurrent.futures import ThreadPoolExecutor
+from datetime import date, timedelta
 
 ADMIN = "the-admin-token-for-this-script"
 MOST = 1_000_000_000
@@ -229,6 +230,22 @@ def every_charge_ties_for_every_line():
     assert len(call(token, "GET", f"{trip}/settlement")["open_items"]["lines_needing_choice"]) == 1000
 
 
+def longest_run():
+    """Two late charges each shorten the delay, which moves every line to another line's charge."""
+    who, token, trip = new_trip()
+    days = [str(date(2000, 1, 1) + timedelta(n)) for n in range(10_003)]
+    ride = {"category": "ground", "merchant": long_names(1)[0], "amount": 30, "paid_with": "own_money"}
+    file_over_trips(token, trip, [{**ride, "day": day} for day in days[:5000]])
+
+    for delay, new_days in [(3, days[3:]), (2, days[2:3]), (0, days[:2])]:
+        rows = "".join(f"{day},{who},{day},{ride['merchant']},30\n" for day in new_days)
+        assert call(ADMIN, "POST", "/charges", card_file(who, "", []) + rows)["added"] == len(new_days)
+        assert call(token, "GET", "/charges/unexplained")["items"][0]["day"] == days[5000 + delay]
+
+    settlement = call(token, "GET", f"{trip}/settlement")
+    assert all(line["payer"] == "card" for line in settlement["lines"])
+
+
 def every_amount_is_different():
     """Each change is limited to its own employees and amounts, and here there are most of them."""
     who, token, trip = new_trip()
@@ -312,6 +329,7 @@ try:
     run(every_charge_is_near_every_line)
     run(every_charge_is_ahead_of_every_line)
     run(every_charge_ties_for_every_line)
+    run(longest_run)
     run(every_amount_is_different)
     every_charge_has_a_line()
     run(longest_lists)
