@@ -149,19 +149,18 @@ fn sole_best(fits: [Int]) -> Size? {
 }
 
 // The line is in a run, and this is the only charge at its delay.
-spec fn is_sole_fare(lines: [Line], charges: [Charge], line: Int, charge: Int) -> Bool {
-  0 <= line < lines.size
-    and 0 <= charge < charges.size
-    and is_at_delay(lines[line], charges[charge])
-    and every other in 0..charges.size {
-      other == charge or not is_at_delay(lines[line], charges[other])
-    }
+spec fn is_sole_fare(line: Line, charges: [Charge], charge: Int) -> Bool {
+  0 <= charge < charges.size
+    and is_at_delay(line, charges[charge])
+    and every other in 0..charges.size { other == charge or not is_at_delay(line, charges[other]) }
 }
 
 spec fn are_paired_by_run(lines: [Line], charges: [Charge], line: Int, charge: Int) -> Bool {
-  is_sole_fare(lines, charges, line, charge) and every other in 0..lines.size {
-    other == line or not is_sole_fare(lines, charges, other, charge)
-  }
+  0 <= line < lines.size
+    and is_sole_fare(lines[line], charges, charge)
+    and every other in 0..lines.size {
+      other == line or not is_sole_fare(lines[other], charges, charge)
+    }
 }
 
 spec fn is_taken_by_run(lines: [Line], charges: [Charge], charge: Int) -> Bool {
@@ -186,8 +185,29 @@ spec fn are_best_fits(lines: [Line], charges: [Charge], line: Int, charge: Int) 
 }
 
 fn sole_fare(line: Line, charges: [Charge]) -> Size? {
+  claim every at in 0..charges.size { (result == some(at)) == is_sole_fare(line, charges, at) }
+  claim if result is some(at) { at < charges.size }
+
   if line.delay is none { return none }
   sole_best(charges.map(charge => fit(line, charge)))
+}
+
+// Returns the charge that this line wants, unless another line wants it too.
+fn unshared(wanted: [Size?], line: Size) -> Size? {
+  require line < wanted.size
+  claim result
+    == if every other in 0..wanted.size { other == line or wanted[other] != wanted[line] } {
+      wanted[line]
+    } else {
+      none
+    }
+
+  charge = try wanted[line]
+  for other, found in wanted {
+    if other != line and found == some(charge) { return none }
+  }
+
+  charge
 }
 
 // Returns the position of the charge that each line gets from its run.
@@ -205,14 +225,7 @@ fn run_pairs(lines: [Line], charges: [Charge]) -> List<Size?> {
 
   // A run's delay leaves each line a charge of its own. That's only tested, so it isn't relied on.
   wanted = lines.map(line => sole_fare(line, charges))
-  List.filled_by(lines.size, line => {
-    charge = try wanted[line]
-    for other, found in wanted {
-      if other != line and found == some(charge) { return none }
-    }
-
-    some(charge)
-  })
+  List.filled_by(lines.size, line => unshared(wanted, line))
 }
 
 fn best_charge(line: Line, charges: [Charge], is_left: [Bool]) -> Size? {
@@ -581,6 +594,16 @@ pub fn pair(lines: [Line], charges: [Charge]) -> List<Outcome> {
   prove every charge in 0..charges.size {
     every line in 0..lines.size {
       (paired_with[charge] == some(line)) == is_on(charges, outcomes, charge, line)
+    }
+  }
+
+  // Without this step, the claim about charges that are months ahead takes a long search.
+  prove every line in 0..lines.size {
+    every charge in 0..charges.size {
+      if outcomes[line].status is :out_of_pocket
+          and may_have_paid_for(lines[line], charges[charge]) {
+        paired_with[charge] is not none or charges[charge].is_private
+      }
     }
   }
 
