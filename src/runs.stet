@@ -86,20 +86,27 @@ fn can_each_have_one(rides: [Ride], ids: [Int]) -> Bool {
   // A ride with no rulings can have any charge that the others leave.
   var sharing = Sharing { takers: List<Size?>.filled(ids.size, none) }
   for at, ride in rides {
-    sharing.asked.clear()
-    if not ride.ruled_out.is_empty() and not sharing.give_one(at, rides, ids) { return false }
+    if ride.ruled_out.is_empty() { continue }
+    sharing.is_asked = List.filled(ids.size, false)
+    if not sharing.give_one(at, rides, ids) { return false }
   }
 
   true
 }
 
 data Sharing {
-  takers: List<Size?>,       // the position of the ride that has each charge so far
-  asked: Set<Size> = Set(),  // the charges whose takers this search has tried to move
+  takers: List<Size?>,        // the position of the ride that has each charge so far
+  is_asked: List<Bool> = [],  // whether this search has tried to move each charge's taker
 }
+
+spec fn Sharing.unasked(self) -> Int { @is_asked.count(each => not each) }
 
 // Gives the ride a charge that's left, or else one whose taker can be given another.
 fn Sharing.give_one(edit self, ride: Size, rides: [Ride], ids: [Int]) -> Bool {
+  claim terminates
+  claim @unasked() <= (old self).unasked()
+  decreases @unasked()
+
   ruled_out = rides[ride].ruled_out
   for at, id in ids {
     if @takers[at] is none and not ruled_out.has(id) {
@@ -109,9 +116,13 @@ fn Sharing.give_one(edit self, ride: Size, rides: [Ride], ids: [Int]) -> Bool {
   }
 
   for at, id in ids {
+    invariant @unasked() <= (old self).unasked()
+
     taker = @takers[at] else continue
-    if ruled_out.has(id) or @asked.has(at) { continue }
-    @asked.add(at)
+    if ruled_out.has(id) or @is_asked[at] { continue }
+    @is_asked[at] = true
+
+    // allow(deep-input): each level has another line with a ruling, of at most 5,000 of one amount
     if @give_one(taker, rides, ids) {
       @takers[at] = ride
       return true

@@ -71,3 +71,9 @@ test "lines of one day need a charge each" {
   expect shown([fare(1, [2]), fare(1, [0]), fare(1, [1, 2])], charged([2, 2, 2])) == "111"
   expect shown([fare(1), fare(1, [1, 2]), fare(1, [1, 2])], charged([2, 2, 2])) == "---"
 }
+
+test "the search for a charge each can go through the most lines that one day has" {
+  lines = List.filled(5_000, fare(1, [0]))
+  expect delays(lines, charged(List.filled(5_000, 2))).all(delay => delay is none)
+  expect delays(lines, charged(List.filled(5_001, 2))).all(delay => delay == some(1))
+}
