@@ -184,6 +184,20 @@ test "a run's charges need the same merchant, and not just a similar one" {
   })
 }
 
+test "a fare whose charge is still to come reopens a settled trip of its run" {
+  with_office(office => {
+    claimed = file_approved(office, fares([1, 2]))
+    upload(office, [2, 3])
+    expect office.fay.settle(claimed.trip, "0.00").status() == 201
+
+    later = file_approved(office, fares([3]))
+    expect pairs(office, claimed) == "awaiting_charge 2" and pairs(office, later) == "3"
+    upload(office, [4])
+    expect pairs(office, claimed) == "2 3" and standing(office, claimed) == "reopened 0.00"
+    expect office.fay.settle(claimed.trip, "0.00").status() == 201
+  })
+}
+
 test "lodging is in no run" {
   with_office(office => {
     stays = [1, 2].map(day => {
