@@ -10,7 +10,7 @@ Postgres 14 or later has to be installed.
     stet run        # serves http://127.0.0.1:8080, on a development database
     stet release    # writes a program to out/, which uses the Postgres that DATABASE_URL names
 
-Stop any older build before you start this one on its database. One that's still serving would ignore finance's lists, and could settle a trip without them, or without the city tax that the first start reopens it for. An older build won't start after that.
+Stop any older build before you start this one on its database. One that's still serving would match daily fares one by one. One from before lists would also ignore them, and could settle a trip without them, or without the city tax that the first start reopens it for. It won't start after that.
 
 `HOST` and `PORT` set the address, and `HOSTS` the names that it answers to. Here is one trip on an empty database, with the admin acting as approver and finance:
 
@@ -77,6 +77,14 @@ An account's role is `employee`, `finance` or `admin`, and an admin can do all t
 - **A line's `status`** is `paired`, `needs_choice`, `awaiting_charge` or `out_of_pocket`. Only the last is reimbursed.
 - **Pages** have `items`, and a `next` to pass as `after`. **Errors** have an `error`, and often a `code` and a `field`. Send an `Idempotency-Key` header to make a write safe to retry.
 
+## Daily fares that the card charges late
+
+A *run* is two or more of an employee's lines, on any trips, with one amount and the same merchant, each at most three days after the one before. It leaves out lodging, lines with a choice or a list, and rejected or withdrawn reports.
+
+Its *delay* is the smallest, from 0 to 3 days, at which each line has a charge of its own, from the same merchant and dated exactly that much later. Each line is paired with that charge, even if another is nearer. So fares on March 1, 2 and 3 get the charges of March 2, 3 and 4. Other lines are then matched among the charges that are left.
+
+These are automatic pairs like any others. Fares that an older build paired stay as they are until a line, a charge or a list of their employee and amount next changes.
+
 ## Tips, split payments, refunds and private spending
 
 Finance settles these by listing up to 100 of the traveler's charges, of any amount, date or merchant. A list replaces the earlier one, and an empty one removes it. Changing it reopens a settled trip.
@@ -98,6 +106,8 @@ Anything else is reimbursed. A held line waits until someone chooses a charge fo
 
 ## Limits
 - **A charge of another amount than its line stays unexplained** until finance deals with it, by a list or a note.
+- **Fares with uneven delays, or with a charge still to come, are matched one by one.** So a new fare whose charge hasn't come can reopen a settled trip that has earlier fares of its run. Once it comes, that trip can be settled again.
+- **A fare with two charges at its run's delay needs a choice,** as when someone rides twice in a day. The rest of its run is still paired.
 - **A bill that's paid partly in cash is filed as two lines,** since none of a line with a list is reimbursed.
 - **A made-up line can release a held one.** Finance doesn't confirm a traveler's choice of a charge under another name. So a made-up line can take a charge and release the line that it held, and its approver is the only check on that. While its report is undecided, it can also keep a settled trip from reopening.
 - **The amount of room tax isn't judged,** since the service can't know the right rate. The approver and the lodging limit are the only checks on it.
@@ -113,7 +123,9 @@ Anything else is reimbursed. A held line waits until someone chooses a charge fo
 These hold for every call that returns, of the lines, charges and terms that it's given.
 
 Matching
-- A line is paired automatically exactly when it and a charge fit each other better than anything else does, leaving out what people have paired or listed. The same merchant beats a similar one, then the nearer day wins, and nothing else breaks a tie. No charge is given to two lines, or taken from a choice or a list.
+- A line whose run has a delay is paired exactly when it has just one charge at that delay, and that isn't also another line's only one. Such a charge has its amount and the same merchant, and isn't chosen, listed or ruled out for it. Finding the runs and their delays is only tested.
+- Any other line is paired automatically exactly when it and a charge fit each other better than anything else does, leaving out what people have paired or listed, and the charges that runs have paired. A fit at a run's delay comes first, then the same merchant beats a similar one, then the nearer day wins, and nothing else breaks a tie.
+- Whatever delays are found, no charge is given to two lines, or taken from a choice or a list, and a line with a choice or a list gets no other. An automatic pair has one amount and like merchants, is at most three days apart, and isn't ruled out.
 - An `own_money` line with no pair is `needs_choice` if a charge that hasn't been ruled out meets one of the four conditions above, and otherwise it's `out_of_pocket`.
 - A `company_card` line with no pair is `needs_choice` if such a charge of its amount is within three days and free, whatever its name. Otherwise it's `awaiting_charge`, and it's never `out_of_pocket`.
 - A line's candidates are exactly the charges that NOTES.md lists. So a traveler is never offered a free charge more than three days away, unless the line is `own_money` and the charge meets the second or the fourth condition. `PUT /lines/:id/choice` saves a traveler's choice only if it's among the candidates that it has just worked out.
@@ -149,7 +161,8 @@ These rules add a few milliseconds to a small write.
 
 ### Only tested
 - Which merchants are alike, the limit on advances, and the limits on sizes.
-- Which settled trips the upgrade reopens for their city tax.
+- Which lines make a run, what its delay is, and that the pairs don't depend on the order in which lines and charges arrived. Random fares are shuffled, and compared with a separate model.
+- Which settled trips the upgrade reopens for their city tax, and that it leaves stored fares alone.
 - A list's other refusals, that a line's cost is its list's sum, and that the same list again changes nothing.
 - That finance's choice is kept when its line is voided, and that a trip waits for another trip's report that releases one of its lines.
 - Loading the right rows, saving the pairs, the lists of open items and of unexplained charges, and so that a settled trip's balance is 0. One test takes random steps on trips, reports, charges and choices, and compares the service with a separate model after each.

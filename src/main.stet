@@ -1,8 +1,8 @@
 // An expense service, which matches claims to travel approvals and company card charges, and works
 // out who owes whom after each trip. Any number of copies can share the database.
 //
-// The rules are pure functions, in terms, hotel, meals, merchants, matching and statement. The
-// other modules have the routes and their SQL, and access.stet says who may reach which rows.
+// The rules are pure functions, in terms, hotel, meals, merchants, runs, matching and statement.
+// The other modules have the routes and their SQL, and access.stet says who may reach which rows.
 //
 // What must never happen, and what stops it:
 // - A card payment is also reimbursed. See the claims on `matching.pair` and `statement.work_out`.
@@ -16,6 +16,10 @@
 // - A filed line or meal day is changed, or outlives its report. Rules in database.stet refuse
 //   that.
 // - A tie between charges is broken automatically. See the claims on `matching.pair`.
+// - An automatic pair, even a run's, overrules a choice or a list. See the claims on
+//   `matching.pair`.
+// - The pairs depend on the order in which lines and charges arrived. `pairing.change` works them
+//   out afresh, and matching.tests shuffles them.
 // - One employee has so many lines of one amount that pairing them stalls a card file. `lines.add`
 //   refuses the report before it's paired, and a rule in database.stet does at the commit.
 // - A charge counts twice, on lines or as private spending. Two unique keys and the rule
