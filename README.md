@@ -120,28 +120,33 @@ Anything else is reimbursed. A held line waits until someone chooses a charge fo
 ## What's proved, and what isn't
 
 ### Proved
-These hold for every call that returns, of the lines, charges and terms that it's given.
+The proofs cover the calculations of pairs and settlements, whenever they give an answer. They leave three gaps, which are only tested:
+- **What goes in and out.** That's loading the right rows, passing them on correctly, with people's choices, lists and rulings, and saving the answers.
+- **Which merchants are the same or alike.** The rules below take that as given, and REVIEWS.md has names that it gets wrong. It's only proved that a name is the same as itself, and that the order of two names makes no difference.
+- **Which lines make a run, and what its delay is.**
+
+So it isn't proved that a card payment is never also reimbursed, but only that the [four conditions](#card-payments-that-are-claimed-as-own-money) catch the ones that they describe.
 
 Matching
-- A line whose run has a delay is paired exactly when it has just one charge at that delay, and that isn't also another line's only one. Such a charge has its amount and the same merchant, and isn't chosen, listed or ruled out for it. Finding the runs and their delays is only tested.
-- Any other line is paired automatically exactly when it and a charge fit each other better than anything else does, leaving out what people have paired or listed, and the charges that runs have paired. A fit at a run's delay comes first, then the same merchant beats a similar one, then the nearer day wins, and nothing else breaks a tie.
-- Whatever delays are found, no charge is given to two lines, or taken from a choice or a list, and a line with a choice or a list gets no other. An automatic pair has one amount and like merchants, is at most three days apart, and isn't ruled out.
-- An `own_money` line with no pair is `needs_choice` if a charge that hasn't been ruled out meets one of the four conditions above, and otherwise it's `out_of_pocket`.
-- A `company_card` line with no pair is `needs_choice` if such a charge of its amount is within three days and free, whatever its name. Otherwise it's `awaiting_charge`, and it's never `out_of_pocket`.
-- A line's candidates are exactly the charges that NOTES.md lists. So a traveler is never offered a free charge more than three days away, unless the line is `own_money` and the charge meets the second or the fourth condition. `PUT /lines/:id/choice` saves a traveler's choice only if it's among the candidates that it has just worked out.
+- No charge is given to two lines, or taken from a choice or a list. A line with a choice or a list gets no other charge.
+- An automatic pair has equal amounts and like merchants, is at most three days apart, and hasn't been ruled out.
+- If a line's run has a delay, the line gets the charge of its amount and merchant at that delay, leaving out any that's chosen, listed or ruled out for it. It gets none if there are several, or if that charge is also another line's only one.
+- Any other line is paired exactly when it and one of the remaining charges are each other's best fit. The same merchant beats a similar one, then the nearer day wins, and nothing else breaks a tie. It never gets a charge that a run could use at its delay.
+- An `own_money` line with no pair is `needs_choice` if a charge meets one of the four conditions, and hasn't been ruled out for it. Otherwise it's `out_of_pocket`.
+- A `company_card` line with no pair is `needs_choice` if a free charge of its amount, under any name, is within three days and hasn't been ruled out for it. Otherwise it's `awaiting_charge`.
+- A line's candidates are exactly the charges that NOTES.md describes, and `PUT /lines/:id/choice` lets a traveler choose only among them. A free charge that's over three days away is a candidate only for an `own_money` line, by the second or the fourth condition.
 
 Money
-- A hotel bill's allowed part is exact to the cent: each of the trip's nights up to what earlier bills have left of its limit, the same share of the tax, and parking and internet on the trip's days. On a bill with no room, it's the tax on the trip's days too.
+- A hotel room is allowed for each of the trip's nights, up to what the trip's earlier bills have left of the nightly limit. Room tax is allowed in the same proportion as the bill's rooms, to the nearest cent. Parking and internet are allowed on the trip's days, and so is tax on a bill with no room. Nothing else on a bill is.
 - A bill is allowed in full if it has only rooms, tax, parking and internet, all within the trip and its nightly limit. Its cost and the lodging limit still cap it after that.
 - A day's allowance is the full one less the provided meals' shares, to the nearest cent.
 - A line is allowed no more than its cost, and otherwise what it would be without a list. The rest of its cost is personal. A hotel bill that costs 0.00 uses none of the nightly limit.
-- In each category the company bears the allowed total or that category's limit, whichever is less, and card payments use it first. The rest is the employee's, or on hold. A settlement reimburses no more than its `out_of_pocket` lines add up to.
+- In each category the company bears the allowed total or the limit, whichever is less, and card payments use the limit first. The employee bears the rest. A held line counts for neither until it's decided.
+- A settlement reimburses no more than its `out_of_pocket` lines add up to.
 - The balance is what's reimbursed plus the meal allowances, less the employee's share of card payments, the private total and what's already been paid.
-- The cost of the lines that the card paid for, the private total, the payments so far and the balance add up to the company's share plus the meal allowances.
-- The check of a list passes exactly if all of its charges are the traveler's, and their sum is from zero to the largest amount. That both routes make that check is only tested.
-- Whichever route records a settlement payment, it's the balance that the same request worked out for that trip, with no open items listed. `POST /trips/:id/settle` records at most one, but nothing proves that of a route that's added later.
-
-The proofs stop at SQL. They don't show that a statement loads the right rows or saves what was worked out. Of merchants, they show only that a name is the same as itself, and that the order of two makes no difference.
+- Once the balance is paid, the trip has cost the company just its share plus the meal allowances. That counts the card's lines, the private total and all payments. It leaves out charges that are on no line and in no list.
+- One check on a list is that all of its charges are the traveler's, and that their sum is from zero to the largest amount. That check is proved right, but it's only tested that both routes make it.
+- A settlement payment is always the trip's balance as that request worked it out, and is never recorded while open items are listed. Finding the open items is only tested. One call of `POST /trips/:id/settle` records at most one payment.
 
 ### Checked by the compiler
 - A route can only write lines, charges, lists and rulings inside `pairing.change`, and only those of the employees and amounts that it then pairs again. A charge's note is the one exception. The limit to those rows is checked on each write.
@@ -149,7 +154,7 @@ The proofs stop at SQL. They don't show that a statement loads the right rows or
 - No route takes one of the library's signed-in callers, which aren't checked again in the transaction. That those of src/access.stet are is only tested.
 
 ### Checked by the database, at each commit
-- A person has one meal claim a day, on a day of its trip.
+- A person has at most one meal claim a day, on a day of its trip.
 - A charge is in at most one pair or list, of its own cardholder, and a pair has equal amounts. Only its note can change, and it's never deleted.
 - A line is `paired` exactly if it has one charge or a list, and it never has both. Its list is void when it is, and is then kept.
 - A report's lines and meal days stay as they were filed, apart from a line's pairing, and none is added once it's decided. They're void exactly when it's rejected or withdrawn. A settled report never changes.
