@@ -2,12 +2,16 @@
 import keys
 import tasks
 import server/scenarios
-import ./scenes { Office, hotel_line, line, line_on, refusal, taxi, terms_json, with_office }
+import ./scenes {
+  Office, bill_item, hotel_line, line, line_on, refusal, taxi, terms_json, with_bill, with_office,
+}
 
 with scenarios
 with Keys, keys.KeyChecks = scenes.test_keys()
 
-fn new_trip(office: Office) -> Int { office.trip(terms_json(ground: 200, airfare: 800)) }
+fn new_trip(office: Office) -> Int {
+  office.trip(terms_json(last: 14, ground: 900, airfare: 900, lodging: 900))
+}
 
 // An approved report, and its first line.
 data Claimed { report: Int, line: Int }
@@ -100,12 +104,12 @@ test "a flight is held even if its ticket's charge comes at the same time" {
   })
 }
 
-test "only a like merchant's charge from the 365 days before holds a flight" {
+test "only a charge from the 365 days before holds a flight" {
   (date, merchant, status) = each(
     ("2026-03-01", "LUFTHANSA", "needs_choice"),
     ("2026-02-28", "LUFTHANSA", "out_of_pocket"),
     ("2027-03-05", "LUFTHANSA", "out_of_pocket"),
-    ("2027-02-08", "SIXT", "out_of_pocket"),
+    ("2027-02-08", "SIXT", "needs_choice"),
   )
 
   with_office(office => {
@@ -163,6 +167,86 @@ test "a line that has its own charge can't take the one that holds another line"
     expect office.ann.choose(paired.line, near).status() == 200
     expect refusal(office.ann.choose(paired.line, early)) == "409 does_not_fit"
     expect office.statuses(held.report) == ["needs_choice"]
+  })
+}
+
+// ## A booking that the statement calls something else
+
+const klm_ticket: Str = "KLM0742134567890"
+
+// It's on March 1. Lodging has one room.
+fn cash_line(category: Str, merchant: Str, amount: Str) -> Text {
+  plain = line(category, 1, merchant, amount, "own_money")
+  if category == "lodging" { with_bill(plain, [bill_item(1, "room", amount)]) } else { plain }
+}
+
+test "a flight, a hotel or a large expense waits for a person, whatever its charge is called" {
+  (category, merchant, amount, charged_as) = each(
+    ("airfare", "KLM", "412.37", "KLM0742134567890"),
+    ("airfare", "United Airlines", "89.00", "UNITED0162345678901"),
+    ("lodging", "Hotel 41", "80.00", "HOTEL 41 LONDON"),
+    ("ground", "Deutsche Bahn", "100.00", "DB VERTRIEB GMBH"),
+    ("airfare", "Lufthansa", "412.37", "SIXT"),
+  )
+
+  is_ruled_out = each(false, true)
+  with_office(office => {
+    (trip, booking) = (new_trip(office), upload(office, "a", "2027-02-08", charged_as, amount))
+    claimed = file_approved(office, trip, [cash_line(category, merchant, amount)])
+    expect office.statuses(claimed.report) == ["needs_choice"]
+
+    expect office.fay.post("/charges/{booking}/explain", `{"note":"A booking"}`).status() == 200
+    expect office.statuses(claimed.report) == ["needs_choice"]
+    expect office.candidates(claimed.line) == ["a"] and balance(office, trip) == "0.00"
+    expect refusal(office.fay.settle(trip, "0")) == "409 open_items"
+
+    if is_ruled_out {
+      expect office.fay.rule_out(claimed.line, booking).text_at("status") == "out_of_pocket"
+      expect office.fay.settle(trip, amount).status() == 201
+    } else {
+      expect office.ann.choose(claimed.line, booking).text_at("status") == "paired"
+      expect office.fay.settle(trip, "0").status() == 201
+    }
+  })
+}
+
+test "a smaller expense under another name is reimbursed" {
+  with_office(office => {
+    _ = upload(office, "a", "2027-02-08", "DB VERTRIEB GMBH", "99.99")
+    train = cash_line("ground", "Deutsche Bahn", "99.99")
+    claimed = file_approved(office, new_trip(office), [train])
+    expect office.statuses(claimed.report) == ["out_of_pocket"]
+  })
+}
+
+test "a charge under another name holds a flight only from the 365 days before it" {
+  (date, status) = each(
+    ("2026-03-01", "needs_choice"),
+    ("2026-02-28", "out_of_pocket"),
+    ("2027-03-05", "out_of_pocket"),
+  )
+
+  with_office(office => {
+    _ = upload(office, "a", date, klm_ticket, "412.37")
+    claimed = file_approved(office, new_trip(office), [cash_line("airfare", "KLM", "412.37")])
+    expect office.statuses(claimed.report) == [status]
+  })
+}
+
+test "nor does it hold the flight while it's private spending, or on a line of its own" {
+  is_private = each(false, true)
+  with_office(office => {
+    charge =
+      upload(office, "a", "2027-02-08", if is_private { klm_ticket } else { "SIXT" }, "412.37")
+    if is_private {
+      expect office.fay.list_private(new_trip(office), [charge]).status() == 200
+    } else {
+      by_card = line_on("ground", "2027-02-08", "Sixt", "412.37", "company_card")
+      _ = file_approved(office, new_trip(office), [by_card])
+    }
+
+    claimed = file_approved(office, new_trip(office), [cash_line("airfare", "KLM", "412.37")])
+    expect office.statuses(claimed.report) == ["out_of_pocket"]
   })
 }
 
