@@ -4,7 +4,7 @@ import json { Json }
 import sql { Row }
 import time { DayNumber }
 import ./merchants { Name }
-import ./terms { Money }
+import ./terms { Category, Money }
 
 pub const max_days_apart = 3
 const max_days_ahead = 365
@@ -14,12 +14,12 @@ pub type Delay = Int where 0 <= it <= max_days_apart
 
 // A hotel can charge on any day of the stay, so a line has a range of days.
 pub data Line {
+  category: Category,
   amount: Money,
   first_day: DayNumber,
   last_day: DayNumber,
   merchant: Name,
   is_claimed_as_card: Bool,
-  is_lodging: Bool = false,
   is_chosen: Bool = false,    // A person has paired it, by a choice or a list.
   ruled_out: List<Int> = [],  // the ids of charges that finance says aren't for this line
   delay: Delay? = none,       // that of its run, from `runs.delays`
@@ -343,10 +343,13 @@ spec fn are_twins(line: Line, charge: Charge, other: Charge) -> Bool {
       == merchants.likeness(line.merchant, charge.merchant)
 }
 
-// It has the line's amount and merchant, and is from a year before the line to just after it.
+// It has the line's amount, and is from a year before the line to just after it. Its name only
+// clears it of a small expense that's neither a flight nor a hotel.
 spec fn may_have_paid_for(line: Line, charge: Charge) -> Bool {
   line.amount == charge.amount
-    and has_like_merchant(line, charge)
+    and (has_like_merchant(line, charge)
+      or line.category is :airfare | :lodging
+      or line.amount >= 100)
     and line.first_day - 365 <= charge.day <= line.last_day + 3
     and not line.ruled_out.has(charge.id)
 }

@@ -5,6 +5,7 @@ import ./samples { march }
 
 fn cash(day: Int, merchant: Str = "Yellow Cab", amount: Money = 30) -> Line {
   Line {
+    category: :ground,
     amount,
     first_day: march(day).day_number(),
     last_day: march(day).day_number(),
@@ -203,7 +204,7 @@ test "daily fares are paired as the model pairs them" (seed: u64) {
   lines = books.lines.map(line => Line {
     ..cash(line.day, line.shop.written),
     is_claimed_as_card: line.is_card,
-    is_lodging: line.category == "lodging",
+    category: if line.category == "lodging" { :lodging } else { :ground },
     ruled_out: line.ruled_out,
   })
 

@@ -199,8 +199,9 @@ fn Books.holds(self, charge: Charge, line: Line) -> Bool {
   is_like = likeness(line.shop, charge.shop) > 0
   if @is_private(charge.id) { return not line.is_card and line.is_near(charge) and is_like }
   is_earlier = line.days().all(day => charge.day < day)
+  is_booking = ["airfare", "lodging"].has(line.category) or line.cents >= 100_00
   other = @line_of(charge)
-    else return line.is_near(charge) or (not line.is_card and is_like and is_earlier)
+    else return line.is_near(charge) or (not line.is_card and (is_like or is_booking) and is_earlier)
 
   not line.is_card and (line.is_double_of(other) or (line.is_near(charge) and is_like))
 }

@@ -45,12 +45,12 @@ data StoredCharge is Row {
 
 fn StoredLine.to_match(self) -> matching.Line {
   matching.Line {
+    category: @category,
     amount: @own_amount,
     first_day: @first_day.day_number(),
     last_day: @last_day.day_number(),
     merchant: Name(@merchant),
     is_claimed_as_card: @paid_with is :company_card,
-    is_lodging: @category is :lodging,
     is_chosen: @chosen_by is not none or not @listed.is_empty(),
     ruled_out: @ruled_out,
   }

@@ -40,7 +40,7 @@ fn open_charges(charges: [Charge]) -> Map<Fare, Map<Int, List<Int>>> {
 fn rides_by_fare(lines: [Line]) -> Map<Fare, List<Ride>> {
   var rides = Map<Fare, List<Ride>>()
   for at, line in lines {
-    if line.is_lodging or line.is_chosen { continue }
+    if line.category is :lodging or line.is_chosen { continue }
 
     // Only lodging has more than one day.
     ride = Ride { at, day: line.first_day, ruled_out: line.ruled_out }

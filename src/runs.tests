@@ -3,6 +3,7 @@ import ./samples { march }
 
 fn fare(day: Int, ruled_out: List<Int> = []) -> Line {
   Line {
+    category: :ground,
     amount: 3.50,
     first_day: march(day).day_number(),
     last_day: march(day).day_number(),
@@ -42,7 +43,7 @@ test "a run goes as far as it can, and one line isn't a run" {
 
 test "a line that's left out neither stops a run nor joins two" {
   odd = each(
-    Line { ..fare(4), is_lodging: true },
+    Line { ..fare(4), category: :lodging },
     Line { ..fare(4), is_chosen: true },
     Line { ..fare(4), amount: 3.51 },
     Line { ..fare(4), merchant: Name("BVG Ticket App") },
