@@ -49,6 +49,7 @@ Matching
 - Automatic pairs are worked out afresh at each change, so a later charge or line can undo one. A person's choice stands until it's undone or its report is void.
 - A line with no pair needs a choice if a free charge of its amount is within three days, whatever the merchant. A cash line also does if a like merchant's charge in those days is paired with another line.
 - A cash line with no pair also needs a choice while a like merchant's charge of its amount is on no line and in no list, and is dated up to 365 days before it. For a hotel, that's before the earliest day of the line and its bill. A note on the charge makes no difference.
+- If that line is airfare, lodging, or 100.00 or more, such a charge holds it whatever the merchant.
 - It also does while another line of its employee, on any trip, has its amount and a like merchant, is at most three days from it, and is paired with a charge. That charge's own date and merchant don't matter.
 - It also does if finance had chosen a charge for such a line when that line's report was rejected or withdrawn, whichever line the charge is on now.
 - Only finance can rule a charge out for a line, and then that charge no longer holds that line. One of another amount has to be among the line's candidates, or already ruled out for it.

@@ -8,6 +8,7 @@ import ./terms { Category, Money }
 
 pub const max_days_apart = 3
 const max_days_ahead = 365
+const min_large_amount: Money = 100
 
 // How many days late the card dates the charges of a run of fares.
 pub type Delay = Int where 0 <= it <= max_days_apart
@@ -281,6 +282,12 @@ fn is_ahead(line: Line, charge: Charge) -> Bool {
   line.amount == charge.amount and 0 < line.first_day - charge.day <= max_days_ahead
 }
 
+// A statement's name for a booking may have a ticket number or a town, or be an agent's. No rule
+// for names catches them all, so these lines don't rely on one.
+fn may_be_booking(line: Line) -> Bool {
+  line.category is :airfare | :lodging or line.amount >= min_large_amount
+}
+
 // Whether the line may claim again what this charge paid for `other`. With a list, it could do that
 // by the other line's amount or by the charge's.
 fn look_alike(line: Line, other: Line, charge: Charge) -> Bool {
@@ -306,7 +313,7 @@ fn raises_doubt(line: Line, charge: Charge, paired_with: Size?, lines: [Line]) -
 
   // A ticket is often bought weeks before the day that's claimed.
   if is_free {
-    return is_ahead(line, charge) and has_like_merchant(line, charge)
+    return is_ahead(line, charge) and (may_be_booking(line) or has_like_merchant(line, charge))
   }
 
   // The same expense may have been claimed twice, once as a card payment and once for repayment.
