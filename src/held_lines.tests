@@ -349,6 +349,98 @@ test "an automatic pair holds a cash twin too, and the traveler can choose its c
   })
 }
 
+// ## A charge that the traveler chose for another merchant's line
+
+// Settles a Sixt card line of February 3, which is paired with its charge.
+fn settle_rental(office: Office, amount: Str) -> Claimed {
+  (trip, _) = (new_trip(office), upload(office, "sixt", "2027-02-03", "SIXT", amount))
+  by_card = line_on("ground", "2027-02-03", "Sixt", amount, "company_card")
+  rental = file_approved(office, trip, [by_card])
+  expect office.fay.settle(trip, "0").status() == 201
+  rental
+}
+
+test "a ride stays held when the traveler chooses its charge for a rental, until finance decides" {
+  is_ruled_out = each(false, true)
+  with_office(office => {
+    (rental, trip) = (settle_rental(office, "40.00"), new_trip(office))
+    uber = upload(office, "uber", "2027-02-04", "UBER", "40.00")
+    ride = file_approved(office, trip, [line("ground", 10, "Uber", "40.00", "own_money")])
+    expect office.ann.choose(rental.line, uber).status() == 200
+    expect office.statuses(ride.report) == ["needs_choice"]
+    expect office.candidates(ride.line) == ["uber"]
+    expect refusal(office.fay.settle(trip, "40")) == "409 open_items"
+
+    decided = if is_ruled_out {
+      office.fay.rule_out(ride.line, uber)
+    } else {
+      office.fay.choose(rental.line, uber)
+    }
+
+    expect decided.status() == 200
+    expect office.statuses(ride.report) == ["out_of_pocket"] and balance(office, trip) == "40.00"
+  })
+}
+
+test "a flight is then held by that charge, and by the one that the rental gave up" {
+  with_office(office => {
+    rental = settle_rental(office, "400.00")
+    ticket = upload(office, "ticket", "2027-02-04", "LUFTHANSA", "400.00")
+    by_cash = line("airfare", 10, "Lufthansa", "400.00", "own_money")
+    held = file_approved(office, new_trip(office), [by_cash])
+    expect office.ann.choose(rental.line, ticket).status() == 200
+    expect office.candidates(held.line) == ["sixt", "ticket"]
+
+    ruled = office.fay.rule_out(held.line, office.charge_id("sixt"))
+    expect ruled.text_at("status") == "needs_choice"
+  })
+}
+
+test "an oddly named charge that the traveler chose holds a near cash line, but no card line" {
+  with_office(office => {
+    rides = [taxi(1, "20.00"), taxi(1, "20.00", "company_card")]
+    rental =
+      file_approved(office, new_trip(office), [line("ground", 1, "Sixt", "20.00", "company_card")])
+
+    held = file_approved(office, new_trip(office), rides)
+    odd = upload(office, "odd", "2027-03-01", "XQZ PAYMENTS", "20.00")
+    expect office.ann.choose(rental.line, odd).status() == 200
+    expect office.statuses(held.report) == ["needs_choice", "awaiting_charge"]
+    expect office.fay.rule_out(held.line, odd).text_at("status") == "out_of_pocket"
+  })
+}
+
+test "a cash twin stays held when the traveler takes the card line's charge for a rental" {
+  with_office(office => {
+    trip = new_trip(office)
+    ride = upload(office, "ride", "2027-03-07", "YELLOW CAB", "30")
+    card = file_approved(office, trip, [taxi(4, "30", "company_card")])
+    cash = file_approved(office, trip, [taxi(1, "30")])
+    rental = file_approved(office, trip, [line("ground", 7, "Sixt", "30", "company_card")])
+    expect office.ann.choose(rental.line, ride).status() == 200
+    expect office.statuses(card.report) == ["awaiting_charge"]
+    expect office.statuses(cash.report) == ["needs_choice"]
+    expect office.candidates(cash.line) == ["ride"]
+
+    expect office.fay.choose(rental.line, ride).status() == 200
+    expect office.statuses(cash.report) == ["out_of_pocket"]
+  })
+}
+
+test "charges that the traveler chose under a like name hold no later ride" {
+  with_office(office => {
+    ids = ["a", "b"].map(reference => upload(office, reference, "2027-02-08", "UBER", "25.00"))
+    for id in ids {
+      by_card = line_on("ground", "2027-02-08", "Uber", "25.00", "company_card")
+      earlier = file_approved(office, new_trip(office), [by_card])
+      expect office.ann.choose(earlier.line, id).status() == 200
+    }
+
+    ride = file_approved(office, new_trip(office), [cash_line("ground", "Uber", "25.00")])
+    expect office.statuses(ride.report) == ["out_of_pocket"]
+  })
+}
+
 // ## Lines that nobody has approved
 
 test "a line on another trip can't get a held flight paid before it's approved" {
