@@ -21,7 +21,8 @@ pub data Line {
   last_day: DayNumber,
   merchant: Name,
   is_claimed_as_card: Bool,
-  is_chosen: Bool = false,    // A person has paired it, by a choice or a list.
+  is_chosen: Bool = false,  // A person has paired it, by a choice or a list.
+  is_travelers_choice: Bool = false,
   ruled_out: List<Int> = [],  // the ids of charges that finance says aren't for this line
   delay: Delay? = none,       // that of its run, from `runs.delays`
 } where first_day <= last_day
@@ -75,6 +76,11 @@ fn has_like_merchant(line: Line, charge: Charge) -> Bool {
   merchants.likeness(line.merchant, charge.merchant) != :different
 }
 
+// Whether the line could get the charge automatically, if nobody had chosen that.
+spec fn may_be_paired(line: Line, charge: Charge) -> Bool {
+  not line.is_chosen and could_be_for(line, charge) and has_like_merchant(line, charge)
+}
+
 // Whether the line's run could give it this charge.
 spec fn is_at_delay(line: Line, charge: Charge) -> Bool {
   line.delay is some(delay)
@@ -91,10 +97,8 @@ spec fn is_at_delay(line: Line, charge: Charge) -> Bool {
 fn fit(line: Line, charge: Charge) -> Int {
   claim result >= 0
   claim (result > 0)
-    == (not line.is_chosen
+    == (may_be_paired(line, charge)
       and not charge.is_chosen()
-      and could_be_for(line, charge)
-      and has_like_merchant(line, charge)
       and (line.delay is none or is_at_delay(line, charge)))
 
   if line.is_chosen or charge.is_chosen() or not is_near(line, charge) { return 0 }
@@ -394,13 +398,26 @@ spec fn holds_while_free(line: Line, charge: Charge) -> Bool {
       and (may_have_paid_for(line, charge) or paid_for_void_twin(line, charge)))
 }
 
+// The charge is on this line, and only the traveler says that it belongs there.
+spec fn rests_on_travelers_word(line: Line, charge: Charge) -> Bool {
+  line.is_travelers_choice and not has_like_merchant(line, charge)
+}
+
 // The same for a charge that's on the line `other`.
 spec fn holds_from(other: Line, line: Line, charge: Charge) -> Bool {
   not line.is_claimed_as_card
     and not line.ruled_out.has(charge.id)
     and (could_be_one_expense(line, other, charge)
       or paid_for_void_twin(line, charge)
-      or (could_be_for(line, charge) and has_like_merchant(line, charge)))
+      or (could_be_for(line, charge) and has_like_merchant(line, charge))
+      or (rests_on_travelers_word(other, charge) and holds_while_free(line, charge)))
+}
+
+// Whether the charge, if it were free, could be paired with a twin of this line, and so hold it.
+spec fn could_pay_for_twin(lines: [Line], line: Line, charge: Charge) -> Bool {
+  not line.is_claimed_as_card and not line.ruled_out.has(charge.id) and any twin in lines {
+    may_be_paired(twin, charge) and could_be_one_expense(line, twin, charge)
+  }
 }
 
 // The same for private spending, which is like a charge on a line that looks like no other.
@@ -428,7 +445,9 @@ spec fn puts_in_doubt(
 
   any other in 0..lines.size {
     is_on(charges, outcomes, charge, other)
-      and holds_from(lines[other], lines[line], charges[charge])
+      and (holds_from(lines[other], lines[line], charges[charge])
+        or (rests_on_travelers_word(lines[other], charges[charge])
+          and could_pay_for_twin(lines, lines[line], charges[charge])))
   }
 }
 
@@ -503,6 +522,18 @@ pub fn pair(lines: [Line], charges: [Charge]) -> List<Outcome> {
     if result[line].status is :out_of_pocket {
       every charge in 0..charges.size {
         not may_have_paid_for(lines[line], charges[charge]) or is_taken(charges, result, charge)
+      }
+    }
+  }
+
+  // Nor because its traveler chose the charge that held it for another merchant's line.
+  claim every line in 0..lines.size {
+    if result[line].status is :out_of_pocket {
+      every charge in charges {
+        if charge.chosen_for is some(other) and rests_on_travelers_word(lines[other], charge) {
+          not holds_while_free(lines[line], charge)
+            and not could_pay_for_twin(lines, lines[line], charge)
+        }
       }
     }
   }
@@ -629,16 +660,10 @@ pub fn pair(lines: [Line], charges: [Charge]) -> List<Outcome> {
 }
 
 // A line keeps to the charges near it if it has one of them, or one that finance chose.
-spec fn is_tied_down(
-  lines: [Line],
-  charges: [Charge],
-  paired_with: [Size?],
-  line: Size,
-  is_travelers_choice: Bool,
-) -> Bool {
+spec fn is_tied_down(lines: [Line], charges: [Charge], paired_with: [Size?], line: Size) -> Bool {
   line < lines.size and paired_with.size == charges.size and any own in 0..charges.size {
     paired_with[own] == some(line)
-      and (could_be_for(lines[line], charges[own]) or not is_travelers_choice)
+      and (could_be_for(lines[line], charges[own]) or not lines[line].is_travelers_choice)
   }
 }
 
@@ -649,14 +674,12 @@ spec fn is_held_by(lines: [Line], line: Line, charge: Charge, paired_with: Size?
 }
 
 // Returns the positions of the charges that could be for the line at this position.
-// `paired_with` has the position of each charge's line, and `is_travelers_choice` says whether they
-// chose the line's present charge.
+// `paired_with` has the position of each charge's line.
 pub fn candidates(
   lines: [Line],
   charges: [Charge],
   paired_with: [Size?],
   line: Size,
-  is_travelers_choice: Bool,
 ) -> List<Size> {
   require line < lines.size and paired_with.size == charges.size
   require every found in paired_with {
@@ -670,9 +693,12 @@ pub fn candidates(
   claim every at in 0..charges.size {
     result.has(at)
       == (could_be_for(lines[line], charges[at])
-        or (not is_tied_down(lines, charges, paired_with, line, is_travelers_choice)
+        or (not is_tied_down(lines, charges, paired_with, line)
           and (paired_with[at] == some(line)
-            or is_held_by(lines, lines[line], charges[at], paired_with[at]))))
+            or is_held_by(lines, lines[line], charges[at], paired_with[at])
+            or (paired_with[at] is some(other)
+              and rests_on_travelers_word(lines[other], charges[at])
+              and could_pay_for_twin(lines, lines[line], charges[at])))))
   }
 
   // Choosing a free charge releases the lines that it held. So a traveler can't take one from afar,
@@ -694,7 +720,8 @@ pub fn candidates(
   // who chose a far charge for a held line can still choose again.
   positions = List.filled_by(charges.size, at => Size(at))
   only_near = positions.any(at => {
-    paired_with[at] == some(line) and (is_near(lines[line], charges[at]) or not is_travelers_choice)
+    paired_with[at] == some(line)
+      and (is_near(lines[line], charges[at]) or not lines[line].is_travelers_choice)
   })
 
   positions.filter(at => {

@@ -22,11 +22,15 @@ fn charged(id: Int, day: Int, merchant: Str = "YELLOW CAB 17", amount: Money = 3
   Charge { id, amount, day: march(day).day_number(), merchant: Name(merchant) }
 }
 
-// Returns the id of each line's charge, or else its status.
-fn results(lines: [Line], charges: [Charge]) -> List<Text> {
+fn outcomes_of(lines: [Line], charges: [Charge]) -> List<Outcome> {
   var claimed = copy lines
   for at, delay in runs.delays(lines, charges) { claimed[at].delay = delay }
-  pair(claimed, charges).map(outcome => {
+  pair(claimed, charges)
+}
+
+// Returns the id of each line's charge, or else its status.
+fn results(lines: [Line], charges: [Charge]) -> List<Text> {
+  outcomes_of(lines, charges).map(outcome => {
     if outcome.charge is some(at) { "{charges[at].id}" } else { Text(outcome.status.name) }
   })
 }
@@ -117,16 +121,17 @@ test "another line can't take a charge that a run has left to a person" {
 test "a far charge is a candidate only for a cash line that it holds" {
   charges = [charged(1, 1), charged(2, 12, "Deli"), charged(3, 1, "Deli"), charged(4, 20)]
   free: List<Size?> = [none, none, none, none]
-  expect candidates([cash(10)], charges, free, 0, false) == [0, 1]
-  expect candidates([card(10)], charges, free, 0, false) == [1]
-  expect candidates([Line { ..cash(10), ruled_out: [1, 2] }], charges, free, 0, false).is_empty()
+  expect candidates([cash(10)], charges, free, 0) == [0, 1]
+  expect candidates([card(10)], charges, free, 0) == [1]
+  expect candidates([Line { ..cash(10), ruled_out: [1, 2] }], charges, free, 0).is_empty()
 }
 
 test "a line with a pair keeps its far candidates only if the traveler chose one of them" {
   charges = [charged(1, 1), charged(2, 2), charged(3, 10)]
-  expect candidates([cash(10)], charges, [0, none, none], 0, true) == [0, 1, 2]
-  expect candidates([cash(10)], charges, [0, none, none], 0, false) == [2]
-  expect candidates([cash(10)], charges, [none, none, 0], 0, each(true, false)) == [2]
+  chosen = Line { ..cash(10), is_chosen: true, is_travelers_choice: true }
+  expect candidates([copy chosen], charges, [0, none, none], 0) == [0, 1, 2]
+  expect candidates([cash(10)], charges, [0, none, none], 0) == [2]
+  expect candidates([each(chosen, cash(10))], charges, [none, none, 0], 0) == [2]
 }
 
 // With so few values, ties are common.
@@ -170,6 +175,45 @@ test "nor does it in a run, even with ties and rulings" (seed: u64) {
   rng.shuffle(edit order)
   rng.shuffle(edit charges)
   expect results(order.map(at => copy lines[at]), charges) == order.map(at => copy before[at])
+}
+
+// Returns the positions of the cash lines that this charge holds.
+fn held_by(lines: [Line], charges: [Charge], charge: Size) -> List<Size> {
+  outcomes = outcomes_of(lines, charges)
+  paired_with = List<Size?>.filled_by(charges.size, at => {
+    charges[at].chosen_for else outcomes.find_where(each => each.charge == some(at))
+  })
+
+  List.filled_by(lines.size, at => Size(at)).filter(at => {
+    not lines[at].is_claimed_as_card
+      and outcomes[at].status is :needs_choice
+      and candidates(lines, charges, paired_with, at).has(charge)
+  })
+}
+
+test "no charge lets a line go because the traveler chose it for another merchant" (seed: u64) {
+  var rng = random.new(seed)
+  names: List<Text> = ["Yellow Cab", "Yellow Cab", "Yellow Bus", "Deli"]
+  amount: Money = if rng.below(4) == 0 { 100 } else { 30 }
+  var charges = List.filled_by(1 + rng.below(4), id => {
+    charged(id, 1 + rng.below(14), names[rng.below(4)], amount)
+  })
+
+  var lines = List.filled_by(2 + rng.below(6), _ => Line {
+    ..cash(1 + rng.below(14), names[rng.below(4)], amount),
+    is_claimed_as_card: rng.below(3) == 0,
+    ruled_out: charges.map(charge => charge.id).filter(_ => rng.below(8) == 0),
+  })
+
+  for at in 0..charges.size {
+    held = held_by(lines, charges, at)
+    charges[at].chosen_for = lines.size
+    lines.push(Line { ..cash(20, "Sixt", amount), is_chosen: true, is_travelers_choice: true })
+
+    // A tie may have gone, and left the line with a pair.
+    (still_held, outcomes) = (held_by(lines, charges, at), outcomes_of(lines, charges))
+    expect held.all(line => still_held.has(line) or outcomes[line].status is :paired)
+  }
 }
 
 // Most fares have one merchant, and most are charged with one delay.

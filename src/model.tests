@@ -89,6 +89,10 @@ pub fn Books.is_taken(self, charge: Int) -> Bool {
 
 fn Line.is_undecided(self) -> Bool { @chosen is none and @listed.is_empty() }
 
+fn Line.may_get(self, charge: Charge) -> Bool {
+  @is_undecided() and @is_near(charge) and likeness(@shop, charge.shop) > 0
+}
+
 // Returns the fares that can be reached from this line, in steps of up to three days.
 fn Books.run_of(self, line: Line) -> List<Line> {
   fares = @lines.filter(each => {
@@ -139,8 +143,8 @@ fn Books.fits(self) -> List<(Int, Int, (Int, Int))> {
   for at, line in @lines {
     if not line.is_undecided() or not by_runs[at].is_empty() { continue }
     for charge in @charges.filter(each => not @is_taken(each.id) and not by_runs.has([each.id])) {
-      alike = likeness(line.shop, charge.shop)
-      if line.is_near(charge) and alike > 0 {
+      if line.may_get(charge) {
+        alike = likeness(line.shop, charge.shop)
         fits.push((line.id, charge.id, (alike, -line.distance(charge.day))))
       }
     }
@@ -200,10 +204,16 @@ fn Books.holds(self, charge: Charge, line: Line) -> Bool {
   if @is_private(charge.id) { return not line.is_card and line.is_near(charge) and is_like }
   is_earlier = line.days().all(day => charge.day < day)
   is_booking = ["airfare", "lodging"].has(line.category) or line.cents >= 100_00
-  other = @line_of(charge)
-    else return line.is_near(charge) or (not line.is_card and (is_like or is_booking) and is_earlier)
+  holds_if_free = line.is_near(charge) or (not line.is_card and (is_like or is_booking) and is_earlier)
+  other = @line_of(charge) else return holds_if_free
+  if line.is_card { return false }
+  if line.is_double_of(other) or (line.is_near(charge) and is_like) { return true }
 
-  not line.is_card and (line.is_double_of(other) or (line.is_near(charge) and is_like))
+  // The traveler's choice under another name releases nothing that the charge might have held.
+  other.chosen is not none
+    and not other.is_finances_choice
+    and likeness(other.shop, charge.shop) == 0
+    and (holds_if_free or @lines.any(twin => twin.may_get(charge) and line.is_double_of(twin)))
 }
 
 pub fn Books.status(self, line: Line) -> Text {

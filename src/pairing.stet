@@ -52,6 +52,7 @@ fn StoredLine.to_match(self) -> matching.Line {
     merchant: Name(@merchant),
     is_claimed_as_card: @paid_with is :company_card,
     is_chosen: @chosen_by is not none or not @listed.is_empty(),
+    is_travelers_choice: @chosen_by == some(@group.employee_id),
     ruled_out: @ruled_out,
   }
 }
@@ -290,7 +291,6 @@ pub fn candidates(edit tx: Tx, line_id: Int, group: Group) -> List<Int> {
     charges,
     charges.map(charge => paired_with.get(charge.id)),
     line,
-    is_travelers_choice: in_group[line].chosen_by == some(group.employee_id),
   )
 
   positions.map(at => charges[at].id)
