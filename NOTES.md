@@ -17,6 +17,7 @@
 11. On a settled trip, the charges on its lines and its private list, plus all payments to the traveler, less those collected, equal the company's share plus the meal allowances.
 12. The pairs don't depend on the order in which the lines and charges arrived.
 13. A person's choice or list is never overruled by an automatic pair.
+14. A charge never stops holding a line because the traveler chose it for an unlike merchant's line.
 
 ## Other rules
 Trips and reports
@@ -52,6 +53,7 @@ Matching
 - If that line is airfare, lodging, or 100.00 or more, such a charge holds it whatever the merchant.
 - It also does while another line of its employee, on any trip, has its amount and a like merchant, is at most three days from it, and is paired with a charge. That charge's own date and merchant don't matter.
 - It also does if finance had chosen a charge for such a line when that line's report was rejected or withdrawn, whichever line the charge is on now.
+- A charge that the traveler chose for an unlike merchant's line also holds other cash lines as a free one does, until finance rules it out for them or makes that choice itself. By rule 14, that includes the cash twin of any line that it could be paired with automatically: one of its amount and a like merchant, at most three days from that line.
 - Only finance can rule a charge out for a line, and then that charge no longer holds that line. One of another amount has to be among the line's candidates, or already ruled out for it.
 - A line's candidates are the charges of its amount within three days, and any others that hold it, leaving out those that are ruled out. Those others are never paired with it automatically. A traveler who has chosen one of them can still change to another, but a line with any other pair has only the near ones.
 - A stored line keeps its status until a line, a charge or a list of its employee and amount next changes, even if the service's rules have changed since.

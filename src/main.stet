@@ -8,6 +8,8 @@
 // - A card payment is also reimbursed. See the claims on `matching.pair` and `statement.work_out`.
 //   A route can only write lines, charges, lists and rulings inside `pairing.change`, which pairs
 //   them again.
+// - A traveler releases their own held line by choosing its charge for another merchant's. See the
+//   claims on `matching.pair`.
 // - A line that nobody has approved gets a held one paid. `reports.to_approve` has the trip wait.
 // - A cash line is held though no charge puts it in doubt. See the claims on `matching.pair`.
 // - Someone rules out a charge that holds their own line. A check constraint refuses that.

@@ -81,6 +81,12 @@ spec fn may_be_paired(line: Line, charge: Charge) -> Bool {
   not line.is_chosen and could_be_for(line, charge) and has_like_merchant(line, charge)
 }
 
+fn may_get(line: Line, charge: Charge) -> Bool {
+  claim result == may_be_paired(line, charge)
+
+  not line.is_chosen and is_near(line, charge) and has_like_merchant(line, charge)
+}
+
 // Whether the line's run could give it this charge.
 spec fn is_at_delay(line: Line, charge: Charge) -> Bool {
   line.delay is some(delay)
@@ -297,8 +303,55 @@ fn may_be_booking(line: Line) -> Bool {
 fn look_alike(line: Line, other: Line, charge: Charge) -> Bool {
   charge.amount > 0
     and (line.amount == other.amount or line.amount == charge.amount)
-    and max(line.first_day - other.last_day, other.first_day - line.last_day) <= max_days_apart
+    and are_near_and_alike(line, other)
+}
+
+fn are_near_and_alike(line: Line, other: Line) -> Bool {
+  max(line.first_day - other.last_day, other.first_day - line.last_day) <= max_days_apart
     and merchants.likeness(line.merchant, other.merchant) != :different
+}
+
+// Whether the traveler chose the charge for another merchant's line, and finance hasn't.
+fn is_unconfirmed(charge: Charge, paired_with: Size?, lines: [Line]) -> Bool {
+  require if paired_with is some(other) { other < lines.size }
+  claim result == (paired_with is some(other) and rests_on_travelers_word(lines[other], charge))
+
+  chosen_for = paired_with else return false
+  lines[chosen_for].is_travelers_choice and not has_like_merchant(lines[chosen_for], charge)
+}
+
+// An unconfirmed choice may have taken its charge from `twin`, so it still holds what it would from
+// there.
+fn holds_through(twin: Line, line: Line, charge: Charge) -> Bool {
+  not line.is_claimed_as_card
+    and not line.ruled_out.has(charge.id)
+    and may_get(twin, charge)
+    and look_alike(line, twin, charge)
+}
+
+// Returns whether an unconfirmed choice holds each line through a twin.
+fn held_through_twins(lines: [Line], charges: [Charge]) -> List<Bool> {
+  require every charge in charges {
+    if charge.chosen_for is some(line) { line < lines.size }
+  }
+
+  claim result.size == lines.size
+  claim every line in 0..lines.size {
+    result[line] == any charge in charges {
+      is_unconfirmed(charge, charge.chosen_for, lines)
+        and could_pay_for_twin(lines, lines[line], charge)
+    }
+  }
+
+  // Trying every line with every twin and every charge would take too long.
+  unconfirmed = charges.filter(charge => is_unconfirmed(charge, charge.chosen_for, lines))
+  displaced = lines.filter(twin => unconfirmed.any(charge => may_get(twin, charge)))
+  lines.map(line => {
+    not line.is_claimed_as_card and displaced.any(twin => {
+      are_near_and_alike(line, twin)
+        and unconfirmed.any(charge => holds_through(twin, line, charge))
+    })
+  })
 }
 
 // Whether a person has to look at this charge before the line, which has no pair, can be settled.
@@ -315,9 +368,13 @@ fn raises_doubt(line: Line, charge: Charge, paired_with: Size?, lines: [Line]) -
   // A report with any mistake is filed again, and that doesn't change what the card paid for.
   if charge.once_paid_for.any(void => look_alike(line, void, charge)) { return true }
 
-  // A ticket is often bought weeks before the day that's claimed.
-  if is_free {
-    return is_ahead(line, charge) and (may_be_booking(line) or has_like_merchant(line, charge))
+  if is_free or is_unconfirmed(charge, paired_with, lines) {
+    if is_near(line, charge) { return true }
+
+    // A ticket is often bought weeks before the day that's claimed.
+    if is_ahead(line, charge) and (may_be_booking(line) or has_like_merchant(line, charge)) {
+      return true
+    }
   }
 
   // The same expense may have been claimed twice, once as a card payment and once for repayment.
@@ -614,11 +671,14 @@ pub fn pair(lines: [Line], charges: [Charge]) -> List<Outcome> {
     if found is some(charge) { paired_with[charge] = at }
   }
 
+  is_held_through_twin = held_through_twins(lines, charges)
   var outcomes = List<Outcome>()
   for at, line in lines {
     has_pair = line.is_chosen or pairs[at] is not none
     status = if has_pair {
       Status.paired
+    } else if is_held_through_twin[at] {
+      Status.needs_choice
     } else {
       unpaired_status(line, charges, paired_with, lines)
     }
@@ -648,10 +708,12 @@ pub fn pair(lines: [Line], charges: [Charge]) -> List<Outcome> {
     }
   }
 
-  // So the charges that `unpaired_status` found in doubt are the ones that the claims name.
+  // So the charges that were found to hold a line are the ones that the claims name.
   prove every line in 0..lines.size {
     every charge in 0..charges.size {
-      is_held_by(lines, lines[line], charges[charge], paired_with[charge])
+      (is_held_by(lines, lines[line], charges[charge], paired_with[charge])
+          or (is_unconfirmed(charges[charge], charges[charge].chosen_for, lines)
+            and could_pay_for_twin(lines, lines[line], charges[charge])))
         == puts_in_doubt(lines, charges, outcomes, line, charge)
     }
   }
@@ -728,6 +790,8 @@ pub fn candidates(
     if is_near(lines[line], charges[at]) { return true }
     not only_near
       and (paired_with[at] == some(line)
-        or raises_doubt(lines[line], charges[at], paired_with[at], lines))
+        or raises_doubt(lines[line], charges[at], paired_with[at], lines)
+        or (is_unconfirmed(charges[at], paired_with[at], lines)
+          and lines.any(twin => holds_through(twin, lines[line], charges[at]))))
   })
 }
