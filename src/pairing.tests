@@ -1,7 +1,7 @@
 import keys
 import tasks
 import server/scenarios
-import ./scenes { database_refuses, hotel_line, refusal, taxi, with_office }
+import ./scenes { Office, database_refuses, hotel_line, line, refusal, taxi, with_office }
 
 with scenarios
 with Keys, keys.KeyChecks = scenes.test_keys()
@@ -51,6 +51,58 @@ test "a hotel's charge at check-in pairs with its bill" {
     report = office.ann.file(office.trip(), [stay]).int_at("id")
     _ = office.upload(["a,{office.ann.id},2027-02-27,ADLON BERLIN,100\n"])
     expect office.statuses(report) == ["paired"]
+  })
+}
+
+// Returns the status of a cash line of March 1, whose amount was charged on this date.
+fn status_with(office: Office, merchant: Str, charged_as: Str, date: Str) -> Text {
+  _ = office.upload([office.charge_on("a", date, charged_as, "20.00")])
+  filed = office.ann.file(office.trip(), [line("ground", 1, merchant, "20.00", "own_money")])
+  filed.text_at("lines.0.status")
+}
+
+test "names that don't begin alike are left to a person" {
+  (merchant, charged_as) = each(
+    ("टैक्सी", "मेट्रो"),
+    ("दिल्ली मेट्रो", "दुबई ड्यूटी फ्री"),
+    ("バスタ新宿", "パチンコ マルハン"),
+    ("ドトール", "ドン・キホーテ"),
+    ("Berlin Taxi", "ROSSMANN 0042 BERLIN"),
+    ("Hotel Berlin", "DUTY FREE BERLIN"),
+    ("S-Bahn Berlin", "S.OLIVER"),
+    ("La Poste", "LA PERLA"),
+    ("Marriott Downtown", "COURTYARD BY MARRIOTT"),
+  )
+
+  with_office(office => {
+    expect status_with(office, merchant, charged_as, "2027-03-03") == "needs_choice"
+    expect office.unexplained() == ["a"]
+  })
+}
+
+test "names that begin alike are paired" {
+  (merchant, charged_as) = each(
+    ("Uber", "UBER *TRIP HELP.UBER.COM"),
+    ("BVG", "BVG TICKET APP"),
+    ("Hotel Adlon", "ADLON BERLIN 0042"),
+    ("Lufthansa", "LUFTHAN 2201234"),
+    ("दिल्ली मेट्रो", "दिल्ली मेट्रो 12"),
+    ("ドトール", "ドトール 新宿店"),
+  )
+
+  with_office(office => {
+    expect status_with(office, merchant, charged_as, "2027-03-03") == "paired"
+  })
+}
+
+test "an earlier charge holds a line through a whole word, but not through a part of one" {
+  (merchant, charged_as, status) = each(
+    ("Marriott Downtown", "COURTYARD BY MARRIOTT", "needs_choice"),
+    ("टैक्सी", "मेट्रो", "out_of_pocket"),
+  )
+
+  with_office(office => {
+    expect status_with(office, merchant, charged_as, "2027-02-08") == status
   })
 }
 
