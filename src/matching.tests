@@ -134,6 +134,55 @@ test "a line with a pair keeps its far candidates only if the traveler chose one
   expect candidates([each(chosen, cash(10))], charges, [none, none, 0], 0) == [2]
 }
 
+// The words of some merchants' names. Those with no letters to count are skipped.
+table Word | written: Str | unmarked: Str | letters: Int {
+  berlin   | "Berlin"     | "berlin"      | 6
+  berliner | "Berliner"   | "berliner"    | 8
+  bvg      | "BVG"        | "bvg"         | 3
+  la       | "La"         | "la"          | 2
+  o2o      | "O2o"        | "o2o"         | 2
+  delhi    | "दिल्ली"      | "दलल"         | 3
+  dalal    | "दलाल"       | "दलल"         | 3
+  dubai    | "दुबई"        | "दबई"         | 3
+  ola      | "ओला"        | "ओल"          | 2
+  doutor   | "ドトール"   | "トトール"    | 4
+  don      | "ドン"       | "トン"        | 2
+  seoul    | "서울"       | "서울"        | 2
+  hotel    | "Hotel"      | ""            | 0
+  number   | "0042"       | ""            | 0
+}
+
+fn draw_name(edit rng: random.Rng) -> List<Word> {
+  loop {
+    words = List.filled_by(1 + rng.below(3), _ => Word.all[rng.below(Word.all.size)])
+    if words.any(word => word.letters > 0) { return words }
+  }
+}
+
+fn begins_like(a: [Word], b: [Word]) -> Bool {
+  (whole, start) = (a.map(word => word.unmarked).join(""), b.map(word => word.unmarked).join(""))
+  whole == start
+    or (start.size >= 5 and whole.starts_with(start))
+    or (a[0] == b[0] and a[0].letters >= 3)
+}
+
+test "only names that begin alike are paired, and only whole words hold a line" (seed: u64) {
+  var rng = random.new(seed)
+  for _ in 0..50 {
+    names = [draw_name(edit rng), draw_name(edit rng)]
+    written = names.map(words => words.map(word => word.written).join(" "))
+    [a, b] = names.map(words => words.filter(word => word.letters > 0)) else panic("there are two")
+    begin_alike = begins_like(a, b) or begins_like(b, a)
+    are_alike = begin_alike or a.has(b[0]) or b.has(a[0])
+
+    line = cash(10, written[0])
+    expect results([copy line], [charged(1, 10, written[1])])
+      == [if begin_alike { "1" } else { "needs_choice" }]
+    expect results([line], [charged(1, 1, written[1])])
+      == [if are_alike { "needs_choice" } else { "out_of_pocket" }]
+  }
+}
+
 // With so few values, ties are common.
 type Shop = cab | bus | deli
 data Drawn { day: u8, shop: Shop, is_card: Bool }
@@ -193,14 +242,14 @@ fn held_by(lines: [Line], charges: [Charge], charge: Size) -> List<Size> {
 
 test "no charge lets a line go because the traveler chose it for another merchant" (seed: u64) {
   var rng = random.new(seed)
-  names: List<Text> = ["Yellow Cab", "Yellow Cab", "Yellow Bus", "Deli"]
+  names: List<Text> = ["Yellow Cab", "Yellow Cab", "Yellow Bus", "Big Yellow Van", "Deli"]
   amount: Money = if rng.below(4) == 0 { 100 } else { 30 }
   var charges = List.filled_by(1 + rng.below(4), id => {
-    charged(id, 1 + rng.below(14), names[rng.below(4)], amount)
+    charged(id, 1 + rng.below(14), names[rng.below(5)], amount)
   })
 
   var lines = List.filled_by(2 + rng.below(6), _ => Line {
-    ..cash(1 + rng.below(14), names[rng.below(4)], amount),
+    ..cash(1 + rng.below(14), names[rng.below(5)], amount),
     is_claimed_as_card: rng.below(3) == 0,
     ruled_out: charges.map(charge => charge.id).filter(_ => rng.below(8) == 0),
   })
@@ -221,7 +270,7 @@ fn draw_fares(seed: u64) -> model.Books {
   var rng = random.new(seed), books = model.Books { trips: [] }
   delay = rng.below(4)
   for id in 0..2 + rng.below(6) {
-    shop = if rng.below(4) == 0 { model.Shop.all[rng.below(3)] } else { model.Shop.cab }
+    shop = if rng.below(4) == 0 { model.Shop.all[rng.below(4)] } else { model.Shop.cab }
     category = if rng.below(12) == 0 { "lodging" } else { "ground" }
     (day, is_card) = (1 + rng.below(12), rng.below(2) == 0)
     books.lines.push(model.Line { id, trip: 0, category, day, shop, cents: 30_00, is_card })

@@ -19,6 +19,16 @@ test "a shared kind of business or town isn't enough" {
   expect compare("Air", "AIRBNB") == :different
 }
 
+test "no mark of any script splits a word" {
+  ranges = unicode.category_ranges("M") else panic("that's a category")
+  for range in ranges.chunks(2) {
+    for code in range[0]..=range[1] {
+      mark = Char.of(u32(code)) else panic("it's a character")
+      expect compare("ab{mark}cd", "cd ef") == :different
+    }
+  }
+}
+
 test "a name with nothing but filler or symbols is only like itself" {
   expect compare("The Hotel", "THE HOTEL") == :same
   expect compare("The Hotel", "76") == :different

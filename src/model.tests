@@ -1,16 +1,20 @@
 // A slow, plain version of the rules in NOTES.md, for main.tests to compare the service with. It
 // keeps its own books, in cents and days of March, and calls none of the service's code.
 
-// The cab and the bus have similar names. Any other two are different.
+// The cab's and the bus's names begin alike, and the van's only has their first word. Any other two
+// are different.
 pub table Shop | written: Str  | charged: Str {
   cab          | "Yellow Cab"  | "YELLOW CAB 17"
   bus          | "Yellow Bus"  | "YELLOW BUS"
+  van | "Big Yellow Van" | "BIG YELLOW VAN"
   hotel        | "Hotel Adlon" | "ADLON"
   odd          | "Xqz"         | "SQ *XQZ"
 }
 
 fn likeness(a: Shop, b: Shop) -> Int {
-  if a == b { 2 } else if a is :cab | :bus and b is :cab | :bus { 1 } else { 0 }
+  if a == b { return 3 }
+  if a is :cab | :bus and b is :cab | :bus { return 2 }
+  if a is :cab | :bus | :van and b is :cab | :bus | :van { 1 } else { 0 }
 }
 
 pub data Terms { first: Int, last: Int, limits: Map<Text, Int>, nightly: Int, daily: Int }
@@ -90,7 +94,7 @@ pub fn Books.is_taken(self, charge: Int) -> Bool {
 fn Line.is_undecided(self) -> Bool { @chosen is none and @listed.is_empty() }
 
 fn Line.may_get(self, charge: Charge) -> Bool {
-  @is_undecided() and @is_near(charge) and likeness(@shop, charge.shop) > 0
+  @is_undecided() and @is_near(charge) and likeness(@shop, charge.shop) >= 2
 }
 
 // Returns the fares that can be reached from this line, in steps of up to three days.
