@@ -41,7 +41,10 @@ Hotels and meals
 - A day that two trips share goes to the one that claims it first. A second claim is refused.
 
 Matching
-- An automatic pair needs the same cardholder, the same amount to the cent, at most three days between them, and a like merchant name.
+- An automatic pair needs the same cardholder, the same amount to the cent, at most three days between them, and names that begin alike.
+- Names are compared without their case, accents, punctuation, store numbers or words such as "hotel". A vowel sign or other mark never splits a word.
+- Two names begin alike if they're the same merchant, if one is the other cut short to five bytes or more, or if they have the same first word, of three letters or more. Marks only count for that last test. A mark or a digit isn't a letter, and a Korean syllable is one. A name with nothing but store numbers and words such as "hotel" has no first word for that test.
+- For every other rule, merchants are also alike if one's first word, however short, is any whole word of the other.
 - A line that's claimed as `own_money` is matched too, and a charge overrules the claim.
 - A run is two or more of an employee's lines, on any trips and however they were claimed, with one amount and the same merchant, each 0 to 3 days after the one before. It goes as far as it can, and leaves out lodging, lines with a choice or a list, and rejected or withdrawn reports.
 - A run's delay is the smallest, from 0 to 3 days, at which each of its lines can have a charge of its own, dated exactly that much later. That charge has the same merchant, and isn't chosen, listed or ruled out for the line. Each line is paired with its charge, even if another is as near or nearer.

@@ -76,15 +76,20 @@ fn has_like_merchant(line: Line, charge: Charge) -> Bool {
   merchants.likeness(line.merchant, charge.merchant) != :different
 }
 
+// Any like name is enough to ask a person, but not to pair without one.
+fn names_begin_alike(line: Line, charge: Charge) -> Bool {
+  merchants.likeness(line.merchant, charge.merchant) is :same | :similar
+}
+
 // Whether the line could get the charge automatically, if nobody had chosen that.
 spec fn may_be_paired(line: Line, charge: Charge) -> Bool {
-  not line.is_chosen and could_be_for(line, charge) and has_like_merchant(line, charge)
+  not line.is_chosen and could_be_for(line, charge) and names_begin_alike(line, charge)
 }
 
 fn may_get(line: Line, charge: Charge) -> Bool {
   claim result == may_be_paired(line, charge)
 
-  not line.is_chosen and is_near(line, charge) and has_like_merchant(line, charge)
+  not line.is_chosen and is_near(line, charge) and names_begin_alike(line, charge)
 }
 
 // Whether the line's run could give it this charge.
@@ -116,7 +121,7 @@ fn fit(line: Line, charge: Charge) -> Int {
   match likeness {
     :same => 200 - days_apart(line, charge)
     :similar => 100 - days_apart(line, charge)
-    :different => 0
+    :related | :different => 0
   }
 }
 
@@ -554,13 +559,13 @@ pub fn pair(lines: [Line], charges: [Charge]) -> List<Outcome> {
   }
 
   // Whatever the delays, a line never loses what a person gave it, or gets a charge that's ruled
-  // out, of another amount or merchant, or over three days away.
+  // out, of another amount, over three days away, or with a name that begins otherwise.
   claim every line in 0..lines.size {
     every charge in 0..charges.size {
       if result[line].charge == some(charge) {
         not lines[line].is_chosen
           and could_be_for(lines[line], charges[charge])
-          and has_like_merchant(lines[line], charges[charge])
+          and names_begin_alike(lines[line], charges[charge])
       }
     }
   }

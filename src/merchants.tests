@@ -9,8 +9,20 @@ test "case, accents, punctuation, store numbers and filler don't matter" {
 
 test "a shared brand or a name that's cut short is similar" {
   expect compare("Uber", "UBER *TRIP HELP.UBER.COM") == :similar
-  expect compare("Marriott Downtown", "COURTYARD BY MARRIOTT") == :similar
   expect compare("Lufthansa", "LUFTHAN 2201234") == :similar
+}
+
+test "a brand that comes later, is short or is filler only makes names related" {
+  expect compare("Marriott Downtown", "COURTYARD BY MARRIOTT") == :related
+  expect compare("DB Regio", "DB VERTRIEB") == :related
+  expect compare("Hotel 41", "HOTEL 77") == :related
+}
+
+test "signs that may be left out, that can't be seen or that follow no letter don't matter" {
+  expect compare("מוֹנִית", "מונית") == :same
+  expect compare("Uber\u{200c} Eats", "UBER TRIP") == :similar
+  expect compare("☕\u{fe0f} 1\u{fe0f}\u{20e3} \u{3099}Starbucks Mitte", "STARBUCKS BERLIN")
+    == :similar
 }
 
 test "a shared kind of business or town isn't enough" {
@@ -40,9 +52,17 @@ test "a name is the same as itself, and the order doesn't matter" (a: Text, b: T
   expect compare(a, b) == compare(b, a)
 }
 
-fn plainly_mentions(a: Name, b: Name) -> Bool {
+fn plainly_begins(a: Name, b: Name) -> Bool {
   (b.joined.size >= 5 and a.joined.starts_with(b.joined))
-    or (b.brand is some(brand) and a.words.has(brand))
+    or (b.is_brand_enough and a.brand == b.brand)
+}
+
+fn plainly_mentions(a: Name, b: Name) -> Bool { b.brand is some(brand) and a.words.has(brand) }
+
+fn plain_likeness(a: Name, b: Name) -> Likeness {
+  if a.joined == b.joined { return :same }
+  if plainly_begins(a, b) or plainly_begins(b, a) { return :similar }
+  if plainly_mentions(a, b) or plainly_mentions(b, a) { :related } else { :different }
 }
 
 // These often join up into the same text, or into each other's starts.
@@ -55,7 +75,5 @@ test "heads and marks change no answer" (first: [u8], second: [u8]) {
     Name(drawn.first_items(3).map(each => copy some_words[each % 8]).join(" "))
   }) else panic("there are two")
 
-  is_similar = plainly_mentions(a, b) or plainly_mentions(b, a)
-  expect likeness(a, b)
-    == if a.joined == b.joined { :same } else if is_similar { :similar } else { :different }
+  expect likeness(a, b) == plain_likeness(a, b)
 }
