@@ -158,6 +158,20 @@ test "ruling out one of a run's charges undoes its pairs, and reopens the trip" 
   })
 }
 
+test "a run doesn't give a fare the charge that was ruled out before it was filed again" {
+  with_office(office => {
+    first = file_approved(office, fares([1, 2, 3], "own_money"))
+    upload(office, [2, 3, 4])
+    expect office.fay.rule_out(first.lines[0], office.charge_id("2")).status() == 200
+    expect office.max.post("/reports/{first.report}/reject").status() == 200
+
+    // The fare of March 1 is left to choose among the charges of March 2 to 4.
+    again = file_approved(office, fares([1, 2, 3], "own_money"))
+    expect pairs(office, again) == "needs_choice 2 3" and office.unexplained() == ["4"]
+    expect office.candidates(again.lines[0]) == ["2", "3", "4"]
+  })
+}
+
 test "a run gives way to a choice or a list" {
   is_listed = each(false, true)
   with_office(office => {

@@ -527,3 +527,77 @@ test "finance's choice holds a cash twin however its report ends, unless finance
     expect office.statuses(twins.report) == [status, "out_of_pocket"]
   })
 }
+
+fn uber(day: Int = 1, paid_with: Str = "own_money") -> Text {
+  line("ground", day, "Uber", "30.00", paid_with)
+}
+
+// Files the line, has finance rule the charge out for it, and then ends its report.
+fn rule_out_and_void(office: Office, trip: Int, first: Text, charge: Int, decision: Str) {
+  claimed = file_approved(office, trip, [first])
+  expect office.fay.rule_out(claimed.line, charge).status() == 200
+  person = if decision == "withdraw" { office.ann } else { office.max }
+  expect person.post("/reports/{claimed.report}/{decision}").status() == 200
+}
+
+test "a charge that finance ruled out isn't paired with the line when that's filed again" {
+  (decision, paid_with) = (each("withdraw", "reject"), each("own_money", "company_card"))
+  with_office(office => {
+    (trip, ride) = (new_trip(office), upload(office, "ride", "2027-03-02", "UBER *TRIP", "30.00"))
+    rule_out_and_void(office, trip, uber(1, paid_with), ride, decision)
+
+    again = file_approved(office, trip, [uber()])
+    expect office.statuses(again.report) == ["needs_choice"]
+    expect office.candidates(again.line) == ["ride"] and office.unexplained() == ["ride"]
+    expect office.fay.rule_out(again.line, ride).text_at("status") == "out_of_pocket"
+    expect office.fay.settle(trip, "30.00").status() == 201
+  })
+}
+
+test "it's paired with a card line, or one of another day or merchant" {
+  (again, status) = each(
+    (uber(1, "company_card"), "paired"),
+    (uber(2), "paired"),
+    (cash_line("ground", "Uber Trip", "30.00"), "paired"),
+    (cash_line("other", "UBER 12", "30.00"), "needs_choice"),
+  )
+
+  with_office(office => {
+    (trip, ride) = (new_trip(office), upload(office, "ride", "2027-03-02", "UBER *TRIP", "30.00"))
+    rule_out_and_void(office, trip, uber(), ride, "reject")
+    expect office.statuses(file_approved(office, new_trip(office), [again]).report) == [status]
+  })
+}
+
+test "a hotel keeps finance's ruling when it's filed again with its bill mended" {
+  with_office(office => {
+    (trip, stay) = (new_trip(office), upload(office, "stay", "2027-03-04", "ADLON", "100"))
+    rule_out_and_void(
+      office,
+      trip,
+      hotel_line("100", "own_money", [(1, "room", "100")]),
+      stay,
+      "reject",
+    )
+    again = file_approved(office, trip, [hotel_line("100", "own_money", [(3, "room", "100")])])
+    expect office.statuses(again.report) == ["needs_choice"]
+    expect office.ann.choose(again.line, stay).text_at("status") == "paired"
+  })
+}
+
+test "it makes no difference if the line is filed again before the first is withdrawn, or meanwhile" {
+  is_at_once = each(false, true)
+  with_office(office => {
+    (trip, ride) = (new_trip(office), upload(office, "ride", "2027-03-02", "UBER *TRIP", "30.00"))
+    first = file_approved(office, trip, [uber()])
+    expect office.fay.rule_out(first.line, ride).status() == 200
+
+    reports = tasks.map_index(if is_at_once { 2 } else { 1 }, i => match i {
+      0 => file_approved(office, trip, [uber()]).report
+      else => office.ann.post("/reports/{first.report}/withdraw").int_at("id")
+    })
+
+    if not is_at_once { _ = office.ann.post("/reports/{first.report}/withdraw") }
+    expect office.statuses(reports[0]) == ["needs_choice"] and office.unexplained() == ["ride"]
+  })
+}
