@@ -319,6 +319,31 @@ fn Run.settle(edit self, at: Int) {
   }
 }
 
+// Has finance rule out a line's pair, and then files that line again.
+fn Run.file_again(edit self) {
+  if @books.lines.is_empty() { return }
+  at = @rng.below(@books.lines.size)
+  line = copy @books.lines[at]
+  pair = @books.charge_of(line)
+  if @books.charges.filter(charge => pair == some(charge.id)).first() is some(charge) {
+    @watching(run => run.rule_out(at, charge))
+  }
+
+  @watching(run => run.decide(line.report, one_of<Decision>(edit run.rng, [:reject, :withdraw])))
+  (is_card, trip) = (@rng.below(4) == 0, @books.trips[@rng.below(2)].id)
+  @watching(run => run.file(trip, [
+    Line {
+      trip,
+      category: line.category,
+      day: line.day,
+      shop: line.shop,
+      cents: line.cents,
+      is_card,
+      bill: line.bill,
+    },
+  ]))
+}
+
 // Does what people would to get the trip settled, which random steps alone would seldom manage.
 fn Run.close_out(edit self, at: Int) {
   trip = @books.trips[at]
@@ -358,6 +383,7 @@ fn Run.take_step(edit self, number: Int) {
   trip = @books.trips[at]
   kind = @rng.below(if @has_lists { 31 } else { 24 })
   if 21 <= kind <= 23 { return @close_out(at) }
+  if kind <= 3 and @rng.below(3) == 0 { return @file_again() }
   @watching(run => match kind {
     0..=3 => run.file_lines(trip.id)
     4..=7 | 24 | 25 => run.upload("r{number}")

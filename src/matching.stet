@@ -17,6 +17,7 @@ pub type Delay = Int where 0 <= it <= max_days_apart
 pub data Line {
   category: Category,
   amount: Money,
+  day: DayNumber,
   first_day: DayNumber,
   last_day: DayNumber,
   merchant: Name,
@@ -32,9 +33,10 @@ pub data Charge {
   amount: Money,
   day: DayNumber,
   merchant: Name,
-  chosen_for: Size? = none,        // the position of the line that a person has paired it with
-  is_private: Bool = false,        // Finance has listed it as a trip's private spending.
-  once_paid_for: List<Line> = [],  // void lines that finance had paired it with
+  chosen_for: Size? = none,             // the position of the line that a person has paired it with
+  is_private: Bool = false,             // Finance has listed it as a trip's private spending.
+  once_paid_for: List<Line> = [],       // void lines that finance had paired it with
+  once_ruled_out_for: List<Line> = [],  // void lines that finance had ruled it out for
 }
 
 pub fn Charge.is_chosen(self) -> Bool { @chosen_for is not none or @is_private }
@@ -90,6 +92,15 @@ fn may_get(line: Line, charge: Charge) -> Bool {
   claim result == may_be_paired(line, charge)
 
   not line.is_chosen and is_near(line, charge) and names_begin_alike(line, charge)
+}
+
+// Finance ruled the charge out for this cash line, as that was filed before.
+spec fn was_ruled_out(line: Line, charge: Charge) -> Bool {
+  not line.is_claimed_as_card and any void in charge.once_ruled_out_for {
+    void.day == line.day
+      and void.amount == line.amount
+      and merchants.likeness(void.merchant, line.merchant) is :same
+  }
 }
 
 // Whether the line's run could give it this charge.
@@ -567,6 +578,13 @@ pub fn pair(lines: [Line], charges: [Charge]) -> List<Outcome> {
           and could_be_for(lines[line], charges[charge])
           and names_begin_alike(lines[line], charges[charge])
       }
+    }
+  }
+
+  // Filing a line again doesn't get it paired against finance's ruling.
+  claim every line in 0..lines.size {
+    every charge in 0..charges.size {
+      if result[line].charge == some(charge) { not was_ruled_out(lines[line], charges[charge]) }
     }
   }
 

@@ -7,6 +7,7 @@ fn cash(day: Int, merchant: Str = "Yellow Cab", amount: Money = 30) -> Line {
   Line {
     category: :ground,
     amount,
+    day: march(day).day_number(),
     first_day: march(day).day_number(),
     last_day: march(day).day_number(),
     merchant: Name(merchant),
@@ -289,19 +290,32 @@ fn draw_fares(seed: u64) -> model.Books {
     line.ruled_out = books.charges.map(charge => charge.id).filter(_ => rng.below(12) == 0)
   }
 
+  // Some lines were filed before, with other rulings.
+  for line in books.lines.filter(_ => rng.below(4) == 0) {
+    ruled_out = books.charges.map(charge => charge.id).filter(_ => rng.below(3) == 0)
+    books.void_lines.push(model.Line { ..copy line, is_card: rng.below(2) == 0, ruled_out })
+  }
+
   books
 }
 
-test "daily fares are paired as the model pairs them" (seed: u64) {
-  books = draw_fares(seed)
-  lines = books.lines.map(line => Line {
+fn to_match(line: model.Line) -> Line {
+  Line {
     ..cash(line.day, line.shop.written),
     is_claimed_as_card: line.is_card,
     category: if line.category == "lodging" { :lodging } else { :ground },
     ruled_out: line.ruled_out,
+  }
+}
+
+test "daily fares are paired as the model pairs them" (seed: u64) {
+  books = draw_fares(seed)
+  void_lines = books.void_lines.map(line => to_match(line))
+  charges = books.charges.map(charge => Charge {
+    ..charged(charge.id, charge.day, charge.shop.charged),
+    once_ruled_out_for: void_lines.filter(line => line.ruled_out.has(charge.id)),
   })
 
-  charges = books.charges.map(charge => charged(charge.id, charge.day, charge.shop.charged))
-  expect results(lines, charges)
+  expect results(books.lines.map(line => to_match(line)), charges)
     == books.lines.map(line => books.charge_of(line).map(id => "{id}") else books.status(line))
 }

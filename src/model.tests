@@ -93,8 +93,16 @@ pub fn Books.is_taken(self, charge: Int) -> Bool {
 
 fn Line.is_undecided(self) -> Bool { @chosen is none and @listed.is_empty() }
 
-fn Line.may_get(self, charge: Charge) -> Bool {
-  @is_undecided() and @is_near(charge) and likeness(@shop, charge.shop) >= 2
+fn Books.may_get(self, line: Line, charge: Charge) -> Bool {
+  was_ruled_out = @void_lines.any(void => {
+    (void.day, void.cents, void.shop) == (line.day, line.cents, line.shop)
+      and void.ruled_out.has(charge.id)
+  })
+
+  line.is_undecided()
+    and line.is_near(charge)
+    and likeness(line.shop, charge.shop) >= 2
+    and (line.is_card or not was_ruled_out)
 }
 
 // Returns the fares that can be reached from this line, in steps of up to three days.
@@ -122,7 +130,7 @@ fn can_share(options: [List<Int>], used: [Int]) -> Bool {
 fn Books.charged_after(self, line: Line, delay: Int) -> List<Int> {
   @charges
     .filter(each => each.day == line.day + delay and each.shop == line.shop)
-    .filter(each => line.is_open_to(each) and not @is_taken(each.id))
+    .filter(each => @may_get(line, each) and not @is_taken(each.id))
     .map(each => each.id)
 }
 
@@ -147,7 +155,7 @@ fn Books.fits(self) -> List<(Int, Int, (Int, Int))> {
   for at, line in @lines {
     if not line.is_undecided() or not by_runs[at].is_empty() { continue }
     for charge in @charges.filter(each => not @is_taken(each.id) and not by_runs.has([each.id])) {
-      if line.may_get(charge) {
+      if @may_get(line, charge) {
         alike = likeness(line.shop, charge.shop)
         fits.push((line.id, charge.id, (alike, -line.distance(charge.day))))
       }
@@ -217,7 +225,7 @@ fn Books.holds(self, charge: Charge, line: Line) -> Bool {
   other.chosen is not none
     and not other.is_finances_choice
     and likeness(other.shop, charge.shop) == 0
-    and (holds_if_free or @lines.any(twin => twin.may_get(charge) and line.is_double_of(twin)))
+    and (holds_if_free or @lines.any(twin => @may_get(twin, charge) and line.is_double_of(twin)))
 }
 
 pub fn Books.status(self, line: Line) -> Text {

@@ -24,6 +24,7 @@ data StoredLine is Row {
   group: Group,
   own_amount: Money,
   category: Category,
+  day: Day,
   first_day: Day,
   last_day: Day,
   merchant: Text,
@@ -47,6 +48,7 @@ fn StoredLine.to_match(self) -> matching.Line {
   matching.Line {
     category: @category,
     amount: @own_amount,
+    day: @day.day_number(),
     first_day: @first_day.day_number(),
     last_day: @last_day.day_number(),
     merchant: Name(@merchant),
@@ -82,7 +84,7 @@ fn in_groups(groups: [Group]) -> sql.Fragment<InGroups> {
 fn lines_in(edit tx: Tx, groups: [Group], which: sql.Fragment<StoredLine>) -> List<StoredLine> {
   tx.all<StoredLine>("""
     select id, status, charge_id, trip_id, report_id, employee_id, group_amount as amount,
-      amount as own_amount, category, first_day, last_day, merchant, paid_with, chosen_by,
+      amount as own_amount, category, day, first_day, last_day, merchant, paid_with, chosen_by,
       former_charge_id, listed,
       array(select charge_id from {access.all_rulings()} where line_id = line.id) as ruled_out
     from (

@@ -5,6 +5,7 @@ fn fare(day: Int, ruled_out: List<Int> = []) -> Line {
   Line {
     category: :ground,
     amount: 3.50,
+    day: march(day).day_number(),
     first_day: march(day).day_number(),
     last_day: march(day).day_number(),
     merchant: Name("BVG"),
