@@ -58,6 +58,7 @@ Matching
 - It also does if finance had chosen a charge for such a line when that line's report was rejected or withdrawn, whichever line the charge is on now.
 - A charge that the traveler chose for an unlike merchant's line also holds other cash lines as a free one does, until finance rules it out for them or makes that choice itself. By rule 14, that includes the cash twin of any line that it could be paired with automatically: one of its amount and a like merchant, at most three days from that line.
 - Only finance can rule a charge out for a line, and then that charge no longer holds that line. One of another amount has to be among the line's candidates, or already ruled out for it.
+- Once a line's report is rejected or withdrawn, a charge that was ruled out for it is never paired automatically with an `own_money` line of the same `day`, amount and merchant. For runs and ties it counts as ruled out, so the line can get another charge. It still holds the line as any other charge would, and is its candidate, until finance rules again.
 - A line's candidates are the charges of its amount within three days, and any others that hold it, leaving out those that are ruled out. Those others are never paired with it automatically. A traveler who has chosen one of them can still change to another, but a line with any other pair has only the near ones.
 - A stored line keeps its status until a line, a charge or a list of its employee and amount next changes, even if the service's rules have changed since.
 - A traveler chooses among a line's candidates, and can't change finance's choice. Finance can choose a charge of any date. A choice always needs equal amounts, even among the candidates.

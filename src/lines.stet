@@ -125,8 +125,8 @@ pub fn add(user: User, edit tx: Tx, trip: Trip, report_id: Id<Reports>, new: [Ne
   pairing.change(edit tx, groups, (same, scope) => { _ = same.insert_all(scope.lines(user), rows) })
 }
 
-// Takes a report's lines out of matching, and frees their charges. Finance's choices and lists are
-// remembered, so that they hold the same lines if those are filed again as cash.
+// Takes a report's lines out of matching, and frees their charges. Finance's choices, lists and
+// rulings are remembered, since the same lines may be filed again as cash.
 pub fn void(user: User, edit tx: Tx, report_id: Id<Reports>) {
   filed = access.lines(user).where("report_id = {report_id}")
   groups = tx.all<Group>("""

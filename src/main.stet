@@ -20,6 +20,8 @@
 // - A tie between charges is broken automatically. See the claims on `matching.pair`.
 // - An automatic pair, even a run's, overrules a choice or a list. See the claims on
 //   `matching.pair`.
+// - A cash line is paired with an unrelated merchant's charge, or with one that finance ruled out
+//   before it was filed again. See the claims on `matching.pair`, and the names in matching.tests.
 // - The pairs depend on the order in which lines and charges arrived. `pairing.change` works them
 //   out afresh, and matching.tests shuffles them.
 // - One employee has so many lines of one amount that pairing them stalls a card file. `lines.add`

@@ -83,17 +83,6 @@ fn names_begin_alike(line: Line, charge: Charge) -> Bool {
   merchants.likeness(line.merchant, charge.merchant) is :same | :similar
 }
 
-// Whether the line could get the charge automatically, if nobody had chosen that.
-spec fn may_be_paired(line: Line, charge: Charge) -> Bool {
-  not line.is_chosen and could_be_for(line, charge) and names_begin_alike(line, charge)
-}
-
-fn may_get(line: Line, charge: Charge) -> Bool {
-  claim result == may_be_paired(line, charge)
-
-  not line.is_chosen and is_near(line, charge) and names_begin_alike(line, charge)
-}
-
 // Finance ruled the charge out for this cash line, as that was filed before.
 spec fn was_ruled_out(line: Line, charge: Charge) -> Bool {
   not line.is_claimed_as_card and any void in charge.once_ruled_out_for {
@@ -101,6 +90,33 @@ spec fn was_ruled_out(line: Line, charge: Charge) -> Bool {
       and void.amount == line.amount
       and merchants.likeness(void.merchant, line.merchant) is :same
   }
+}
+
+// Only a person may pair the two. The charge still holds the line, until finance rules again.
+pub fn is_barred(line: Line, charge: Charge) -> Bool {
+  claim result == was_ruled_out(line, charge)
+
+  not line.is_claimed_as_card and charge.once_ruled_out_for.any(void => {
+    (void.day, void.amount) == (line.day, line.amount)
+      and merchants.likeness(void.merchant, line.merchant) is :same
+  })
+}
+
+// Whether the line could get the charge automatically, if nobody had chosen that.
+spec fn may_be_paired(line: Line, charge: Charge) -> Bool {
+  not line.is_chosen
+    and could_be_for(line, charge)
+    and names_begin_alike(line, charge)
+    and not was_ruled_out(line, charge)
+}
+
+fn may_get(line: Line, charge: Charge) -> Bool {
+  claim result == may_be_paired(line, charge)
+
+  not line.is_chosen
+    and is_near(line, charge)
+    and names_begin_alike(line, charge)
+    and not is_barred(line, charge)
 }
 
 // Whether the line's run could give it this charge.
@@ -112,6 +128,7 @@ spec fn is_at_delay(line: Line, charge: Charge) -> Bool {
     and not line.is_chosen
     and not charge.is_chosen()
     and not line.ruled_out.has(charge.id)
+    and not was_ruled_out(line, charge)
 }
 
 // How well a charge fits a line, or 0 if the two mustn't be paired automatically. A run's delay
@@ -124,6 +141,7 @@ fn fit(line: Line, charge: Charge) -> Int {
       and (line.delay is none or is_at_delay(line, charge)))
 
   if line.is_chosen or charge.is_chosen() or not is_near(line, charge) { return 0 }
+  if is_barred(line, charge) { return 0 }
   likeness = merchants.likeness(line.merchant, charge.merchant)
   if line.delay is some(delay) {
     return if likeness is :same and charge.day == line.first_day + delay { 300 } else { 0 }
@@ -420,6 +438,7 @@ fn unpaired_status(line: Line, charges: [Charge], paired_with: [Size?], lines: [
 spec fn are_twins(line: Line, charge: Charge, other: Charge) -> Bool {
   not other.is_chosen()
     and not line.ruled_out.has(other.id)
+    and not was_ruled_out(line, other)
     and other.amount == charge.amount
     and days_apart(line, other) == days_apart(line, charge)
     and (line.delay is none or other.day == charge.day)

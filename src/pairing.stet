@@ -63,14 +63,15 @@ fn StoredLine.chosen_charge(self) -> Int? {
   if @chosen_by is none { none } else { @pairing.charge_id }
 }
 
-fn StoredCharge.to_match(self, void_lines: [matching.Line]) -> matching.Charge {
+fn StoredCharge.to_match(self, take past: Past) -> matching.Charge {
   matching.Charge {
     id: @id,
     amount: @own_amount,
     day: @day.day_number(),
     merchant: Name(@merchant),
     is_private: @is_private,
-    once_paid_for: void_lines,
+    once_paid_for: past.paid_for,
+    once_ruled_out_for: past.ruled_out_for,
   }
 }
 
@@ -85,8 +86,7 @@ fn lines_in(edit tx: Tx, groups: [Group], which: sql.Fragment<StoredLine>) -> Li
   tx.all<StoredLine>("""
     select id, status, charge_id, trip_id, report_id, employee_id, group_amount as amount,
       amount as own_amount, category, day, first_day, last_day, merchant, paid_with, chosen_by,
-      former_charge_id, listed,
-      array(select charge_id from {access.all_rulings()} where line_id = line.id) as ruled_out
+      former_charge_id, listed, ruled_out
     from (
       select line.*, amount as group_amount,
         array(select charge_id from {access.all_listed_charges()} where line_id = line.id) as listed
@@ -96,7 +96,9 @@ fn lines_in(edit tx: Tx, groups: [Group], which: sql.Fragment<StoredLine>) -> Li
         select line_id, amount, array_agg(charge_id) as listed from {access.all_listed_charges()}
         where {in_groups(groups)} group by line_id, amount
       ) as part on part.line_id = line.id and part.amount <> line.amount
-    ) as line where {which}
+    ) as line cross join lateral (
+      select array(select charge_id from {access.all_rulings()} where line_id = line.id) as ruled_out
+    ) as rulings where {which}
     """)
 }
 
@@ -104,24 +106,32 @@ fn live_lines(edit tx: Tx, groups: [Group]) -> List<StoredLine> {
   lines_in(edit tx, groups, "status is not null")
 }
 
-// Returns the void lines that finance had chosen or listed each charge for, by its group and id.
-fn once_paid_for(edit tx: Tx, groups: [Group]) -> Map<(Group, Int), List<matching.Line>> {
-  had_charges: sql.Fragment<StoredLine> =
-    "status is null and (former_charge_id is not null or cardinality(listed) > 0)"
+// The void lines that finance had chosen or listed a charge for, and those it had ruled it out for.
+data Past { paid_for: List<matching.Line> = [], ruled_out_for: List<matching.Line> = [] }
 
-  var by_charge = Map<(Group, Int), List<matching.Line>>()
-  for stored in lines_in(edit tx, groups, had_charges) {
+// Returns each charge's past, by its group and id.
+fn pasts_in(edit tx: Tx, groups: [Group]) -> Map<(Group, Int), Past> {
+  had_decisions: sql.Fragment<StoredLine> = """
+    status is null
+    and (former_charge_id is not null or cardinality(listed) > 0 or cardinality(ruled_out) > 0)
+    """
+
+  var pasts = Map<(Group, Int), Past>()
+  for stored in lines_in(edit tx, groups, had_decisions) {
     line = stored.to_match()
     ids: List<Int> = if stored.former_charge_id is some(id) { [id] } else { stored.listed }
-    for id in ids { by_charge.get_or_insert((stored.group, id), []).push(line) }
+    for id in ids { pasts.get_or_insert((stored.group, id), Past {}).paid_for.push(line) }
+    for id in stored.ruled_out {
+      pasts.get_or_insert((stored.group, id), Past {}).ruled_out_for.push(line)
+    }
   }
 
-  by_charge
+  pasts
 }
 
 // A group with no charges is left out.
 fn charges_in(edit tx: Tx, groups: [Group]) -> Map<Group, List<matching.Charge>> {
-  void_lines = once_paid_for(edit tx, groups)
+  var pasts = pasts_in(edit tx, groups)
   stored = tx.all<StoredCharge>("""
     select *, exists (
       select 1 from {access.all_listed_charges()}
@@ -140,7 +150,7 @@ fn charges_in(edit tx: Tx, groups: [Group]) -> Map<Group, List<matching.Charge>>
   var by_group = Map<Group, List<matching.Charge>>()
   for charge in stored {
     by_group.get_or_insert(charge.group, [])
-      .push(charge.to_match(void_lines.get((charge.group, charge.id)) else []))
+      .push(charge.to_match(pasts.swap_remove((charge.group, charge.id)) else Past {}))
   }
 
   by_group

@@ -14,7 +14,7 @@ data Ride { at: Size, day: Int, ruled_out: List<Int> }
 pub fn delays(lines: [Line], charges: [Charge]) -> List<Delay?> {
   charged = open_charges(charges)
   var found = List<Delay?>.filled(lines.size, none)
-  for fare, rides in rides_by_fare(lines) {
+  for fare, rides in rides_by_fare(lines, charges) {
     ids_by_day = charged.get(fare) else continue
     for run in runs_of(rides) {
       delay = smallest_delay(run, ids_by_day)
@@ -37,13 +37,19 @@ fn open_charges(charges: [Charge]) -> Map<Fare, Map<Int, List<Int>>> {
   ids
 }
 
-fn rides_by_fare(lines: [Line]) -> Map<Fare, List<Ride>> {
+fn rides_by_fare(lines: [Line], charges: [Charge]) -> Map<Fare, List<Ride>> {
+  once_ruled_out = charges.filter(charge => not charge.once_ruled_out_for.is_empty())
   var rides = Map<Fare, List<Ride>>()
   for at, line in lines {
     if line.category is :lodging or line.is_chosen { continue }
+    barred = once_ruled_out.filter_map(charge => if matching.is_barred(line, charge) {
+      some(charge.id)
+    } else {
+      none
+    })
 
     // Only lodging has more than one day.
-    ride = Ride { at, day: line.first_day, ruled_out: line.ruled_out }
+    ride = Ride { at, day: line.first_day, ruled_out: line.ruled_out + barred }
     rides.get_or_insert(fare_of(line), []).push(ride)
   }
 
