@@ -4,7 +4,8 @@
 The card file that pairs the most lines is sent while someone else files reports. With --busy, as in
 slow/busy.sh, so is everything else. With --full, as in slow/full.sh, the lines that all have
 different names fill five trips and not one, which is the limit for one amount, and every line of a
-trip gets the longest list.
+trip gets the longest list. With --fares, as in slow/fares.sh, it only sends the card file for
+cardholders with long runs of fares, but for 500 of them and not 20.
 
 Under --busy a scene's write may get 503. It then has to have saved nothing, and is sent again.
 """
@@ -23,6 +24,7 @@ ADMIN = "the-admin-token-for-this-script"
 MOST = 1_000_000_000
 NAMED_LINES = 5000 if "--full" in sys.argv else 1000
 LISTED_LINES = 1000 if "--full" in sys.argv else 50
+COMMUTERS = 500 if "--fares" in sys.argv else 20
 this_thread = threading.local()  # `trips` has the trips of its latest employee.
 
 
@@ -246,6 +248,42 @@ def longest_run():
     assert all(line["payer"] == "card" for line in settlement["lines"])
 
 
+def every_cardholder_has_a_long_run():
+    """Each has just filed one more fare, so its charge moves all the pairs of a run of 500."""
+    days = [date(2027, 3, 1) - timedelta(n) for n in range(700, -1, -1)]
+    *settled_days, new_day = [day for day in days if day.weekday() < 5]
+    fare = {"category": "ground", "merchant": "BVG", "amount": 3.5, "paid_with": "company_card"}
+
+    def file_approved(token, trip, days):
+        lines = [{**fare, "day": str(day)} for day in days]
+        report = call(token, "POST", f"{trip}/reports", {"lines": lines}, 201)["id"]
+        call(ADMIN, "POST", f"/reports/{report}/approve")
+        return report
+
+    def rows(who, days):
+        return "".join(f"g{who}-{day},{who},{day + timedelta(1)},BVG,3.50\n" for day in days)
+
+    reports = {}
+    for _ in range(COMMUTERS):
+        who, token, trip = new_trip()
+        call(ADMIN, "POST", "/charges", card_file(who, "g", []) + rows(who, settled_days))
+        settled = file_approved(token, trip, settled_days)
+        call(ADMIN, "POST", f"{trip}/settle", {"balance": 0}, 201)
+        reports[who] = [settled, file_approved(token, another_trip(token), [new_day])]
+
+    body = card_file(who, "g", []) + "".join(rows(who, [new_day]) for who in reports)
+    started = time.monotonic()
+    assert call(ADMIN, "POST", "/charges", body)["added"] == COMMUTERS
+    assert time.monotonic() - started < 15
+
+    for who, ids in reports.items():
+        charged_for = {charge["id"]: charge["reference"] for charge in charges_of(who)}
+        lines = [line for each in ids for line in call(ADMIN, "GET", f"/reports/{each}")["lines"]]
+        assert len(lines) == 501
+        assert all(charged_for[line["charge_id"]] == f"g{who}-{line['day']}" for line in lines)
+        assert call(ADMIN, "GET", f"/charges/unexplained?employee_id={who}")["items"] == []
+
+
 def every_amount_is_different():
     """Each change is limited to its own employees and amounts, and here there are most of them."""
     who, token, trip = new_trip()
@@ -326,6 +364,9 @@ def run(scene):
 
 server = start()
 try:
+    every_cardholder_has_a_long_run()
+    if "--fares" in sys.argv:
+        sys.exit()
     run(every_charge_is_near_every_line)
     run(every_charge_is_ahead_of_every_line)
     run(every_charge_ties_for_every_line)
