@@ -215,6 +215,26 @@ test "no report takes an employee past 5,000 lines of one amount" {
   })
 }
 
+// Returns whether the statement has left a rule of db_rules anything to check at the commit.
+fn leaves_work(statement: sql.Statement) -> Bool {
+  with db.Pool = db.new_pool(), db.Db = test_db.of_scene() {
+    db.transaction(tx => {
+      tx.execute(statement)
+      tx.one<Bool>("select coalesce(current_setting('stet.notes', true), '') <> ''") == some(true)
+    })
+  }
+}
+
+// That work is for each row, and one card file can move 250,000 pairs.
+test "moving a pair leaves no work for the rules that go by rows" {
+  with_office(office => {
+    file_report(office)
+    upload_far_charges(office)
+    expect leaves_work("update line set status = 'paired', charge_id = 1")
+    expect not leaves_work("update line set status = 'paired', charge_id = 2")
+  })
+}
+
 test "a charge can't be changed or deleted" {
   with_office(office => {
     _ = office.upload([office.charge("a", 1, "YELLOW CAB", "30")])
