@@ -97,5 +97,6 @@ Sizes
 - An employee's 5,000 lines of one amount are counted over all trips, with settled ones and without those that were rejected or withdrawn. A report that would pass that gets 409 `over_quota`, and none of it is saved.
 - Someone who's already past that limit keeps those lines, and can file other amounts and meal days. It never refuses a card file.
 - A report is at most 1 MiB, with 366 meal days and 500 items on a bill. A card file is at most 4 MiB, with 10,000 charges.
+- A card file that moves 250,000 pairs, as for 500 cardholders with runs of 500 fares, is saved within 15 s on four idle cores.
 - Other writes may have to wait while a large card file is saved: several seconds for the largest, and at most 15.
 - Withdrawing or rejecting a report takes about 15 s if each of its 1,000 lines has a list of 100.

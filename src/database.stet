@@ -430,5 +430,177 @@ pub Migrations is db.Schema {
       "listed_charge",
       "exists (select 1 from trip where trip.id = old.trip_id and trip.status <> 'settled')",
     ),
+
+    // One card file can move 250,000 pairs, and a rule of db_rules does some work for each row in
+    // which a column that it reads has changed. So these four say what they did, but read two
+    // columns that pairing leaves alone.
+    db.step(
+      "line_says_if_it_is_live_or_has_a_list",
+      """
+        alter table line
+          add is_live boolean not null generated always as (status is not null) stored,
+          add has_list boolean not null
+            generated always as (status is not distinct from 'paired' and charge_id is null) stored
+        """,
+    ),
+    db_rules.always(
+      "line_is_void_with_its_report_v2",
+      "line",
+      """
+        line.is_live <> exists (
+          select 1 from report
+          where report.id = line.report_id and report.status in ('rejected', 'withdrawn'))
+        """,
+    ),
+    db_rules.drop("line_is_void_with_its_report"),
+    db_rules.on_insert(
+      "report_keeps_to_lines_per_amount_v2",
+      "report",
+      """
+        not exists (
+          select 1 from (select distinct amount from line where report_id = new.id) as filed
+          where 5000 < (
+            select count(*) from line
+            where line.employee_id = new.employee_id and line.amount = filed.amount
+              and line.is_live))
+        """,
+    ),
+    db_rules.drop("report_keeps_to_lines_per_amount"),
+    db_rules.always(
+      "paired_line_has_a_charge_or_a_list_v2",
+      "trip",
+      """
+        array(select id from line where trip_id = trip.id and has_list order by id)
+        = array(
+          select distinct line_id from listed_charge
+          where trip_id = trip.id and line_id is not null and not is_void order by line_id)
+        """,
+    ),
+    db_rules.drop("paired_line_has_a_charge_or_a_list"),
+    db_rules.always(
+      "list_is_void_with_its_line_v2",
+      "trip",
+      """
+        not exists (
+          select line_id from listed_charge where trip_id = trip.id and is_void
+          except select id from line where trip_id = trip.id and not is_live)
+        """,
+    ),
+    db_rules.drop("list_is_void_with_its_line"),
+
+    // The rest can't be said in that way, so they're triggers of our own, which fail as a rule
+    // does. No line changes its status on a settled trip, and a new line needs an undecided report.
+    // So a trip's lines only have to be checked as it's settled. The locks stop a race between the
+    // two.
+    db.step(
+      "check_statuses_only_as_they_change",
+      """
+        create function new_line_status_reopens_the_trip() returns trigger language plpgsql
+        set search_path from current set enable_seqscan = off as $$
+        begin
+          perform from trip where id = new.trip_id and status <> 'settled' for share;
+          if not found then
+            raise sqlstate '23R01' using constraint = 'new_line_status_reopens_the_trip';
+          end if;
+          return null;
+        end $$;
+        create constraint trigger trip_is_reopened after update on line initially deferred
+          for each row when (new.status is distinct from old.status)
+          execute function new_line_status_reopens_the_trip();
+
+        create function settled_trip_has_no_open_line() returns trigger language plpgsql
+        set search_path from current set enable_seqscan = off as $$
+        begin
+          perform from line where trip_id = new.id for share;
+          if exists (
+            select from line join trip on trip.id = line.trip_id
+            where trip.id = new.id and trip.status = 'settled'
+              and line.status in ('needs_choice', 'awaiting_charge'))
+          then
+            raise sqlstate '23R01' using constraint = 'settled_trip_has_nothing_open';
+          end if;
+          return null;
+        end $$;
+        create constraint trigger trip_has_no_open_line after update on trip initially deferred
+          for each row when (new.status = 'settled' and old.status <> 'settled')
+          execute function settled_trip_has_no_open_line()
+        """,
+    ),
+    db_rules.always(
+      "settled_trip_has_nothing_open_v2",
+      "trip",
+      """
+        trip.status <> 'settled' or not exists (
+          select 1 from report
+          where report.trip_id = trip.id and report.status in ('submitted', 'approved'))
+        """,
+    ),
+    db_rules.drop("new_line_status_reopens_the_trip"),
+    db_rules.drop("settled_trip_has_nothing_open"),
+
+    // A statement that pairs or lists charges writes each cardholder's turn, once, and the rule is
+    // checked for those at the commit. So two transactions for one cardholder can't overlap.
+    db.step(
+      "check_listed_charges_once_a_statement",
+      """
+        create table pairing_turn (employee_id bigint primary key);
+        create function take_pairing_turns() returns trigger language plpgsql
+        set search_path from current as $$
+        begin
+          insert into pairing_turn
+          select distinct employee_id from written where charge_id is not null order by 1
+          on conflict (employee_id) do update set employee_id = excluded.employee_id;
+          return null;
+        end $$;
+        create trigger turn_to_insert after insert on line
+          referencing new table as written execute function take_pairing_turns();
+        create trigger turn_to_update after update on line
+          referencing new table as written execute function take_pairing_turns();
+        create trigger turn_to_insert after insert on listed_charge
+          referencing new table as written execute function take_pairing_turns();
+        create trigger turn_to_update after update on listed_charge
+          referencing new table as written execute function take_pairing_turns();
+
+        create function listed_charge_has_no_pair() returns trigger language plpgsql
+        set search_path from current set enable_seqscan = off set jit = off as $$
+        begin
+          if exists (
+            select charge_id from listed_charge where employee_id = new.employee_id and not is_void
+            intersect select charge_id from line where employee_id = new.employee_id)
+          then
+            raise sqlstate '23R01' using constraint = 'listed_charge_has_no_pair';
+          end if;
+          return null;
+        end $$;
+        create constraint trigger listed_charge_has_no_pair after insert or update on pairing_turn
+          initially deferred for each row execute function listed_charge_has_no_pair()
+        """,
+    ),
+    db_rules.drop("listed_charge_has_no_pair"),
+
+    // A foreign key also works row by row, and locks each charge. A charge never changes and is
+    // never deleted, so checking what each statement writes to lines says as much.
+    db.step(
+      "check_pairs_once_a_statement",
+      """
+        create function pair_has_one_holder_and_amount() returns trigger language plpgsql
+        set search_path from current set enable_seqscan = off set jit = off as $$
+        begin
+          if exists (
+            select from written where charge_id is not null and (
+              select (employee_id, amount) = (written.employee_id, written.amount)
+              from charge where id = written.charge_id) is not true)
+          then
+            raise sqlstate '23R01' using constraint = 'pair_has_one_holder_and_amount';
+          end if;
+          return null;
+        end $$;
+        create trigger pairs_inserted after insert on line
+          referencing new table as written execute function pair_has_one_holder_and_amount();
+        create trigger pairs_updated after update on line
+          referencing new table as written execute function pair_has_one_holder_and_amount();
+        alter table line drop constraint line_employee_id_amount_charge_id_fkey
+        """,
+    ),
   ]
 }

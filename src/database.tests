@@ -1,6 +1,7 @@
 // Sends the statements that a faulty route might, to see that the database refuses them by itself.
 import keys
 import sql
+import tasks
 import server/scenarios { wait }
 import server/test_db
 import ./scenes { Office, meal_day, taxi, with_office }
@@ -230,8 +231,10 @@ test "moving a pair leaves no work for the rules that go by rows" {
   with_office(office => {
     file_report(office)
     upload_far_charges(office)
-    expect leaves_work("update line set status = 'paired', charge_id = 1")
-    expect not leaves_work("update line set status = 'paired', charge_id = 2")
+    expect leaves_work(another_line())
+    expect not leaves_work("update line set status = 'paired', charge_id = 1 where id = 1")
+    expect not leaves_work("update line set charge_id = 2 where id = 1")
+    expect not leaves_work("update line set status = 'needs_choice', charge_id = null")
   })
 }
 
@@ -272,6 +275,74 @@ test "a charge is in one list or one pair, and a paired line has one of the two"
     expect attempt(["update line set status = 'paired', charge_id = 2"]) == "saved"
     must_break("listed_charge_has_no_pair", listing(2, none))
     must_break("paired_line_has_a_charge_or_a_list", listing(3, 1))
+  })
+}
+
+fn paired_copy(charge: Int) -> sql.Statement {
+  """
+    insert into line (employee_id, trip_id, report_id, category, day, first_day, last_day, merchant,
+      amount, paid_with, bill, status, charge_id)
+    select employee_id, trip_id, report_id, category, day, first_day, last_day, merchant, amount,
+      paid_with, bill, 'paired', {charge} from line where id = 1
+    """
+}
+
+test "a line's charge exists, has its cardholder and amount, and is in no list" {
+  with_office(office => {
+    file_report(office)
+    _ = office.upload([
+      office.charge("fits", 20, "XQZ", "30"),
+      office.charge("more", 20, "XQZ", "30.01"),
+      "his,{office.max.id},2027-03-20,XQZ,30\n",
+      office.charge("private", 20, "XQZ", "30"),
+    ])
+
+    expect office.fay.list_private(1, [4]).status() == 200
+    expect attempt(["update line set status = 'paired', charge_id = 1"]) == "saved"
+    for charge in 2..=5 {
+      rule = if charge == 4 {
+        "listed_charge_has_no_pair"
+      } else {
+        "pair_has_one_holder_and_amount"
+      }
+
+      must_break(rule, "update line set charge_id = {charge}")
+      must_break(rule, paired_copy(charge))
+    }
+  })
+}
+
+// Sends two transactions that overlap, and returns how many were saved.
+fn race(first: [sql.Statement], second: [sql.Statement]) -> Int {
+  with db.Pool = db.new_pool(), db.Db = test_db.of_scene() {
+    are_saved = tasks.map_index(2, i => {
+      db.transaction(tx => {
+        for statement in if i == 0 { first } else { second } { _ = tx.execute_and_count(statement) }
+      }) catch _ {
+        return false
+      }
+
+      true
+    })
+
+    are_saved.count(is_saved => is_saved)
+  }
+}
+
+test "a charge can't be paired and listed at once" {
+  with_office(office => {
+    file_report(office)
+    upload_far_charges(office)
+    expect race(["update line set status = 'paired', charge_id = 1"], [listing(1, none)]) == 1
+  })
+}
+
+test "a trip can't be settled as one of its lines comes to need a choice" {
+  with_office(office => {
+    settle_report(office)
+    _ = office.fay.advance(1, "10")
+    settle: List<sql.Statement> = ["update trip set status = 'settled'", payment("settlement")]
+    expect race(settle, ["update line set status = 'needs_choice'"]) == 1
   })
 }
 

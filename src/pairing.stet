@@ -63,15 +63,22 @@ fn StoredLine.chosen_charge(self) -> Int? {
   if @chosen_by is none { none } else { @pairing.charge_id }
 }
 
-fn StoredCharge.to_match(self, take past: Past) -> matching.Charge {
+// The void lines that finance had chosen or listed a charge for, and those it had ruled it out for.
+data Past { paid_for: List<matching.Line> = [], ruled_out_for: List<matching.Line> = [] }
+
+// A `matching.Charge` takes far more memory, so those are only made for one group at a time.
+data LoadedCharge { stored: StoredCharge, past: Past }
+
+fn LoadedCharge.to_match(self, chosen_for: Size? = none) -> matching.Charge {
   matching.Charge {
-    id: @id,
-    amount: @own_amount,
-    day: @day.day_number(),
-    merchant: Name(@merchant),
-    is_private: @is_private,
-    once_paid_for: past.paid_for,
-    once_ruled_out_for: past.ruled_out_for,
+    id: @stored.id,
+    amount: @stored.own_amount,
+    day: @stored.day.day_number(),
+    merchant: Name(@stored.merchant),
+    chosen_for,
+    is_private: @stored.is_private,
+    once_paid_for: @past.paid_for,
+    once_ruled_out_for: @past.ruled_out_for,
   }
 }
 
@@ -106,9 +113,6 @@ fn live_lines(edit tx: Tx, groups: [Group]) -> List<StoredLine> {
   lines_in(edit tx, groups, "status is not null")
 }
 
-// The void lines that finance had chosen or listed a charge for, and those it had ruled it out for.
-data Past { paid_for: List<matching.Line> = [], ruled_out_for: List<matching.Line> = [] }
-
 // Returns each charge's past, by its group and id.
 fn pasts_in(edit tx: Tx, groups: [Group]) -> Map<(Group, Int), Past> {
   had_decisions: sql.Fragment<StoredLine> = """
@@ -120,7 +124,10 @@ fn pasts_in(edit tx: Tx, groups: [Group]) -> Map<(Group, Int), Past> {
   for stored in lines_in(edit tx, groups, had_decisions) {
     line = stored.to_match()
     ids: List<Int> = if stored.former_charge_id is some(id) { [id] } else { stored.listed }
-    for id in ids { pasts.get_or_insert((stored.group, id), Past {}).paid_for.push(line) }
+    for id in ids {
+      pasts.get_or_insert((stored.group, id), Past {}).paid_for.push(line)
+    }
+
     for id in stored.ruled_out {
       pasts.get_or_insert((stored.group, id), Past {}).ruled_out_for.push(line)
     }
@@ -130,7 +137,7 @@ fn pasts_in(edit tx: Tx, groups: [Group]) -> Map<(Group, Int), Past> {
 }
 
 // A group with no charges is left out.
-fn charges_in(edit tx: Tx, groups: [Group]) -> Map<Group, List<matching.Charge>> {
+fn charges_in(edit tx: Tx, groups: [Group]) -> Map<Group, List<LoadedCharge>> {
   var pasts = pasts_in(edit tx, groups)
   stored = tx.all<StoredCharge>("""
     select *, exists (
@@ -147,10 +154,10 @@ fn charges_in(edit tx: Tx, groups: [Group]) -> Map<Group, List<matching.Charge>>
     ) as member
     """)
 
-  var by_group = Map<Group, List<matching.Charge>>()
-  for charge in stored {
-    by_group.get_or_insert(charge.group, [])
-      .push(charge.to_match(pasts.swap_remove((charge.group, charge.id)) else Past {}))
+  var by_group = Map<Group, List<LoadedCharge>>()
+  for charge in take stored {
+    past = pasts.swap_remove((charge.group, charge.id)) else Past {}
+    by_group.get_or_insert(charge.group, []).push(LoadedCharge { stored: charge, past })
   }
 
   by_group
@@ -192,6 +199,9 @@ pub fn change(edit tx: Tx, groups: [Group], write: fn(edit Tx, Scope) fails erro
 
 // Pairs these groups again from the start, so that a late charge can undo an automatic pair.
 fn refresh(edit tx: Tx, groups: [Group]) {
+  // For many groups, Postgres would take longer to compile these queries than to run them.
+  tx.execute("set local jit = off")
+
   lines_by_group = live_lines(edit tx, groups).group_by(line => line.group)
   charges_by_group = charges_in(edit tx, lines_by_group.keys())
   var changes = List<Change>()
@@ -215,10 +225,9 @@ fn lines_by_charge(stored: [StoredLine], charge_of: fn(StoredLine) -> Int?) -> M
   positions
 }
 
-fn pair(stored: [StoredLine], charges: [matching.Charge]) -> List<matching.Outcome> {
+fn pair(stored: [StoredLine], charges: [LoadedCharge]) -> List<matching.Outcome> {
   chosen_for = lines_by_charge(stored, line => line.chosen_charge())
-  charged =
-    charges.map(charge => matching.Charge { ..copy charge, chosen_for: chosen_for.get(charge.id) })
+  charged = charges.map(charge => charge.to_match(chosen_for.get(charge.stored.id)))
 
   var claimed = stored.map(line => line.to_match())
   for at, delay in runs.delays(claimed, charged) { claimed[at].delay = delay }
@@ -227,11 +236,12 @@ fn pair(stored: [StoredLine], charges: [matching.Charge]) -> List<matching.Outco
 
 data Change { trip_id: Int, before: Pairing, after: Pairing }
 
-fn changes_in(stored: [StoredLine], charges: [matching.Charge]) -> List<Change> {
+fn changes_in(stored: [StoredLine], charges: [LoadedCharge]) -> List<Change> {
   var changes = List<Change>()
   for at, outcome in pair(stored, charges) {
     before = stored[at].pairing
-    charge_id = stored[at].chosen_charge() else outcome.charge.map(position => charges[position].id)
+    charge_id =
+      stored[at].chosen_charge() else outcome.charge.map(position => charges[position].stored.id)
     after = Pairing { ..before, status: outcome.status, charge_id }
     if after != before {
       changes.push(Change { trip_id: stored[at].trip_id, before, after })
@@ -243,14 +253,17 @@ fn changes_in(stored: [StoredLine], charges: [matching.Charge]) -> List<Change> 
 
 // Each statement has to set up all of the table's rules, so one for each line would be slow.
 fn save(edit tx: Tx, pairings: [Pairing]) {
-  for batch in pairings.chunks(500) {
-    ids = batch.map(each => each.id)
-    tx.execute("""
-      update {access.all_lines()} set
-        status = ({batch.map(each => each.status)}::text[])[array_position({ids}::bigint[], id)],
-        charge_id = ({batch.map(each => each.charge_id)}::bigint[])[array_position({ids}::bigint[], id)]
-      where id = any({ids})
-      """)
+  for status, alike in pairings.sorted_by(each => each.id).group_by(each => each.status) {
+    for batch in alike.chunks(10_000) {
+      (ids, charge_ids) = (batch.map(each => each.id), batch.map(each => each.charge_id))
+
+      // `width_bucket` finds an id's position by a binary search.
+      tx.execute("""
+        update {access.all_lines()} set
+          status = {status}, charge_id = ({charge_ids}::bigint[])[width_bucket(id, {ids}::bigint[])]
+        where id = any({ids})
+        """)
+    }
   }
 }
 
@@ -296,7 +309,8 @@ pub fn is_ruled_out(edit tx: Tx, line_id: Int, charge_id: Int) -> Bool {
 pub fn candidates(edit tx: Tx, line_id: Int, group: Group) -> List<Int> {
   in_group = live_lines(edit tx, [group])
   line = error.found(in_group.find_where(each => each.pairing.id == line_id))
-  charges = charges_in(edit tx, [group]).swap_remove(group) else []
+  loaded = charges_in(edit tx, [group]).swap_remove(group) else []
+  charges = loaded.map(charge => charge.to_match())
   paired_with = lines_by_charge(in_group, each => each.pairing.charge_id)
   positions = matching.candidates(
     in_group.map(each => each.to_match()),
