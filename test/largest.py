@@ -232,6 +232,27 @@ def every_charge_ties_for_every_line():
     assert len(call(token, "GET", f"{trip}/settlement")["open_items"]["lines_needing_choice"]) == 1000
 
 
+def every_line_was_ruled_on_and_has_a_twin():
+    """One ruling is kept for all of the lines, and the traveler takes a charge that fits them all."""
+    who, token, trip = new_trip()
+    ticket = {"category": "ground", "day": "2027-03-01", "merchant": "BVG", "amount": 3.5}
+    cash = {**ticket, "paid_with": "own_money"}
+    rows = "".join(f"h{n},{who},2027-03-04,BVG,3.50\n" for n in range(10_000))
+    call(ADMIN, "POST", "/charges", card_file(who, "h", []) + rows)
+    ruled_out, taken = (charge["id"] for charge in call(token, "GET", "/charges")["items"][:2])
+
+    void = call(token, "POST", f"{another_trip(token)}/reports", {"lines": [cash]}, 201)
+    call(ADMIN, "POST", f"/lines/{void['lines'][0]['id']}/rule-out", {"charge_id": ruled_out})
+    call(token, "POST", f"/reports/{void['id']}/withdraw")
+
+    odd, early = {**cash, "merchant": "Sixt"}, {**cash, "day": "2027-02-26"}
+    report = file_over_trips(token, trip, [odd, early] + [cash] * 4998)
+    first, second = (line["id"] for line in report["lines"][:2])
+    call(token, "PUT", f"/lines/{first}/choice", {"charge_id": taken})
+    assert [each["id"] for each in call(token, "GET", f"/lines/{second}/candidates")["items"]] == [taken]
+    assert len(call(token, "GET", f"{trip}/settlement")["open_items"]["lines_needing_choice"]) == 999
+
+
 def longest_run():
     """Two late charges each shorten the delay, which moves every line to another line's charge."""
     who, token, trip = new_trip()
@@ -370,6 +391,7 @@ try:
     run(every_charge_is_near_every_line)
     run(every_charge_is_ahead_of_every_line)
     run(every_charge_ties_for_every_line)
+    run(every_line_was_ruled_on_and_has_a_twin)
     run(longest_run)
     run(every_amount_is_different)
     every_charge_has_a_line()
