@@ -1,7 +1,7 @@
 # Notes
 
 ## Open questions
-- **Should a run pair a line that has two charges at its delay?** Say that lines on 1, 2 and 3 have charges on 2, 3, 3 and 4, or that someone rides twice a day. The ticket would pair every line, but doesn't say with which of the two, and rule 3 leaves that to a person. So the run keeps its delay and pairs its other lines, and that line is `needs_choice`.
+- **Should names that only differ in their vowel signs be the same merchant?** The ticket keeps "the same" and "cut short" as they were, and those ignore marks. That suits Hebrew or Arabic, where the signs are optional. But it also makes バス (bus) the same as パス (pass), so they can be paired.
 
 ## Rules that must always hold
 1. An expense paid by company card is never also reimbursed.

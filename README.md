@@ -10,7 +10,7 @@ Postgres 14 or later has to be installed.
     stet run        # serves http://127.0.0.1:8080, on a development database
     stet release    # writes a program to out/, which uses the Postgres that DATABASE_URL names
 
-Stop any older build before you start this one on its database. One that's still serving would match daily fares one by one. One from before lists would also ignore them, and could settle a trip without them, or without the city tax that the first start reopens it for. It won't start after that.
+Stop any older build before you start this one on its database. The first start rewrites the table of lines, to add two columns, and fails if it sees that table in use. It changes no line's status or pair. An older build would also match by its own rules. One from before lists would also ignore them, and could settle a trip without them, or without the city tax that the first start reopens it for. It won't start after that.
 
 `HOST` and `PORT` set the address, and `HOSTS` the names that it answers to. Here is one trip on an empty database, with the admin acting as approver and finance:
 
@@ -77,6 +77,13 @@ An account's role is `employee`, `finance` or `admin`, and an admin can do all t
 - **A line's `status`** is `paired`, `needs_choice`, `awaiting_charge` or `out_of_pocket`. Only the last is reimbursed.
 - **Pages** have `items`, and a `next` to pass as `after`. **Errors** have an `error`, and often a `code` and a `field`. Send an `Idempotency-Key` header to make a write safe to retry.
 
+## Merchants' names
+
+Names are compared without their case, accents, punctuation, store numbers or words such as "hotel". A vowel sign or other mark never splits a word.
+
+- **An automatic pair needs names that begin alike.** They're the same, or one is cut short, or they have the same first word, of three letters or more. So Uber is paired with UBER *TRIP, and Lufthansa with LUFTHAN 2201234.
+- **For every other rule,** two merchants are also *like* each other if one's first word is anywhere in the other. So COURTYARD BY MARRIOTT can hold a Marriott Downtown line, but only a person can pair them.
+
 ## Daily fares that the card charges late
 
 A *run* is two or more of an employee's lines, on any trips, with one amount and the same merchant, each at most three days after the one before. It leaves out lodging, lines with a choice or a list, and rejected or withdrawn reports.
@@ -96,25 +103,52 @@ Finance settles these by listing up to 100 of the traveler's charges, of any amo
 
 Unless finance lists its charges, a card payment that's claimed as `own_money` is caught only once its charge is uploaded, at the exact amount, and within these dates and names. The line is paired, or held as `needs_choice`, if a charge of its employee and amount:
 - is within three days of it, and has a like merchant or is free, which means on no other line and in no list,
-- or is dated up to 365 days before it, has a like merchant, and is free,
+- or is dated up to 365 days before it, and is free. It needs a like merchant, unless the line is airfare, lodging, or 100.00 or more,
 - or is on another line that has a like merchant and is within three days of it,
 - or was on such a line by finance's choice or list, when that line's report was rejected or withdrawn.
 
 If that other line has this one's amount, the last two go for each positive charge in its list, whatever the charge's amount.
 
+A charge that the traveler chose for an unlike merchant's line still counts as free here, until finance makes that choice itself. For the third condition, it also counts as being on each line that it could be paired with automatically.
+
 Anything else is reimbursed. A held line waits until someone chooses a charge for it, or finance rules out each charge that holds it. If another line releases it by taking the charge, it isn't paid until that line's report is approved, even on another trip.
 
+A ruling outlasts its report. Once that's rejected or withdrawn, the charge is never paired automatically with an `own_money` line of the same day, amount and merchant. It still holds that line, so finance has to rule again.
+
 ## Limits
-- **A charge of another amount than its line stays unexplained** until finance deals with it, by a list or a note.
-- **Fares with uneven delays, or with a charge still to come, are matched one by one.** So a new fare whose charge hasn't come can reopen a settled trip that has earlier fares of its run. Once it comes, that trip can be settled again.
+Names and holds
+- **A smaller expense under another name can still be paid twice.** That's one under 100.00 that isn't airfare or lodging, and whose charge is over three days before it.
+- **Unrelated names that begin alike can still be paired,** such as Berlin Taxi and BERLIN DUTY FREE, or two that only differ in their vowel signs.
+- **A card payment that's claimed as cash is reimbursed if its charge has a tip, or is over three days late.** The charge stays unexplained, but the settlement doesn't mention it.
+- **A made-up line can release a held one,** by taking its charge under a like name, and its approver is the only check on that. While its report is undecided, it can also keep a settled trip from reopening.
+- **A charge that paid for nothing can still be paired with a cash line,** even if it was reversed or its note says that it's disputed.
+- **Each ruling is for one line and one charge.** So ten cash fares after 40 free charges of that fare need 400.
+- **A line that an older build left `out_of_pocket` can still be paid twice.** The new rules only reach it when a line, a charge or a list of its employee and amount next changes.
+
+Fares
+- **Fares with uneven delays, or with a charge still to come, are matched one by one.** That includes a card that dates Friday's fare on Monday.
+- **A new fare whose charge hasn't come unpairs its whole run,** even before it's approved, and that can reach back years. It can reopen a settled trip, which can be settled again once the charge comes.
+- **One fare that really was cash spoils a run.** It can get the previous day's charge and go unpaid, while a card fare awaits that charge.
 - **A fare with two charges at its run's delay needs a choice,** as when someone rides twice in a day. The rest of its run is still paired.
+
+Charges and bills
+- **A charge of another amount than its line stays unexplained** until finance deals with it, by a list or a note.
+- **A wrong charge can't be corrected,** and any file with the right row for its reference is refused. A file that's cut short in its last cell saves such a charge.
+- **Someone in finance can upload their own card's charges.**
+- **A refund for a room comes off the bill's personal part first,** so the company can end up paying for the minibar.
 - **A bill that's paid partly in cash is filed as two lines,** since none of a line with a list is reimbursed.
-- **A made-up line can release a held one.** Finance doesn't confirm a traveler's choice of a charge under another name. So a made-up line can take a charge and release the line that it held, and its approver is the only check on that. While its report is undecided, it can also keep a settled trip from reopening.
 - **The amount of room tax isn't judged,** since the service can't know the right rate. The approver and the lodging limit are the only checks on it.
+- **The same cash bill can be paid on two trips.** Its approvers are the only check on that.
+
+Trips and accounts
+- **Ruling out the charge of a settled card line leaves it awaiting another,** and its report is final. The trip can't be settled again until finance gives the line some charge, even a made-up one.
+- **Some mistakes can't be mended.** A void report's lines still count towards its trip's 1,000. Settled meal days can't be moved or freed, even if the trip never took place.
 - **New terms may take a budget below its advances,** as when a trip is cut short. The settlement collects the excess.
 - **An admin is trusted, and may make anyone's token,** and so act as them. When an admin is demoted, the tokens that they made have to be replaced by hand.
+
+Sizes
 - **An employee can have 5,000 lines of one amount,** over all trips. A report that would pass that gets 409 `over_quota`. NOTES.md has the other sizes.
-- **There's no further cap on lines or charges.** So an employee who has very many can slow a card file.
+- **There's no further cap on lines or charges.** So an employee who has very many can slow a card file. One that moves 250,000 pairs takes about 12 s on four idle cores, and one that needs over 30 s has to be split.
 - **A large write may get 503 under load.** Nothing of it is saved then, and it can be sent again.
 
 ## What's proved, and what isn't
@@ -122,17 +156,17 @@ Anything else is reimbursed. A held line waits until someone chooses a charge fo
 ### Proved
 The proofs cover the calculations of pairs and settlements, whenever they give an answer. They leave three gaps, which are only tested:
 - **What goes in and out.** That's loading the right rows, passing them on correctly, with people's choices, lists and rulings, and saving the answers.
-- **Which merchants are the same or alike.** The rules below take that as given, and REVIEWS.md has names that it gets wrong. It's only proved that a name is the same as itself, and that the order of two names makes no difference.
+- **Which merchants are the same or alike.** That includes which names begin alike. The rules below take it as given. It's only proved that a name is the same as itself, and that the order of two names makes no difference.
 - **Which lines make a run, and what its delay is.**
 
 So it isn't proved that a card payment is never also reimbursed, but only that the [four conditions](#card-payments-that-are-claimed-as-own-money) catch the ones that they describe.
 
 Matching
 - No charge is given to two lines, or taken from a choice or a list. A line with a choice or a list gets no other charge.
-- An automatic pair has equal amounts and like merchants, is at most three days apart, and hasn't been ruled out.
+- An automatic pair has equal amounts and names that begin alike, is at most three days apart, and hasn't been ruled out. Nor has it been for a void line of the same day, amount and merchant, if the line is `own_money`. Below, "ruled out" covers that too for pairs, but not for holds.
 - If a line's run has a delay, the line gets the charge of its amount and merchant at that delay, leaving out any that's chosen, listed or ruled out for it. It gets none if there are several, or if that charge is also another line's only one.
 - Any other line is paired exactly when it and one of the remaining charges are each other's best fit. The same merchant beats a similar one, then the nearer day wins, and nothing else breaks a tie. It never gets a charge that a run could use at its delay.
-- An `own_money` line with no pair is `needs_choice` if a charge meets one of the four conditions, and hasn't been ruled out for it. Otherwise it's `out_of_pocket`.
+- An `own_money` line with no pair is `needs_choice` if a charge meets one of the four conditions, and hasn't been ruled out for it. Otherwise it's `out_of_pocket`. That includes what a charge holds once the traveler has chosen it for an unlike merchant's line.
 - A `company_card` line with no pair is `needs_choice` if a free charge of its amount, under any name, is within three days and hasn't been ruled out for it. Otherwise it's `awaiting_charge`.
 - A line's candidates are exactly the charges that NOTES.md describes, and `PUT /lines/:id/choice` lets a traveler choose only among them. A free charge that's over three days away is a candidate only for an `own_money` line, by the second or the fourth condition.
 
@@ -162,14 +196,15 @@ Money
 - A trip becomes settled only along with a settlement payment, and has no open items while it is. A new report, an advance, new terms, a change to one of its lists or a change in a line's status has to reopen it. Payments never change.
 - A decision on a trip or a report, a payment, a note, a list and a ruling each name who made them, and that's never the traveler, unless they withdraw a report.
 
-These rules add a few milliseconds to a small write.
+These rules add a few milliseconds to a small write. Those that read a line's status or charge are hand-written triggers, which are fast enough for a card file that moves many pairs.
 
 ### Only tested
-- Which merchants are alike, the limit on advances, and the limits on sizes.
+- Which merchants are alike, the limit on advances, and the limits on sizes. Names are drawn from known words in four scripts.
+- That a charge holds each line that it held before the traveler chose it for an unlike merchant's line. Random lines are compared before and after such choices.
 - Which lines make a run, what its delay is, and that the pairs don't depend on the order in which lines and charges arrived. Random fares are shuffled, and compared with a separate model.
-- Which settled trips the upgrade reopens for their city tax, and that it leaves stored fares alone.
+- Which settled trips the upgrade reopens for their city tax, and that it leaves stored lines alone.
 - A list's other refusals, that a line's cost is its list's sum, and that the same list again changes nothing.
-- That finance's choice is kept when its line is voided, and that a trip waits for another trip's report that releases one of its lines.
+- That finance's choices and rulings are kept when their line is voided, and that a trip waits for another trip's report that releases one of its lines.
 - Loading the right rows, saving the pairs, the lists of open items and of unexplained charges, and so that a settled trip's balance is 0. One test takes random steps on trips, reports, charges and choices, and compares the service with a separate model after each.
 - Who may see or do what. One test tries each route as a stranger, and two compare what outsiders are told with and without a colleague's claim or charge. Ids come from shared counters, so they do show how many trips, reports and charges there are. A manager can also tell from a line's status that some charge fits it.
-- Requests that race, and that no request gets a 500. test/largest.py sends the largest inputs to the built server, and slow/busy.sh does that while someone else keeps filing reports. There a large write that gets 503 has to have saved nothing, and is sent again until it's saved once. slow/full.sh sends its card files against 5,000 lines with different names, and not 1,000, and gives 1,000 lines the longest list, and not 50.
+- Requests that race, and that no request gets a 500. test/largest.py sends the largest inputs to the built server, and slow/busy.sh does that while someone else keeps filing reports. There a large write that gets 503 has to have saved nothing, and is sent again until it's saved once. slow/full.sh sends its card files against 5,000 lines with different names, and not 1,000, and gives 1,000 lines the longest list, and not 50. slow/fares.sh times the card file for 500 cardholders with long runs of fares, and not 20.
