@@ -10,7 +10,7 @@ Postgres 14 or later has to be installed.
     stet run        # serves http://127.0.0.1:8080, on a development database
     stet release    # writes a program to out/, which uses the Postgres that DATABASE_URL names
 
-Stop any older build before you start this one on its database. The first start rewrites the table of lines, to add two columns, and fails if it sees that table in use. It changes no line's status or pair. An older build would also match by its own rules. One from before lists would also ignore them, and could settle a trip without them, or without the city tax that the first start reopens it for. It won't start after that.
+Stop any older build before you start this one on its database. The first start rewrites the table of lines, to add two columns, and fails if it sees that table in use. It changes no line's status or pair. An older build would match by its own rules. One from before lists would also ignore lists, and could settle a trip without them, or without the city tax that the first start reopens it for. It won't start after that.
 
 `HOST` and `PORT` set the address, and `HOSTS` the names that it answers to. Here is one trip on an empty database, with the admin acting as approver and finance:
 

@@ -3,12 +3,12 @@
 
 // The cab's and the bus's names begin alike, and the van's only has their first word. Any other two
 // are different.
-pub table Shop | written: Str  | charged: Str {
-  cab          | "Yellow Cab"  | "YELLOW CAB 17"
-  bus          | "Yellow Bus"  | "YELLOW BUS"
-  van | "Big Yellow Van" | "BIG YELLOW VAN"
-  hotel        | "Hotel Adlon" | "ADLON"
-  odd          | "Xqz"         | "SQ *XQZ"
+pub table Shop | written: Str     | charged: Str {
+  cab          | "Yellow Cab"     | "YELLOW CAB 17"
+  bus          | "Yellow Bus"     | "YELLOW BUS"
+  van          | "Big Yellow Van" | "BIG YELLOW VAN"
+  hotel        | "Hotel Adlon"    | "ADLON"
+  odd          | "Xqz"            | "SQ *XQZ"
 }
 
 fn likeness(a: Shop, b: Shop) -> Int {
@@ -216,7 +216,8 @@ fn Books.holds(self, charge: Charge, line: Line) -> Bool {
   if @is_private(charge.id) { return not line.is_card and line.is_near(charge) and is_like }
   is_earlier = line.days().all(day => charge.day < day)
   is_booking = ["airfare", "lodging"].has(line.category) or line.cents >= 100_00
-  holds_if_free = line.is_near(charge) or (not line.is_card and (is_like or is_booking) and is_earlier)
+  holds_if_free =
+    line.is_near(charge) or (not line.is_card and (is_like or is_booking) and is_earlier)
   other = @line_of(charge) else return holds_if_free
   if line.is_card { return false }
   if line.is_double_of(other) or (line.is_near(charge) and is_like) { return true }
