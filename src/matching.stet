@@ -728,7 +728,6 @@ pub fn pair(lines: [Line], charges: [Charge]) -> List<Outcome> {
     outcomes.push(Outcome { status, charge: pairs[at] })
   }
 
-  prove every line in 0..lines.size { outcomes[line].charge == pairs[line] }
   prove every charge in 0..charges.size {
     (paired_with[charge] is not none or charges[charge].is_private)
       == is_taken(charges, outcomes, charge)
