@@ -148,7 +148,7 @@ Trips and accounts
 
 Sizes
 - **An employee can have 5,000 lines of one amount,** over all trips. A report that would pass that gets 409 `over_quota`. NOTES.md has the other sizes.
-- **There's no further cap on lines or charges.** So an employee who has very many can slow a card file. One that moves 250,000 pairs takes about 12 s on four idle cores, and one that needs over 30 s has to be split.
+- **There's no further cap on lines or charges.** So an employee who has very many can slow a card file. One that moves 250,000 pairs takes 12 to 13 s on four idle cores, and one that needs over 30 s has to be split.
 - **A large write may get 503 under load.** Nothing of it is saved then, and it can be sent again.
 
 ## What's proved, and what isn't
