@@ -1,7 +1,7 @@
 # Notes
 
 ## Open questions
-- **Should names that only differ in their vowel signs be the same merchant?** The ticket keeps "the same" and "cut short" as they were, and those ignore marks. That suits Hebrew or Arabic, where the signs are optional. But it also makes バス (bus) the same as パス (pass), so they can be paired.
+None.
 
 ## Rules that must always hold
 1. An expense paid by company card is never also reimbursed.
@@ -43,6 +43,7 @@ Hotels and meals
 Matching
 - An automatic pair needs the same cardholder, the same amount to the cent, at most three days between them, and names that begin alike.
 - Names are compared without their case, accents, punctuation, store numbers or words such as "hotel". A vowel sign or other mark never splits a word.
+- Names that only differ in their vowel signs are the same merchant, as the owner has decided.
 - Two names begin alike if they're the same merchant, if one is the other cut short to five bytes or more, or if they have the same first word, of three letters or more. Marks only count for that last test. A mark or a digit isn't a letter, and a Korean syllable is one. A name with nothing but store numbers and words such as "hotel" has no first word for that test.
 - For every other rule, merchants are also alike if one's first word, however short, is any whole word of the other.
 - A line that's claimed as `own_money` is matched too, and a charge overrules the claim.
