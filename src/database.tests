@@ -4,25 +4,10 @@ import sql
 import tasks
 import server/scenarios { wait }
 import server/test_db
-import ./scenes { Office, meal_day, taxi, with_office }
+import ./scenes { Office, attempt, meal_day, must_break, taxi, with_office }
 
 with scenarios
 with Keys, keys.KeyChecks = scenes.test_keys()
-
-// Sends the statements in one transaction. Returns why it was refused, or else "saved".
-fn attempt(statements: [sql.Statement]) -> Text {
-  with db.Pool = db.new_pool(), db.Db = test_db.of_scene() {
-    db.transaction(tx => {
-      for statement in statements { tx.execute(statement) }
-    }) catch e {
-      return "{e.detail()}"
-    }
-  }
-
-  "saved"
-}
-
-fn must_break(rule: Str, statement: sql.Statement) { expect attempt([statement]).contains(rule) }
 
 // Files report 1 on trip 1, with a taxi of 30 as line 1, and a meal day.
 fn file_report(office: Office) {

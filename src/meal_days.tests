@@ -41,8 +41,8 @@ test "a report that's withdrawn or rejected frees its days" {
     expect office.ann.file_meals(trip, [meal_day(1)]).status() == 201
 
     // The database refuses a second claim, whatever sends it.
-    expect scenes.database_refuses("update meal_day set is_void = false")
-    expect not scenes.database_refuses("update meal_day set is_void = is_void")
+    scenes.must_break("one_allowance_a_day", "update meal_day set is_void = false")
+    scenes.save(["update meal_day set is_void = is_void"])
   })
 }
 

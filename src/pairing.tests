@@ -1,7 +1,7 @@
 import keys
 import tasks
 import server/scenarios
-import ./scenes { Office, database_refuses, hotel_line, line, refusal, taxi, with_office }
+import ./scenes { Office, hotel_line, line, must_break, refusal, taxi, with_office }
 
 with scenarios
 with Keys, keys.KeyChecks = scenes.test_keys()
@@ -112,8 +112,9 @@ test "a colleague's charge is never paired" {
     _ = office.upload(["a,{office.max.id},2027-03-01,YELLOW CAB,30\n"])
     expect office.statuses(report) == ["out_of_pocket"]
     expect office.ann.get("/charges/unexplained").int_at("items.size") == 0
-    expect database_refuses(
-      "update line set status = 'paired', charge_id = (select id from charge)"
+    must_break(
+      "pair_has_one_holder_and_amount",
+      "update line set status = 'paired', charge_id = (select id from charge)",
     )
   })
 }
@@ -124,10 +125,11 @@ test "a rejected report's charge goes to another line, or is unexplained again" 
     first = office.ann.file(office.trip(), [taxi(1, "30", "company_card")]).int_at("id")
     second = office.ann.file(office.trip(), [taxi(2, "30")]).int_at("id")
     expect office.statuses(second) == ["needs_choice"]
-    expect database_refuses(
-      "update line set status = 'paired', charge_id = (select id from charge)"
+    must_break(
+      "one_line_for_a_charge",
+      "update line set status = 'paired', charge_id = (select id from charge)",
     )
-    expect database_refuses("update line set status = 'out_of_pocket', charge_id = null")
+    must_break("line_check1", "update line set status = 'out_of_pocket', charge_id = null")
 
     _ = office.max.post("/reports/{first}/reject")
     expect office.statuses(second) == ["paired"] and office.unexplained().is_empty()

@@ -2,7 +2,7 @@ import keys
 import tasks
 import server/scenarios
 import server/test_db
-import ./scenes { Person, database_refuses, refusal, with_office }
+import ./scenes { Person, must_break, refusal, with_office }
 
 with scenarios
 with Keys, keys.KeyChecks = scenes.test_keys()
@@ -19,8 +19,8 @@ test "finance advances up to the budget of an approved trip" {
     expect office.fay.advance(trip, "1000").text_at("kind") == "advance"
     expect refusal(office.fay.advance(trip, "440.01")) == "409 over_budget"
     expect office.fay.advance(trip, "440").status() == 201
-    expect database_refuses("update payment set amount = 1")
-    expect database_refuses("delete from payment")
+    must_break("payment_never_changes", "update payment set amount = 1")
+    must_break("payment_is_never_deleted", "delete from payment")
   })
 }
 

@@ -28,13 +28,24 @@ pub fn after_upgrade(known: Size, old_rows: fn(), scene: fn()) {
   })
 }
 
-// Sends the statements in one transaction, as another build might.
-pub fn save(statements: [sql.Statement]) {
+// Sends the statements in one transaction, as another build or a faulty route might. Returns why it
+// was refused, or else "saved".
+pub fn attempt(statements: [sql.Statement]) -> Text {
   with db.Pool = db.new_pool(), db.Db = test_db.of_scene() {
     db.transaction(tx => {
       for statement in statements { tx.execute(statement) }
-    })
+    }) catch e {
+      return "{e.detail()}"
+    }
   }
+
+  "saved"
+}
+
+pub fn save(statements: [sql.Statement]) { expect attempt(statements) == "saved" }
+
+pub fn must_break(rule: Str, statement: sql.Statement) {
+  expect attempt([statement]).contains(rule)
 }
 
 fn with_token(name: Str, token: Str) -> TestClient {
@@ -209,15 +220,6 @@ pub fn Office.settlement(self, trip: Int) -> Reply { @ann.get("/trips/{trip}/set
 
 pub fn Person.settle(self, trip: Int, balance: Str) -> Reply {
   @post("/trips/{trip}/settle", "\{\"balance\":{balance}}")
-}
-
-// Whether the database itself refuses a statement that no route should ever send.
-pub fn database_refuses(statement: sql.Statement) -> Bool {
-  with db.Pool = db.new_pool(), db.Db = test_db.of_scene() {
-    db.transaction(tx => tx.execute(statement)) catch _ { return true }
-  }
-
-  false
 }
 
 // Returns the status and the error's code, as in "409 rejected".

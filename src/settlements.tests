@@ -2,7 +2,7 @@ import keys
 import tasks
 import server/scenarios
 import ./scenes {
-  Office, database_refuses, hotel_line, line, meal_day, refusal, taxi, terms_json, with_office,
+  Office, hotel_line, line, meal_day, must_break, refusal, taxi, terms_json, with_office,
 }
 
 with scenarios
@@ -123,7 +123,7 @@ test "a meal day that's been paid can't be freed for another trip" {
     expect refusal(office.ann.post("/reports/{filed.int_at("id")}/withdraw"))
       == "409 already_decided"
     expect refusal(office.fay.post("/reports/{filed.int_at("id")}/reject")) == "409 already_decided"
-    expect database_refuses("update report set status = 'rejected'")
+    must_break("settled_report_is_final", "update report set status = 'rejected'")
     expect refusal(office.ann.file_meals(office.trip(), [meal_day(1)])) == "409 day_claimed"
   })
 }
