@@ -2,15 +2,14 @@ import keys
 import tasks
 import server/scenarios
 import ./scenes {
-  Office, add_person, bill_item, hotel_line, line, refusal, taxi, with_bill, with_office,
+  Office, add_person, bill_item, hotel_line, line, refusal, taxi, terms_json, with_bill,
+  with_office,
 }
 
 with scenarios
 with Keys, keys.KeyChecks = scenes.test_keys()
 
-fn new_trip(office: Office) -> Int {
-  office.trip(scenes.terms_json(ground: 200, airfare: 800, lodging: 700))
-}
+const trip_terms: Text = terms_json(ground: 200, airfare: 800, lodging: 700)
 
 // Returns the charge's id. Its reference is its amount.
 fn upload(office: Office, merchant: Str, amount: Str, date: Str = "2027-03-01") -> Int {
@@ -50,7 +49,7 @@ test "the traveler bears a tip, and gains nothing from a fare that was less" {
     each(("34.50", "30.00", "4.50", "-4.50"), ("28.70", "28.70", "0.00", "0.00"))
 
   with_office(office => {
-    (trip, charge) = (new_trip(office), upload(office, "YELLOW CAB", charged))
+    (trip, charge) = (office.trip(trip_terms), upload(office, "YELLOW CAB", charged))
     ride = file(office, trip, taxi(1, "30.00", "company_card"))
     listed = office.fay.list(ride.line, [charge])
     expect listed.status() == 200 and listed.text_at("status") == "paired"
@@ -70,7 +69,7 @@ test "the traveler bears a tip, and gains nothing from a fare that was less" {
 
 test "a deposit and a final payment overrule a cash claim, and only a new list reopens its trip" {
   with_office(office => {
-    trip = new_trip(office)
+    trip = office.trip(trip_terms)
     deposit = upload(office, "ADLON", "140.00", "2027-02-08")
     rest = upload(office, "ADLON", "322.00", "2027-03-04")
     bill = [(1, "room", "140"), (2, "room", "140"), (3, "room", "140"), (1, "room_tax", "42")]
@@ -92,7 +91,7 @@ test "a deposit and a final payment overrule a cash claim, and only a new list r
 
 test "a refund comes off what was over the limit" {
   with_office(office => {
-    trip = new_trip(office)
+    trip = office.trip(trip_terms)
     ids = ["900.00", "-60.00", "-840.00"].map(amount => upload(office, "LUFTHANSA", amount))
     flight = file(office, trip, by_card("airfare", "Lufthansa", "900.00"))
     expect standing(office, trip) == "approved -100.00"
@@ -119,7 +118,7 @@ fn three_nights(merchant: Str, amount: Str, nightly: Str, paid_with: Str) -> Tex
 
 test "a hotel that was refunded leaves its nights to another" {
   with_office(office => {
-    trip = new_trip(office)
+    trip = office.trip(trip_terms)
     ids = ["420.00", "-420.00"].map(amount => upload(office, "ADLON", amount))
     adlon = file(office, trip, three_nights("Adlon", "420.00", "140.00", "company_card"))
     _ = file(office, trip, three_nights("Ibis", "390.00", "130.00", "own_money"))
@@ -135,7 +134,7 @@ test "a hotel that was refunded leaves its nights to another" {
 test "a list takes a charge from an automatic pair, but not from a person's choice" {
   is_chosen = each(false, true)
   with_office(office => {
-    (first, second) = (new_trip(office), new_trip(office))
+    (first, second) = (office.trip(trip_terms), office.trip(trip_terms))
     ids = ["25.00", "15.00"].map(amount => upload(office, "UBER", amount))
     short = file(office, first, by_card("ground", "Uber", "25.00"))
     if is_chosen { expect office.ann.choose(short.line, ids[0]).status() == 200 }
@@ -166,7 +165,7 @@ test "a list takes a charge from an automatic pair, but not from a person's choi
 test "a list replaces its line's choice, which an empty one leaves alone" {
   with_office(office => {
     (fare, tip) = (upload(office, "XQZ", "30.00"), upload(office, "XQZ", "4.50"))
-    ride = file(office, new_trip(office), taxi(1, "30.00", "company_card"))
+    ride = file(office, office.trip(trip_terms), taxi(1, "30.00", "company_card"))
     chosen = office.ann.choose(ride.line, fare)
     expect office.fay.list(ride.line, []).body == chosen.body
 
@@ -179,7 +178,7 @@ test "a list replaces its line's choice, which an empty one leaves alone" {
 
 test "a list that's refused changes nothing" {
   with_office(office => {
-    trip = new_trip(office)
+    trip = office.trip(trip_terms)
     (most, cent) = (upload(office, "XQZ", "1000000000.00"), upload(office, "XQZ", "0.01"))
     _ = office.upload(["his,{office.max.id},2027-03-01,YELLOW CAB,30\n"])
     ride = file(office, trip, taxi(1, "30.00", "company_card"))
@@ -202,7 +201,7 @@ test "a list that's refused changes nothing" {
 test "a list holds a like cash line, even once its report is void, until finance rules it out" {
   decision = each("withdraw", "reject")
   with_office(office => {
-    (trip, charge) = (new_trip(office), upload(office, "YELLOW CAB", "34.50"))
+    (trip, charge) = (office.trip(trip_terms), upload(office, "YELLOW CAB", "34.50"))
     ride = file(office, trip, taxi(1, "30.00", "company_card"))
     _ = office.fay.list(ride.line, [charge])
     cash = file(office, trip, taxi(2, "30.00"))
@@ -225,12 +224,12 @@ test "a list holds a like cash line, even once its report is void, until finance
 
 test "each positive charge of a list holds a cash twin, and reopens its trip" {
   with_office(office => {
-    trip = new_trip(office)
+    trip = office.trip(trip_terms)
     cash = file(office, trip, taxi(1, "30.00"))
     expect office.fay.settle(trip, "30").status() == 201
 
     ids = ["20.00", "15.00", "-5.00", "0.00"].map(each => upload(office, "XQZ", each, "2027-06-01"))
-    ride = file(office, new_trip(office), taxi(4, "30.00", "company_card"))
+    ride = file(office, office.trip(trip_terms), taxi(4, "30.00", "company_card"))
     _ = office.fay.list(ride.line, ids)
     expect standing(office, trip) == "reopened -30.00"
     expect office.candidates(cash.line) == ["20.00", "15.00"]
@@ -249,7 +248,8 @@ test "each positive charge of a list holds a cash twin, and reopens its trip" {
 
 test "a ride isn't reimbursed by claiming it again with its tip, whatever its charge is called" {
   with_office(office => {
-    (trip, charge) = (new_trip(office), upload(office, "XQZ PAYMENTS", "34.50", "2027-03-20"))
+    (trip, charge) =
+      (office.trip(trip_terms), upload(office, "XQZ PAYMENTS", "34.50", "2027-03-20"))
     ride = file(office, trip, taxi(1, "30.00", "company_card"))
     _ = office.fay.list(ride.line, [charge])
 
@@ -265,9 +265,9 @@ test "a ride isn't reimbursed by claiming it again with its tip, whatever its ch
 test "a trip waits for another trip's report whose list releases one of its lines" {
   (decision, status) = each(("approve", 201), ("reject", 409))
   with_office(office => {
-    (trip, charge) = (new_trip(office), upload(office, "XQZ", "30.00"))
+    (trip, charge) = (office.trip(trip_terms), upload(office, "XQZ", "30.00"))
     cash = file(office, trip, taxi(1, "30.00"))
-    other = office.ann.file(new_trip(office), [by_card("ground", "Xqz", "25.00")])
+    other = office.ann.file(office.trip(trip_terms), [by_card("ground", "Xqz", "25.00")])
     _ = office.fay.list(other.int_at("lines.0.id"), [charge])
     expect office.statuses(cash.report) == ["out_of_pocket"]
     expect office.settlement(trip).int_at("open_items.reports_to_approve.0") == other.int_at("id")
@@ -282,7 +282,7 @@ test "a trip waits for another trip's report whose list releases one of its line
 
 test "private spending comes off the balance, and no line can take its charges" {
   with_office(office => {
-    trip = new_trip(office)
+    trip = office.trip(trip_terms)
     ids = ["255.00", "-55.00"].map(amount => upload(office, "DUTY FREE", amount))
     _ = file(office, trip, line("ground", 1, "Uber", "30.00", "own_money"))
     listed = office.fay.list_private(trip, ids.reversed())
@@ -298,7 +298,7 @@ test "private spending comes off the balance, and no line can take its charges" 
     }
 
     expect refusal(office.fay.list(shopping.line, ids)) == "409 charge_taken"
-    expect refusal(office.fay.list_private(new_trip(office), ids)) == "409 charge_taken"
+    expect refusal(office.fay.list_private(office.trip(trip_terms), ids)) == "409 charge_taken"
 
     expect office.fay.list_private(trip, []).json_at("private_charge_ids") == "[]"
     expect office.statuses(shopping.report) == ["paired"]
@@ -311,7 +311,7 @@ test "private spending comes off the balance, and no line can take its charges" 
 
 test "only a new private list reopens its trip, which has to have been approved" {
   with_office(office => {
-    trip = new_trip(office)
+    trip = office.trip(trip_terms)
     ids = ["255.00", "-55.00"].map(amount => upload(office, "DUTY FREE", amount))
     _ = office.fay.post("/charges/{ids[0]}/explain", `{"note":"Perfume"}`)
     expect office.fay.settle(trip, "0").status() == 201
@@ -336,11 +336,11 @@ test "only a new private list reopens its trip, which has to have been approved"
 
 test "a private charge still holds a like cash line, and releases any other" {
   with_office(office => {
-    (trip, charge) = (new_trip(office), upload(office, "YELLOW CAB", "30.00"))
+    (trip, charge) = (office.trip(trip_terms), upload(office, "YELLOW CAB", "30.00"))
     ride = file(office, trip, taxi(1, "30.00"))
     expect office.fay.settle(trip, "0").status() == 201
 
-    _ = office.fay.list_private(new_trip(office), [charge])
+    _ = office.fay.list_private(office.trip(trip_terms), [charge])
     expect standing(office, trip) == "reopened 0.00"
     expect office.statuses(ride.report) == ["needs_choice"]
     other = file(office, trip, line("ground", 1, "Sixt", "30.00", "own_money"))
@@ -353,15 +353,14 @@ test "a private charge still holds a like cash line, and releases any other" {
 
 test "only finance lists charges, and never its own" {
   with_office(office => {
-    (trip, charge) = (new_trip(office), upload(office, "YELLOW CAB", "34.50"))
+    (trip, charge) = (office.trip(trip_terms), upload(office, "YELLOW CAB", "34.50"))
     ride = file(office, trip, taxi(1, "30.00", "company_card"))
     for person in [office.ann, office.max, add_person("bo")] {
       expect person.list(ride.line, [charge]).status() == 403
       expect person.list_private(trip, [charge]).status() == 403
     }
 
-    own = office.fay.request_trip().int_at("id")
-    _ = scenes.admin().post("/trips/{own}/approve", `{}`)
+    own = office.trip_of(office.fay)
     own_line = office.fay.file(own, [taxi(1, "30")]).int_at("lines.0.id")
     expect refusal(office.fay.list(own_line, [])) == "403 own_expenses"
     expect refusal(office.fay.list_private(own, [])) == "403 own_expenses"
@@ -372,7 +371,7 @@ test "when two people take one charge at once, it only counts once" {
   set_time_limit(120s)
   ways = each([0, 1], [0, 2], [1, 2])
   with_office(office => {
-    (trip, charge) = (new_trip(office), upload(office, "XQZ", "34.50"))
+    (trip, charge) = (office.trip(trip_terms), upload(office, "XQZ", "34.50"))
     ride = file(office, trip, taxi(1, "30.00", "company_card"))
     other = file(office, trip, by_card("ground", "Sixt", "34.50"))
     replies = simulate(only: [], () => tasks.map_index(2, i => match ways[i] {
@@ -391,7 +390,7 @@ test "a list that comes as its trip is settled isn't missed" {
   set_time_limit(120s)
   is_private = each(false, true)
   with_office(office => {
-    (trip, charge) = (new_trip(office), upload(office, "XQZ", "34.50"))
+    (trip, charge) = (office.trip(trip_terms), upload(office, "XQZ", "34.50"))
     ride = file(office, trip, taxi(1, "30.00"))
     statuses = simulate(only: [], () => tasks.map_index(2, i => {
       if i == 0 { return office.fay.settle(trip, "30").status() }

@@ -96,8 +96,7 @@ test "a cash line that looks like a card payment waits until finance rules the c
 
 test "someone in finance can't clear their own line" {
   with_office(office => {
-    trip = office.fay.request_trip().int_at("id")
-    _ = scenes.admin().post("/trips/{trip}/approve", `{}`)
+    trip = office.trip_of(office.fay)
     _ = office.upload(["a,{office.fay.id},2027-03-01,YELLOW CAB,30\n"])
     line = office.fay.file(trip, [taxi(1, "30")]).int_at("lines.0.id")
     expect refusal(office.fay.rule_out(line, office.charge_id("a"))) == "403 own_expenses"

@@ -11,7 +11,7 @@ import ./scenes {
 with scenarios
 with Keys, keys.KeyChecks = scenes.test_keys()
 
-fn new_trip(office: Office) -> Int { office.trip(terms_json(last: 14, ground: 200)) }
+const trip_terms: Text = terms_json(last: 14, ground: 200)
 
 fn fares(days: [Int], paid_with: Str = "company_card") -> List<Text> {
   days.map(day => line("ground", day, "BVG", "3.50", paid_with))
@@ -21,7 +21,7 @@ fn fares(days: [Int], paid_with: Str = "company_card") -> List<Text> {
 data Claimed { trip: Int, report: Int, lines: List<Int> }
 
 fn file_approved(office: Office, lines: [Text]) -> Claimed {
-  trip = new_trip(office)
+  trip = office.trip(trip_terms)
   filed = office.ann.file(trip, lines)
   office.approve(filed)
   ids = List.filled_by(lines.size, at => filed.int_at("lines.{at}.id"))
@@ -266,7 +266,7 @@ test "a trip waits for a report whose fare completes a run, and so releases a ca
     upload(office, [2, 3])
     expect pairs(office, claimed) == "2 needs_choice"
 
-    undecided = office.ann.file(new_trip(office), fares([1]))
+    undecided = office.ann.file(office.trip(trip_terms), fares([1]))
     expect pairs(office, claimed) == "3 out_of_pocket"
     expect refusal(office.fay.settle(claimed.trip, "3.50")) == "409 open_items"
     office.approve(undecided)

@@ -9,9 +9,7 @@ import ./scenes {
 with scenarios
 with Keys, keys.KeyChecks = scenes.test_keys()
 
-fn new_trip(office: Office) -> Int {
-  office.trip(terms_json(last: 14, ground: 900, airfare: 900, lodging: 900))
-}
+const trip_terms: Text = terms_json(last: 14, ground: 900, airfare: 900, lodging: 900)
 
 // An approved report, and its first line.
 data Claimed { report: Int, line: Int }
@@ -40,7 +38,7 @@ fn upload_ticket(office: Office, reference: Str = "ticket", date: Str = "2027-02
 
 test "a flight waits for a person if the card paid for a ticket weeks before" {
   with_office(office => {
-    (trip, ticket) = (new_trip(office), upload_ticket(office))
+    (trip, ticket) = (office.trip(trip_terms), upload_ticket(office))
     claimed = file_approved(office, trip, [flight()])
     expect office.statuses(claimed.report) == ["needs_choice"]
     expect office.candidates(claimed.line) == ["ticket"] and balance(office, trip) == "0.00"
@@ -54,7 +52,7 @@ test "a flight waits for a person if the card paid for a ticket weeks before" {
 
 test "finance's note doesn't release a held flight, but its ruling does" {
   with_office(office => {
-    (trip, ticket) = (new_trip(office), upload_ticket(office))
+    (trip, ticket) = (office.trip(trip_terms), upload_ticket(office))
     expect office.fay.post("/charges/{ticket}/explain", `{"note":"A flight"}`).status() == 200
     claimed = file_approved(office, trip, [flight()])
     expect office.statuses(claimed.report) == ["needs_choice"]
@@ -68,8 +66,7 @@ test "finance's note doesn't release a held flight, but its ruling does" {
 
 test "someone in finance can't release their own held flight" {
   with_office(office => {
-    trip = office.fay.request_trip().int_at("id")
-    _ = scenes.admin().post("/trips/{trip}/approve", `{}`)
+    trip = office.trip_of(office.fay)
     _ = office.upload(["ticket,{office.fay.id},2027-02-08,LUFTHANSA 220,412.37\n"])
     filed = office.fay.file(trip, [flight()])
     ruling = office.fay.rule_out(filed.int_at("lines.0.id"), office.charge_id("ticket"))
@@ -80,7 +77,7 @@ test "someone in finance can't release their own held flight" {
 
 test "a ticket's charge that's uploaded late reopens the trip" {
   with_office(office => {
-    trip = new_trip(office)
+    trip = office.trip(trip_terms)
     claimed = file_approved(office, trip, [flight()])
     expect office.fay.settle(trip, "412.37").status() == 201
 
@@ -94,7 +91,7 @@ test "a ticket's charge that's uploaded late reopens the trip" {
 
 test "a flight is held even if its ticket's charge comes at the same time" {
   with_office(office => {
-    trip = new_trip(office)
+    trip = office.trip(trip_terms)
     ids = tasks.map_index(2, i => match i {
       0 => file_approved(office, trip, [flight()]).report
       else => upload_ticket(office)
@@ -114,7 +111,8 @@ test "only a charge from the 365 days before holds a flight" {
 
   with_office(office => {
     _ = upload(office, "a", date, merchant, "412.37")
-    expect office.statuses(file_approved(office, new_trip(office), [flight()]).report) == [status]
+    expect office.statuses(file_approved(office, office.trip(trip_terms), [flight()]).report)
+      == [status]
   })
 }
 
@@ -123,13 +121,14 @@ test "a hotel's 365 days count back from the first day of its bill" {
   with_office(office => {
     _ = upload(office, "deposit", date, "ADLON BERLIN", "100")
     stay = hotel_line("100", "own_money", [(1, "room", "100")])
-    expect office.statuses(file_approved(office, new_trip(office), [stay]).report) == [status]
+    expect office.statuses(file_approved(office, office.trip(trip_terms), [stay]).report)
+      == [status]
   })
 }
 
 test "an earlier charge holds a line only while it's on no other line" {
   with_office(office => {
-    trip = new_trip(office)
+    trip = office.trip(trip_terms)
     _ = upload(office, "ride", "2027-02-08", "UBER", "25.00")
     by_card = line_on("ground", "2027-02-08", "Uber", "25.00", "company_card")
     first = file_approved(office, trip, [by_card])
@@ -146,7 +145,7 @@ test "an earlier charge holds a line only while it's on no other line" {
 test "a traveler can repeat, change and undo her choice of an earlier charge" {
   with_office(office => {
     (a, b) = (upload_ticket(office, "a"), upload_ticket(office, "b"))
-    claimed = file_approved(office, new_trip(office), [flight()])
+    claimed = file_approved(office, office.trip(trip_terms), [flight()])
     for charge in [a, a, b] {
       expect office.ann.choose(claimed.line, charge).int_at("charge_id") == charge
       expect office.candidates(claimed.line) == ["a", "b"]
@@ -159,7 +158,7 @@ test "a traveler can repeat, change and undo her choice of an earlier charge" {
 
 test "a line that has its own charge can't take the one that holds another line" {
   with_office(office => {
-    trip = new_trip(office)
+    trip = office.trip(trip_terms)
     (early, near) = (upload_ticket(office, "early"), upload_ticket(office, "near", "2027-03-20"))
     held = file_approved(office, trip, [flight(1)])
     paired = file_approved(office, trip, [flight(20)])
@@ -191,7 +190,8 @@ test "a flight, a hotel or a large expense waits for a person, whatever its char
 
   is_ruled_out = each(false, true)
   with_office(office => {
-    (trip, booking) = (new_trip(office), upload(office, "a", "2027-02-08", charged_as, amount))
+    (trip, booking) =
+      (office.trip(trip_terms), upload(office, "a", "2027-02-08", charged_as, amount))
     claimed = file_approved(office, trip, [cash_line(category, merchant, amount)])
     expect office.statuses(claimed.report) == ["needs_choice"]
 
@@ -214,7 +214,7 @@ test "a smaller expense under another name is reimbursed" {
   with_office(office => {
     _ = upload(office, "a", "2027-02-08", "DB VERTRIEB GMBH", "99.99")
     train = cash_line("ground", "Deutsche Bahn", "99.99")
-    claimed = file_approved(office, new_trip(office), [train])
+    claimed = file_approved(office, office.trip(trip_terms), [train])
     expect office.statuses(claimed.report) == ["out_of_pocket"]
   })
 }
@@ -228,7 +228,8 @@ test "a charge under another name holds a flight only from the 365 days before i
 
   with_office(office => {
     _ = upload(office, "a", date, klm_ticket, "412.37")
-    claimed = file_approved(office, new_trip(office), [cash_line("airfare", "KLM", "412.37")])
+    claimed =
+      file_approved(office, office.trip(trip_terms), [cash_line("airfare", "KLM", "412.37")])
     expect office.statuses(claimed.report) == [status]
   })
 }
@@ -239,13 +240,14 @@ test "nor does it hold the flight while it's private spending, or on a line of i
     charge =
       upload(office, "a", "2027-02-08", if is_private { klm_ticket } else { "SIXT" }, "412.37")
     if is_private {
-      expect office.fay.list_private(new_trip(office), [charge]).status() == 200
+      expect office.fay.list_private(office.trip(trip_terms), [charge]).status() == 200
     } else {
       by_card = line_on("ground", "2027-02-08", "Sixt", "412.37", "company_card")
-      _ = file_approved(office, new_trip(office), [by_card])
+      _ = file_approved(office, office.trip(trip_terms), [by_card])
     }
 
-    claimed = file_approved(office, new_trip(office), [cash_line("airfare", "KLM", "412.37")])
+    claimed =
+      file_approved(office, office.trip(trip_terms), [cash_line("airfare", "KLM", "412.37")])
     expect office.statuses(claimed.report) == ["out_of_pocket"]
   })
 }
@@ -254,7 +256,7 @@ test "nor does it hold the flight while it's private spending, or on a line of i
 
 test "a flight that finance paired with an earlier charge isn't reimbursed when claimed again" {
   with_office(office => {
-    trip = new_trip(office)
+    trip = office.trip(trip_terms)
     ticket = upload(office, "ticket", "2027-02-08", "LUFTHANSA", "300.00")
     card = file_approved(office, trip, [line("airfare", 1, "Lufthansa", "300.00", "company_card")])
     expect office.statuses(card.report) == ["awaiting_charge"]
@@ -273,7 +275,7 @@ test "a flight that finance paired with an earlier charge isn't reimbursed when 
 
 test "choosing an oddly named charge for the card line doesn't release its cash twin" {
   with_office(office => {
-    trip = new_trip(office)
+    trip = office.trip(trip_terms)
     ride = upload(office, "ride", "2027-03-01", "XQZ PAYMENTS", "80.00")
     claimed = file_approved(office, trip, [taxi(1, "80.00", "company_card"), taxi(1, "80.00")])
     expect office.ann.choose(claimed.line, ride).status() == 200
@@ -286,7 +288,7 @@ test "choosing an oddly named charge for the card line doesn't release its cash 
 // Pairs a line of 80.00, on a trip of its own, with a charge that's like no line in date or name.
 fn pair_on_another_trip(office: Office, by_card: Text) {
   charge = upload(office, "odd", "2027-06-01", "XQZ PAYMENTS", "80.00")
-  claimed = file_approved(office, new_trip(office), [by_card])
+  claimed = file_approved(office, office.trip(trip_terms), [by_card])
   expect office.fay.choose(claimed.line, charge).status() == 200
 }
 
@@ -303,7 +305,7 @@ test "only a like merchant's paired line within three days holds a line, on any 
   with_office(office => {
     pair_on_another_trip(office, taxi(10, "80.00", "company_card"))
     second = line("ground", day, merchant, "80.00", paid_with)
-    claimed = file_approved(office, new_trip(office), [second])
+    claimed = file_approved(office, office.trip(trip_terms), [second])
     expect office.statuses(claimed.report) == [status]
     expect office.candidates(claimed.line).size == if status == "needs_choice" { 1 } else { 0 }
   })
@@ -316,13 +318,14 @@ test "any day of a hotel's bill counts, whichever line has it" {
   (first, second) = each((copy stay, copy deposit), (copy deposit, copy stay))
   with_office(office => {
     pair_on_another_trip(office, first)
-    expect office.statuses(file_approved(office, new_trip(office), [second]).report) == [status]
+    expect office.statuses(file_approved(office, office.trip(trip_terms), [second]).report)
+      == [status]
   })
 }
 
 test "pairing a line reopens the settled trip of its cash twin" {
   with_office(office => {
-    trip = new_trip(office)
+    trip = office.trip(trip_terms)
     cash = file_approved(office, trip, [taxi(1, "80.00")])
     expect office.fay.settle(trip, "80").status() == 201
 
@@ -334,7 +337,7 @@ test "pairing a line reopens the settled trip of its cash twin" {
 
 test "an automatic pair holds a cash twin too, and the traveler can choose its charge" {
   with_office(office => {
-    trip = new_trip(office)
+    trip = office.trip(trip_terms)
     card = file_approved(office, trip, [taxi(4, "30", "company_card")])
     cash = file_approved(office, trip, [taxi(1, "30")])
     ride = upload(office, "ride", "2027-03-07", "YELLOW CAB", "30")
@@ -353,7 +356,7 @@ test "an automatic pair holds a cash twin too, and the traveler can choose its c
 
 // Settles a Sixt card line of February 3, which is paired with its charge.
 fn settle_rental(office: Office, amount: Str) -> Claimed {
-  (trip, _) = (new_trip(office), upload(office, "sixt", "2027-02-03", "SIXT", amount))
+  (trip, _) = (office.trip(trip_terms), upload(office, "sixt", "2027-02-03", "SIXT", amount))
   by_card = line_on("ground", "2027-02-03", "Sixt", amount, "company_card")
   rental = file_approved(office, trip, [by_card])
   expect office.fay.settle(trip, "0").status() == 201
@@ -363,7 +366,7 @@ fn settle_rental(office: Office, amount: Str) -> Claimed {
 test "a ride stays held when the traveler chooses its charge for a rental, until finance decides" {
   is_ruled_out = each(false, true)
   with_office(office => {
-    (rental, trip) = (settle_rental(office, "40.00"), new_trip(office))
+    (rental, trip) = (settle_rental(office, "40.00"), office.trip(trip_terms))
     uber = upload(office, "uber", "2027-02-04", "UBER", "40.00")
     ride = file_approved(office, trip, [line("ground", 10, "Uber", "40.00", "own_money")])
     expect office.ann.choose(rental.line, uber).status() == 200
@@ -387,7 +390,7 @@ test "a flight is then held by that charge, and by the one that the rental gave 
     rental = settle_rental(office, "400.00")
     ticket = upload(office, "ticket", "2027-02-04", "LUFTHANSA", "400.00")
     by_cash = line("airfare", 10, "Lufthansa", "400.00", "own_money")
-    held = file_approved(office, new_trip(office), [by_cash])
+    held = file_approved(office, office.trip(trip_terms), [by_cash])
     expect office.ann.choose(rental.line, ticket).status() == 200
     expect office.candidates(held.line) == ["sixt", "ticket"]
 
@@ -399,10 +402,11 @@ test "a flight is then held by that charge, and by the one that the rental gave 
 test "an oddly named charge that the traveler chose holds a near cash line, but no card line" {
   with_office(office => {
     rides = [taxi(1, "20.00"), taxi(1, "20.00", "company_card")]
-    rental =
-      file_approved(office, new_trip(office), [line("ground", 1, "Sixt", "20.00", "company_card")])
+    rental = file_approved(office, office.trip(trip_terms), [
+      line("ground", 1, "Sixt", "20.00", "company_card"),
+    ])
 
-    held = file_approved(office, new_trip(office), rides)
+    held = file_approved(office, office.trip(trip_terms), rides)
     odd = upload(office, "odd", "2027-03-01", "XQZ PAYMENTS", "20.00")
     expect office.ann.choose(rental.line, odd).status() == 200
     expect office.statuses(held.report) == ["needs_choice", "awaiting_charge"]
@@ -412,7 +416,7 @@ test "an oddly named charge that the traveler chose holds a near cash line, but 
 
 test "a cash twin stays held when the traveler takes the card line's charge for a rental" {
   with_office(office => {
-    trip = new_trip(office)
+    trip = office.trip(trip_terms)
     ride = upload(office, "ride", "2027-03-07", "YELLOW CAB", "30")
     card = file_approved(office, trip, [taxi(4, "30", "company_card")])
     cash = file_approved(office, trip, [taxi(1, "30")])
@@ -432,11 +436,11 @@ test "charges that the traveler chose under a like name hold no later ride" {
     ids = ["a", "b"].map(reference => upload(office, reference, "2027-02-08", "UBER", "25.00"))
     for id in ids {
       by_card = line_on("ground", "2027-02-08", "Uber", "25.00", "company_card")
-      earlier = file_approved(office, new_trip(office), [by_card])
+      earlier = file_approved(office, office.trip(trip_terms), [by_card])
       expect office.ann.choose(earlier.line, id).status() == 200
     }
 
-    ride = file_approved(office, new_trip(office), [cash_line("ground", "Uber", "25.00")])
+    ride = file_approved(office, office.trip(trip_terms), [cash_line("ground", "Uber", "25.00")])
     expect office.statuses(ride.report) == ["out_of_pocket"]
   })
 }
@@ -446,10 +450,10 @@ test "charges that the traveler chose under a like name hold no later ride" {
 test "a line on another trip can't get a held flight paid before it's approved" {
   (decision, status) = each(("approve", 201), ("reject", 409))
   with_office(office => {
-    (trip, _) = (new_trip(office), upload_ticket(office))
+    (trip, _) = (office.trip(trip_terms), upload_ticket(office))
     _ = file_approved(office, trip, [flight()])
     by_card = line_on("airfare", "2027-02-08", "Lufthansa", "412.37", "company_card")
-    other = office.ann.file(new_trip(office), [by_card]).int_at("id")
+    other = office.ann.file(office.trip(trip_terms), [by_card]).int_at("id")
     expect office.fay.settle(trip, "412.37").status() == 409
     expect office.settlement(trip).json_at("open_items.reports_to_approve") == "[{other}]"
 
@@ -463,17 +467,17 @@ test "however a ride is held, only an approved line releases it" {
   (charge_day, charged_as) = each((2, "YELLOW CAB"), (10, "XQZ"), (16, "YELLOW CAB"))
   (merchant, paid_with) = (each("Yellow Cab", "Xqz"), each("company_card", "own_money"))
   with_office(office => {
-    trip = new_trip(office)
+    trip = office.trip(trip_terms)
     charge = upload(office, "a", scenes.march(charge_day), charged_as, "30")
     _ = file_approved(office, trip, [taxi(10, "30")])
     if charge_day == 16 {
-      _ = file_approved(office, new_trip(office), [taxi(13, "30")])
+      _ = file_approved(office, office.trip(trip_terms), [taxi(13, "30")])
     }
 
     expect office.fay.settle(trip, balance(office, trip)).status() == 409
 
     other = line("ground", charge_day, merchant, "30", paid_with)
-    filed = office.ann.file(new_trip(office), [other])
+    filed = office.ann.file(office.trip(trip_terms), [other])
     expect office.ann.choose(filed.int_at("lines.0.id"), charge).status() == 200
     expect office.fay.settle(trip, balance(office, trip)).status() == 409
   })
@@ -481,10 +485,10 @@ test "however a ride is held, only an approved line releases it" {
 
 test "a ride that no charge puts in doubt doesn't wait for another trip's report" {
   with_office(office => {
-    trip = new_trip(office)
+    trip = office.trip(trip_terms)
     _ = upload(office, "a", "2027-03-20", "YELLOW CAB", "30")
     _ = file_approved(office, trip, [taxi(10, "30")])
-    _ = office.ann.file(new_trip(office), [taxi(10, "30"), taxi(20, "30", "company_card")])
+    _ = office.ann.file(office.trip(trip_terms), [taxi(10, "30"), taxi(20, "30", "company_card")])
     expect office.fay.settle(trip, "30").status() == 201
   })
 }
@@ -493,7 +497,7 @@ test "a ride that no charge puts in doubt doesn't wait for another trip's report
 
 test "a flight that finance paired isn't reimbursed by withdrawing it and filing it again" {
   with_office(office => {
-    (trip, ticket) = (new_trip(office), upload_ticket(office, date: "2027-03-20"))
+    (trip, ticket) = (office.trip(trip_terms), upload_ticket(office, date: "2027-03-20"))
     first = file_approved(office, trip, [flight()])
     expect office.fay.choose(first.line, ticket).text_at("status") == "paired"
     expect office.ann.post("/reports/{first.report}/withdraw").status() == 200
@@ -510,7 +514,7 @@ test "finance's choice holds a cash twin however its report ends, unless finance
   (decision, paid_with) = (each("withdraw", "reject"), each("own_money", "company_card"))
   (is_twin_first, is_undone) = (each(false, true), each(false, true))
   with_office(office => {
-    trip = new_trip(office)
+    trip = office.trip(trip_terms)
     charge = upload(office, "odd", "2027-06-01", "XQZ PAYMENTS", "80.00")
     first = file_approved(office, trip, [taxi(1, "80.00", paid_with)])
     expect office.fay.choose(first.line, charge).status() == 200
@@ -543,7 +547,8 @@ fn rule_out_and_void(office: Office, trip: Int, first: Text, charge: Int, decisi
 test "a charge that finance ruled out isn't paired with the line when that's filed again" {
   (decision, paid_with) = (each("withdraw", "reject"), each("own_money", "company_card"))
   with_office(office => {
-    (trip, ride) = (new_trip(office), upload(office, "ride", "2027-03-02", "UBER *TRIP", "30.00"))
+    (trip, ride) =
+      (office.trip(trip_terms), upload(office, "ride", "2027-03-02", "UBER *TRIP", "30.00"))
     rule_out_and_void(office, trip, uber(1, paid_with), ride, decision)
 
     again = file_approved(office, trip, [uber()])
@@ -563,15 +568,17 @@ test "it's paired with a card line, or one of another day or merchant" {
   )
 
   with_office(office => {
-    (trip, ride) = (new_trip(office), upload(office, "ride", "2027-03-02", "UBER *TRIP", "30.00"))
+    (trip, ride) =
+      (office.trip(trip_terms), upload(office, "ride", "2027-03-02", "UBER *TRIP", "30.00"))
     rule_out_and_void(office, trip, uber(), ride, "reject")
-    expect office.statuses(file_approved(office, new_trip(office), [again]).report) == [status]
+    expect office.statuses(file_approved(office, office.trip(trip_terms), [again]).report)
+      == [status]
   })
 }
 
 test "a hotel keeps finance's ruling when it's filed again with its bill mended" {
   with_office(office => {
-    (trip, stay) = (new_trip(office), upload(office, "stay", "2027-03-04", "ADLON", "100"))
+    (trip, stay) = (office.trip(trip_terms), upload(office, "stay", "2027-03-04", "ADLON", "100"))
     rule_out_and_void(
       office,
       trip,
@@ -588,7 +595,8 @@ test "a hotel keeps finance's ruling when it's filed again with its bill mended"
 test "it makes no difference if the line is filed again before the first is withdrawn, or meanwhile" {
   is_at_once = each(false, true)
   with_office(office => {
-    (trip, ride) = (new_trip(office), upload(office, "ride", "2027-03-02", "UBER *TRIP", "30.00"))
+    (trip, ride) =
+      (office.trip(trip_terms), upload(office, "ride", "2027-03-02", "UBER *TRIP", "30.00"))
     first = file_approved(office, trip, [uber()])
     expect office.fay.rule_out(first.line, ride).status() == 200
 

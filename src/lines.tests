@@ -2,7 +2,7 @@ import keys
 import tasks
 import server/scenarios
 import ./scenes {
-  Office, add_person, after_upgrade, meal_day, new_office, save, line, refusal, terms_json,
+  Office, add_person, after_upgrade, line, meal_day, new_office, refusal, save, terms_json,
   with_office,
 }
 
@@ -11,11 +11,11 @@ with Keys, keys.KeyChecks = scenes.test_keys()
 
 fn ticket(amount: Str = "3.50") -> Text { line("ground", 1, "BVG", amount, "own_money") }
 
-fn new_trip(office: Office) -> Int { office.trip(terms_json(ground: 5_000)) }
+const trip_terms: Text = terms_json(ground: 5_000)
 
 // Files so many tickets for Ann on a trip of their own, and returns their report's id.
 fn file_tickets(office: Office, count: Size) -> Int {
-  filed = office.ann.file(new_trip(office), List.filled(count, ticket()))
+  filed = office.ann.file(office.trip(trip_terms), List.filled(count, ticket()))
   office.approve(filed)
   filed.int_at("id")
 }
@@ -24,15 +24,14 @@ test "an employee has at most 5,000 lines of one amount" {
   set_time_limit(120s)
   with_office(office => {
     reports = List.filled_by(5, _ => file_tickets(office, 1_000))
-    trip = new_trip(office)
+    trip = office.trip(trip_terms)
     refused = office.ann.file(trip, [ticket(), ticket("4.00")])
     expect refused.status() == 409 and refused.text_at("code") == "over_quota"
     expect office.ann.get("/reports?trip_id={trip}").int_at("items.size") == 0
     expect office.ann.file(trip, [ticket("4.00")]).status() == 201
 
     // Max sees Ann's lines, but they aren't his.
-    his = office.max.request_trip().int_at("id")
-    _ = office.fay.post("/trips/{his}/approve", `{}`)
+    his = office.trip_of(office.max)
     expect office.max.file(his, [ticket()]).status() == 201
 
     expect office.ann.post("/reports/{reports[0]}/withdraw").status() == 200
@@ -44,7 +43,7 @@ test "of two reports that are sent at once, only one gets the last lines of one 
   set_time_limit(120s)
   with_office(office => {
     for count in [1_000, 1_000, 1_000, 1_000, 997] { _ = file_tickets(office, count) }
-    trips = [new_trip(office), new_trip(office)]
+    trips = [office.trip(trip_terms), office.trip(trip_terms)]
     replies = tasks.map_index(2, at => office.ann.file(trips[at], [ticket(), ticket("3.5")]))
     expect replies.map(reply => reply.status()).sorted() == [201, 409]
     expect office.ann.file(trips[0], [ticket()]).status() == 201
@@ -58,7 +57,7 @@ test "settled lines of one amount count, and rejected ones don't" {
     reports = List.filled_by(5, _ => file_tickets(office, 1_000))
     settled = office.ann.get("/reports/{reports[0]}").int_at("trip_id")
     expect office.fay.settle(settled, "3500").status() == 201
-    trip = new_trip(office)
+    trip = office.trip(trip_terms)
     on_card = line("other", 20, "Kiosk", "3.50", "company_card")
     expect refusal(office.ann.file(trip, [on_card])) == "409 over_quota"
 
@@ -98,8 +97,7 @@ test "someone who already has too many lines of one amount keeps them, and can f
     () => add_6000_tickets(),
     () => {
       office = Office { ..new_office(), ann: scenes.signed_in("ann", 2) }
-      trip = office.ann.request_trip().int_at("id")
-      _ = office.fay.post("/trips/{trip}/approve", `{}`)
+      trip = office.trip_of(office.ann)
       expect refusal(office.ann.file(trip, [ticket()])) == "409 over_quota"
       expect office.ann.file(trip, [ticket("4.00")]).status() == 201
       expect office.ann.file_meals(trip, [meal_day(1)]).status() == 201

@@ -48,8 +48,7 @@ test "a report that's withdrawn or rejected frees its days" {
 
 test "colleagues each get an allowance for the same day" {
   with_office(office => {
-    trip = office.max.request_trip().int_at("id")
-    _ = office.fay.post("/trips/{trip}/approve", `{}`)
+    trip = office.trip_of(office.max)
     expect office.ann.file_meals(office.trip(), [meal_day(1)]).status() == 201
     expect office.max.file_meals(trip, [meal_day(1)]).status() == 201
   })

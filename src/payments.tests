@@ -26,8 +26,7 @@ test "finance advances up to the budget of an approved trip" {
 
 test "nobody gives themselves an advance" {
   with_office(office => {
-    trip = office.fay.request_trip().int_at("id")
-    _ = scenes.admin().post("/trips/{trip}/approve", `{}`)
+    trip = office.trip_of(office.fay)
     expect refusal(office.fay.advance(trip, "10")) == "403 own_expenses"
   })
 }

@@ -12,8 +12,7 @@ test "a colleague can't tell what someone has claimed" {
   set_time_limit(5m)
   two_worlds.run(with_server, worlds => {
     (office, bo) = (scenes.new_office(), add_person("bo"))
-    (anns, bos) = (office.trip(), bo.request_trip().int_at("id"))
-    _ = office.fay.post("/trips/{bos}/approve", `{}`)
+    (anns, bos) = (office.trip(), office.trip_of(bo))
     _ = office.upload([office.charge("a", 1, "YELLOW CAB", "30")])
 
     // Ids come from one counter, so both worlds have a report with one line.
@@ -40,8 +39,7 @@ test "a manager or a colleague can't tell that there's a charge which fits no li
   two_worlds.run(with_server, worlds => {
     (office, bo) = (scenes.new_office(), add_person("bo"))
     anns_line = office.ann.file(office.trip(), [taxi(1, "30")]).int_at("lines.0.id")
-    bos = bo.request_trip().int_at("id")
-    _ = office.fay.post("/trips/{bos}/approve", `{}`)
+    bos = office.trip_of(bo)
 
     _ = worlds.secretly(
       owner: office.ann.client,

@@ -99,11 +99,21 @@ pub fn Person.request_trip(self, terms: Str = terms_json()) -> Reply {
   @post("/trips", "\{\"purpose\":\"{@client.name} visits a customer\",\"terms\":{terms}}")
 }
 
-// Returns the id of an approved trip of Ann's.
-pub fn Office.trip(self, terms: Str = terms_json()) -> Int {
-  id = @ann.request_trip(terms).int_at("id")
-  expect @max.post("/trips/{id}/approve", `{}`).status() == 200
+fn Person.approved_trip(self, approver: TestClient, terms: Str) -> Int {
+  id = @request_trip(terms).int_at("id")
+  expect approver.post("/trips/{id}/approve", `{}`).status() == 200
   id
+}
+
+// Returns the id of a trip of Ann's, which Max has approved.
+pub fn Office.trip(self, terms: Str = terms_json()) -> Int {
+  @ann.approved_trip(@max.client, terms)
+}
+
+// Returns the id of anyone's trip, which Fay has approved, or the admin if it's her own.
+pub fn Office.trip_of(self, traveler: Person) -> Int {
+  approver = if traveler.id == @fay.id { admin() } else { copy @fay.client }
+  traveler.approved_trip(approver, terms_json())
 }
 
 pub fn line(category: Str, day: Int, merchant: Str, amount: Str, paid_with: Str) -> Text {

@@ -188,8 +188,7 @@ test "nothing that happens as a trip is settled leaves it settled with a balance
 
 test "nobody settles their own trip" {
   with_office(office => {
-    trip = office.fay.request_trip().int_at("id")
-    _ = scenes.admin().post("/trips/{trip}/approve", `{}`)
+    trip = office.trip_of(office.fay)
     expect refusal(office.fay.settle(trip, "0")) == "403 own_expenses"
   })
 }
