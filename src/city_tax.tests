@@ -23,9 +23,7 @@ fn each_night(kind: Str, price: Str) -> List<Text> {
 
 // Returns a trip on which the lines have been approved.
 fn trip_with(office: Office, lines: [Text], lodging: Int = 700) -> Int {
-  trip = office.trip(terms_json(ground: 5_000, lodging: lodging))
-  office.approve(office.ann.file(trip, lines))
-  trip
+  office.file_approved(office.trip(terms_json(ground: 5_000, lodging: lodging)), lines).trip
 }
 
 test "a city tax that's paid in cash is paid back, up to the lodging limit" {

@@ -5,7 +5,8 @@ import tasks
 import server/scenarios
 import ./database
 import ./scenes {
-  Office, admin, after_upgrade, bill_item, line, refusal, save, terms_json, with_bill, with_office,
+  Claimed, Office, admin, after_upgrade, bill_item, line, refusal, save, terms_json, with_bill,
+  with_office,
 }
 
 with scenarios
@@ -15,17 +16,6 @@ const trip_terms: Text = terms_json(last: 14, ground: 200)
 
 fn fares(days: [Int], paid_with: Str = "company_card") -> List<Text> {
   days.map(day => line("ground", day, "BVG", "3.50", paid_with))
-}
-
-// An approved report, on a trip of its own.
-data Claimed { trip: Int, report: Int, lines: List<Int> }
-
-fn file_approved(office: Office, lines: [Text]) -> Claimed {
-  trip = office.trip(trip_terms)
-  filed = office.ann.file(trip, lines)
-  office.approve(filed)
-  ids = List.filled_by(lines.size, at => filed.int_at("lines.{at}.id"))
-  Claimed { trip, report: filed.int_at("id"), lines: ids }
 }
 
 // Each charge's reference is its day.
@@ -54,12 +44,6 @@ fn pairs(office: Office, claimed: Claimed) -> Text {
   shown.join(" ")
 }
 
-// Returns the trip's status and balance, as in "settled 0.00".
-fn standing(office: Office, claimed: Claimed) -> Text {
-  reply = office.settlement(claimed.trip)
-  "{reply.text_at("status")} {reply.text_at("balance")}"
-}
-
 test "each fare gets the next day's charge, whichever came first" {
   are_charges_first = each(false, true)
   with_office(office => {
@@ -67,7 +51,7 @@ test "each fare gets the next day's charge, whichever came first" {
       for day in [5, 4, 3, 2] { upload(office, [day]) }
     }
 
-    claimed = file_approved(office, fares([1, 2, 3, 4]))
+    claimed = office.file_approved(office.trip(trip_terms), fares([1, 2, 3, 4]))
     if not are_charges_first { upload(office, [2, 3, 4, 5]) }
     expect pairs(office, claimed) == "2 3 4 5" and office.unexplained().is_empty()
     expect office.fay.settle(claimed.trip, "0.00").status() == 201
@@ -79,7 +63,7 @@ test "a run goes on across trips, even if its lines and charges come at once" {
   with_office(office => {
     filed = tasks.map_index(if is_at_once { 3 } else { 2 }, i => {
       if i < 2 {
-        return some(file_approved(office, fares([1 + 2 * i, 2 + 2 * i])))
+        return some(office.file_approved(office.trip(trip_terms), fares([1 + 2 * i, 2 + 2 * i])))
       }
 
       upload(office, [2, 3, 4, 5])
@@ -98,7 +82,7 @@ test "a run goes on across trips, even if its lines and charges come at once" {
 
 test "fares can be charged two days late" {
   with_office(office => {
-    claimed = file_approved(office, fares([1, 3, 5]))
+    claimed = office.file_approved(office.trip(trip_terms), fares([1, 3, 5]))
     upload(office, [3, 5, 7])
     expect pairs(office, claimed) == "3 5 7"
   })
@@ -107,7 +91,7 @@ test "fares can be charged two days late" {
 test "fares can be charged three days late, but not four" {
   (first, paired, left) = each((4, "4 5", ""), (5, "awaiting_charge 5", "6"))
   with_office(office => {
-    claimed = file_approved(office, fares([1, 2]))
+    claimed = office.file_approved(office.trip(trip_terms), fares([1, 2]))
     upload(office, [first, first + 1])
     expect pairs(office, claimed) == paired and office.unexplained().join(" ") == left
   })
@@ -115,21 +99,21 @@ test "fares can be charged three days late, but not four" {
 
 test "a late charge can shorten the delay, and the trip stays settled" {
   with_office(office => {
-    claimed = file_approved(office, fares([1, 2, 3]))
+    claimed = office.file_approved(office.trip(trip_terms), fares([1, 2, 3]))
     upload(office, [2, 3, 4, 5])
     expect pairs(office, claimed) == "2 3 4"
     expect office.fay.settle(claimed.trip, "0.00").status() == 201
 
     upload(office, [1])
     expect pairs(office, claimed) == "1 2 3" and office.unexplained() == ["4", "5"]
-    expect standing(office, claimed) == "settled 0.00"
+    expect office.standing(claimed.trip) == "settled 0.00"
   })
 }
 
 test "a fare with no charge only stops the run that it's in" {
   (last, paired) = each((12, "5 6 9 awaiting_charge"), (11, "needs_choice 5 9 awaiting_charge"))
   with_office(office => {
-    claimed = file_approved(office, fares([4, 5, 8, last]))
+    claimed = office.file_approved(office.trip(trip_terms), fares([4, 5, 8, last]))
     upload(office, [5, 6, 9])
     expect pairs(office, claimed) == paired
   })
@@ -137,36 +121,36 @@ test "a fare with no charge only stops the run that it's in" {
 
 test "fares that are claimed as own money are paired once the last charge comes" {
   with_office(office => {
-    claimed = file_approved(office, fares([1, 2, 3], "own_money"))
+    claimed = office.file_approved(office.trip(trip_terms), fares([1, 2, 3], "own_money"))
     upload(office, [2, 3])
     expect pairs(office, claimed) == "needs_choice 2 3"
 
     upload(office, [4])
-    expect pairs(office, claimed) == "2 3 4" and standing(office, claimed) == "approved 0.00"
+    expect pairs(office, claimed) == "2 3 4" and office.standing(claimed.trip) == "approved 0.00"
   })
 }
 
 test "ruling out one of a run's charges undoes its pairs, and reopens the trip" {
   with_office(office => {
-    claimed = file_approved(office, fares([1, 2, 3, 4]))
+    claimed = office.file_approved(office.trip(trip_terms), fares([1, 2, 3, 4]))
     upload(office, [2, 3, 4, 5])
     expect office.fay.settle(claimed.trip, "0.00").status() == 201
 
     expect office.fay.rule_out(claimed.lines[0], office.charge_id("2")).status() == 200
     expect pairs(office, claimed) == "awaiting_charge 2 3 4" and office.unexplained() == ["5"]
-    expect standing(office, claimed) == "reopened 0.00"
+    expect office.standing(claimed.trip) == "reopened 0.00"
   })
 }
 
 test "a run doesn't give a fare the charge that was ruled out before it was filed again" {
   with_office(office => {
-    first = file_approved(office, fares([1, 2, 3], "own_money"))
+    first = office.file_approved(office.trip(trip_terms), fares([1, 2, 3], "own_money"))
     upload(office, [2, 3, 4])
     expect office.fay.rule_out(first.lines[0], office.charge_id("2")).status() == 200
     expect office.max.post("/reports/{first.report}/reject").status() == 200
 
     // The fare of March 1 is left to choose among the charges of March 2 to 4.
-    again = file_approved(office, fares([1, 2, 3], "own_money"))
+    again = office.file_approved(office.trip(trip_terms), fares([1, 2, 3], "own_money"))
     expect pairs(office, again) == "needs_choice 2 3" and office.unexplained() == ["4"]
     expect office.candidates(again.lines[0]) == ["2", "3", "4"]
   })
@@ -175,7 +159,7 @@ test "a run doesn't give a fare the charge that was ruled out before it was file
 test "a run gives way to a choice or a list" {
   is_listed = each(false, true)
   with_office(office => {
-    claimed = file_approved(office, fares([1, 2, 3, 4]))
+    claimed = office.file_approved(office.trip(trip_terms), fares([1, 2, 3, 4]))
     upload(office, [2, 3, 4, 5])
     (last, charge) = (claimed.lines[3], office.charge_id("2"))
     if is_listed {
@@ -192,7 +176,7 @@ test "a run's charges need the same merchant, and not just a similar one" {
   (merchant, paired, left) =
     each(("BVG TICKET APP", "needs_choice 2", "3"), ("BVG 0042", "2 3", ""))
   with_office(office => {
-    claimed = file_approved(office, fares([1, 2]))
+    claimed = office.file_approved(office.trip(trip_terms), fares([1, 2]))
     upload(office, [2, 3], merchant)
     expect pairs(office, claimed) == paired and office.unexplained().join(" ") == left
   })
@@ -200,14 +184,14 @@ test "a run's charges need the same merchant, and not just a similar one" {
 
 test "a fare whose charge is still to come reopens a settled trip of its run" {
   with_office(office => {
-    claimed = file_approved(office, fares([1, 2]))
+    claimed = office.file_approved(office.trip(trip_terms), fares([1, 2]))
     upload(office, [2, 3])
     expect office.fay.settle(claimed.trip, "0.00").status() == 201
 
-    later = file_approved(office, fares([3]))
+    later = office.file_approved(office.trip(trip_terms), fares([3]))
     expect pairs(office, claimed) == "awaiting_charge 2" and pairs(office, later) == "3"
     upload(office, [4])
-    expect pairs(office, claimed) == "2 3" and standing(office, claimed) == "reopened 0.00"
+    expect pairs(office, claimed) == "2 3" and office.standing(claimed.trip) == "reopened 0.00"
     expect office.fay.settle(claimed.trip, "0.00").status() == 201
   })
 }
@@ -220,7 +204,7 @@ test "lodging is in no run" {
       ])
     })
 
-    claimed = file_approved(office, stays)
+    claimed = office.file_approved(office.trip(trip_terms), stays)
     upload(office, [2, 3])
     expect pairs(office, claimed) == "needs_choice 2"
   })
@@ -229,7 +213,10 @@ test "lodging is in no run" {
 test "a fare leaves its run when its report is rejected or withdrawn" {
   decision = each("reject", "withdraw")
   with_office(office => {
-    (claimed, extra) = (file_approved(office, fares([1, 2])), file_approved(office, fares([3])))
+    (claimed, extra) = (
+      office.file_approved(office.trip(trip_terms), fares([1, 2])),
+      office.file_approved(office.trip(trip_terms), fares([3])),
+    )
     upload(office, [2, 3])
     expect pairs(office, claimed) == "awaiting_charge 2"
 
@@ -241,7 +228,7 @@ test "a fare leaves its run when its report is rejected or withdrawn" {
 
 test "a person chooses between two charges at the delay" {
   with_office(office => {
-    claimed = file_approved(office, fares([1, 2, 3]))
+    claimed = office.file_approved(office.trip(trip_terms), fares([1, 2, 3]))
     upload(office, [2, 3, 4])
     _ = office.upload([office.charge("twin", 3, "BVG", "3.50")])
     expect pairs(office, claimed) == "2 needs_choice 4" and office.unexplained() == ["3", "twin"]
@@ -254,7 +241,7 @@ test "a person chooses between two charges at the delay" {
 test "a run's pair holds a like cash line, though the charge is far from it" {
   with_office(office => {
     cash = line("ground", 1, "BVG Ticket App", "3.50", "own_money")
-    claimed = file_approved(office, fares([4, 5]) + [cash])
+    claimed = office.file_approved(office.trip(trip_terms), fares([4, 5]) + [cash])
     upload(office, [7, 8])
     expect pairs(office, claimed) == "7 8 needs_choice"
   })
@@ -262,7 +249,10 @@ test "a run's pair holds a like cash line, though the charge is far from it" {
 
 test "a trip waits for a report whose fare completes a run, and so releases a cash line" {
   with_office(office => {
-    claimed = file_approved(office, fares([2]) + [line("ground", 6, "Kiosk", "3.50", "own_money")])
+    claimed = office.file_approved(
+      office.trip(trip_terms),
+      fares([2]) + [line("ground", 6, "Kiosk", "3.50", "own_money")],
+    )
     upload(office, [2, 3])
     expect pairs(office, claimed) == "2 needs_choice"
 

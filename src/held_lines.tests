@@ -3,22 +3,14 @@ import keys
 import tasks
 import server/scenarios
 import ./scenes {
-  Office, bill_item, hotel_line, line, line_on, refusal, taxi, terms_json, with_bill, with_office,
+  Claimed, Office, bill_item, hotel_line, line, line_on, refusal, taxi, terms_json, with_bill,
+  with_office,
 }
 
 with scenarios
 with Keys, keys.KeyChecks = scenes.test_keys()
 
 const trip_terms: Text = terms_json(last: 14, ground: 900, airfare: 900, lodging: 900)
-
-// An approved report, and its first line.
-data Claimed { report: Int, line: Int }
-
-fn file_approved(office: Office, trip: Int, lines: [Text]) -> Claimed {
-  filed = office.ann.file(trip, lines)
-  office.approve(filed)
-  Claimed { report: filed.int_at("id"), line: filed.int_at("lines.0.id") }
-}
 
 // Returns the charge's id.
 fn upload(office: Office, reference: Str, date: Str, merchant: Str, amount: Str) -> Int {
@@ -39,12 +31,12 @@ fn upload_ticket(office: Office, reference: Str = "ticket", date: Str = "2027-02
 test "a flight waits for a person if the card paid for a ticket weeks before" {
   with_office(office => {
     (trip, ticket) = (office.trip(trip_terms), upload_ticket(office))
-    claimed = file_approved(office, trip, [flight()])
+    claimed = office.file_approved(trip, [flight()])
     expect office.statuses(claimed.report) == ["needs_choice"]
-    expect office.candidates(claimed.line) == ["ticket"] and balance(office, trip) == "0.00"
+    expect office.candidates(claimed.line()) == ["ticket"] and balance(office, trip) == "0.00"
     expect refusal(office.fay.settle(trip, "0")) == "409 open_items"
 
-    expect office.ann.choose(claimed.line, ticket).text_at("status") == "paired"
+    expect office.ann.choose(claimed.line(), ticket).text_at("status") == "paired"
     expect balance(office, trip) == "0.00" and office.unexplained().is_empty()
     expect office.fay.settle(trip, "0").status() == 201
   })
@@ -54,13 +46,13 @@ test "finance's note doesn't release a held flight, but its ruling does" {
   with_office(office => {
     (trip, ticket) = (office.trip(trip_terms), upload_ticket(office))
     expect office.fay.post("/charges/{ticket}/explain", `{"note":"A flight"}`).status() == 200
-    claimed = file_approved(office, trip, [flight()])
+    claimed = office.file_approved(trip, [flight()])
     expect office.statuses(claimed.report) == ["needs_choice"]
 
-    expect office.ann.rule_out(claimed.line, ticket).status() == 403
-    expect office.max.rule_out(claimed.line, ticket).status() == 403
-    expect office.fay.rule_out(claimed.line, ticket).text_at("status") == "out_of_pocket"
-    expect balance(office, trip) == "412.37" and office.candidates(claimed.line).is_empty()
+    expect office.ann.rule_out(claimed.line(), ticket).status() == 403
+    expect office.max.rule_out(claimed.line(), ticket).status() == 403
+    expect office.fay.rule_out(claimed.line(), ticket).text_at("status") == "out_of_pocket"
+    expect balance(office, trip) == "412.37" and office.candidates(claimed.line()).is_empty()
   })
 }
 
@@ -78,13 +70,13 @@ test "someone in finance can't release their own held flight" {
 test "a ticket's charge that's uploaded late reopens the trip" {
   with_office(office => {
     trip = office.trip(trip_terms)
-    claimed = file_approved(office, trip, [flight()])
+    claimed = office.file_approved(trip, [flight()])
     expect office.fay.settle(trip, "412.37").status() == 201
 
     ticket = upload_ticket(office)
     expect office.settlement(trip).text_at("status") == "reopened"
     expect office.statuses(claimed.report) == ["needs_choice"]
-    expect office.ann.choose(claimed.line, ticket).status() == 200
+    expect office.ann.choose(claimed.line(), ticket).status() == 200
     expect balance(office, trip) == "-412.37"
   })
 }
@@ -93,7 +85,7 @@ test "a flight is held even if its ticket's charge comes at the same time" {
   with_office(office => {
     trip = office.trip(trip_terms)
     ids = tasks.map_index(2, i => match i {
-      0 => file_approved(office, trip, [flight()]).report
+      0 => office.file_approved(trip, [flight()]).report
       else => upload_ticket(office)
     })
 
@@ -111,7 +103,7 @@ test "only a charge from the 365 days before holds a flight" {
 
   with_office(office => {
     _ = upload(office, "a", date, merchant, "412.37")
-    expect office.statuses(file_approved(office, office.trip(trip_terms), [flight()]).report)
+    expect office.statuses(office.file_approved(office.trip(trip_terms), [flight()]).report)
       == [status]
   })
 }
@@ -121,8 +113,7 @@ test "a hotel's 365 days count back from the first day of its bill" {
   with_office(office => {
     _ = upload(office, "deposit", date, "ADLON BERLIN", "100")
     stay = hotel_line("100", "own_money", [(1, "room", "100")])
-    expect office.statuses(file_approved(office, office.trip(trip_terms), [stay]).report)
-      == [status]
+    expect office.statuses(office.file_approved(office.trip(trip_terms), [stay]).report) == [status]
   })
 }
 
@@ -131,11 +122,11 @@ test "an earlier charge holds a line only while it's on no other line" {
     trip = office.trip(trip_terms)
     _ = upload(office, "ride", "2027-02-08", "UBER", "25.00")
     by_card = line_on("ground", "2027-02-08", "Uber", "25.00", "company_card")
-    first = file_approved(office, trip, [by_card])
-    second = file_approved(office, trip, [line("ground", 1, "Uber", "25.00", "own_money")])
+    first = office.file_approved(trip, [by_card])
+    second = office.file_approved(trip, [line("ground", 1, "Uber", "25.00", "own_money")])
     expect office.statuses(first.report) == ["paired"]
     expect office.statuses(second.report) == ["out_of_pocket"] and balance(office, trip) == "25.00"
-    expect office.candidates(second.line).is_empty()
+    expect office.candidates(second.line()).is_empty()
 
     expect office.ann.post("/reports/{first.report}/withdraw").status() == 200
     expect office.statuses(second.report) == ["needs_choice"]
@@ -145,13 +136,13 @@ test "an earlier charge holds a line only while it's on no other line" {
 test "a traveler can repeat, change and undo her choice of an earlier charge" {
   with_office(office => {
     (a, b) = (upload_ticket(office, "a"), upload_ticket(office, "b"))
-    claimed = file_approved(office, office.trip(trip_terms), [flight()])
+    claimed = office.file_approved(office.trip(trip_terms), [flight()])
     for charge in [a, a, b] {
-      expect office.ann.choose(claimed.line, charge).int_at("charge_id") == charge
-      expect office.candidates(claimed.line) == ["a", "b"]
+      expect office.ann.choose(claimed.line(), charge).int_at("charge_id") == charge
+      expect office.candidates(claimed.line()) == ["a", "b"]
     }
 
-    undone = office.ann.client.delete("/lines/{claimed.line}/choice")
+    undone = office.ann.client.delete("/lines/{claimed.line()}/choice")
     expect undone.text_at("status") == "needs_choice"
   })
 }
@@ -160,11 +151,11 @@ test "a line that has its own charge can't take the one that holds another line"
   with_office(office => {
     trip = office.trip(trip_terms)
     (early, near) = (upload_ticket(office, "early"), upload_ticket(office, "near", "2027-03-20"))
-    held = file_approved(office, trip, [flight(1)])
-    paired = file_approved(office, trip, [flight(20)])
-    expect refusal(office.ann.choose(paired.line, early)) == "409 does_not_fit"
-    expect office.ann.choose(paired.line, near).status() == 200
-    expect refusal(office.ann.choose(paired.line, early)) == "409 does_not_fit"
+    held = office.file_approved(trip, [flight(1)])
+    paired = office.file_approved(trip, [flight(20)])
+    expect refusal(office.ann.choose(paired.line(), early)) == "409 does_not_fit"
+    expect office.ann.choose(paired.line(), near).status() == 200
+    expect refusal(office.ann.choose(paired.line(), early)) == "409 does_not_fit"
     expect office.statuses(held.report) == ["needs_choice"]
   })
 }
@@ -192,19 +183,19 @@ test "a flight, a hotel or a large expense waits for a person, whatever its char
   with_office(office => {
     (trip, booking) =
       (office.trip(trip_terms), upload(office, "a", "2027-02-08", charged_as, amount))
-    claimed = file_approved(office, trip, [cash_line(category, merchant, amount)])
+    claimed = office.file_approved(trip, [cash_line(category, merchant, amount)])
     expect office.statuses(claimed.report) == ["needs_choice"]
 
     expect office.fay.post("/charges/{booking}/explain", `{"note":"A booking"}`).status() == 200
     expect office.statuses(claimed.report) == ["needs_choice"]
-    expect office.candidates(claimed.line) == ["a"] and balance(office, trip) == "0.00"
+    expect office.candidates(claimed.line()) == ["a"] and balance(office, trip) == "0.00"
     expect refusal(office.fay.settle(trip, "0")) == "409 open_items"
 
     if is_ruled_out {
-      expect office.fay.rule_out(claimed.line, booking).text_at("status") == "out_of_pocket"
+      expect office.fay.rule_out(claimed.line(), booking).text_at("status") == "out_of_pocket"
       expect office.fay.settle(trip, amount).status() == 201
     } else {
-      expect office.ann.choose(claimed.line, booking).text_at("status") == "paired"
+      expect office.ann.choose(claimed.line(), booking).text_at("status") == "paired"
       expect office.fay.settle(trip, "0").status() == 201
     }
   })
@@ -214,7 +205,7 @@ test "a smaller expense under another name is reimbursed" {
   with_office(office => {
     _ = upload(office, "a", "2027-02-08", "DB VERTRIEB GMBH", "99.99")
     train = cash_line("ground", "Deutsche Bahn", "99.99")
-    claimed = file_approved(office, office.trip(trip_terms), [train])
+    claimed = office.file_approved(office.trip(trip_terms), [train])
     expect office.statuses(claimed.report) == ["out_of_pocket"]
   })
 }
@@ -228,8 +219,7 @@ test "a charge under another name holds a flight only from the 365 days before i
 
   with_office(office => {
     _ = upload(office, "a", date, klm_ticket, "412.37")
-    claimed =
-      file_approved(office, office.trip(trip_terms), [cash_line("airfare", "KLM", "412.37")])
+    claimed = office.file_approved(office.trip(trip_terms), [cash_line("airfare", "KLM", "412.37")])
     expect office.statuses(claimed.report) == [status]
   })
 }
@@ -243,11 +233,10 @@ test "nor does it hold the flight while it's private spending, or on a line of i
       expect office.fay.list_private(office.trip(trip_terms), [charge]).status() == 200
     } else {
       by_card = line_on("ground", "2027-02-08", "Sixt", "412.37", "company_card")
-      _ = file_approved(office, office.trip(trip_terms), [by_card])
+      _ = office.file_approved(office.trip(trip_terms), [by_card])
     }
 
-    claimed =
-      file_approved(office, office.trip(trip_terms), [cash_line("airfare", "KLM", "412.37")])
+    claimed = office.file_approved(office.trip(trip_terms), [cash_line("airfare", "KLM", "412.37")])
     expect office.statuses(claimed.report) == ["out_of_pocket"]
   })
 }
@@ -258,17 +247,17 @@ test "a flight that finance paired with an earlier charge isn't reimbursed when 
   with_office(office => {
     trip = office.trip(trip_terms)
     ticket = upload(office, "ticket", "2027-02-08", "LUFTHANSA", "300.00")
-    card = file_approved(office, trip, [line("airfare", 1, "Lufthansa", "300.00", "company_card")])
+    card = office.file_approved(trip, [line("airfare", 1, "Lufthansa", "300.00", "company_card")])
     expect office.statuses(card.report) == ["awaiting_charge"]
-    expect office.candidates(card.line).is_empty()
-    expect office.fay.choose(card.line, ticket).status() == 200
+    expect office.candidates(card.line()).is_empty()
+    expect office.fay.choose(card.line(), ticket).status() == 200
 
-    cash = file_approved(office, trip, [line("airfare", 1, "Lufthansa", "300.00", "own_money")])
+    cash = office.file_approved(trip, [line("airfare", 1, "Lufthansa", "300.00", "own_money")])
     expect office.statuses(cash.report) == ["needs_choice"]
-    expect office.candidates(cash.line) == ["ticket"] and balance(office, trip) == "0.00"
-    expect refusal(office.ann.choose(cash.line, ticket)) == "409 charge_taken"
+    expect office.candidates(cash.line()) == ["ticket"] and balance(office, trip) == "0.00"
+    expect refusal(office.ann.choose(cash.line(), ticket)) == "409 charge_taken"
 
-    expect office.fay.rule_out(cash.line, ticket).text_at("status") == "out_of_pocket"
+    expect office.fay.rule_out(cash.line(), ticket).text_at("status") == "out_of_pocket"
     expect office.statuses(card.report) == ["paired"] and balance(office, trip) == "300.00"
   })
 }
@@ -277,8 +266,8 @@ test "choosing an oddly named charge for the card line doesn't release its cash 
   with_office(office => {
     trip = office.trip(trip_terms)
     ride = upload(office, "ride", "2027-03-01", "XQZ PAYMENTS", "80.00")
-    claimed = file_approved(office, trip, [taxi(1, "80.00", "company_card"), taxi(1, "80.00")])
-    expect office.ann.choose(claimed.line, ride).status() == 200
+    claimed = office.file_approved(trip, [taxi(1, "80.00", "company_card"), taxi(1, "80.00")])
+    expect office.ann.choose(claimed.line(), ride).status() == 200
     expect office.statuses(claimed.report) == ["paired", "needs_choice"]
     expect balance(office, trip) == "0.00"
     expect refusal(office.fay.settle(trip, "0")) == "409 open_items"
@@ -288,8 +277,8 @@ test "choosing an oddly named charge for the card line doesn't release its cash 
 // Pairs a line of 80.00, on a trip of its own, with a charge that's like no line in date or name.
 fn pair_on_another_trip(office: Office, by_card: Text) {
   charge = upload(office, "odd", "2027-06-01", "XQZ PAYMENTS", "80.00")
-  claimed = file_approved(office, office.trip(trip_terms), [by_card])
-  expect office.fay.choose(claimed.line, charge).status() == 200
+  claimed = office.file_approved(office.trip(trip_terms), [by_card])
+  expect office.fay.choose(claimed.line(), charge).status() == 200
 }
 
 test "only a like merchant's paired line within three days holds a line, on any trip" {
@@ -305,9 +294,9 @@ test "only a like merchant's paired line within three days holds a line, on any 
   with_office(office => {
     pair_on_another_trip(office, taxi(10, "80.00", "company_card"))
     second = line("ground", day, merchant, "80.00", paid_with)
-    claimed = file_approved(office, office.trip(trip_terms), [second])
+    claimed = office.file_approved(office.trip(trip_terms), [second])
     expect office.statuses(claimed.report) == [status]
-    expect office.candidates(claimed.line).size == if status == "needs_choice" { 1 } else { 0 }
+    expect office.candidates(claimed.line()).size == if status == "needs_choice" { 1 } else { 0 }
   })
 }
 
@@ -318,7 +307,7 @@ test "any day of a hotel's bill counts, whichever line has it" {
   (first, second) = each((copy stay, copy deposit), (copy deposit, copy stay))
   with_office(office => {
     pair_on_another_trip(office, first)
-    expect office.statuses(file_approved(office, office.trip(trip_terms), [second]).report)
+    expect office.statuses(office.file_approved(office.trip(trip_terms), [second]).report)
       == [status]
   })
 }
@@ -326,7 +315,7 @@ test "any day of a hotel's bill counts, whichever line has it" {
 test "pairing a line reopens the settled trip of its cash twin" {
   with_office(office => {
     trip = office.trip(trip_terms)
-    cash = file_approved(office, trip, [taxi(1, "80.00")])
+    cash = office.file_approved(trip, [taxi(1, "80.00")])
     expect office.fay.settle(trip, "80").status() == 201
 
     pair_on_another_trip(office, taxi(1, "80.00", "company_card"))
@@ -338,14 +327,14 @@ test "pairing a line reopens the settled trip of its cash twin" {
 test "an automatic pair holds a cash twin too, and the traveler can choose its charge" {
   with_office(office => {
     trip = office.trip(trip_terms)
-    card = file_approved(office, trip, [taxi(4, "30", "company_card")])
-    cash = file_approved(office, trip, [taxi(1, "30")])
+    card = office.file_approved(trip, [taxi(4, "30", "company_card")])
+    cash = office.file_approved(trip, [taxi(1, "30")])
     ride = upload(office, "ride", "2027-03-07", "YELLOW CAB", "30")
     expect office.statuses(card.report) == ["paired"]
     expect office.statuses(cash.report) == ["needs_choice"]
 
     for _ in 0..2 {
-      expect office.ann.choose(cash.line, ride).text_at("status") == "paired"
+      expect office.ann.choose(cash.line(), ride).text_at("status") == "paired"
     }
 
     expect office.statuses(card.report) == ["awaiting_charge"]
@@ -358,7 +347,7 @@ test "an automatic pair holds a cash twin too, and the traveler can choose its c
 fn settle_rental(office: Office, amount: Str) -> Claimed {
   (trip, _) = (office.trip(trip_terms), upload(office, "sixt", "2027-02-03", "SIXT", amount))
   by_card = line_on("ground", "2027-02-03", "Sixt", amount, "company_card")
-  rental = file_approved(office, trip, [by_card])
+  rental = office.file_approved(trip, [by_card])
   expect office.fay.settle(trip, "0").status() == 201
   rental
 }
@@ -368,16 +357,16 @@ test "a ride stays held when the traveler chooses its charge for a rental, until
   with_office(office => {
     (rental, trip) = (settle_rental(office, "40.00"), office.trip(trip_terms))
     uber = upload(office, "uber", "2027-02-04", "UBER", "40.00")
-    ride = file_approved(office, trip, [line("ground", 10, "Uber", "40.00", "own_money")])
-    expect office.ann.choose(rental.line, uber).status() == 200
+    ride = office.file_approved(trip, [line("ground", 10, "Uber", "40.00", "own_money")])
+    expect office.ann.choose(rental.line(), uber).status() == 200
     expect office.statuses(ride.report) == ["needs_choice"]
-    expect office.candidates(ride.line) == ["uber"]
+    expect office.candidates(ride.line()) == ["uber"]
     expect refusal(office.fay.settle(trip, "40")) == "409 open_items"
 
     decided = if is_ruled_out {
-      office.fay.rule_out(ride.line, uber)
+      office.fay.rule_out(ride.line(), uber)
     } else {
-      office.fay.choose(rental.line, uber)
+      office.fay.choose(rental.line(), uber)
     }
 
     expect decided.status() == 200
@@ -390,11 +379,11 @@ test "a flight is then held by that charge, and by the one that the rental gave 
     rental = settle_rental(office, "400.00")
     ticket = upload(office, "ticket", "2027-02-04", "LUFTHANSA", "400.00")
     by_cash = line("airfare", 10, "Lufthansa", "400.00", "own_money")
-    held = file_approved(office, office.trip(trip_terms), [by_cash])
-    expect office.ann.choose(rental.line, ticket).status() == 200
-    expect office.candidates(held.line) == ["sixt", "ticket"]
+    held = office.file_approved(office.trip(trip_terms), [by_cash])
+    expect office.ann.choose(rental.line(), ticket).status() == 200
+    expect office.candidates(held.line()) == ["sixt", "ticket"]
 
-    ruled = office.fay.rule_out(held.line, office.charge_id("sixt"))
+    ruled = office.fay.rule_out(held.line(), office.charge_id("sixt"))
     expect ruled.text_at("status") == "needs_choice"
   })
 }
@@ -402,15 +391,15 @@ test "a flight is then held by that charge, and by the one that the rental gave 
 test "an oddly named charge that the traveler chose holds a near cash line, but no card line" {
   with_office(office => {
     rides = [taxi(1, "20.00"), taxi(1, "20.00", "company_card")]
-    rental = file_approved(office, office.trip(trip_terms), [
+    rental = office.file_approved(office.trip(trip_terms), [
       line("ground", 1, "Sixt", "20.00", "company_card"),
     ])
 
-    held = file_approved(office, office.trip(trip_terms), rides)
+    held = office.file_approved(office.trip(trip_terms), rides)
     odd = upload(office, "odd", "2027-03-01", "XQZ PAYMENTS", "20.00")
-    expect office.ann.choose(rental.line, odd).status() == 200
+    expect office.ann.choose(rental.line(), odd).status() == 200
     expect office.statuses(held.report) == ["needs_choice", "awaiting_charge"]
-    expect office.fay.rule_out(held.line, odd).text_at("status") == "out_of_pocket"
+    expect office.fay.rule_out(held.line(), odd).text_at("status") == "out_of_pocket"
   })
 }
 
@@ -418,15 +407,15 @@ test "a cash twin stays held when the traveler takes the card line's charge for 
   with_office(office => {
     trip = office.trip(trip_terms)
     ride = upload(office, "ride", "2027-03-07", "YELLOW CAB", "30")
-    card = file_approved(office, trip, [taxi(4, "30", "company_card")])
-    cash = file_approved(office, trip, [taxi(1, "30")])
-    rental = file_approved(office, trip, [line("ground", 7, "Sixt", "30", "company_card")])
-    expect office.ann.choose(rental.line, ride).status() == 200
+    card = office.file_approved(trip, [taxi(4, "30", "company_card")])
+    cash = office.file_approved(trip, [taxi(1, "30")])
+    rental = office.file_approved(trip, [line("ground", 7, "Sixt", "30", "company_card")])
+    expect office.ann.choose(rental.line(), ride).status() == 200
     expect office.statuses(card.report) == ["awaiting_charge"]
     expect office.statuses(cash.report) == ["needs_choice"]
-    expect office.candidates(cash.line) == ["ride"]
+    expect office.candidates(cash.line()) == ["ride"]
 
-    expect office.fay.choose(rental.line, ride).status() == 200
+    expect office.fay.choose(rental.line(), ride).status() == 200
     expect office.statuses(cash.report) == ["out_of_pocket"]
   })
 }
@@ -436,11 +425,11 @@ test "charges that the traveler chose under a like name hold no later ride" {
     ids = ["a", "b"].map(reference => upload(office, reference, "2027-02-08", "UBER", "25.00"))
     for id in ids {
       by_card = line_on("ground", "2027-02-08", "Uber", "25.00", "company_card")
-      earlier = file_approved(office, office.trip(trip_terms), [by_card])
-      expect office.ann.choose(earlier.line, id).status() == 200
+      earlier = office.file_approved(office.trip(trip_terms), [by_card])
+      expect office.ann.choose(earlier.line(), id).status() == 200
     }
 
-    ride = file_approved(office, office.trip(trip_terms), [cash_line("ground", "Uber", "25.00")])
+    ride = office.file_approved(office.trip(trip_terms), [cash_line("ground", "Uber", "25.00")])
     expect office.statuses(ride.report) == ["out_of_pocket"]
   })
 }
@@ -451,7 +440,7 @@ test "a line on another trip can't get a held flight paid before it's approved" 
   (decision, status) = each(("approve", 201), ("reject", 409))
   with_office(office => {
     (trip, _) = (office.trip(trip_terms), upload_ticket(office))
-    _ = file_approved(office, trip, [flight()])
+    _ = office.file_approved(trip, [flight()])
     by_card = line_on("airfare", "2027-02-08", "Lufthansa", "412.37", "company_card")
     other = office.ann.file(office.trip(trip_terms), [by_card]).int_at("id")
     expect office.fay.settle(trip, "412.37").status() == 409
@@ -469,9 +458,9 @@ test "however a ride is held, only an approved line releases it" {
   with_office(office => {
     trip = office.trip(trip_terms)
     charge = upload(office, "a", scenes.march(charge_day), charged_as, "30")
-    _ = file_approved(office, trip, [taxi(10, "30")])
+    _ = office.file_approved(trip, [taxi(10, "30")])
     if charge_day == 16 {
-      _ = file_approved(office, office.trip(trip_terms), [taxi(13, "30")])
+      _ = office.file_approved(office.trip(trip_terms), [taxi(13, "30")])
     }
 
     expect office.fay.settle(trip, balance(office, trip)).status() == 409
@@ -487,7 +476,7 @@ test "a ride that no charge puts in doubt doesn't wait for another trip's report
   with_office(office => {
     trip = office.trip(trip_terms)
     _ = upload(office, "a", "2027-03-20", "YELLOW CAB", "30")
-    _ = file_approved(office, trip, [taxi(10, "30")])
+    _ = office.file_approved(trip, [taxi(10, "30")])
     _ = office.ann.file(office.trip(trip_terms), [taxi(10, "30"), taxi(20, "30", "company_card")])
     expect office.fay.settle(trip, "30").status() == 201
   })
@@ -498,15 +487,15 @@ test "a ride that no charge puts in doubt doesn't wait for another trip's report
 test "a flight that finance paired isn't reimbursed by withdrawing it and filing it again" {
   with_office(office => {
     (trip, ticket) = (office.trip(trip_terms), upload_ticket(office, date: "2027-03-20"))
-    first = file_approved(office, trip, [flight()])
-    expect office.fay.choose(first.line, ticket).text_at("status") == "paired"
+    first = office.file_approved(trip, [flight()])
+    expect office.fay.choose(first.line(), ticket).text_at("status") == "paired"
     expect office.ann.post("/reports/{first.report}/withdraw").status() == 200
 
-    again = file_approved(office, trip, [flight()])
+    again = office.file_approved(trip, [flight()])
     expect office.statuses(again.report) == ["needs_choice"]
-    expect office.candidates(again.line) == ["ticket"] and balance(office, trip) == "0.00"
-    expect office.ann.choose(again.line, ticket).text_at("status") == "paired"
-    expect office.fay.rule_out(again.line, ticket).text_at("status") == "out_of_pocket"
+    expect office.candidates(again.line()) == ["ticket"] and balance(office, trip) == "0.00"
+    expect office.ann.choose(again.line(), ticket).text_at("status") == "paired"
+    expect office.fay.rule_out(again.line(), ticket).text_at("status") == "out_of_pocket"
   })
 }
 
@@ -516,17 +505,17 @@ test "finance's choice holds a cash twin however its report ends, unless finance
   with_office(office => {
     trip = office.trip(trip_terms)
     charge = upload(office, "odd", "2027-06-01", "XQZ PAYMENTS", "80.00")
-    first = file_approved(office, trip, [taxi(1, "80.00", paid_with)])
-    expect office.fay.choose(first.line, charge).status() == 200
-    if is_undone { _ = office.fay.client.delete("/lines/{first.line}/choice") }
+    first = office.file_approved(trip, [taxi(1, "80.00", paid_with)])
+    expect office.fay.choose(first.line(), charge).status() == 200
+    if is_undone { _ = office.fay.client.delete("/lines/{first.line()}/choice") }
 
     // The second ride is too long after the first to be its twin.
     rides = [taxi(4, "80.00"), taxi(5, "80.00")]
-    early = if is_twin_first { some(file_approved(office, trip, rides)) } else { none }
+    early = if is_twin_first { some(office.file_approved(trip, rides)) } else { none }
     person = if decision == "withdraw" { office.ann } else { office.max }
     expect person.post("/reports/{first.report}/{decision}").status() == 200
 
-    twins = early else file_approved(office, trip, rides)
+    twins = early else office.file_approved(trip, rides)
     status = if is_undone { "out_of_pocket" } else { "needs_choice" }
     expect office.statuses(twins.report) == [status, "out_of_pocket"]
   })
@@ -538,8 +527,8 @@ fn uber(day: Int = 1, paid_with: Str = "own_money") -> Text {
 
 // Files the line, has finance rule the charge out for it, and then ends its report.
 fn rule_out_and_void(office: Office, trip: Int, first: Text, charge: Int, decision: Str) {
-  claimed = file_approved(office, trip, [first])
-  expect office.fay.rule_out(claimed.line, charge).status() == 200
+  claimed = office.file_approved(trip, [first])
+  expect office.fay.rule_out(claimed.line(), charge).status() == 200
   person = if decision == "withdraw" { office.ann } else { office.max }
   expect person.post("/reports/{claimed.report}/{decision}").status() == 200
 }
@@ -551,10 +540,10 @@ test "a charge that finance ruled out isn't paired with the line when that's fil
       (office.trip(trip_terms), upload(office, "ride", "2027-03-02", "UBER *TRIP", "30.00"))
     rule_out_and_void(office, trip, uber(1, paid_with), ride, decision)
 
-    again = file_approved(office, trip, [uber()])
+    again = office.file_approved(trip, [uber()])
     expect office.statuses(again.report) == ["needs_choice"]
-    expect office.candidates(again.line) == ["ride"] and office.unexplained() == ["ride"]
-    expect office.fay.rule_out(again.line, ride).text_at("status") == "out_of_pocket"
+    expect office.candidates(again.line()) == ["ride"] and office.unexplained() == ["ride"]
+    expect office.fay.rule_out(again.line(), ride).text_at("status") == "out_of_pocket"
     expect office.fay.settle(trip, "30.00").status() == 201
   })
 }
@@ -571,7 +560,7 @@ test "it's paired with a card line, or one of another day or merchant" {
     (trip, ride) =
       (office.trip(trip_terms), upload(office, "ride", "2027-03-02", "UBER *TRIP", "30.00"))
     rule_out_and_void(office, trip, uber(), ride, "reject")
-    expect office.statuses(file_approved(office, office.trip(trip_terms), [again]).report)
+    expect office.statuses(office.file_approved(office.trip(trip_terms), [again]).report)
       == [status]
   })
 }
@@ -586,9 +575,9 @@ test "a hotel keeps finance's ruling when it's filed again with its bill mended"
       stay,
       "reject",
     )
-    again = file_approved(office, trip, [hotel_line("100", "own_money", [(3, "room", "100")])])
+    again = office.file_approved(trip, [hotel_line("100", "own_money", [(3, "room", "100")])])
     expect office.statuses(again.report) == ["needs_choice"]
-    expect office.ann.choose(again.line, stay).text_at("status") == "paired"
+    expect office.ann.choose(again.line(), stay).text_at("status") == "paired"
   })
 }
 
@@ -597,11 +586,11 @@ test "it makes no difference if the line is filed again before the first is with
   with_office(office => {
     (trip, ride) =
       (office.trip(trip_terms), upload(office, "ride", "2027-03-02", "UBER *TRIP", "30.00"))
-    first = file_approved(office, trip, [uber()])
-    expect office.fay.rule_out(first.line, ride).status() == 200
+    first = office.file_approved(trip, [uber()])
+    expect office.fay.rule_out(first.line(), ride).status() == 200
 
     reports = tasks.map_index(if is_at_once { 2 } else { 1 }, i => match i {
-      0 => file_approved(office, trip, [uber()]).report
+      0 => office.file_approved(trip, [uber()]).report
       else => office.ann.post("/reports/{first.report}/withdraw").int_at("id")
     })
 

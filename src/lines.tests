@@ -2,7 +2,7 @@ import keys
 import tasks
 import server/scenarios
 import ./scenes {
-  Office, add_person, after_upgrade, line, meal_day, new_office, refusal, save, terms_json,
+  Claimed, Office, add_person, after_upgrade, line, meal_day, new_office, refusal, save, terms_json,
   with_office,
 }
 
@@ -13,17 +13,15 @@ fn ticket(amount: Str = "3.50") -> Text { line("ground", 1, "BVG", amount, "own_
 
 const trip_terms: Text = terms_json(ground: 5_000)
 
-// Files so many tickets for Ann on a trip of their own, and returns their report's id.
-fn file_tickets(office: Office, count: Size) -> Int {
-  filed = office.ann.file(office.trip(trip_terms), List.filled(count, ticket()))
-  office.approve(filed)
-  filed.int_at("id")
+// Files so many tickets for Ann, on a trip of their own.
+fn file_tickets(office: Office, count: Size) -> Claimed {
+  office.file_approved(office.trip(trip_terms), List.filled(count, ticket()))
 }
 
 test "an employee has at most 5,000 lines of one amount" {
   set_time_limit(120s)
   with_office(office => {
-    reports = List.filled_by(5, _ => file_tickets(office, 1_000))
+    filed = List.filled_by(5, _ => file_tickets(office, 1_000))
     trip = office.trip(trip_terms)
     refused = office.ann.file(trip, [ticket(), ticket("4.00")])
     expect refused.status() == 409 and refused.text_at("code") == "over_quota"
@@ -34,7 +32,7 @@ test "an employee has at most 5,000 lines of one amount" {
     his = office.trip_of(office.max)
     expect office.max.file(his, [ticket()]).status() == 201
 
-    expect office.ann.post("/reports/{reports[0]}/withdraw").status() == 200
+    expect office.ann.post("/reports/{filed[0].report}/withdraw").status() == 200
     expect office.ann.file(trip, [ticket()]).status() == 201
   })
 }
@@ -54,14 +52,13 @@ test "of two reports that are sent at once, only one gets the last lines of one 
 test "settled lines of one amount count, and rejected ones don't" {
   set_time_limit(120s)
   with_office(office => {
-    reports = List.filled_by(5, _ => file_tickets(office, 1_000))
-    settled = office.ann.get("/reports/{reports[0]}").int_at("trip_id")
-    expect office.fay.settle(settled, "3500").status() == 201
+    filed = List.filled_by(5, _ => file_tickets(office, 1_000))
+    expect office.fay.settle(filed[0].trip, "3500").status() == 201
     trip = office.trip(trip_terms)
     on_card = line("other", 20, "Kiosk", "3.50", "company_card")
     expect refusal(office.ann.file(trip, [on_card])) == "409 over_quota"
 
-    expect office.fay.post("/reports/{reports[1]}/reject").status() == 200
+    expect office.fay.post("/reports/{filed[1].report}/reject").status() == 200
     expect office.ann.file(trip, List.filled(1_000, on_card)).status() == 201
   })
 }

@@ -226,7 +226,28 @@ pub fn Office.approve(self, filed: Reply) {
   expect @max.post("/reports/{filed.int_at("id")}/approve").status() == 200
 }
 
+// An approved report of Ann's, with the ids of its lines.
+pub data Claimed { trip: Int, report: Int, lines: List<Int> }
+
+// Most have only one.
+pub fn Claimed.line(self) -> Int { @lines[0] }
+
+pub fn Office.file_approved(self, trip: Int, lines: [Text]) -> Claimed {
+  filed = @ann.file(trip, lines)
+  @approve(filed)
+
+  report = json.parse(filed.body)
+  ids = report.at("lines").items().map(each => each.at("id").int())
+  Claimed { trip, report: report.at("id").int(), lines: ids }
+}
+
 pub fn Office.settlement(self, trip: Int) -> Reply { @ann.get("/trips/{trip}/settlement") }
+
+// Returns the trip's status and balance, as in "settled 0.00".
+pub fn Office.standing(self, trip: Int) -> Text {
+  reply = @settlement(trip)
+  "{reply.text_at("status")} {reply.text_at("balance")}"
+}
 
 pub fn Person.settle(self, trip: Int, balance: Str) -> Reply {
   @post("/trips/{trip}/settle", "\{\"balance\":{balance}}")

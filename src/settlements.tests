@@ -8,20 +8,14 @@ import ./scenes {
 with scenarios
 with Keys, keys.KeyChecks = scenes.test_keys()
 
-// Returns the trip's status and balance, as in "settled 0.00".
-fn standing(office: Office, trip: Int) -> Text {
-  reply = office.settlement(trip)
-  "{reply.text_at("status")} {reply.text_at("balance")}"
-}
-
 test "a whole trip, from its advance to its settlement" {
   with_office(office => {
     trip = office.trip()
     _ = office.fay.advance(trip, "200")
     bill = [(1, "room", "200"), (2, "room", "100"), (4, "room_tax", "30"), (2, "minibar", "12")]
     flight = line("airfare", 1, "Lufthansa", "420", "own_money")
-    office.approve(office.ann.file(trip, [flight, hotel_line("342", "company_card", bill)]))
-    office.approve(office.ann.file(trip, [taxi(1, "70"), taxi(4, "45")]))
+    _ = office.file_approved(trip, [flight, hotel_line("342", "company_card", bill)])
+    _ = office.file_approved(trip, [taxi(1, "70"), taxi(4, "45")])
     office.approve(office.ann.file_meals(trip, [meal_day(1), meal_day(2, ["breakfast", "lunch"])]))
     _ = office.max.post("/reports/{office.ann.file(trip, [taxi(2, "99")]).int_at("id")}/reject")
     _ = office.upload([
@@ -36,13 +30,13 @@ test "a whole trip, from its advance to its settlement" {
     expect settlement.text_at("reimbursed") == "100.00"       // the limit for ground transport
     expect settlement.text_at("meal_allowance") == "90.00"
     expect settlement.text_at("owed_by") == "employee"
-      and standing(office, trip) == "approved -77.00"
+      and office.standing(trip) == "approved -77.00"
     expect office.unexplained() == ["shop"]
 
     expect office.max.settle(trip, "-77").status() == 403
     expect refusal(office.fay.settle(trip, "77")) == "409 balance_changed"
     expect office.fay.settle(trip, "-77").text_at("amount") == "-77.00"
-    expect standing(office, trip) == "settled 0.00"
+    expect office.standing(trip) == "settled 0.00"
   })
 }
 
@@ -72,7 +66,7 @@ test "a trip isn't settled while anything is open" {
 // Returns a trip on which Ann has been paid back 30 for a taxi.
 fn settled_trip(office: Office) -> Int {
   trip = office.trip()
-  office.approve(office.ann.file(trip, [taxi(1, "30")]))
+  _ = office.file_approved(trip, [taxi(1, "30")])
   expect office.fay.settle(trip, "30").status() == 201
   trip
 }
@@ -81,26 +75,26 @@ test "a late charge for a reimbursed line reopens the trip, and the money is owe
   with_office(office => {
     trip = settled_trip(office)
     _ = office.upload([office.charge("other", 20, "YELLOW CAB", "30")])
-    expect standing(office, trip) == "settled 0.00"
+    expect office.standing(trip) == "settled 0.00"
 
     _ = office.upload([office.charge("late", 1, "YELLOW CAB", "30")])
-    expect standing(office, trip) == "reopened -30.00"
+    expect office.standing(trip) == "reopened -30.00"
     expect office.fay.get("/trips?status=reopened").int_at("items.0.id") == trip
     expect office.fay.settle(trip, "-30").status() == 201
-    expect standing(office, trip) == "settled 0.00"
+    expect office.standing(trip) == "settled 0.00"
   })
 }
 
 test "a late report, an advance, new terms or a choice reopens a trip too" {
   with_office(office => {
     trips = List.filled_by(4, _ => settled_trip(office))
-    office.approve(office.ann.file(trips[0], [taxi(2, "5")]))
+    _ = office.file_approved(trips[0], [taxi(2, "5")])
     _ = office.fay.advance(trips[1], "7")
     _ = office.max.post("/trips/{trips[2]}/approve", `{}`)
-    expect standing(office, trips[2]) == "settled 0.00"
+    expect office.standing(trips[2]) == "settled 0.00"
     _ = office.max.post("/trips/{trips[2]}/approve", "\{\"terms\":{terms_json(ground: 20)}}")
     _ = office.upload([office.charge("far", 20, "CAB", "30")])
-    expect trips.map(trip => standing(office, trip))
+    expect trips.map(trip => office.standing(trip))
       == ["reopened 5.00", "reopened -7.00", "reopened -10.00", "settled 0.00"]
 
     // The four rides look alike, so pairing one holds the others.
@@ -109,7 +103,7 @@ test "a late report, an advance, new terms or a choice reopens a trip too" {
       office.charge_id("far"),
     )
 
-    expect trips.map(trip => standing(office, trip))
+    expect trips.map(trip => office.standing(trip))
       == ["reopened -25.00", "reopened -37.00", "reopened -30.00", "reopened -30.00"]
   })
 }
@@ -131,7 +125,7 @@ test "a meal day that's been paid can't be freed for another trip" {
 test "a trip that's settled twice at once is paid once" {
   with_office(office => {
     trip = office.trip()
-    office.approve(office.ann.file(trip, [taxi(1, "30")]))
+    _ = office.file_approved(trip, [taxi(1, "30")])
     expect tasks.map_index(2, _ => office.fay.settle(trip, "30").status()).sorted() == [201, 409]
     expect office.settlement(trip).text_at("already_paid") == "30.00"
   })
@@ -140,13 +134,13 @@ test "a trip that's settled twice at once is paid once" {
 test "a charge that arrives as its trip is settled isn't missed" {
   with_office(office => {
     trip = office.trip()
-    office.approve(office.ann.file(trip, [taxi(1, "30")]))
+    _ = office.file_approved(trip, [taxi(1, "30")])
     statuses = tasks.map_index(2, i => match i {
       0 => office.fay.settle(trip, "30").status()
       else => office.upload([office.charge("a", 1, "YELLOW CAB", "30")]).status()
     })
 
-    expect standing(office, trip)
+    expect office.standing(trip)
       == if statuses[0] == 201 { "reopened -30.00" } else { "approved 0.00" }
   })
 }
@@ -181,8 +175,7 @@ test "nothing that happens as a trip is settled leaves it settled with a balance
     after_paying = [
       "reopened 5.00", "reopened -7.00", "reopened -10.00", "reopened -30.00", "settled 0.00",
     ]
-    expect standing(office, trip)
-      == if is_paid { after_paying[rival] } else { "approved {changed}" }
+    expect office.standing(trip) == if is_paid { after_paying[rival] } else { "approved {changed}" }
   })
 }
 
