@@ -11,12 +11,6 @@ with Keys, keys.KeyChecks = scenes.test_keys()
 
 const trip_terms: Text = terms_json(ground: 200, airfare: 800, lodging: 700)
 
-// Returns the charge's id. Its reference is its amount.
-fn upload(office: Office, merchant: Str, amount: Str, date: Str = "2027-03-01") -> Int {
-  expect office.upload([office.charge_on(amount, date, merchant, amount)]).int_at("added") == 1
-  office.charge_id(amount)
-}
-
 fn by_card(category: Str, merchant: Str, amount: Str) -> Text {
   line(category, 1, merchant, amount, "company_card")
 }
@@ -34,7 +28,8 @@ test "the traveler bears a tip, and gains nothing from a fare that was less" {
     each(("34.50", "30.00", "4.50", "-4.50"), ("28.70", "28.70", "0.00", "0.00"))
 
   with_office(office => {
-    (trip, charge) = (office.trip(trip_terms), upload(office, "YELLOW CAB", charged))
+    trip = office.trip(trip_terms)
+    charge = office.add_charge("YELLOW CAB", charged)
     ride = office.file_approved(trip, [taxi(1, "30.00", "company_card")])
     listed = office.fay.list(ride.line(), [charge])
     expect listed.status() == 200 and listed.text_at("status") == "paired"
@@ -55,8 +50,8 @@ test "the traveler bears a tip, and gains nothing from a fare that was less" {
 test "a deposit and a final payment overrule a cash claim, and only a new list reopens its trip" {
   with_office(office => {
     trip = office.trip(trip_terms)
-    deposit = upload(office, "ADLON", "140.00", "2027-02-08")
-    rest = upload(office, "ADLON", "322.00", "2027-03-04")
+    deposit = office.add_charge("ADLON", "140.00", "2027-02-08")
+    rest = office.add_charge("ADLON", "322.00", "2027-03-04")
     bill = [(1, "room", "140"), (2, "room", "140"), (3, "room", "140"), (1, "room_tax", "42")]
     stay = office.file_approved(trip, [hotel_line("462.00", "own_money", bill)])
     expect office.fay.settle(trip, "462").status() == 201
@@ -78,7 +73,7 @@ test "a deposit and a final payment overrule a cash claim, and only a new list r
 test "a refund comes off what was over the limit" {
   with_office(office => {
     trip = office.trip(trip_terms)
-    ids = ["900.00", "-60.00", "-840.00"].map(amount => upload(office, "LUFTHANSA", amount))
+    ids = ["900.00", "-60.00", "-840.00"].map(amount => office.add_charge("LUFTHANSA", amount))
     flight = office.file_approved(trip, [by_card("airfare", "Lufthansa", "900.00")])
     expect office.standing(trip) == "approved -100.00"
 
@@ -105,7 +100,7 @@ fn three_nights(merchant: Str, amount: Str, nightly: Str, paid_with: Str) -> Tex
 test "a hotel that was refunded leaves its nights to another" {
   with_office(office => {
     trip = office.trip(trip_terms)
-    ids = ["420.00", "-420.00"].map(amount => upload(office, "ADLON", amount))
+    ids = ["420.00", "-420.00"].map(amount => office.add_charge("ADLON", amount))
     adlon = office.file_approved(trip, [three_nights("Adlon", "420.00", "140.00", "company_card")])
     _ = office.file_approved(trip, [three_nights("Ibis", "390.00", "130.00", "own_money")])
     expect office.settlement(trip).text_at("lines.1.allowed") == "30.00"
@@ -121,7 +116,7 @@ test "a list takes a charge from an automatic pair, but not from a person's choi
   is_chosen = each(false, true)
   with_office(office => {
     (first, second) = (office.trip(trip_terms), office.trip(trip_terms))
-    ids = ["25.00", "15.00"].map(amount => upload(office, "UBER", amount))
+    ids = ["25.00", "15.00"].map(amount => office.add_charge("UBER", amount))
     short = office.file_approved(first, [by_card("ground", "Uber", "25.00")])
     if is_chosen {
       expect office.ann.choose(short.line(), ids[0]).status() == 200
@@ -153,7 +148,7 @@ test "a list takes a charge from an automatic pair, but not from a person's choi
 
 test "a list replaces its line's choice, which an empty one leaves alone" {
   with_office(office => {
-    (fare, tip) = (upload(office, "XQZ", "30.00"), upload(office, "XQZ", "4.50"))
+    (fare, tip) = (office.add_charge("XQZ", "30.00"), office.add_charge("XQZ", "4.50"))
     ride = office.file_approved(office.trip(trip_terms), [taxi(1, "30.00", "company_card")])
     chosen = office.ann.choose(ride.line(), fare)
     expect office.fay.list(ride.line(), []).body == chosen.body
@@ -168,7 +163,7 @@ test "a list replaces its line's choice, which an empty one leaves alone" {
 test "a list that's refused changes nothing" {
   with_office(office => {
     trip = office.trip(trip_terms)
-    (most, cent) = (upload(office, "XQZ", "1000000000.00"), upload(office, "XQZ", "0.01"))
+    (most, cent) = (office.add_charge("XQZ", "1000000000.00"), office.add_charge("XQZ", "0.01"))
     _ = office.upload(["his,{office.max.id},2027-03-01,YELLOW CAB,30\n"])
     ride = office.file_approved(trip, [taxi(1, "30.00", "company_card")])
     expect office.fay.list(ride.line(), [most]).status() == 200
@@ -190,7 +185,8 @@ test "a list that's refused changes nothing" {
 test "a list holds a like cash line, even once its report is void, until finance rules it out" {
   decision = each("withdraw", "reject")
   with_office(office => {
-    (trip, charge) = (office.trip(trip_terms), upload(office, "YELLOW CAB", "34.50"))
+    trip = office.trip(trip_terms)
+    charge = office.add_charge("YELLOW CAB", "34.50")
     ride = office.file_approved(trip, [taxi(1, "30.00", "company_card")])
     _ = office.fay.list(ride.line(), [charge])
     cash = office.file_approved(trip, [taxi(2, "30.00")])
@@ -217,7 +213,9 @@ test "each positive charge of a list holds a cash twin, and reopens its trip" {
     cash = office.file_approved(trip, [taxi(1, "30.00")])
     expect office.fay.settle(trip, "30").status() == 201
 
-    ids = ["20.00", "15.00", "-5.00", "0.00"].map(each => upload(office, "XQZ", each, "2027-06-01"))
+    ids = ["20.00", "15.00", "-5.00", "0.00"].map(
+      each => office.add_charge("XQZ", each, "2027-06-01")
+    )
     ride = office.file_approved(office.trip(trip_terms), [taxi(4, "30.00", "company_card")])
     _ = office.fay.list(ride.line(), ids)
     expect office.standing(trip) == "reopened -30.00"
@@ -237,8 +235,8 @@ test "each positive charge of a list holds a cash twin, and reopens its trip" {
 
 test "a ride isn't reimbursed by claiming it again with its tip, whatever its charge is called" {
   with_office(office => {
-    (trip, charge) =
-      (office.trip(trip_terms), upload(office, "XQZ PAYMENTS", "34.50", "2027-03-20"))
+    trip = office.trip(trip_terms)
+    charge = office.add_charge("XQZ PAYMENTS", "34.50", "2027-03-20")
     ride = office.file_approved(trip, [taxi(1, "30.00", "company_card")])
     _ = office.fay.list(ride.line(), [charge])
 
@@ -254,7 +252,8 @@ test "a ride isn't reimbursed by claiming it again with its tip, whatever its ch
 test "a trip waits for another trip's report whose list releases one of its lines" {
   (decision, status) = each(("approve", 201), ("reject", 409))
   with_office(office => {
-    (trip, charge) = (office.trip(trip_terms), upload(office, "XQZ", "30.00"))
+    trip = office.trip(trip_terms)
+    charge = office.add_charge("XQZ", "30.00")
     cash = office.file_approved(trip, [taxi(1, "30.00")])
     other = office.ann.file(office.trip(trip_terms), [by_card("ground", "Xqz", "25.00")])
     _ = office.fay.list(other.int_at("lines.0.id"), [charge])
@@ -272,7 +271,7 @@ test "a trip waits for another trip's report whose list releases one of its line
 test "private spending comes off the balance, and no line can take its charges" {
   with_office(office => {
     trip = office.trip(trip_terms)
-    ids = ["255.00", "-55.00"].map(amount => upload(office, "DUTY FREE", amount))
+    ids = ["255.00", "-55.00"].map(amount => office.add_charge("DUTY FREE", amount))
     _ = office.file_approved(trip, [line("ground", 1, "Uber", "30.00", "own_money")])
     listed = office.fay.list_private(trip, ids.reversed())
     expect listed.status() == 200 and listed.body == office.max.get("/trips/{trip}/settlement").body
@@ -301,7 +300,7 @@ test "private spending comes off the balance, and no line can take its charges" 
 test "only a new private list reopens its trip, which has to have been approved" {
   with_office(office => {
     trip = office.trip(trip_terms)
-    ids = ["255.00", "-55.00"].map(amount => upload(office, "DUTY FREE", amount))
+    ids = ["255.00", "-55.00"].map(amount => office.add_charge("DUTY FREE", amount))
     _ = office.fay.post("/charges/{ids[0]}/explain", `{"note":"Perfume"}`)
     expect office.fay.settle(trip, "0").status() == 201
     expect office.fay.list_private(trip, []).text_at("status") == "settled"
@@ -325,7 +324,8 @@ test "only a new private list reopens its trip, which has to have been approved"
 
 test "a private charge still holds a like cash line, and releases any other" {
   with_office(office => {
-    (trip, charge) = (office.trip(trip_terms), upload(office, "YELLOW CAB", "30.00"))
+    trip = office.trip(trip_terms)
+    charge = office.add_charge("YELLOW CAB", "30.00")
     ride = office.file_approved(trip, [taxi(1, "30.00")])
     expect office.fay.settle(trip, "0").status() == 201
 
@@ -342,7 +342,8 @@ test "a private charge still holds a like cash line, and releases any other" {
 
 test "only finance lists charges, and never its own" {
   with_office(office => {
-    (trip, charge) = (office.trip(trip_terms), upload(office, "YELLOW CAB", "34.50"))
+    trip = office.trip(trip_terms)
+    charge = office.add_charge("YELLOW CAB", "34.50")
     ride = office.file_approved(trip, [taxi(1, "30.00", "company_card")])
     for person in [office.ann, office.max, add_person("bo")] {
       expect person.list(ride.line(), [charge]).status() == 403
@@ -360,7 +361,8 @@ test "when two people take one charge at once, it only counts once" {
   set_time_limit(120s)
   ways = each([0, 1], [0, 2], [1, 2])
   with_office(office => {
-    (trip, charge) = (office.trip(trip_terms), upload(office, "XQZ", "34.50"))
+    trip = office.trip(trip_terms)
+    charge = office.add_charge("XQZ", "34.50")
     ride = office.file_approved(trip, [taxi(1, "30.00", "company_card")])
     other = office.file_approved(trip, [by_card("ground", "Sixt", "34.50")])
     replies = simulate(only: [], () => tasks.map_index(2, i => match ways[i] {
@@ -379,7 +381,8 @@ test "a list that comes as its trip is settled isn't missed" {
   set_time_limit(120s)
   is_private = each(false, true)
   with_office(office => {
-    (trip, charge) = (office.trip(trip_terms), upload(office, "XQZ", "34.50"))
+    trip = office.trip(trip_terms)
+    charge = office.add_charge("XQZ", "34.50")
     ride = office.file_approved(trip, [taxi(1, "30.00")])
     statuses = simulate(only: [], () => tasks.map_index(2, i => {
       if i == 0 { return office.fay.settle(trip, "30").status() }

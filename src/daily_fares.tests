@@ -19,9 +19,8 @@ fn fares(days: [Int], paid_with: Str = "company_card") -> List<Text> {
 }
 
 // Each charge's reference is its day.
-fn upload(office: Office, days: [Int], merchant: Str = "BVG") {
-  rows = days.map(day => office.charge("{day}", day, merchant, "3.50"))
-  expect office.upload(rows).status() == 200
+fn charged(office: Office, days: [Int], merchant: Str = "BVG") -> List<Text> {
+  days.map(day => office.charge("{day}", day, merchant, "3.50"))
 }
 
 // Returns the reference of each line's charge, or else its status, as in "awaiting_charge 2 3".
@@ -48,11 +47,11 @@ test "each fare gets the next day's charge, whichever came first" {
   are_charges_first = each(false, true)
   with_office(office => {
     if are_charges_first {
-      for day in [5, 4, 3, 2] { upload(office, [day]) }
+      for day in [5, 4, 3, 2] { office.add_charges(charged(office, [day])) }
     }
 
     claimed = office.file_approved(office.trip(trip_terms), fares([1, 2, 3, 4]))
-    if not are_charges_first { upload(office, [2, 3, 4, 5]) }
+    if not are_charges_first { office.add_charges(charged(office, [2, 3, 4, 5])) }
     expect pairs(office, claimed) == "2 3 4 5" and office.unexplained().is_empty()
     expect office.fay.settle(claimed.trip, "0.00").status() == 201
   })
@@ -66,11 +65,11 @@ test "a run goes on across trips, even if its lines and charges come at once" {
         return some(office.file_approved(office.trip(trip_terms), fares([1 + 2 * i, 2 + 2 * i])))
       }
 
-      upload(office, [2, 3, 4, 5])
+      office.add_charges(charged(office, [2, 3, 4, 5]))
       none
     })
 
-    if not is_at_once { upload(office, [2, 3, 4, 5]) }
+    if not is_at_once { office.add_charges(charged(office, [2, 3, 4, 5])) }
     both = filed.filter_map(claimed => copy claimed)
     expect both.map(claimed => pairs(office, claimed)) == ["2 3", "4 5"]
     expect office.unexplained().is_empty()
@@ -83,7 +82,7 @@ test "a run goes on across trips, even if its lines and charges come at once" {
 test "fares can be charged two days late" {
   with_office(office => {
     claimed = office.file_approved(office.trip(trip_terms), fares([1, 3, 5]))
-    upload(office, [3, 5, 7])
+    office.add_charges(charged(office, [3, 5, 7]))
     expect pairs(office, claimed) == "3 5 7"
   })
 }
@@ -92,7 +91,7 @@ test "fares can be charged three days late, but not four" {
   (first, paired, left) = each((4, "4 5", ""), (5, "awaiting_charge 5", "6"))
   with_office(office => {
     claimed = office.file_approved(office.trip(trip_terms), fares([1, 2]))
-    upload(office, [first, first + 1])
+    office.add_charges(charged(office, [first, first + 1]))
     expect pairs(office, claimed) == paired and office.unexplained().join(" ") == left
   })
 }
@@ -100,11 +99,11 @@ test "fares can be charged three days late, but not four" {
 test "a late charge can shorten the delay, and the trip stays settled" {
   with_office(office => {
     claimed = office.file_approved(office.trip(trip_terms), fares([1, 2, 3]))
-    upload(office, [2, 3, 4, 5])
+    office.add_charges(charged(office, [2, 3, 4, 5]))
     expect pairs(office, claimed) == "2 3 4"
     expect office.fay.settle(claimed.trip, "0.00").status() == 201
 
-    upload(office, [1])
+    office.add_charges(charged(office, [1]))
     expect pairs(office, claimed) == "1 2 3" and office.unexplained() == ["4", "5"]
     expect office.standing(claimed.trip) == "settled 0.00"
   })
@@ -114,7 +113,7 @@ test "a fare with no charge only stops the run that it's in" {
   (last, paired) = each((12, "5 6 9 awaiting_charge"), (11, "needs_choice 5 9 awaiting_charge"))
   with_office(office => {
     claimed = office.file_approved(office.trip(trip_terms), fares([4, 5, 8, last]))
-    upload(office, [5, 6, 9])
+    office.add_charges(charged(office, [5, 6, 9]))
     expect pairs(office, claimed) == paired
   })
 }
@@ -122,10 +121,10 @@ test "a fare with no charge only stops the run that it's in" {
 test "fares that are claimed as own money are paired once the last charge comes" {
   with_office(office => {
     claimed = office.file_approved(office.trip(trip_terms), fares([1, 2, 3], "own_money"))
-    upload(office, [2, 3])
+    office.add_charges(charged(office, [2, 3]))
     expect pairs(office, claimed) == "needs_choice 2 3"
 
-    upload(office, [4])
+    office.add_charges(charged(office, [4]))
     expect pairs(office, claimed) == "2 3 4" and office.standing(claimed.trip) == "approved 0.00"
   })
 }
@@ -133,7 +132,7 @@ test "fares that are claimed as own money are paired once the last charge comes"
 test "ruling out one of a run's charges undoes its pairs, and reopens the trip" {
   with_office(office => {
     claimed = office.file_approved(office.trip(trip_terms), fares([1, 2, 3, 4]))
-    upload(office, [2, 3, 4, 5])
+    office.add_charges(charged(office, [2, 3, 4, 5]))
     expect office.fay.settle(claimed.trip, "0.00").status() == 201
 
     expect office.fay.rule_out(claimed.lines[0], office.charge_id("2")).status() == 200
@@ -145,7 +144,7 @@ test "ruling out one of a run's charges undoes its pairs, and reopens the trip" 
 test "a run doesn't give a fare the charge that was ruled out before it was filed again" {
   with_office(office => {
     first = office.file_approved(office.trip(trip_terms), fares([1, 2, 3], "own_money"))
-    upload(office, [2, 3, 4])
+    office.add_charges(charged(office, [2, 3, 4]))
     expect office.fay.rule_out(first.lines[0], office.charge_id("2")).status() == 200
     expect office.max.post("/reports/{first.report}/reject").status() == 200
 
@@ -160,7 +159,7 @@ test "a run gives way to a choice or a list" {
   is_listed = each(false, true)
   with_office(office => {
     claimed = office.file_approved(office.trip(trip_terms), fares([1, 2, 3, 4]))
-    upload(office, [2, 3, 4, 5])
+    office.add_charges(charged(office, [2, 3, 4, 5]))
     (last, charge) = (claimed.lines[3], office.charge_id("2"))
     if is_listed {
       expect office.fay.list(last, [charge]).json_at("charge_ids") == "[{charge}]"
@@ -177,7 +176,7 @@ test "a run's charges need the same merchant, and not just a similar one" {
     each(("BVG TICKET APP", "needs_choice 2", "3"), ("BVG 0042", "2 3", ""))
   with_office(office => {
     claimed = office.file_approved(office.trip(trip_terms), fares([1, 2]))
-    upload(office, [2, 3], merchant)
+    office.add_charges(charged(office, [2, 3], merchant))
     expect pairs(office, claimed) == paired and office.unexplained().join(" ") == left
   })
 }
@@ -185,12 +184,12 @@ test "a run's charges need the same merchant, and not just a similar one" {
 test "a fare whose charge is still to come reopens a settled trip of its run" {
   with_office(office => {
     claimed = office.file_approved(office.trip(trip_terms), fares([1, 2]))
-    upload(office, [2, 3])
+    office.add_charges(charged(office, [2, 3]))
     expect office.fay.settle(claimed.trip, "0.00").status() == 201
 
     later = office.file_approved(office.trip(trip_terms), fares([3]))
     expect pairs(office, claimed) == "awaiting_charge 2" and pairs(office, later) == "3"
-    upload(office, [4])
+    office.add_charges(charged(office, [4]))
     expect pairs(office, claimed) == "2 3" and office.standing(claimed.trip) == "reopened 0.00"
     expect office.fay.settle(claimed.trip, "0.00").status() == 201
   })
@@ -205,7 +204,7 @@ test "lodging is in no run" {
     })
 
     claimed = office.file_approved(office.trip(trip_terms), stays)
-    upload(office, [2, 3])
+    office.add_charges(charged(office, [2, 3]))
     expect pairs(office, claimed) == "needs_choice 2"
   })
 }
@@ -217,7 +216,7 @@ test "a fare leaves its run when its report is rejected or withdrawn" {
       office.file_approved(office.trip(trip_terms), fares([1, 2])),
       office.file_approved(office.trip(trip_terms), fares([3])),
     )
-    upload(office, [2, 3])
+    office.add_charges(charged(office, [2, 3]))
     expect pairs(office, claimed) == "awaiting_charge 2"
 
     person = if decision == "reject" { office.max } else { office.ann }
@@ -229,7 +228,7 @@ test "a fare leaves its run when its report is rejected or withdrawn" {
 test "a person chooses between two charges at the delay" {
   with_office(office => {
     claimed = office.file_approved(office.trip(trip_terms), fares([1, 2, 3]))
-    upload(office, [2, 3, 4])
+    office.add_charges(charged(office, [2, 3, 4]))
     _ = office.upload([office.charge("twin", 3, "BVG", "3.50")])
     expect pairs(office, claimed) == "2 needs_choice 4" and office.unexplained() == ["3", "twin"]
 
@@ -242,7 +241,7 @@ test "a run's pair holds a like cash line, though the charge is far from it" {
   with_office(office => {
     cash = line("ground", 1, "BVG Ticket App", "3.50", "own_money")
     claimed = office.file_approved(office.trip(trip_terms), fares([4, 5]) + [cash])
-    upload(office, [7, 8])
+    office.add_charges(charged(office, [7, 8]))
     expect pairs(office, claimed) == "7 8 needs_choice"
   })
 }
@@ -253,7 +252,7 @@ test "a trip waits for a report whose fare completes a run, and so releases a ca
       office.trip(trip_terms),
       fares([2]) + [line("ground", 6, "Kiosk", "3.50", "own_money")],
     )
-    upload(office, [2, 3])
+    office.add_charges(charged(office, [2, 3]))
     expect pairs(office, claimed) == "2 needs_choice"
 
     undecided = office.ann.file(office.trip(trip_terms), fares([1]))

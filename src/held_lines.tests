@@ -12,12 +12,6 @@ with Keys, keys.KeyChecks = scenes.test_keys()
 
 const trip_terms: Text = terms_json(last: 14, ground: 900, airfare: 900, lodging: 900)
 
-// Returns the charge's id.
-fn upload(office: Office, reference: Str, date: Str, merchant: Str, amount: Str) -> Int {
-  expect office.upload([office.charge_on(reference, date, merchant, amount)]).status() == 200
-  office.charge_id(reference)
-}
-
 fn balance(office: Office, trip: Int) -> Text { office.settlement(trip).text_at("balance") }
 
 // ## A ticket that was bought ahead
@@ -25,7 +19,7 @@ fn balance(office: Office, trip: Int) -> Text { office.settlement(trip).text_at(
 fn flight(day: Int = 1) -> Text { line("airfare", day, "Lufthansa", "412.37", "own_money") }
 
 fn upload_ticket(office: Office, reference: Str = "ticket", date: Str = "2027-02-08") -> Int {
-  upload(office, reference, date, "LUFTHANSA 220", "412.37")
+  office.add_charge("LUFTHANSA 220", "412.37", date, reference)
 }
 
 test "a flight waits for a person if the card paid for a ticket weeks before" {
@@ -102,7 +96,7 @@ test "only a charge from the 365 days before holds a flight" {
   )
 
   with_office(office => {
-    _ = upload(office, "a", date, merchant, "412.37")
+    _ = office.add_charge(merchant, "412.37", date, "a")
     expect office.statuses(office.file_approved(office.trip(trip_terms), [flight()]).report)
       == [status]
   })
@@ -111,7 +105,7 @@ test "only a charge from the 365 days before holds a flight" {
 test "a hotel's 365 days count back from the first day of its bill" {
   (date, status) = each(("2026-03-01", "needs_choice"), ("2026-02-28", "out_of_pocket"))
   with_office(office => {
-    _ = upload(office, "deposit", date, "ADLON BERLIN", "100")
+    _ = office.add_charge("ADLON BERLIN", "100", date, "deposit")
     stay = hotel_line("100", "own_money", [(1, "room", "100")])
     expect office.statuses(office.file_approved(office.trip(trip_terms), [stay]).report) == [status]
   })
@@ -120,7 +114,7 @@ test "a hotel's 365 days count back from the first day of its bill" {
 test "an earlier charge holds a line only while it's on no other line" {
   with_office(office => {
     trip = office.trip(trip_terms)
-    _ = upload(office, "ride", "2027-02-08", "UBER", "25.00")
+    _ = office.add_charge("UBER", "25.00", "2027-02-08", "ride")
     by_card = line_on("ground", "2027-02-08", "Uber", "25.00", "company_card")
     first = office.file_approved(trip, [by_card])
     second = office.file_approved(trip, [line("ground", 1, "Uber", "25.00", "own_money")])
@@ -181,8 +175,8 @@ test "a flight, a hotel or a large expense waits for a person, whatever its char
 
   is_ruled_out = each(false, true)
   with_office(office => {
-    (trip, booking) =
-      (office.trip(trip_terms), upload(office, "a", "2027-02-08", charged_as, amount))
+    trip = office.trip(trip_terms)
+    booking = office.add_charge(charged_as, amount, "2027-02-08", "a")
     claimed = office.file_approved(trip, [cash_line(category, merchant, amount)])
     expect office.statuses(claimed.report) == ["needs_choice"]
 
@@ -203,7 +197,7 @@ test "a flight, a hotel or a large expense waits for a person, whatever its char
 
 test "a smaller expense under another name is reimbursed" {
   with_office(office => {
-    _ = upload(office, "a", "2027-02-08", "DB VERTRIEB GMBH", "99.99")
+    _ = office.add_charge("DB VERTRIEB GMBH", "99.99", "2027-02-08", "a")
     train = cash_line("ground", "Deutsche Bahn", "99.99")
     claimed = office.file_approved(office.trip(trip_terms), [train])
     expect office.statuses(claimed.report) == ["out_of_pocket"]
@@ -218,7 +212,7 @@ test "a charge under another name holds a flight only from the 365 days before i
   )
 
   with_office(office => {
-    _ = upload(office, "a", date, klm_ticket, "412.37")
+    _ = office.add_charge(klm_ticket, "412.37", date, "a")
     claimed = office.file_approved(office.trip(trip_terms), [cash_line("airfare", "KLM", "412.37")])
     expect office.statuses(claimed.report) == [status]
   })
@@ -228,7 +222,7 @@ test "nor does it hold the flight while it's private spending, or on a line of i
   is_private = each(false, true)
   with_office(office => {
     charge =
-      upload(office, "a", "2027-02-08", if is_private { klm_ticket } else { "SIXT" }, "412.37")
+      office.add_charge(if is_private { klm_ticket } else { "SIXT" }, "412.37", "2027-02-08", "a")
     if is_private {
       expect office.fay.list_private(office.trip(trip_terms), [charge]).status() == 200
     } else {
@@ -246,7 +240,7 @@ test "nor does it hold the flight while it's private spending, or on a line of i
 test "a flight that finance paired with an earlier charge isn't reimbursed when claimed again" {
   with_office(office => {
     trip = office.trip(trip_terms)
-    ticket = upload(office, "ticket", "2027-02-08", "LUFTHANSA", "300.00")
+    ticket = office.add_charge("LUFTHANSA", "300.00", "2027-02-08", "ticket")
     card = office.file_approved(trip, [line("airfare", 1, "Lufthansa", "300.00", "company_card")])
     expect office.statuses(card.report) == ["awaiting_charge"]
     expect office.candidates(card.line()).is_empty()
@@ -265,7 +259,7 @@ test "a flight that finance paired with an earlier charge isn't reimbursed when 
 test "choosing an oddly named charge for the card line doesn't release its cash twin" {
   with_office(office => {
     trip = office.trip(trip_terms)
-    ride = upload(office, "ride", "2027-03-01", "XQZ PAYMENTS", "80.00")
+    ride = office.add_charge("XQZ PAYMENTS", "80.00", "2027-03-01", "ride")
     claimed = office.file_approved(trip, [taxi(1, "80.00", "company_card"), taxi(1, "80.00")])
     expect office.ann.choose(claimed.line(), ride).status() == 200
     expect office.statuses(claimed.report) == ["paired", "needs_choice"]
@@ -276,7 +270,7 @@ test "choosing an oddly named charge for the card line doesn't release its cash 
 
 // Pairs a line of 80.00, on a trip of its own, with a charge that's like no line in date or name.
 fn pair_on_another_trip(office: Office, by_card: Text) {
-  charge = upload(office, "odd", "2027-06-01", "XQZ PAYMENTS", "80.00")
+  charge = office.add_charge("XQZ PAYMENTS", "80.00", "2027-06-01", "odd")
   claimed = office.file_approved(office.trip(trip_terms), [by_card])
   expect office.fay.choose(claimed.line(), charge).status() == 200
 }
@@ -329,7 +323,7 @@ test "an automatic pair holds a cash twin too, and the traveler can choose its c
     trip = office.trip(trip_terms)
     card = office.file_approved(trip, [taxi(4, "30", "company_card")])
     cash = office.file_approved(trip, [taxi(1, "30")])
-    ride = upload(office, "ride", "2027-03-07", "YELLOW CAB", "30")
+    ride = office.add_charge("YELLOW CAB", "30", "2027-03-07", "ride")
     expect office.statuses(card.report) == ["paired"]
     expect office.statuses(cash.report) == ["needs_choice"]
 
@@ -345,7 +339,8 @@ test "an automatic pair holds a cash twin too, and the traveler can choose its c
 
 // Settles a Sixt card line of February 3, which is paired with its charge.
 fn settle_rental(office: Office, amount: Str) -> Claimed {
-  (trip, _) = (office.trip(trip_terms), upload(office, "sixt", "2027-02-03", "SIXT", amount))
+  trip = office.trip(trip_terms)
+  _ = office.add_charge("SIXT", amount, "2027-02-03", "sixt")
   by_card = line_on("ground", "2027-02-03", "Sixt", amount, "company_card")
   rental = office.file_approved(trip, [by_card])
   expect office.fay.settle(trip, "0").status() == 201
@@ -356,7 +351,7 @@ test "a ride stays held when the traveler chooses its charge for a rental, until
   is_ruled_out = each(false, true)
   with_office(office => {
     (rental, trip) = (settle_rental(office, "40.00"), office.trip(trip_terms))
-    uber = upload(office, "uber", "2027-02-04", "UBER", "40.00")
+    uber = office.add_charge("UBER", "40.00", "2027-02-04", "uber")
     ride = office.file_approved(trip, [line("ground", 10, "Uber", "40.00", "own_money")])
     expect office.ann.choose(rental.line(), uber).status() == 200
     expect office.statuses(ride.report) == ["needs_choice"]
@@ -377,7 +372,7 @@ test "a ride stays held when the traveler chooses its charge for a rental, until
 test "a flight is then held by that charge, and by the one that the rental gave up" {
   with_office(office => {
     rental = settle_rental(office, "400.00")
-    ticket = upload(office, "ticket", "2027-02-04", "LUFTHANSA", "400.00")
+    ticket = office.add_charge("LUFTHANSA", "400.00", "2027-02-04", "ticket")
     by_cash = line("airfare", 10, "Lufthansa", "400.00", "own_money")
     held = office.file_approved(office.trip(trip_terms), [by_cash])
     expect office.ann.choose(rental.line(), ticket).status() == 200
@@ -396,7 +391,7 @@ test "an oddly named charge that the traveler chose holds a near cash line, but 
     ])
 
     held = office.file_approved(office.trip(trip_terms), rides)
-    odd = upload(office, "odd", "2027-03-01", "XQZ PAYMENTS", "20.00")
+    odd = office.add_charge("XQZ PAYMENTS", "20.00", "2027-03-01", "odd")
     expect office.ann.choose(rental.line(), odd).status() == 200
     expect office.statuses(held.report) == ["needs_choice", "awaiting_charge"]
     expect office.fay.rule_out(held.line(), odd).text_at("status") == "out_of_pocket"
@@ -406,7 +401,7 @@ test "an oddly named charge that the traveler chose holds a near cash line, but 
 test "a cash twin stays held when the traveler takes the card line's charge for a rental" {
   with_office(office => {
     trip = office.trip(trip_terms)
-    ride = upload(office, "ride", "2027-03-07", "YELLOW CAB", "30")
+    ride = office.add_charge("YELLOW CAB", "30", "2027-03-07", "ride")
     card = office.file_approved(trip, [taxi(4, "30", "company_card")])
     cash = office.file_approved(trip, [taxi(1, "30")])
     rental = office.file_approved(trip, [line("ground", 7, "Sixt", "30", "company_card")])
@@ -422,7 +417,7 @@ test "a cash twin stays held when the traveler takes the card line's charge for 
 
 test "charges that the traveler chose under a like name hold no later ride" {
   with_office(office => {
-    ids = ["a", "b"].map(reference => upload(office, reference, "2027-02-08", "UBER", "25.00"))
+    ids = ["a", "b"].map(reference => office.add_charge("UBER", "25.00", "2027-02-08", reference))
     for id in ids {
       by_card = line_on("ground", "2027-02-08", "Uber", "25.00", "company_card")
       earlier = office.file_approved(office.trip(trip_terms), [by_card])
@@ -457,7 +452,7 @@ test "however a ride is held, only an approved line releases it" {
   (merchant, paid_with) = (each("Yellow Cab", "Xqz"), each("company_card", "own_money"))
   with_office(office => {
     trip = office.trip(trip_terms)
-    charge = upload(office, "a", scenes.march(charge_day), charged_as, "30")
+    charge = office.add_charge(charged_as, "30", scenes.march(charge_day), "a")
     _ = office.file_approved(trip, [taxi(10, "30")])
     if charge_day == 16 {
       _ = office.file_approved(office.trip(trip_terms), [taxi(13, "30")])
@@ -475,7 +470,7 @@ test "however a ride is held, only an approved line releases it" {
 test "a ride that no charge puts in doubt doesn't wait for another trip's report" {
   with_office(office => {
     trip = office.trip(trip_terms)
-    _ = upload(office, "a", "2027-03-20", "YELLOW CAB", "30")
+    _ = office.add_charge("YELLOW CAB", "30", "2027-03-20", "a")
     _ = office.file_approved(trip, [taxi(10, "30")])
     _ = office.ann.file(office.trip(trip_terms), [taxi(10, "30"), taxi(20, "30", "company_card")])
     expect office.fay.settle(trip, "30").status() == 201
@@ -504,7 +499,7 @@ test "finance's choice holds a cash twin however its report ends, unless finance
   (is_twin_first, is_undone) = (each(false, true), each(false, true))
   with_office(office => {
     trip = office.trip(trip_terms)
-    charge = upload(office, "odd", "2027-06-01", "XQZ PAYMENTS", "80.00")
+    charge = office.add_charge("XQZ PAYMENTS", "80.00", "2027-06-01", "odd")
     first = office.file_approved(trip, [taxi(1, "80.00", paid_with)])
     expect office.fay.choose(first.line(), charge).status() == 200
     if is_undone { _ = office.fay.client.delete("/lines/{first.line()}/choice") }
@@ -536,8 +531,8 @@ fn rule_out_and_void(office: Office, trip: Int, first: Text, charge: Int, decisi
 test "a charge that finance ruled out isn't paired with the line when that's filed again" {
   (decision, paid_with) = (each("withdraw", "reject"), each("own_money", "company_card"))
   with_office(office => {
-    (trip, ride) =
-      (office.trip(trip_terms), upload(office, "ride", "2027-03-02", "UBER *TRIP", "30.00"))
+    trip = office.trip(trip_terms)
+    ride = office.add_charge("UBER *TRIP", "30.00", "2027-03-02", "ride")
     rule_out_and_void(office, trip, uber(1, paid_with), ride, decision)
 
     again = office.file_approved(trip, [uber()])
@@ -557,8 +552,8 @@ test "it's paired with a card line, or one of another day or merchant" {
   )
 
   with_office(office => {
-    (trip, ride) =
-      (office.trip(trip_terms), upload(office, "ride", "2027-03-02", "UBER *TRIP", "30.00"))
+    trip = office.trip(trip_terms)
+    ride = office.add_charge("UBER *TRIP", "30.00", "2027-03-02", "ride")
     rule_out_and_void(office, trip, uber(), ride, "reject")
     expect office.statuses(office.file_approved(office.trip(trip_terms), [again]).report)
       == [status]
@@ -567,7 +562,8 @@ test "it's paired with a card line, or one of another day or merchant" {
 
 test "a hotel keeps finance's ruling when it's filed again with its bill mended" {
   with_office(office => {
-    (trip, stay) = (office.trip(trip_terms), upload(office, "stay", "2027-03-04", "ADLON", "100"))
+    trip = office.trip(trip_terms)
+    stay = office.add_charge("ADLON", "100", "2027-03-04", "stay")
     rule_out_and_void(
       office,
       trip,
@@ -584,8 +580,8 @@ test "a hotel keeps finance's ruling when it's filed again with its bill mended"
 test "it makes no difference if the line is filed again before the first is withdrawn, or meanwhile" {
   is_at_once = each(false, true)
   with_office(office => {
-    (trip, ride) =
-      (office.trip(trip_terms), upload(office, "ride", "2027-03-02", "UBER *TRIP", "30.00"))
+    trip = office.trip(trip_terms)
+    ride = office.add_charge("UBER *TRIP", "30.00", "2027-03-02", "ride")
     first = office.file_approved(trip, [uber()])
     expect office.fay.rule_out(first.line(), ride).status() == 200
 

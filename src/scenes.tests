@@ -174,6 +174,22 @@ pub fn Office.upload(self, rows: [Text]) -> Reply {
   @fay.client.post("/charges", csv_header + rows.join(""), :text)
 }
 
+// Uploads a file whose charges all have to be new.
+pub fn Office.add_charges(self, rows: [Text]) { expect @upload(rows).int_at("added") == rows.size }
+
+// Adds a charge to Ann's card, and returns its id. Without a reference, it goes by its amount.
+pub fn Office.add_charge(
+  self,
+  merchant: Str,
+  amount: Str,
+  date: Str = "2027-03-01",
+  reference: Str? = none,
+) -> Int {
+  name = reference else amount
+  @add_charges([@charge_on(name, date, merchant, amount)])
+  @charge_id(name)
+}
+
 // Returns the status of each of a report's lines.
 pub fn Office.statuses(self, report: Int) -> List<Text> {
   reply = @fay.get("/reports/{report}")
