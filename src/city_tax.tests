@@ -2,10 +2,10 @@
 // from 1 to 4 March.
 import keys
 import server/scenarios
-import ./scenes {
-  Office, admin, after_upgrade, save, bill_item, bill_item_on, line, terms_json, with_bill,
-  with_office,
+import ./old_builds {
+  after_upgrade, ann_id, before_city_tax, old_report, old_trip, settle_old_trip,
 }
+import ./scenes { Office, bill_item, bill_item_on, line, save, terms_json, with_bill, with_office }
 import ./terms { Money }
 
 with scenarios
@@ -69,30 +69,21 @@ test "beside any room, a city tax follows that room" {
 
 // ## Trips that were settled while such a tax was personal
 
-const migrations_before = 36
-
 data OldLine { bill: List<Text>, is_on_card: Bool = false, is_void: Bool = false }
 
-// Adds an approved trip of account 2's. Each line is on a report of its own.
+// Adds an approved trip, which has to get this id. Each line is on a report of its own.
 fn add_old_trip(trip: Int, lines: [OldLine]) {
-  save([
-    """
-      insert into trip (id, employee_id, purpose, status, decided_by, first_day, last_day,
-        nightly_room_limit, daily_meal_allowance, airfare_limit, ground_limit, lodging_limit,
-        fees_limit, other_limit)
-      values ({trip}, 2, 'A fair', 'approved', 1, '2027-03-01', '2027-03-04', 150, 60, 0, 5000, 700, 0, 0)
-      """,
-  ])
-
+  save([old_trip(last: 4, ground: 5_000, lodging: 700)])
   for at, each in lines {
     (id, bill) = (trip * 10 + at, "[{each.bill.join(",")}]")
     save([
-      "insert into report (id, employee_id, trip_id) values ({id}, 2, {trip})",
+      old_report(id, trip),
       """
         insert into line (id, employee_id, trip_id, report_id, category, day, first_day, last_day,
           merchant, amount, paid_with, bill, status)
-        select {id}, 2, {trip}, {id}, 'lodging', '2027-03-04', '2027-02-28', '2027-03-05', 'Adlon',
-          sum((item ->> 'amount')::numeric), 'own_money', {bill}::text::jsonb, 'out_of_pocket'
+        select {id}, {ann_id}, {trip}, {id}, 'lodging', '2027-03-04', '2027-02-28', '2027-03-05',
+          'Adlon', sum((item ->> 'amount')::numeric), 'own_money', {bill}::text::jsonb,
+          'out_of_pocket'
         from jsonb_array_elements({bill}::text::jsonb) as item
         """,
     ])
@@ -117,27 +108,7 @@ fn add_old_trip(trip: Int, lines: [OldLine]) {
 
 fn add_settled_trip(trip: Int, paid: Money, lines: [OldLine]) {
   add_old_trip(trip, lines)
-  save([
-    "update report set status = 'settled' where trip_id = {trip} and status = 'approved'",
-    "update trip set status = 'settled' where id = {trip}",
-    """
-      insert into payment (employee_id, trip_id, kind, amount, recorded_by)
-      values (2, {trip}, 'settlement', {paid}, 1)
-      """,
-  ])
-}
-
-fn with_old_trips(add_trips: fn(), scene: fn()) {
-  after_upgrade(migrations_before, () => {
-    save(["insert into account (name, role) values ('ann', 'employee')"])
-    add_trips()
-  }, scene)
-}
-
-// Returns the trip's status and balance, as in "settled 0.00".
-fn standing(trip: Int) -> Text {
-  reply = admin().get("/trips/{trip}/settlement")
-  "{reply.text_at("status")} {reply.text_at("balance")}"
+  settle_old_trip(trip, paid)
 }
 
 test "a trip that was settled without its city tax is reopened, and paid the difference" {
@@ -145,16 +116,18 @@ test "a trip that was settled without its city tax is reopened, and paid the dif
   tax = OldLine { bill: each_night("room_tax", "7.00") }
   dear = OldLine { bill: [bill_item(1, "room", "200.00"), bill_item(2, "room_tax", "20.00")] }
   early = OldLine { bill: [bill_item_on(eve, "room", "100.00"), bill_item(1, "room_tax", "10.00")] }
-  with_old_trips(
+  after_upgrade(
+    before_city_tax,
     () => {
       add_settled_trip(1, 0, [copy rooms, copy tax])
       add_settled_trip(2, 165, [copy dear, copy early])
       add_old_trip(3, [copy tax])
     },
-    () => {
-      expect [1, 2, 3].map(standing) == ["reopened 21.00", "settled 0.00", "approved 21.00"]
-      expect admin().post("/trips/1/settle", `{"balance":21.00}`).status() == 201
-      expect standing(1) == "settled 0.00"
+    office => {
+      expect [1, 2, 3].map(trip => office.standing(trip))
+        == ["reopened 21.00", "settled 0.00", "approved 21.00"]
+      expect office.fay.settle(1, "21.00").status() == 201
+      expect office.standing(1) == "settled 0.00"
     },
   )
 }
@@ -176,12 +149,13 @@ test "a settled trip is reopened exactly if a city tax of its own is now allowed
     (700, OldLine { bill: tax.bill + [copy parking] }, "reopened 0.00"),  // It's at its limit.
   ]
 
-  with_old_trips(
+  after_upgrade(
+    before_city_tax,
     () => {
       for at, (paid, old_line, _) in trips { add_settled_trip(1 + at, paid, [copy old_line]) }
     },
-    () => {
-      for at, (_, _, now) in trips { expect standing(1 + at) == now }
+    office => {
+      for at, (_, _, now) in trips { expect office.standing(1 + at) == now }
     },
   )
 }

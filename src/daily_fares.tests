@@ -4,9 +4,9 @@ import keys
 import tasks
 import server/scenarios
 import ./database
+import ./old_builds { after_upgrade, ann_id, old_charge, old_report, old_trip }
 import ./scenes {
-  Claimed, Office, admin, after_upgrade, bill_item, line, refusal, save, terms_json, with_bill,
-  with_office,
+  Claimed, Office, bill_item, line, refusal, save, terms_json, with_bill, with_office,
 }
 
 with scenarios
@@ -266,22 +266,15 @@ test "a trip waits for a report whose fare completes a run, and so releases a ca
 // Fares on 1 and 2, with charges on 2 and 3, as they were paired before there were runs.
 fn add_old_fares() {
   save([
-    "insert into account (name, role) values ('ann', 'employee')",
-    """
-      insert into trip (id, employee_id, purpose, status, decided_by, first_day, last_day,
-        nightly_room_limit, daily_meal_allowance, airfare_limit, ground_limit, lodging_limit,
-        fees_limit, other_limit)
-      values (1, 2, 'A fair', 'approved', 1, '2027-03-01', '2027-03-14', 0, 0, 0, 200, 0, 0, 0)
-      """,
-    "insert into report (id, employee_id, trip_id) values (1, 2, 1)",
-    """
-      insert into charge (id, reference, employee_id, day, merchant, amount)
-      values (12, '2', 2, '2027-03-02', 'BVG', 3.50), (13, '3', 2, '2027-03-03', 'BVG', 3.50)
-      """,
+    old_trip(last: 14, ground: 200),
+    old_report(1, trip: 1),
+    old_charge(12, "2027-03-02", "BVG", 3.50),
+    old_charge(13, "2027-03-03", "BVG", 3.50),
     """
       insert into line (id, employee_id, trip_id, report_id, category, day, first_day, last_day,
         merchant, amount, paid_with, bill, status, charge_id)
-      select id, 2, 1, 1, 'ground', day, day, day, 'BVG', 3.50, 'company_card', '[]', status, charge
+      select id, {ann_id}, 1, 1, 'ground', day, day, day, 'BVG', 3.50, 'company_card', '[]',
+        status, charge
       from (values
         (1, date '2027-03-01', 'awaiting_charge', null), (2, date '2027-03-02', 'paired', 12)
       ) as fare (id, day, status, charge)
@@ -291,16 +284,15 @@ fn add_old_fares() {
 
 test "fares that an older build paired stay as they are, until one of their amount changes" {
   after_upgrade(
-    database.Migrations.steps.size,
+    database.Migrations.steps,
     () => add_old_fares(),
-    () => {
-      before = admin().get("/reports/1")
+    office => {
+      before = office.ann.get("/reports/1")
       expect before.text_at("lines.0.status") == "awaiting_charge"
       expect before.int_at("lines.1.charge_id") == 12
 
-      file = scenes.csv_header + "later,2,2027-03-14,KIOSK,3.50\n"
-      expect admin().post("/charges", file, :text).status() == 200
-      after = admin().get("/reports/1")
+      _ = office.add_charge("KIOSK", "3.50", "2027-03-14")
+      after = office.ann.get("/reports/1")
       expect (after.int_at("lines.0.charge_id"), after.int_at("lines.1.charge_id")) == (12, 13)
     },
   )

@@ -2,8 +2,11 @@
 import keys
 import tasks
 import server/scenarios
+import ./old_builds {
+  after_upgrade, ann_id, before_fast_pairing, old_charge, old_report, old_trip, settle_old_trip,
+}
 import ./scenes {
-  Claimed, Office, bill_item, hotel_line, line, line_on, refusal, taxi, terms_json, with_bill,
+  Claimed, Office, bill_item, hotel_line, line, line_on, refusal, save, taxi, terms_json, with_bill,
   with_office,
 }
 
@@ -597,29 +600,21 @@ test "it makes no difference if the line is filed again before the first is with
 
 // ## Lines from before these rules
 
-const migrations_before = 46
-
 // A settled trip has a flight that was reimbursed, a ride that was paired with a drugstore, and a
 // line with a list. A fourth line was withdrawn.
 fn add_old_trip() {
-  scenes.save([
-    "insert into account (name, role) values ('ann', 'employee')",
-    """
-      insert into trip (id, employee_id, purpose, status, decided_by, first_day, last_day,
-        nightly_room_limit, daily_meal_allowance, airfare_limit, ground_limit, lodging_limit,
-        fees_limit, other_limit)
-      values (1, 2, 'A fair', 'approved', 1, '2027-03-01', '2027-03-14', 0, 0, 900, 900, 0, 0, 0)
-      """,
-    "insert into report (id, employee_id, trip_id) values (1, 2, 1), (2, 2, 1)",
-    """
-      insert into charge (id, reference, employee_id, day, merchant, amount)
-      values (11, 'a', 2, '2027-02-08', 'KLM0742134567890', 412.37),
-        (12, 'b', 2, '2027-03-03', 'ROSSMANN 0042 BERLIN', 20), (13, 'c', 2, '2027-03-01', 'XQZ', 5)
-      """,
+  save([
+    old_trip(last: 14, ground: 900, airfare: 900),
+    old_report(1, trip: 1),
+    old_report(2, trip: 1),
+    old_charge(11, "2027-02-08", klm_ticket, 412.37),
+    old_charge(12, "2027-03-03", "ROSSMANN 0042 BERLIN", 20),
+    old_charge(13, "2027-03-01", "XQZ", 5),
     """
       insert into line (id, employee_id, trip_id, report_id, category, day, first_day, last_day,
         merchant, amount, paid_with, bill, status, charge_id)
-      select id, 2, 1, report, category, day, day, day, merchant, amount, 'own_money', '[]', status, charge
+      select id, {ann_id}, 1, report, category, day, day, day, merchant, amount, 'own_money', '[]',
+        status, charge
       from (values (date '2027-03-01')) as first (day), (values
         (1, 1, 'airfare', 'KLM', 412.37, 'out_of_pocket', null),
         (2, 1, 'ground', 'Berlin Taxi', 20, 'paired', 12),
@@ -629,41 +624,31 @@ fn add_old_trip() {
       """,
     """
       insert into listed_charge (employee_id, trip_id, line_id, charge_id, amount, listed_by)
-      values (2, 1, 3, 13, 5, 1)
+      values ({ann_id}, 1, 3, 13, 5, 1)
       """,
   ])
 
-  scenes.save([
+  save([
     "update report set status = case id when 1 then 'approved' else 'withdrawn' end, decided_by = 1",
     "update line set status = null where id = 4",
   ])
 
-  scenes.save([
-    "update report set status = 'settled' where id = 1",
-    "update trip set status = 'settled'",
-    """
-      insert into payment (employee_id, trip_id, kind, amount, recorded_by)
-      values (2, 1, 'settlement', 412.37, 1)
-      """,
-  ])
-}
-
-// Returns the status of the trip, and then of each line of its first report.
-fn old_statuses() -> List<Text> {
-  (trip, report) = (scenes.admin().get("/trips/1"), scenes.admin().get("/reports/1"))
-  [trip.text_at("status")] + List.filled_by(3, at => report.text_at("lines.{at}.status"))
+  settle_old_trip(1, paid: 412.37)
 }
 
 test "the upgrade leaves stored lines alone, until one of their amount changes" {
-  scenes.after_upgrade(
-    migrations_before,
+  after_upgrade(
+    before_fast_pairing,
     () => add_old_trip(),
-    () => {
-      expect old_statuses() == ["settled", "out_of_pocket", "paired", "paired"]
+    office => {
+      expect office.ann.get("/trips/1").text_at("status") == "settled"
+      expect office.statuses(1) == ["out_of_pocket", "paired", "paired"]
 
-      rows = "d,2,2027-06-01,KIOSK,412.37\ne,2,2027-06-01,KIOSK,20\n"
-      expect scenes.admin().post("/charges", scenes.csv_header + rows, :text).status() == 200
-      expect old_statuses() == ["reopened", "needs_choice", "needs_choice", "paired"]
+      office.add_charges(
+        ["412.37", "20"].map(amount => office.charge_on(amount, "2027-06-01", "KIOSK", amount))
+      )
+      expect office.ann.get("/trips/1").text_at("status") == "reopened"
+      expect office.statuses(1) == ["needs_choice", "needs_choice", "paired"]
     },
   )
 }

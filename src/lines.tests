@@ -1,10 +1,8 @@
 import keys
 import tasks
 import server/scenarios
-import ./scenes {
-  Claimed, Office, add_person, after_upgrade, line, meal_day, new_office, refusal, save, terms_json,
-  with_office,
-}
+import ./old_builds { after_upgrade, before_line_limit, old_trip }
+import ./scenes { Claimed, Office, line, meal_day, refusal, save, terms_json, with_office }
 
 with scenarios
 with Keys, keys.KeyChecks = scenes.test_keys()
@@ -63,19 +61,10 @@ test "settled lines of one amount count, and rejected ones don't" {
   })
 }
 
-const migrations_before_the_limit = 37
-
-// Gives account 2 six trips, each with a report of 1,000 tickets.
+// Gives Ann six trips, each with a report of 1,000 tickets.
 fn add_6000_tickets() {
+  save(List.filled_by(6, _ => old_trip(last: 4, ground: 5_000, lodging: 700)))
   save([
-    "insert into account (name, role) values ('ann', 'employee')",
-    """
-      insert into trip (employee_id, purpose, status, decided_by, first_day, last_day,
-        nightly_room_limit, daily_meal_allowance, airfare_limit, ground_limit, lodging_limit,
-        fees_limit, other_limit)
-      select 2, 'A fair', 'approved', 1, '2027-03-01', '2027-03-04', 150, 60, 0, 5000, 700, 0, 0
-      from generate_series(1, 6)
-      """,
     "insert into report (employee_id, trip_id) select employee_id, id from trip order by id",
     """
       insert into line (employee_id, trip_id, report_id, category, day, first_day, last_day,
@@ -90,11 +79,10 @@ fn add_6000_tickets() {
 test "someone who already has too many lines of one amount keeps them, and can file others" {
   set_time_limit(120s)
   after_upgrade(
-    migrations_before_the_limit,
+    before_line_limit,
     () => add_6000_tickets(),
-    () => {
-      office = Office { ..new_office(), ann: scenes.signed_in("ann", 2) }
-      trip = office.trip_of(office.ann)
+    office => {
+      trip = office.trip()
       expect refusal(office.ann.file(trip, [ticket()])) == "409 over_quota"
       expect office.ann.file(trip, [ticket("4.00")]).status() == 201
       expect office.ann.file_meals(trip, [meal_day(1)]).status() == 201

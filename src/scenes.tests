@@ -4,7 +4,7 @@ import json
 import keys { FakeKeys }
 import sql
 import server/db { Schema }
-import server/scenarios { Reply, TestClient, as_user, becomes_true, start }
+import server/scenarios { Reply, TestClient, as_user }
 import server/test_db
 import ./database
 import ./main
@@ -17,16 +17,6 @@ pub fn test_keys() -> FakeKeys {
 }
 
 pub fn with_server(scene: fn()) { test_db.run(main.main, database.Migrations.steps, scene) }
-
-// Starts the server on rows that an older build left, which had only the first `known` migrations.
-pub fn after_upgrade(known: Size, old_rows: fn(), scene: fn()) {
-  test_db.run(main.main, database.Migrations.steps[..known], autostart: false, () => {
-    old_rows()
-    start([])
-    expect becomes_true(10s, () => admin().get("/healthz").end is :status(200))
-    scene()
-  })
-}
 
 // Sends the statements in one transaction, as another build or a faulty route might. Returns why it
 // was refused, or else "saved".
