@@ -1,7 +1,7 @@
 import keys
 import tasks
 import server/scenarios { TestClient, anonymous, wait }
-import ./scenes { add_person, admin, with_office, with_server }
+import ./scenes { add_person, admin, signed_in, with_office, with_server }
 
 with scenarios
 with Keys, keys.KeyChecks = scenes.test_keys()
@@ -14,6 +14,16 @@ test "only an admin hands out tokens, and a new token ends the last one" {
     expect fay.client.post(path, "").status() == 403
     expect admin().post(path, "").status() == 201
     expect fay.client.post(path, "").status() == 401
+  })
+}
+
+test "a token for the first account ends its last one, but not ADMIN_TOKEN" {
+  with_server(() => {
+    first = signed_in("first", 1)
+    second = signed_in("second", 1)
+    expect first.get("/accounts").status() == 401
+    expect second.get("/accounts").status() == 200
+    expect admin().get("/accounts").status() == 200
   })
 }
 

@@ -180,6 +180,23 @@ test "a list that's refused changes nothing" {
   })
 }
 
+test "a list with several faults is refused for the first of them, in a fixed order" {
+  with_office(office => {
+    ride = office.file_approved(office.trip(trip_terms), [
+      line("ground", 1, "Uber", "30.00", "company_card"),
+    ])
+    private = office.add_charge("XQZ", "5.00", "2027-03-20")
+    expect office.fay.list_private(ride.trip, [private]).status() == 200
+    office.add_charges(["his,{office.max.id},2027-03-01,UBER,30.00\n"])
+    (his, unknown) = (office.charge_id("his"), 99)
+
+    expect office.fay.list(ride.line(), [private, his, unknown, private]).status() == 400
+    expect office.fay.list(ride.line(), [private, his, unknown]).status() == 404
+    expect refusal(office.fay.list(ride.line(), [private, his])) == "409 does_not_fit"
+    expect refusal(office.fay.list(ride.line(), [private])) == "409 charge_taken"
+  })
+}
+
 // ## The lines that a list holds
 
 test "a list holds a like cash line, even once its report is void, until finance rules it out" {

@@ -2,7 +2,9 @@ import keys
 import tasks
 import server/scenarios
 import ./old_builds { after_upgrade, before_line_limit, old_trip }
-import ./scenes { Claimed, Office, line, meal_day, refusal, save, terms_json, with_office }
+import ./scenes {
+  Claimed, Office, bill_item, line, meal_day, refusal, save, terms_json, with_bill, with_office,
+}
 
 with scenarios
 with Keys, keys.KeyChecks = scenes.test_keys()
@@ -14,6 +16,24 @@ const trip_terms: Text = terms_json(ground: 5_000)
 // Files so many tickets for Ann, on a trip of their own.
 fn file_tickets(office: Office, count: Size) -> Claimed {
   office.file_approved(office.trip(trip_terms), List.filled(count, ticket()))
+}
+
+test "a withdrawn report's lines still count towards its trip's 1,000" {
+  with_office(office => {
+    first = file_tickets(office, 501)
+    expect office.ann.post("/reports/{first.report}/withdraw").status() == 200
+    expect refusal(office.ann.file(first.trip, List.filled(500, ticket()))) == "409 over_quota"
+    expect office.ann.file(first.trip, List.filled(499, ticket())).status() == 201
+  })
+}
+
+test "a bill has at most 500 items" {
+  (count, status) = each((501, 400), (500, 201))
+  with_office(office => {
+    bill = List.filled(count, bill_item(1, "parking", "1.00"))
+    stay = with_bill(line("lodging", 1, "Adlon", "{count}.00", "own_money"), bill)
+    expect office.ann.file(office.trip(trip_terms), [stay]).status() == status
+  })
 }
 
 test "an employee has at most 5,000 lines of one amount" {

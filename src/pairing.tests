@@ -72,6 +72,7 @@ test "names that don't begin alike are left to a person" {
     ("S-Bahn Berlin", "S.OLIVER"),
     ("La Poste", "LA PERLA"),
     ("Marriott Downtown", "COURTYARD BY MARRIOTT"),
+    ("Hotel 41", "HOTEL 77"),
   )
 
   with_office(office => {
@@ -90,6 +91,14 @@ test "names that begin alike are paired" {
     ("ドトール", "ドトール 新宿店"),
   )
 
+  with_office(office => {
+    expect status_with(office, merchant, charged_as, "2027-03-03") == "paired"
+  })
+}
+
+// README.md gives this as a limit.
+test "so are unrelated names that begin alike, or only differ in their vowel signs" {
+  (merchant, charged_as) = each(("Berlin Taxi", "BERLIN DUTY FREE"), ("バス", "パス"))
   with_office(office => {
     expect status_with(office, merchant, charged_as, "2027-03-03") == "paired"
   })

@@ -2,7 +2,7 @@ import keys
 import tasks
 import server/scenarios
 import server/test_db
-import ./scenes { Person, must_break, refusal, with_office }
+import ./scenes { Person, must_break, refusal, terms_json, with_office }
 
 with scenarios
 with Keys, keys.KeyChecks = scenes.test_keys()
@@ -21,6 +21,18 @@ test "finance advances up to the budget of an approved trip" {
     expect office.fay.advance(trip, "440").status() == 201
     must_break("payment_never_changes", "update payment set amount = 1")
     must_break("payment_is_never_deleted", "delete from payment")
+  })
+}
+
+test "new terms can take the budget below the advances, and the settlement collects them" {
+  with_office(office => {
+    trip = office.trip(terms_json(last: 14, ground: 900, airfare: 900, lodging: 900, allowance: 50))
+    expect office.fay.advance(trip, "1000.00").status() == 201
+
+    one_day = terms_json(last: 1, ground: 0, airfare: 0, lodging: 0, allowance: 50)
+    expect office.max.post("/trips/{trip}/approve", "\{\"terms\":{one_day}}").status() == 200
+    expect refusal(office.fay.advance(trip, "0.01")) == "409 over_budget"
+    expect office.fay.settle(trip, "-1000.00").status() == 201
   })
 }
 

@@ -77,11 +77,12 @@ pub fn terms_json(
   ground: Int = 100,
   airfare: Int = 500,
   lodging: Int = 600,
+  allowance: Int = 60,
 ) -> Text {
   """
     \{"first_day":"{march(first)}","last_day":"{march(last)}",
     "limits":\{"airfare":{airfare},"ground":{ground},"lodging":{lodging}},
-    "nightly_room_limit":150,"daily_meal_allowance":60}
+    "nightly_room_limit":150,"daily_meal_allowance":{allowance}}
     """
 }
 
@@ -101,9 +102,9 @@ pub fn Office.trip(self, terms: Str = terms_json()) -> Int {
 }
 
 // Returns the id of anyone's trip, which Fay has approved, or the admin if it's her own.
-pub fn Office.trip_of(self, traveler: Person) -> Int {
+pub fn Office.trip_of(self, traveler: Person, terms: Str = terms_json()) -> Int {
   approver = if traveler.id == @fay.id { admin() } else { copy @fay.client }
-  traveler.approved_trip(approver, terms_json())
+  traveler.approved_trip(approver, terms)
 }
 
 pub fn line(category: Str, day: Int, merchant: Str, amount: Str, paid_with: Str) -> Text {
