@@ -33,7 +33,7 @@
 // - A settled trip has cost the company more or less than its share. See the claims on
 //   `statement.work_out`.
 // - A traveler takes a charge that can't be for their line. See the claims on
-//   `matching.candidates`.
+//   `candidates.of`.
 // - The company bears more than was approved. See the claims on `statement.work_out` and
 //   `Nights.allow_bill`.
 // - A traveler bears part of a stay that kept to its terms. See the claims on `Nights.allow_bill`.

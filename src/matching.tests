@@ -1,4 +1,5 @@
 import random
+import ./candidates
 import ./model
 import ./runs
 import ./samples { march }
@@ -122,17 +123,17 @@ test "another line can't take a charge that a run has left to a person" {
 test "a far charge is a candidate only for a cash line that it holds" {
   charges = [charged(1, 1), charged(2, 12, "Deli"), charged(3, 1, "Deli"), charged(4, 20)]
   free: List<Size?> = [none, none, none, none]
-  expect candidates([cash(10)], charges, free, 0) == [0, 1]
-  expect candidates([card(10)], charges, free, 0) == [1]
-  expect candidates([Line { ..cash(10), ruled_out: [1, 2] }], charges, free, 0).is_empty()
+  expect candidates.of([cash(10)], charges, free, 0) == [0, 1]
+  expect candidates.of([card(10)], charges, free, 0) == [1]
+  expect candidates.of([Line { ..cash(10), ruled_out: [1, 2] }], charges, free, 0).is_empty()
 }
 
 test "a line with a pair keeps its far candidates only if the traveler chose one of them" {
   charges = [charged(1, 1), charged(2, 2), charged(3, 10)]
   chosen = Line { ..cash(10), is_chosen: true, is_travelers_choice: true }
-  expect candidates([copy chosen], charges, [0, none, none], 0) == [0, 1, 2]
-  expect candidates([cash(10)], charges, [0, none, none], 0) == [2]
-  expect candidates([each(chosen, cash(10))], charges, [none, none, 0], 0) == [2]
+  expect candidates.of([copy chosen], charges, [0, none, none], 0) == [0, 1, 2]
+  expect candidates.of([cash(10)], charges, [0, none, none], 0) == [2]
+  expect candidates.of([each(chosen, cash(10))], charges, [none, none, 0], 0) == [2]
 }
 
 // The words of some merchants' names. Those with no letters to count are skipped.
@@ -237,7 +238,7 @@ fn held_by(lines: [Line], charges: [Charge], charge: Size) -> List<Size> {
   List.filled_by(lines.size, at => Size(at)).filter(at => {
     not lines[at].is_claimed_as_card
       and outcomes[at].status is :needs_choice
-      and candidates(lines, charges, paired_with, at).has(charge)
+      and candidates.of(lines, charges, paired_with, at).has(charge)
   })
 }
 

@@ -4,6 +4,7 @@ import error
 import sql { Row }
 import server/db { Tx }
 import ./access { Charges, Finance, Lines, ListedCharges, Rulings, User }
+import ./candidates
 import ./lines { PaidWith }
 import ./matching { Status }
 import ./merchants { Name }
@@ -312,7 +313,7 @@ pub fn candidates(edit tx: Tx, line_id: Int, group: Group) -> List<Int> {
   loaded = charges_in(edit tx, [group]).swap_remove(group) else []
   charges = loaded.map(charge => charge.to_match())
   paired_with = lines_by_charge(in_group, each => each.pairing.charge_id)
-  positions = matching.candidates(
+  positions = candidates.of(
     in_group.map(each => each.to_match()),
     charges,
     charges.map(charge => paired_with.get(charge.id)),

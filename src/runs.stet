@@ -1,5 +1,6 @@
 // Finds one employee's runs of fares, and how late the card charged each. A run is two or more
 // lines of one amount and merchant, each at most three days after the one before.
+import ./automatic
 import ./matching { Charge, Delay, Line, max_days_apart }
 import ./terms { Money }
 
@@ -42,7 +43,7 @@ fn rides_by_fare(lines: [Line], charges: [Charge]) -> Map<Fare, List<Ride>> {
   var rides = Map<Fare, List<Ride>>()
   for at, line in lines {
     if line.category is :lodging or line.is_chosen { continue }
-    barred = once_ruled_out.filter_map(charge => if matching.is_barred(line, charge) {
+    barred = once_ruled_out.filter_map(charge => if automatic.is_barred(line, charge) {
       some(charge.id)
     } else {
       none

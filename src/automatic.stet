@@ -1,0 +1,263 @@
+// Decides which lines are paired with which charges without asking anyone.
+import ./matching { Charge, Line, could_be_for, days_apart, days_outside, is_near }
+import ./merchants
+
+// ## The rules, for the claims
+
+spec fn has_same_merchant(line: Line, charge: Charge) -> Bool {
+  merchants.likeness(line.merchant, charge.merchant) is :same
+}
+
+// Finance ruled the charge out for this cash line, as that was filed before.
+pub spec fn was_ruled_out(line: Line, charge: Charge) -> Bool {
+  not line.is_claimed_as_card and any void in charge.once_ruled_out_for {
+    void.day == line.day
+      and void.amount == line.amount
+      and merchants.likeness(void.merchant, line.merchant) is :same
+  }
+}
+
+// Whether the line could get the charge automatically, if nobody had chosen that.
+pub spec fn may_be_paired(line: Line, charge: Charge) -> Bool {
+  not line.is_chosen
+    and could_be_for(line, charge)
+    and names_begin_alike(line, charge)
+    and not was_ruled_out(line, charge)
+}
+
+// Whether the line's run could give it this charge.
+spec fn is_at_delay(line: Line, charge: Charge) -> Bool {
+  line.delay is some(delay)
+    and charge.day == line.first_day + delay
+    and line.amount == charge.amount
+    and has_same_merchant(line, charge)
+    and not line.is_chosen
+    and not charge.is_chosen()
+    and not line.ruled_out.has(charge.id)
+    and not was_ruled_out(line, charge)
+}
+
+// The line is in a run, and this is the only charge at its delay.
+spec fn is_sole_fare(line: Line, charges: [Charge], charge: Int) -> Bool {
+  0 <= charge < charges.size
+    and is_at_delay(line, charges[charge])
+    and every other in 0..charges.size { other == charge or not is_at_delay(line, charges[other]) }
+}
+
+pub spec fn are_paired_by_run(lines: [Line], charges: [Charge], line: Int, charge: Int) -> Bool {
+  0 <= line < lines.size
+    and is_sole_fare(lines[line], charges, charge)
+    and every other in 0..lines.size {
+      other == line or not is_sole_fare(lines[other], charges, charge)
+    }
+}
+
+pub spec fn is_taken_by_run(lines: [Line], charges: [Charge], charge: Int) -> Bool {
+  any line in 0..lines.size { are_paired_by_run(lines, charges, line, charge) }
+}
+
+// Each fits the other better than anything else does, leaving out the charges that runs have taken.
+pub spec fn are_best_fits(lines: [Line], charges: [Charge], line: Int, charge: Int) -> Bool {
+  0 <= line < lines.size
+    and 0 <= charge < charges.size
+    and lines[line].delay is none
+    and not is_taken_by_run(lines, charges, charge)
+    and fit(lines[line], charges[charge]) > 0
+    and every other in 0..charges.size {
+      other == charge
+        or is_taken_by_run(lines, charges, other)
+        or fit(lines[line], charges[other]) < fit(lines[line], charges[charge])
+    }
+    and every other in 0..lines.size {
+      other == line or fit(lines[other], charges[charge]) < fit(lines[line], charges[charge])
+    }
+}
+
+spec fn is_sole_best(fits: [Int], at: Int) -> Bool {
+  0 <= at < fits.size
+    and fits[at] > 0
+    and every other in 0..fits.size { other == at or fits[other] < fits[at] }
+}
+
+pub spec fn are_twins(line: Line, charge: Charge, other: Charge) -> Bool {
+  not other.is_chosen()
+    and not line.ruled_out.has(other.id)
+    and not was_ruled_out(line, other)
+    and other.amount == charge.amount
+    and days_apart(line, other) == days_apart(line, charge)
+    and (line.delay is none or other.day == charge.day)
+    and merchants.likeness(line.merchant, other.merchant)
+      == merchants.likeness(line.merchant, charge.merchant)
+}
+
+// ## How well a charge fits a line
+
+// Any like name is enough to ask a person, but not to pair without one.
+pub fn names_begin_alike(line: Line, charge: Charge) -> Bool {
+  merchants.likeness(line.merchant, charge.merchant) is :same | :similar
+}
+
+// Only a person may pair the two. The charge still holds the line, until finance rules again.
+pub fn is_barred(line: Line, charge: Charge) -> Bool {
+  claim result == was_ruled_out(line, charge)
+
+  not line.is_claimed_as_card and charge.once_ruled_out_for.any(void => {
+    (void.day, void.amount) == (line.day, line.amount)
+      and merchants.likeness(void.merchant, line.merchant) is :same
+  })
+}
+
+pub fn may_get(line: Line, charge: Charge) -> Bool {
+  claim result == may_be_paired(line, charge)
+
+  not line.is_chosen
+    and is_near(line, charge)
+    and names_begin_alike(line, charge)
+    and not is_barred(line, charge)
+}
+
+// How well a charge fits a line, or 0 if the two mustn't be paired automatically. A run's delay
+// counts first, then the merchant, and then the date.
+fn fit(line: Line, charge: Charge) -> Int {
+  claim result >= 0
+  claim (result > 0)
+    == (may_be_paired(line, charge)
+      and not charge.is_chosen()
+      and (line.delay is none or is_at_delay(line, charge)))
+
+  if line.is_chosen or charge.is_chosen() or not is_near(line, charge) { return 0 }
+  if is_barred(line, charge) { return 0 }
+  likeness = merchants.likeness(line.merchant, charge.merchant)
+  if line.delay is some(delay) {
+    return if likeness is :same and charge.day == line.first_day + delay { 300 } else { 0 }
+  }
+
+  match likeness {
+    :same => 200 - days_apart(line, charge)
+    :similar => 100 - days_apart(line, charge)
+    :related | :different => 0
+  }
+}
+
+// A fit at a run's delay beats any other. Among the others, the same merchant beats a similar one,
+// and then the nearer day wins. Nothing else breaks a tie.
+pub proof fn fits_are_ranked(line: Line, charge: Charge, other_line: Line, other_charge: Charge) {
+  require fit(line, charge) > 0, fit(other_line, other_charge) > 0
+
+  claim (fit(line, charge) > fit(other_line, other_charge))
+    == if line.delay is not none or other_line.delay is not none {
+      other_line.delay is none
+    } else if has_same_merchant(line, charge) == has_same_merchant(other_line, other_charge) {
+      days_outside(line, charge.day) < days_outside(other_line, other_charge.day)
+    } else {
+      has_same_merchant(line, charge)
+    }
+}
+
+// ## Finding the pairs
+
+// Returns the position of the best fit, unless nothing fits or there's a tie.
+fn sole_best(fits: [Int]) -> Size? {
+  claim every at in 0..fits.size { (result == some(at)) == is_sole_best(fits, at) }
+  claim if result is some(at) { at < fits.size }
+
+  best = try fits.find_max_by(each => each)
+  if fits[best] <= 0 { return none }
+  for at, each in fits {
+    if at != best and each == fits[best] { return none }
+  }
+
+  best
+}
+
+fn sole_fare(line: Line, charges: [Charge]) -> Size? {
+  claim every at in 0..charges.size { (result == some(at)) == is_sole_fare(line, charges, at) }
+  claim if result is some(at) { at < charges.size }
+
+  if line.delay is none { return none }
+  sole_best(charges.map(charge => fit(line, charge)))
+}
+
+// Returns the charge that this line wants, unless another line wants it too.
+fn unshared(wanted: [Size?], line: Size) -> Size? {
+  require line < wanted.size
+  claim result
+    == if every other in 0..wanted.size { other == line or wanted[other] != wanted[line] } {
+      wanted[line]
+    } else {
+      none
+    }
+
+  charge = try wanted[line]
+  for other, found in wanted {
+    if other != line and found == some(charge) { return none }
+  }
+
+  charge
+}
+
+// Returns the position of the charge that each line gets from its run.
+fn run_pairs(lines: [Line], charges: [Charge]) -> List<Size?> {
+  claim result.size == lines.size
+  claim every found in result {
+    if found is some(charge) { charge < charges.size }
+  }
+
+  claim every line in 0..lines.size {
+    every charge in 0..charges.size {
+      (result[line] == some(charge)) == are_paired_by_run(lines, charges, line, charge)
+    }
+  }
+
+  // A run's delay leaves each line a charge of its own. That's only tested, so it isn't relied on.
+  wanted = lines.map(line => sole_fare(line, charges))
+  List.filled_by(lines.size, line => unshared(wanted, line))
+}
+
+fn best_charge(line: Line, charges: [Charge], is_left: [Bool]) -> Size? {
+  require is_left.size == charges.size
+
+  if line.delay is not none { return none }
+  sole_best(List.filled_by(charges.size, at => if is_left[at] {
+    fit(line, charges[at])
+  } else {
+    0
+  }))
+}
+
+fn best_line(charge: Charge, lines: [Line]) -> Size? {
+  sole_best(lines.map(line => fit(line, charge)))
+}
+
+// Returns the position of each line's charge.
+pub fn pairs(lines: [Line], charges: [Charge]) -> List<Size?> {
+  claim result.size == lines.size
+  claim every found in result {
+    if found is some(charge) { charge < charges.size }
+  }
+
+  claim every line in 0..lines.size {
+    every charge in 0..charges.size {
+      (result[line] == some(charge))
+        == (are_paired_by_run(lines, charges, line, charge)
+          or are_best_fits(lines, charges, line, charge))
+    }
+  }
+
+  by_run = run_pairs(lines, charges)
+  is_left = List.filled_by(charges.size, at => not by_run.has(some(at)))
+
+  // A charge's best line is only looked for if some line wants that charge, and then only once.
+  wanted = lines.map(line => best_charge(line, charges, is_left))
+  best_lines = List.filled_by(charges.size, at => {
+    if wanted.has(some(at)) { best_line(charges[at], lines) } else { none }
+  })
+
+  List.filled_by(lines.size, line => {
+    if wanted[line] is some(charge) and best_lines[charge] == some(line) {
+      wanted[line]
+    } else {
+      by_run[line]
+    }
+  })
+}

@@ -1,0 +1,236 @@
+// Decides which charges hold a line that has no pair, so that a person has to look at it first.
+import ./automatic { may_be_paired, may_get }
+import ./matching {
+  Charge, Line, Outcome, Status, could_be_for, has_like_merchant, is_near, max_days_apart,
+}
+import ./merchants
+import ./terms { Money }
+
+const max_days_ahead = 365
+const min_large_amount: Money = 100
+
+// ## The rules, for the claims
+
+// It has the line's amount, and is from a year before the line to just after it. Its name only
+// clears it of a small expense that's neither a flight nor a hotel.
+pub spec fn may_have_paid_for(line: Line, charge: Charge) -> Bool {
+  line.amount == charge.amount
+    and (has_like_merchant(line, charge)
+      or line.category is :airfare | :lodging
+      or line.amount >= 100)
+    and line.first_day - 365 <= charge.day <= line.last_day + 3
+    and not line.ruled_out.has(charge.id)
+}
+
+// The charge is one that paid for `other`.
+pub spec fn could_be_one_expense(line: Line, other: Line, charge: Charge) -> Bool {
+  (line.amount == other.amount or line.amount == charge.amount)
+    and charge.amount > 0
+    and merchants.likeness(line.merchant, other.merchant) != :different
+    and other.first_day <= line.last_day + 3
+    and line.first_day <= other.last_day + 3
+}
+
+pub spec fn paid_for_void_twin(line: Line, charge: Charge) -> Bool {
+  not line.ruled_out.has(charge.id)
+    and any void in charge.once_paid_for { could_be_one_expense(line, void, charge) }
+}
+
+// The charge is on this line, and only the traveler says that it belongs there.
+pub spec fn rests_on_travelers_word(line: Line, charge: Charge) -> Bool {
+  line.is_travelers_choice and not has_like_merchant(line, charge)
+}
+
+// Whether the charge, if it were free, could be paired with a twin of this line, and so hold it.
+pub spec fn could_pay_for_twin(lines: [Line], line: Line, charge: Charge) -> Bool {
+  not line.is_claimed_as_card and not line.ruled_out.has(charge.id) and any twin in lines {
+    may_be_paired(twin, charge) and could_be_one_expense(line, twin, charge)
+  }
+}
+
+// Whether a free charge holds this line, which has no pair.
+pub spec fn holds_while_free(line: Line, charge: Charge) -> Bool {
+  could_be_for(line, charge)
+    or (not line.is_claimed_as_card
+      and (may_have_paid_for(line, charge) or paid_for_void_twin(line, charge)))
+}
+
+// The same for a charge that's on the line `other`.
+spec fn holds_from(other: Line, line: Line, charge: Charge) -> Bool {
+  not line.is_claimed_as_card
+    and not line.ruled_out.has(charge.id)
+    and (could_be_one_expense(line, other, charge)
+      or paid_for_void_twin(line, charge)
+      or (could_be_for(line, charge) and has_like_merchant(line, charge))
+      or (rests_on_travelers_word(other, charge) and holds_while_free(line, charge)))
+}
+
+// The same for private spending, which is like a charge on a line that looks like no other.
+spec fn holds_while_private(line: Line, charge: Charge) -> Bool {
+  not line.is_claimed_as_card
+    and (paid_for_void_twin(line, charge)
+      or (could_be_for(line, charge) and has_like_merchant(line, charge)))
+}
+
+pub spec fn is_held_by(lines: [Line], line: Line, charge: Charge, paired_with: Size?) -> Bool {
+  if paired_with is none and charge.is_private { return holds_while_private(line, charge) }
+  other = paired_with else return holds_while_free(line, charge)
+  other < lines.size and holds_from(lines[other], line, charge)
+}
+
+// Whether it's on a line, or is private spending. Any other charge is free.
+pub spec fn is_taken(charges: [Charge], outcomes: [Outcome], charge: Int) -> Bool {
+  0 <= charge < charges.size
+    and (charges[charge].is_chosen() or any outcome in outcomes { outcome.charge == some(charge) })
+}
+
+pub spec fn is_on(charges: [Charge], outcomes: [Outcome], charge: Int, line: Int) -> Bool {
+  0 <= charge < charges.size
+    and 0 <= line < outcomes.size
+    and (charges[charge].chosen_for == some(line) or outcomes[line].charge == some(charge))
+}
+
+pub spec fn puts_in_doubt(
+  lines: [Line],
+  charges: [Charge],
+  outcomes: [Outcome],
+  line: Int,
+  charge: Int,
+) -> Bool {
+  if not (0 <= line < lines.size and 0 <= charge < charges.size) { return false }
+  if not is_taken(charges, outcomes, charge) {
+    return holds_while_free(lines[line], charges[charge])
+  }
+
+  if charges[charge].is_private and charges[charge].chosen_for is none {
+    return holds_while_private(lines[line], charges[charge])
+  }
+
+  any other in 0..lines.size {
+    is_on(charges, outcomes, charge, other)
+      and (holds_from(lines[other], lines[line], charges[charge])
+        or (rests_on_travelers_word(lines[other], charges[charge])
+          and could_pay_for_twin(lines, lines[line], charges[charge])))
+  }
+}
+
+// ## Finding the holds
+
+// Whether the charge could have paid for this line in advance, going by its amount and date.
+fn is_ahead(line: Line, charge: Charge) -> Bool {
+  line.amount == charge.amount and 0 < line.first_day - charge.day <= max_days_ahead
+}
+
+// A statement's name for a booking may have a ticket number or a town, or be an agent's. No rule
+// for names catches them all, so these lines don't rely on one.
+fn may_be_booking(line: Line) -> Bool {
+  line.category is :airfare | :lodging or line.amount >= min_large_amount
+}
+
+// Whether the line may claim again what this charge paid for `other`. With a list, it could do that
+// by the other line's amount or by the charge's.
+fn look_alike(line: Line, other: Line, charge: Charge) -> Bool {
+  charge.amount > 0
+    and (line.amount == other.amount or line.amount == charge.amount)
+    and are_near_and_alike(line, other)
+}
+
+fn are_near_and_alike(line: Line, other: Line) -> Bool {
+  max(line.first_day - other.last_day, other.first_day - line.last_day) <= max_days_apart
+    and merchants.likeness(line.merchant, other.merchant) != :different
+}
+
+// Whether the traveler chose the charge for another merchant's line, and finance hasn't.
+pub fn is_unconfirmed(charge: Charge, paired_with: Size?, lines: [Line]) -> Bool {
+  require if paired_with is some(other) { other < lines.size }
+  claim result == (paired_with is some(other) and rests_on_travelers_word(lines[other], charge))
+
+  chosen_for = paired_with else return false
+  lines[chosen_for].is_travelers_choice and not has_like_merchant(lines[chosen_for], charge)
+}
+
+// An unconfirmed choice may have taken its charge from `twin`, so it still holds what it would from
+// there.
+pub fn holds_through(twin: Line, line: Line, charge: Charge) -> Bool {
+  not line.is_claimed_as_card
+    and not line.ruled_out.has(charge.id)
+    and may_get(twin, charge)
+    and look_alike(line, twin, charge)
+}
+
+// Returns whether an unconfirmed choice holds each line through a twin.
+pub fn held_through_twins(lines: [Line], charges: [Charge]) -> List<Bool> {
+  require every charge in charges {
+    if charge.chosen_for is some(line) { line < lines.size }
+  }
+
+  claim result.size == lines.size
+  claim every line in 0..lines.size {
+    result[line] == any charge in charges {
+      is_unconfirmed(charge, charge.chosen_for, lines)
+        and could_pay_for_twin(lines, lines[line], charge)
+    }
+  }
+
+  // Trying every line with every twin and every charge would take too long.
+  unconfirmed = charges.filter(charge => is_unconfirmed(charge, charge.chosen_for, lines))
+  displaced = lines.filter(twin => unconfirmed.any(charge => may_get(twin, charge)))
+  lines.map(line => {
+    not line.is_claimed_as_card and displaced.any(twin => {
+      are_near_and_alike(line, twin)
+        and unconfirmed.any(charge => holds_through(twin, line, charge))
+    })
+  })
+}
+
+// Whether a person has to look at this charge before the line, which has no pair, can be settled.
+// `paired_with` is the position in `lines` of the line that the charge is on.
+pub fn raises_doubt(line: Line, charge: Charge, paired_with: Size?, lines: [Line]) -> Bool {
+  require if paired_with is some(other) { other < lines.size }
+  claim result == is_held_by(lines, line, charge, paired_with)
+
+  // A statement may call a merchant something else entirely, so the name doesn't clear it.
+  is_free = paired_with is none and not charge.is_private
+  if is_free and is_near(line, charge) { return true }
+  if line.is_claimed_as_card or line.ruled_out.has(charge.id) { return false }
+
+  // A report with any mistake is filed again, and that doesn't change what the card paid for.
+  if charge.once_paid_for.any(void => look_alike(line, void, charge)) { return true }
+
+  if is_free or is_unconfirmed(charge, paired_with, lines) {
+    if is_near(line, charge) { return true }
+
+    // A ticket is often bought weeks before the day that's claimed.
+    if is_ahead(line, charge) and (may_be_booking(line) or has_like_merchant(line, charge)) {
+      return true
+    }
+  }
+
+  // The same expense may have been claimed twice, once as a card payment and once for repayment.
+  (paired_with is some(other) and look_alike(line, lines[other], charge))
+    or (is_near(line, charge) and has_like_merchant(line, charge))
+}
+
+pub fn unpaired_status(
+  line: Line,
+  charges: [Charge],
+  paired_with: [Size?],
+  lines: [Line],
+) -> Status {
+  require paired_with.size == charges.size
+  require every found in paired_with {
+    if found is some(other) { other < lines.size }
+  }
+
+  claim result != :paired
+  claim if result is :out_of_pocket { not line.is_claimed_as_card }
+  claim if result is :awaiting_charge { line.is_claimed_as_card }
+  claim (result is :needs_choice)
+    == any at in 0..charges.size { raises_doubt(line, charges[at], paired_with[at], lines) }
+
+  for at, charge in charges {
+    if raises_doubt(line, charge, paired_with[at], lines) { return :needs_choice }
+  }
+
+  if line.is_claimed_as_card { :awaiting_charge } else { :out_of_pocket }
+}
