@@ -17,9 +17,9 @@ pub spec fn was_ruled_out(line: Line, charge: Charge) -> Bool {
   }
 }
 
-// Whether the line could get the charge automatically, if nobody had chosen that.
+// Whether the line could get the charge automatically, if that were free.
 pub spec fn may_be_paired(line: Line, charge: Charge) -> Bool {
-  not line.is_chosen
+  not line.is_decided()
     and could_be_for(line, charge)
     and names_begin_alike(line, charge)
     and not was_ruled_out(line, charge)
@@ -31,8 +31,8 @@ spec fn is_at_delay(line: Line, charge: Charge) -> Bool {
     and charge.day == line.first_day + delay
     and line.amount == charge.amount
     and has_same_merchant(line, charge)
-    and not line.is_chosen
-    and not charge.is_chosen()
+    and not line.is_decided()
+    and charge.is_free()
     and not line.ruled_out.has(charge.id)
     and not was_ruled_out(line, charge)
 }
@@ -80,7 +80,7 @@ spec fn is_sole_best(fits: [Int], at: Int) -> Bool {
 }
 
 pub spec fn are_twins(line: Line, charge: Charge, other: Charge) -> Bool {
-  not other.is_chosen()
+  other.is_free()
     and not line.ruled_out.has(other.id)
     and not was_ruled_out(line, other)
     and other.amount == charge.amount
@@ -110,7 +110,7 @@ pub fn is_barred(line: Line, charge: Charge) -> Bool {
 pub fn may_get(line: Line, charge: Charge) -> Bool {
   claim result == may_be_paired(line, charge)
 
-  not line.is_chosen
+  not line.is_decided()
     and is_near(line, charge)
     and names_begin_alike(line, charge)
     and not is_barred(line, charge)
@@ -122,10 +122,10 @@ fn fit(line: Line, charge: Charge) -> Int {
   claim result >= 0
   claim (result > 0)
     == (may_be_paired(line, charge)
-      and not charge.is_chosen()
+      and charge.is_free()
       and (line.delay is none or is_at_delay(line, charge)))
 
-  if line.is_chosen or charge.is_chosen() or not is_near(line, charge) { return 0 }
+  if line.is_decided() or not charge.is_free() or not is_near(line, charge) { return 0 }
   if is_barred(line, charge) { return 0 }
   likeness = merchants.likeness(line.merchant, charge.merchant)
   if line.delay is some(delay) {

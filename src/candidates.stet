@@ -6,20 +6,18 @@ import ./holds {
 import ./matching { Charge, Line, could_be_for, days_outside, is_near }
 
 // A line keeps to the charges near it if it has one of them, or one that finance chose.
-spec fn is_tied_down(lines: [Line], charges: [Charge], paired_with: [Size?], line: Size) -> Bool {
-  line < lines.size and paired_with.size == charges.size and any own in 0..charges.size {
-    paired_with[own] == some(line)
-      and (could_be_for(lines[line], charges[own]) or not lines[line].is_travelers_choice)
+spec fn is_tied_down(lines: [Line], charges: [Charge], line: Size) -> Bool {
+  line < lines.size and any own in charges {
+    own.place == :on_line(line)
+      and (could_be_for(lines[line], own) or lines[line].decision != :travelers_choice)
   }
 }
 
-// Returns the positions of the charges that could be for the line at this position.
-// `paired_with` has the position of each charge's line.
-pub fn of(lines: [Line], charges: [Charge], paired_with: [Size?], line: Size) -> List<Size> {
-  require line < lines.size and paired_with.size == charges.size
-  require every found in paired_with {
-    if found is some(other) { other < lines.size }
-  }
+// Returns the positions of the charges that could be for the line at this position. Each charge has
+// to be in its place, whether a person put it there or it was paired automatically.
+pub fn of(lines: [Line], charges: [Charge], line: Size) -> List<Size> {
+  require line < lines.size
+  require every charge in charges { charge.has_place_in(lines) }
 
   claim every at in result { at < charges.size }
 
@@ -28,10 +26,10 @@ pub fn of(lines: [Line], charges: [Charge], paired_with: [Size?], line: Size) ->
   claim every at in 0..charges.size {
     result.has(at)
       == (could_be_for(lines[line], charges[at])
-        or (not is_tied_down(lines, charges, paired_with, line)
-          and (paired_with[at] == some(line)
-            or is_held_by(lines, lines[line], charges[at], paired_with[at])
-            or (paired_with[at] is some(other)
+        or (not is_tied_down(lines, charges, line)
+          and (charges[at].place == :on_line(line)
+            or is_held_by(lines, lines[line], charges[at])
+            or (charges[at].place is :on_line(other)
               and rests_on_travelers_word(lines[other], charges[at])
               and could_pay_for_twin(lines, lines[line], charges[at])))))
   }
@@ -39,7 +37,7 @@ pub fn of(lines: [Line], charges: [Charge], paired_with: [Size?], line: Size) ->
   // Choosing a free charge releases the lines that it held. So a traveler can't take one from afar,
   // except for a cash line that it may have paid for, and which then isn't reimbursed.
   claim every at in result {
-    if paired_with[at] is none and days_outside(lines[line], charges[at].day) > 3 {
+    if charges[at].place is not :on_line(_) and days_outside(lines[line], charges[at].day) > 3 {
       not lines[line].is_claimed_as_card
         and (may_have_paid_for(lines[line], charges[at])
           or paid_for_void_twin(lines[line], charges[at]))
@@ -48,23 +46,22 @@ pub fn of(lines: [Line], charges: [Charge], paired_with: [Size?], line: Size) ->
 
   // Nor can they overrule finance by choosing a charge that it has ruled out.
   claim every at in result {
-    paired_with[at] == some(line) or not lines[line].ruled_out.has(charges[at].id)
+    charges[at].place == :on_line(line) or not lines[line].ruled_out.has(charges[at].id)
   }
 
   // A line with a pair isn't held, and mustn't take the charge that holds another. But a traveler
   // who chose a far charge for a held line can still choose again.
-  positions = List.filled_by(charges.size, at => Size(at))
-  only_near = positions.any(at => {
-    paired_with[at] == some(line)
-      and (is_near(lines[line], charges[at]) or not lines[line].is_travelers_choice)
+  only_near = charges.any(own => {
+    own.place == :on_line(line)
+      and (is_near(lines[line], own) or lines[line].decision != :travelers_choice)
   })
 
-  positions.filter(at => {
+  List.filled_by(charges.size, at => Size(at)).filter(at => {
     if is_near(lines[line], charges[at]) { return true }
     not only_near
-      and (paired_with[at] == some(line)
-        or raises_doubt(lines[line], charges[at], paired_with[at], lines)
-        or (is_unconfirmed(charges[at], paired_with[at], lines)
+      and (charges[at].place == :on_line(line)
+        or raises_doubt(lines[line], charges[at], lines)
+        or (is_unconfirmed(charges[at], lines)
           and lines.any(twin => holds_through(twin, lines[line], charges[at]))))
   })
 }

@@ -38,7 +38,7 @@ pub spec fn paid_for_void_twin(line: Line, charge: Charge) -> Bool {
 
 // The charge is on this line, and only the traveler says that it belongs there.
 pub spec fn rests_on_travelers_word(line: Line, charge: Charge) -> Bool {
-  line.is_travelers_choice and not has_like_merchant(line, charge)
+  line.decision == :travelers_choice and not has_like_merchant(line, charge)
 }
 
 // Whether the charge, if it were free, could be paired with a twin of this line, and so hold it.
@@ -72,22 +72,26 @@ spec fn holds_while_private(line: Line, charge: Charge) -> Bool {
       or (could_be_for(line, charge) and has_like_merchant(line, charge)))
 }
 
-pub spec fn is_held_by(lines: [Line], line: Line, charge: Charge, paired_with: Size?) -> Bool {
-  if paired_with is none and charge.is_private { return holds_while_private(line, charge) }
-  other = paired_with else return holds_while_free(line, charge)
-  other < lines.size and holds_from(lines[other], line, charge)
+pub spec fn is_held_by(lines: [Line], line: Line, charge: Charge) -> Bool {
+  match charge.place {
+    :free => holds_while_free(line, charge)
+    :private => holds_while_private(line, charge)
+    :on_line(other) => other < lines.size and holds_from(lines[other], line, charge)
+  }
 }
 
 // Whether it's on a line, or is private spending. Any other charge is free.
 pub spec fn is_taken(charges: [Charge], outcomes: [Outcome], charge: Int) -> Bool {
   0 <= charge < charges.size
-    and (charges[charge].is_chosen() or any outcome in outcomes { outcome.charge == some(charge) })
+    and (not charges[charge].is_free()
+      or any outcome in outcomes { outcome.charge == some(charge) })
 }
 
 pub spec fn is_on(charges: [Charge], outcomes: [Outcome], charge: Int, line: Int) -> Bool {
   0 <= charge < charges.size
     and 0 <= line < outcomes.size
-    and (charges[charge].chosen_for == some(line) or outcomes[line].charge == some(charge))
+    and ((charges[charge].place is :on_line(at) and at == line)
+      or outcomes[line].charge == some(charge))
 }
 
 pub spec fn puts_in_doubt(
@@ -102,9 +106,7 @@ pub spec fn puts_in_doubt(
     return holds_while_free(lines[line], charges[charge])
   }
 
-  if charges[charge].is_private and charges[charge].chosen_for is none {
-    return holds_while_private(lines[line], charges[charge])
-  }
+  if charges[charge].place is :private { return holds_while_private(lines[line], charges[charge]) }
 
   any other in 0..lines.size {
     is_on(charges, outcomes, charge, other)
@@ -141,12 +143,13 @@ fn are_near_and_alike(line: Line, other: Line) -> Bool {
 }
 
 // Whether the traveler chose the charge for another merchant's line, and finance hasn't.
-pub fn is_unconfirmed(charge: Charge, paired_with: Size?, lines: [Line]) -> Bool {
-  require if paired_with is some(other) { other < lines.size }
-  claim result == (paired_with is some(other) and rests_on_travelers_word(lines[other], charge))
+pub fn is_unconfirmed(charge: Charge, lines: [Line]) -> Bool {
+  require charge.has_place_in(lines)
+  claim result
+    == (charge.place is :on_line(other) and rests_on_travelers_word(lines[other], charge))
 
-  chosen_for = paired_with else return false
-  lines[chosen_for].is_travelers_choice and not has_like_merchant(lines[chosen_for], charge)
+  :on_line(at) = charge.place else return false
+  lines[at].decision == :travelers_choice and not has_like_merchant(lines[at], charge)
 }
 
 // An unconfirmed choice may have taken its charge from `twin`, so it still holds what it would from
@@ -160,20 +163,17 @@ pub fn holds_through(twin: Line, line: Line, charge: Charge) -> Bool {
 
 // Returns whether an unconfirmed choice holds each line through a twin.
 pub fn held_through_twins(lines: [Line], charges: [Charge]) -> List<Bool> {
-  require every charge in charges {
-    if charge.chosen_for is some(line) { line < lines.size }
-  }
+  require every charge in charges { charge.has_place_in(lines) }
 
   claim result.size == lines.size
   claim every line in 0..lines.size {
     result[line] == any charge in charges {
-      is_unconfirmed(charge, charge.chosen_for, lines)
-        and could_pay_for_twin(lines, lines[line], charge)
+      is_unconfirmed(charge, lines) and could_pay_for_twin(lines, lines[line], charge)
     }
   }
 
   // Trying every line with every twin and every charge would take too long.
-  unconfirmed = charges.filter(charge => is_unconfirmed(charge, charge.chosen_for, lines))
+  unconfirmed = charges.filter(charge => is_unconfirmed(charge, lines))
   displaced = lines.filter(twin => unconfirmed.any(charge => may_get(twin, charge)))
   lines.map(line => {
     not line.is_claimed_as_card and displaced.any(twin => {
@@ -184,20 +184,18 @@ pub fn held_through_twins(lines: [Line], charges: [Charge]) -> List<Bool> {
 }
 
 // Whether a person has to look at this charge before the line, which has no pair, can be settled.
-// `paired_with` is the position in `lines` of the line that the charge is on.
-pub fn raises_doubt(line: Line, charge: Charge, paired_with: Size?, lines: [Line]) -> Bool {
-  require if paired_with is some(other) { other < lines.size }
-  claim result == is_held_by(lines, line, charge, paired_with)
+pub fn raises_doubt(line: Line, charge: Charge, lines: [Line]) -> Bool {
+  require charge.has_place_in(lines)
+  claim result == is_held_by(lines, line, charge)
 
   // A statement may call a merchant something else entirely, so the name doesn't clear it.
-  is_free = paired_with is none and not charge.is_private
-  if is_free and is_near(line, charge) { return true }
+  if charge.is_free() and is_near(line, charge) { return true }
   if line.is_claimed_as_card or line.ruled_out.has(charge.id) { return false }
 
   // A report with any mistake is filed again, and that doesn't change what the card paid for.
   if charge.once_paid_for.any(void => look_alike(line, void, charge)) { return true }
 
-  if is_free or is_unconfirmed(charge, paired_with, lines) {
+  if charge.is_free() or is_unconfirmed(charge, lines) {
     if is_near(line, charge) { return true }
 
     // A ticket is often bought weeks before the day that's claimed.
@@ -207,29 +205,20 @@ pub fn raises_doubt(line: Line, charge: Charge, paired_with: Size?, lines: [Line
   }
 
   // The same expense may have been claimed twice, once as a card payment and once for repayment.
-  (paired_with is some(other) and look_alike(line, lines[other], charge))
+  (charge.place is :on_line(other) and look_alike(line, lines[other], charge))
     or (is_near(line, charge) and has_like_merchant(line, charge))
 }
 
-pub fn unpaired_status(
-  line: Line,
-  charges: [Charge],
-  paired_with: [Size?],
-  lines: [Line],
-) -> Status {
-  require paired_with.size == charges.size
-  require every found in paired_with {
-    if found is some(other) { other < lines.size }
-  }
+pub fn unpaired_status(line: Line, charges: [Charge], lines: [Line]) -> Status {
+  require every charge in charges { charge.has_place_in(lines) }
 
   claim result != :paired
   claim if result is :out_of_pocket { not line.is_claimed_as_card }
   claim if result is :awaiting_charge { line.is_claimed_as_card }
-  claim (result is :needs_choice)
-    == any at in 0..charges.size { raises_doubt(line, charges[at], paired_with[at], lines) }
+  claim (result is :needs_choice) == any charge in charges { raises_doubt(line, charge, lines) }
 
-  for at, charge in charges {
-    if raises_doubt(line, charge, paired_with[at], lines) { return :needs_choice }
+  for charge in charges {
+    if raises_doubt(line, charge, lines) { return :needs_choice }
   }
 
   if line.is_claimed_as_card { :awaiting_charge } else { :out_of_pocket }

@@ -19,6 +19,9 @@ pub const max_days_apart = 3
 // How many days late the card dates the charges of a run of fares.
 pub type Delay = Int where 0 <= it <= max_days_apart
 
+// How a person has paired a line. Someone in finance is the traveler on their own lines.
+pub type Decision = travelers_choice | finances_choice | finances_list
+
 // A hotel can charge on any day of the stay, so a line has a range of days.
 pub data Line {
   category: Category,
@@ -28,24 +31,33 @@ pub data Line {
   last_day: DayNumber,
   merchant: Name,
   is_claimed_as_card: Bool,
-  is_chosen: Bool = false,  // A person has paired it, by a choice or a list.
-  is_travelers_choice: Bool = false,
+  decision: Decision? = none,
   ruled_out: List<Int> = [],  // the ids of charges that finance says aren't for this line
   delay: Delay? = none,       // that of its run, from `runs.delays`
 } where first_day <= last_day
+
+pub fn Line.is_decided(self) -> Bool { @decision is not none }
+
+// Where a charge counts. `on_line` has the line's position, and `private` is in a trip's list of
+// private spending.
+pub type Place = free | on_line(Size) | private
 
 pub data Charge {
   id: Int,
   amount: Money,
   day: DayNumber,
   merchant: Name,
-  chosen_for: Size? = none,             // the position of the line that a person has paired it with
-  is_private: Bool = false,             // Finance has listed it as a trip's private spending.
+  place: Place = :free,
   once_paid_for: List<Line> = [],       // void lines that finance had paired it with
   once_ruled_out_for: List<Line> = [],  // void lines that finance had ruled it out for
 }
 
-pub fn Charge.is_chosen(self) -> Bool { @chosen_for is not none or @is_private }
+pub fn Charge.is_free(self) -> Bool { @place is :free }
+
+// Whether the charge's line, if it has one, is among these.
+pub fn Charge.has_place_in(self, lines: [Line]) -> Bool {
+  if @place is :on_line(line) { line < lines.size } else { true }
+}
 
 pub type Status = paired | needs_choice | awaiting_charge | out_of_pocket
 pub Status is Json
@@ -88,11 +100,23 @@ pub fn has_like_merchant(line: Line, charge: Charge) -> Bool {
 
 // ## Matching
 
-// Returns an outcome for each line.
-pub fn pair(lines: [Line], charges: [Charge]) -> List<Outcome> {
-  require every charge in charges {
-    if charge.chosen_for is some(line) { line < lines.size }
+// Puts each charge that was paired automatically on its line.
+fn with_pairs(take charges: List<Charge>, pairs: [Size?]) -> List<Charge> {
+  require every found in pairs {
+    if found is some(charge) { charge < charges.size }
   }
+
+  for line, found in pairs {
+    if found is some(charge) { charges[charge].place = :on_line(line) }
+  }
+
+  charges
+}
+
+// Returns an outcome for each line. Only the free charges are paired, so pass the others in the
+// places that people have given them.
+pub fn pair(lines: [Line], take charges: List<Charge>) -> List<Outcome> {
+  require every charge in charges { charge.has_place_in(lines) }
 
   claim result.size == lines.size
 
@@ -107,7 +131,8 @@ pub fn pair(lines: [Line], charges: [Charge]) -> List<Outcome> {
   }
 
   claim every line in 0..lines.size {
-    (result[line].status is :paired) == (lines[line].is_chosen or result[line].charge is not none)
+    (result[line].status is :paired)
+      == (lines[line].is_decided() or result[line].charge is not none)
   }
 
   // However fits are scored, it never picks one of two charges that look alike, unless a run has
@@ -128,7 +153,7 @@ pub fn pair(lines: [Line], charges: [Charge]) -> List<Outcome> {
   claim every line in 0..lines.size {
     if result[line].charge is some(charge) {
       charge < charges.size
-        and not charges[charge].is_chosen()
+        and charges[charge].is_free()
         and every other in 0..lines.size { other == line or result[other].charge != some(charge) }
     }
   }
@@ -138,7 +163,7 @@ pub fn pair(lines: [Line], charges: [Charge]) -> List<Outcome> {
   claim every line in 0..lines.size {
     every charge in 0..charges.size {
       if result[line].charge == some(charge) {
-        not lines[line].is_chosen
+        not lines[line].is_decided()
           and could_be_for(lines[line], charges[charge])
           and names_begin_alike(lines[line], charges[charge])
       }
@@ -174,7 +199,7 @@ pub fn pair(lines: [Line], charges: [Charge]) -> List<Outcome> {
   claim every line in 0..lines.size {
     if result[line].status is :out_of_pocket {
       every charge in charges {
-        if charge.chosen_for is some(other) and rests_on_travelers_word(lines[other], charge) {
+        if charge.place is :on_line(other) and rests_on_travelers_word(lines[other], charge) {
           not holds_while_free(lines[line], charge)
             and not could_pay_for_twin(lines, lines[line], charge)
         }
@@ -236,72 +261,20 @@ pub fn pair(lines: [Line], charges: [Charge]) -> List<Outcome> {
   }
 
   pairs = automatic.pairs(lines, charges)
-  var paired_with = charges.map(charge => charge.chosen_for)
-  for at, found in pairs {
-    invariant paired_with.size == charges.size
-    invariant every charge in 0..charges.size {
-      if paired_with[charge] is some(line) {
-        charges[charge].chosen_for == some(line) or (line < at and pairs[line] == some(charge))
-      } else {
-        charges[charge].chosen_for is none
-      }
-    }
-
-    invariant every charge in 0..charges.size {
-      if charges[charge].is_chosen() { paired_with[charge] == charges[charge].chosen_for }
-    }
-
-    invariant every line in 0..at {
-      if pairs[line] is some(charge) { paired_with[charge] == some(line) }
-    }
-
-    if found is some(charge) { paired_with[charge] = at }
-  }
-
-  is_held_through_twin = held_through_twins(lines, charges)
+  placed = with_pairs(take charges, pairs)
+  is_held_through_twin = held_through_twins(lines, placed)
   var outcomes = List<Outcome>()
   for at, line in lines {
-    has_pair = line.is_chosen or pairs[at] is not none
+    has_pair = line.is_decided() or pairs[at] is not none
     status = if has_pair {
       Status.paired
     } else if is_held_through_twin[at] {
       Status.needs_choice
     } else {
-      unpaired_status(line, charges, paired_with, lines)
+      unpaired_status(line, placed, lines)
     }
 
     outcomes.push(Outcome { status, charge: pairs[at] })
-  }
-
-  prove every charge in 0..charges.size {
-    (paired_with[charge] is not none or charges[charge].is_private)
-      == is_taken(charges, outcomes, charge)
-  }
-
-  prove every charge in 0..charges.size {
-    every line in 0..lines.size {
-      (paired_with[charge] == some(line)) == is_on(charges, outcomes, charge, line)
-    }
-  }
-
-  // Without this step, the claim about charges that are months ahead takes a long search.
-  prove every line in 0..lines.size {
-    every charge in 0..charges.size {
-      if outcomes[line].status is :out_of_pocket
-          and may_have_paid_for(lines[line], charges[charge]) {
-        paired_with[charge] is not none or charges[charge].is_private
-      }
-    }
-  }
-
-  // So the charges that were found to hold a line are the ones that the claims name.
-  prove every line in 0..lines.size {
-    every charge in 0..charges.size {
-      (is_held_by(lines, lines[line], charges[charge], paired_with[charge])
-          or (is_unconfirmed(charges[charge], charges[charge].chosen_for, lines)
-            and could_pay_for_twin(lines, lines[line], charges[charge])))
-        == puts_in_doubt(lines, charges, outcomes, line, charge)
-    }
   }
 
   outcomes

@@ -82,8 +82,8 @@ test "another merchant's charge holds a line up only while it has no pair" {
 test "people's decisions stand" {
   expect results([Line { ..cash(10), ruled_out: [1] }], [charged(1, 10)]) == ["out_of_pocket"]
 
-  lines = [Line { ..card(10), is_chosen: true }, card(10)]
-  charges = [Charge { ..charged(1, 10), chosen_for: 0 }, charged(2, 10)]
+  lines = [Line { ..card(10), decision: :finances_choice }, card(10)]
+  charges = [Charge { ..charged(1, 10), place: :on_line(0) }, charged(2, 10)]
   expect results(lines, charges) == ["paired", "2"]
 }
 
@@ -122,18 +122,17 @@ test "another line can't take a charge that a run has left to a person" {
 
 test "a far charge is a candidate only for a cash line that it holds" {
   charges = [charged(1, 1), charged(2, 12, "Deli"), charged(3, 1, "Deli"), charged(4, 20)]
-  free: List<Size?> = [none, none, none, none]
-  expect candidates.of([cash(10)], charges, free, 0) == [0, 1]
-  expect candidates.of([card(10)], charges, free, 0) == [1]
-  expect candidates.of([Line { ..cash(10), ruled_out: [1, 2] }], charges, free, 0).is_empty()
+  expect candidates.of([cash(10)], charges, 0) == [0, 1]
+  expect candidates.of([card(10)], charges, 0) == [1]
+  expect candidates.of([Line { ..cash(10), ruled_out: [1, 2] }], charges, 0).is_empty()
 }
 
 test "a line with a pair keeps its far candidates only if the traveler chose one of them" {
   charges = [charged(1, 1), charged(2, 2), charged(3, 10)]
-  chosen = Line { ..cash(10), is_chosen: true, is_travelers_choice: true }
-  expect candidates.of([copy chosen], charges, [0, none, none], 0) == [0, 1, 2]
-  expect candidates.of([cash(10)], charges, [0, none, none], 0) == [2]
-  expect candidates.of([each(chosen, cash(10))], charges, [none, none, 0], 0) == [2]
+  chosen = Line { ..cash(10), decision: :travelers_choice }
+  expect candidates.of([copy chosen], with_pairs(charges, [0]), 0) == [0, 1, 2]
+  expect candidates.of([cash(10)], with_pairs(charges, [0]), 0) == [2]
+  expect candidates.of([each(chosen, cash(10))], with_pairs(charges, [2]), 0) == [2]
 }
 
 // The words of some merchants' names. Those with no letters to count are skipped.
@@ -231,14 +230,11 @@ test "nor does it in a run, even with ties and rulings" (seed: u64) {
 // Returns the positions of the cash lines that this charge holds.
 fn held_by(lines: [Line], charges: [Charge], charge: Size) -> List<Size> {
   outcomes = outcomes_of(lines, charges)
-  paired_with = List<Size?>.filled_by(charges.size, at => {
-    charges[at].chosen_for else outcomes.find_where(each => each.charge == some(at))
-  })
-
+  placed = with_pairs(charges, outcomes.map(outcome => outcome.charge))
   List.filled_by(lines.size, at => Size(at)).filter(at => {
     not lines[at].is_claimed_as_card
       and outcomes[at].status is :needs_choice
-      and candidates.of(lines, charges, paired_with, at).has(charge)
+      and candidates.of(lines, placed, at).has(charge)
   })
 }
 
@@ -258,8 +254,8 @@ test "no charge lets a line go because the traveler chose it for another merchan
 
   for at in 0..charges.size {
     held = held_by(lines, charges, at)
-    charges[at].chosen_for = lines.size
-    lines.push(Line { ..cash(20, "Sixt", amount), is_chosen: true, is_travelers_choice: true })
+    charges[at].place = :on_line(lines.size)
+    lines.push(Line { ..cash(20, "Sixt", amount), decision: :travelers_choice })
 
     // A tie may have gone, and left the line with a pair.
     (still_held, outcomes) = (held_by(lines, charges, at), outcomes_of(lines, charges))

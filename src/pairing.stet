@@ -6,7 +6,7 @@ import server/db { Tx }
 import ./access { Charges, Finance, Lines, ListedCharges, Rulings, User }
 import ./candidates
 import ./lines { PaidWith }
-import ./matching { Status }
+import ./matching { Decision, Place, Status }
 import ./merchants { Name }
 import ./runs
 import ./terms { Category, Day, Money }
@@ -45,6 +45,12 @@ data StoredCharge is Row {
   is_private: Bool,
 }
 
+fn StoredLine.decision(self) -> Decision? {
+  if not @listed.is_empty() { return :finances_list }
+  chooser = try @chosen_by
+  if chooser == @group.employee_id { :travelers_choice } else { :finances_choice }
+}
+
 fn StoredLine.to_match(self) -> matching.Line {
   matching.Line {
     category: @category,
@@ -54,8 +60,7 @@ fn StoredLine.to_match(self) -> matching.Line {
     last_day: @last_day.day_number(),
     merchant: Name(@merchant),
     is_claimed_as_card: @paid_with is :company_card,
-    is_chosen: @chosen_by is not none or not @listed.is_empty(),
-    is_travelers_choice: @chosen_by == some(@group.employee_id),
+    decision: @decision(),
     ruled_out: @ruled_out,
   }
 }
@@ -70,14 +75,13 @@ data Past { paid_for: List<matching.Line> = [], ruled_out_for: List<matching.Lin
 // A `matching.Charge` takes far more memory, so those are only made for one group at a time.
 data LoadedCharge { stored: StoredCharge, past: Past }
 
-fn LoadedCharge.to_match(self, chosen_for: Size? = none) -> matching.Charge {
+fn LoadedCharge.to_match(self, place: Place) -> matching.Charge {
   matching.Charge {
     id: @stored.id,
     amount: @stored.own_amount,
     day: @stored.day.day_number(),
     merchant: Name(@stored.merchant),
-    chosen_for,
-    is_private: @stored.is_private,
+    place,
     once_paid_for: @past.paid_for,
     once_ruled_out_for: @past.ruled_out_for,
   }
@@ -215,21 +219,27 @@ fn refresh(edit tx: Tx, groups: [Group]) {
   trips.reopen(edit tx, access.all_trips(), Set.of(new_statuses.map(each => each.trip_id)).keys())
 }
 
-// Returns the position of each charge's line, by the charge's id.
-fn lines_by_charge(stored: [StoredLine], charge_of: fn(StoredLine) -> Int?) -> Map<Int, Size> {
-  var positions = Map<Int, Size>()
+// Puts each charge in its place. `charge_of` says which pairs count, and every list does.
+fn placed(
+  charges: [LoadedCharge],
+  stored: [StoredLine],
+  charge_of: fn(StoredLine) -> Int?,
+) -> List<matching.Charge> {
+  var places = Map<Int, Place>()
   for at, line in stored {
-    if charge_of(line) is some(id) { positions[id] = at }
-    for id in line.listed { positions[id] = at }
+    if charge_of(line) is some(id) { places[id] = :on_line(at) }
+    for id in line.listed { places[id] = :on_line(at) }
   }
 
-  positions
+  charges.map(charge => {
+    if charge.stored.is_private { return charge.to_match(:private) }
+    charge.to_match(places.get(charge.stored.id) else :free)
+  })
 }
 
+// The automatic pairs are worked out afresh, so only people's decisions are passed on.
 fn pair(stored: [StoredLine], charges: [LoadedCharge]) -> List<matching.Outcome> {
-  chosen_for = lines_by_charge(stored, line => line.chosen_charge())
-  charged = charges.map(charge => charge.to_match(chosen_for.get(charge.stored.id)))
-
+  charged = placed(charges, stored, line => line.chosen_charge())
   var claimed = stored.map(line => line.to_match())
   for at, delay in runs.delays(claimed, charged) { claimed[at].delay = delay }
   matching.pair(claimed, charged)
@@ -311,14 +321,6 @@ pub fn candidates(edit tx: Tx, line_id: Int, group: Group) -> List<Int> {
   in_group = live_lines(edit tx, [group])
   line = error.found(in_group.find_where(each => each.pairing.id == line_id))
   loaded = charges_in(edit tx, [group]).swap_remove(group) else []
-  charges = loaded.map(charge => charge.to_match())
-  paired_with = lines_by_charge(in_group, each => each.pairing.charge_id)
-  positions = candidates.of(
-    in_group.map(each => each.to_match()),
-    charges,
-    charges.map(charge => paired_with.get(charge.id)),
-    line,
-  )
-
-  positions.map(at => charges[at].id)
+  charges = placed(loaded, in_group, each => each.pairing.charge_id)
+  candidates.of(in_group.map(each => each.to_match()), charges, line).map(at => charges[at].id)
 }

@@ -13,7 +13,7 @@ data Ride { at: Size, day: Int, ruled_out: List<Int> }
 
 // Returns the delay of each line's run, or none if it's in no run or its run has no delay.
 pub fn delays(lines: [Line], charges: [Charge]) -> List<Delay?> {
-  charged = open_charges(charges)
+  charged = free_charges(charges)
   var found = List<Delay?>.filled(lines.size, none)
   for fare, rides in rides_by_fare(lines, charges) {
     ids_by_day = charged.get(fare) else continue
@@ -26,11 +26,11 @@ pub fn delays(lines: [Line], charges: [Charge]) -> List<Delay?> {
   found
 }
 
-// Returns the ids of the charges that nobody has chosen or listed, by their fare and day.
-fn open_charges(charges: [Charge]) -> Map<Fare, Map<Int, List<Int>>> {
+// Returns the ids of the free charges, by their fare and day.
+fn free_charges(charges: [Charge]) -> Map<Fare, Map<Int, List<Int>>> {
   var ids = Map<Fare, Map<Int, List<Int>>>()
   for charge in charges {
-    if charge.is_chosen() { continue }
+    if not charge.is_free() { continue }
     fare = Fare { amount: charge.amount, merchant: charge.merchant.joined }
     ids.get_or_insert(fare, Map()).get_or_insert(charge.day, []).push(charge.id)
   }
@@ -42,7 +42,7 @@ fn rides_by_fare(lines: [Line], charges: [Charge]) -> Map<Fare, List<Ride>> {
   once_ruled_out = charges.filter(charge => not charge.once_ruled_out_for.is_empty())
   var rides = Map<Fare, List<Ride>>()
   for at, line in lines {
-    if line.category is :lodging or line.is_chosen { continue }
+    if line.category is :lodging or line.is_decided() { continue }
     barred = once_ruled_out.filter_map(charge => if automatic.is_barred(line, charge) {
       some(charge.id)
     } else {

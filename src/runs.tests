@@ -45,7 +45,7 @@ test "a run goes as far as it can, and one line isn't a run" {
 test "a line that's left out neither stops a run nor joins two" {
   odd = each(
     Line { ..fare(4), category: :lodging },
-    Line { ..fare(4), is_chosen: true },
+    Line { ..fare(4), decision: :finances_choice },
     Line { ..fare(4), amount: 3.51 },
     Line { ..fare(4), merchant: Name("BVG Ticket App") },
   )
@@ -61,8 +61,8 @@ test "a run's charges have its amount and merchant, and nobody has decided other
   expect shown([fare(1), fare(2, [0])], charged([2, 3, 4])) == "11"
 
   var charges = charged([2, 3, 4])
-  if each(true, false) { charges[0].is_private = true } else { charges[0].chosen_for = 2 }
-  expect shown([fare(1), fare(2), Line { ..fare(9), is_chosen: true }], charges) == "22-"
+  charges[0].place = each(:private, :on_line(2))
+  expect shown([fare(1), fare(2), Line { ..fare(9), decision: :finances_choice }], charges) == "22-"
 }
 
 test "lines of one day need a charge each" {
