@@ -1,8 +1,5 @@
 // Finds the charges that a traveler may choose among for a line.
-import ./holds {
-  could_pay_for_twin, holds_through, is_held_by, is_unconfirmed, may_have_paid_for,
-  paid_for_void_twin, raises_doubt, rests_on_travelers_word,
-}
+import ./holds { is_held_by, may_have_paid_for, paid_for_void_twin }
 import ./matching { Charge, Line, could_be_for, days_outside, is_near }
 
 // A line keeps to the charges near it if it has one of them, or one that finance chose.
@@ -27,11 +24,7 @@ pub fn of(lines: [Line], charges: [Charge], line: Size) -> List<Size> {
     result.has(at)
       == (could_be_for(lines[line], charges[at])
         or (not is_tied_down(lines, charges, line)
-          and (charges[at].place == :on_line(line)
-            or is_held_by(lines, lines[line], charges[at])
-            or (charges[at].place is :on_line(other)
-              and rests_on_travelers_word(lines[other], charges[at])
-              and could_pay_for_twin(lines, lines[line], charges[at])))))
+          and (charges[at].place == :on_line(line) or is_held_by(lines, lines[line], charges[at]))))
   }
 
   // Choosing a free charge releases the lines that it held. So a traveler can't take one from afar,
@@ -59,9 +52,6 @@ pub fn of(lines: [Line], charges: [Charge], line: Size) -> List<Size> {
   List.filled_by(charges.size, at => Size(at)).filter(at => {
     if is_near(lines[line], charges[at]) { return true }
     not only_near
-      and (charges[at].place == :on_line(line)
-        or raises_doubt(lines[line], charges[at], lines)
-        or (is_unconfirmed(charges[at], lines)
-          and lines.any(twin => holds_through(twin, lines[line], charges[at]))))
+      and (charges[at].place == :on_line(line) or holds.holds_line(charges[at], lines[line], lines))
   })
 }

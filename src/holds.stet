@@ -1,4 +1,5 @@
-// Decides which charges hold a line that has no pair, so that a person has to look at it first.
+// Decides which charges hold a line that has no pair, so that a person has to look at it before
+// it's settled. `is_held_by` is the whole rule, and both public functions are proved to follow it.
 import ./automatic { may_be_paired, may_get }
 import ./matching {
   Charge, Line, Outcome, Status, could_be_for, has_like_merchant, is_near, max_days_apart,
@@ -48,71 +49,36 @@ pub spec fn could_pay_for_twin(lines: [Line], line: Line, charge: Charge) -> Boo
   }
 }
 
-// Whether a free charge holds this line, which has no pair.
 pub spec fn holds_while_free(line: Line, charge: Charge) -> Bool {
   could_be_for(line, charge)
     or (not line.is_claimed_as_card
       and (may_have_paid_for(line, charge) or paid_for_void_twin(line, charge)))
 }
 
-// The same for a charge that's on the line `other`.
-spec fn holds_from(other: Line, line: Line, charge: Charge) -> Bool {
+// The charge is on the line `other`.
+spec fn holds_while_on(other: Line, lines: [Line], line: Line, charge: Charge) -> Bool {
   not line.is_claimed_as_card
     and not line.ruled_out.has(charge.id)
     and (could_be_one_expense(line, other, charge)
       or paid_for_void_twin(line, charge)
       or (could_be_for(line, charge) and has_like_merchant(line, charge))
-      or (rests_on_travelers_word(other, charge) and holds_while_free(line, charge)))
+      or (rests_on_travelers_word(other, charge)
+        and (holds_while_free(line, charge) or could_pay_for_twin(lines, line, charge))))
 }
 
-// The same for private spending, which is like a charge on a line that looks like no other.
+// Private spending is like a charge on a line that looks like no other.
 spec fn holds_while_private(line: Line, charge: Charge) -> Bool {
   not line.is_claimed_as_card
     and (paid_for_void_twin(line, charge)
       or (could_be_for(line, charge) and has_like_merchant(line, charge)))
 }
 
+// Whether the charge holds this line, or would if the line had no pair.
 pub spec fn is_held_by(lines: [Line], line: Line, charge: Charge) -> Bool {
   match charge.place {
     :free => holds_while_free(line, charge)
     :private => holds_while_private(line, charge)
-    :on_line(other) => other < lines.size and holds_from(lines[other], line, charge)
-  }
-}
-
-// Whether it's on a line, or is private spending. Any other charge is free.
-pub spec fn is_taken(charges: [Charge], outcomes: [Outcome], charge: Int) -> Bool {
-  0 <= charge < charges.size
-    and (not charges[charge].is_free()
-      or any outcome in outcomes { outcome.charge == some(charge) })
-}
-
-pub spec fn is_on(charges: [Charge], outcomes: [Outcome], charge: Int, line: Int) -> Bool {
-  0 <= charge < charges.size
-    and 0 <= line < outcomes.size
-    and ((charges[charge].place is :on_line(at) and at == line)
-      or outcomes[line].charge == some(charge))
-}
-
-pub spec fn puts_in_doubt(
-  lines: [Line],
-  charges: [Charge],
-  outcomes: [Outcome],
-  line: Int,
-  charge: Int,
-) -> Bool {
-  if not (0 <= line < lines.size and 0 <= charge < charges.size) { return false }
-  if not is_taken(charges, outcomes, charge) {
-    return holds_while_free(lines[line], charges[charge])
-  }
-
-  if charges[charge].place is :private { return holds_while_private(lines[line], charges[charge]) }
-
-  any other in 0..lines.size {
-    is_on(charges, outcomes, charge, other)
-      and (holds_from(lines[other], lines[line], charges[charge])
-        or (rests_on_travelers_word(lines[other], charges[charge])
-          and could_pay_for_twin(lines, lines[line], charges[charge])))
+    :on_line(other) => other < lines.size and holds_while_on(lines[other], lines, line, charge)
   }
 }
 
@@ -143,7 +109,7 @@ fn are_near_and_alike(line: Line, other: Line) -> Bool {
 }
 
 // Whether the traveler chose the charge for another merchant's line, and finance hasn't.
-pub fn is_unconfirmed(charge: Charge, lines: [Line]) -> Bool {
+fn is_unconfirmed(charge: Charge, lines: [Line]) -> Bool {
   require charge.has_place_in(lines)
   claim result
     == (charge.place is :on_line(other) and rests_on_travelers_word(lines[other], charge))
@@ -154,39 +120,22 @@ pub fn is_unconfirmed(charge: Charge, lines: [Line]) -> Bool {
 
 // An unconfirmed choice may have taken its charge from `twin`, so it still holds what it would from
 // there.
-pub fn holds_through(twin: Line, line: Line, charge: Charge) -> Bool {
+fn holds_through(twin: Line, line: Line, charge: Charge) -> Bool {
   not line.is_claimed_as_card
     and not line.ruled_out.has(charge.id)
     and may_get(twin, charge)
     and look_alike(line, twin, charge)
 }
 
-// Returns whether an unconfirmed choice holds each line through a twin.
-pub fn held_through_twins(lines: [Line], charges: [Charge]) -> List<Bool> {
-  require every charge in charges { charge.has_place_in(lines) }
-
-  claim result.size == lines.size
-  claim every line in 0..lines.size {
-    result[line] == any charge in charges {
-      is_unconfirmed(charge, lines) and could_pay_for_twin(lines, lines[line], charge)
-    }
-  }
-
-  // Trying every line with every twin and every charge would take too long.
-  unconfirmed = charges.filter(charge => is_unconfirmed(charge, lines))
-  displaced = lines.filter(twin => unconfirmed.any(charge => may_get(twin, charge)))
-  lines.map(line => {
-    not line.is_claimed_as_card and displaced.any(twin => {
-      are_near_and_alike(line, twin)
-        and unconfirmed.any(charge => holds_through(twin, line, charge))
-    })
+fn is_held_through_twin(line: Line, twins: [Line], unconfirmed: [Charge]) -> Bool {
+  not line.is_claimed_as_card and twins.any(twin => {
+    are_near_and_alike(line, twin) and unconfirmed.any(charge => holds_through(twin, line, charge))
   })
 }
 
-// Whether a person has to look at this charge before the line, which has no pair, can be settled.
-pub fn raises_doubt(line: Line, charge: Charge, lines: [Line]) -> Bool {
+// Every way to hold a line that doesn't take a search for its twins.
+fn holds_directly(charge: Charge, line: Line, lines: [Line]) -> Bool {
   require charge.has_place_in(lines)
-  claim result == is_held_by(lines, line, charge)
 
   // A statement may call a merchant something else entirely, so the name doesn't clear it.
   if charge.is_free() and is_near(line, charge) { return true }
@@ -209,17 +158,31 @@ pub fn raises_doubt(line: Line, charge: Charge, lines: [Line]) -> Bool {
     or (is_near(line, charge) and has_like_merchant(line, charge))
 }
 
-pub fn unpaired_status(line: Line, charges: [Charge], lines: [Line]) -> Status {
+pub fn holds_line(charge: Charge, line: Line, lines: [Line]) -> Bool {
+  require charge.has_place_in(lines)
+  claim result == is_held_by(lines, line, charge)
+
+  holds_directly(charge, line, lines)
+    or (is_unconfirmed(charge, lines) and lines.any(twin => holds_through(twin, line, charge)))
+}
+
+// Returns whether any charge holds each line. One that has a pair is never held.
+pub fn held_lines(lines: [Line], has_pair: [Bool], charges: [Charge]) -> List<Bool> {
+  require has_pair.size == lines.size
   require every charge in charges { charge.has_place_in(lines) }
 
-  claim result != :paired
-  claim if result is :out_of_pocket { not line.is_claimed_as_card }
-  claim if result is :awaiting_charge { line.is_claimed_as_card }
-  claim (result is :needs_choice) == any charge in charges { raises_doubt(line, charge, lines) }
-
-  for charge in charges {
-    if raises_doubt(line, charge, lines) { return :needs_choice }
+  claim result.size == lines.size
+  claim every at in 0..lines.size {
+    result[at]
+      == (not has_pair[at] and any charge in charges { is_held_by(lines, lines[at], charge) })
   }
 
-  if line.is_claimed_as_card { :awaiting_charge } else { :out_of_pocket }
+  // Trying every line with every twin and every charge would take too long.
+  unconfirmed = charges.filter(charge => is_unconfirmed(charge, lines))
+  displaced = lines.filter(twin => unconfirmed.any(charge => may_get(twin, charge)))
+  List.filled_by(lines.size, at => {
+    not has_pair[at]
+      and (is_held_through_twin(lines[at], displaced, unconfirmed)
+        or charges.any(charge => holds_directly(charge, lines[at], lines)))
+  })
 }

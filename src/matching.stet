@@ -7,9 +7,8 @@ import ./automatic {
   are_best_fits, are_paired_by_run, are_twins, is_taken_by_run, names_begin_alike, was_ruled_out,
 }
 import ./holds {
-  could_be_one_expense, could_pay_for_twin, held_through_twins, holds_while_free, is_held_by, is_on,
-  is_taken, is_unconfirmed, may_have_paid_for, puts_in_doubt, rests_on_travelers_word,
-  unpaired_status,
+  could_be_one_expense, could_pay_for_twin, holds_while_free, is_held_by, may_have_paid_for,
+  rests_on_travelers_word,
 }
 import ./merchants { Name }
 import ./terms { Category, Money }
@@ -99,6 +98,49 @@ pub fn has_like_merchant(line: Line, charge: Charge) -> Bool {
 }
 
 // ## Matching
+
+// Whether it's on a line, or is private spending. Any other charge is free.
+spec fn is_taken(charges: [Charge], outcomes: [Outcome], charge: Int) -> Bool {
+  0 <= charge < charges.size
+    and (not charges[charge].is_free()
+      or any outcome in outcomes { outcome.charge == some(charge) })
+}
+
+spec fn is_on(charges: [Charge], outcomes: [Outcome], charge: Int, line: Int) -> Bool {
+  0 <= charge < charges.size
+    and 0 <= line < outcomes.size
+    and ((charges[charge].place is :on_line(at) and at == line)
+      or outcomes[line].charge == some(charge))
+}
+
+// Where the charge is once the automatic pairs are made.
+spec fn place_after(charges: [Charge], outcomes: [Outcome], charge: Size) -> Place {
+  if outcomes.find_where(outcome => outcome.charge == some(charge)) is some(line) {
+    return :on_line(line)
+  }
+
+  if charge < charges.size { charges[charge].place } else { :free }
+}
+
+spec fn puts_in_doubt(
+  lines: [Line],
+  charges: [Charge],
+  outcomes: [Outcome],
+  line: Int,
+  charge: Int,
+) -> Bool {
+  0 <= line < lines.size and 0 <= charge < charges.size and is_held_by(lines, lines[line], Charge {
+    ..charges[charge],
+    place: place_after(charges, outcomes, charge),
+  })
+}
+
+table status_of(has_pair: Bool, is_held: Bool, is_claimed_as_card: Bool) -> Status {
+  true  | _     | _     => :paired
+  false | true  | _     => :needs_choice
+  false | false | true  => :awaiting_charge
+  false | false | false => :out_of_pocket
+}
 
 // Puts each charge that was paired automatically on its line.
 fn with_pairs(take charges: List<Charge>, pairs: [Size?]) -> List<Charge> {
@@ -261,21 +303,10 @@ pub fn pair(lines: [Line], take charges: List<Charge>) -> List<Outcome> {
   }
 
   pairs = automatic.pairs(lines, charges)
-  placed = with_pairs(take charges, pairs)
-  is_held_through_twin = held_through_twins(lines, placed)
-  var outcomes = List<Outcome>()
-  for at, line in lines {
-    has_pair = line.is_decided() or pairs[at] is not none
-    status = if has_pair {
-      Status.paired
-    } else if is_held_through_twin[at] {
-      Status.needs_choice
-    } else {
-      unpaired_status(line, placed, lines)
-    }
-
-    outcomes.push(Outcome { status, charge: pairs[at] })
-  }
-
-  outcomes
+  has_pair = List.filled_by(lines.size, at => lines[at].is_decided() or pairs[at] is not none)
+  is_held = holds.held_lines(lines, has_pair, with_pairs(take charges, pairs))
+  List.filled_by(lines.size, at => Outcome {
+    status: status_of(has_pair[at], is_held[at], lines[at].is_claimed_as_card),
+    charge: pairs[at],
+  })
 }
