@@ -1,6 +1,8 @@
-// Decides which lines are paired with which charges without asking anyone.
+// Decides which lines are paired with which charges without asking anyone. A line's `delay` is
+// that of its run, from runs.stet.
 import ./matching { Charge, Line, could_be_for, days_apart, days_outside, is_near }
 import ./merchants
+import ./runs { Delay }
 
 // ## The rules, for the claims
 
@@ -26,9 +28,9 @@ pub spec fn may_be_paired(line: Line, charge: Charge) -> Bool {
 }
 
 // Whether the line's run could give it this charge.
-spec fn is_at_delay(line: Line, charge: Charge) -> Bool {
-  line.delay is some(delay)
-    and charge.day == line.first_day + delay
+spec fn is_at_delay(line: Line, delay: Delay?, charge: Charge) -> Bool {
+  delay is some(days)
+    and charge.day == line.first_day + days
     and line.amount == charge.amount
     and has_same_merchant(line, charge)
     and not line.is_decided()
@@ -38,38 +40,62 @@ spec fn is_at_delay(line: Line, charge: Charge) -> Bool {
 }
 
 // The line is in a run, and this is the only charge at its delay.
-spec fn is_sole_fare(line: Line, charges: [Charge], charge: Int) -> Bool {
+spec fn is_sole_fare(line: Line, delay: Delay?, charges: [Charge], charge: Int) -> Bool {
   0 <= charge < charges.size
-    and is_at_delay(line, charges[charge])
-    and every other in 0..charges.size { other == charge or not is_at_delay(line, charges[other]) }
-}
-
-pub spec fn are_paired_by_run(lines: [Line], charges: [Charge], line: Int, charge: Int) -> Bool {
-  0 <= line < lines.size
-    and is_sole_fare(lines[line], charges, charge)
-    and every other in 0..lines.size {
-      other == line or not is_sole_fare(lines[other], charges, charge)
+    and is_at_delay(line, delay, charges[charge])
+    and every other in 0..charges.size {
+      other == charge or not is_at_delay(line, delay, charges[other])
     }
 }
 
-pub spec fn is_taken_by_run(lines: [Line], charges: [Charge], charge: Int) -> Bool {
-  any line in 0..lines.size { are_paired_by_run(lines, charges, line, charge) }
+pub spec fn are_paired_by_run(
+  lines: [Line],
+  delays: [Delay?],
+  charges: [Charge],
+  line: Int,
+  charge: Int,
+) -> Bool {
+  0 <= line < lines.size
+    and delays.size == lines.size
+    and is_sole_fare(lines[line], delays[line], charges, charge)
+    and every other in 0..lines.size {
+      other == line or not is_sole_fare(lines[other], delays[other], charges, charge)
+    }
+}
+
+pub spec fn is_taken_by_run(
+  lines: [Line],
+  delays: [Delay?],
+  charges: [Charge],
+  charge: Int,
+) -> Bool {
+  any line in 0..lines.size { are_paired_by_run(lines, delays, charges, line, charge) }
 }
 
 // Each fits the other better than anything else does, leaving out the charges that runs have taken.
-pub spec fn are_best_fits(lines: [Line], charges: [Charge], line: Int, charge: Int) -> Bool {
+pub spec fn are_best_fits(
+  lines: [Line],
+  delays: [Delay?],
+  charges: [Charge],
+  line: Int,
+  charge: Int,
+) -> Bool {
   0 <= line < lines.size
+    and delays.size == lines.size
     and 0 <= charge < charges.size
-    and lines[line].delay is none
-    and not is_taken_by_run(lines, charges, charge)
-    and fit(lines[line], charges[charge]) > 0
+    and delays[line] is none
+    and not is_taken_by_run(lines, delays, charges, charge)
+    and fit(lines[line], delays[line], charges[charge]) > 0
     and every other in 0..charges.size {
       other == charge
-        or is_taken_by_run(lines, charges, other)
-        or fit(lines[line], charges[other]) < fit(lines[line], charges[charge])
+        or is_taken_by_run(lines, delays, charges, other)
+        or fit(lines[line], delays[line], charges[other])
+          < fit(lines[line], delays[line], charges[charge])
     }
     and every other in 0..lines.size {
-      other == line or fit(lines[other], charges[charge]) < fit(lines[line], charges[charge])
+      other == line
+        or fit(lines[other], delays[other], charges[charge])
+          < fit(lines[line], delays[line], charges[charge])
     }
 }
 
@@ -79,13 +105,13 @@ spec fn is_sole_best(fits: [Int], at: Int) -> Bool {
     and every other in 0..fits.size { other == at or fits[other] < fits[at] }
 }
 
-pub spec fn are_twins(line: Line, charge: Charge, other: Charge) -> Bool {
+pub spec fn are_twins(line: Line, delay: Delay?, charge: Charge, other: Charge) -> Bool {
   other.is_free()
     and not line.ruled_out.has(other.id)
     and not was_ruled_out(line, other)
     and other.amount == charge.amount
     and days_apart(line, other) == days_apart(line, charge)
-    and (line.delay is none or other.day == charge.day)
+    and (delay is none or other.day == charge.day)
     and merchants.likeness(line.merchant, other.merchant)
       == merchants.likeness(line.merchant, charge.merchant)
 }
@@ -118,18 +144,18 @@ pub fn may_get(line: Line, charge: Charge) -> Bool {
 
 // How well a charge fits a line, or 0 if the two mustn't be paired automatically. A run's delay
 // counts first, then the merchant, and then the date.
-fn fit(line: Line, charge: Charge) -> Int {
+fn fit(line: Line, delay: Delay?, charge: Charge) -> Int {
   claim result >= 0
   claim (result > 0)
     == (may_be_paired(line, charge)
       and charge.is_free()
-      and (line.delay is none or is_at_delay(line, charge)))
+      and (delay is none or is_at_delay(line, delay, charge)))
 
   if line.is_decided() or not charge.is_free() or not is_near(line, charge) { return 0 }
   if is_barred(line, charge) { return 0 }
   likeness = merchants.likeness(line.merchant, charge.merchant)
-  if line.delay is some(delay) {
-    return if likeness is :same and charge.day == line.first_day + delay { 300 } else { 0 }
+  if delay is some(days) {
+    return if likeness is :same and charge.day == line.first_day + days { 300 } else { 0 }
   }
 
   match likeness {
@@ -141,12 +167,19 @@ fn fit(line: Line, charge: Charge) -> Int {
 
 // A fit at a run's delay beats any other. Among the others, the same merchant beats a similar one,
 // and then the nearer day wins. Nothing else breaks a tie.
-pub proof fn fits_are_ranked(line: Line, charge: Charge, other_line: Line, other_charge: Charge) {
-  require fit(line, charge) > 0, fit(other_line, other_charge) > 0
+pub proof fn fits_are_ranked(
+  line: Line,
+  delay: Delay?,
+  charge: Charge,
+  other_line: Line,
+  other_delay: Delay?,
+  other_charge: Charge,
+) {
+  require fit(line, delay, charge) > 0, fit(other_line, other_delay, other_charge) > 0
 
-  claim (fit(line, charge) > fit(other_line, other_charge))
-    == if line.delay is not none or other_line.delay is not none {
-      other_line.delay is none
+  claim (fit(line, delay, charge) > fit(other_line, other_delay, other_charge))
+    == if delay is not none or other_delay is not none {
+      other_delay is none
     } else if has_same_merchant(line, charge) == has_same_merchant(other_line, other_charge) {
       days_outside(line, charge.day) < days_outside(other_line, other_charge.day)
     } else {
@@ -170,12 +203,15 @@ fn sole_best(fits: [Int]) -> Size? {
   best
 }
 
-fn sole_fare(line: Line, charges: [Charge]) -> Size? {
-  claim every at in 0..charges.size { (result == some(at)) == is_sole_fare(line, charges, at) }
+fn sole_fare(line: Line, delay: Delay?, charges: [Charge]) -> Size? {
+  claim every at in 0..charges.size {
+    (result == some(at)) == is_sole_fare(line, delay, charges, at)
+  }
+
   claim if result is some(at) { at < charges.size }
 
-  if line.delay is none { return none }
-  sole_best(charges.map(charge => fit(line, charge)))
+  if delay is none { return none }
+  sole_best(charges.map(charge => fit(line, delay, charge)))
 }
 
 // Returns the charge that this line wants, unless another line wants it too.
@@ -197,7 +233,9 @@ fn unshared(wanted: [Size?], line: Size) -> Size? {
 }
 
 // Returns the position of the charge that each line gets from its run.
-fn run_pairs(lines: [Line], charges: [Charge]) -> List<Size?> {
+fn run_pairs(lines: [Line], delays: [Delay?], charges: [Charge]) -> List<Size?> {
+  require delays.size == lines.size
+
   claim result.size == lines.size
   claim every found in result {
     if found is some(charge) { charge < charges.size }
@@ -205,32 +243,36 @@ fn run_pairs(lines: [Line], charges: [Charge]) -> List<Size?> {
 
   claim every line in 0..lines.size {
     every charge in 0..charges.size {
-      (result[line] == some(charge)) == are_paired_by_run(lines, charges, line, charge)
+      (result[line] == some(charge)) == are_paired_by_run(lines, delays, charges, line, charge)
     }
   }
 
   // A run's delay leaves each line a charge of its own. That's only tested, so it isn't relied on.
-  wanted = lines.map(line => sole_fare(line, charges))
+  wanted = List.filled_by(lines.size, line => sole_fare(lines[line], delays[line], charges))
   List.filled_by(lines.size, line => unshared(wanted, line))
 }
 
-fn best_charge(line: Line, charges: [Charge], is_left: [Bool]) -> Size? {
+fn best_charge(line: Line, delay: Delay?, charges: [Charge], is_left: [Bool]) -> Size? {
   require is_left.size == charges.size
 
-  if line.delay is not none { return none }
+  if delay is not none { return none }
   sole_best(List.filled_by(charges.size, at => if is_left[at] {
-    fit(line, charges[at])
+    fit(line, delay, charges[at])
   } else {
     0
   }))
 }
 
-fn best_line(charge: Charge, lines: [Line]) -> Size? {
-  sole_best(lines.map(line => fit(line, charge)))
+fn best_line(charge: Charge, lines: [Line], delays: [Delay?]) -> Size? {
+  require delays.size == lines.size
+
+  sole_best(List.filled_by(lines.size, line => fit(lines[line], delays[line], charge)))
 }
 
 // Returns the position of each line's charge.
-pub fn pairs(lines: [Line], charges: [Charge]) -> List<Size?> {
+pub fn pairs(lines: [Line], delays: [Delay?], charges: [Charge]) -> List<Size?> {
+  require delays.size == lines.size
+
   claim result.size == lines.size
   claim every found in result {
     if found is some(charge) { charge < charges.size }
@@ -239,18 +281,19 @@ pub fn pairs(lines: [Line], charges: [Charge]) -> List<Size?> {
   claim every line in 0..lines.size {
     every charge in 0..charges.size {
       (result[line] == some(charge))
-        == (are_paired_by_run(lines, charges, line, charge)
-          or are_best_fits(lines, charges, line, charge))
+        == (are_paired_by_run(lines, delays, charges, line, charge)
+          or are_best_fits(lines, delays, charges, line, charge))
     }
   }
 
-  by_run = run_pairs(lines, charges)
+  by_run = run_pairs(lines, delays, charges)
   is_left = List.filled_by(charges.size, at => not by_run.has(some(at)))
 
   // A charge's best line is only looked for if some line wants that charge, and then only once.
-  wanted = lines.map(line => best_charge(line, charges, is_left))
+  wanted =
+    List.filled_by(lines.size, line => best_charge(lines[line], delays[line], charges, is_left))
   best_lines = List.filled_by(charges.size, at => {
-    if wanted.has(some(at)) { best_line(charges[at], lines) } else { none }
+    if wanted.has(some(at)) { best_line(charges[at], lines, delays) } else { none }
   })
 
   List.filled_by(lines.size, line => {

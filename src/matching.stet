@@ -11,12 +11,10 @@ import ./holds {
   rests_on_travelers_word,
 }
 import ./merchants { Name }
+import ./runs
 import ./terms { Category, Money }
 
 pub const max_days_apart = 3
-
-// How many days late the card dates the charges of a run of fares.
-pub type Delay = Int where 0 <= it <= max_days_apart
 
 // How a person has paired a line. Someone in finance is the traveler on their own lines.
 pub type Decision = travelers_choice | finances_choice | finances_list
@@ -32,7 +30,6 @@ pub data Line {
   is_claimed_as_card: Bool,
   decision: Decision? = none,
   ruled_out: List<Int> = [],  // the ids of charges that finance says aren't for this line
-  delay: Delay? = none,       // that of its run, from `runs.delays`
 } where first_day <= last_day
 
 pub fn Line.is_decided(self) -> Bool { @decision is not none }
@@ -160,15 +157,17 @@ fn with_pairs(take charges: List<Charge>, pairs: [Size?]) -> List<Charge> {
 pub fn pair(lines: [Line], take charges: List<Charge>) -> List<Outcome> {
   require every charge in charges { charge.has_place_in(lines) }
 
+  spec given = old charges
+  spec delays = runs.delays(lines, given)
   claim result.size == lines.size
 
   // A line is paired automatically exactly when its run gives it a charge, or else it and a charge
   // are each other's best fit.
   claim every line in 0..lines.size {
-    every charge in 0..charges.size {
+    every charge in 0..given.size {
       (result[line].charge == some(charge))
-        == (are_paired_by_run(lines, charges, line, charge)
-          or are_best_fits(lines, charges, line, charge))
+        == (are_paired_by_run(lines, delays, given, line, charge)
+          or are_best_fits(lines, delays, given, line, charge))
     }
   }
 
@@ -180,12 +179,12 @@ pub fn pair(lines: [Line], take charges: List<Charge>) -> List<Outcome> {
   // However fits are scored, it never picks one of two charges that look alike, unless a run has
   // taken the other before a line with no delay is matched.
   claim every line in 0..lines.size {
-    every charge in 0..charges.size {
+    every charge in 0..given.size {
       if result[line].charge == some(charge) {
-        every other in 0..charges.size {
+        every other in 0..given.size {
           other == charge
-            or not are_twins(lines[line], charges[charge], charges[other])
-            or (lines[line].delay is none and is_taken_by_run(lines, charges, other))
+            or not are_twins(lines[line], delays[line], given[charge], given[other])
+            or (delays[line] is none and is_taken_by_run(lines, delays, given, other))
         }
       }
     }
@@ -194,8 +193,8 @@ pub fn pair(lines: [Line], take charges: List<Charge>) -> List<Outcome> {
   // No charge is given to two lines, or taken from where a person put it.
   claim every line in 0..lines.size {
     if result[line].charge is some(charge) {
-      charge < charges.size
-        and charges[charge].is_free()
+      charge < given.size
+        and given[charge].is_free()
         and every other in 0..lines.size { other == line or result[other].charge != some(charge) }
     }
   }
@@ -203,26 +202,26 @@ pub fn pair(lines: [Line], take charges: List<Charge>) -> List<Outcome> {
   // Whatever the delays, a line never loses what a person gave it, or gets a charge that's ruled
   // out, of another amount, over three days away, or with a name that begins otherwise.
   claim every line in 0..lines.size {
-    every charge in 0..charges.size {
+    every charge in 0..given.size {
       if result[line].charge == some(charge) {
         not lines[line].is_decided()
-          and could_be_for(lines[line], charges[charge])
-          and names_begin_alike(lines[line], charges[charge])
+          and could_be_for(lines[line], given[charge])
+          and names_begin_alike(lines[line], given[charge])
       }
     }
   }
 
   // Filing a line again doesn't get it paired against finance's ruling.
   claim every line in 0..lines.size {
-    every charge in 0..charges.size {
-      if result[line].charge == some(charge) { not was_ruled_out(lines[line], charges[charge]) }
+    every charge in 0..given.size {
+      if result[line].charge == some(charge) { not was_ruled_out(lines[line], given[charge]) }
     }
   }
 
   // A line isn't left to be reimbursed if the card may have paid for it.
   claim every line in 0..lines.size {
     if result[line].status is :out_of_pocket {
-      not lines[line].is_claimed_as_card and every charge in charges {
+      not lines[line].is_claimed_as_card and every charge in given {
         not (could_be_for(lines[line], charge) and has_like_merchant(lines[line], charge))
       }
     }
@@ -231,8 +230,8 @@ pub fn pair(lines: [Line], take charges: List<Charge>) -> List<Outcome> {
   // Nor while a charge that may have paid for it, even months ahead, is free.
   claim every line in 0..lines.size {
     if result[line].status is :out_of_pocket {
-      every charge in 0..charges.size {
-        not may_have_paid_for(lines[line], charges[charge]) or is_taken(charges, result, charge)
+      every charge in 0..given.size {
+        not may_have_paid_for(lines[line], given[charge]) or is_taken(given, result, charge)
       }
     }
   }
@@ -240,7 +239,7 @@ pub fn pair(lines: [Line], take charges: List<Charge>) -> List<Outcome> {
   // Nor because its traveler chose the charge that held it for another merchant's line.
   claim every line in 0..lines.size {
     if result[line].status is :out_of_pocket {
-      every charge in charges {
+      every charge in given {
         if charge.place is :on_line(other) and rests_on_travelers_word(lines[other], charge) {
           not holds_while_free(lines[line], charge)
             and not could_pay_for_twin(lines, lines[line], charge)
@@ -253,10 +252,10 @@ pub fn pair(lines: [Line], take charges: List<Charge>) -> List<Outcome> {
   claim every line in 0..lines.size {
     if result[line].status is :out_of_pocket {
       every other in 0..lines.size {
-        every charge in 0..charges.size {
-          if other != line and is_on(charges, result, charge, other) {
-            not could_be_one_expense(lines[line], lines[other], charges[charge])
-              or lines[line].ruled_out.has(charges[charge].id)
+        every charge in 0..given.size {
+          if other != line and is_on(given, result, charge, other) {
+            not could_be_one_expense(lines[line], lines[other], given[charge])
+              or lines[line].ruled_out.has(given[charge].id)
           }
         }
       }
@@ -266,7 +265,7 @@ pub fn pair(lines: [Line], take charges: List<Charge>) -> List<Outcome> {
   // Nor if finance ever left a charge on such a line, though that line's report is now void.
   claim every line in 0..lines.size {
     if result[line].status is :out_of_pocket {
-      every charge in charges {
+      every charge in given {
         lines[line].ruled_out.has(charge.id) or every void in charge.once_paid_for {
           not could_be_one_expense(lines[line], void, charge)
         }
@@ -278,8 +277,8 @@ pub fn pair(lines: [Line], take charges: List<Charge>) -> List<Outcome> {
   // tie are left to a person, and a card line doesn't wait for a charge that has already come.
   claim every line in 0..lines.size {
     if result[line].status is :awaiting_charge | :out_of_pocket {
-      every charge in 0..charges.size {
-        not could_be_for(lines[line], charges[charge]) or is_taken(charges, result, charge)
+      every charge in 0..given.size {
+        not could_be_for(lines[line], given[charge]) or is_taken(given, result, charge)
       }
     }
   }
@@ -287,13 +286,13 @@ pub fn pair(lines: [Line], take charges: List<Charge>) -> List<Outcome> {
   // A line with no pair needs a choice exactly when some charge puts it in doubt.
   claim every line in 0..lines.size {
     if result[line].status is :needs_choice {
-      any charge in 0..charges.size { puts_in_doubt(lines, charges, result, line, charge) }
+      any charge in 0..given.size { puts_in_doubt(lines, given, result, line, charge) }
     }
   }
 
   claim every line in 0..lines.size {
     if result[line].status is :awaiting_charge | :out_of_pocket {
-      every charge in 0..charges.size { not puts_in_doubt(lines, charges, result, line, charge) }
+      every charge in 0..given.size { not puts_in_doubt(lines, given, result, line, charge) }
     }
   }
 
@@ -302,7 +301,7 @@ pub fn pair(lines: [Line], take charges: List<Charge>) -> List<Outcome> {
     if result[line].status is :awaiting_charge { lines[line].is_claimed_as_card }
   }
 
-  pairs = automatic.pairs(lines, charges)
+  pairs = automatic.pairs(lines, runs.delays(lines, charges), charges)
   has_pair = List.filled_by(lines.size, at => lines[at].is_decided() or pairs[at] is not none)
   is_held = holds.held_lines(lines, has_pair, with_pairs(take charges, pairs))
   List.filled_by(lines.size, at => Outcome {

@@ -1,7 +1,6 @@
 import random
 import ./candidates
 import ./model
-import ./runs
 import ./samples { march }
 
 fn cash(day: Int, merchant: Str = "Yellow Cab", amount: Money = 30) -> Line {
@@ -24,15 +23,9 @@ fn charged(id: Int, day: Int, merchant: Str = "YELLOW CAB 17", amount: Money = 3
   Charge { id, amount, day: march(day).day_number(), merchant: Name(merchant) }
 }
 
-fn outcomes_of(lines: [Line], charges: [Charge]) -> List<Outcome> {
-  var claimed = copy lines
-  for at, delay in runs.delays(lines, charges) { claimed[at].delay = delay }
-  pair(claimed, charges)
-}
-
 // Returns the id of each line's charge, or else its status.
 fn results(lines: [Line], charges: [Charge]) -> List<Text> {
-  outcomes_of(lines, charges).map(outcome => {
+  pair(lines, charges).map(outcome => {
     if outcome.charge is some(at) { "{charges[at].id}" } else { Text(outcome.status.name) }
   })
 }
@@ -229,7 +222,7 @@ test "nor does it in a run, even with ties and rulings" (seed: u64) {
 
 // Returns the positions of the cash lines that this charge holds.
 fn held_by(lines: [Line], charges: [Charge], charge: Size) -> List<Size> {
-  outcomes = outcomes_of(lines, charges)
+  outcomes = pair(lines, charges)
   placed = with_pairs(charges, outcomes.map(outcome => outcome.charge))
   List.filled_by(lines.size, at => Size(at)).filter(at => {
     not lines[at].is_claimed_as_card
@@ -258,7 +251,7 @@ test "no charge lets a line go because the traveler chose it for another merchan
     lines.push(Line { ..cash(20, "Sixt", amount), decision: :travelers_choice })
 
     // A tie may have gone, and left the line with a pair.
-    (still_held, outcomes) = (held_by(lines, charges, at), outcomes_of(lines, charges))
+    (still_held, outcomes) = (held_by(lines, charges, at), pair(lines, charges))
     expect held.all(line => still_held.has(line) or outcomes[line].status is :paired)
   }
 }

@@ -8,7 +8,6 @@ import ./candidates
 import ./lines { PaidWith }
 import ./matching { Decision, Place, Status }
 import ./merchants { Name }
-import ./runs
 import ./terms { Category, Day, Money }
 import ./trips
 
@@ -240,9 +239,7 @@ fn placed(
 // The automatic pairs are worked out afresh, so only people's decisions are passed on.
 fn pair(stored: [StoredLine], charges: [LoadedCharge]) -> List<matching.Outcome> {
   charged = placed(charges, stored, line => line.chosen_charge())
-  var claimed = stored.map(line => line.to_match())
-  for at, delay in runs.delays(claimed, charged) { claimed[at].delay = delay }
-  matching.pair(claimed, charged)
+  matching.pair(stored.map(line => line.to_match()), charged)
 }
 
 data Change { trip_id: Int, before: Pairing, after: Pairing }

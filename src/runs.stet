@@ -1,8 +1,11 @@
 // Finds one employee's runs of fares, and how late the card charged each. A run is two or more
 // lines of one amount and merchant, each at most three days after the one before.
 import ./automatic
-import ./matching { Charge, Delay, Line, max_days_apart }
+import ./matching { Charge, Line, max_days_apart }
 import ./terms { Money }
+
+// How many days late the card dates the charges of a run of fares.
+pub type Delay = Int where 0 <= it <= max_days_apart
 
 data Fare { amount: Money, merchant: Text }
 
@@ -13,6 +16,8 @@ data Ride { at: Size, day: Int, ruled_out: List<Int> }
 
 // Returns the delay of each line's run, or none if it's in no run or its run has no delay.
 pub fn delays(lines: [Line], charges: [Charge]) -> List<Delay?> {
+  claim result.size == lines.size
+
   charged = free_charges(charges)
   var found = List<Delay?>.filled(lines.size, none)
   for fare, rides in rides_by_fare(lines, charges) {
