@@ -1,6 +1,6 @@
 // Decides which lines are paired with which charges without asking anyone. A line's `delay` is
 // that of its run, from runs.stet.
-import ./matching { Charge, Line, could_be_for, days_apart, days_outside, is_near }
+import ./matching { Charge, Line, could_be_for, days_apart, days_outside, is_near, max_days_apart }
 import ./merchants
 import ./runs { Delay }
 
@@ -8,6 +8,11 @@ import ./runs { Delay }
 
 spec fn has_same_merchant(line: Line, charge: Charge) -> Bool {
   merchants.likeness(line.merchant, charge.merchant) is :same
+}
+
+// Any like name is enough to ask a person, but not to pair without one.
+pub spec fn names_begin_alike(line: Line, charge: Charge) -> Bool {
+  merchants.likeness(line.merchant, charge.merchant) is :same | :similar
 }
 
 // Finance ruled the charge out for this cash line, as that was filed before.
@@ -118,11 +123,6 @@ pub spec fn are_twins(line: Line, delay: Delay?, charge: Charge, other: Charge) 
 
 // ## How well a charge fits a line
 
-// Any like name is enough to ask a person, but not to pair without one.
-pub fn names_begin_alike(line: Line, charge: Charge) -> Bool {
-  merchants.likeness(line.merchant, charge.merchant) is :same | :similar
-}
-
 // Only a person may pair the two. The charge still holds the line, until finance rules again.
 pub fn is_barred(line: Line, charge: Charge) -> Bool {
   claim result == was_ruled_out(line, charge)
@@ -133,14 +133,29 @@ pub fn is_barred(line: Line, charge: Charge) -> Bool {
   })
 }
 
+// The kinds of fit, from the worst to the best.
+type Grade = similar_merchant | same_merchant | at_runs_delay
+
+// Returns none if the line can't get the charge automatically, even if that's free.
+fn grade_by_name(line: Line, charge: Charge) -> Grade? {
+  if line.is_decided() or not is_near(line, charge) { return none }
+  grade: Grade = match merchants.likeness(line.merchant, charge.merchant) {
+    :same => :same_merchant
+    :similar => :similar_merchant
+    :related | :different => return none
+  }
+
+  if is_barred(line, charge) { none } else { grade }
+}
+
 pub fn may_get(line: Line, charge: Charge) -> Bool {
   claim result == may_be_paired(line, charge)
 
-  not line.is_decided()
-    and is_near(line, charge)
-    and names_begin_alike(line, charge)
-    and not is_barred(line, charge)
+  grade_by_name(line, charge) is not none
 }
+
+// Each grade is worth more than any difference in days.
+fn score(grade: Grade, days_off: Int) -> Int { (Int(grade) + 1) * (max_days_apart + 1) - days_off }
 
 // How well a charge fits a line, or 0 if the two mustn't be paired automatically. A run's delay
 // counts first, then the merchant, and then the date.
@@ -151,18 +166,13 @@ fn fit(line: Line, delay: Delay?, charge: Charge) -> Int {
       and charge.is_free()
       and (delay is none or is_at_delay(line, delay, charge)))
 
-  if line.is_decided() or not charge.is_free() or not is_near(line, charge) { return 0 }
-  if is_barred(line, charge) { return 0 }
-  likeness = merchants.likeness(line.merchant, charge.merchant)
-  if delay is some(days) {
-    return if likeness is :same and charge.day == line.first_day + days { 300 } else { 0 }
-  }
+  if not charge.is_free() { return 0 }
+  grade = grade_by_name(line, charge) else return 0
+  days_late = delay else return score(grade, days_apart(line, charge))
 
-  match likeness {
-    :same => 200 - days_apart(line, charge)
-    :similar => 100 - days_apart(line, charge)
-    :related | :different => 0
-  }
+  // A line with a delay takes nothing else.
+  is_runs_fare = grade is :same_merchant and charge.day == line.first_day + days_late
+  if is_runs_fare { score(:at_runs_delay, 0) } else { 0 }
 }
 
 // A fit at a run's delay beats any other. Among the others, the same merchant beats a similar one,
