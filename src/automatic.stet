@@ -110,7 +110,8 @@ spec fn is_sole_best(fits: [Int], at: Int) -> Bool {
     and every other in 0..fits.size { other == at or fits[other] < fits[at] }
 }
 
-pub spec fn are_twins(line: Line, delay: Delay?, charge: Charge, other: Charge) -> Bool {
+// Whether `other` is as good a charge for the line as `charge` is, however fits are scored.
+pub spec fn fit_equally(line: Line, delay: Delay?, charge: Charge, other: Charge) -> Bool {
   other.is_free()
     and not line.ruled_out.has(other.id)
     and not was_ruled_out(line, other)

@@ -7,12 +7,12 @@ with scenarios
 with Keys, keys.KeyChecks = scenes.test_keys()
 
 // Two rides and two charges, all alike.
-data Twins { report: Int, first: Int, second: Int, a: Int, b: Int }
+data Tie { report: Int, first: Int, second: Int, a: Int, b: Int }
 
-fn twins(office: Office) -> Twins {
+fn add_tie(office: Office) -> Tie {
   _ = office.upload(["a", "b"].map(reference => office.charge(reference, 1, "YELLOW CAB", "30")))
   filed = office.ann.file(office.trip(), List.filled(2, taxi(1, "30", "company_card")))
-  Twins {
+  Tie {
     report: filed.int_at("id"),
     first: filed.int_at("lines.0.id"),
     second: filed.int_at("lines.1.id"),
@@ -23,7 +23,7 @@ fn twins(office: Office) -> Twins {
 
 test "a person settles a tie, and the rest follows" {
   with_office(office => {
-    Twins { report, first, second, a, b } = twins(office)
+    Tie { report, first, second, a, b } = add_tie(office)
     expect office.statuses(report) == ["needs_choice", "needs_choice"]
     expect office.ann.get("/lines/{first}/candidates").int_at("items.size") == 2
     expect refusal(office.max.choose(first, b)) == "403 not_yours"
@@ -42,7 +42,7 @@ test "a person settles a tie, and the rest follows" {
 
 test "when two people choose one charge at once, only one line gets it" {
   with_office(office => {
-    Twins { first, second, a, .. } = twins(office)
+    Tie { first, second, a, .. } = add_tie(office)
     (people, ids) = ([office.ann, office.fay], [first, second])
     expect tasks.map_index(2, i => people[i].choose(ids[i], a).status()).sorted() == [200, 409]
   })
@@ -50,7 +50,7 @@ test "when two people choose one charge at once, only one line gets it" {
 
 test "a choice outlasts later charges, but not its report" {
   with_office(office => {
-    Twins { report, first, a, .. } = twins(office)
+    Tie { report, first, a, .. } = add_tie(office)
     _ = office.ann.choose(first, a)
     _ = office.upload([office.charge("c", 1, "YELLOW CAB", "30")])
     expect office.statuses(report) == ["paired", "needs_choice"]

@@ -229,11 +229,11 @@ test "a person chooses between two charges at the delay" {
   with_office(office => {
     claimed = office.file_approved(office.trip(trip_terms), fares([1, 2, 3]))
     office.add_charges(charged(office, [2, 3, 4]))
-    _ = office.upload([office.charge("twin", 3, "BVG", "3.50")])
-    expect pairs(office, claimed) == "2 needs_choice 4" and office.unexplained() == ["3", "twin"]
+    _ = office.upload([office.charge("extra", 3, "BVG", "3.50")])
+    expect pairs(office, claimed) == "2 needs_choice 4" and office.unexplained() == ["3", "extra"]
 
-    expect office.ann.choose(claimed.lines[1], office.charge_id("twin")).status() == 200
-    expect pairs(office, claimed) == "2 twin* 4" and office.unexplained() == ["3"]
+    expect office.ann.choose(claimed.lines[1], office.charge_id("extra")).status() == 200
+    expect pairs(office, claimed) == "2 extra* 4" and office.unexplained() == ["3"]
   })
 }
 

@@ -1,9 +1,9 @@
 // Decides which charges hold a line that has no pair, so that a person has to look at it before
 // it's settled. `is_held_by` is the whole rule, and both public functions are proved to follow it.
+//
+// A line's twin is another line that may be the same expense, claimed a second time.
 import ./automatic { may_be_paired, may_get }
-import ./matching {
-  Charge, Line, Outcome, Status, could_be_for, has_like_merchant, is_near, max_days_apart,
-}
+import ./matching { Charge, Line, Outcome, Status, could_be_for, is_near, max_days_apart }
 import ./merchants
 import ./terms { Money }
 
@@ -16,9 +16,7 @@ const min_large_amount: Money = 100
 // clears it of a small expense that's neither a flight nor a hotel.
 pub spec fn may_have_paid_for(line: Line, charge: Charge) -> Bool {
   line.amount == charge.amount
-    and (has_like_merchant(line, charge)
-      or line.category is :airfare | :lodging
-      or line.amount >= 100)
+    and (charge.is_named_like(line) or line.category is :airfare | :lodging or line.amount >= 100)
     and line.first_day - 365 <= charge.day <= line.last_day + 3
     and not line.ruled_out.has(charge.id)
 }
@@ -39,7 +37,7 @@ pub spec fn paid_for_void_twin(line: Line, charge: Charge) -> Bool {
 
 // The charge is on this line, and only the traveler says that it belongs there.
 pub spec fn rests_on_travelers_word(line: Line, charge: Charge) -> Bool {
-  line.decision == :travelers_choice and not has_like_merchant(line, charge)
+  line.decision == :travelers_choice and not charge.is_named_like(line)
 }
 
 // Whether the charge, if it were free, could be paired with a twin of this line, and so hold it.
@@ -61,7 +59,7 @@ spec fn holds_while_on(other: Line, lines: [Line], line: Line, charge: Charge) -
     and not line.ruled_out.has(charge.id)
     and (could_be_one_expense(line, other, charge)
       or paid_for_void_twin(line, charge)
-      or (could_be_for(line, charge) and has_like_merchant(line, charge))
+      or (could_be_for(line, charge) and charge.is_named_like(line))
       or (rests_on_travelers_word(other, charge)
         and (holds_while_free(line, charge) or could_pay_for_twin(lines, line, charge))))
 }
@@ -70,7 +68,7 @@ spec fn holds_while_on(other: Line, lines: [Line], line: Line, charge: Charge) -
 spec fn holds_while_private(line: Line, charge: Charge) -> Bool {
   not line.is_claimed_as_card
     and (paid_for_void_twin(line, charge)
-      or (could_be_for(line, charge) and has_like_merchant(line, charge)))
+      or (could_be_for(line, charge) and charge.is_named_like(line)))
 }
 
 // Whether the charge holds this line, or would if the line had no pair.
@@ -95,17 +93,18 @@ fn may_be_booking(line: Line) -> Bool {
   line.category is :airfare | :lodging or line.amount >= min_large_amount
 }
 
-// Whether the line may claim again what this charge paid for `other`. With a list, it could do that
-// by the other line's amount or by the charge's.
-fn look_alike(line: Line, other: Line, charge: Charge) -> Bool {
-  charge.amount > 0
-    and (line.amount == other.amount or line.amount == charge.amount)
-    and are_near_and_alike(line, other)
-}
-
-fn are_near_and_alike(line: Line, other: Line) -> Bool {
+// This leaves out their amounts, since a list can make those differ.
+fn are_twin_lines(line: Line, other: Line) -> Bool {
   max(line.first_day - other.last_day, other.first_day - line.last_day) <= max_days_apart
     and merchants.likeness(line.merchant, other.merchant) != :different
+}
+
+// Whether the line may claim again what this charge paid for `other`. With a list, it could do that
+// by the other line's amount or by the charge's.
+fn may_claim_twice(line: Line, other: Line, charge: Charge) -> Bool {
+  charge.amount > 0
+    and (line.amount == other.amount or line.amount == charge.amount)
+    and are_twin_lines(line, other)
 }
 
 // Whether the traveler chose the charge for another merchant's line, and finance hasn't.
@@ -115,7 +114,7 @@ fn is_unconfirmed(charge: Charge, lines: [Line]) -> Bool {
     == (charge.place is :on_line(other) and rests_on_travelers_word(lines[other], charge))
 
   :on_line(at) = charge.place else return false
-  lines[at].decision == :travelers_choice and not has_like_merchant(lines[at], charge)
+  lines[at].decision == :travelers_choice and not charge.is_named_like(lines[at])
 }
 
 // An unconfirmed choice may have taken its charge from `twin`, so it still holds what it would from
@@ -124,12 +123,12 @@ fn holds_through(twin: Line, line: Line, charge: Charge) -> Bool {
   not line.is_claimed_as_card
     and not line.ruled_out.has(charge.id)
     and may_get(twin, charge)
-    and look_alike(line, twin, charge)
+    and may_claim_twice(line, twin, charge)
 }
 
 fn is_held_through_twin(line: Line, twins: [Line], unconfirmed: [Charge]) -> Bool {
   not line.is_claimed_as_card and twins.any(twin => {
-    are_near_and_alike(line, twin) and unconfirmed.any(charge => holds_through(twin, line, charge))
+    are_twin_lines(line, twin) and unconfirmed.any(charge => holds_through(twin, line, charge))
   })
 }
 
@@ -142,20 +141,20 @@ fn holds_directly(charge: Charge, line: Line, lines: [Line]) -> Bool {
   if line.is_claimed_as_card or line.ruled_out.has(charge.id) { return false }
 
   // A report with any mistake is filed again, and that doesn't change what the card paid for.
-  if charge.once_paid_for.any(void => look_alike(line, void, charge)) { return true }
+  if charge.once_paid_for.any(void => may_claim_twice(line, void, charge)) { return true }
 
   if charge.is_free() or is_unconfirmed(charge, lines) {
     if is_near(line, charge) { return true }
 
     // A ticket is often bought weeks before the day that's claimed.
-    if is_ahead(line, charge) and (may_be_booking(line) or has_like_merchant(line, charge)) {
+    if is_ahead(line, charge) and (may_be_booking(line) or charge.is_named_like(line)) {
       return true
     }
   }
 
   // The same expense may have been claimed twice, once as a card payment and once for repayment.
-  (charge.place is :on_line(other) and look_alike(line, lines[other], charge))
-    or (is_near(line, charge) and has_like_merchant(line, charge))
+  (charge.place is :on_line(other) and may_claim_twice(line, lines[other], charge))
+    or (is_near(line, charge) and charge.is_named_like(line))
 }
 
 pub fn holds_line(charge: Charge, line: Line, lines: [Line]) -> Bool {

@@ -4,7 +4,7 @@ import json { Json }
 import sql { Row }
 import time { DayNumber }
 import ./automatic {
-  are_best_fits, are_paired_by_run, are_twins, is_taken_by_run, names_begin_alike, was_ruled_out,
+  are_best_fits, are_paired_by_run, fit_equally, is_taken_by_run, names_begin_alike, was_ruled_out,
 }
 import ./holds {
   could_be_one_expense, could_pay_for_twin, holds_while_free, is_held_by, may_have_paid_for,
@@ -90,8 +90,8 @@ pub fn is_near(line: Line, charge: Charge) -> Bool {
     and not line.ruled_out.has(charge.id)
 }
 
-pub fn has_like_merchant(line: Line, charge: Charge) -> Bool {
-  merchants.likeness(line.merchant, charge.merchant) != :different
+pub fn Charge.is_named_like(self, line: Line) -> Bool {
+  merchants.likeness(line.merchant, @merchant) != :different
 }
 
 // ## Matching
@@ -183,7 +183,7 @@ pub fn pair(lines: [Line], take charges: List<Charge>) -> List<Outcome> {
       if result[line].charge == some(charge) {
         every other in 0..given.size {
           other == charge
-            or not are_twins(lines[line], delays[line], given[charge], given[other])
+            or not fit_equally(lines[line], delays[line], given[charge], given[other])
             or (delays[line] is none and is_taken_by_run(lines, delays, given, other))
         }
       }
@@ -222,7 +222,7 @@ pub fn pair(lines: [Line], take charges: List<Charge>) -> List<Outcome> {
   claim every line in 0..lines.size {
     if result[line].status is :out_of_pocket {
       not lines[line].is_claimed_as_card and every charge in given {
-        not (could_be_for(lines[line], charge) and has_like_merchant(lines[line], charge))
+        not (could_be_for(lines[line], charge) and charge.is_named_like(lines[line]))
       }
     }
   }

@@ -36,7 +36,7 @@ test "a line and its charge are paired even if they come at once" {
   })
 }
 
-test "a late twin undoes an automatic pair" {
+test "a late charge that fits as well undoes an automatic pair" {
   with_office(office => {
     report = office.ann.file(office.trip(), [taxi(2, "30", "company_card")]).int_at("id")
     _ = office.upload([office.charge("a", 1, "YELLOW CAB", "30")])
