@@ -265,6 +265,18 @@ fn run_pairs(lines: [Line], delays: [Delay?], charges: [Charge]) -> List<Size?> 
 
 fn best_charge(line: Line, delay: Delay?, charges: [Charge], is_left: [Bool]) -> Size? {
   require is_left.size == charges.size
+  claim if result is some(at) { at < charges.size }
+  claim every at in 0..charges.size {
+    (result == some(at))
+      == (delay is none
+        and is_left[at]
+        and fit(line, delay, charges[at]) > 0
+        and every other in 0..charges.size {
+          other == at
+            or not is_left[other]
+            or fit(line, delay, charges[other]) < fit(line, delay, charges[at])
+        })
+  }
 
   if delay is not none { return none }
   sole_best(List.filled_by(charges.size, at => if is_left[at] {
@@ -276,6 +288,12 @@ fn best_charge(line: Line, delay: Delay?, charges: [Charge], is_left: [Bool]) ->
 
 fn best_line(charge: Charge, lines: [Line], delays: [Delay?]) -> Size? {
   require delays.size == lines.size
+  claim every at in 0..lines.size {
+    (result == some(at))
+      == (fit(lines[at], delays[at], charge) > 0 and every other in 0..lines.size {
+        other == at or fit(lines[other], delays[other], charge) < fit(lines[at], delays[at], charge)
+      })
+  }
 
   sole_best(List.filled_by(lines.size, line => fit(lines[line], delays[line], charge)))
 }
@@ -289,6 +307,13 @@ pub fn pairs(lines: [Line], delays: [Delay?], charges: [Charge]) -> List<Size?> 
     if found is some(charge) { charge < charges.size }
   }
 
+  // No charge is given to two lines.
+  claim every line in 0..lines.size {
+    every other in 0..lines.size {
+      other == line or result[line] is none or result[other] != result[line]
+    }
+  }
+
   claim every line in 0..lines.size {
     every charge in 0..charges.size {
       (result[line] == some(charge))
@@ -299,6 +324,9 @@ pub fn pairs(lines: [Line], delays: [Delay?], charges: [Charge]) -> List<Size?> 
 
   by_run = run_pairs(lines, delays, charges)
   is_left = List.filled_by(charges.size, at => not by_run.has(some(at)))
+  prove every at in 0..charges.size {
+    is_left[at] == not is_taken_by_run(lines, delays, charges, at)
+  }
 
   // A charge's best line is only looked for if some line wants that charge, and then only once.
   wanted =
@@ -306,6 +334,13 @@ pub fn pairs(lines: [Line], delays: [Delay?], charges: [Charge]) -> List<Size?> 
   best_lines = List.filled_by(charges.size, at => {
     if wanted.has(some(at)) { best_line(charges[at], lines, delays) } else { none }
   })
+
+  prove every line in 0..lines.size {
+    every charge in 0..charges.size {
+      (wanted[line] == some(charge) and best_lines[charge] == some(line))
+        == are_best_fits(lines, delays, charges, line, charge)
+    }
+  }
 
   List.filled_by(lines.size, line => {
     if wanted[line] is some(charge) and best_lines[charge] == some(line) {

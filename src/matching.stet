@@ -1,5 +1,9 @@
 // Pairs one employee's claimed lines with their card charges. The answer depends only on the lines,
 // the charges and people's decisions, and not on the order in which those arrived.
+//
+// automatic.stet finds the pairs, and holds.stet the lines that have to wait for a person.
+part guarantees
+
 import json { Json }
 import sql { Row }
 import time { DayNumber }
@@ -96,27 +100,10 @@ pub fn Charge.is_named_like(self, line: Line) -> Bool {
 
 // ## Matching
 
-// Whether it's on a line, or is private spending. Any other charge is free.
-spec fn is_taken(charges: [Charge], outcomes: [Outcome], charge: Int) -> Bool {
-  0 <= charge < charges.size
-    and (not charges[charge].is_free()
-      or any outcome in outcomes { outcome.charge == some(charge) })
-}
-
-spec fn is_on(charges: [Charge], outcomes: [Outcome], charge: Int, line: Int) -> Bool {
-  0 <= charge < charges.size
-    and 0 <= line < outcomes.size
-    and ((charges[charge].place is :on_line(at) and at == line)
-      or outcomes[line].charge == some(charge))
-}
-
-// Where the charge is once the automatic pairs are made.
-spec fn place_after(charges: [Charge], outcomes: [Outcome], charge: Size) -> Place {
-  if outcomes.find_where(outcome => outcome.charge == some(charge)) is some(line) {
-    return :on_line(line)
-  }
-
-  if charge < charges.size { charges[charge].place } else { :free }
+// The charge at this position, as it is once the automatic pairs are made.
+spec fn once_paired(charge: Charge, at: Int, outcomes: [Outcome]) -> Charge {
+  line = outcomes.find_where(outcome => outcome.charge == some(at)) else return charge
+  Charge { ..charge, place: :on_line(line) }
 }
 
 spec fn puts_in_doubt(
@@ -126,10 +113,9 @@ spec fn puts_in_doubt(
   line: Int,
   charge: Int,
 ) -> Bool {
-  0 <= line < lines.size and 0 <= charge < charges.size and is_held_by(lines, lines[line], Charge {
-    ..charges[charge],
-    place: place_after(charges, outcomes, charge),
-  })
+  0 <= line < lines.size
+    and 0 <= charge < charges.size
+    and is_held_by(lines, lines[line], once_paired(charges[charge], charge, outcomes))
 }
 
 table status_of(has_pair: Bool, is_held: Bool, is_claimed_as_card: Bool) -> Status {
@@ -139,13 +125,33 @@ table status_of(has_pair: Bool, is_held: Bool, is_claimed_as_card: Bool) -> Stat
   false | false | false => :out_of_pocket
 }
 
+// Whether `moved` is the charge at this position, on a line that `pairs` gives it to if there is
+// one.
+spec fn is_moved(charges: [Charge], pairs: [Size?], at: Size, moved: Charge) -> Bool {
+  at < charges.size
+    and if pairs.has(some(at)) {
+      moved.place is :on_line(line)
+        and line < pairs.size
+        and pairs[line] == some(at)
+        and identical(moved, Charge { ..charges[at], place: :on_line(line) })
+    } else {
+      identical(moved, charges[at])
+    }
+}
+
 // Puts each charge that was paired automatically on its line.
 fn with_pairs(take charges: List<Charge>, pairs: [Size?]) -> List<Charge> {
   require every found in pairs {
     if found is some(charge) { charge < charges.size }
   }
 
+  claim result.size == (old charges).size
+  claim every at in 0..result.size { is_moved(old charges, pairs, at, result[at]) }
+
   for line, found in pairs {
+    invariant charges.size == (old charges).size
+    invariant every at in 0..charges.size { is_moved(old charges, pairs[..line], at, charges[at]) }
+
     if found is some(charge) { charges[charge].place = :on_line(line) }
   }
 
@@ -154,12 +160,17 @@ fn with_pairs(take charges: List<Charge>, pairs: [Size?]) -> List<Charge> {
 
 // Returns an outcome for each line. Only the free charges are paired, so pass the others in the
 // places that people have given them.
+//
+// These claims define the whole answer. What follows from them is in guarantees.stet.
 pub fn pair(lines: [Line], take charges: List<Charge>) -> List<Outcome> {
   require every charge in charges { charge.has_place_in(lines) }
 
   spec given = old charges
   spec delays = runs.delays(lines, given)
   claim result.size == lines.size
+  claim every outcome in result {
+    if outcome.charge is some(charge) { charge < given.size }
+  }
 
   // A line is paired automatically exactly when its run gives it a charge, or else it and a charge
   // are each other's best fit.
@@ -174,113 +185,6 @@ pub fn pair(lines: [Line], take charges: List<Charge>) -> List<Outcome> {
   claim every line in 0..lines.size {
     (result[line].status is :paired)
       == (lines[line].is_decided() or result[line].charge is not none)
-  }
-
-  // However fits are scored, it never picks one of two charges that look alike, unless a run has
-  // taken the other before a line with no delay is matched.
-  claim every line in 0..lines.size {
-    every charge in 0..given.size {
-      if result[line].charge == some(charge) {
-        every other in 0..given.size {
-          other == charge
-            or not fit_equally(lines[line], delays[line], given[charge], given[other])
-            or (delays[line] is none and is_taken_by_run(lines, delays, given, other))
-        }
-      }
-    }
-  }
-
-  // No charge is given to two lines, or taken from where a person put it.
-  claim every line in 0..lines.size {
-    if result[line].charge is some(charge) {
-      charge < given.size
-        and given[charge].is_free()
-        and every other in 0..lines.size { other == line or result[other].charge != some(charge) }
-    }
-  }
-
-  // Whatever the delays, a line never loses what a person gave it, or gets a charge that's ruled
-  // out, of another amount, over three days away, or with a name that begins otherwise.
-  claim every line in 0..lines.size {
-    every charge in 0..given.size {
-      if result[line].charge == some(charge) {
-        not lines[line].is_decided()
-          and could_be_for(lines[line], given[charge])
-          and names_begin_alike(lines[line], given[charge])
-      }
-    }
-  }
-
-  // Filing a line again doesn't get it paired against finance's ruling.
-  claim every line in 0..lines.size {
-    every charge in 0..given.size {
-      if result[line].charge == some(charge) { not was_ruled_out(lines[line], given[charge]) }
-    }
-  }
-
-  // A line isn't left to be reimbursed if the card may have paid for it.
-  claim every line in 0..lines.size {
-    if result[line].status is :out_of_pocket {
-      not lines[line].is_claimed_as_card and every charge in given {
-        not (could_be_for(lines[line], charge) and charge.is_named_like(lines[line]))
-      }
-    }
-  }
-
-  // Nor while a charge that may have paid for it, even months ahead, is free.
-  claim every line in 0..lines.size {
-    if result[line].status is :out_of_pocket {
-      every charge in 0..given.size {
-        not may_have_paid_for(lines[line], given[charge]) or is_taken(given, result, charge)
-      }
-    }
-  }
-
-  // Nor because its traveler chose the charge that held it for another merchant's line.
-  claim every line in 0..lines.size {
-    if result[line].status is :out_of_pocket {
-      every charge in given {
-        if charge.place is :on_line(other) and rests_on_travelers_word(lines[other], charge) {
-          not holds_while_free(lines[line], charge)
-            and not could_pay_for_twin(lines, lines[line], charge)
-        }
-      }
-    }
-  }
-
-  // Nor while the card has paid for a line that looks like it, whatever that charge looks like.
-  claim every line in 0..lines.size {
-    if result[line].status is :out_of_pocket {
-      every other in 0..lines.size {
-        every charge in 0..given.size {
-          if other != line and is_on(given, result, charge, other) {
-            not could_be_one_expense(lines[line], lines[other], given[charge])
-              or lines[line].ruled_out.has(given[charge].id)
-          }
-        }
-      }
-    }
-  }
-
-  // Nor if finance ever left a charge on such a line, though that line's report is now void.
-  claim every line in 0..lines.size {
-    if result[line].status is :out_of_pocket {
-      every charge in given {
-        lines[line].ruled_out.has(charge.id) or every void in charge.once_paid_for {
-          not could_be_one_expense(lines[line], void, charge)
-        }
-      }
-    }
-  }
-
-  // A free charge of a line's amount and days is never passed over, whatever its name. So two that
-  // tie are left to a person, and a card line doesn't wait for a charge that has already come.
-  claim every line in 0..lines.size {
-    if result[line].status is :awaiting_charge | :out_of_pocket {
-      every charge in 0..given.size {
-        not could_be_for(lines[line], given[charge]) or is_taken(given, result, charge)
-      }
-    }
   }
 
   // A line with no pair needs a choice exactly when some charge puts it in doubt.
@@ -301,11 +205,25 @@ pub fn pair(lines: [Line], take charges: List<Charge>) -> List<Outcome> {
     if result[line].status is :awaiting_charge { lines[line].is_claimed_as_card }
   }
 
+  claim every line in 0..lines.size {
+    if result[line].status is :out_of_pocket { not lines[line].is_claimed_as_card }
+  }
+
   pairs = automatic.pairs(lines, runs.delays(lines, charges), charges)
   has_pair = List.filled_by(lines.size, at => lines[at].is_decided() or pairs[at] is not none)
-  is_held = holds.held_lines(lines, has_pair, with_pairs(take charges, pairs))
-  List.filled_by(lines.size, at => Outcome {
+  placed = with_pairs(take charges, pairs)
+  is_held = holds.held_lines(lines, has_pair, placed)
+  outcomes = List.filled_by(lines.size, at => Outcome {
     status: status_of(has_pair[at], is_held[at], lines[at].is_claimed_as_card),
     charge: pairs[at],
   })
+
+  prove every at in 0..given.size { identical(placed[at], once_paired(given[at], at, outcomes)) }
+  prove every line in 0..lines.size {
+    every at in 0..given.size {
+      is_held_by(lines, lines[line], placed[at]) == puts_in_doubt(lines, given, outcomes, line, at)
+    }
+  }
+
+  outcomes
 }
