@@ -158,6 +158,17 @@ pub proof fn a_doubtful_line_is_not_reimbursed(lines: [Line], charges: List<Char
       }
     }
   }
+
+  // Without this step, the claim about lines that look alike takes a long search.
+  prove if pair(lines, charges) returns outcomes {
+    every charge in 0..charges.size {
+      every other in 0..lines.size {
+        if is_on(charges, outcomes, charge, other) {
+          once_paired(charges[charge], charge, outcomes).place == :on_line(other)
+        }
+      }
+    }
+  }
 }
 
 // A line isn't reimbursed because its traveler chose the charge that held it for another merchant's

@@ -149,9 +149,6 @@ fn with_pairs(take charges: List<Charge>, pairs: [Size?]) -> List<Charge> {
   claim every at in 0..result.size { is_moved(old charges, pairs, at, result[at]) }
 
   for line, found in pairs {
-    invariant charges.size == (old charges).size
-    invariant every at in 0..charges.size { is_moved(old charges, pairs[..line], at, charges[at]) }
-
     if found is some(charge) { charges[charge].place = :on_line(line) }
   }
 
@@ -218,12 +215,8 @@ pub fn pair(lines: [Line], take charges: List<Charge>) -> List<Outcome> {
     charge: pairs[at],
   })
 
+  // So the charges that were searched for holds are the ones that the claims name.
   prove every at in 0..given.size { identical(placed[at], once_paired(given[at], at, outcomes)) }
-  prove every line in 0..lines.size {
-    every at in 0..given.size {
-      is_held_by(lines, lines[line], placed[at]) == puts_in_doubt(lines, given, outcomes, line, at)
-    }
-  }
 
   outcomes
 }
