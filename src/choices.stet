@@ -33,6 +33,10 @@ data Choice is Row {
   status: Status?,
   charge_id: Int?,
   chosen_by: Int?,
+
+  // The database works these two out, so they're never set here.
+  is_live: Bool,
+  has_list: Bool,
 }
 
 data WhichCharge is Json { charge_id: Int }
@@ -41,7 +45,7 @@ data WhichCharge is Json { charge_id: Int }
 fn find(user: User, edit tx: Tx, id: Id<Lines>) -> Choice {
   line = error.found(tx.find<Choice>(access.lines(user), id))
   if not user.is_finance { user.must_be(line.group.employee_id) }
-  if line.status is none {
+  if not line.is_live {
     fail error.conflict("the line's report was rejected or withdrawn", code: "void_line")
   }
 
@@ -58,7 +62,7 @@ fn must_be_able_to_change(user: User, line: Choice) {
 }
 
 fn must_have_no_list(line: Choice) {
-  if line.status == :paired and line.charge_id is none {
+  if line.has_list {
     fail error.conflict("finance has listed this line's charges", code: "has_charges")
   }
 }

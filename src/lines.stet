@@ -94,7 +94,7 @@ fn must_be_within_quota(user: User, edit tx: Tx, trip: Trip, new: [NewLine]) {
     select amount from (
       select amount from {lines}
       where employee_id = {trip.employee_id} and amount = any({amounts}::numeric[])
-        and status is not null
+        and is_live
       union all select unnest({amounts}::numeric[])) as with_new
     group by amount having count(*) > {max_lines_per_amount} limit 1
     """)
@@ -155,9 +155,9 @@ pub fn of_report(user: User, edit tx: Tx, report_id: Id<Reports>) -> List<Line> 
 
 // Returns the lines of the trip's reports, but for those that were rejected or withdrawn.
 pub fn to_settle(user: User, edit tx: Tx, trip: Trip) -> List<statement.Line> {
-  filed = load(user, edit tx, "trip_id = {trip.id}")
+  filed = load(user, edit tx, "trip_id = {trip.id} and is_live")
   lists = charge_lists.of_trip(user, edit tx, trip.id.value).group_by(entry => entry.owner.line_id)
-  filed.filter_map(line => line.status.map(status => statement.Line {
+  filed.map(line => statement.Line {
     id: line.id.value,
     category: line.category,
     amount: line.amount,
@@ -168,6 +168,6 @@ pub fn to_settle(user: User, edit tx: Tx, trip: Trip) -> List<statement.Line> {
     },
     bill: line.bill.value,
     is_claimed_as_card: line.paid_with is :company_card,
-    status,
-  }))
+    status: line.status else panic("a live line has a status"),
+  })
 }

@@ -17,6 +17,9 @@ pub data Group is Row { employee_id: Int, amount: Money }
 
 data Pairing is Row { id: Int, status: Status?, charge_id: Int? }
 
+// A line as one of its groups sees it. A line with a list is loaded for its own amount, and again
+// for each other amount among its charges. So `group.amount` says which group this copy is in, and
+// `own_amount` is what the line claims, which is the one that matching compares.
 data StoredLine is Row {
   pairing: Pairing,
   trip_id: Int,
@@ -35,6 +38,8 @@ data StoredLine is Row {
   listed: List<Int>,  // the charges of its list that are in this group
 }
 
+// A charge as one of its groups sees it. One that's listed for a line of another amount is loaded
+// for that line's group too, where `group.amount` is the line's and `own_amount` is the charge's.
 data StoredCharge is Row {
   id: Int,
   group: Group,
@@ -114,13 +119,13 @@ fn lines_in(edit tx: Tx, groups: [Group], which: sql.Fragment<StoredLine>) -> Li
 }
 
 fn live_lines(edit tx: Tx, groups: [Group]) -> List<StoredLine> {
-  lines_in(edit tx, groups, "status is not null")
+  lines_in(edit tx, groups, "is_live")
 }
 
 // Returns each charge's past, by its group and id.
 fn pasts_in(edit tx: Tx, groups: [Group]) -> Map<(Group, Int), Past> {
   had_decisions: sql.Fragment<StoredLine> = """
-    status is null
+    not is_live
     and (former_charge_id is not null or cardinality(listed) > 0 or cardinality(ruled_out) > 0)
     """
 
