@@ -207,4 +207,4 @@ These rules add a few milliseconds to a small write. Those that read a line's st
 - That finance's choices and rulings are kept when their line is voided, and that a trip waits for another trip's report that releases one of its lines.
 - Loading the right rows, saving the pairs, the lists of open items and of unexplained charges, and so that a settled trip's balance is 0. One test takes random steps on trips, reports, charges and choices, and compares the service with a separate model after each.
 - Who may see or do what. One test tries each route as a stranger, and two compare what outsiders are told with and without a colleague's claim or charge. Ids come from shared counters, so they do show how many trips, reports and charges there are. A manager can also tell from a line's status that some charge fits it.
-- Requests that race, and that no request gets a 500. test/largest.py sends the largest inputs to the built server, and slow/busy.sh does that while someone else keeps filing reports. There a large write that gets 503 has to have saved nothing, and is sent again until it's saved once. slow/full.sh sends its card files against 5,000 lines with different names, and not 1,000, and gives 1,000 lines the longest list, and not 50. slow/fares.sh times the card file for 500 cardholders with long runs of fares, and not 20.
+- Requests that race, and that no request gets a 500. test/largest.py sends the largest inputs to the built server, and `slow/largest.sh busy` does that while someone else keeps filing reports. There a large write that gets 503 has to have saved nothing, and is sent again until it's saved once. `slow/largest.sh full` sends its card files against 5,000 lines with different names, and not 1,000, and gives 1,000 lines the longest list, and not 50. `slow/largest.sh fares` times the card file for 500 cardholders with long runs of fares, and not 20.
