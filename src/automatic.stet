@@ -137,16 +137,15 @@ pub fn is_barred(line: Line, charge: Charge) -> Bool {
 // The kinds of fit, from the worst to the best.
 type Grade = similar_merchant | same_merchant | at_runs_delay
 
-// Returns none if the line can't get the charge automatically, even if that's free.
-fn grade_by_name(line: Line, charge: Charge) -> Grade? {
-  if line.is_decided() or not is_near(line, charge) { return none }
-  grade: Grade = match merchants.likeness(line.merchant, charge.merchant) {
+// Returns none if the line can't get the charge automatically, even if that's free. This can run
+// 50 million times for one change, so it's inlined.
+inline fn grade_by_name(line: Line, charge: Charge) -> Grade? {
+  if line.is_decided() or not is_near(line, charge) or is_barred(line, charge) { return none }
+  match merchants.likeness(line.merchant, charge.merchant) {
     :same => :same_merchant
     :similar => :similar_merchant
-    :related | :different => return none
+    :related | :different => none
   }
-
-  if is_barred(line, charge) { none } else { grade }
 }
 
 pub fn may_get(line: Line, charge: Charge) -> Bool {

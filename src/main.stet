@@ -27,7 +27,7 @@
 // - One employee has so many lines of one amount that pairing them stalls a card file. `lines.add`
 //   refuses the report before it's paired, and a rule in database.stet does at the commit.
 // - A card file that moves many pairs runs out of time. No rule of db_rules reads a line's status
-//   or charge, as database.tests checks, and slow/fares.sh times 250,000 pairs.
+//   or charge, as database.tests checks, and slow/largest.sh times 250,000 pairs.
 // - A charge counts twice, on lines or as private spending. Two unique keys and the rule
 //   `listed_charge_has_no_pair` refuse that. Nor can one be changed or deleted.
 // - A settled trip has cost the company more or less than its share. See the claims on
