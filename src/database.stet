@@ -1,4 +1,5 @@
-// The tables, and the rules that the database itself keeps.
+// The migrations, in the order that they were added. tables.sql shows what they leave, which is
+// today's tables and the rules in force, so read that first and keep it up to date.
 import server/db
 import server/db_rules
 import server/idempotency_sql

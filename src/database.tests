@@ -4,6 +4,7 @@ import sql
 import tasks
 import server/scenarios { wait }
 import server/test_db
+import ./main
 import ./scenes { Office, attempt, meal_day, must_break, taxi, with_office }
 
 with scenarios
@@ -367,5 +368,61 @@ test "a change to a list has to reopen a settled trip" {
     } else {
       must_reopen("freeing_a_charge_reopens_the_trip", "delete from listed_charge")
     }
+  })
+}
+
+// ## tables.sql
+
+const described: Sql = embed "tables.sql"
+const described_text: Str = embed "tables.sql"
+
+// Has a row for each column, constraint and index, apart from those of the library's tables.
+const shape_view: Sql = """
+  create view st_shape as
+  select nspname as schema, replace(replace(part, 'migrated.', ''), 'public.', '') as part
+  from pg_class join pg_namespace on pg_namespace.oid = relnamespace, lateral (
+    select concat_ws(' ', relname, attname, format_type(atttypid, atttypmod), attnotnull,
+      attgenerated, pg_get_expr(adbin, adrelid))
+    from pg_attribute left join pg_attrdef on (adrelid, adnum) = (attrelid, attnum)
+    where attrelid = pg_class.oid and attnum > 0 and not attisdropped
+    union all select concat_ws(' ', relname, conname, pg_get_constraintdef(oid))
+    from pg_constraint where conrelid = pg_class.oid and contype <> 't'
+    union all select pg_get_indexdef(indexrelid) from pg_index where indrelid = pg_class.oid
+  ) as parts (part)
+  where relkind = 'r' and relname !~ '^st_' and relname <> 'acted_once'
+  """
+
+fn texts(query: Sql) -> List<Text> {
+  test_db.rows(query).map(row => row[0] else panic("it's text"))
+}
+
+test "tables.sql has the columns, constraints and indexes that the migrations leave" {
+  // The migrated tables are moved aside, to make room for the described ones.
+  inserts: List<Sql> = [
+    "alter schema public rename to migrated",
+    "create schema public",
+    described,
+    shape_view,
+  ]
+  test_db.run(main.main, Migrations.steps, autostart: false, inserts: inserts, () => {
+    shown = texts("select part from st_shape where schema = 'public'")
+    migrated = texts("select part from st_shape where schema = 'migrated'")
+    expect not migrated.is_empty()
+    expect migrated.filter(part => not shown.has(part)) == []
+    expect shown.filter(part => not migrated.has(part)) == []
+  })
+}
+
+test "tables.sql names just the rules and triggers that are in force" {
+  named = described_text.lines()
+    .filter(line => line.starts_with("-- rule ") or line.starts_with("-- trigger "))
+  scenes.with_server(() => {
+    in_force = texts("""
+      select distinct coalesce(
+        '-- rule ' || substring(tgname from '^st_rule_(.*)_[0-9]+$'), '-- trigger ' || tgfoid::regproc)
+      from pg_trigger where not tgisinternal
+      """)
+
+    expect named.map(line => Text(line.cut(':').0)).sorted() == in_force.sorted()
   })
 }
