@@ -1,8 +1,12 @@
 // The migrations, in the order that they were added. tables.sql shows what they leave, which is
 // today's tables and the rules in force, so read that first and keep it up to date.
+//
+// Each rule of db_rules that's written out here is in force. Those that a later step drops are in
+// retired_rules.stet.
 import server/db
 import server/db_rules
 import server/idempotency_sql
+import ./retired_rules
 
 pub type Migrations {}
 
@@ -124,6 +128,9 @@ pub const first_steps: List<db.Step> = [
       create index charge_by_employee on charge (employee_id, id)
       """,
   ),
+
+  // Two parts of this don't last. `create_listed_charge` replaces its first check, and
+  // `check_pairs_once_a_statement` replaces its foreign key to `charge` with a trigger.
   db.step(
     "pair_lines_with_charges",
     """
@@ -200,15 +207,7 @@ pub const first_steps: List<db.Step> = [
       """,
   ),
   db_rules.on_delete("line_is_never_deleted", "line", "false"),
-  db_rules.always(
-    "line_is_void_with_its_report",
-    "line",
-    """
-      (line.status is null) = exists (
-        select 1 from report
-        where report.id = line.report_id and report.status in ('rejected', 'withdrawn'))
-      """,
-  ),
+  retired_rules.line_is_void_with_its_report,
   db_rules.on_insert(
     "meal_day_is_filed_before_approval",
     "meal_day",
@@ -241,19 +240,7 @@ pub const first_steps: List<db.Step> = [
         where payment.trip_id = new.id and kind = 'settlement' and recorded_at = now())
       """,
   ),
-  db_rules.always(
-    "settled_trip_has_nothing_open",
-    "trip",
-    """
-      trip.status <> 'settled' or (
-        not exists (
-          select 1 from report
-          where report.trip_id = trip.id and report.status in ('submitted', 'approved'))
-        and not exists (
-          select 1 from line
-          where line.trip_id = trip.id and line.status in ('needs_choice', 'awaiting_charge')))
-      """,
-  ),
+  retired_rules.settled_trip_has_nothing_open,
   // This one has to be reopened first, or by the same statement, which saves a subquery.
   db_rules.on_update(
     "new_terms_reopen_the_trip",
@@ -266,14 +253,7 @@ pub const first_steps: List<db.Step> = [
         old.airfare_limit, old.ground_limit, old.lodging_limit, old.fees_limit, old.other_limit)
       """,
   ),
-  db_rules.on_update(
-    "new_line_status_reopens_the_trip",
-    "line",
-    """
-      new.status is not distinct from old.status
-      or exists (select 1 from trip where trip.id = new.trip_id and trip.status <> 'settled')
-      """,
-  ),
+  retired_rules.new_line_status_reopens_the_trip,
   db_rules.on_insert(
     "payment_settles_or_reopens_the_trip",
     "payment",
@@ -344,22 +324,7 @@ pub const city_tax_steps: List<db.Step> = [
   ).block_rollback(),
 ]
 
-pub const line_limit_steps: List<db.Step> = [
-  // Only a new report's own amounts count, since an employee may already be past the limit. Each
-  // is counted by itself, because a join here gets slower with every other line that they have.
-  db_rules.on_insert(
-    "report_keeps_to_lines_per_amount",
-    "report",
-    """
-      not exists (
-        select 1 from (select distinct amount from line where report_id = new.id) as filed
-        where 5000 < (
-          select count(*) from line
-          where line.employee_id = new.employee_id and line.amount = filed.amount
-            and line.status is not null))
-      """,
-  ),
-]
+pub const line_limit_steps: List<db.Step> = [retired_rules.report_keeps_to_lines_per_amount]
 
 pub const list_steps: List<db.Step> = [
   // A line with a list is paired, and has no `charge_id`. A void line's list is kept, since it
@@ -390,38 +355,9 @@ pub const list_steps: List<db.Step> = [
       """,
   ).block_rollback(),
 
-  // These three compare whole sets. A rule that ties one row to another is checked for each row
-  // that's written, which takes seconds for a large report.
-  db_rules.always(
-    "paired_line_has_a_charge_or_a_list",
-    "trip",
-    """
-      array(
-        select id from line
-        where trip_id = trip.id and status = 'paired' and charge_id is null order by id)
-      = array(
-        select distinct line_id from listed_charge
-        where trip_id = trip.id and line_id is not null and not is_void order by line_id)
-      """,
-  ),
-  db_rules.always(
-    "list_is_void_with_its_line",
-    "trip",
-    """
-      not exists (
-        select line_id from listed_charge where trip_id = trip.id and is_void
-        except select id from line where trip_id = trip.id and status is null)
-      """,
-  ),
-  db_rules.always(
-    "listed_charge_has_no_pair",
-    "account",
-    """
-      not exists (
-        select charge_id from listed_charge where employee_id = account.id and not is_void
-        intersect select charge_id from line where employee_id = account.id)
-      """,
-  ),
+  retired_rules.paired_line_has_a_charge_or_a_list,
+  retired_rules.list_is_void_with_its_line,
+  retired_rules.listed_charge_has_no_pair,
 
   // A list is replaced by deleting its rows and adding new ones.
   db_rules.on_update(
@@ -444,8 +380,8 @@ pub const list_steps: List<db.Step> = [
 
 const fast_pairing_steps: List<db.Step> = [
   // One card file can move 250,000 pairs, and a rule of db_rules does some work for each row in
-  // which a column that it reads has changed. So these four say what they did, but read two
-  // columns that pairing leaves alone.
+  // which a column that it reads has changed. So the four `_v2` rules below say what the retired
+  // ones did, but read two columns that pairing leaves alone.
   db.step(
     "line_says_if_it_is_live_or_has_a_list",
     """
@@ -465,6 +401,9 @@ const fast_pairing_steps: List<db.Step> = [
       """,
   ),
   db_rules.drop("line_is_void_with_its_report"),
+
+  // Only a new report's own amounts count, since an employee may already be past the limit. Each
+  // is counted by itself, because a join here gets slower with every other line that they have.
   db_rules.on_insert(
     "report_keeps_to_lines_per_amount_v2",
     "report",
@@ -478,6 +417,9 @@ const fast_pairing_steps: List<db.Step> = [
       """,
   ),
   db_rules.drop("report_keeps_to_lines_per_amount"),
+
+  // These two compare whole sets. A rule that ties one row to another is checked for each row
+  // that's written, which takes seconds for a large report.
   db_rules.always(
     "paired_line_has_a_charge_or_a_list_v2",
     "trip",
@@ -500,7 +442,7 @@ const fast_pairing_steps: List<db.Step> = [
   ),
   db_rules.drop("list_is_void_with_its_line"),
 
-  // The rest can't be said in that way, so they're triggers of our own, which fail as a rule
+  // The other retired rules can't be said in that way, so they're triggers, which fail as a rule
   // does. No line changes its status on a settled trip, and a new line needs an undecided report.
   // So a trip's lines only have to be checked as it's settled. The locks stop a race between the
   // two.
