@@ -1,50 +1,65 @@
 // An expense service, which matches claims to travel approvals and company card charges, and works
 // out who owes whom after each trip. Any number of copies can share the database.
 //
-// The rules are pure functions, in terms, hotel, meals, merchants, runs, matching and statement.
-// The other modules have the routes and their SQL, and access.stet says who may reach which rows.
+// The calculations are pure functions. terms, hotel, meals and statement work out a settlement.
+// matching pairs lines with charges, using merchants, runs, automatic and holds, and candidates
+// finds what a traveler may choose. The other modules have the routes and their SQL, and
+// access.stet says who may reach which rows.
 //
-// What must never happen, and what stops it:
-// - A card payment is also reimbursed. See the claims on `matching.pair` and `statement.work_out`.
-//   A route can only write lines, charges, lists and rulings inside `pairing.change`, which pairs
-//   them again.
-// - A traveler releases their own held line by choosing its charge for another merchant's. See the
-//   claims on `matching.pair`.
-// - A line that nobody has approved gets a held one paid. `reports.to_approve` has the trip wait.
-// - A cash line is held though no charge puts it in doubt. See the claims on `matching.pair`.
-// - Someone rules out a charge that holds their own line. A check constraint refuses that.
-// - A person gets two meal allowances for a day. A unique index refuses the second claim, and a
-//   settled report can't give its days up.
-// - A filed line or meal day is changed, or outlives its report. Rules in database.stet refuse
-//   that.
-// - A tie between charges is broken automatically. See the claims on `matching.pair`.
-// - An automatic pair, even a run's, overrules a choice or a list. See the claims on
-//   `matching.pair`.
-// - A cash line is paired with an unrelated merchant's charge, or with one that finance ruled out
-//   before it was filed again. See the claims on `matching.pair`, and the names in matching.tests.
-// - The pairs depend on the order in which lines and charges arrived. `pairing.change` works them
-//   out afresh, and matching.tests shuffles them.
-// - One employee has so many lines of one amount that pairing them stalls a card file. `lines.add`
-//   refuses the report before it's paired, and a rule in database.stet does at the commit.
-// - A card file that moves many pairs runs out of time. No rule of db_rules reads a line's status
-//   or charge, as database.tests checks, and slow/largest.sh times 250,000 pairs.
-// - A charge counts twice, on lines or as private spending. Two unique keys and the rule
-//   `listed_charge_has_no_pair` refuse that. Nor can one be changed or deleted.
-// - A settled trip has cost the company more or less than its share. See the claims on
-//   `statement.work_out`.
-// - A traveler takes a charge that can't be for their line. See the claims on
-//   `candidates.of`.
-// - The company bears more than was approved. See the claims on `statement.work_out` and
-//   `Nights.allow_bill`.
-// - A traveler bears part of a stay that kept to its terms. See the claims on `Nights.allow_bill`.
-// - A settled trip has a balance. The database refuses any change to one that doesn't reopen it. A
-//   new rule for balances needs a migration that does, such as `reopen_trips_with_city_tax`.
-// - A trip is paid twice. Its balance counts every payment, and those never change. See the claim
-//   below on `payments.record`.
-// - Someone decides on their own expenses, or sees a stranger's. Check constraints refuse the
-//   first, and a statement can only name a table through access.stet.
-// - A request is saved after its sender has lost their role or their token. Each route takes a
-//   caller from access.stet, as package.stet says, and those check both in its transaction.
+// What keeps each of the rules that must always hold, by its number in NOTES.md. A lemma is in
+// guarantees.stet, and what the database keeps is in tables.sql.
+//
+// 1. A card payment is never also reimbursed.
+//    - The lemma `a_doubtful_line_is_not_reimbursed`, and the claim on `statement.work_out` that
+//      only out-of-pocket lines are paid back.
+//    - A route can only write lines, charges, lists and rulings inside `pairing.change`, which
+//      pairs them again.
+//    - `reports.to_approve` has a trip wait if an unapproved line is all that releases its own.
+// 2. A person gets one meal allowance a day.
+//    - The unique index `one_allowance_a_day` refuses a second claim.
+//    - By `settled_report_is_final` and `meal_day_is_void_with_its_report`, a day that's been paid
+//      can't be given up.
+// 3. A tie between charges needs a person.
+//    - The lemma `a_tie_needs_a_person`.
+// 4. A charge counts at most once, and is only explained for a reason.
+//    - The lemma `a_charge_gets_one_line`, and in the database `one_line_for_a_charge`,
+//      `one_list_for_a_charge` and `listed_charge_has_no_pair`.
+//    - `charge_stays_as_uploaded` and `charge_is_never_deleted`.
+//    - The lemma `a_pair_is_plausible`, with the names in matching.tests, keeps a line from an
+//      unrelated merchant's charge.
+//    - The claims on `candidates.of` and `choices.choose` keep a traveler from taking a charge that
+//      can't be for their line.
+// 5. Every cent is the company's or the employee's, and the company's part is what was approved.
+//    - The claims on `statement.work_out` and `Nights.allow_bill`. The latter also says that a
+//      traveler bears no part of a stay that kept to its terms.
+//    - By the rules that end in `_stays_as_filed` and `_is_void_with_its_report`, a line or a meal
+//      day can't change once it's filed, or outlive its report.
+// 6. Nobody is paid twice, and a settled trip has cost the company just its share.
+//    - The claims on `statement.work_out`, whose balance counts every payment, and the claim below
+//      on `payments.record`. By `payment_never_changes` and `payment_is_never_deleted`, those stay.
+//    - The database refuses any change to a settled trip that doesn't reopen it. A new rule for
+//      balances needs a migration that does, such as `reopen_trips_with_city_tax`.
+// 7. Nobody approves, pays or rules on their own expenses.
+//    - `User.must_not_be` in each such route, and a check constraint on each column that says who
+//      decided.
+// 8. Nobody sees a stranger's expenses.
+//    - A statement can only name a table through access.stet.
+//    - Each route takes a caller from access.stet, as package.stet says. Those check the sender's
+//      token and role in its transaction, so nothing is saved for someone who has lost either.
+// 9. A cash expense that no charge puts in doubt is reimbursed.
+//    - The claims on `matching.pair`, by which a line is only held as `holds.is_held_by` says.
+//    - The lemma `decisions_stand` keeps it from a charge that finance had ruled out for it.
+// 10. An employee has at most 5,000 lines of one amount, so that pairing can't stall a card file.
+//     - `lines.add` refuses the report before it's paired, and the database does at the commit, by
+//       `report_keeps_to_lines_per_amount_v2`.
+//     - Nor does moving many pairs stall one. No rule of db_rules reads a line's status or charge,
+//       as database.tests checks, and `slow/largest.sh fares` times 250,000 pairs.
+// 11. The pairs don't depend on the order in which lines and charges arrived.
+//     - `pairing.change` works them out afresh, and matching.tests shuffles them.
+// 12. An automatic pair, even a run's, never overrules a choice or a list.
+//     - The lemma `decisions_stand`.
+// 13. A traveler can't release a held line by choosing its charge for an unlike merchant's.
+//     - The lemma `a_travelers_word_releases_no_line`, and the random choices in matching.tests.
 
 import cores
 import keys
