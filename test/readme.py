@@ -48,13 +48,14 @@ class Shell:
         self.bash.communicate()
 
     def run(self, commands):
-        """Returns the lines that they print."""
+        """Returns the lines that they print, without a server's word that it's ready."""
         print(commands, "echo END", sep="\n", file=self.bash.stdin, flush=True)
         lines = []
         for line in self.bash.stdout:
             if line == "END\n":
                 return lines
-            lines.append(line.rstrip("\n"))
+            if not line.startswith("ready "):
+                lines.append(line.rstrip("\n"))
         raise AssertionError(f"these commands ended the shell: {commands}")
 
 
@@ -79,7 +80,7 @@ def start_development(shell):
     """Returns the admin's token."""
     shell.run(f"export PORT={os.environ['PORT']}\n{START_DEVELOPMENT}\nunset PORT")
     shell.run(f"until curl -sf -o /dev/null {os.environ['URL']}/healthz || ! kill -0 $DEV; do sleep 0.2; done")
-    return shell.run("echo $ADMIN_TOKEN")[-1]
+    return shell.run("echo $ADMIN_TOKEN")[0]
 
 
 def stop_development(shell):
@@ -89,14 +90,13 @@ def stop_development(shell):
 def follow_example(shell):
     shell.run(START_EXAMPLE)
     must_be_as_described(shell.run(CALLS))
-    shell.run(f"{STOP_EXAMPLE}; wait")
+    shell.run(f"{STOP_EXAMPLE}; wait $!")
 
 
 def must_be_as_described(lines):
-    answers = [json.loads(line) for line in lines]
-    errors = [answer for answer in answers if "error" in answer]
+    errors = [line for line in lines if not line or '"error":' in line]
     assert not errors, errors
-    ann, trip, _, _, _, _, upload, settlement, settled, unexplained = answers
+    ann, trip, _, _, _, _, upload, settlement, settled, unexplained = map(json.loads, lines)
     assert (ann["id"], trip["id"]) == (2, 1), (ann, trip)
     assert (upload["added"], upload["already_known"]) == (2, 0), upload
     assert settlement["balance"] == 48.50, settlement
@@ -143,9 +143,43 @@ def the_example_leaves_the_development_data_alone():
         must_have_just_bobs_trip(start_development(shell), bob)
 
 
+def nothing_that_came_before_matters():
+    """Wherever the development data is, and whichever servers are still running, the example gives
+    its answers, and the development server goes on as it was."""
+    url, spare_port = os.environ["DATABASE_URL"], int(os.environ["PORT"]) + 1
+    setups = [
+        ("the checkout's", ""),
+        ("the checkout's", f"export DATA=data SQL_PORT={spare_port}"),
+        ("the reader's", f"export DATABASE_URL='{url}'"),
+        ("the reader's", f"echo 'DATABASE_URL={url}' > .env"),
+    ]
+    bobs = {}
+    with new_checkout() as checkout:
+        for database, setup in setups:
+            with Shell(checkout) as shell:
+                shell.run(setup)
+                admin = start_development(shell)
+                if database not in bobs:
+                    bobs[database] = settle_bobs_trip(admin)
+
+                follow_example(shell)
+                assert shell.run("echo $ADMIN_TOKEN") == [admin]
+                must_have_just_bobs_trip(admin, bobs[database])
+                stop_development(shell)
+
+                # This example's server is left running.
+                shell.run(START_EXAMPLE)
+                must_be_as_described(shell.run(CALLS))
+                follow_example(shell)
+                must_have_just_bobs_trip(start_development(shell), bobs[database])
+                stop_development(shell)
+
+
 if __name__ == "__main__":
-    # A command that never ends fails the script, which still stops its servers.
-    signal.signal(signal.SIGALRM, lambda *_: sys.exit("the commands took too long"))
+    # If a command never ends, or this script is stopped, it still stops its servers.
+    for each in [signal.SIGALRM, signal.SIGTERM]:
+        signal.signal(each, lambda *_: sys.exit("stopped before the commands had ended"))
     signal.alarm(480)
     the_example_can_be_followed_again()
     the_example_leaves_the_development_data_alone()
+    nothing_that_came_before_matters()
