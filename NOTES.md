@@ -18,6 +18,7 @@ The top of src/main.stet says what keeps each of these, under the same numbers.
 11. The pairs don't depend on the order in which the lines and charges arrived.
 12. A person's choice or list is never overruled by an automatic pair.
 13. A charge never stops holding a line because the traveler chose it for an unlike merchant's line.
+14. README.md's example runs as shown, however often it's followed and whatever ran in the checkout before. Following it never changes the development data.
 
 ## Other rules
 README.md explains the words, and has the rules for pairs, names, runs and holds.

@@ -4,27 +4,32 @@ This is an HTTP service that works out who owes whom after a business trip. An e
 
 ## Settling a trip
 
-You need Stet, Postgres 14 or later, and curl 7.82 or later. This starts the server on a new, empty database, and waits until it's ready:
+You need Stet, Postgres 14 or later, and curl 7.82 or later. In bash, from the project's top, this starts a server of the example's own, and waits until it's ready. It gets a new, empty database and a free port each time, and none of your settings. So your [development data](#running-on-your-development-data) is left alone, and its server can keep running.
 
 ```sh
-export ADMIN_TOKEN=$(openssl rand -hex 16)
-DATA=$(mktemp -d) stet run &
-until curl -sf -o /dev/null 127.0.0.1:8080/healthz; do sleep 1; done
+EXAMPLE=$(mktemp -d)
+ADMIN=$(openssl rand -hex 16)
+stet build --dev -o "$EXAMPLE/main"
+env -i PATH="$PATH" HOME="$HOME" DATA="$EXAMPLE/data" PORT=0 ADMIN_TOKEN=$ADMIN \
+  kit/bin/with-database "$EXAMPLE/main" > "$EXAMPLE/ready" &
+SERVER=$!
+until [ -s "$EXAMPLE/ready" ] || ! kill -0 $SERVER; do sleep 1; done
+API=$(sed 's/ready /127.0.0.1:/' "$EXAMPLE/ready")
 ```
 
 Then, in the same shell, this takes one trip from its request to its settlement. Ann travels, and the admin acts as both her approver and finance.
 
 ```sh
-as() { token=$1 path=$2; shift 2; curl -s "127.0.0.1:8080$path" -H "Authorization: Bearer $token" "$@"; echo; }
+as() { token=$1 path=$2; shift 2; curl -s "$API$path" -H "Authorization: Bearer $token" "$@"; echo; }
 
-as $ADMIN_TOKEN /accounts --json '{"name": "Ann", "role": "employee"}'
-ANN=$(as $ADMIN_TOKEN /accounts/2/token -X POST | cut -d'"' -f4)
+as $ADMIN /accounts --json '{"name": "Ann", "role": "employee"}'
+ANN=$(as $ADMIN /accounts/2/token -X POST | cut -d'"' -f4)
 
 as $ANN /trips --json '{"purpose": "Berlin fair", "terms": {
   "first_day": "2027-03-01", "last_day": "2027-03-02", "limits": {"ground": 100, "lodging": 200},
   "nightly_room_limit": 150, "daily_meal_allowance": 60}}'
-as $ADMIN_TOKEN /trips/1/approve --json '{}'
-as $ADMIN_TOKEN /trips/1/advances --json '{"amount": 50}'
+as $ADMIN /trips/1/approve --json '{}'
+as $ADMIN /trips/1/advances --json '{"amount": 50}'
 
 as $ANN /trips/1/reports --json '{
   "lines": [
@@ -32,18 +37,20 @@ as $ANN /trips/1/reports --json '{
     {"category": "lodging", "day": "2027-03-02", "merchant": "Hotel Adlon", "amount": 192, "paid_with": "company_card",
      "bill": [{"day": "2027-03-01", "kind": "room", "amount": 180}, {"day": "2027-03-01", "kind": "minibar", "amount": 12}]}],
   "meal_days": [{"day": "2027-03-01"}, {"day": "2027-03-02", "provided": ["breakfast"]}]}'
-as $ADMIN_TOKEN /reports/1/approve -X POST
+as $ADMIN /reports/1/approve -X POST
 
-as $ADMIN_TOKEN /charges -H 'Content-Type: text/csv' --data-binary 'reference,employee_id,day,merchant,amount
+as $ADMIN /charges -H 'Content-Type: text/csv' --data-binary 'reference,employee_id,day,merchant,amount
 T-1001,2,2027-03-03,ADLON BERLIN 0042,192.00
 T-1002,2,2027-03-02,DUTY FREE,55.00'
 
 as $ANN /trips/1/settlement            # 32.50 + 108.00 for meals - 42.00 personal - 50.00 advanced
-as $ADMIN_TOKEN /trips/1/settle --json '{"balance": 48.50}'
-as $ADMIN_TOKEN /charges/unexplained   # the duty free
+as $ADMIN /trips/1/settle --json '{"balance": 48.50}'
+as $ADMIN /charges/unexplained         # the duty free
 ```
 
-The settlement's `balance` is 48.50, which the company owes Ann. Her hotel bill was matched with the card's charge, so it isn't paid back, and she bears the minibar and the 30.00 over her nightly limit. The last call shows the duty free, which no expense explains. Stop the server with `kill %1`.
+The settlement's `balance` is 48.50, which the company owes Ann. Her hotel bill was matched with the card's charge, so it isn't paid back, and she bears the minibar and the 30.00 over her nightly limit. The last call shows the duty free, which no expense explains.
+
+Stop the server with `kill $SERVER; wait $SERVER; rm -r "$EXAMPLE"`. With that folder gone, Stet deletes the example's database when it next starts one.
 
 ## The words that it uses
 
@@ -245,11 +252,26 @@ The following have tests, but no proof.
 - Who may see or do what. One test tries each route as a stranger, and two compare what outsiders are told with and without a colleague's claim or charge. Ids come from shared counters, so they do show how many trips, reports and charges there are. A manager can also tell from a line's status that some charge fits it.
 - Requests that race, and that no request gets a 500.
 - That src/tables.sql has the tables and rules that the migrations leave.
+- That this page's example gives its answers each time, and leaves the development data alone. test/readme.py runs the commands as they're shown.
 - The largest inputs, which test/largest.py sends to the built server. `slow/largest.sh` has three more modes of it. In `busy`, someone else keeps filing reports, and a large write that gets 503 has to have saved nothing, and is sent again until it's saved once. In `full`, card files meet 5,000 lines with different names, and 1,000 lines get the longest list. In `fares`, a card file for 500 cardholders with long runs is timed.
 
 ## Working on it
 
 `stet test` runs the tests, and `stet prove` the proofs. A change has to pass `stet prove --thorough` and `stet test --thorough --scripts`. `slow/largest.sh` runs the load tests that are too slow for that. The top of src/main.stet says where things are and what keeps each rule, and src/tables.sql shows the database as it is today.
+
+### Running on your development data
+
+This starts the service on the checkout's development data, which is kept between runs:
+
+```sh
+export ADMIN_TOKEN=$(openssl rand -hex 16)
+stet run &
+DEV=$!
+```
+
+Once it prints `ready`, it serves http://127.0.0.1:8080, and `ADMIN_TOKEN` signs in as the admin. Stop the server with `kill $DEV; wait $DEV`.
+
+It says which folder has the data, and removing that folder starts afresh. If `DATABASE_URL` is set, in your shell or in .env, it uses that database instead.
 
 ## Deploying and upgrading
 

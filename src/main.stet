@@ -60,6 +60,9 @@
 //     - The lemma `decisions_stand`.
 // 13. A traveler can't release a held line by choosing its charge for an unlike merchant's.
 //     - The lemma `a_travelers_word_releases_no_line`, and the random choices in matching.tests.
+// 14. The README's example always runs as shown, and never changes the development data.
+//     - It has its own database and port, and takes none of the shell's settings. It can't use
+//       `stet run`, which uses the development data whatever DATA is. test/readme.py follows it.
 
 import cores
 import keys

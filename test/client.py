@@ -1,4 +1,4 @@
-"""Starts the built server and talks to it, for largest.py."""
+"""Starts the built server and talks to it, for the scripts beside it."""
 import json
 import os
 import subprocess

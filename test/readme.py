@@ -24,8 +24,7 @@ def commands_under(heading):
 
 
 START_EXAMPLE, CALLS, STOP_EXAMPLE = commands_under("Settling a trip")
-START_DEVELOPMENT = "export ADMIN_TOKEN=$(openssl rand -hex 16); stet run & DEV=$!"
-STOP_DEVELOPMENT = "kill $DEV"
+START_DEVELOPMENT, STOP_DEVELOPMENT = commands_under("Running on your development data")
 
 
 class Shell:
@@ -78,19 +77,16 @@ def new_checkout():
 
 def start_development(shell):
     """Returns the admin's token."""
-    shell.run(f"export PORT={os.environ['PORT']}\n{START_DEVELOPMENT}\nunset PORT")
+    shell.run(f"export PORT={os.environ['PORT']}\n{START_DEVELOPMENT}")
     shell.run(f"until curl -sf -o /dev/null {os.environ['URL']}/healthz || ! kill -0 $DEV; do sleep 0.2; done")
     return shell.run("echo $ADMIN_TOKEN")[0]
-
-
-def stop_development(shell):
-    shell.run(f"{STOP_DEVELOPMENT}; wait $DEV")
 
 
 def follow_example(shell):
     shell.run(START_EXAMPLE)
     must_be_as_described(shell.run(CALLS))
-    shell.run(f"{STOP_EXAMPLE}; wait $!")
+    shell.run(STOP_EXAMPLE)
+    assert shell.run("curl -s $API/healthz || echo stopped") == ["stopped"]
 
 
 def must_be_as_described(lines):
@@ -138,7 +134,7 @@ def the_example_can_be_followed_again():
 def the_example_leaves_the_development_data_alone():
     with new_checkout() as checkout, Shell(checkout) as shell:
         bob = settle_bobs_trip(start_development(shell))
-        stop_development(shell)
+        shell.run(STOP_DEVELOPMENT)
         follow_example(shell)
         must_have_just_bobs_trip(start_development(shell), bob)
 
@@ -165,14 +161,14 @@ def nothing_that_came_before_matters():
                 follow_example(shell)
                 assert shell.run("echo $ADMIN_TOKEN") == [admin]
                 must_have_just_bobs_trip(admin, bobs[database])
-                stop_development(shell)
+                shell.run(STOP_DEVELOPMENT)
 
                 # This example's server is left running.
                 shell.run(START_EXAMPLE)
                 must_be_as_described(shell.run(CALLS))
                 follow_example(shell)
                 must_have_just_bobs_trip(start_development(shell), bobs[database])
-                stop_development(shell)
+                shell.run(STOP_DEVELOPMENT)
 
 
 if __name__ == "__main__":
